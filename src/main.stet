@@ -1,34 +1,58 @@
-// heap-detective [TRACE]
+// heap-detective [--summaries] [TRACE]
 import cli
 import io
 import system
-import ./trace
+import ./heap { HeapError }
+import ./replay { Replay }
+import ./report
+import ./schema { NameError }
+import ./trace { SyntaxError }
 
-// Checks the syntax of an allocation trace.
+// Replays an allocation trace on a simulated heap.
 data Options {
   trace: cli.FileOrDash?,  // the trace, or standard input if there's none
+  summaries: Bool,         // print each collection's totals as it happens
 }
 
-Options is cli.Cli { trace as "TRACE" }
+Options is cli.Cli { trace as "TRACE", summaries as "-s --summaries" }
 
-const bad_input = 2
+type BadLine { number: Int, message: Text }
 
-fn report_error(exit_code: u8, message: Str) -> u8 {
-  io.report(exit_code, "heap-detective: {system.unquoted_line(message)}")
+const trouble = 2
+
+fn run(options: Options) -> u8 {
+  var replay = Replay.new(), line_number = 0, collections = 0
+  io.reader_or_stdin(options.trace?.path()).each_line(line => {
+    line_number += 1
+    collected = replay.run_line(line) catch mistake {
+      message: Text = match mistake {
+        SyntaxError(e) => e.message
+        NameError(e) => e.message()
+        HeapError(e) => e.message()
+      }
+
+      fail BadLine { number: line_number, message }
+    }
+
+    if collected is some(summary) {
+      collections += 1
+      if options.summaries {
+        io.write_stdout(report.summary_text(replay.schema, collections, summary))
+      }
+    }
+  })
+
+  0
 }
 
 fn main() -> u8 {
   options = cli.read<Options>("heap-detective") catch e { return cli.report(e) }
-  var line_number = 0
-  io.reader_or_stdin(options.trace?.path()).each_line(line => {
-    line_number += 1
-    _ = trace.parse(line)
-  }) catch failure {
-    return match failure {
-      trace.SyntaxError(e) => report_error(bad_input, "line {line_number}: {e.message}")
-      io.Error(e) => report_error(bad_input, "{e}")
+  run(options) catch failure {
+    message = match failure {
+      BadLine(bad) => "line {bad.number}: {bad.message}"
+      io.Error(e) => "{e}"
     }
-  }
 
-  0
+    io.report(trouble, "heap-detective: {system.unquoted_line(message)}")
+  }
 }

@@ -1,0 +1,95 @@
+// A slow, plain heap for tests, which writes out the trace of what's done to it. It shares no code
+// with the real one, and knows types and fields only by their names.
+import random
+
+pub data Thing { type_name: Text, bytes: Int }
+
+// A root has no source.
+pub data Pointer { source: Int?, field: Text, index: Int?, target: Int }
+
+// A pointer as a summary or a report names it.
+pub data Edge { label: Text, owner: Text?, target: Text }
+
+pub data Model {
+  things: Map<Int, Thing> = Map(),
+  pointers: List<Pointer> = [],
+  lines: List<Text> = [
+    "type Leaf",
+    "type Pair left right",
+    "type Bag left items[]",
+    "type Box right",
+  ],
+}
+
+const fields: List<(Text, List<Text>)> = [
+  ("Leaf", []),
+  ("Pair", ["left", "right"]),
+  ("Bag", ["left", "items"]),
+  ("Box", ["right"]),
+]
+
+// Takes the lowest free id, so that those of collected objects are used again.
+pub fn Model.allocate(edit self, type_name: Str, bytes: Int) -> Int {
+  var id = 0
+  while @things.has(id) { id += 1 }
+  @things[id] = Thing { type_name, bytes }
+  @lines.push("new {id} {type_name} {bytes}")
+  id
+}
+
+pub fn Model.point(edit self, source: Int?, field: Str, index: Int?, target: Int?) {
+  @pointers.retain(p => p.source != source or p.field != field or p.index != index)
+  if target is some(id) { @pointers.push(Pointer { source, field, index, target: id }) }
+  command = if source is some(id) { "set {id}" } else { "root" }
+  subscript = if index is some(i) { "[{i}]" } else { "" }
+  value = if target is some(id) { "{id}" } else { "null" }
+  @lines.push("{command} {field}{subscript} {value}")
+}
+
+// Allocates an object, or changes a pointer, or both.
+pub fn Model.random_step(edit self, edit rng: random.Rng) {
+  source = rng.choice(@things.keys())
+  target = match rng.below(6) {
+    0 => none
+    1 | 2 => rng.choice(@things.keys())
+    else => @allocate(fields[rng.below(fields.size)].0, rng.below(50))
+  }
+
+  if source is some(id) and rng.below(8) > 0 {
+    names = fields.flat_map(((name, own)) => if name == @things[id].type_name { own } else { [] })
+    field = rng.choice(names) else return
+    @point(id, field, if field == "items" { rng.below(20) } else { none }, target)
+  } else if rng.below(8) == 0 {
+    @point(none, "app", none, target)
+  } else {
+    @point(none, "stack", rng.below(6), target)
+  }
+}
+
+pub fn Model.collect(edit self) {
+  var live = Set<Int>()
+  loop {
+    before = live.size
+    for p in @pointers {
+      if p.source is none or (p.source is some(id) and live.has(id)) { live.add(p.target) }
+    }
+
+    if live.size == before { break }
+  }
+
+  @things.retain((id, _) => live.has(id))
+  @pointers.retain(p => p.source is none or (p.source is some(id) and live.has(id)))
+  @lines.push("gc")
+}
+
+pub fn Model.bytes_of(self, type_name: Str) -> Int {
+  @things.values().sum(thing => if thing.type_name == type_name { thing.bytes } else { 0 })
+}
+
+pub fn Model.edge(self, pointer: Pointer) -> Edge {
+  name = if pointer.index is none { pointer.field } else { "{pointer.field}[]" }
+  target = @things[pointer.target].type_name
+  source = pointer.source else return Edge { label: "root {name}", owner: none, target }
+  owner = @things[source].type_name
+  Edge { label: "{owner}.{name}", owner, target }
+}

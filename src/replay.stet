@@ -1,0 +1,41 @@
+// Carries out the lines of a trace on a heap.
+import ./heap { Address, Heap }
+import ./schema { Schema }
+import ./summary { Summary }
+import ./trace { ObjectId }
+
+pub type Replay { pub readonly schema: Schema, heap: Heap }
+
+pub fn Replay.new() -> Replay { Replay { schema: Schema.new(), heap: Heap.new() } }
+
+// Returns a summary if the line is a collection. After a failure, the replay can't go on.
+pub fn Replay.run_line(edit self, line: [u8]) -> Summary? {
+  match try trace.parse(line) {
+    :declare(name, fields) => @schema.declare(name, fields)
+    :allocate(id, type_name, bytes) =>
+      @heap.allocate(@schema, id, @schema.find_type(type_name), bytes)
+    :store(id, place, target) => {
+      source = @heap.find(id)
+      field = @schema.find_field(@heap.type_of(source), place)
+      @heap.store(@schema, source, field, place.index else 0, @address_of(target))
+    }
+    :set_root(place, target) => {
+      root = @schema.find_or_add_root(place)
+      @heap.set_root(root, place.index else 0, @address_of(target))
+    }
+    :collect => return @collect()
+  }
+
+  none
+}
+
+fn Replay.address_of(self, target: ObjectId?) -> Address? { @heap.find(try target) }
+
+fn Replay.collect(edit self) -> Summary {
+  // The heap keeps its own count, of what was allocated less what was swept.
+  claim result.bytes_by_type.sum() == @heap.bytes_in_use
+
+  totals = summary.summarize(@heap.collect(@schema), @schema.types.size)
+  if totals.live_bytes != @heap.bytes_in_use { panic("the marking and the sweep disagree") }
+  totals
+}

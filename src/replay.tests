@@ -1,0 +1,39 @@
+import random
+import ./model { Model }
+
+fn expect_same(totals: Summary, names: Schema, plain: Model) {
+  expect totals.live_bytes == plain.things.values().sum(thing => thing.bytes)
+  expect totals.bytes_by_type == names.types.map(info => plain.bytes_of(info.name))
+  expect totals.links.values().sum(total => total.objects) == plain.things.size
+
+  var bytes_by_target = List.filled(names.types.size, 0)
+  for link, total in totals.links {
+    bytes_by_target[Int(link.target)] += total.bytes
+
+    // The heap has such pointers, to at least as many objects as the link is credited with.
+    targets = Set.of(plain.pointers.filter_map(pointer => {
+      edge = plain.edge(pointer)
+      is_same = edge.label == names.fields[link.field].label
+        and edge.target == names.types[link.target].name
+      if is_same { pointer.target } else { none }
+    }))
+
+    expect 1 <= total.objects <= targets.size
+    expect total.bytes <= targets.keys().sum(id => plain.things[id].bytes)
+  }
+
+  expect bytes_by_target == totals.bytes_by_type
+}
+
+test "every summary agrees with a plain heap" (seed: u64, pace: u8) {
+  var rng = random.new(seed), plain = Model {}, replay = Replay.new()
+  for _ in 0..10 {
+    for _ in 0..pace % 40 { plain.random_step(edit rng) }
+    plain.collect()
+    for line in plain.lines.take() {
+      totals = replay.run_line(line)
+      expect (totals is not none) == (line == "gc")
+      if totals is some(found) { expect_same(found, replay.schema, plain) }
+    }
+  }
+}
