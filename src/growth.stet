@@ -1,0 +1,166 @@
+// Scores the growth of a series that has one amount for each collection.
+//
+// A busy service's amounts rise and fall, but only a leak keeps lifting the bottom of the troughs.
+// So the series is cut into equal stretches, and each is judged by its floor, or lowest amount.
+
+// With fewer, too many series would be in rising order by chance.
+pub const min_collections = 6
+
+const max_stretches = 12
+const min_score = 90
+
+pub type Verdict =
+  | steady       // It's still growing.
+  | leveled_off  // It grew, and then stopped changing.
+  | uneven       // It ended clearly above where it began, but not by steady growth.
+  | no_growth
+
+// How the floor moved between the collection at `start` and the last one.
+pub data Climb {
+  start: Size = 0,
+  first_floor: Int = 0,
+  last_floor: Int = 0,
+  per_collection: F64 = 0.0,
+  score: Int = 0,  // The percentage of the pairs of stretches in which the later floor is higher.
+  keeps_pace: Bool = false,
+}
+
+pub fn Climb.gain(self) -> Int { @last_floor - @first_floor }
+
+fn Climb.is_steady(self) -> Bool { @score >= min_score and @keeps_pace }
+
+pub data Trend {
+  verdict: Verdict,
+  climb: Climb = Climb {},
+  level_for: Size = 0,  // How many collections have gone by since the last change.
+}
+
+// Whether the series doesn't rise before `start`, rises at each collection from there to `top`, and
+// then stays level for at least one more.
+spec fn rises_once(series: [Int], start: Int, top: Int) -> Bool {
+  0 <= start <= top < series.size - 1
+    and (every i in 1..start + 1 { series[i] <= series[i - 1] })
+    and (every i in start + 1..top + 1 { series[i] > series[i - 1] })
+    and (every i in top + 1..series.size { series[i] == series[i - 1] })
+}
+
+spec fn is_level_for_last_half(series: [Int]) -> Bool {
+  every i in max(series.size / 2, 1)..series.size { series[i] == series[i - 1] }
+}
+
+pub fn assess(series: [Int]) -> Trend {
+  claim every start: Int, top: Int {
+    if rises_once(series, start, top) { result.verdict != :steady }
+  }
+
+  // However it got there, an amount that has long been level raises no alarm.
+  claim if is_level_for_last_half(series) { result.verdict != :steady }
+
+  if series.size < min_collections { return Trend { verdict: :no_growth } }
+  whole = climb_from(series, 0)
+  climb = if whole.is_steady() { whole } else { late_climb(series) else whole }
+  pauses = find_pauses(series)
+  verdict: Verdict = if not climb.is_steady() and not ends_above_its_start(series) {
+    :no_growth
+  } else if pauses.last > pauses.longest_earlier {
+    :leveled_off
+  } else if climb.is_steady() {
+    :steady
+  } else {
+    :uneven
+  }
+
+  Trend { verdict, climb, level_for: pauses.last }
+}
+
+fn climb_from(series: [Int], start: Size) -> Climb {
+  span = series[start..]
+  floors = stretch_floors(span)
+  steps = floors.size - 1
+  gain = floors[steps] - floors[0]
+
+  // A warm-up followed by a noisy plateau can score well. So the last few steps have to climb at a
+  // quarter of the average pace, or more.
+  recent_steps = floors.size / min_collections
+  recent_gain = floors[steps] - floors[steps - recent_steps]
+  Climb {
+    start,
+    first_floor: floors[0],
+    last_floor: floors[steps],
+    per_collection: F64(gain) / F64(steps * span.size / floors.size),
+    score: rising_percentage(floors),
+    keeps_pace: gain > 0 and 4 * recent_gain * steps >= gain * recent_steps,
+  }
+}
+
+// Looks for a steady climb in the second half alone, where a leak that began late, or that's small
+// beside the warm-up, stands out. To rule out one slope of a slow wave, it has to reach new
+// heights.
+fn late_climb(series: [Int]) -> Climb? {
+  half = series.size / 2
+  if half < max_stretches { return none }
+  climb = climb_from(series, half)
+  is_new_height = stretch_floors(series[..half]).all(floor => floor < climb.last_floor)
+  if climb.is_steady() and is_new_height { climb } else { none }
+}
+
+fn stretch_count(series: [Int]) -> Size { min(series.size, max_stretches) }
+
+fn stretch(series: [Int], number: Int) -> [Int] {
+  count = stretch_count(series)
+  series[number * series.size / count..(number + 1) * series.size / count]
+}
+
+fn stretch_floors(series: [Int]) -> List<Int> {
+  List.filled_by(stretch_count(series), number => {
+    stretch(series, number).min() else panic("a stretch is never empty")
+  })
+}
+
+fn rising_percentage(floors: [Int]) -> Int {
+  var rising = 0
+  for later, floor in floors { rising += floors[..later].count(earlier => earlier < floor) }
+  100 * rising / (floors.size * (floors.size - 1) / 2)
+}
+
+// Whether everything in the last stretch is above everything in the first.
+fn ends_above_its_start(series: [Int]) -> Bool {
+  peak = stretch(series, 0).max() else panic("a stretch is never empty")
+  stretch(series, stretch_count(series) - 1).all(amount => amount > peak)
+}
+
+// A pause is a run of collections with no change. A leak that comes in batches pauses between them,
+// so it hasn't leveled off until it outlasts every pause since its first rise.
+type Pauses { last: Size, longest_earlier: Size }
+
+fn find_pauses(series: [Int]) -> Pauses {
+  require series.size >= 2
+  claim every start: Int, top: Int {
+    if rises_once(series, start, top) { result.last > 0 and result.longest_earlier == 0 }
+  }
+
+  claim if is_level_for_last_half(series) { result.last > result.longest_earlier }
+
+  var last: Size = 0, longest_earlier: Size = 0, has_risen = false
+  for i in 1..series.size {
+    invariant last + longest_earlier < i
+    invariant if i >= 2 and series[i - 1] == series[i - 2] { last > 0 }
+    invariant if is_level_for_last_half(series) { last >= i - series.size / 2 }
+    invariant every start: Int, top: Int {
+      if rises_once(series, start, top) {
+        longest_earlier == 0 and (not has_risen or (i > start + 1 and (last == 0 or i > top + 1)))
+      }
+    }
+
+    if series[i] == series[i - 1] {
+      last += 1
+      continue
+    }
+
+    if has_risen { longest_earlier = max(longest_earlier, last) }
+    if series[i] > series[i - 1] { has_risen = true }
+    last = 0
+  }
+
+  Pauses { last, longest_earlier }
+}

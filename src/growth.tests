@@ -1,0 +1,79 @@
+import random
+
+fn verdict_of(count: Size, amount: fn(Int) -> Int) -> Verdict {
+  assess(List.filled_by(count, amount)).verdict
+}
+
+// Counts the steady verdicts among 200 series of 240 collections, each with up to 1,000 of noise.
+fn steady_count_in_noise(amount: fn(Int) -> Int) -> Int {
+  var rng = random.new(1), count = 0
+  for _ in 0..200 {
+    if verdict_of(240, i => amount(i) + rng.below(1000)) == :steady { count += 1 }
+  }
+
+  count
+}
+
+test "the same gain at every collection is a steady leak, at just that rate" {
+  for count in min_collections..300 {
+    for (base, rate) in [(0, 1), (1 << 55, 1), (5, 640), (0, 1 << 47)] {
+      trend = assess(List.filled_by(count, i => base + rate * i))
+      expect trend.verdict == :steady and trend.climb.score == 100
+      expect trend.climb.per_collection == F64(rate)
+    }
+  }
+}
+
+test "too few collections give no verdict" {
+  expect verdict_of(each(0..min_collections), i => i) == :no_growth
+}
+
+test "one rise is never a leak, wherever it is and however long it takes" {
+  for count in min_collections..40 {
+    for start in 0..count - 1 {
+      expect verdict_of(count, i => if i > start { 900 } else { 100 }) != :steady
+      for top in start + 1..count - 1 {
+        expect verdict_of(count, i => 10 * i.clamp(start, top)) != :steady
+      }
+    }
+  }
+}
+
+test "a cache that filled up is said to have leveled off" {
+  trend = assess(List.filled_by(100, i => min(i, 59)))
+  expect trend.verdict == :leveled_off and trend.level_for == 40
+}
+
+test "a leak that comes in batches is steady, wherever the trace ends" {
+  expect verdict_of(each(100..120), i => 500 * (i / 10)) == :steady
+}
+
+test "a leak is found under a sawtooth that dwarfs it" {
+  expect verdict_of(each(240..260), i => 3 * i + 50_000 * (i % 20)) == :steady
+}
+
+test "a leak is found if it begins late, or follows a large warm-up" {
+  late = assess(List.filled_by(120, i => max(i - 60, 0)))
+  expect late.verdict == :steady and late.climb.start == 60 and late.climb.per_collection == 1.0
+  expect verdict_of(120, i => 1_000_000 * min(i, 20) + i) == :steady
+}
+
+test "level, falling and repeating amounts aren't leaks" {
+  expect verdict_of(100, _ => 7) == :no_growth
+  expect verdict_of(100, i => 100 - i) == :no_growth
+  for period in 2..=120 { expect verdict_of(240, i => i % period) != :steady }
+}
+
+test "a few large jumps are uneven growth" {
+  expect verdict_of(100, i => 1000 * ((i + 5) / 33)) == :uneven
+}
+
+test "noise alone isn't a leak, even after a warm-up" {
+  expect steady_count_in_noise(_ => 0) == 0
+  warm_up = each(1, 20, 60, 120, 180)
+  expect steady_count_in_noise(i => 20_000 * min(i, warm_up) / warm_up) == 0
+}
+
+test "a leak of a hundredth of the noise at each collection is found" {
+  expect steady_count_in_noise(i => 10 * i) == 200
+}
