@@ -21,7 +21,8 @@ test "a mistake in the trace is refused with its line number" with scenarios {
 
 test "the command line" with scenarios {
   with_tool(() => {
-    expect run_command("empty.trace").exit_code == 0
+    expect run_command("empty.trace")
+      == CommandResult { stdout: "0 collections. It takes at least 6 to judge growth.\n" }
     expect run_command("x") == refusal("\"x\": no such file or folder")
     expect run_command("--help").stdout.contains("usage")
   })
@@ -54,7 +55,61 @@ test "--summaries prints each collection's graph" with scenarios {
           <- List.items[]: 20 in 1 object
           <- root current: 30 in 1 object
       Collection 2: 0 live bytes
+      2 collections, ending with 0 live bytes. It takes at least 6 to judge growth.
 
       """
+  })
+}
+
+// Adds an Event to a log at each of the first `leaking` collections, and fills a cache at the 4th.
+fn service_trace(leaking: Int) -> Text {
+  var lines: List<Text> = [
+    "type App log cache", "type Log events[]", "type Event", "type Cache",
+    "new 1 App 16", "root app 1", "new 2 Log 24", "set 1 log 2",
+  ]
+
+  for i in 0..12 {
+    if i < leaking {
+      lines.extend(["new {10 + i} Event 1000", "set 2 events[{i}] {10 + i}"])
+    }
+
+    if i == 3 { lines.extend(["new 3 Cache 50000", "set 1 cache 3"]) }
+    lines.push("gc")
+  }
+
+  lines.join("\n")
+}
+
+test "a steady leak is reported apart from a cache, and exits with 1" with scenarios {
+  with_tool(() => {
+    expect run_command("", input: service_trace(12)) == CommandResult {
+      exit_code: 1,
+      stdout: """
+        12 collections, ending with 62,040 live bytes.
+
+        STEADY LEAKS
+
+        Event: 12,000 bytes, gaining 1,000 a collection from collection 1 (score 100)
+
+        GREW, BUT NOT STEADILY
+
+        Cache: 50,000 bytes, level since collection 4 (score 40)
+
+        """,
+    }
+  })
+}
+
+test "growth that has stopped exits with 0" with scenarios {
+  with_tool(() => {
+    outcome = run_command("", input: service_trace(each(1..12)))
+    expect outcome.exit_code == 0 and outcome.stdout.contains("No steady leaks.")
+  })
+}
+
+test "a mistake on the last line leaves no report" with scenarios {
+  with_tool(() => {
+    expect run_command("", input: service_trace(12) + "\nset 1 logs 2")
+      == refusal("line 47: App has no field logs")
   })
 }

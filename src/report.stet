@@ -1,4 +1,6 @@
 // The text that the command prints.
+import ./growth
+import ./history { Finding, History }
 import ./schema { Schema, TypeId }
 import ./summary { Summary }
 
@@ -19,4 +21,42 @@ pub fn summary_text(schema: Schema, collection: Int, summary: Summary) -> Text {
   }
 
   text
+}
+
+pub fn findings_text(schema: Schema, history: History, findings: [Finding]) -> Text {
+  var text = history.collections.with_noun("collection", "collections")
+  if history.collections > 0 {
+    text.add(", ending with {history.latest.live_bytes.with_commas()} live bytes")
+  }
+
+  if history.collections < growth.min_collections {
+    return "{text}. It takes at least {growth.min_collections} to judge growth.\n"
+  }
+
+  leaks = findings.filter(finding => finding.trend.verdict == :steady)
+  others = findings.filter(finding => finding.trend.verdict != :steady)
+  text.add(if leaks.is_empty() { ".\n\nNo steady leaks.\n" } else { ".\n\nSTEADY LEAKS\n" })
+  for finding in leaks { text.add(finding_text(schema, history, finding)) }
+  if not others.is_empty() { text.add("\nGREW, BUT NOT STEADILY\n") }
+  for finding in others { text.add(finding_text(schema, history, finding)) }
+  text
+}
+
+fn finding_text(schema: Schema, history: History, finding: Finding) -> Text {
+  climb = finding.trend.climb
+  bytes = history.latest.bytes_by_type[Int(finding.type_id)]
+  shape = match finding.trend.verdict {
+    :steady =>
+      "gaining {rate_text(climb.per_collection)} a collection from collection {climb.start + 1}"
+    :leveled_off => "level since collection {history.collections - finding.trend.level_for}"
+    :uneven => "its floor up by {climb.gain().with_commas()} in uneven steps"
+    :no_growth => panic("a finding has grown")
+  }
+
+  "\n{schema.types[finding.type_id].name}: {bytes.with_commas()} bytes, {shape} (score {climb.score})\n"
+}
+
+fn rate_text(rate: F64) -> Text {
+  if rate < 10.0 { return rate.to_fixed(2) }
+  (rate.round().to_int() else panic("a rate is at most the heap's size")).with_commas()
 }

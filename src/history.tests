@@ -1,0 +1,28 @@
+import ./schema { FieldId }
+import ./summary { LinkTotal }
+
+fn history_of(rows: [List<Int>]) -> History {
+  var history = History.new()
+  for row in rows {
+    var links = Map<Link, LinkTotal>()
+    for number, bytes in row {
+      if bytes == 0 { continue }
+      links[Link { field: FieldId(0), target: TypeId(number) }] = LinkTotal { objects: 1, bytes }
+    }
+
+    history.record(Summary { live_bytes: row.sum(), bytes_by_type: row, links })
+  }
+
+  history
+}
+
+test "a type's gaps are zeros, and a link's are left out once it has appeared" {
+  history = history_of([[5], [5, 0], [5, 7], [5, 0], [0, 9]])
+  expect history.bytes_by_type == [[5, 5, 5, 5], [0, 0, 7, 0, 9]]
+  expect history.links.values().map(series => series.bytes) == [[5, 5, 5, 5], [0, 0, 7, 9]]
+}
+
+test "growing types are ranked, and one that was freed at the end is left out" {
+  history = history_of(List.filled_by(20, i => [8, i, 5 * i, if i < 19 { 9 * i } else { 0 }]))
+  expect history.findings().map(finding => Int(finding.type_id)) == [2, 1]
+}
