@@ -90,10 +90,15 @@ test "a steady leak is reported apart from a cache, and exits with 1" with scena
         STEADY LEAKS
 
         Event: 12,000 bytes, gaining 1,000 a collection from collection 1 (score 100)
+          <- Log.events[]  growing
+          <- App.log       CONTAINER: the Log here
+          <- root app
 
         GREW, BUT NOT STEADILY
 
         Cache: 50,000 bytes, level since collection 4 (score 40)
+          <- App.cache  CONTAINER: the Cache here
+          <- root app
 
         """,
     }

@@ -1,4 +1,5 @@
 // The text that the command prints.
+import ./chain { Leads, Step }
 import ./growth
 import ./history { Finding, History }
 import ./schema { Schema, TypeId }
@@ -33,16 +34,17 @@ pub fn findings_text(schema: Schema, history: History, findings: [Finding]) -> T
     return "{text}. It takes at least {growth.min_collections} to judge growth.\n"
   }
 
+  leads = Leads.new(schema, history)
   leaks = findings.filter(finding => finding.trend.verdict == :steady)
   others = findings.filter(finding => finding.trend.verdict != :steady)
   text.add(if leaks.is_empty() { ".\n\nNo steady leaks.\n" } else { ".\n\nSTEADY LEAKS\n" })
-  for finding in leaks { text.add(finding_text(schema, history, finding)) }
+  for finding in leaks { text.add(finding_text(schema, history, leads, finding)) }
   if not others.is_empty() { text.add("\nGREW, BUT NOT STEADILY\n") }
-  for finding in others { text.add(finding_text(schema, history, finding)) }
+  for finding in others { text.add(finding_text(schema, history, leads, finding)) }
   text
 }
 
-fn finding_text(schema: Schema, history: History, finding: Finding) -> Text {
+fn finding_text(schema: Schema, history: History, leads: Leads, finding: Finding) -> Text {
   climb = finding.trend.climb
   bytes = history.latest.bytes_by_type[Int(finding.type_id)]
   shape = match finding.trend.verdict {
@@ -53,7 +55,32 @@ fn finding_text(schema: Schema, history: History, finding: Finding) -> Text {
     :no_growth => panic("a finding has grown")
   }
 
-  "\n{schema.types[finding.type_id].name}: {bytes.with_commas()} bytes, {shape} (score {climb.score})\n"
+  name = schema.types[finding.type_id].name
+  heading = "{name}: {bytes.with_commas()} bytes, {shape} (score {climb.score})"
+  "\n{heading}\n{chain_text(schema, leads.chain(finding))}"
+}
+
+fn chain_text(schema: Schema, steps: [Step]) -> Text {
+  container = chain.container_position(steps)
+  width = steps.map(step => schema.fields[step.link.field].label.char_count()).max() else 0
+  var text = ""
+  for position, step in steps {
+    field = schema.fields[step.link.field]
+    var notes = List<Text>()
+    if step.is_growing { notes.push("growing") }
+    if position == container {
+      target = schema.types[step.link.target].name
+      notes.push(
+        if step.is_growing { "CONTAINER: this root" } else { "CONTAINER: the {target} here" }
+      )
+    }
+
+    for rival in step.rivals { notes.push("see also {schema.fields[rival.field].label}") }
+    line = "  <- {field.label.pad_end(width)}  {notes.join("; ")}"
+    text.add("{line.trim_end()}\n")
+  }
+
+  text
 }
 
 fn rate_text(rate: F64) -> Text {

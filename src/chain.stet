@@ -1,0 +1,115 @@
+// Follows a type's growth back through the last collection's graph, toward a root.
+import ./growth { Verdict }
+import ./history { Finding, History }
+import ./schema { Schema, TypeId }
+import ./summary { Link, TypeFilter }
+
+// A link, with the evidence for following it.
+data Lead {
+  link: Link,
+  owner: TypeId?,
+  types_below: TypeFilter,
+  pointer_growth: Verdict,
+  swells_steadily: Bool,  // The bytes that it points at, or its largest tree, grow steadily.
+  gain: Int,
+  largest_tree: Int,
+}
+
+// The leads, by the type that they point at.
+pub type Leads { by_target: List<List<Lead>> }
+
+pub data Step {
+  link: Link,
+  is_growing: Bool,    // There are more and more of these pointers.
+  rivals: List<Link>,  // Other links to the same type that steady growth hangs from.
+}
+
+pub fn Leads.new(schema: Schema, history: History) -> Leads {
+  var by_target = List.filled(schema.types.size, List<Lead>())
+  for link, total in history.latest.links {
+    series = history.links[link]
+    direct = growth.assess(series.bytes)
+    deep = growth.assess(series.largest_tree)
+    by_target[Int(link.target)].push(Lead {
+      link,
+      owner: schema.fields[link.field].owner,
+      types_below: total.types_below,
+      pointer_growth: if total.objects > 1 {
+        growth.assess(series.objects).verdict
+      } else {
+        :no_growth
+      },
+      swells_steadily: direct.verdict == :steady or deep.verdict == :steady,
+      gain: max(direct.climb.gain(), deep.climb.gain()),
+      largest_tree: total.largest_tree,
+    })
+  }
+
+  Leads { by_target }
+}
+
+// Returns the links from the type that grew to a root.
+pub fn Leads.chain(self, finding: Finding) -> List<Step> {
+  path = @path_to_root(finding)
+  on_path = Set.of(path.map(lead => lead.link))
+  path.map(lead => Step {
+    link: lead.link,
+    is_growing: lead.is_growing(finding),
+    rivals: @by_target[Int(lead.link.target)].filter_map(other => {
+      is_rival = other.swells_steadily and other.may_hold(finding) and not on_path.has(other.link)
+      if is_rival and not lead.is_loop() { other.link } else { none }
+    }),
+  })
+}
+
+// The position of the step at which the growth stops: the pointers before it multiply, and its own
+// don't. It's the root if they multiply all the way.
+pub fn container_position(chain: [Step]) -> Int {
+  chain.find_where(step => not step.is_growing) else chain.size - 1
+}
+
+// Searches depth first, taking the strongest lead each time. It enters a type only once, but may
+// take one loop there, such as the `next` of a growing list.
+fn Leads.path_to_root(self, finding: Finding) -> List<Lead> {
+  var is_entered = List.filled(@by_target.size, false)
+  var has_looped = List.filled(@by_target.size, false)
+  var path = List<Lead>(), current = finding.type_id
+  loop {
+    is_entered[Int(current)] = true
+    open = @by_target[Int(current)].filter(
+      lead => lead.may_hold(finding) and match lead.owner {
+        none => true
+        some(owner) if owner == current => lead.is_growing(finding) and not has_looped[Int(owner)]
+        some(owner) => not is_entered[Int(owner)]
+      }
+    )
+
+    if open.max_by(lead => lead.strength()) is some(best) {
+      path.push(best)
+      if best.is_loop() { has_looped[Int(current)] = true }
+      current = best.owner else return path
+    } else {
+      // The marking came from a root to this type, so the search can't run out of leads.
+      dead_end = path.pop() else panic("a live type has a path from a root")
+      current = dead_end.link.target
+    }
+  }
+}
+
+// A loop comes first, since the search doesn't return to a type that it has left.
+fn Lead.strength(self) -> (Bool, Bool, Int, Int) {
+  (@is_loop(), @swells_steadily, @gain, @largest_tree)
+}
+
+fn Lead.is_loop(self) -> Bool { @owner == @link.target }
+
+fn Lead.may_hold(self, finding: Finding) -> Bool { @types_below.may_have(finding.type_id) }
+
+// Pointers that have leveled off can't explain a type that's still growing.
+fn Lead.is_growing(self, finding: Finding) -> Bool {
+  match @pointer_growth {
+    :steady | :uneven => true
+    :leveled_off => finding.trend.verdict != :steady
+    :no_growth => false
+  }
+}

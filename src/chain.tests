@@ -1,0 +1,135 @@
+import random
+import ./growth { Trend }
+import ./model { Model }
+import ./replay { Replay }
+
+data Replayed { schema: Schema, history: History }
+
+fn replayed(lines: [Text]) -> Replayed {
+  var replay = Replay.new(), history = History.new()
+  for line in lines {
+    if replay.run_line(line) is some(summary) { history.record(summary) }
+  }
+
+  Replayed { schema: replay.schema, history }
+}
+
+// Runs `setup`, and then 24 rounds that each end in a collection. Lines are separated by commas.
+fn scene(setup: Str, round: fn(Int) -> Text) -> Replayed {
+  script = [setup.replace("\n", ",")] + List.filled_by(24, i => "{round(i + 100)}, gc")
+  replayed(script.join(",").split(',').map(line => "{line}"))
+}
+
+// Gives a leaking type's chain on one line, with a * after the container and any rivals in ( ).
+fn Replayed.chain_of(self, type_name: Str) -> Text {
+  type_id = @schema.find_type(type_name)
+  finding = @history.findings().first_where(each => each.type_id == type_id) else return "no growth"
+  chain = Leads.new(@schema, @history).chain(finding)
+  var labels = List<Text>()
+  for position, step in chain {
+    var label = copy @schema.fields[step.link.field].label
+    if position == container_position(chain) { label.add("*") }
+    for rival in step.rivals { label.add(" ({@schema.fields[rival.field].label})") }
+    labels.push(label)
+  }
+
+  labels.join(" < ")
+}
+
+const two_maps = """
+  type App config sessions, type Map table, type Array items[], type Text, type User
+  new 1 App 8, root app 1
+  new 2 Map 8, set 1 config 2, new 3 Array 8, set 2 table 3
+  new 4 Map 8, set 1 sessions 4, new 5 Array 8, set 4 table 5
+  new 6 Text 99999, set 3 items[0] 6
+  """
+
+test "of two maps that look alike, the chain leads to the one that swells" {
+  found = scene(two_maps, i => "new {i} Text 10, set 5 items[{i}] {i}")
+  expect found.chain_of("Text") == "Array.items[] < Map.table* < App.sessions < root app"
+}
+
+test "two leaks through the same kind of map each lead to their own" {
+  found = scene(
+    two_maps,
+    i => "new {i} Text 500, set 3 items[{i}] {i}, new 1{i} User 10, set 5 items[{i}] 1{i}",
+  )
+  expect found.chain_of("Text") == "Array.items[] < Map.table* < App.config < root app"
+  expect found.chain_of("User") == "Array.items[] < Map.table* < App.sessions < root app"
+}
+
+test "a second holder of the same leak is named too" {
+  found = scene(
+    two_maps,
+    i => "new {i} Text 10, set 3 items[{i}] {i}, new 1{i} Text 50, set 5 items[{i}] 1{i}",
+  )
+  expect found.chain_of("Text")
+    == "Array.items[] < Map.table* < App.sessions (App.config) < root app"
+}
+
+test "a linked list's loop is taken once" {
+  found = scene(
+    "type List head, type Node next value, type Text, new 1 List 8, root queue 1, new 99 Node 8, set 1 head 99",
+    i => "new {i} Node 8, set {i} next {i - 1}, set 1 head {i}, new 1{i} Text 8, set {i} value 1{i}",
+  )
+  expect found.chain_of("Text") == "Node.value < Node.next < List.head* < root queue"
+}
+
+test "the search backs out of a cycle of types" {
+  found = scene(
+    "type A b, type B a, new 99 A 8, root first 99",
+    i => "new {i} A 8, new 1{i} B 8, set {i - 1} b 1{i}, set 1{i} a {i}",
+  )
+  expect found.chain_of("A") == "root first* (B.a)"
+  expect found.chain_of("B") == "A.b < root first* (B.a)"
+}
+
+test "a back pointer isn't taken for an owner" {
+  found = scene(
+    "type Bus listeners[], type Listener bus, new 1 Bus 8, root bus 1",
+    i => "new {i} Listener 8, set {i} bus 1, set 1 listeners[{i}] {i}",
+  )
+  expect found.chain_of("Listener") == "Bus.listeners[] < root bus*"
+  expect found.chain_of("Bus") == "no growth"
+}
+
+test "one buffer that keeps growing is its own container" {
+  found = scene(
+    "type Log buffer, type Bytes, new 1 Log 8, root log 1",
+    i => "new {i} Bytes {i}, set 1 buffer {i}",
+  )
+  expect found.chain_of("Bytes") == "Log.buffer* < root log"
+}
+
+test "an array of roots can be the container" {
+  found = scene("type Handle", i => "new {i} Handle 8, root handles[{i}] {i}")
+  expect found.chain_of("Handle") == "root handles[]*"
+}
+
+test "in any heap, each live type's chain is unbroken, and made of real pointers" (
+  seed: u64,
+  pace: u8,
+) {
+  var rng = random.new(seed), plain = Model {}
+  for _ in 0..14 {
+    for _ in 0..pace % 30 { plain.random_step(edit rng) }
+    plain.collect()
+  }
+
+  found = replayed(plain.lines)
+  leads = Leads.new(found.schema, found.history)
+  edges = plain.pointers.map(pointer => plain.edge(pointer))
+  for name in Set.of(plain.things.values().map(thing => thing.type_name)) {
+    finding = Finding { type_id: found.schema.find_type(name), trend: Trend { verdict: :uneven } }
+    var held: Text? = name
+    for step in leads.chain(finding) {
+      target = held else panic("the chain goes on past a root")
+      label = found.schema.fields[step.link.field].label
+      edge = edges.first_where(each => each.label == label and each.target == target)
+        else panic("no {label} points at a {target}")
+      held = edge.owner
+    }
+
+    expect held is none
+  }
+}
