@@ -51,7 +51,7 @@ fn finding_text(schema: Schema, history: History, leads: Leads, finding: Finding
     :steady =>
       "gaining {rate_text(climb.per_collection)} a collection from collection {climb.start + 1}"
     :leveled_off => "level since collection {history.collections - finding.trend.level_for}"
-    :uneven => "its floor up by {climb.gain().with_commas()} in uneven steps"
+    :uneven => "its floor up by {climb.gain().with_commas()} in all"
     :no_growth => panic("a finding has grown")
   }
 

@@ -18,6 +18,31 @@ expect_text() {
   grep -qF -- "$2" "$1" || { echo "expected '$2' in $1, but got: $(cat "$1")"; exit 1; }
 }
 
+shop="$(dirname "$0")/../examples/shop.sh"
+
+# The shop's orders leak, and the map that holds them is told apart from the other two.
+sh "$shop" > shop.trace
+expect_exit 1 "$PROGRAM" shop.trace
+sed -n '/^STEADY LEAKS/,/^GREW/p' out > leaks
+test "$(sed -n 's/: .* bytes, gaining .*//p' leaks | xargs)" = 'Order String Entry'
+test "$(grep -c 'Checkout.pending' leaks)" = 3
+test "$(grep -c 'HashMap.table  *CONTAINER' leaks)" = 3
+expect_text out 'Product: 1,200,000 bytes, level since'
+
+# In what's printed for each collection, the types and the fields both add up to the live bytes.
+expect_exit 1 "$PROGRAM" --summaries < shop.trace
+awk '
+  function finish() { if (types != live || fields != live) exit 1 }
+  /^Collection/ { finish(); live = $3; types = fields = 0; seen++; next }
+  /^    <- / { fields += $(NF - 3); next }
+  /^  / { types += $2; next }
+  { finish(); exit seen != 240 }
+' out
+
+sh "$shop" 240 500 mended > mended.trace
+expect_exit 0 "$PROGRAM" mended.trace
+expect_text out 'No steady leaks.'
+
 printf 'gc\nfree 1\n' > bad.trace
 expect_exit 2 "$PROGRAM" bad.trace
 expect_text err 'line 2'

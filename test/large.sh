@@ -1,0 +1,36 @@
+#!/bin/sh
+# Runs the built program on the shapes of heap that could make it slow, or overflow its stack.
+set -eu
+
+# Reads a trace, and checks that it has a leak and that the report has the given text.
+expect_leak() {
+  code=0
+  "$PROGRAM" > out || code=$?
+  test "$code" = 1 && grep -qF -- "$1" out || { echo "expected '$1' in:"; head -20 out; exit 1; }
+}
+
+# A list that's two million objects deep.
+awk 'BEGIN {
+  print "type Node next"
+  for (i = 1; i <= 2000000; i++) {
+    print "new", i, "Node 16\nset", i, "next", (i > 1 ? i - 1 : "null") "\nroot head", i
+    if (i % 100000 == 0) print "gc"
+  }
+}' | expect_leak 'Node: 32,000,000 bytes, gaining 1,600,000 a collection'
+
+# A million collections.
+awk 'BEGIN {
+  print "type Buffer"
+  for (i = 1; i <= 1000000; i++) print "new", i, "Buffer", i "\nroot log", i "\ngc"
+}' | expect_leak 'Buffer: 1,000,000 bytes, gaining 1.00 a collection'
+
+# A chain through 50,000 types.
+awk 'BEGIN {
+  for (i = 1; i <= 50000; i++) {
+    print "type T" i, "next\nnew", i, "T" i, 8
+    if (i > 1) print "set", i - 1, "next", i; else print "root first 1"
+  }
+  print "type Buffer"
+  for (i = 50001; i <= 50012; i++) print "new", i, "Buffer", i "\nset 50000 next", i "\ngc"
+}' | expect_leak 'T50000.next  CONTAINER'
+test "$(grep -c '<-' out)" = 50001
