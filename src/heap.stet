@@ -1,29 +1,22 @@
-// A simulated heap with a mark-and-sweep collector. An object's bytes are only counted, so it takes
-// up no more room here than its pointers need.
+// A simulated heap with a mark-and-compact collector. An object's bytes are only counted, so it
+// takes up no more room here than its pointers need.
 import ./schema { FieldId, Schema, TypeId }
 import ./trace { ObjectId }
 
+// An object's position in the heap, which is good until the next collection.
 pub type Address = index of Heap.objects
 
 // The pointers that have no slot, by their field and index. It has no entry for a null, so an array
 // needs no length, and may be as sparse as a hash table.
 type Table = Map<(FieldId, u64), Address>
 
-type Object {
-  id: ObjectId,
-  bytes: Size,
-  type_id: TypeId,
-  first_slot: u32,
-  elements: Box<Table>? = none,
-}
+type Object { bytes: Size, type_id: TypeId, first_slot: u32, elements: Box<Table>? = none }
 
 pub type Heap {
-  objects: List<Object> = [],
+  objects: List<Object> = [],  // From the oldest to the newest.
+  ids: Set<ObjectId> = Set(),  // In the same order, so an id's position is its object's address.
   slots: List<Address?> = [],  // Each object's plain fields, side by side.
   roots: Table = Map(),
-  addresses: Map<ObjectId, Address> = Map(),
-  in_use: List<Address> = [],
-  free_by_slot_count: List<List<Address>> = [],  // A dead object is reused along with its slots.
   pub readonly bytes_in_use: Size = 0,
 }
 
@@ -49,32 +42,19 @@ pub fn HeapError.message(self) -> Text {
 pub fn Heap.new() -> Heap { Heap {} }
 
 pub fn Heap.find(self, id: ObjectId) -> Address {
-  @addresses.get(id) else fail HeapError.no_such_object(id)
+  Address(@ids.position(id) else fail HeapError.no_such_object(id))
 }
 
 pub fn Heap.type_of(self, address: Address) -> TypeId { @objects[address].type_id }
 
 // Adds an object whose pointers are all null.
 pub fn Heap.allocate(edit self, schema: Schema, id: ObjectId, type_id: TypeId, bytes: Size) {
-  if @addresses.has(id) { fail HeapError.id_in_use(id) }
   bytes_in_use = Size.of(@bytes_in_use + bytes) else fail HeapError.too_large
-  slot_count = schema.types[type_id].slot_fields.size
-  @free_by_slot_count.grow_to(slot_count + 1, [])
-  address = if @free_by_slot_count[slot_count].pop() is some(dead) {
-    first_slot = @objects[dead].first_slot
-    @slots[first_slot..Int(first_slot) + slot_count].fill(none)
-    @objects[dead] = Object { id, bytes, type_id, first_slot }
-    dead
-  } else {
-    fresh = Address(u32.of(@objects.size) else fail HeapError.too_large)
-    first_slot = u32.of(@slots.size) else fail HeapError.too_large
-    @slots.grow_by(slot_count, none)
-    @objects.push(Object { id, bytes, type_id, first_slot })
-    fresh
-  }
-
-  @addresses[id] = address
-  @in_use.push(address)
+  first_slot = u32.of(@slots.size) else fail HeapError.too_large
+  if @objects.size > u32.max_value() { fail HeapError.too_large }
+  if not @ids.add(id) { fail HeapError.id_in_use(id) }
+  @slots.grow_by(schema.types[type_id].slot_fields.size, none)
+  @objects.push(Object { bytes, type_id, first_slot })
   @bytes_in_use = bytes_in_use
 }
 
@@ -114,7 +94,7 @@ fn set_entry(edit table: Table, field: FieldId, index: u64, target: Address?) {
 // Frees every object that no root leads to, and returns the others in breadth-first order.
 pub fn Heap.collect(edit self, schema: Schema) -> List<Reached> {
   var marking = @mark(schema)
-  @sweep(schema, marking.is_marked)
+  if marking.reached.size < @objects.size { @compact(schema, marking.is_marked) }
   take marking.reached
 }
 
@@ -123,7 +103,7 @@ type Marking { is_marked: List<Bool>, reached: List<Reached> }
 // `reached` is the queue as well as the result, so a long list of objects needs no deep stack.
 fn Heap.mark(self, schema: Schema) -> Marking {
   var marking = Marking { is_marked: List.filled(@objects.size, false), reached: [] }
-  marking.reached.reserve(@in_use.size)
+  marking.reached.reserve(@objects.size)
   for (root, _), target in @roots { marking.reach(@objects, target, root, none) }
 
   var position = 0
@@ -159,15 +139,45 @@ inline fn Marking.reach(
   @reached.push(Reached { address, type_id: object.type_id, bytes: object.bytes, field, parent })
 }
 
-fn Heap.sweep(edit self, schema: Schema, is_marked: [Bool]) {
-  for address in @in_use {
-    if is_marked[Int(address)] { continue }
-    edit object = @objects[address]
-    object.elements = none
-    @addresses.swap_remove(object.id)
-    @bytes_in_use -= object.bytes
-    @free_by_slot_count[schema.types[object.type_id].slot_fields.size].push(address)
+// Slides the live objects together, in the same order. If they were left scattered among the newer
+// garbage, each later marking would miss the cache at nearly every one.
+fn Heap.compact(edit self, schema: Schema, is_marked: [Bool]) {
+  var live_count = 0
+  var moved_to = List.filled(is_marked.size, Address(0))
+  for position, is_live in is_marked {
+    moved_to[position] = Address(live_count)
+    live_count += Int(is_live)
   }
 
-  @in_use.retain(address => is_marked[Int(address)])
+  var slot_count = 0
+  for position, is_live in is_marked {
+    edit object = @objects[Address(position)]
+    if not is_live {
+      @bytes_in_use -= object.bytes
+      continue
+    }
+
+    old_first_slot = Int(object.first_slot)
+    object.first_slot = u32(slot_count)
+    for slot in 0..schema.types[object.type_id].slot_fields.size {
+      @slots[slot_count] = @slots[old_first_slot + slot].map(target => moved_to[Int(target)])
+      slot_count += 1
+    }
+
+    if edit object.elements is some(elements) { redirect(edit elements, moved_to) }
+    @objects.swap(Int(moved_to[position]), position)
+  }
+
+  @objects.truncate(live_count)
+  @slots.truncate(slot_count)
+  redirect(edit @roots, moved_to)
+  var position = 0
+  @ids.retain(_ => {
+    position += 1
+    is_marked[position - 1]
+  })
+}
+
+fn redirect(edit table: Table, moved_to: [Address]) {
+  for entry in 0..table.size { table.value_at(entry) = moved_to[Int(table.value_at(entry))] }
 }

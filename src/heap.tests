@@ -52,7 +52,7 @@ test "an object is credited to the pointer nearest a root" {
     == [(world.root, none), (next, 0), (items, 0)]
 }
 
-test "a reused object keeps none of its old pointers" {
+test "a new object has none of the pointers of the dead one whose id it takes" {
   var world = nodes(3)
   world.link(1, next, 3)
   world.link(2, next, 3)
@@ -60,7 +60,7 @@ test "a reused object keeps none of its old pointers" {
   expect world.collect() == [1, 3]
   world.add(2)
   world.link(1, next, 2)
-  expect world.collect() == [1, 2] and world.heap.objects.size == 3
+  expect world.collect() == [1, 2] and world.heap.objects.size == 2 and world.heap.slots.size == 2
 }
 
 test "an id can't be used twice, and the bytes can't overflow" {

@@ -32,10 +32,10 @@ pub fn Replay.run_line(edit self, line: [u8]) -> Summary? {
 fn Replay.address_of(self, target: ObjectId?) -> Address? { @heap.find(try target) }
 
 fn Replay.collect(edit self) -> Summary {
-  // The heap keeps its own count, of what was allocated less what was swept.
+  // The heap keeps its own count, of what was allocated less what was freed.
   claim result.bytes_by_type.sum() == @heap.bytes_in_use
 
   totals = summary.summarize(@heap.collect(@schema), @schema.types.size)
-  if totals.live_bytes != @heap.bytes_in_use { panic("the marking and the sweep disagree") }
+  if totals.live_bytes != @heap.bytes_in_use { panic("the marking and the heap disagree") }
   totals
 }
