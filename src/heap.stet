@@ -93,37 +93,147 @@ fn set_entry(edit table: Table, field: FieldId, index: u64, target: Address?) {
 
 // Frees every object that no root leads to, and returns the others in breadth-first order.
 pub fn Heap.collect(edit self, schema: Schema) -> List<Reached> {
+  // Nothing is listed that a root doesn't lead to, nothing twice, and nothing is missed.
+  claim (old self).bears_out(schema, result)
+  claim has_no_repeats(result)
+  claim (old self).stays_within(schema, result)
+
   var marking = @mark(schema)
   if marking.reached.size < @objects.size { @compact(schema, marking.is_marked) }
   take marking.reached
 }
 
+// Whether that root, or that field of the source, points at the target.
+spec fn Heap.points(
+  self,
+  schema: Schema,
+  source: Address?,
+  field: FieldId,
+  target: Address,
+) -> Bool {
+  address = source else return has_entry(@roots, field, target)
+  object = @objects.get(Int(address)) else return false
+  info = schema.types.get(Int(object.type_id)) else return false
+  if object.elements is some(elements) and has_entry(elements, field, target) { return true }
+  any slot, slot_field in info.slot_fields {
+    slot_field == field and @slots.get(object.first_slot + slot) is some(held) and held == target
+  }
+}
+
+pub spec fn Heap.has_pointer(self, schema: Schema, field: FieldId, target_type: TypeId) -> Bool {
+  any source: Address?, target: Address {
+    @points(schema, source, field, target)
+      and @objects.get(Int(target)) is some(object)
+      and object.type_id == target_type
+  }
+}
+
+spec fn has_entry(table: Table, field: FieldId, target: Address) -> Bool {
+  any key, held in table { key.0 == field and held == target }
+}
+
+// Whether each entry describes its object, and a pointer to it from a root or an earlier entry.
+pub spec fn Heap.bears_out(self, schema: Schema, reached: [Reached]) -> Bool {
+  every position, each in reached {
+    @objects.get(Int(each.address)) is some(object)
+      and object.type_id == each.type_id
+      and object.bytes == each.bytes
+      and match each.parent {
+        none => @points(schema, none, each.field, each.address)
+        some(parent) =>
+          parent < position and @points(schema, reached[parent].address, each.field, each.address)
+      }
+  }
+}
+
+pub spec fn has_no_repeats(reached: [Reached]) -> Bool {
+  every later, each in reached {
+    every earlier in 0..later { reached[earlier].address != each.address }
+  }
+}
+
+spec fn lists(reached: [Reached], address: Address) -> Bool {
+  any each in reached { each.address == address }
+}
+
+// Whether every pointer from a root or from a listed object leads to a listed object.
+pub spec fn Heap.stays_within(self, schema: Schema, reached: [Reached]) -> Bool {
+  every field: FieldId, target: Address {
+    (if @points(schema, none, field, target) { lists(reached, target) }) and every each in reached {
+      if @points(schema, each.address, field, target) { lists(reached, target) }
+    }
+  }
+}
+
+spec fn Marking.has(self, address: Address) -> Bool { @is_marked.get(Int(address)) == true }
+
+spec fn Marking.covers(self, heap: Heap, schema: Schema, source: Address?) -> Bool {
+  every field: FieldId, target: Address {
+    if heap.points(schema, source, field, target) { @has(target) }
+  }
+}
+
 type Marking { is_marked: List<Bool>, reached: List<Reached> }
+  claim has_no_repeats(@reached)
+  claim every address: Address { @has(address) == lists(@reached, address) }
 
 // `reached` is the queue as well as the result, so a long list of objects needs no deep stack.
 fn Heap.mark(self, schema: Schema) -> Marking {
+  claim @bears_out(schema, result.reached)
+  claim @stays_within(schema, result.reached)
+
   var marking = Marking { is_marked: List.filled(@objects.size, false), reached: [] }
   marking.reached.reserve(@objects.size)
-  for (root, _), target in @roots { marking.reach(@objects, target, root, none) }
+  marking.scan_roots(self, schema)
 
   var position = 0
   while position < marking.reached.size {
-    parent = u32(position)
-    object = @objects[marking.reached[position].address]
-    for slot, field in schema.types[object.type_id].slot_fields {
-      if @slots[object.first_slot + slot] is some(target) {
-        marking.reach(@objects, target, field, parent)
-      }
+    invariant @bears_out(schema, marking.reached)
+    invariant marking.covers(self, schema, none)
+    invariant position <= marking.reached.size
+    invariant every done in 0..position {
+      marking.covers(self, schema, marking.reached[done].address)
     }
 
-    if object.elements is some(elements) {
-      for (field, _), target in elements { marking.reach(@objects, target, field, parent) }
-    }
-
+    marking.scan_object(self, schema, u32(position))
     position += 1
   }
 
   marking
+}
+
+fn Marking.scan_roots(edit self, heap: Heap, schema: Schema) {
+  proved require heap.bears_out(schema, @reached)
+  claim heap.bears_out(schema, @reached)
+  claim @covers(heap, schema, none)
+
+  for (root, _), target in heap.roots { @reach(heap.objects, target, root, none) }
+}
+
+inline fn Marking.scan_object(edit self, heap: Heap, schema: Schema, position: u32) {
+  proved require position < @reached.size and heap.bears_out(schema, @reached)
+  claim heap.bears_out(schema, @reached)
+  claim @covers(heap, schema, (old @reached)[position].address)
+  claim @reached.size >= (old @reached).size
+  claim every earlier, each in old @reached { @reached[earlier] == each }
+  claim every address: Address {
+    if (old self).has(address) { @has(address) }
+  }
+
+  object = heap.objects[@reached[position].address]
+  for slot, field in schema.types[object.type_id].slot_fields {
+    invariant every done in 0..slot {
+      if heap.slots.get(object.first_slot + done) is some(some(target)) { @has(target) }
+    }
+
+    if heap.slots[object.first_slot + slot] is some(target) {
+      @reach(heap.objects, target, field, position)
+    }
+  }
+
+  if object.elements is some(elements) {
+    for (field, _), target in elements { @reach(heap.objects, target, field, position) }
+  }
 }
 
 inline fn Marking.reach(

@@ -34,6 +34,7 @@ fn Replay.address_of(self, target: ObjectId?) -> Address? { @heap.find(try targe
 fn Replay.collect(edit self) -> Summary {
   // The heap keeps its own count, of what was allocated less what was freed.
   claim result.bytes_by_type.sum() == @heap.bytes_in_use
+  claim every link, _ in result.links { (old @heap).has_pointer(@schema, link.field, link.target) }
 
   totals = summary.summarize(@heap.collect(@schema), @schema.types.size)
   if totals.live_bytes != @heap.bytes_in_use { panic("the marking and the heap disagree") }

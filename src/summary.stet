@@ -28,10 +28,22 @@ pub data Summary { live_bytes: Int, bytes_by_type: List<Int>, links: Map<Link, L
 // An object, and all that was first reached through it.
 type Tree { bytes: Int = 0, type_bits: u64 = 0 }
 
+pub spec fn was_followed(link: Link, reached: [Reached]) -> Bool {
+  any each in reached { each.field == link.field and each.type_id == link.target }
+}
+
 pub fn summarize(reached: [Reached], type_count: Size) -> Summary {
   claim result.live_bytes == reached.sum(each => each.bytes)
   claim result.bytes_by_type.sum() == result.live_bytes
   claim result.links.values().sum(total => total.bytes) == result.live_bytes
+
+  // Each type gets the bytes of its own objects, and no link is made up.
+  claim result.bytes_by_type.size == type_count
+  claim every number, bytes in result.bytes_by_type {
+    bytes == reached.sum(each => if Int(each.type_id) == number { each.bytes } else { 0 })
+  }
+
+  claim every link, _ in result.links { was_followed(link, reached) }
 
   var live_bytes = 0, bytes_by_type = List.filled(type_count, 0)
   for each in reached {
