@@ -2,7 +2,7 @@
 import ./growth { Verdict }
 import ./history { Finding, History }
 import ./schema { Schema, TypeId }
-import ./summary { Link, TypeFilter }
+import ./summary { Link, Summary, TypeFilter }
 
 // A link, with the evidence for following it.
 data Lead {
@@ -17,6 +17,33 @@ data Lead {
 
 // The leads, by the type that they point at.
 pub type Leads { by_target: List<List<Lead>> }
+  claim every number, leads in @by_target {
+    every lead in leads { Int(lead.link.target) == number }
+  }
+
+spec fn Leads.has(self, lead: Lead) -> Bool { @by_target.any(leads => leads.has(lead)) }
+
+// Whether each lead is a link of the graph, and has its field's owner.
+pub spec fn Leads.come_from(self, schema: Schema, graph: Summary) -> Bool {
+  every leads in @by_target {
+    every lead in leads {
+      graph.links.has(lead.link) and lead.owner == owner_of(schema, lead.link)
+    }
+  }
+}
+
+spec fn owner_of(schema: Schema, link: Link) -> TypeId? {
+  schema.fields.get(Int(link.field))?.owner
+}
+
+// Whether the steps are links of the graph that lead from a type to a root, with no gap.
+pub spec fn is_unbroken(steps: [Step], start: TypeId, schema: Schema, graph: Summary) -> Bool {
+  steps.size > 0
+    and (every step in steps { graph.links.has(step.link) })
+    and steps[0].link.target == start
+    and (every i in 1..steps.size { owner_of(schema, steps[i - 1].link) == steps[i].link.target })
+    and owner_of(schema, steps[steps.size - 1].link) is none
+}
 
 pub data Step {
   link: Link,
@@ -25,6 +52,8 @@ pub data Step {
 }
 
 pub fn Leads.new(schema: Schema, history: History) -> Leads {
+  claim result.come_from(schema, history.latest)
+
   var by_target = List.filled(schema.types.size, List<Lead>())
   for link, total in history.latest.links {
     series = history.links[link]
@@ -50,6 +79,10 @@ pub fn Leads.new(schema: Schema, history: History) -> Leads {
 
 // Returns the links from the type that grew to a root.
 pub fn Leads.chain(self, finding: Finding) -> List<Step> {
+  claim every schema: Schema, graph: Summary {
+    if @come_from(schema, graph) { is_unbroken(result, finding.type_id, schema, graph) }
+  }
+
   path = @path_to_root(finding)
   on_path = Set.of(path.map(lead => lead.link))
   path.map(lead => Step {
@@ -71,10 +104,23 @@ pub fn container_position(chain: [Step]) -> Int {
 // Searches depth first, taking the strongest lead each time. It enters a type only once, but may
 // take one loop there, such as the `next` of a growing list.
 fn Leads.path_to_root(self, finding: Finding) -> List<Lead> {
+  claim every lead in result { @has(lead) }
+  claim result.size > 0 and result[0].link.target == finding.type_id
+  claim every i in 1..result.size { result[i - 1].owner == result[i].link.target }
+  claim result[result.size - 1].owner is none
+
   var is_entered = List.filled(@by_target.size, false)
   var has_looped = List.filled(@by_target.size, false)
   var path = List<Lead>(), current = finding.type_id
   loop {
+    invariant every lead in path { @has(lead) }
+    invariant every i in 1..path.size { path[i - 1].owner == path[i].link.target }
+    invariant if path.size == 0 {
+      current == finding.type_id
+    } else {
+      path[0].link.target == finding.type_id and path[path.size - 1].owner == current
+    }
+
     is_entered[Int(current)] = true
     open = @by_target[Int(current)].filter(
       lead => lead.may_hold(finding) and match lead.owner {
