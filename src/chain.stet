@@ -57,14 +57,14 @@ pub fn Leads.new(schema: Schema, history: History) -> Leads {
   var by_target = List.filled(schema.types.size, List<Lead>())
   for link, total in history.latest.links {
     series = history.links[link]
-    direct = growth.assess(series.bytes)
-    deep = growth.assess(series.largest_tree)
+    direct = growth.assess(series.bytes.list())
+    deep = growth.assess(series.largest_tree.list())
     by_target[Int(link.target)].push(Lead {
       link,
       owner: schema.fields[link.field].owner,
       types_below: total.types_below,
       pointer_growth: if total.objects > 1 {
-        growth.assess(series.objects).verdict
+        growth.assess(series.objects.list()).verdict
       } else {
         :no_growth
       },

@@ -18,8 +18,9 @@ fn history_of(rows: [List<Int>]) -> History {
 
 test "a type's gaps are zeros, and a link's are left out once it has appeared" {
   history = history_of([[5], [5, 0], [5, 7], [5, 0], [0, 9]])
-  expect history.bytes_by_type == [[5, 5, 5, 5], [0, 0, 7, 0, 9]]
-  expect history.links.values().map(series => series.bytes) == [[5, 5, 5, 5], [0, 0, 7, 9]]
+  expect history.bytes_by_type.values().map(series => series.list())
+    == [[5, 5, 5, 5], [0, 0, 7, 0, 9]]
+  expect history.links.values().map(series => series.bytes.list()) == [[5, 5, 5, 5], [0, 0, 7, 9]]
 }
 
 test "growing types are ranked, and one that was freed at the end is left out" {

@@ -24,6 +24,12 @@ awk 'BEGIN {
   for (i = 1; i <= 1000000; i++) print "new", i, "Buffer", i "\nroot log", i "\ngc"
 }' | expect_leak 'Buffer: 1,000,000 bytes, gaining 1.00 a collection'
 
+# A root of a new name at each of 200,000 collections.
+awk 'BEGIN {
+  print "type Buffer"
+  for (i = 1; i <= 200000; i++) print "new", i, "Buffer", i "\nroot r" i, i "\ngc\nroot r" i, "null"
+}' | expect_leak 'root r200000  CONTAINER'
+
 # A chain through 50,000 types.
 awk 'BEGIN {
   for (i = 1; i <= 50000; i++) {
