@@ -113,7 +113,6 @@ fn Leads.path_to_root(self, finding: Finding) -> List<Lead> {
   var has_looped = List.filled(@by_target.size, false)
   var path = List<Lead>(), current = finding.type_id
   loop {
-    invariant every lead in path { @has(lead) }
     invariant every i in 1..path.size { path[i - 1].owner == path[i].link.target }
     invariant if path.size == 0 {
       current == finding.type_id

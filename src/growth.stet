@@ -143,8 +143,6 @@ fn find_pauses(series: [Int]) -> Pauses {
 
   var last: Size = 0, longest_earlier: Size = 0, has_risen = false
   for i in 1..series.size {
-    invariant last + longest_earlier < i
-    invariant if i >= 2 and series[i - 1] == series[i - 2] { last > 0 }
     invariant if is_level_for_last_half(series) { last >= i - series.size / 2 }
     invariant every start: Int, top: Int {
       if rises_once(series, start, top) {

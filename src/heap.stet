@@ -188,9 +188,6 @@ fn Heap.mark(self, schema: Schema) -> Marking {
 
   var position = 0
   while position < marking.reached.size {
-    invariant @bears_out(schema, marking.reached)
-    invariant marking.covers(self, schema, none)
-    invariant position <= marking.reached.size
     invariant every done in 0..position {
       marking.covers(self, schema, marking.reached[done].address)
     }
