@@ -1,3 +1,68 @@
 # Growing Heap Detective
 
-Replays an allocation trace, and follows steady growth back to the container responsible.
+Finds slow leaks in an allocation trace. It replays the trace on a simulated heap, and boils each collection down to a small graph of which types point at which. Then it names the types that keep growing, and follows each back to the container responsible.
+
+    stet build -o tmp/heap-detective
+    examples/shop.sh | tmp/heap-detective
+
+The example is a made-up shop with three hash maps, one of which is never emptied. Its report begins:
+
+    240 collections, ending with 2,837,122 live bytes.
+
+    STEADY LEAKS
+
+    Order: 290,760 bytes, gaining 1,201 a collection from collection 1 (score 100)
+      <- Entry.value       growing
+      <- Buckets.slots[]   growing
+      <- HashMap.table     CONTAINER: the Buckets here
+      <- Checkout.pending
+      <- Shop.checkout
+      <- root shop
+
+Each `<-` is a field that points at what's above it. `growing` means that there are more and more of those pointers, and the container is where that stops. `see also` names another field that steady growth hangs from. A second section lists the types that grew but not steadily, such as the shop's cache, which filled up.
+
+    heap-detective [--summaries] [TRACE]
+
+It reads standard input if TRACE is missing or `-`. `--summaries` also prints each collection's bytes by type and by field. It exits with 0 if there's no steady leak, 1 if there is one, and 2 if it can't finish, as after a mistake in the trace.
+
+## The trace
+Each line is one event, and a word that begins with `#` starts a comment.
+
+    type Cache name entries[]  # a type and its pointer fields; [] marks an array
+    type Text
+    new 1 Cache 48             # allocates object 1, of 48 bytes, with null fields
+    new 0x2f Text 100
+    root cache 1               # a root needs no declaration
+    root stack[0] 0x2f         # and can be an array too
+    set 1 entries[7] 0x2f      # an index is any number, so it can be a hash key
+    set 1 name null
+    gc                         # collects, and takes a summary
+
+Ids and indexes are below 2^64, in decimal or hex. An id can be used again once its object has been collected. The heap can hold 2^56 bytes, which are only counted, and 2^32 objects.
+
+## How growth is scored
+A busy service rises and falls, but only a leak keeps lifting the bottom of the troughs. So the collections are cut into 12 equal stretches (or one for each, if there are fewer), and a type's *floor* in a stretch is its lowest total there. Its score is the percentage of the pairs of stretches in which the later floor is higher. A steady leak:
+
+- scores 90 or more, over the whole trace or over its second half
+- is still climbing at the end, at a quarter of its average pace or more
+- doesn't end in a level run that's longer than every other since it first rose.
+
+It takes 6 collections to get a verdict, and a dozen or more of the service's own cycles to see a small leak beneath them. A chain is a path among types and not among objects, so where containers share their types, it's the likeliest path and not a certain one.
+
+## What's proved
+- The marking lists every object that a root leads to, each once, and no others.
+- Each type's total is the bytes of its marked objects. The totals by type add up exactly to the live bytes, and so do those by field.
+- A series of totals isn't called steady if it rises once, in a jump or over consecutive collections, and then stays level. Nor is one that's level for its last half, whatever came before.
+- Every link in a summary was a pointer in the heap at that collection. Every link in a chain is in the last summary, and they run unbroken from the type to a root.
+- No line can crash the parser.
+
+At each collection, the program also checks that the live bytes equal what was allocated less what was freed.
+
+## What's only tested
+- That the simulated heap holds what the trace says, through stores and compaction. It's compared with a plain model on random traces, and so are the chains and the names in them.
+- That leaks are found: even ones, late ones, batched ones, and those under noise or a sawtooth. Also that noise, waves and warm-ups aren't taken for leaks.
+- That the chain chosen leads to the right container, and that the search always finds one.
+- Gathering each type's totals into a series, the error messages, and the printed text.
+
+## Speed
+Memory goes to the objects that haven't been collected, and to a few numbers for each type and link at each collection. The trace is read a line at a time. `examples/shop.sh 400 10000` makes 20 million lines (480 MB), which replay in about 10 seconds and 75 MB.
