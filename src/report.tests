@@ -1,0 +1,203 @@
+import ./replay { Replay }
+
+// The report on a trace whose lines are separated by commas or newlines.
+fn report_of(trace: Str) -> Text {
+  var replay = Replay.new(), history = History.new()
+  for line in trace.replace("\n", ",").split(',') {
+    if replay.run_line(line) is some(summary) { history.record(summary) }
+  }
+
+  findings_text(replay.schema, history, history.findings())
+}
+
+// Runs `setup`, and then rounds 1 to 6, each of which ends in a collection.
+fn report_after(setup: Str, round: fn(Int) -> Text) -> Text {
+  report_of("{setup}, " + List.filled_by(6, i => "{round(i + 1)}, gc").join(", "))
+}
+
+const server = """
+  type Server sessions, type Session history, type List items[], type Event
+  new 1 Server 16, root server 1, new 2 List 32, set 1 sessions 2
+  """
+
+// Puts a new session, whose history has one event, in a list.
+fn add_session(list: Int, i: Int) -> Text {
+  """
+    new 1{i} Session 40, set {list} items[{i}] 1{i}, new 2{i} List 32, set 1{i} history 2{i}
+    new 3{i} Event 100, set 2{i} items[0] 3{i}
+    """
+}
+
+test "a list that grows inside a list" {
+  setup = "{server}, new 3 Session 40, set 2 items[0] 3, new 4 List 32, set 3 history 4"
+  expect report_after(setup, i => "new 1{i} Event 100, set 4 items[{i}] 1{i}") == """
+    6 collections, ending with 720 live bytes.
+
+    STEADY LEAKS
+
+    Event: 600 bytes, gaining 100 a collection from collection 1 (score 100)
+      <- List.items[]     growing
+      <- Session.history  CONTAINER: the List here
+      <- List.items[]
+      <- Server.sessions
+      <- root server
+
+    """
+}
+
+test "a list that gains ever more lists" {
+  expect report_after(server, i => add_session(2, i)) == """
+    6 collections, ending with 1,080 live bytes.
+
+    STEADY LEAKS
+
+    Event: 600 bytes, gaining 100 a collection from collection 1 (score 100)
+      <- List.items[]     growing
+      <- Session.history  growing
+      <- List.items[]     growing
+      <- Server.sessions  CONTAINER: the List here
+      <- root server
+
+    Session: 240 bytes, gaining 40 a collection from collection 1 (score 100)
+      <- List.items[]     growing
+      <- Server.sessions  CONTAINER: the List here
+      <- root server
+
+    List: 224 bytes, gaining 32 a collection from collection 1 (score 100)
+      <- Session.history  growing
+      <- List.items[]     growing
+      <- Server.sessions  CONTAINER: the List here
+      <- root server
+
+    """
+}
+
+const two_tenants = """
+  type App tenants, type Tenant orders, type HashMap table, type Buckets slots[]
+  type Entry value, type Order
+  new 1 App 16, root app 1, new 2 HashMap 48, set 1 tenants 2, new 3 Buckets 256, set 2 table 3
+  new 4 Tenant 40, new 5 Entry 32, set 3 slots[0] 5, set 5 value 4
+  new 6 HashMap 48, set 4 orders 6, new 7 Buckets 256, set 6 table 7
+  new 8 Tenant 40, new 9 Entry 32, set 3 slots[1] 9, set 9 value 8
+  new 10 HashMap 48, set 8 orders 10, new 11 Buckets 256, set 10 table 11
+  """
+
+fn add_order(buckets: Int, i: Int) -> Text {
+  "new 10{i} Order 120, new 20{i} Entry 32, set {buckets} slots[{i}] 20{i}, set 20{i} value 10{i}"
+}
+
+test "a map that grows inside a map" {
+  expect report_after(two_tenants, i => add_order(11, i)) == """
+    6 collections, ending with 1,984 live bytes.
+
+    STEADY LEAKS
+
+    Order: 720 bytes, gaining 120 a collection from collection 1 (score 100)
+      <- Entry.value      growing
+      <- Buckets.slots[]  growing
+      <- HashMap.table    CONTAINER: the Buckets here
+      <- Tenant.orders
+      <- Entry.value
+      <- Buckets.slots[]
+      <- HashMap.table
+      <- App.tenants
+      <- root app
+
+    Entry: 256 bytes, gaining 32 a collection from collection 1 (score 100)
+      <- Buckets.slots[]  growing
+      <- HashMap.table    CONTAINER: the Buckets here
+      <- Tenant.orders
+      <- Entry.value
+      <- Buckets.slots[]
+      <- HashMap.table
+      <- App.tenants
+      <- root app
+
+    """
+}
+
+test "a list that grows directly inside a list" {
+  setup = """
+    type Sheet rows, type List items[], type Cell
+    new 1 Sheet 16, root sheet 1, new 2 List 32, set 1 rows 2
+    new 3 List 32, set 2 items[0] 3, new 4 List 32, set 2 items[1] 4
+    """
+
+  expect report_after(setup, i => "new 1{i} Cell 50, set 3 items[{i}] 1{i}") == """
+    6 collections, ending with 412 live bytes.
+
+    STEADY LEAKS
+
+    Cell: 300 bytes, gaining 50 a collection from collection 1 (score 100)
+      <- List.items[]  growing
+      <- List.items[]  CONTAINER: the List here
+      <- Sheet.rows
+      <- root sheet
+
+    """
+}
+
+test "the middle one of three lists grows" {
+  setup = """
+    type App tenants, type Tenant sessions, type Session history, type List items[], type Event
+    new 1 App 16, root app 1, new 2 List 32, set 1 tenants 2
+    new 3 Tenant 24, set 2 items[0] 3, new 4 List 32, set 3 sessions 4
+    """
+
+  expect report_after(setup, i => add_session(4, i)) == """
+    6 collections, ending with 1,136 live bytes.
+
+    STEADY LEAKS
+
+    Event: 600 bytes, gaining 100 a collection from collection 1 (score 100)
+      <- List.items[]     growing
+      <- Session.history  growing
+      <- List.items[]     growing
+      <- Tenant.sessions  CONTAINER: the List here
+      <- List.items[]
+      <- App.tenants
+      <- root app
+
+    Session: 240 bytes, gaining 40 a collection from collection 1 (score 100)
+      <- List.items[]     growing
+      <- Tenant.sessions  CONTAINER: the List here
+      <- List.items[]
+      <- App.tenants
+      <- root app
+
+    List: 256 bytes, gaining 32 a collection from collection 1 (score 100)
+      <- Session.history  growing
+      <- List.items[]     growing
+      <- Tenant.sessions  CONTAINER: the List here
+      <- List.items[]
+      <- App.tenants
+      <- root app
+
+    """
+}
+
+test "a linked list shows its next field once" {
+  setup = "type Log first, type Node next item, type Line, new 1 Log 16, root log 1"
+  report = report_after(setup, i => {
+    next = if i == 1 { "null" } else { "1{i - 1}" }
+    "new 1{i} Node 24, new 2{i} Line 80, set 1{i} item 2{i}, set 1{i} next {next}, set 1 first 1{i}"
+  })
+
+  expect report == """
+    6 collections, ending with 640 live bytes.
+
+    STEADY LEAKS
+
+    Line: 480 bytes, gaining 80 a collection from collection 1 (score 100)
+      <- Node.item  growing
+      <- Node.next  growing
+      <- Log.first  CONTAINER: the Node here
+      <- root log
+
+    Node: 144 bytes, gaining 24 a collection from collection 1 (score 100)
+      <- Node.next  growing
+      <- Log.first  CONTAINER: the Node here
+      <- root log
+
+    """
+}
