@@ -1,3 +1,4 @@
+import ./nest { Kind, Layer, Nest }
 import ./replay { Replay }
 
 // The report on a trace whose lines are separated by commas or newlines.
@@ -200,4 +201,32 @@ test "a linked list shows its next field once" {
       <- root log
 
     """
+}
+
+// The lines of a type's chain in a report, with no arrows or padding.
+fn chain_in(report: Str, type_name: Str) -> List<Text> {
+  (_, some(rest)) = report.cut_text("\n{type_name}: ") else return []
+  rest.cut_text("\n\n").0.lines()[1..].map(line => line.words().list()[1..].join(" "))
+}
+
+type Layers = List<Layer> where 1 <= it.size <= 9
+
+test "the container that leaks is named, with each field on the way, however containers nest" (
+  layers: Layers,
+  choice: u8,
+) {
+  nest = Nest { layers, leaking: Int(choice) % layers.size }
+  expect chain_in(report_of(nest.trace()), "Event") == nest.chain()
+}
+
+test "any of nine containers that sit directly in one another can be the one" {
+  layer = Layer { kind: each(Kind.all), holder: each(:direct, :boxed), before: 1 }
+  nest = Nest { layers: List.filled(9, layer), leaking: each(0..9) }
+  expect chain_in(report_of(nest.trace()), "Event") == nest.chain()
+}
+
+test "containers with holders of their own can nest to any depth" {
+  layer = Layer { kind: each(Kind.all), holder: :own, before: 1 }
+  nest = Nest { layers: List.filled(40, layer), leaking: each(0, 20, 39) }
+  expect chain_in(report_of(nest.trace()), "Event") == nest.chain()
 }

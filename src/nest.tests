@@ -1,0 +1,153 @@
+// Builds traces in which containers sit inside one another and just one of them leaks, and knows
+// from how they were built what the chain has to say.
+
+// `linked` is a linked list with a header, and `bare` is one that's known by its first node.
+pub type Kind = list | map | linked | bare
+
+// What stands between a container and the one that it's in: nothing, an object of a type of its
+// own, or a Box, as at other layers.
+pub type Holder = direct | own | boxed
+
+type Few = Int where 0 <= it <= 2
+
+// The layer's container has quiet elements before and after the one on the way to the leak.
+pub data Layer { kind: Kind, holder: Holder, before: Few = 0, after: Few = 0 }
+
+// The layers go from the outermost to the one that holds Events.
+pub data Nest { layers: List<Layer>, leaking: Size } where leaking < layers.size
+
+// New elements are attached to `end`, which is the array or the last node.
+type Container { kind: Kind, id: Int, end: Int, size: Int }
+
+type Builder { layers: List<Layer>, lines: List<Text>, last_id: Int = 0 }
+
+pub fn Nest.trace(self) -> Text {
+  var builder = Builder {
+    layers: @layers,
+    lines: [
+      "type App quiet top, type Event, type Box content, type List items[]",
+      "type HashMap table, type Buckets slots[], type Entry value",
+      "type Linked head, type Node next item",
+    ],
+  }
+
+  for depth in 0..@layers.size { builder.lines.push("type Holder{depth} content") }
+
+  // The quiet parts have more Events than the leak ever gets.
+  var leak = builder.container(@leaking, builder.filled(@leaking + 1, 1))
+  var inner = builder.held(@leaking, leak.id)
+  for depth in reverse 0..@leaking {
+    layer = @layers[depth]
+    elements = List.filled_by(layer.before, _ => builder.filled(depth + 1, 9))
+      + [inner]
+      + List.filled_by(layer.after, _ => builder.filled(depth + 1, 9))
+    var outer = builder.container(depth, elements[0])
+    for element in elements[1..] { builder.add(edit outer, element) }
+    inner = builder.held(depth, outer.id)
+  }
+
+  app = builder.allocate("App")
+  quiet = builder.filled(0, 9)
+  builder.lines.push("root app {app}, set {app} quiet {quiet}, set {app} top {inner}")
+  for _ in 0..6 {
+    builder.add(edit leak, builder.filled(@leaking + 1, 1))
+    builder.lines.push("gc")
+  }
+
+  builder.lines.join("\n")
+}
+
+// The lines of Event's chain, with no padding.
+pub fn Nest.chain(self) -> List<Text> {
+  var fields = List<Text>(), growing = 0
+  for depth, layer in reverse @layers {
+    fields.extend(match layer.kind {
+      :list => ["List.items[]"]
+      :map => ["Entry.value", "Buckets.slots[]"]
+      :linked | :bare => ["Node.item"]
+    })
+
+    is_past_first = depth == @leaking or (depth < @leaking and layer.before > 0)
+    if layer.kind is :linked | :bare and is_past_first { fields.push("Node.next") }
+    if depth == @leaking { growing = fields.size }
+    if layer.kind == :map { fields.push("HashMap.table") }
+    if layer.kind == :linked { fields.push("Linked.head") }
+    if layer.holder == :own { fields.push("Holder{depth}.content") }
+    if layer.holder == :boxed { fields.push("Box.content") }
+  }
+
+  fields.extend(["App.top", "root app"])
+  for edit field in fields[..growing] { field.add(" growing") }
+  fields[growing].add(match @layers[@leaking].kind {
+    :list => " CONTAINER: the List here"
+    :map => " CONTAINER: the Buckets here"
+    :linked | :bare => " CONTAINER: the Node here"
+  })
+
+  fields
+}
+
+fn Builder.allocate(edit self, type_name: Str) -> Int {
+  @last_id += 1
+  @lines.push("new {@last_id} {type_name} 16")
+  @last_id
+}
+
+fn Builder.wrap(edit self, type_name: Str, field: Str, target: Int) -> Int {
+  id = @allocate(type_name)
+  @lines.push("set {id} {field} {target}")
+  id
+}
+
+fn Builder.held(edit self, depth: Int, container: Int) -> Int {
+  match @layers[depth].holder {
+    :direct => container
+    :own => @wrap("Holder{depth}", "content", container)
+    :boxed => @wrap("Box", "content", container)
+  }
+}
+
+// Makes the layers from `depth` inward, with one element each, but `events` in the last.
+fn Builder.filled(edit self, depth: Int, events: Int) -> Int {
+  if depth == @layers.size { return @allocate("Event") }
+  var container = @container(depth, @filled(depth + 1, events))
+  if depth == @layers.size - 1 {
+    for _ in 1..events { @add(edit container, @allocate("Event")) }
+  }
+
+  @held(depth, container.id)
+}
+
+fn Builder.container(edit self, depth: Int, first: Int) -> Container {
+  kind = @layers[depth].kind
+  end = match kind {
+    :list => @wrap("List", "items[0]", first)
+    :map => @wrap("Buckets", "slots[0]", @wrap("Entry", "value", first))
+    :linked | :bare => @wrap("Node", "item", first)
+  }
+
+  id = match kind {
+    :list | :bare => end
+    :map => @wrap("HashMap", "table", end)
+    :linked => @wrap("Linked", "head", end)
+  }
+
+  Container { kind, id, end, size: 1 }
+}
+
+fn Builder.add(edit self, edit container: Container, element: Int) {
+  match container.kind {
+    :list => @lines.push("set {container.end} items[{container.size}] {element}")
+    :map => {
+      entry = @wrap("Entry", "value", element)
+      @lines.push("set {container.end} slots[{container.size}] {entry}")
+    }
+    :linked | :bare => {
+      node = @wrap("Node", "item", element)
+      @lines.push("set {container.end} next {node}")
+      container.end = node
+    }
+  }
+
+  container.size += 1
+}
