@@ -1,0 +1,89 @@
+import ./heap { Address }
+import ./schema { FieldId, TypeId }
+import ./trace { FieldName, Place }
+
+type Placer { schema: Schema, nesting: Nesting }
+
+fn placer() -> Placer {
+  var schema = Schema.new()
+  schema.declare("List", [FieldName { name: "items", is_array: true }])
+  schema.declare("Node", [FieldName { name: "next" }, FieldName { name: "item" }])
+  schema.declare("Dir", [FieldName { name: "children" }])
+  schema.declare("Leaf", [])
+  _ = schema.find_or_add_root(Place { name: "top" })
+  Placer { schema, nesting: Nesting.new() }
+}
+
+// Collects a heap that's one path from the root, such as "List items Leaf". It gives each object's
+// level, with a * for a loop.
+fn Placer.levels(edit self, path: Str) -> Text {
+  var reached = List<Reached>(), field = FieldId(@schema.fields.size - 1)
+  for position, words in path.words().list().chunks(2).list() {
+    type_id = @schema.find_type(words[0])
+    parent: u32? = if position == 0 { none } else { u32(position - 1) }
+    reached.push(Reached { address: Address(position), type_id, bytes: 8, field, parent })
+    if words.size == 2 { field = @schema.types[type_id].fields_by_name[words[1]] }
+  }
+
+  placements = @nesting.place(@schema, reached)
+  placements.map(each => "{each.level}{if each.is_loop { "*" } else { "" }}").join(" ")
+}
+
+test "a level begins where a type comes up again" {
+  var heap = placer()
+  expect heap.levels("List items Dir children List items Dir children List") == "0 0 1 1 2"
+  expect heap.levels("List items List items List items Leaf") == "0 1 2 2"
+}
+
+test "a linked list stays in its level, even inside another" {
+  var heap = placer()
+  expect heap.levels("Node next Node next Node item Leaf") == "0 0* 0* 0"
+  expect heap.levels("Node next Node item Node next Node item Leaf") == "0 0* 1 1* 1"
+}
+
+test "a link that repeats more than 8 times is a loop" {
+  var heap = placer()
+  expect heap.levels("List items ".repeat(8) + "List") == "0 1 2 3 4 5 6 7 8"
+  heap = placer()
+  expect heap.levels("List items ".repeat(9) + "List") == "0" + " 0*".repeat(9)
+}
+
+test "a link that repeats and then gets deeper is a loop from then on" {
+  var heap = placer()
+  expect heap.levels("List items List") == "0 1"
+  expect heap.levels("List items List items List") == "0 1 2"
+  expect heap.levels("List items List items List") == "0 1 2"
+  expect heap.levels("List items List items List items List") == "0 0* 0* 0*"
+  expect heap.levels("List items List") == "0 0*"
+}
+
+test "a tree that's made of lists isn't confused with a list that it's in" {
+  var heap = placer()
+  tree = "Dir children List items ".repeat(10) + "Dir"
+  expect heap.levels(tree) == "0 0" + " 0*".repeat(19)
+  expect heap.levels("List items Node item {tree}") == "0 0 0 1 1" + " 1*".repeat(18)
+}
+
+test "the nearest object above with the same key is the one found by climbing" (
+  choices: List<(u8, u8)>,
+) {
+  var reached = List<Reached>()
+  for position, (choice, _) in choices {
+    back = Int(choice) % 5
+    parent: u32? = if back < position and choice < 240 { u32(position - 1 - back) } else { none }
+    reached.push(Reached {
+      address: Address(0),
+      type_id: TypeId(0),
+      bytes: 8,
+      field: FieldId(0),
+      parent,
+    })
+  }
+
+  keys = choices.map(((_, key)) => u32(key) % 3)
+  for position, found in Tour.of(reached).nearest_above(keys, 3) {
+    var above = reached[position].parent
+    while above is some(other) and keys[other] != keys[position] { above = reached[other].parent }
+    expect found == above
+  }
+}
