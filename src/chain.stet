@@ -1,52 +1,75 @@
 // Follows a type's growth back through the last collection's graph, toward a root.
-import ./growth { Verdict }
+import ./growth { Trend, Verdict }
 import ./history { Finding, History }
+import ./nesting { Level }
 import ./schema { Schema, TypeId }
-import ./summary { Link, Summary, TypeFilter }
+import ./summary { Edge, Link, Summary, TypeFilter }
 
-// A link, with the evidence for following it.
+// A node of the graph: the objects of one type in one level of nesting.
+data Site { type_id: TypeId, level: Level }
+
+// How an amount of bytes has grown.
+data Swelling { is_steady: Bool, gain: Int }
+
+// An edge, with the evidence for following it.
 data Lead {
-  link: Link,
-  owner: TypeId?,
+  edge: Edge,
+  owner: Site?,
+  is_loop: Bool,
   types_below: TypeFilter,
   pointer_growth: Verdict,
-  swells_steadily: Bool,  // The bytes that it points at, or its largest tree, grow steadily.
-  gain: Int,
+  direct: Swelling,  // Of the objects that it points at.
+  deep: Swelling,    // Of those, or of all that hangs from them.
   largest_tree: Int,
 }
 
-// The leads, by the type that they point at.
-pub type Leads { by_target: List<List<Lead>> }
-  claim every number, leads in @by_target {
-    every lead in leads { Int(lead.link.target) == number }
+// The leads, by the type that they point at and its level.
+pub type Leads { by_target: List<Map<Level, List<Lead>>> }
+  claim every number, levels in @by_target {
+    every level, leads in levels {
+      every lead in leads {
+        Int(lead.edge.link.target) == number and lead.edge.level == level
+      }
+    }
   }
 
-spec fn Leads.has(self, lead: Lead) -> Bool { @by_target.any(leads => leads.has(lead)) }
+spec fn Leads.has(self, lead: Lead) -> Bool {
+  any levels in @by_target {
+    any _, leads in levels { leads.has(lead) }
+  }
+}
 
-// Whether each lead is a link of the graph, and has its field's owner.
+// Whether each lead is an edge of the graph, and has its field's owner.
 pub spec fn Leads.come_from(self, schema: Schema, graph: Summary) -> Bool {
-  every leads in @by_target {
-    every lead in leads {
-      graph.links.has(lead.link) and lead.owner == owner_of(schema, lead.link)
+  every levels in @by_target {
+    every _, leads in levels {
+      every lead in leads {
+        graph.edges.has(lead.edge) and lead.owner == owner_of(schema, lead.edge)
+      }
     }
   }
 }
 
-spec fn owner_of(schema: Schema, link: Link) -> TypeId? {
-  schema.fields.get(Int(link.field))?.owner
+spec fn owner_of(schema: Schema, edge: Edge) -> Site? {
+  type_id = try schema.fields.get(Int(edge.link.field))?.owner
+  Site { type_id, level: edge.owner_level }
 }
 
-// Whether the steps are links of the graph that lead from a type to a root, with no gap.
+// Whether the steps are edges of the graph that lead from a type to a root, with no gap, and no
+// jump from an inner container to an outer one of its type.
 pub spec fn is_unbroken(steps: [Step], start: TypeId, schema: Schema, graph: Summary) -> Bool {
   steps.size > 0
-    and (every step in steps { graph.links.has(step.link) })
-    and steps[0].link.target == start
-    and (every i in 1..steps.size { owner_of(schema, steps[i - 1].link) == steps[i].link.target })
-    and owner_of(schema, steps[steps.size - 1].link) is none
+    and (every step in steps { graph.edges.has(step.edge) })
+    and steps[0].edge.link.target == start
+    and (every i in 1..steps.size {
+      owner_of(schema, steps[i - 1].edge)
+        == Site { type_id: steps[i].edge.link.target, level: steps[i].edge.level }
+    })
+    and owner_of(schema, steps[steps.size - 1].edge) is none
 }
 
 pub data Step {
-  link: Link,
+  edge: Edge,
   is_growing: Bool,    // There are more and more of these pointers.
   rivals: List<Link>,  // Other links to the same type that steady growth hangs from.
 }
@@ -54,22 +77,26 @@ pub data Step {
 pub fn Leads.new(schema: Schema, history: History) -> Leads {
   claim result.come_from(schema, history.latest)
 
-  var by_target = List.filled(schema.types.size, List<Lead>())
-  for link, total in history.latest.links {
-    series = history.links[link]
+  var by_target = List.filled(schema.types.size, Map<Level, List<Lead>>())
+  for edge, total in history.latest.edges {
+    series = history.edges[edge]
     direct = growth.assess(series.bytes.list())
-    deep = growth.assess(series.largest_tree.list())
-    by_target[Int(link.target)].push(Lead {
-      link,
-      owner: schema.fields[link.field].owner,
+    all_trees = growth.assess(series.all_trees.list())
+    largest_tree = growth.assess(series.largest_tree.list())
+    by_target[Int(edge.link.target)].get_or_insert(edge.level, []).push(Lead {
+      edge,
+      owner: schema.fields[edge.link.field].owner.map(type_id => {
+        Site { type_id, level: edge.owner_level }
+      }),
+      is_loop: total.is_loop,
       types_below: total.types_below,
       pointer_growth: if total.objects > 1 {
         growth.assess(series.objects.list()).verdict
       } else {
         :no_growth
       },
-      swells_steadily: direct.verdict == :steady or deep.verdict == :steady,
-      gain: max(direct.climb.gain(), deep.climb.gain()),
+      direct: Swelling.of([direct]),
+      deep: Swelling.of([direct, all_trees, largest_tree]),
       largest_tree: total.largest_tree,
     })
   }
@@ -77,21 +104,25 @@ pub fn Leads.new(schema: Schema, history: History) -> Leads {
   Leads { by_target }
 }
 
-// Returns the links from the type that grew to a root.
+fn Swelling.of(trends: [Trend]) -> Swelling {
+  Swelling {
+    is_steady: trends.any(trend => trend.verdict == :steady),
+    gain: trends.map(trend => trend.climb.gain()).max() else panic("there's at least one trend"),
+  }
+}
+
+// Returns the edges from the type that grew to a root.
 pub fn Leads.chain(self, finding: Finding) -> List<Step> {
   claim every schema: Schema, graph: Summary {
     if @come_from(schema, graph) { is_unbroken(result, finding.type_id, schema, graph) }
   }
 
   path = @path_to_root(finding)
-  on_path = Set.of(path.map(lead => lead.link))
-  path.map(lead => Step {
-    link: lead.link,
-    is_growing: lead.is_growing(finding),
-    rivals: @by_target[Int(lead.link.target)].filter_map(other => {
-      is_rival = other.swells_steadily and other.may_hold(finding) and not on_path.has(other.link)
-      if is_rival and not lead.is_loop() { other.link } else { none }
-    }),
+  rivals = @rivals(path, finding)
+  List.filled_by(path.size, position => Step {
+    edge: path[position].edge,
+    is_growing: path[position].is_growing(finding),
+    rivals: rivals[position],
   })
 }
 
@@ -101,52 +132,96 @@ pub fn container_position(chain: [Step]) -> Int {
   chain.find_where(step => not step.is_growing) else chain.size - 1
 }
 
-// Searches depth first, taking the strongest lead each time. It enters a type only once, but may
-// take one loop there, such as the `next` of a growing list.
+// Each rival goes beside the step that leaves its site, or else the innermost site of its type.
+fn Leads.rivals(self, path: [Lead], finding: Finding) -> List<List<Link>> {
+  var exits = Map<Site, Int>(), innermost = Map<TypeId, Site>()
+  for position, lead in path {
+    exits[lead.target()] = position
+    _ = innermost.get_or_insert(lead.target().type_id, lead.target())
+  }
+
+  var rivals = List.filled(path.size, List<Link>())
+  var named = Set.of(path.map(lead => lead.edge.link))
+  for type_id, site in innermost {
+    for _, leads in @by_target[Int(type_id)] {
+      for other in leads {
+        if other.deep.is_steady and other.may_hold(finding) and named.add(other.edge.link) {
+          rivals[exits.get(other.target()) else exits[site]].push(other.edge.link)
+        }
+      }
+    }
+  }
+
+  rivals
+}
+
+// The level in which the type's own bytes grew most. Of equals it's the innermost, whose chain may
+// pass through the others.
+fn Leads.start(self, finding: Finding) -> Site {
+  claim result.type_id == finding.type_id
+
+  leads = @by_target[Int(finding.type_id)].values().flat_map(each => each)
+  best = leads.max_by(lead => (lead.direct.is_steady, lead.direct.gain, lead.edge.level))
+    else panic("a live type has a lead")
+  Site { type_id: finding.type_id, level: best.edge.level }
+}
+
+// Searches depth first, taking the strongest lead each time. It enters a site a second time only
+// to go once around a loop that the growth is in or beyond, such as the `next` of a list.
 fn Leads.path_to_root(self, finding: Finding) -> List<Lead> {
   claim every lead in result { @has(lead) }
-  claim result.size > 0 and result[0].link.target == finding.type_id
-  claim every i in 1..result.size { result[i - 1].owner == result[i].link.target }
+  claim result.size > 0 and result[0].edge.link.target == finding.type_id
+  claim every i in 1..result.size { result[i - 1].owner == result[i].target() }
   claim result[result.size - 1].owner is none
 
-  var is_entered = List.filled(@by_target.size, false)
-  var has_looped = List.filled(@by_target.size, false)
-  var path = List<Lead>(), current = finding.type_id
+  start = @start(finding)
+  var entries = Map.of_pairs([(start, 1)])
+  var path = List<Lead>(), current = start
   loop {
-    invariant every i in 1..path.size { path[i - 1].owner == path[i].link.target }
+    invariant every i in 1..path.size { path[i - 1].owner == path[i].target() }
     invariant if path.size == 0 {
-      current == finding.type_id
+      current == start
     } else {
-      path[0].link.target == finding.type_id and path[path.size - 1].owner == current
+      path[0].target() == start and path[path.size - 1].owner == current
     }
 
-    is_entered[Int(current)] = true
-    open = @by_target[Int(current)].filter(
-      lead => lead.may_hold(finding) and match lead.owner {
+    is_first = path.is_empty()
+    open = @by_target[Int(current.type_id)][current.level].filter(lead => {
+      allowed = if lead.is_loop_to_take(finding, is_first) { 2 } else { 1 }
+      lead.may_hold(finding) and match lead.owner {
         none => true
-        some(owner) if owner == current => lead.is_growing(finding) and not has_looped[Int(owner)]
-        some(owner) => not is_entered[Int(owner)]
+        some(owner) => (entries.get(owner) else 0) < allowed
       }
-    )
+    })
 
-    if open.max_by(lead => lead.strength()) is some(best) {
+    if open.max_by(lead => lead.strength(finding, is_first)) is some(best) {
       path.push(best)
-      if best.is_loop() { has_looped[Int(current)] = true }
       current = best.owner else return path
+      entries.increment(current)
     } else {
-      // The marking came from a root to this type, so the search can't run out of leads.
+      // The marking came from a root to this site, so the search can't run out of leads.
       dead_end = path.pop() else panic("a live type has a path from a root")
-      current = dead_end.link.target
+      current = dead_end.target()
     }
   }
 }
 
-// A loop comes first, since the search doesn't return to a type that it has left.
-fn Lead.strength(self) -> (Bool, Bool, Int, Int) {
-  (@is_loop(), @swells_steadily, @gain, @largest_tree)
+fn Lead.target(self) -> Site { Site { type_id: @edge.link.target, level: @edge.level } }
+
+// A loop comes first, since the search doesn't return to a site that it has left.
+fn Lead.strength(self, finding: Finding, is_first: Bool) -> (Bool, Bool, Int, Int) {
+  swelling = @swelling(is_first)
+  (@is_loop_to_take(finding, is_first), swelling.is_steady, swelling.gain, @largest_tree)
 }
 
-fn Lead.is_loop(self) -> Bool { @owner == @link.target }
+// A chain's first step has to point at the growing objects themselves.
+fn Lead.swelling(self, is_first: Bool) -> Swelling {
+  if is_first { @direct } else { @deep }
+}
+
+fn Lead.is_loop_to_take(self, finding: Finding, is_first: Bool) -> Bool {
+  @is_loop and (@is_growing(finding) or @swelling(is_first).is_steady)
+}
 
 fn Lead.may_hold(self, finding: Finding) -> Bool { @types_below.may_have(finding.type_id) }
 

@@ -27,7 +27,7 @@ fn Replayed.chain_of(self, type_name: Str) -> Text {
   chain = Leads.new(@schema, @history).chain(finding)
   var labels = List<Text>()
   for position, step in chain {
-    var label = copy @schema.fields[step.link.field].label
+    var label = copy @schema.fields[step.edge.link.field].label
     if position == container_position(chain) { label.add("*") }
     for rival in step.rivals { label.add(" ({@schema.fields[rival.field].label})") }
     labels.push(label)
@@ -75,13 +75,13 @@ test "a linked list's loop is taken once" {
   expect found.chain_of("Text") == "Node.value < Node.next < List.head* < root queue"
 }
 
-test "the search backs out of a cycle of types" {
+test "a list whose nodes are of two types by turns shows its loop once" {
   found = scene(
     "type A b, type B a, new 99 A 8, root first 99",
     i => "new {i} A 8, new 1{i} B 8, set {i - 1} b 1{i}, set 1{i} a {i}",
   )
-  expect found.chain_of("A") == "root first* (B.a)"
-  expect found.chain_of("B") == "A.b < root first* (B.a)"
+  expect found.chain_of("A") == "B.a < A.b < root first*"
+  expect found.chain_of("B") == "A.b < B.a < A.b < root first*"
 }
 
 test "a back pointer isn't taken for an owner" {
@@ -124,7 +124,7 @@ test "in any heap, each live type's chain is unbroken, and made of real pointers
     var held: Text? = name
     for step in leads.chain(finding) {
       target = held else panic("the chain goes on past a root")
-      label = found.schema.fields[step.link.field].label
+      label = found.schema.fields[step.edge.link.field].label
       edge = edges.first_where(each => each.label == label and each.target == target)
         else panic("no {label} points at a {target}")
       held = edge.owner

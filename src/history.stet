@@ -1,7 +1,7 @@
-// All that's kept from one collection to the next: a few numbers for each type and each link.
+// All that's kept from one collection to the next: a few numbers for each type and each edge.
 import ./growth { Trend }
 import ./schema { TypeId }
-import ./summary { Link, Summary }
+import ./summary { Edge, Summary }
 
 // An amount for each collection. The zeros before the first aren't stored, since a long trace may
 // keep bringing in new types and roots.
@@ -9,14 +9,14 @@ pub type Series { leading_zeros: Size, amounts: List<Int> = [] }
 
 pub fn Series.list(self) -> List<Int> { List.filled(@leading_zeros, 0) + @amounts }
 
-// Once a link has appeared, collections that lack it are left out, since a passing pointer nearer
+// Once an edge has appeared, collections that lack it are left out, since a passing pointer nearer
 // to a root may have taken the credit in those.
-pub data LinkSeries { objects: Series, bytes: Series, largest_tree: Series }
+pub data EdgeSeries { objects: Series, bytes: Series, all_trees: Series, largest_tree: Series }
 
 pub type History {
   pub readonly collections: Size = 0,
-  pub readonly latest: Summary = Summary { live_bytes: 0, bytes_by_type: [], links: Map() },
-  pub readonly links: Map<Link, LinkSeries> = Map(),
+  pub readonly latest: Summary = Summary { live_bytes: 0, bytes_by_type: [], edges: Map() },
+  pub readonly edges: Map<Edge, EdgeSeries> = Map(),
   bytes_by_type: Map<TypeId, Series> = Map(),
 }
 
@@ -35,11 +35,17 @@ pub fn History.record(edit self, take summary: Summary) {
     series.amounts.push(bytes)
   }
 
-  for link, total in summary.links {
-    edit series =
-      @links.get_or_insert(link, LinkSeries { objects: empty, bytes: empty, largest_tree: empty })
+  for edge, total in summary.edges {
+    edit series = @edges.get_or_insert(edge, EdgeSeries {
+      objects: empty,
+      bytes: empty,
+      all_trees: empty,
+      largest_tree: empty,
+    })
+
     series.objects.amounts.push(total.objects)
     series.bytes.amounts.push(total.bytes)
+    series.all_trees.amounts.push(total.all_trees)
     series.largest_tree.amounts.push(total.largest_tree)
   }
 

@@ -1,26 +1,27 @@
 import ./schema { FieldId }
-import ./summary { LinkTotal }
+import ./summary { EdgeTotal, Link }
 
 fn history_of(rows: [List<Int>]) -> History {
   var history = History.new()
   for row in rows {
-    var links = Map<Link, LinkTotal>()
+    var edges = Map<Edge, EdgeTotal>()
     for number, bytes in row {
       if bytes == 0 { continue }
-      links[Link { field: FieldId(0), target: TypeId(number) }] = LinkTotal { objects: 1, bytes }
+      link = Link { field: FieldId(0), target: TypeId(number) }
+      edges[Edge { link }] = EdgeTotal { objects: 1, bytes }
     }
 
-    history.record(Summary { live_bytes: row.sum(), bytes_by_type: row, links })
+    history.record(Summary { live_bytes: row.sum(), bytes_by_type: row, edges })
   }
 
   history
 }
 
-test "a type's gaps are zeros, and a link's are left out once it has appeared" {
+test "a type's gaps are zeros, and an edge's are left out once it has appeared" {
   history = history_of([[5], [5, 0], [5, 7], [5, 0], [0, 9]])
   expect history.bytes_by_type.values().map(series => series.list())
     == [[5, 5, 5, 5], [0, 0, 7, 0, 9]]
-  expect history.links.values().map(series => series.bytes.list()) == [[5, 5, 5, 5], [0, 0, 7, 9]]
+  expect history.edges.values().map(series => series.bytes.list()) == [[5, 5, 5, 5], [0, 0, 7, 9]]
 }
 
 test "growing types are ranked, and one that was freed at the end is left out" {

@@ -1,12 +1,15 @@
 // Carries out the lines of a trace on a heap.
 import ./heap { Address, Heap }
+import ./nesting { Nesting }
 import ./schema { Schema }
 import ./summary { Summary }
 import ./trace { ObjectId }
 
-pub type Replay { pub readonly schema: Schema, heap: Heap }
+pub type Replay { pub readonly schema: Schema, heap: Heap, nesting: Nesting }
 
-pub fn Replay.new() -> Replay { Replay { schema: Schema.new(), heap: Heap.new() } }
+pub fn Replay.new() -> Replay {
+  Replay { schema: Schema.new(), heap: Heap.new(), nesting: Nesting.new() }
+}
 
 // Returns a summary if the line is a collection. After a failure, the replay can't go on.
 pub fn Replay.run_line(edit self, line: [u8]) -> Summary? {
@@ -34,9 +37,12 @@ fn Replay.address_of(self, target: ObjectId?) -> Address? { @heap.find(try targe
 fn Replay.collect(edit self) -> Summary {
   // The heap keeps its own count, of what was allocated less what was freed.
   claim result.bytes_by_type.sum() == @heap.bytes_in_use
-  claim every link, _ in result.links { (old @heap).has_pointer(@schema, link.field, link.target) }
+  claim every edge, _ in result.edges {
+    (old @heap).has_pointer(@schema, edge.link.field, edge.link.target)
+  }
 
-  totals = summary.summarize(@heap.collect(@schema), @schema.types.size)
+  reached = @heap.collect(@schema)
+  totals = summary.summarize(reached, @nesting.place(@schema, reached), @schema.types.size)
   if totals.live_bytes != @heap.bytes_in_use { panic("the marking and the heap disagree") }
   totals
 }

@@ -4,10 +4,10 @@ import ./model { Model }
 fn expect_same(totals: Summary, names: Schema, plain: Model) {
   expect totals.live_bytes == plain.things.values().sum(thing => thing.bytes)
   expect totals.bytes_by_type == names.types.map(info => plain.bytes_of(info.name))
-  expect totals.links.values().sum(total => total.objects) == plain.things.size
+  expect totals.links().values().sum(total => total.objects) == plain.things.size
 
   var bytes_by_target = List.filled(names.types.size, 0)
-  for link, total in totals.links {
+  for link, total in totals.links() {
     bytes_by_target[Int(link.target)] += total.bytes
 
     // The heap has such pointers, to at least as many objects as the link is credited with.

@@ -8,7 +8,8 @@ import ./summary { Summary }
 // Lists each live type, in the order of declaration, with the fields that point at it.
 pub fn summary_text(schema: Schema, collection: Int, summary: Summary) -> Text {
   var text = "Collection {collection}: {summary.live_bytes} live bytes\n"
-  links = summary.links.keys().sorted_by(link => (Int(link.target), Int(link.field)))
+  totals = summary.links()
+  links = totals.keys().sorted_by(link => (Int(link.target), Int(link.field)))
   var current: TypeId? = none
   for link in links {
     if current != link.target {
@@ -16,7 +17,7 @@ pub fn summary_text(schema: Schema, collection: Int, summary: Summary) -> Text {
       text.add("  {schema.types[link.target].name}: {summary.bytes_by_type[Int(link.target)]}\n")
     }
 
-    total = summary.links[link]
+    total = totals[link]
     objects = total.objects.with_noun("object", "objects")
     text.add("    <- {schema.fields[link.field].label}: {total.bytes} in {objects}\n")
   }
@@ -62,14 +63,14 @@ fn finding_text(schema: Schema, history: History, leads: Leads, finding: Finding
 
 fn chain_text(schema: Schema, steps: [Step]) -> Text {
   container = chain.container_position(steps)
-  width = steps.map(step => schema.fields[step.link.field].label.char_count()).max() else 0
+  width = steps.map(step => schema.fields[step.edge.link.field].label.char_count()).max() else 0
   var text = ""
   for position, step in steps {
-    field = schema.fields[step.link.field]
+    field = schema.fields[step.edge.link.field]
     var notes = List<Text>()
     if step.is_growing { notes.push("growing") }
     if position == container {
-      target = schema.types[step.link.target].name
+      target = schema.types[step.edge.link.target].name
       notes.push(
         if step.is_growing { "CONTAINER: this root" } else { "CONTAINER: the {target} here" }
       )

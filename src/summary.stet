@@ -1,19 +1,29 @@
 // Boils one marking pass down to a graph of which types point at which.
 import ./heap { Reached }
+import ./nesting { Level, Placement }
 import ./schema { FieldId, TypeId }
 
-// An edge of the graph: a field that points at objects of one type.
+// A field that points at objects of one type.
 pub data Link { field: FieldId, target: TypeId }
 
-// What the marking reached through one link. Each object belongs to just one link.
-pub data LinkTotal {
+// An edge of the graph: a link, from one level of nesting to the same or the next. A root is in
+// level 0.
+pub data Edge { link: Link, owner_level: Level = 0, level: Level = 0 }
+
+// What the marking reached through one edge. Each object belongs to just one edge.
+pub data EdgeTotal {
   objects: Int = 0,
   bytes: Int = 0,
-  // The most bytes that hung from a single one of these pointers, at any depth. It's what tells a
-  // pointer to a swelling map from one to a quiet map, since the maps themselves are alike.
+  // The bytes that hung from these pointers at any depth, from all of them and from the largest
+  // one. They tell a pointer to a swelling map from one to a quiet map, since the maps themselves
+  // are alike. The first sees a leak beside a larger neighbor, and the second one among busy ones.
+  all_trees: Int = 0,
   largest_tree: Int = 0,
   types_below: TypeFilter = TypeFilter {},
+  is_loop: Bool = false,  // It's a repeating field of a linked list or a tree.
 }
+
+pub data LinkTotal { objects: Int = 0, bytes: Int = 0 }
 
 // A set of types in one word. It has every type that was added, and may seem to have others if a
 // trace has more than 64.
@@ -23,7 +33,24 @@ pub fn TypeFilter.may_have(self, type_id: TypeId) -> Bool { @bits & filter_bit(t
 
 fn filter_bit(type_id: TypeId) -> u64 { u64(1) << (Int(type_id) % 64) }
 
-pub data Summary { live_bytes: Int, bytes_by_type: List<Int>, links: Map<Link, LinkTotal> }
+pub data Summary { live_bytes: Int, bytes_by_type: List<Int>, edges: Map<Edge, EdgeTotal> }
+
+// The totals by field, whatever the level.
+pub fn Summary.links(self) -> Map<Link, LinkTotal> {
+  claim result.values().sum(total => total.bytes) == @edges.values().sum(total => total.bytes)
+  claim every link, _ in result {
+    any edge, _ in @edges { edge.link == link }
+  }
+
+  var links = Map<Link, LinkTotal>()
+  for edge, part in @edges {
+    edit total = links.get_or_insert(edge.link, LinkTotal {})
+    total.objects += part.objects
+    total.bytes += part.bytes
+  }
+
+  links
+}
 
 // An object, and all that was first reached through it.
 type Tree { bytes: Int = 0, type_bits: u64 = 0 }
@@ -32,10 +59,10 @@ pub spec fn was_followed(link: Link, reached: [Reached]) -> Bool {
   any each in reached { each.field == link.field and each.type_id == link.target }
 }
 
-pub fn summarize(reached: [Reached], type_count: Size) -> Summary {
+pub fn summarize(reached: [Reached], placements: [Placement], type_count: Size) -> Summary {
   claim result.live_bytes == reached.sum(each => each.bytes)
   claim result.bytes_by_type.sum() == result.live_bytes
-  claim result.links.values().sum(total => total.bytes) == result.live_bytes
+  claim result.edges.values().sum(total => total.bytes) == result.live_bytes
 
   // Each type gets the bytes of its own objects, and no link is made up.
   claim result.bytes_by_type.size == type_count
@@ -43,7 +70,7 @@ pub fn summarize(reached: [Reached], type_count: Size) -> Summary {
     bytes == reached.sum(each => if Int(each.type_id) == number { each.bytes } else { 0 })
   }
 
-  claim every link, _ in result.links { was_followed(link, reached) }
+  claim every edge, _ in result.edges { was_followed(edge.link, reached) }
 
   var live_bytes = 0, bytes_by_type = List.filled(type_count, 0)
   for each in reached {
@@ -51,11 +78,11 @@ pub fn summarize(reached: [Reached], type_count: Size) -> Summary {
     bytes_by_type[Int(each.type_id)] += each.bytes
   }
 
-  Summary { live_bytes, bytes_by_type, links: total_links(reached) }
+  Summary { live_bytes, bytes_by_type, edges: total_edges(reached, placements) }
 }
 
-fn total_links(reached: [Reached]) -> Map<Link, LinkTotal> {
-  var links = Map<Link, LinkTotal>(), trees = List.filled(reached.size, Tree {})
+fn total_edges(reached: [Reached], placements: [Placement]) -> Map<Edge, EdgeTotal> {
+  var edges = Map<Edge, EdgeTotal>(), trees = List.filled(reached.size, Tree {})
 
   // Children come after their parents, so going backward finishes each tree before it's needed.
   for position, each in reverse reached {
@@ -64,17 +91,26 @@ fn total_links(reached: [Reached]) -> Map<Link, LinkTotal> {
       type_bits: trees[position].type_bits | filter_bit(each.type_id),
     }
 
+    placement = placements[position]
+    var owner = Placement {}
     if each.parent is some(parent) {
+      owner = placements[parent]
       trees[parent].bytes += tree.bytes
       trees[parent].type_bits |= tree.type_bits
     }
 
-    edit total = links.get_or_insert(Link { field: each.field, target: each.type_id }, LinkTotal {})
+    link = Link { field: each.field, target: each.type_id }
+    edge = Edge { link, owner_level: owner.level, level: placement.level }
+    edit total = edges.get_or_insert(edge, EdgeTotal {})
     total.objects += 1
     total.bytes += each.bytes
+
+    // Further along a list, the tree is part of one that has been counted.
+    if not (placement.is_loop and owner.is_loop) { total.all_trees += tree.bytes }
     total.largest_tree = max(total.largest_tree, tree.bytes)
     total.types_below.bits |= tree.type_bits
+    if placement.is_loop { total.is_loop = true }
   }
 
-  links
+  edges
 }

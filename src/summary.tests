@@ -10,40 +10,51 @@ fn reached(type_number: Size, bytes: Size, field: Size, parent: u32?) -> Reached
   }
 }
 
-fn link(field: Size, target: Size) -> Link {
-  Link { field: FieldId(field), target: TypeId(target) }
+fn edge(field: Size, target: Size) -> Edge {
+  Edge { link: Link { field: FieldId(field), target: TypeId(target) } }
+}
+
+fn summarize_flat(objects: [Reached], type_count: Size) -> Summary {
+  summarize(objects, objects.map(_ => Placement {}), type_count)
+}
+
+fn total(objects: Int, bytes: Int, all_trees: Int, largest_tree: Int, bits: u64) -> EdgeTotal {
+  EdgeTotal { objects, bytes, all_trees, largest_tree, types_below: TypeFilter { bits } }
 }
 
 test "a small heap, worked by hand" {
   // A root holds a list, whose field 1 holds two entries. One of those has a value, in field 2.
-  summary = summarize(
+  summary = summarize_flat(
     [reached(0, 100, 0, none), reached(1, 20, 1, 0), reached(1, 30, 1, 0), reached(2, 15, 2, 1)],
     4,
   )
 
   expect summary.live_bytes == 165 and summary.bytes_by_type == [100, 50, 15, 0]
-  expect summary.links == Map.of_pairs([
-    (
-      link(0, 0),
-      LinkTotal { objects: 1, bytes: 100, largest_tree: 165, types_below: TypeFilter { bits: 7 } },
-    ),
-    (
-      link(1, 1),
-      LinkTotal { objects: 2, bytes: 50, largest_tree: 35, types_below: TypeFilter { bits: 6 } },
-    ),
-    (
-      link(2, 2),
-      LinkTotal { objects: 1, bytes: 15, largest_tree: 15, types_below: TypeFilter { bits: 4 } },
-    ),
+  expect summary.edges == Map.of_pairs([
+    (edge(0, 0), total(objects: 1, bytes: 100, all_trees: 165, largest_tree: 165, bits: 7)),
+    (edge(1, 1), total(objects: 2, bytes: 50, all_trees: 65, largest_tree: 35, bits: 6)),
+    (edge(2, 2), total(objects: 1, bytes: 15, all_trees: 15, largest_tree: 15, bits: 4)),
   ])
 }
 
+test "a link has an edge for each level, and a loop's trees are counted once" {
+  line = [reached(0, 1, 0, none), reached(0, 20, 1, 0), reached(0, 300, 1, 1)]
+  nested = summarize(line, [Placement {}, Placement { level: 1 }, Placement { level: 2 }], 1)
+  expect nested.edges[Edge { ..edge(1, 0), level: 1 }].bytes == 20
+  expect nested.edges[Edge { ..edge(1, 0), owner_level: 1, level: 2 }].bytes == 300
+  expect nested.links()[edge(1, 0).link] == LinkTotal { objects: 2, bytes: 320 }
+
+  looped = Placement { is_loop: true }
+  list = summarize(line, [Placement {}, looped, looped], 1)
+  expect list.edges[edge(1, 0)] == EdgeTotal { ..total(2, 320, 320, 320, 1), is_loop: true }
+}
+
 test "an empty heap" {
-  expect summarize([], 2) == Summary { live_bytes: 0, bytes_by_type: [0, 0], links: Map() }
+  expect summarize([], [], 2) == Summary { live_bytes: 0, bytes_by_type: [0, 0], edges: Map() }
 }
 
 test "the filter finds a type beyond the 64th" {
-  below =
-    summarize([reached(0, 1, 0, none), reached(70, 1, 1, 0)], 71).links[link(0, 0)].types_below
+  summary = summarize_flat([reached(0, 1, 0, none), reached(70, 1, 1, 0)], 71)
+  below = summary.edges[edge(0, 0)].types_below
   expect below.may_have(TypeId(70)) and below.may_have(TypeId(0)) and not below.may_have(TypeId(1))
 }
