@@ -7,8 +7,10 @@ import ./heap { Reached }
 import ./schema { Schema }
 import ./summary { Link }
 
-// A link that comes up more often than this on one path belongs to a list or a tree.
-const max_repeats = 8
+// Containers nest to a small, fixed depth, while lists and trees get deeper. So a link belongs to a
+// list or a tree once its depth is over the maximum, or has reached the settled one and then risen.
+const max_depth = 9
+const settled_depth = 3
 
 pub type Level = u32
 
@@ -17,8 +19,15 @@ pub data Placement {
   is_loop: Bool = false,  // Its pointer comes back around to a type in the same level.
 }
 
-// What earlier collections have shown about the links that repeat.
-pub type Nesting { first_repeats: Map<Link, Int> = Map(), recursive: Set<Link> = Set() }
+// What the collections so far have shown about fields and links. A link's depth is the most times
+// that its target's type comes up on a path that ends with it.
+pub type Nesting {
+  // By field: it isn't an array, and has only ever pointed at its own type. Such a field is a
+  // list's or a tree's however short that is, and adds nothing to a depth.
+  is_like_next: List<Bool> = [],
+  first_depths: Map<Link, u32> = Map(),
+  recursive: Set<Link> = Set(),
+}
 
 // The way down to an object, by positions in the marking. Those rise along any one path.
 type Descent {
@@ -31,22 +40,19 @@ pub fn Nesting.new() -> Nesting { Nesting {} }
 
 // Returns a placement for each object of the marking.
 pub fn Nesting.place(edit self, schema: Schema, reached: [Reached]) -> List<Placement> {
-  var links = Map<Link, u32>()
-  link_numbers = reached.map(each => {
-    links.get_or_insert(Link { field: each.field, target: each.type_id }, u32(links.size))
-  })
+  same_type = nearest_of_same_type(reached, schema.types.size)
+  @learn_fields(schema, reached)
+  @learn_links(reached, same_type)
 
-  tour = Tour.of(reached)
-  is_recursive = @learn(schema, links.keys(), tour.most_repeats(link_numbers, links.size))
-  same_type = tour.nearest_above(reached.map(each => u32(Int(each.type_id))), schema.types.size)
-
-  var descents = List<Descent>(), placements = List<Placement>()
+  var descents = List.filled(reached.size, Descent { level_start: 0, recursion_start: 0 })
+  var placements = List.filled(reached.size, Placement {})
   for position, each in reached {
     here = u32(position)
     var descent = Descent { level_start: here, recursion_start: here }, is_loop = false
     if each.parent is some(parent) {
       descent = descents[parent]
-      if not is_recursive[link_numbers[position]] { descent.recursion_start = here }
+      is_recursive = @is_like_next[Int(each.field)] or @recursive.has(Link.to(each))
+      if not is_recursive { descent.recursion_start = here }
       if same_type[position] is some(earlier) and earlier >= descent.level_start {
         is_loop = earlier >= descent.recursion_start
         if not is_loop {
@@ -56,79 +62,61 @@ pub fn Nesting.place(edit self, schema: Schema, reached: [Reached]) -> List<Plac
       }
     }
 
-    descents.push(descent)
-    placements.push(Placement { level: descent.level, is_loop })
+    descents[position] = descent
+    placements[position] = Placement { level: descent.level, is_loop }
   }
 
   placements
 }
 
-// Says which links belong to a list or a tree. Containers nest to a small, fixed depth, while lists
-// and trees get deeper.
-fn Nesting.learn(edit self, schema: Schema, links: [Link], repeats: [u32]) -> List<Bool> {
-  for number, link in links {
-    count = Int(repeats[number])
-    if count < 2 { continue }
-    earlier = @first_repeats.get_or_insert(link, count)
-    if count > min(earlier, max_repeats) { @recursive.add(link) }
+fn Nesting.learn_fields(edit self, schema: Schema, reached: [Reached]) {
+  for field in schema.fields[@is_like_next.size..] { @is_like_next.push(not field.is_array) }
+  for each in reached {
+    if schema.fields[each.field].owner != each.type_id { @is_like_next[Int(each.field)] = false }
   }
-
-  // A field like `next` needs no such evidence, unless it also holds elements of other types.
-  holds_others = Set.of(links.filter_map(link => {
-    if schema.fields[link.field].owner != link.target { link.field } else { none }
-  }))
-
-  links.map(link => {
-    @recursive.has(link) or not (schema.fields[link.field].is_array or holds_others.has(link.field))
-  })
 }
 
-// The marking in depth-first order, where all that's below an object comes straight after it.
-type Tour { stops: List<Stop> }
-type Stop { position: u32, objects_below: u32 }
-
-fn Tour.of(reached: [Reached]) -> Tour {
-  var objects_below = List.filled(reached.size, u32(0))
-  for position, each in reverse reached {
-    if each.parent is some(parent) { objects_below[parent] += objects_below[position] + 1 }
-  }
-
-  var stops = List.filled(reached.size, Stop { position: 0, objects_below: 0 })
-  var next_for_root = 0, next_for_child = List.filled(reached.size, 0)
+fn Nesting.learn_links(edit self, reached: [Reached], same_type: [u32?]) {
+  var depths = List.filled(reached.size, u32(1)), link_depths = Map<Link, u32>()
   for position, each in reached {
-    edit next = if each.parent is some(parent) { next_for_child[parent] } else { next_for_root }
-    number = next
-    next += objects_below[position] + 1
-    stops[number] = Stop { position: u32(position), objects_below: objects_below[position] }
-    next_for_child[position] = number + 1
+    earlier = same_type[position] else continue
+    depths[position] = depths[earlier]
+    if @is_like_next[Int(each.field)] { continue }
+    depths[position] += 1
+    if depths[position] >= settled_depth {
+      edit depth = link_depths.get_or_insert(Link.to(each), 0)
+      depth = max(depth, depths[position])
+    }
   }
 
-  Tour { stops }
+  for link, depth in link_depths {
+    first_depth = @first_depths.get_or_insert(link, depth)
+    if depth > min(first_depth, max_depth) { @recursive.add(link) }
+  }
 }
 
-// For each object, the nearest one on the way down to it that has the same key.
-fn Tour.nearest_above(self, keys: [u32], key_count: Size) -> List<u32?> {
-  var nearest = List<u32?>.filled(keys.size, none)
-  var last_below = List.filled(keys.size, u32(0))
-  var latest = List<u32?>.filled(key_count, none)
-  for number, stop in @stops {
-    edit above = latest[keys[stop.position]]
-    while above is some(other) and last_below[other] < number { above = nearest[other] }
-    nearest[stop.position] = above
-    last_below[stop.position] = u32(number + stop.objects_below)
-    above = stop.position
+// For each object, the nearest one of its type on the way down to it. This walks the marking depth
+// first, since climbing from each object would be slow in a deep heap.
+fn nearest_of_same_type(reached: [Reached], type_count: Size) -> List<u32?> {
+  var first_child = List<u32?>.filled(reached.size, none), first_root: u32? = none
+  var next_sibling = List<u32?>.filled(reached.size, none)
+  for position, each in reverse reached {
+    edit first = if each.parent is some(parent) { first_child[parent] } else { first_root }
+    next_sibling[position] = replace(edit first, u32(position))
   }
 
-  nearest
-}
-
-// For each key, the most times that it comes up on one path.
-fn Tour.most_repeats(self, keys: [u32], key_count: Size) -> List<u32> {
-  var repeats = List.filled(keys.size, u32(1)), most = List.filled(key_count, u32(0))
-  for position, nearest in @nearest_above(keys, key_count) {
-    if nearest is some(above) { repeats[position] = repeats[above] + 1 }
-    most[keys[position]] = max(most[keys[position]], repeats[position])
+  var nearest = List<u32?>.filled(reached.size, none)
+  var on_path = List<u32?>.filled(type_count, none), current: u32? = none, next = first_root
+  loop {
+    if next is some(entered) {
+      nearest[entered] = replace(edit on_path[Int(reached[entered].type_id)], entered)
+      current = entered
+      next = first_child[entered]
+    } else {
+      left = current else return nearest
+      on_path[Int(reached[left].type_id)] = nearest[left]
+      current = reached[left].parent
+      next = next_sibling[left]
+    }
   }
-
-  most
 }

@@ -41,14 +41,14 @@ test "a linked list stays in its level, even inside another" {
   expect heap.levels("Node next Node item Node next Node item Leaf") == "0 0* 1 1* 1"
 }
 
-test "a link that repeats more than 8 times is a loop" {
+test "a link that leads more than 9 deep is a loop" {
   var heap = placer()
   expect heap.levels("List items ".repeat(8) + "List") == "0 1 2 3 4 5 6 7 8"
   heap = placer()
   expect heap.levels("List items ".repeat(9) + "List") == "0" + " 0*".repeat(9)
 }
 
-test "a link that repeats and then gets deeper is a loop from then on" {
+test "a link that leads 3 deep and then deeper is a loop from then on" {
   var heap = placer()
   expect heap.levels("List items List") == "0 1"
   expect heap.levels("List items List items List") == "0 1 2"
@@ -64,26 +64,21 @@ test "a tree that's made of lists isn't confused with a list that it's in" {
   expect heap.levels("List items Node item {tree}") == "0 0 0 1 1" + " 1*".repeat(18)
 }
 
-test "the nearest object above with the same key is the one found by climbing" (
-  choices: List<(u8, u8)>,
-) {
+test "the nearest object of the same type is the one found by climbing" (choices: List<(u8, u8)>) {
   var reached = List<Reached>()
-  for position, (choice, _) in choices {
+  for position, (choice, kind) in choices {
     back = Int(choice) % 5
     parent: u32? = if back < position and choice < 240 { u32(position - 1 - back) } else { none }
-    reached.push(Reached {
-      address: Address(0),
-      type_id: TypeId(0),
-      bytes: 8,
-      field: FieldId(0),
-      parent,
-    })
+    type_id = TypeId(Int(kind) % 3)
+    reached.push(Reached { address: Address(0), type_id, bytes: 8, field: FieldId(0), parent })
   }
 
-  keys = choices.map(((_, key)) => u32(key) % 3)
-  for position, found in Tour.of(reached).nearest_above(keys, 3) {
+  for position, found in nearest_of_same_type(reached, 3) {
     var above = reached[position].parent
-    while above is some(other) and keys[other] != keys[position] { above = reached[other].parent }
+    while above is some(other) and reached[other].type_id != reached[position].type_id {
+      above = reached[other].parent
+    }
+
     expect found == above
   }
 }

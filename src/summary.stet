@@ -6,6 +6,8 @@ import ./schema { FieldId, TypeId }
 // A field that points at objects of one type.
 pub data Link { field: FieldId, target: TypeId }
 
+pub fn Link.to(object: Reached) -> Link { Link { field: object.field, target: object.type_id } }
+
 // An edge of the graph: a link, from one level of nesting to the same or the next. A root is in
 // level 0.
 pub data Edge { link: Link, owner_level: Level = 0, level: Level = 0 }
@@ -99,8 +101,7 @@ fn total_edges(reached: [Reached], placements: [Placement]) -> Map<Edge, EdgeTot
       trees[parent].type_bits |= tree.type_bits
     }
 
-    link = Link { field: each.field, target: each.type_id }
-    edge = Edge { link, owner_level: owner.level, level: placement.level }
+    edge = Edge { link: Link.to(each), owner_level: owner.level, level: placement.level }
     edit total = edges.get_or_insert(edge, EdgeTotal {})
     total.objects += 1
     total.bytes += each.bytes
