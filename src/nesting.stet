@@ -5,7 +5,7 @@
 // level, or else a summary would need a level for each element.
 import ./heap { Reached }
 import ./schema { Schema }
-import ./summary { Link }
+import ./summary { Link, TypeFilter }
 
 // Containers nest to a small, fixed depth, while lists and trees get deeper. So a link belongs to a
 // list or a tree once its depth is over the maximum, or has reached the settled one and then risen.
@@ -40,8 +40,25 @@ pub fn Nesting.new() -> Nesting { Nesting {} }
 
 // Returns a placement for each object of the marking.
 pub fn Nesting.place(edit self, schema: Schema, reached: [Reached]) -> List<Placement> {
-  same_type = nearest_of_same_type(reached, schema.types.size)
   @learn_fields(schema, reached)
+  if @may_nest(reached) { return @place_nested(reached, schema.types.size) }
+  reached.map(each => Placement { is_loop: @is_like_next[Int(each.field)] })
+}
+
+// Whether a type may come up again other than by a field like `next`. This only saves time.
+fn Nesting.may_nest(self, reached: [Reached]) -> Bool {
+  var on_path = List.filled(reached.size, TypeFilter {})
+  for position, each in reached {
+    above = if each.parent is some(parent) { on_path[parent] } else { TypeFilter {} }
+    if above.may_have(each.type_id) and not @is_like_next[Int(each.field)] { return true }
+    on_path[position] = above.including(each.type_id)
+  }
+
+  false
+}
+
+fn Nesting.place_nested(edit self, reached: [Reached], type_count: Size) -> List<Placement> {
+  same_type = nearest_of_same_type(reached, type_count)
   @learn_links(reached, same_type)
 
   var descents = List.filled(reached.size, Descent { level_start: 0, recursion_start: 0 })

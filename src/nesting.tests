@@ -26,6 +26,9 @@ fn Placer.levels(edit self, path: Str) -> Text {
   }
 
   placements = @nesting.place(@schema, reached)
+
+  // The short cut for a heap with no nesting changes nothing.
+  expect placements == @nesting.place_nested(reached, @schema.types.size)
   placements.map(each => "{each.level}{if each.is_loop { "*" } else { "" }}").join(" ")
 }
 

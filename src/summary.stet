@@ -33,6 +33,10 @@ pub data TypeFilter { bits: u64 = 0 }
 
 pub fn TypeFilter.may_have(self, type_id: TypeId) -> Bool { @bits & filter_bit(type_id) != 0 }
 
+pub fn TypeFilter.including(self, type_id: TypeId) -> TypeFilter {
+  TypeFilter { bits: @bits | filter_bit(type_id) }
+}
+
 fn filter_bit(type_id: TypeId) -> u64 { u64(1) << (Int(type_id) % 64) }
 
 pub data Summary { live_bytes: Int, bytes_by_type: List<Int>, edges: Map<Edge, EdgeTotal> }
