@@ -133,3 +133,53 @@ test "in any heap, each live type's chain is unbroken, and made of real pointers
     expect held is none
   }
 }
+
+test "a tree that keeps getting deeper shows its repeating fields once" {
+  binary = scene(
+    "type Tree top, type Node left right, new 1 Tree 8, root tree 1, new 99 Node 8, set 1 top 99",
+    i => "new {i} Node 8, set {99 + (i - 100) / 2} {if i % 2 == 0 { "left" } else { "right" }} {i}",
+  )
+  expect binary.chain_of("Node") == "Node.left < Tree.top* (Node.right) < root tree"
+
+  width = each(1, 2, 3)
+  wide = scene(
+    "type Tree top, type Node children[], new 1 Tree 8, root tree 1, new 99 Node 8, set 1 top 99",
+    i => "new {i} Node 8, set {99 + (i - 100) / width} children[{i}] {i}",
+  )
+  expect wide.chain_of("Node") == "Node.children[] < Tree.top* < root tree"
+}
+
+const one_session = """
+  type Server sessions spare, type Session history home, type List items[], type Event
+  new 1 Server 8, root server 1, new 2 List 8, set 1 sessions 2
+  new 3 Session 8, set 2 items[0] 3, new 4 List 8, set 3 history 4
+  """
+
+test "a tree that's made of lists isn't taken for the list that it's in" {
+  found = scene(
+    "{one_session}, type Dir children, new 99 Dir 8, set 3 home 99",
+    i => "new 1{i} List 8, set {i - 1} children 1{i}, new {i} Dir 8, set 1{i} items[0] {i}",
+  )
+  expect found.chain_of("Dir")
+    == "List.items[] < Dir.children < List.items[] < Dir.children*"
+      + " < Session.home < List.items[] < Server.sessions < root server"
+}
+
+test "a list that grows far down a linked list that doesn't" {
+  nodes = List.filled_by(50, i => "new {i + 11} Node 8, set {i + 10} next {i + 11}").join(",")
+  found = scene(
+    "type Node next log, type Log lines[], type Line, new 10 Node 8, root first 10, {nodes},"
+      + "new 2 Log 8, set 40 log 2",
+    i => "new {i} Line 8, set 2 lines[{i}] {i}",
+  )
+  expect found.chain_of("Line") == "Log.lines[] < Node.log* < Node.next < root first"
+}
+
+test "a second holder of the same leak is named even if it's in another level" {
+  found = scene(
+    "{one_session}, new 5 List 8, set 1 spare 5",
+    i => "new {i} Event 50, set 4 items[{i}] {i}, new 1{i} Event 10, set 5 items[{i}] 1{i}",
+  )
+  expect found.chain_of("Event")
+    == "List.items[] < Session.history* < List.items[] < Server.sessions (Server.spare) < root server"
+}
