@@ -77,12 +77,13 @@ pub data Step {
 pub fn Leads.new(schema: Schema, history: History) -> Leads {
   claim result.come_from(schema, history.latest)
 
+  objects = history.trends(sample => sample.objects)
+  bytes = history.trends(sample => sample.bytes)
+  all_trees = history.trends(sample => sample.all_trees)
+  largest_tree = history.trends(sample => sample.largest_tree)
+
   var by_target = List.filled(schema.types.size, Map<Level, List<Lead>>())
   for edge, total in history.latest.edges {
-    series = history.edges[edge]
-    direct = growth.assess(series.bytes.list())
-    all_trees = growth.assess(series.all_trees.list())
-    largest_tree = growth.assess(series.largest_tree.list())
     by_target[Int(edge.link.target)].get_or_insert(edge.level, []).push(Lead {
       edge,
       owner: schema.fields[edge.link.field].owner.map(type_id => {
@@ -90,13 +91,9 @@ pub fn Leads.new(schema: Schema, history: History) -> Leads {
       }),
       is_loop: total.is_loop,
       types_below: total.types_below,
-      pointer_growth: if total.objects > 1 {
-        growth.assess(series.objects.list()).verdict
-      } else {
-        :no_growth
-      },
-      direct: Swelling.of([direct]),
-      deep: Swelling.of([direct, all_trees, largest_tree]),
+      pointer_growth: if total.objects > 1 { objects[edge].verdict } else { :no_growth },
+      direct: Swelling.of([bytes[edge]]),
+      deep: Swelling.of([bytes[edge], all_trees[edge], largest_tree[edge]]),
       largest_tree: total.largest_tree,
     })
   }

@@ -183,3 +183,25 @@ test "a second holder of the same leak is named even if it's in another level" {
   expect found.chain_of("Event")
     == "List.items[] < Session.history* < List.items[] < Server.sessions (Server.spare) < root server"
 }
+
+test "a root that now and then points at the leaking session doesn't hide its growth" {
+  // The other session's events stay in the inner level while the leak's are credited to the root.
+  setup = "{one_session}, new 5 Session 8, set 2 items[1] 5, new 6 List 8, set 5 history 6,"
+    + "new 7 Event 8, set 6 items[0] 7, new 8 Event 8, set 6 items[1] 8"
+  period = each(2, 3, 7)
+  found = scene(setup, i => {
+    current = if i % period == 0 and i < 123 { "3" } else { "null" }
+    "new {i} Event 8, set 4 items[{i}] {i}, root current {current}"
+  })
+
+  expect found.chain_of("Event")
+    == "List.items[] < Session.history* < List.items[] < Server.sessions < root server"
+}
+
+test "nor does a root that points at it only in the last collection" {
+  found = scene(one_session, i => {
+    "new {i} Event 8, set 4 items[{i}] {i}, root current {if i == 123 { "3" } else { "null" }}"
+  })
+
+  expect found.chain_of("Event") == "List.items[] < Session.history* < root current"
+}

@@ -1,5 +1,5 @@
 // All that's kept from one collection to the next: a few numbers for each type and each edge.
-import ./growth { Trend }
+import ./growth { Trend, Verdict }
 import ./schema { TypeId }
 import ./summary { Edge, Summary }
 
@@ -9,14 +9,13 @@ pub type Series { leading_zeros: Size, amounts: List<Int> = [] }
 
 pub fn Series.list(self) -> List<Int> { List.filled(@leading_zeros, 0) + @amounts }
 
-// Once an edge has appeared, collections that lack it are left out, since a passing pointer nearer
-// to a root may have taken the credit in those.
-pub data EdgeSeries { objects: Series, bytes: Series, all_trees: Series, largest_tree: Series }
+// An edge's amounts at one collection.
+pub data Sample { collection: Size, objects: Int, bytes: Int, all_trees: Int, largest_tree: Int }
 
 pub type History {
   pub readonly collections: Size = 0,
   pub readonly latest: Summary = Summary { live_bytes: 0, bytes_by_type: [], edges: Map() },
-  pub readonly edges: Map<Edge, EdgeSeries> = Map(),
+  edges: Map<Edge, List<Sample>> = Map(),
   bytes_by_type: Map<TypeId, Series> = Map(),
 }
 
@@ -27,26 +26,22 @@ pub fn History.new() -> History { History {} }
 pub fn History.record(edit self, take summary: Summary) {
   claim identical(@latest, old summary)
 
-  empty = Series { leading_zeros: @collections }
   for type_number, bytes in summary.bytes_by_type {
     if bytes == 0 { continue }
-    edit series = @bytes_by_type.get_or_insert(TypeId(type_number), empty)
+    edit series =
+      @bytes_by_type.get_or_insert(TypeId(type_number), Series { leading_zeros: @collections })
     series.amounts.grow_to(@collections - series.leading_zeros, 0)
     series.amounts.push(bytes)
   }
 
   for edge, total in summary.edges {
-    edit series = @edges.get_or_insert(edge, EdgeSeries {
-      objects: empty,
-      bytes: empty,
-      all_trees: empty,
-      largest_tree: empty,
+    @edges.get_or_insert(edge, []).push(Sample {
+      collection: @collections,
+      objects: total.objects,
+      bytes: total.bytes,
+      all_trees: total.all_trees,
+      largest_tree: total.largest_tree,
     })
-
-    series.objects.amounts.push(total.objects)
-    series.bytes.amounts.push(total.bytes)
-    series.all_trees.amounts.push(total.all_trees)
-    series.largest_tree.amounts.push(total.largest_tree)
   }
 
   @latest = summary
@@ -63,4 +58,48 @@ pub fn History.findings(self) -> List<Finding> {
   }
 
   findings.sorted_by(finding => -finding.trend.climb.per_collection)
+}
+
+// How an amount has grown on each edge of the latest summary.
+//
+// A passing pointer can lift an inner container into an outer level for a collection, and then no
+// level shows the growth that the link does as a whole. That goes to the link's innermost edge.
+// The lift can also look like a rise, so if the link hasn't grown, only steady growth is believed.
+pub fn History.trends(self, amount: fn(Sample) -> Int) -> Map<Edge, Trend> {
+  var trends = Map.of(@latest.edges.keys(), edge => (edge, growth.assess(@series([edge], amount))))
+  for _, edges in @edges.keys().group_by(edge => edge.link) {
+    if edges.size == 1 { continue }
+    current = edges.filter(edge => trends.has(edge))
+    innermost = current.max_by(edge => (edge.level, edge.owner_level)) else continue
+    whole = growth.assess(@series(edges, amount))
+    if current.all(edge => strength(trends[edge].verdict) < strength(whole.verdict)) {
+      trends[innermost] = whole
+    }
+
+    for edge in current {
+      if whole.verdict == :no_growth and trends[edge].verdict != :steady { trends[edge] = whole }
+    }
+  }
+
+  trends
+}
+
+table strength(verdict: Verdict) -> Int {
+  :steady                 => 2
+  :leveled_off or :uneven => 1
+  :no_growth              => 0
+}
+
+// The edges' sum at each collection. Once one of them has appeared, collections that lack them all
+// are left out, since a passing pointer nearer to a root may have taken the credit in those.
+fn History.series(self, edges: [Edge], amount: fn(Sample) -> Int) -> List<Int> {
+  var sums = List<Int?>.filled(@collections, none)
+  for edge in edges {
+    for sample in @edges[edge] {
+      sums[sample.collection] = (sums[sample.collection] else 0) + amount(sample)
+    }
+  }
+
+  first = sums.find_where(sum => sum is not none) else panic("an edge has a sample")
+  List.filled(first, 0) + sums.filter_map(sum => sum)
 }

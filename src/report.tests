@@ -230,3 +230,19 @@ test "containers with holders of their own can nest to any depth" {
   nest = Nest { layers: List.filled(40, layer), leaking: each(0, 20, 39) }
   expect chain_in(report_of(nest.trace()), "Event") == nest.chain()
 }
+
+test "a root that lifts lists out of their level at the end doesn't make them seem to multiply" {
+  setup = "{server}, {add_session(2, 1)}, {add_session(2, 2)}, root server null,"
+    + "new 3 List 32, set 3 items[0] 1, root servers 3"
+  report = report_after(setup, i => {
+    "new 4{i} Event 100, set 21 items[{i}] 4{i}, root current {if i == 6 { "1" } else { "null" }}"
+  })
+
+  expect chain_in(report, "Event") == [
+    "List.items[] growing",
+    "Session.history CONTAINER: the List here",
+    "List.items[]",
+    "Server.sessions",
+    "root current",
+  ]
+}
