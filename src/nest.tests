@@ -1,4 +1,4 @@
-// Builds traces in which containers sit inside one another and just one of them leaks, and knows
+// Builds traces in which containers sit inside one another and one of them leaks, and knows
 // from how they were built what the chain has to say.
 
 // `linked` is a linked list with a header, and `bare` is one that's known by its first node.
@@ -13,11 +13,13 @@ type Few = Int where 0 <= it <= 2
 // The layer's container has quiet elements before and after the one on the way to the leak.
 pub data Layer { kind: Kind, holder: Holder, before: Few = 0, after: Few = 0 }
 
-// The layers go from the outermost to the one that holds Events.
-pub data Nest { layers: List<Layer>, leaking: Size } where leaking < layers.size
+// The layers go from the outermost to the one that holds Events. A layer outside the leaking one
+// may gain elements too, though `chain` leaves that out.
+pub data Nest { layers: List<Layer>, leaking: Size, also_growing: Size? = none }
+  where leaking < layers.size
 
 // New elements are attached to `end`, which is the array or the last node.
-type Container { kind: Kind, id: Int, end: Int, size: Int }
+type Container { depth: Int, id: Int, end: Int, size: Int }
 
 type Builder { layers: List<Layer>, lines: List<Text>, last_id: Int = 0 }
 
@@ -33,24 +35,29 @@ pub fn Nest.trace(self) -> Text {
 
   for depth in 0..@layers.size { builder.lines.push("type Holder{depth} content") }
 
-  // The quiet parts have more Events than the leak ever gets.
+  // The quiet parts have more Events than the leak ever gets, except that a leak inside another
+  // can only be seen in the fullest container of its level.
+  quiet_events = if @also_growing is none { 9 } else { 1 }
+  var second: Container? = none
   var leak = builder.container(@leaking, builder.filled(@leaking + 1, 1))
   var inner = builder.held(@leaking, leak.id)
   for depth in reverse 0..@leaking {
     layer = @layers[depth]
-    elements = List.filled_by(layer.before, _ => builder.filled(depth + 1, 9))
+    elements = List.filled_by(layer.before, _ => builder.filled(depth + 1, quiet_events))
       + [inner]
-      + List.filled_by(layer.after, _ => builder.filled(depth + 1, 9))
+      + List.filled_by(layer.after, _ => builder.filled(depth + 1, quiet_events))
     var outer = builder.container(depth, elements[0])
     for element in elements[1..] { builder.add(edit outer, element) }
     inner = builder.held(depth, outer.id)
+    if @also_growing == depth { second = copy outer }
   }
 
   app = builder.allocate("App")
-  quiet = builder.filled(0, 9)
+  quiet = builder.filled(0, quiet_events)
   builder.lines.push("root app {app}, set {app} quiet {quiet}, set {app} top {inner}")
   for _ in 0..6 {
     builder.add(edit leak, builder.filled(@leaking + 1, 1))
+    if edit second is some(outer) { builder.add(edit outer, builder.filled(outer.depth + 1, 1)) }
     builder.lines.push("gc")
   }
 
@@ -132,11 +139,11 @@ fn Builder.container(edit self, depth: Int, first: Int) -> Container {
     :linked => @wrap("Linked", "head", end)
   }
 
-  Container { kind, id, end, size: 1 }
+  Container { depth, id, end, size: 1 }
 }
 
 fn Builder.add(edit self, edit container: Container, element: Int) {
-  match container.kind {
+  match @layers[container.depth].kind {
     :list => @lines.push("set {container.end} items[{container.size}] {element}")
     :map => {
       entry = @wrap("Entry", "value", element)

@@ -246,3 +246,76 @@ test "a root that lifts lists out of their level at the end doesn't make them se
     "root current",
   ]
 }
+
+test "a root that lifts a map out of its level at the end doesn't make it seem to grow" {
+  setup = "{two_tenants}, type Host tenants, new 12 Host 8, set 12 tenants 1, root app null,"
+    + "new 13 Entry 32, set 13 value 12, new 14 Buckets 8, set 14 slots[0] 13,"
+    + "new 15 HashMap 8, set 15 table 14, root hosts 15"
+  report =
+    report_after(setup, i => add_order(11, i) + if i == 6 { ", root current 12" } else { "" })
+  expect chain_in(report, "Order") == [
+    "Entry.value growing",
+    "Buckets.slots[] growing",
+    "HashMap.table CONTAINER: the Buckets here",
+    "Tenant.orders",
+    "Entry.value",
+    "Buckets.slots[]",
+    "HashMap.table",
+    "App.tenants",
+    "Host.tenants",
+    "root current",
+  ]
+}
+
+test "an outer map isn't marked as growing because the map beside it grows" {
+  setup = "{two_tenants}, type User, new 12 HashMap 48, root users 12,"
+    + "new 13 Buckets 256, set 12 table 13"
+  report = report_after(setup, i => {
+    "{add_order(11, i)}, new 30{i} User 8, new 40{i} Entry 32, set 40{i} value 30{i},"
+      + "set 13 slots[{i}] 40{i}"
+  })
+
+  expect chain_in(report, "Order")
+    == chain_in(report_after(two_tenants, i => add_order(11, i)), "Order")
+}
+
+test "when a list grows and so does the one that it's in, the inner one is named" {
+  report = report_after(
+    "{server}, {add_session(2, 0)}",
+    i => "{add_session(2, i)}, new 4{i} Event 100, set 20 items[{i}] 4{i}",
+  )
+
+  expect chain_in(report, "Event") == [
+    "List.items[] growing",
+    "Session.history growing; CONTAINER: the List here",
+    "List.items[] growing",
+    "Server.sessions",
+    "root server",
+  ]
+  expect chain_in(report, "Session")
+    == ["List.items[] growing", "Server.sessions CONTAINER: the List here", "root server"]
+}
+
+test "a list that grows doesn't get its neighbors named for what they hold" {
+  report = report_after(
+    "{server}, type Note, {add_session(2, 0)}, new 5 Session 40, set 2 items[9] 5,"
+      + "new 6 List 32, set 5 history 6",
+    i => "{add_session(2, i)}, new 4{i} Note 100, set 6 items[{i}] 4{i}",
+  )
+
+  expect chain_in(report, "Event")[3] == "Server.sessions CONTAINER: the List here"
+  expect chain_in(report, "Note")[1] == "Session.history growing; CONTAINER: the List here"
+}
+
+test "of any two containers that grow, one inside the other, the inner one is named" (
+  layers: Layers,
+  choice: u8,
+  outer: u8,
+) {
+  leaking = Int(choice) % layers.size
+  nest = Nest { layers, leaking, also_growing: Int(outer) % (leaking + 1) }
+  found = chain_in(report_of(nest.trace()), "Event")
+  container = nest.chain().find_where(line => line.contains("CONTAINER")) else panic("it has one")
+  expect found[..=container].map(line => line.replace("growing; ", ""))
+    == nest.chain()[..=container]
+}
