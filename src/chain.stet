@@ -21,6 +21,7 @@ data Lead {
   direct: Swelling,  // Of the objects that it points at.
   deep: Swelling,    // Of those, or of all that hangs from them.
   largest_tree: Int,
+  piling_up: TypeFilter,  // What's in a single container that steadily gains these pointers.
 }
 
 // The leads, by the type that they point at and its level.
@@ -70,7 +71,8 @@ pub spec fn is_unbroken(steps: [Step], start: TypeId, schema: Schema, graph: Sum
 
 pub data Step {
   edge: Edge,
-  is_growing: Bool,    // There are more and more of these pointers.
+  is_growing: Bool,  // There are more and more of these pointers.
+  holds_container: Bool,
   rivals: List<Link>,  // Other links to the same type that steady growth hangs from.
 }
 
@@ -81,6 +83,7 @@ pub fn Leads.new(schema: Schema, history: History) -> Leads {
   bytes = history.trends(sample => sample.bytes)
   all_trees = history.trends(sample => sample.all_trees)
   largest_tree = history.trends(sample => sample.largest_tree)
+  fullest = history.trends(sample => sample.fullest)
 
   var by_target = List.filled(schema.types.size, Map<Level, List<Lead>>())
   for edge, total in history.latest.edges {
@@ -95,6 +98,11 @@ pub fn Leads.new(schema: Schema, history: History) -> Leads {
       direct: Swelling.of([bytes[edge]]),
       deep: Swelling.of([bytes[edge], all_trees[edge], largest_tree[edge]]),
       largest_tree: total.largest_tree,
+      piling_up: if fullest[edge].verdict == :steady {
+        total.fullest.types_below
+      } else {
+        TypeFilter {}
+      },
     })
   }
 
@@ -115,19 +123,46 @@ pub fn Leads.chain(self, finding: Finding) -> List<Step> {
   }
 
   path = @path_to_root(finding)
+  container = container_position(path, finding)
+  marks = @growth_marks(path, container, finding)
   rivals = @rivals(path, finding)
   List.filled_by(path.size, position => Step {
     edge: path[position].edge,
-    is_growing: path[position].is_growing(finding),
+    is_growing: marks[position],
+    holds_container: container == position,
     rivals: rivals[position],
   })
 }
 
-// The position of the step at which the growth stops: the pointers before it multiply, and its own
-// don't. It's the root if they multiply all the way.
-pub fn container_position(chain: [Step]) -> Int {
-  chain.find_where(step => not step.is_growing) else chain.size - 1
+// The first step whose pointers don't multiply, or that points at a single container that grows.
+// If there's no such step, the container is the array of roots at the end.
+fn container_position(path: [Lead], finding: Finding) -> Int? {
+  for position, lead in path {
+    if not lead.is_growing(finding) { return position }
+    previous = path.get(position - 1) else continue
+    is_same_loop = previous.is_loop and lead.is_loop
+    if previous.piling_up.may_have(finding.type_id) and not is_same_loop { return position }
+  }
+
+  none
 }
+
+// Which steps are marked as growing. An outer level's counts include any containers beside the one
+// on the path, so past the container they're only believed if there are none, and if they're
+// steady.
+fn Leads.growth_marks(self, path: [Lead], container: Int?, finding: Finding) -> List<Bool> {
+  var marks = path.map(lead => lead.is_growing(finding)), is_shared = false
+  for position in reverse (container else path.size)..path.size {
+    lead = path[position]
+    is_outer = lead.edge.owner_level < path[0].edge.level
+    if is_outer and (is_shared or lead.pointer_growth != :steady) { marks[position] = false }
+    if @leads_to(lead.target()).count(other => not other.is_loop) > 1 { is_shared = true }
+  }
+
+  marks
+}
+
+fn Leads.leads_to(self, site: Site) -> [Lead] { @by_target[Int(site.type_id)][site.level] }
 
 // Each rival goes beside the step that leaves its site, or else the innermost site of its type.
 fn Leads.rivals(self, path: [Lead], finding: Finding) -> List<List<Link>> {
@@ -183,7 +218,7 @@ fn Leads.path_to_root(self, finding: Finding) -> List<Lead> {
     }
 
     is_first = path.is_empty()
-    open = @by_target[Int(current.type_id)][current.level].filter(lead => {
+    open = @leads_to(current).filter(lead => {
       allowed = if lead.is_loop_to_take(finding, is_first) { 2 } else { 1 }
       lead.may_hold(finding) and match lead.owner {
         none => true

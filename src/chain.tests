@@ -26,9 +26,10 @@ fn Replayed.chain_of(self, type_name: Str) -> Text {
   finding = @history.findings().first_where(each => each.type_id == type_id) else return "no growth"
   chain = Leads.new(@schema, @history).chain(finding)
   var labels = List<Text>()
+  container = chain.find_where(step => step.holds_container) else chain.size - 1
   for position, step in chain {
     var label = copy @schema.fields[step.edge.link.field].label
-    if position == container_position(chain) { label.add("*") }
+    if position == container { label.add("*") }
     for rival in step.rivals { label.add(" ({@schema.fields[rival.field].label})") }
     labels.push(label)
   }

@@ -10,7 +10,14 @@ pub type Series { leading_zeros: Size, amounts: List<Int> = [] }
 pub fn Series.list(self) -> List<Int> { List.filled(@leading_zeros, 0) + @amounts }
 
 // An edge's amounts at one collection.
-pub data Sample { collection: Size, objects: Int, bytes: Int, all_trees: Int, largest_tree: Int }
+pub data Sample {
+  collection: Size,
+  objects: Int,
+  bytes: Int,
+  all_trees: Int,
+  largest_tree: Int,
+  fullest: Int,
+}
 
 pub type History {
   pub readonly collections: Size = 0,
@@ -41,6 +48,7 @@ pub fn History.record(edit self, take summary: Summary) {
       bytes: total.bytes,
       all_trees: total.all_trees,
       largest_tree: total.largest_tree,
+      fullest: total.fullest.count,
     })
   }
 

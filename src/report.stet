@@ -62,18 +62,17 @@ fn finding_text(schema: Schema, history: History, leads: Leads, finding: Finding
 }
 
 fn chain_text(schema: Schema, steps: [Step]) -> Text {
-  container = chain.container_position(steps)
+  is_root_to_blame = not steps.any(step => step.holds_container)
   width = steps.map(step => schema.fields[step.edge.link.field].label.char_count()).max() else 0
   var text = ""
   for position, step in steps {
     field = schema.fields[step.edge.link.field]
     var notes = List<Text>()
     if step.is_growing { notes.push("growing") }
-    if position == container {
-      target = schema.types[step.edge.link.target].name
-      notes.push(
-        if step.is_growing { "CONTAINER: this root" } else { "CONTAINER: the {target} here" }
-      )
+    if step.holds_container {
+      notes.push("CONTAINER: the {schema.types[step.edge.link.target].name} here")
+    } else if is_root_to_blame and position == steps.size - 1 {
+      notes.push("CONTAINER: this root")
     }
 
     for rival in step.rivals { notes.push("see also {schema.fields[rival.field].label}") }

@@ -319,3 +319,16 @@ test "of any two containers that grow, one inside the other, the inner one is na
   expect found[..=container].map(line => line.replace("growing; ", ""))
     == nest.chain()[..=container]
 }
+
+test "an array of roots that grows is named only if nothing in it grows" {
+  types = "type List items[], type Event, new 1 List 8, root lists[0] 1"
+  add_list = "new 1# List 8, root lists[#] 1#, new 2# Event 8, set 1# items[0] 2#"
+  outer = report_after(types, i => add_list.replace("#", "{i}"))
+  expect chain_in(outer, "Event")
+    == ["List.items[] growing", "root lists[] growing; CONTAINER: this root"]
+
+  both =
+    report_after(types, i => "{add_list}, new 3# Event 8, set 1 items[#] 3#".replace("#", "{i}"))
+  expect chain_in(both, "Event")
+    == ["List.items[] growing", "root lists[] growing; CONTAINER: the List here"]
+}

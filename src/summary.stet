@@ -23,7 +23,11 @@ pub data EdgeTotal {
   largest_tree: Int = 0,
   types_below: TypeFilter = TypeFilter {},
   is_loop: Bool = false,  // It's a repeating field of a linked list or a tree.
+  fullest: Contents = Contents {},
 }
+
+// An edge's pointers in a single container, which is one object, or for a loop one list or tree.
+pub data Contents { count: Int = 0, types_below: TypeFilter = TypeFilter {} }
 
 pub data LinkTotal { objects: Int = 0, bytes: Int = 0 }
 
@@ -59,7 +63,21 @@ pub fn Summary.links(self) -> Map<Link, LinkTotal> {
 }
 
 // An object, and all that was first reached through it.
-type Tree { bytes: Int = 0, type_bits: u64 = 0 }
+type Tree {
+  bytes: Int = 0,
+  type_bits: u64 = 0,
+  loops: Int = 0,  // The objects that it reaches through loops alone.
+}
+
+// Counts an edge's pointers in one object after another. The marking keeps each object's together.
+type Tally { owner: u32? = none, contents: Contents = Contents {} }
+
+fn Tally.add(edit self, owner: u32?, tree: Tree) -> Contents {
+  if owner != @owner { self = Tally { owner } }
+  @contents.count += 1
+  @contents.types_below.bits |= tree.type_bits
+  @contents
+}
 
 pub spec fn was_followed(link: Link, reached: [Reached]) -> Bool {
   any each in reached { each.field == link.field and each.type_id == link.target }
@@ -89,12 +107,14 @@ pub fn summarize(reached: [Reached], placements: [Placement], type_count: Size) 
 
 fn total_edges(reached: [Reached], placements: [Placement]) -> Map<Edge, EdgeTotal> {
   var edges = Map<Edge, EdgeTotal>(), trees = List.filled(reached.size, Tree {})
+  var tallies = List<Tally>()  // In the same order as the edges.
 
   // Children come after their parents, so going backward finishes each tree before it's needed.
   for position, each in reverse reached {
     tree = Tree {
       bytes: trees[position].bytes + each.bytes,
       type_bits: trees[position].type_bits | filter_bit(each.type_id),
+      loops: trees[position].loops,
     }
 
     placement = placements[position]
@@ -103,10 +123,13 @@ fn total_edges(reached: [Reached], placements: [Placement]) -> Map<Edge, EdgeTot
       owner = placements[parent]
       trees[parent].bytes += tree.bytes
       trees[parent].type_bits |= tree.type_bits
+      if placement.is_loop { trees[parent].loops += tree.loops + 1 }
     }
 
     edge = Edge { link: Link.to(each), owner_level: owner.level, level: placement.level }
-    edit total = edges.get_or_insert(edge, EdgeTotal {})
+    number = edges.position_or_insert(edge, EdgeTotal {})
+    if number == tallies.size { tallies.push(Tally {}) }
+    edit total = edges.value_at(number)
     total.objects += 1
     total.bytes += each.bytes
 
@@ -115,6 +138,14 @@ fn total_edges(reached: [Reached], placements: [Placement]) -> Map<Edge, EdgeTot
     total.largest_tree = max(total.largest_tree, tree.bytes)
     total.types_below.bits |= tree.type_bits
     if placement.is_loop { total.is_loop = true }
+
+    contents = if placement.is_loop {
+      Contents { count: tree.loops + 1, types_below: TypeFilter { bits: tree.type_bits } }
+    } else {
+      tallies[number].add(each.parent, tree)
+    }
+
+    if contents.count > total.fullest.count { total.fullest = contents }
   }
 
   edges

@@ -19,7 +19,9 @@ fn summarize_flat(objects: [Reached], type_count: Size) -> Summary {
 }
 
 fn total(objects: Int, bytes: Int, all_trees: Int, largest_tree: Int, bits: u64) -> EdgeTotal {
-  EdgeTotal { objects, bytes, all_trees, largest_tree, types_below: TypeFilter { bits } }
+  types_below = TypeFilter { bits }
+  fullest = Contents { count: objects, types_below }
+  EdgeTotal { objects, bytes, all_trees, largest_tree, types_below, fullest }
 }
 
 test "a small heap, worked by hand" {
@@ -47,6 +49,14 @@ test "a link has an edge for each level, and a loop's trees are counted once" {
   looped = Placement { is_loop: true }
   list = summarize(line, [Placement {}, looped, looped], 1)
   expect list.edges[edge(1, 0)] == EdgeTotal { ..total(2, 320, 320, 320, 1), is_loop: true }
+}
+
+test "the fullest container's pointers are counted apart from the others'" {
+  lists = [reached(0, 1, 0, none), reached(0, 1, 0, none)]
+  items = [reached(1, 1, 1, 0), reached(2, 1, 1, 0), reached(1, 1, 1, 0), reached(1, 1, 1, 1)]
+  summary = summarize_flat(lists[..] + items + [reached(3, 1, 2, 5)], 4)
+  expect summary.edges[edge(1, 1)].fullest
+    == Contents { count: 2, types_below: TypeFilter { bits: 2 } }
 }
 
 test "an empty heap" {
