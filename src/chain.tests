@@ -206,3 +206,20 @@ test "nor does a root that points at it only in the last collection" {
 
   expect found.chain_of("Event") == "List.items[] < Session.history* < root current"
 }
+
+test "a tree whose nodes hold other things too is one container, even if it gets no deeper" {
+  found = scene(
+    "type Node children[] item, type Text, new 1 Node 8, root tree 1, new 2 Node 8, new 3 Node 8,"
+      + "set 1 children[0] 2, set 1 children[1] 3",
+    i => "new {i} Node 8, set {2 + i % 2} children[{i}] {i}, new 1{i} Text 8, set {i} item 1{i}",
+  )
+  expect found.chain_of("Text") == "Node.item < Node.children[] < root tree*"
+}
+
+test "a list that holds nothing but lists is told apart from them" {
+  found = scene(
+    "type List items[], new 1 List 8, root rows 1, new 2 List 8, set 1 items[0] 2",
+    i => "new {i} List 8, set 2 items[{i}] {i}",
+  )
+  expect found.chain_of("List") == "List.items[] < List.items[]* < root rows"
+}

@@ -22,8 +22,8 @@ pub data Placement {
 // What the collections so far have shown about fields and links. A link's depth is the most times
 // that its target's type comes up on a path that ends with it.
 pub type Nesting {
-  // By field: it isn't an array, and has only ever pointed at its own type. Such a field is a
-  // list's or a tree's however short that is, and adds nothing to a depth.
+  // By field: it has only ever pointed at its own type, and isn't a plain array's. Such a field is
+  // a list's or a tree's however short that is, and adds nothing to a depth.
   is_like_next: List<Bool> = [],
   first_depths: Map<Link, u32> = Map(),
   recursive: Set<Link> = Set(),
@@ -87,7 +87,11 @@ fn Nesting.place_nested(edit self, reached: [Reached], type_count: Size) -> List
 }
 
 fn Nesting.learn_fields(edit self, schema: Schema, reached: [Reached]) {
-  for field in schema.fields[@is_like_next.size..] { @is_like_next.push(not field.is_array) }
+  for field in schema.fields[@is_like_next.size..] {
+    is_alone = field.owner is some(owner) and schema.types[owner].fields_by_name.size == 1
+    @is_like_next.push(not (field.is_array and is_alone))
+  }
+
   for each in reached {
     if schema.fields[each.field].owner != each.type_id { @is_like_next[Int(each.field)] = false }
   }
