@@ -106,11 +106,18 @@ pub fn summarize(reached: [Reached], placements: [Placement], type_count: Size) 
 }
 
 fn total_edges(reached: [Reached], placements: [Placement]) -> Map<Edge, EdgeTotal> {
+  claim result.values().sum(total => total.bytes) == reached.sum(each => each.bytes)
+  claim every edge, _ in result { was_followed(edge.link, reached) }
+
   var edges = Map<Edge, EdgeTotal>(), trees = List.filled(reached.size, Tree {})
   var tallies = List<Tally>()  // In the same order as the edges.
 
   // Children come after their parents, so going backward finishes each tree before it's needed.
   for position, each in reverse reached {
+    invariant edges.values().sum(total => total.bytes)
+      == reached[position..].sum(done => done.bytes)
+    invariant every edge, _ in edges { was_followed(edge.link, reached) }
+
     tree = Tree {
       bytes: trees[position].bytes + each.bytes,
       type_bits: trees[position].type_bits | filter_bit(each.type_id),
