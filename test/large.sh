@@ -40,3 +40,25 @@ awk 'BEGIN {
   for (i = 50001; i <= 50012; i++) print "new", i, "Buffer", i "\nset 50000 next", i "\ngc"
 }' | expect_leak 'T50000.next  CONTAINER'
 test "$(grep -c '<-' out)" = 50001
+
+# 50,000 lists, each inside the last, of which the innermost grows.
+awk 'BEGIN {
+  print "type List items[]\ntype Event"
+  for (i = 1; i <= 50000; i++) {
+    print "type T" i, "list\nnew", 2 * i, "T" i, 8 "\nnew", 2 * i + 1, "List 8"
+    print "set", 2 * i, "list", 2 * i + 1
+    if (i > 1) print "set", 2 * i - 1, "items[0]", 2 * i; else print "root first 2"
+  }
+  for (i = 200001; i <= 200012; i++) print "new", i, "Event 8\nset 100001 items[" i "]", i "\ngc"
+}' | expect_leak 'T50000.list   CONTAINER'
+test "$(grep -c '<-' out)" = 100001
+
+# A list that's a million deep, and is made of arrays like those that nest.
+awk 'BEGIN {
+  print "type List items[]\nnew 0 List 8\nroot head 0"
+  for (i = 1; i <= 1000000; i++) {
+    print "new", i, "List 8\nset", i - 1, "items[0]", i
+    if (i % 100000 == 0) print "gc"
+  }
+}' | expect_leak 'root head     CONTAINER'
+test "$(grep -c '<-' out)" = 2
