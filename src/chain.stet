@@ -79,11 +79,13 @@ pub data Step {
 pub fn Leads.new(schema: Schema, history: History) -> Leads {
   claim result.come_from(schema, history.latest)
 
-  objects = history.trends(sample => sample.objects)
-  bytes = history.trends(sample => sample.bytes)
-  all_trees = history.trends(sample => sample.all_trees)
-  largest_tree = history.trends(sample => sample.largest_tree)
-  fullest = history.trends(sample => sample.fullest)
+  objects = history.trends(sample => sample.objects, (a, b) => a + b)
+  bytes = history.trends(sample => sample.bytes, (a, b) => a + b)
+
+  // An outer level's trees include the inner ones, so those don't add up.
+  all_trees = history.trends(sample => sample.all_trees, max)
+  largest_tree = history.trends(sample => sample.largest_tree, max)
+  fullest = history.trends(sample => sample.fullest, max)
 
   var by_target = List.filled(schema.types.size, Map<Level, List<Lead>>())
   for edge, total in history.latest.edges {

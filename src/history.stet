@@ -68,18 +68,27 @@ pub fn History.findings(self) -> List<Finding> {
   findings.sorted_by(finding => -finding.trend.climb.per_collection)
 }
 
-// How an amount has grown on each edge of the latest summary.
+// How an amount has grown on each edge of the latest summary. `combine` gives it for two levels of
+// a link together.
 //
 // A passing pointer can lift an inner container into an outer level for a collection, and then no
 // level shows the growth that the link does as a whole. That goes to the link's innermost edge.
 // The lift can also look like a rise, so if the link hasn't grown, only steady growth is believed.
-pub fn History.trends(self, amount: fn(Sample) -> Int) -> Map<Edge, Trend> {
-  var trends = Map.of(@latest.edges.keys(), edge => (edge, growth.assess(@series([edge], amount))))
+pub fn History.trends(
+  self,
+  amount: fn(Sample) -> Int,
+  combine: fn(Int, Int) -> Int,
+) -> Map<Edge, Trend> {
+  var trends = Map<Edge, Trend>()
+  for edge, _ in @latest.edges {
+    trends[edge] = growth.assess(@series([edge], amount, combine))
+  }
+
   for _, edges in @edges.keys().group_by(edge => edge.link) {
     if edges.size == 1 { continue }
     current = edges.filter(edge => trends.has(edge))
     innermost = current.max_by(edge => (edge.level, edge.owner_level)) else continue
-    whole = growth.assess(@series(edges, amount))
+    whole = growth.assess(@series(edges, amount, combine))
     if current.all(edge => strength(trends[edge].verdict) < strength(whole.verdict)) {
       trends[innermost] = whole
     }
@@ -98,16 +107,22 @@ table strength(verdict: Verdict) -> Int {
   :no_growth              => 0
 }
 
-// The edges' sum at each collection. Once one of them has appeared, collections that lack them all
-// are left out, since a passing pointer nearer to a root may have taken the credit in those.
-fn History.series(self, edges: [Edge], amount: fn(Sample) -> Int) -> List<Int> {
-  var sums = List<Int?>.filled(@collections, none)
+// The edges' amount at each collection. Once one of them has appeared, collections that lack them
+// all are left out, since a passing pointer nearer to a root may have taken the credit in those.
+fn History.series(
+  self,
+  edges: [Edge],
+  amount: fn(Sample) -> Int,
+  combine: fn(Int, Int) -> Int,
+) -> List<Int> {
+  var amounts = List<Int?>.filled(@collections, none)
   for edge in edges {
     for sample in @edges[edge] {
-      sums[sample.collection] = (sums[sample.collection] else 0) + amount(sample)
+      edit slot = amounts[sample.collection]
+      slot = if slot is some(others) { combine(others, amount(sample)) } else { amount(sample) }
     }
   }
 
-  first = sums.find_where(sum => sum is not none) else panic("an edge has a sample")
-  List.filled(first, 0) + sums.filter_map(sum => sum)
+  first = amounts.find_where(each => each is not none) else panic("an edge has a sample")
+  List.filled(first, 0) + amounts.filter_map(each => each)
 }

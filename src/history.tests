@@ -21,7 +21,7 @@ test "a type's gaps are zeros, and an edge's are left out once it has appeared" 
   history = history_of([[5], [5, 0], [5, 7], [5, 0], [0, 9]])
   expect history.bytes_by_type.values().map(series => series.list())
     == [[5, 5, 5, 5], [0, 0, 7, 0, 9]]
-  expect history.edges.keys().map(edge => history.series([edge], sample => sample.bytes))
+  expect history.edges.keys().map(edge => history.series([edge], sample => sample.bytes, max))
     == [[5, 5, 5, 5], [0, 0, 7, 9]]
 }
 

@@ -22,8 +22,9 @@ pub data Placement {
 // What the collections so far have shown about fields and links. A link's depth is the most times
 // that its target's type comes up on a path that ends with it.
 pub type Nesting {
-  // By field: it has only ever pointed at its own type, and isn't a plain array's. Such a field is
-  // a list's or a tree's however short that is, and adds nothing to a depth.
+  // By field: it has only ever pointed at its own type, so it's a list's or a tree's however short
+  // that is, and adds nothing to a depth. A type that's nothing but an array is a container,
+  // though.
   is_like_next: List<Bool> = [],
   first_depths: Map<Link, u32> = Map(),
   recursive: Set<Link> = Set(),

@@ -332,3 +332,9 @@ test "an array of roots that grows is named only if nothing in it grows" {
   expect chain_in(both, "Event")
     == ["List.items[] growing", "root lists[] growing; CONTAINER: the List here"]
 }
+
+test "a leak that nearly fills the heap can be deep in maps" {
+  nest = Nest { layers: List.filled(300, Layer { kind: :map, holder: :own }), leaking: 299 }
+  huge = nest.trace().replace("Event 16", "Event {1 << 51}")
+  expect chain_in(report_of(huge), "Event") == nest.chain()
+}
