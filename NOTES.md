@@ -1,8 +1,7 @@
 # Notes
 
 ## Open questions
-- **How long is "stays level"?** The spec says "never", so any level ending counts, even one collection, provided that it's longer than every earlier pause of that type. A real leak whose trace ends while the service is idle looks just the same. So such a type is still listed with its chain, but isn't called a steady leak.
-- **Which field gets an object that several point at?** The first to reach it in a breadth-first marking, so that back pointers don't look like owners. If two containers both keep the same objects, the second shows up only once the first is mended.
+- **Which is the container when two grow, one inside the other?** The inner one, as "the innermost container that really grows" suggests. But ever more lists, each made longer than the last, give the same summaries as lists that all keep growing, so the inner ones are named there too.
 
 ## Rules that must always hold
 1. The totals by type add up exactly to the live bytes at each collection.
@@ -10,15 +9,20 @@
 3. A type that rises once and then stays level is never called a steady leak.
 4. A type that gains the same amount at every collection is called one, given enough collections.
 5. Every link in a reported chain existed in the heap, and the chain runs unbroken from the type to a root.
-6. A trace with a mistake is refused with its line number, and never gets a report.
+6. When one container leaks, it's the one named, whether or not it sits inside others of its type. README.md has the limits.
+7. A trace with a mistake is refused with its line number, and never gets a report.
 
 ## Other rules
 - Only a `gc` line collects. Lines after the last one are checked, but don't affect the report.
 - A type that has no bytes at the last collection isn't reported, so a trace should stop before the service shuts down.
+- An object that several fields point at is credited to the pointer nearest a root. If two containers both keep the same objects, the second shows up only once the first is mended.
+- A level ending of even one collection means no steady leak, if it's longer than every earlier pause. Such a type is still listed with its chain.
 - With fewer than 6 collections, the report says that it can't judge, and the exit code is 0.
 - The second half is only judged alone if it has 12 collections, and ends above every floor of the first half.
 - A type that isn't steady is listed only if its whole last stretch is above its whole first one, or it was steady until it leveled off. One array that grows by doubling is usually listed there.
 - Each section of the report lists the fastest growth first.
-- A chain enters each type once, apart from one loop such as `Node.next`. So a map inside a map of the same type shows as one.
+- A chain goes once around a loop, such as `Node.next`, if the growth is in that list or hangs from it past its first node. Of a tree's `left` and `right`, one is in the chain and the other is a `see also`.
+- If a type grows in several levels, its chain starts in the one that gained most, or the innermost of equals.
+- From the container on, a field of an outer level is marked `growing` only if it grows steadily, and no other container of that level shares its count.
 - A root's first use decides whether it's an array. Names have to be printable UTF-8.
 - `--summaries` prints as it goes, so the summaries before a mistake in the trace are still printed.

@@ -19,7 +19,7 @@ The example is a made-up shop with three hash maps, one of which is never emptie
       <- Shop.checkout
       <- root shop
 
-Each `<-` is a field that points at what's above it. `growing` means that there are more and more of those pointers, and the container is where that stops. `see also` names another field that steady growth hangs from. A second section lists the types that grew but not steadily, such as the shop's cache, which filled up.
+Each `<-` is a field that points at what's above it. `growing` means that there are more and more of those pointers, and `CONTAINER` marks the field that holds the innermost container that grows. `see also` names another field that steady growth hangs from. A second section lists the types that grew but not steadily, such as the shop's cache, which filled up.
 
     heap-detective [--summaries] [TRACE]
 
@@ -47,13 +47,29 @@ A busy service rises and falls, but only a leak keeps lifting the bottom of the 
 - is still climbing at the end, at a quarter of its average pace or more
 - doesn't end in a level run that's longer than every other since it first rose.
 
-It takes 6 collections to get a verdict, and a dozen or more of the service's own cycles to see a small leak beneath them. A chain is a path among types and not among objects, so where containers share their types, it's the likeliest path and not a certain one.
+It takes 6 collections to get a verdict, and a dozen or more of the service's own cycles to see a small leak beneath them.
+
+## Containers inside containers
+A summary counts a container apart from those of its type that it sits inside: on the way down from a root, a new *level* begins wherever a type comes up again. So a chain shows each field on the way, even twice:
+
+    Event: 600 bytes, gaining 100 a collection from collection 1 (score 100)
+      <- List.items[]     growing
+      <- Session.history  CONTAINER: the List here
+      <- List.items[]
+      <- Server.sessions
+      <- root server
+
+A linked list or a tree is one container, and its repeating fields are shown once around. Small summaries can't always settle the path, so there are limits:
+
+- **Nesting or a tree?** A field that has only ever pointed at its own type is taken for a list's or a tree's, unless that type is nothing but an array. Other fields that repeat are taken for nesting until they go more than 9 deep, or reach 3 deep and later go deeper. So a short list of that kind is shown in full, and ten lists directly inside one another are shown as a tree. Containers that each have a holder of a different type, such as a Tenant and a Session, can nest to any depth.
+- **Neighbors share their counts.** Containers of one type in the same level are counted together, so if several things grow at once, a chain is the likeliest path and not a certain one. A container that grows inside another that grows is named only while it's the fullest of those neighbors.
+- **A passing pointer,** such as a root that's on a session for one collection, lifts what's below it to an outer level. Growth that no level then shows by itself is put down to the innermost.
 
 ## What's proved
 - The marking lists every object that a root leads to, each once, and no others.
 - Each type's total is the bytes of its marked objects. The totals by type add up exactly to the live bytes, and so do those by field.
 - A series of totals isn't called steady if it rises once, in a jump or over consecutive collections, and then stays level. Nor is one that's level for its last half, whatever came before.
-- Every link in a summary was a pointer in the heap at that collection. Every link in a chain is in the last summary, and they run unbroken from the type to a root.
+- Every link in a summary was a pointer in the heap at that collection. Every link in a chain is in the last summary, and they run unbroken from the type to a root, with no jump between levels.
 - No line can crash the parser.
 
 At each collection, the program also checks that the live bytes equal what was allocated less what was freed.
@@ -61,8 +77,8 @@ At each collection, the program also checks that the live bytes equal what was a
 ## What's only tested
 - That the simulated heap holds what the trace says, through stores and compaction. It's compared with a plain model on random traces, and so are the chains and the names in them.
 - That leaks are found: even ones, late ones, batched ones, and those under noise or a sawtooth. Also that noise, waves and warm-ups aren't taken for leaks.
-- That the chain chosen leads to the right container, and that the search always finds one.
+- That each object is put in the right level, that the chain chosen leads to the right container, and that the search always finds one. Random nests of lists, maps and linked lists are checked for their exact chains.
 - Gathering each type's totals into a series, the error messages, and the printed text.
 
 ## Speed
-Memory goes to the objects that haven't been collected, and to a few numbers for each type and link at each collection. The trace is read a line at a time. `examples/shop.sh 400 10000` makes 20 million lines (480 MB), which replay in about 10 seconds and 75 MB.
+Memory goes to the objects that haven't been collected, and to a few numbers for each type, and each link in each level, at each collection. The trace is read a line at a time. `examples/shop.sh 400 10000` makes 20 million lines (480 MB), which replay in about 10 seconds and 75 MB.
