@@ -338,3 +338,183 @@ test "a leak that nearly fills the heap can be deep in maps" {
   huge = nest.trace().replace("Event 16", "Event {1 << 51}")
   expect chain_in(report_of(huge), "Event") == nest.chain()
 }
+
+// Runs `setup`, and then adds an order to list 4 at each collection, with a Payment in each of the
+// fields in turn. `finish` gives any more lines for the Payment that has the given id.
+fn report_of_orders(setup: Str, fields: [Text], finish: fn(Int) -> Text) -> Text {
+  rounds = List.filled_by(fields.size, i => {
+    order = 100 + i
+    payment = 1000 + i
+    "new {order} Order 40, set 4 items[{i}] {order}, new {payment} Payment 100,"
+      + "set {order} {fields[i]} {payment}, {finish(payment)}, gc"
+  })
+
+  report_of("{setup}, {rounds.join(", ")}")
+}
+
+fn fields_of(words: Str) -> List<Text> { words.words().map(word => "{word}") }
+
+const orders = """
+  type App orders, type List items[], type Order card invoice, type Payment receipt, type Receipt
+  new 1 App 16, root app 1, new 4 List 32, set 1 orders 4
+  """
+
+fn add_receipt(payment: Int) -> Text {
+  "new 1{payment} Receipt 200, set {payment} receipt 1{payment}"
+}
+
+test "payments that move from one field to another" {
+  fields = fields_of("card ".repeat(8) + "invoice ".repeat(4))
+  expect report_of_orders(orders, fields, _ => "") == """
+    12 collections, ending with 1,728 live bytes.
+
+    STEADY LEAKS
+
+    Payment: 1,200 bytes, gaining 100 a collection from collection 1 (score 100)
+      <- Order.invoice  growing
+      <- List.items[]   growing
+      <- App.orders     CONTAINER: the List here
+      <- root app
+
+    Order: 480 bytes, gaining 40 a collection from collection 1 (score 100)
+      <- List.items[]  growing
+      <- App.orders    CONTAINER: the List here
+      <- root app
+
+    """
+}
+
+test "payments that are in either of two fields, of which the commoner has stopped" {
+  fields = fields_of("card card invoice ".repeat(2) + "card ".repeat(3) + "invoice ".repeat(3))
+  expect report_of_orders(orders, fields, add_receipt) == """
+    12 collections, ending with 4,128 live bytes.
+
+    STEADY LEAKS
+
+    Receipt: 2,400 bytes, gaining 200 a collection from collection 1 (score 100)
+      <- Payment.receipt  growing
+      <- Order.invoice    growing
+      <- List.items[]     growing
+      <- App.orders       CONTAINER: the List here
+      <- root app
+
+    Payment: 1,200 bytes, gaining 100 a collection from collection 1 (score 100)
+      <- Order.invoice  growing
+      <- List.items[]   growing
+      <- App.orders     CONTAINER: the List here
+      <- root app
+
+    Order: 480 bytes, gaining 40 a collection from collection 1 (score 100)
+      <- List.items[]  growing
+      <- App.orders    CONTAINER: the List here
+      <- root app
+
+    """
+}
+
+test "payments that move from one field to another, in a list inside a list" {
+  setup = """
+    type App tenants, type List items[], type Tenant orders, type Order card invoice, type Payment
+    new 1 App 16, root app 1, new 2 List 32, set 1 tenants 2
+    new 3 Tenant 24, set 2 items[0] 3, new 4 List 32, set 3 orders 4
+    """
+
+  fields = fields_of("invoice ".repeat(8) + "card ".repeat(4))
+  expect report_of_orders(setup, fields, _ => "") == """
+    12 collections, ending with 1,784 live bytes.
+
+    STEADY LEAKS
+
+    Payment: 1,200 bytes, gaining 100 a collection from collection 1 (score 100)
+      <- Order.card     growing
+      <- List.items[]   growing
+      <- Tenant.orders  CONTAINER: the List here
+      <- List.items[]
+      <- App.tenants
+      <- root app
+
+    Order: 480 bytes, gaining 40 a collection from collection 1 (score 100)
+      <- List.items[]   growing
+      <- Tenant.orders  CONTAINER: the List here
+      <- List.items[]
+      <- App.tenants
+      <- root app
+
+    """
+}
+
+test "a buffer that grows is named, though the list that it's in grows too" {
+  setup = """
+    type App sessions, type List items[], type Session buffer, type Buffer
+    new 1 App 16, root app 1, new 2 List 32, set 1 sessions 2
+    """
+
+  report = report_after(setup, i => {
+    "new 1{i} Session 40, set 2 items[{i}] 1{i}, new 2{i} Buffer {500 * i}, set 11 buffer 2{i}"
+  })
+
+  expect report == """
+    6 collections, ending with 3,288 live bytes.
+
+    STEADY LEAKS
+
+    Buffer: 3,000 bytes, gaining 500 a collection from collection 1 (score 100)
+      <- Session.buffer  CONTAINER: the Buffer here
+      <- List.items[]    growing
+      <- App.sessions
+      <- root app
+
+    Session: 240 bytes, gaining 40 a collection from collection 1 (score 100)
+      <- List.items[]  growing
+      <- App.sessions  CONTAINER: the List here
+      <- root app
+
+    """
+}
+
+test "lists that all grow are named, though the list that they're in grows too" {
+  setup = """
+    type App sessions, type List items[], type Session history, type Event
+    new 1 App 16, root app 1, new 2 List 32, set 1 sessions 2
+    """
+
+  report = report_after(setup, i => {
+    events = List.filled_by(i, j => "new 3{i}{j} Event 100, set 2{j + 1} items[{i}] 3{i}{j}")
+    "new 1{i} Session 40, set 2 items[{i}] 1{i}, new 2{i} List 32, set 1{i} history 2{i},"
+      + events.join(",")
+  })
+
+  expect report == """
+    6 collections, ending with 2,580 live bytes.
+
+    STEADY LEAKS
+
+    Event: 2,100 bytes, gaining 400 a collection from collection 1 (score 100)
+      <- List.items[]     growing
+      <- Session.history  growing; CONTAINER: the List here
+      <- List.items[]     growing
+      <- App.sessions
+      <- root app
+
+    Session: 240 bytes, gaining 40 a collection from collection 1 (score 100)
+      <- List.items[]  growing
+      <- App.sessions  CONTAINER: the List here
+      <- root app
+
+    List: 224 bytes, gaining 32 a collection from collection 1 (score 100)
+      <- Session.history  growing
+      <- List.items[]     growing
+      <- App.sessions     CONTAINER: the List here
+      <- root app
+
+    """
+}
+
+test "ever longer new lists look the same as lists that grow, and are named too" {
+  report = report_after(server, i => {
+    events = List.filled_by(i - 1, j => "new 4{i}{j} Event 100, set 2{i} items[{j + 1}] 4{i}{j}")
+    "{add_session(2, i)}, {events.join(",")}"
+  })
+
+  expect chain_in(report, "Event")[1] == "Session.history growing; CONTAINER: the List here"
+}
