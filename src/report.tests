@@ -518,3 +518,60 @@ test "ever longer new lists look the same as lists that grow, and are named too"
 
   expect chain_in(report, "Event")[1] == "Session.history growing; CONTAINER: the List here"
 }
+
+type Choice = Int where 0 <= it <= 11
+type Turns = List<Choice> where 6 <= it.size <= 50
+
+// Whether a choice has gone unused at the end for longer than it ever did between two uses.
+fn has_stopped(choice: Int, turns: [Choice]) -> Bool {
+  used = List.filled_by(turns.size, i => i).filter(i => turns[i] == choice)
+  wait = turns.size - used[used.size - 1]
+  wait > 1 and not List.filled_by(used.size - 1, i => used[i + 1] - used[i]).any(gap => gap >= wait)
+}
+
+test "however payments are spread over fields, the chain takes a gaining one to the list" (
+  turns: Turns,
+) {
+  names = List.filled_by(12, i => "f{i}")
+  setup = orders.replace("card invoice", names.join(" "))
+  report = report_of_orders(setup, turns.map(turn => names[turn]), add_receipt)
+  gaining = turns.filter(turn => not has_stopped(turn, turns)).map(turn => "Order.f{turn} growing")
+  for (type_name, position) in [("Payment", 0), ("Receipt", 1)] {
+    chain = chain_in(report, type_name).map(line => "{line.cut(';').0}")
+    expect gaining.has(chain[position])
+    expect chain[position + 1..]
+      == ["List.items[] growing", "App.orders CONTAINER: the List here", "root app"]
+  }
+}
+
+test "however orders are spread over types, the list is named for each of them" (turns: Turns) {
+  types = List.filled_by(12, i => "type Order{i} payment").join(",")
+  rounds = List.filled_by(turns.size, i => {
+    "new 1{i} Order{turns[i]} 40, set 4 items[{i}] 1{i}, new 2{i} Payment 100,"
+      + "set 1{i} payment 2{i}, gc"
+  })
+
+  report = report_of("{orders}, {types}, {rounds.join(",")}")
+  expect Set.of(containers_in(report)) == Set.of(["App.orders"])
+}
+
+// The field that each chain blames.
+fn containers_in(report: Str) -> List<Str> {
+  report.lines().filter(line => line.contains("CONTAINER")).map(line => line.words().list()[1])
+}
+
+test "a leak that moves from one list to another is followed to the later one" {
+  setup = """
+    type App before after, type List items[], type Event, new 1 App 16, root app 1
+    new 2 List 32, set 1 before 2, new 3 List 32, set 1 after 3
+    """
+
+  collections = each(12, 48)
+  later = each(1, 2, 4)
+  rounds = List.filled_by(collections, i => {
+    "new 1{i} Event 100, set {if i < collections - later { 2 } else { 3 }} items[{i}] 1{i}, gc"
+  })
+
+  expect chain_in(report_of("{setup}, {rounds.join(",")}"), "Event")
+    == ["List.items[] growing", "App.after CONTAINER: the List here", "root app"]
+}
