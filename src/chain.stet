@@ -1,28 +1,9 @@
 // Follows a type's growth back through the last collection's graph, toward a root.
-import ./growth { Trend, Verdict }
 import ./history { Finding, History }
+import ./lead { Evidence, Lead, Site, owner_of }
 import ./nesting { Level }
 import ./schema { Schema, TypeId }
-import ./summary { Edge, Link, Summary, TypeFilter }
-
-// A node of the graph: the objects of one type in one level of nesting.
-data Site { type_id: TypeId, level: Level }
-
-// How an amount of bytes has grown.
-data Swelling { is_steady: Bool, gain: Int }
-
-// An edge, with the evidence for following it.
-data Lead {
-  edge: Edge,
-  owner: Site?,
-  is_loop: Bool,
-  types_below: TypeFilter,
-  pointer_growth: Verdict,
-  direct: Swelling,  // Of the objects that it points at.
-  deep: Swelling,    // Of those, or of all that hangs from them.
-  largest_tree: Int,
-  piling_up: TypeFilter,  // What's in a single container that steadily gains these pointers.
-}
+import ./summary { Edge, Link, Summary }
 
 // The leads, by the type that they point at and its level.
 pub type Leads { by_target: List<Map<Level, List<Lead>>> }
@@ -51,11 +32,6 @@ pub spec fn Leads.come_from(self, schema: Schema, graph: Summary) -> Bool {
   }
 }
 
-spec fn owner_of(schema: Schema, edge: Edge) -> Site? {
-  type_id = try schema.fields.get(Int(edge.link.field))?.owner
-  Site { type_id, level: edge.owner_level }
-}
-
 // Whether the steps are edges of the graph that lead from a type to a root, with no gap, and no
 // jump from an inner container to an outer one of its type.
 pub spec fn is_unbroken(steps: [Step], start: TypeId, schema: Schema, graph: Summary) -> Bool {
@@ -79,43 +55,14 @@ pub data Step {
 pub fn Leads.new(schema: Schema, history: History) -> Leads {
   claim result.come_from(schema, history.latest)
 
-  objects = history.trends(sample => sample.objects, (a, b) => a + b)
-  bytes = history.trends(sample => sample.bytes, (a, b) => a + b)
-
-  // An outer level's trees include the inner ones, so those don't add up.
-  all_trees = history.trends(sample => sample.all_trees, max)
-  largest_tree = history.trends(sample => sample.largest_tree, max)
-  fullest = history.trends(sample => sample.fullest, max)
-
+  evidence = Evidence.new(history)
   var by_target = List.filled(schema.types.size, Map<Level, List<Lead>>())
   for edge, total in history.latest.edges {
-    by_target[Int(edge.link.target)].get_or_insert(edge.level, []).push(Lead {
-      edge,
-      owner: schema.fields[edge.link.field].owner.map(type_id => {
-        Site { type_id, level: edge.owner_level }
-      }),
-      is_loop: total.is_loop,
-      types_below: total.types_below,
-      pointer_growth: if total.objects > 1 { objects[edge].verdict } else { :no_growth },
-      direct: Swelling.of([bytes[edge]]),
-      deep: Swelling.of([bytes[edge], all_trees[edge], largest_tree[edge]]),
-      largest_tree: total.largest_tree,
-      piling_up: if fullest[edge].verdict == :steady {
-        total.fullest.types_below
-      } else {
-        TypeFilter {}
-      },
-    })
+    lead = evidence.lead(schema, edge, total)
+    by_target[Int(edge.link.target)].get_or_insert(edge.level, []).push(lead)
   }
 
   Leads { by_target }
-}
-
-fn Swelling.of(trends: [Trend]) -> Swelling {
-  Swelling {
-    is_steady: trends.any(trend => trend.verdict == :steady),
-    gain: trends.map(trend => trend.climb.gain()).max() else panic("there's at least one trend"),
-  }
 }
 
 // Returns the edges from the type that grew to a root.
@@ -237,33 +184,5 @@ fn Leads.path_to_root(self, finding: Finding) -> List<Lead> {
       dead_end = path.pop() else panic("a live type has a path from a root")
       current = dead_end.target()
     }
-  }
-}
-
-fn Lead.target(self) -> Site { Site { type_id: @edge.link.target, level: @edge.level } }
-
-// A loop comes first, since the search doesn't return to a site that it has left.
-fn Lead.strength(self, finding: Finding, is_first: Bool) -> (Bool, Bool, Int, Int) {
-  swelling = @swelling(is_first)
-  (@is_loop_to_take(finding, is_first), swelling.is_steady, swelling.gain, @largest_tree)
-}
-
-// A chain's first step has to point at the growing objects themselves.
-fn Lead.swelling(self, is_first: Bool) -> Swelling {
-  if is_first { @direct } else { @deep }
-}
-
-fn Lead.is_loop_to_take(self, finding: Finding, is_first: Bool) -> Bool {
-  @is_loop and (@is_growing(finding) or @swelling(is_first).is_steady)
-}
-
-fn Lead.may_hold(self, finding: Finding) -> Bool { @types_below.may_have(finding.type_id) }
-
-// Pointers that have leveled off can't explain a type that's still growing.
-fn Lead.is_growing(self, finding: Finding) -> Bool {
-  match @pointer_growth {
-    :steady | :uneven => true
-    :leveled_off => finding.trend.verdict != :steady
-    :no_growth => false
   }
 }
