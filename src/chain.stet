@@ -58,7 +58,7 @@ pub fn Leads.new(schema: Schema, history: History) -> Leads {
   evidence = Evidence.new(history)
   var by_target = List.filled(schema.types.size, Map<Level, List<Lead>>())
   for edge, total in history.latest.edges {
-    lead = evidence.lead(schema, edge, total)
+    lead = evidence.lead(schema, history, edge, total)
     by_target[Int(edge.link.target)].get_or_insert(edge.level, []).push(lead)
   }
 
@@ -104,7 +104,7 @@ fn Leads.growth_marks(self, path: [Lead], container: Int?, finding: Finding) -> 
   for position in reverse (container else path.size)..path.size {
     lead = path[position]
     is_outer = lead.edge.owner_level < path[0].edge.level
-    if is_outer and (is_shared or lead.pointer_growth != :steady) { marks[position] = false }
+    if is_outer and (is_shared or lead.pointers.verdict != :steady) { marks[position] = false }
     if @leads_to(lead.target()).count(other => not other.is_loop) > 1 { is_shared = true }
   }
 
@@ -142,7 +142,7 @@ fn Leads.start(self, finding: Finding) -> Site {
   claim result.type_id == finding.type_id
 
   leads = @by_target[Int(finding.type_id)].values().flat_map(each => each)
-  best = leads.max_by(lead => (lead.direct.is_steady, lead.direct.gain, lead.edge.level))
+  best = leads.max_by(lead => (Int(lead.promise(finding, true)), lead.direct.gain, lead.edge.level))
     else panic("a live type has a lead")
   Site { type_id: finding.type_id, level: best.edge.level }
 }

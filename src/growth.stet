@@ -32,7 +32,8 @@ fn Climb.is_steady(self) -> Bool { @score >= min_score and @keeps_pace }
 pub data Trend {
   verdict: Verdict,
   climb: Climb = Climb {},
-  level_for: Size = 0,  // How many collections have gone by since the last change.
+  level_for: Size = 0,       // How many collections have gone by since the last change.
+  is_gaining: Bool = false,  // It's still going up, if only lately or now and then.
 }
 
 // Whether the series doesn't rise before `start`, rises at each collection from there to `top`, and
@@ -70,7 +71,20 @@ pub fn assess(series: [Int]) -> Trend {
     :uneven
   }
 
-  Trend { verdict, climb, level_for: pauses.last }
+  is_gaining = match verdict {
+    :steady | :uneven => true
+    :leveled_off => false
+    :no_growth => ends_on_a_new_height(series, pauses)
+  }
+
+  Trend { verdict, climb, level_for: pauses.last, is_gaining }
+}
+
+// A rise that began within the last stretch lifts no floor.
+fn ends_on_a_new_height(series: [Int], pauses: Pauses) -> Bool {
+  last_change = series.size - 1 - pauses.last
+  pauses.last <= pauses.longest_earlier
+    and series[..last_change].all(amount => amount < series[last_change])
 }
 
 fn climb_from(series: [Int], start: Size) -> Climb {

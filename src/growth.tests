@@ -77,3 +77,11 @@ test "noise alone isn't a leak, even after a warm-up" {
 test "a leak of a hundredth of the noise at each collection is found" {
   expect steady_count_in_noise(i => 10 * i) == 200
 }
+
+test "a series is gaining if it has lately reached a new height, even if no floor has risen" {
+  quiet = List.filled(46, 0)
+  expect assess(quiet + [1, 2]).is_gaining and assess(quiet + [1, 2]).verdict == :no_growth
+  expect not assess(quiet + [1, 1]).is_gaining
+  expect not assess(quiet + [3, 0, 2]).is_gaining
+  expect not assess(quiet).is_gaining
+}

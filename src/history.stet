@@ -1,6 +1,7 @@
 // All that's kept from one collection to the next: a few numbers for each type and each edge.
 import ./growth { Trend, Verdict }
-import ./schema { TypeId }
+import ./nesting { Level }
+import ./schema { FieldId, TypeId }
 import ./summary { Edge, Summary }
 
 // An amount for each collection. The zeros before the first aren't stored, since a long trace may
@@ -99,6 +100,38 @@ pub fn History.trends(
   }
 
   trends
+}
+
+// A field of the objects in one level, whatever it points at.
+pub data Source { field: FieldId, level: Level }
+
+pub fn Source.of(edge: Edge) -> Source {
+  Source { field: edge.link.field, level: edge.owner_level }
+}
+
+// How the number of pointers has grown in each source of the latest summary.
+pub fn History.source_trends(self) -> Map<Source, Trend> {
+  var trends = Map<Source, Trend>()
+  for source, edges in @edges.keys().group_by(edge => Source.of(edge)) {
+    if not edges.any(edge => @latest.edges.has(edge)) { continue }
+    trends[source] = growth.assess(@series(edges, sample => sample.objects, (a, b) => a + b))
+  }
+
+  trends
+}
+
+// How many times the bytes that hang from an edge changed while its pointers stayed as many. That
+// never happens to things that are finished when they're stored.
+pub fn History.changes_in_place(self, edge: Edge) -> Int {
+  samples = @edges[edge]
+  var changes = 0
+  for i in 1..samples.size {
+    before = samples[i - 1]
+    after = samples[i]
+    changes += Int(after.objects == before.objects and after.all_trees != before.all_trees)
+  }
+
+  changes
 }
 
 table strength(verdict: Verdict) -> Int {

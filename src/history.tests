@@ -29,3 +29,8 @@ test "growing types are ranked, and one that was freed at the end is left out" {
   history = history_of(List.filled_by(20, i => [8, i, 5 * i, if i < 19 { 9 * i } else { 0 }]))
   expect history.findings().map(finding => Int(finding.type_id)) == [2, 1]
 }
+
+test "a field's pointers are counted together, whatever they point at" {
+  history = history_of(List.filled_by(6, i => List.filled_by(6, number => Int(number <= i))))
+  expect history.source_trends().values().map(trend => trend.verdict) == [:steady]
+}

@@ -1,6 +1,6 @@
 // What the history shows about each edge of the last collection's graph.
 import ./growth { Trend, Verdict }
-import ./history { Finding, History }
+import ./history { Finding, History, Source }
 import ./nesting { Level }
 import ./schema { Schema, TypeId }
 import ./summary { Edge, EdgeTotal, TypeFilter }
@@ -9,7 +9,10 @@ import ./summary { Edge, EdgeTotal, TypeFilter }
 pub data Site { type_id: TypeId, level: Level }
 
 // How an amount of bytes has grown.
-pub data Swelling { is_steady: Bool, gain: Int }
+pub data Swelling { is_steady: Bool, is_gaining: Bool, gain: Int }
+
+// How a number of pointers has grown.
+pub data Count { verdict: Verdict, is_gaining: Bool }
 
 // An edge, with the evidence for following it.
 pub data Lead {
@@ -17,23 +20,34 @@ pub data Lead {
   owner: Site?,
   is_loop: Bool,
   types_below: TypeFilter,
-  pointer_growth: Verdict,
-  direct: Swelling,  // Of the objects that it points at.
-  deep: Swelling,    // Of those, or of all that hangs from them.
+  pointers: Count,
+  field_pointers: Count,  // With those to other types, which may each be too rare to show a trend.
+  direct: Swelling,       // Of the objects that it points at.
+  deep: Swelling,         // Of those, or of all that hangs from them.
+  changes_in_place: Int,
   largest_tree: Int,
   piling_up: TypeFilter,  // What's in a single container that steadily gains these pointers.
 }
 
-// The trends of each edge's amounts.
+// The trends of each edge's amounts, and what's known of the edges around it.
 pub type Evidence {
   objects: Map<Edge, Trend>,
   bytes: Map<Edge, Trend>,
   all_trees: Map<Edge, Trend>,
   largest_tree: Map<Edge, Trend>,
   fullest: Map<Edge, Trend>,
+  sources: Map<Source, Trend>,
+  source_sizes: Map<Source, Int>,
+  site_sizes: Map<Site, Int>,
 }
 
 pub fn Evidence.new(history: History) -> Evidence {
+  var source_sizes = Map<Source, Int>(), site_sizes = Map<Site, Int>()
+  for edge, total in history.latest.edges {
+    source_sizes.get_or_insert(Source.of(edge), 0) += total.objects
+    site_sizes.get_or_insert(target_of(edge), 0) += total.objects
+  }
+
   Evidence {
     objects: history.trends(sample => sample.objects, (a, b) => a + b),
     bytes: history.trends(sample => sample.bytes, (a, b) => a + b),
@@ -42,27 +56,39 @@ pub fn Evidence.new(history: History) -> Evidence {
     all_trees: history.trends(sample => sample.all_trees, max),
     largest_tree: history.trends(sample => sample.largest_tree, max),
     fullest: history.trends(sample => sample.fullest, max),
+    sources: history.source_trends(),
+    source_sizes,
+    site_sizes,
   }
 }
+
+fn target_of(edge: Edge) -> Site { Site { type_id: edge.link.target, level: edge.level } }
 
 pub spec fn owner_of(schema: Schema, edge: Edge) -> Site? {
   type_id = try schema.fields.get(Int(edge.link.field))?.owner
   Site { type_id, level: edge.owner_level }
 }
 
-pub fn Evidence.lead(self, schema: Schema, edge: Edge, total: EdgeTotal) -> Lead {
+pub fn Evidence.lead(self, schema: Schema, history: History, edge: Edge, total: EdgeTotal) -> Lead {
   claim result.edge == edge and result.owner == owner_of(schema, edge)
 
   field = schema.fields[edge.link.field]
   owner = field.owner.map(type_id => Site { type_id, level: edge.owner_level })
+  source = Source.of(edge)
+
+  // The only pointer of its kind that there can be, such as a root, may appear but never
+  // multiplies.
+  is_unique = @source_sizes[source] == 1 and not (owner is some(site) and @site_sizes[site] > 1)
   Lead {
     edge,
     owner,
     is_loop: total.is_loop,
     types_below: total.types_below,
-    pointer_growth: if total.objects > 1 { @objects[edge].verdict } else { :no_growth },
+    pointers: Count.of(@objects[edge], total.objects, is_unique),
+    field_pointers: Count.of(@sources[source], @source_sizes[source], is_unique),
     direct: Swelling.of([@bytes[edge]]),
     deep: Swelling.of([@bytes[edge], @all_trees[edge], @largest_tree[edge]]),
+    changes_in_place: history.changes_in_place(edge),
     largest_tree: total.largest_tree,
     piling_up: if @fullest[edge].verdict == :steady {
       total.fullest.types_below
@@ -72,20 +98,30 @@ pub fn Evidence.lead(self, schema: Schema, edge: Edge, total: EdgeTotal) -> Lead
   }
 }
 
+fn Count.of(trend: Trend, pointers: Int, is_unique: Bool) -> Count {
+  Count {
+    verdict: if pointers > 1 { trend.verdict } else { :no_growth },
+    is_gaining: trend.is_gaining and not is_unique,
+  }
+}
+
 fn Swelling.of(trends: [Trend]) -> Swelling {
   Swelling {
     is_steady: trends.any(trend => trend.verdict == :steady),
+    is_gaining: trends.any(trend => trend.is_gaining),
     gain: trends.map(trend => trend.climb.gain()).max() else panic("there's at least one trend"),
   }
 }
 
-pub fn Lead.target(self) -> Site { Site { type_id: @edge.link.target, level: @edge.level } }
+pub fn Lead.target(self) -> Site { target_of(@edge) }
 
 pub fn Lead.may_hold(self, finding: Finding) -> Bool { @types_below.may_have(finding.type_id) }
 
+pub fn Lead.is_growing(self, finding: Finding) -> Bool { @pointers.explains(finding) }
+
 // Pointers that have leveled off can't explain a type that's still growing.
-pub fn Lead.is_growing(self, finding: Finding) -> Bool {
-  match @pointer_growth {
+pub fn Count.explains(self, finding: Finding) -> Bool {
+  match @verdict {
     :steady | :uneven => true
     :leveled_off => finding.trend.verdict != :steady
     :no_growth => false
@@ -93,9 +129,33 @@ pub fn Lead.is_growing(self, finding: Finding) -> Bool {
 }
 
 // A loop comes first, since the search doesn't return to a site that it has left.
-pub fn Lead.strength(self, finding: Finding, is_first: Bool) -> (Bool, Bool, Int, Int) {
+pub fn Lead.strength(self, finding: Finding, is_first: Bool) -> (Bool, Int, Int, Int) {
   swelling = @swelling(is_first)
-  (@is_loop_to_take(finding, is_first), swelling.is_steady, swelling.gain, @largest_tree)
+  (
+    @is_loop_to_take(finding, is_first),
+    Int(@promise(finding, is_first)),
+    swelling.gain,
+    @largest_tree,
+  )
+}
+
+// How well a lead accounts for a leak that's still going on, from the worst to the best.
+pub type Promise =
+  | stopped
+  | doubtful  // Just one of the edge and its field is gaining, which chance may explain.
+  | gaining
+  | steady
+
+pub fn Lead.promise(self, finding: Finding, is_first: Bool) -> Promise {
+  swelling = @swelling(is_first)
+  if swelling.is_steady { return :steady }
+  if finding.trend.verdict != :steady { return :stopped }
+  edge_gains = @pointers.is_gaining or (swelling.is_gaining and @changes_in_place > 0)
+  if edge_gains {
+    return if @field_pointers.is_gaining { :gaining } else { :doubtful }
+  }
+
+  if @field_pointers.is_gaining and swelling.gain > 0 { :doubtful } else { :stopped }
 }
 
 // A chain's first step has to point at the growing objects themselves.
