@@ -1,4 +1,5 @@
 // Follows a type's growth back through the last collection's graph, toward a root.
+import ./blame
 import ./history { Finding, History }
 import ./lead { Evidence, Lead, Site, owner_of }
 import ./nesting { Level }
@@ -72,7 +73,7 @@ pub fn Leads.chain(self, finding: Finding) -> List<Step> {
   }
 
   path = @path_to_root(finding)
-  container = container_position(path, finding)
+  container = blame.container_position(path, finding)
   marks = @growth_marks(path, container, finding)
   rivals = @rivals(path, finding)
   List.filled_by(path.size, position => Step {
@@ -83,24 +84,16 @@ pub fn Leads.chain(self, finding: Finding) -> List<Step> {
   })
 }
 
-// The first step whose pointers don't multiply, or that points at a single container that grows.
-// If there's no such step, the container is the array of roots at the end.
-fn container_position(path: [Lead], finding: Finding) -> Int? {
-  for position, lead in path {
-    if not lead.is_growing(finding) { return position }
-    previous = path.get(position - 1) else continue
-    is_same_loop = previous.is_loop and lead.is_loop
-    if previous.piling_up.may_have(finding.type_id) and not is_same_loop { return position }
-  }
-
-  none
-}
-
-// Which steps are marked as growing. An outer level's counts include any containers beside the one
-// on the path, so past the container they're only believed if there are none, and if they're
-// steady.
+// Which steps are marked as growing. Inside the container, a field's pointers to all types count.
+// An outer level's counts include any containers beside the one on the path, so past the container
+// they're only believed if there are none, and if they're steady.
 fn Leads.growth_marks(self, path: [Lead], container: Int?, finding: Finding) -> List<Bool> {
   var marks = path.map(lead => lead.is_growing(finding)), is_shared = false
+  for position, lead in path[..container else path.size] {
+    if lead.pointers.is_gaining or lead.field_pointers.is_gaining { marks[position] = true }
+    if lead.field_pointers.explains(finding) { marks[position] = true }
+  }
+
   for position in reverse (container else path.size)..path.size {
     lead = path[position]
     is_outer = lead.edge.owner_level < path[0].edge.level

@@ -9,10 +9,10 @@ import ./summary { Edge, EdgeTotal, TypeFilter }
 pub data Site { type_id: TypeId, level: Level }
 
 // How an amount of bytes has grown.
-pub data Swelling { is_steady: Bool, is_gaining: Bool, gain: Int }
+pub data Swelling { is_steady: Bool, is_gaining: Bool, has_grown: Bool, gain: Int }
 
 // How a number of pointers has grown.
-pub data Count { verdict: Verdict, is_gaining: Bool }
+pub data Count { verdict: Verdict, is_gaining: Bool, has_risen: Bool }
 
 // An edge, with the evidence for following it.
 pub data Lead {
@@ -102,6 +102,7 @@ fn Count.of(trend: Trend, pointers: Int, is_unique: Bool) -> Count {
   Count {
     verdict: if pointers > 1 { trend.verdict } else { :no_growth },
     is_gaining: trend.is_gaining and not is_unique,
+    has_risen: trend.is_gaining or trend.climb.gain() > 0,
   }
 }
 
@@ -109,6 +110,7 @@ fn Swelling.of(trends: [Trend]) -> Swelling {
   Swelling {
     is_steady: trends.any(trend => trend.verdict == :steady),
     is_gaining: trends.any(trend => trend.is_gaining),
+    has_grown: trends.any(trend => trend.verdict != :no_growth),
     gain: trends.map(trend => trend.climb.gain()).max() else panic("there's at least one trend"),
   }
 }

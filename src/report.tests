@@ -575,3 +575,34 @@ test "a leak that moves from one list to another is followed to the later one" {
   expect chain_in(report_of("{setup}, {rounds.join(",")}"), "Event")
     == ["List.items[] growing", "App.after CONTAINER: the List here", "root app"]
 }
+
+test "a buffer that grows is named, though new sessions came with buffers for a while" {
+  setup = """
+    type App sessions, type List items[], type Session buffer, type Buffer
+    new 1 App 16, root app 1, new 2 List 32, set 1 sessions 2
+    """
+
+  sessions = each(1..5)
+  report = report_after(setup, i => {
+    session =
+      "new 1{i} Session 40, set 2 items[{i}] 1{i}, new 3{i} Buffer 600, set 1{i} buffer 3{i},"
+    "{if i <= sessions { session } else { "" }} new 2{i} Buffer {500 * i}, set 11 buffer 2{i}"
+  })
+
+  expect containers_in(report.cut_text("GREW").0) == ["Session.buffer"]
+}
+
+test "something that's stored once is named, though a list beside it leaks" {
+  setup = """
+    type App sessions log, type List items[], type Session cache, type Cache, type Event
+    new 1 App 16, root app 1, new 2 List 32, set 1 sessions 2, new 3 List 32, set 1 log 3
+    new 4 Session 40, set 2 items[0] 4
+    """
+
+  report = report_after(setup, i => {
+    "new 1{i} Event 8, set 3 items[{i}] 1{i}"
+      + if i == 3 { ", new 5 Cache 900, set 4 cache 5" } else { "" }
+  })
+
+  expect containers_in(report) == ["App.log", "Session.cache"]
+}

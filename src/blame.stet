@@ -1,0 +1,57 @@
+// Decides which step of a path from a growing type to a root holds the container.
+import ./history { Finding }
+import ./lead { Lead }
+
+// One change may be a coincidence, as when an object comes and another goes.
+const min_changes = 2
+
+// What a step has to do with the growth.
+type Role =
+  | holds_pile  // It points at a single container that keeps gaining elements.
+  | swells      // Its pointers don't multiply, and what hangs from them grows.
+  | multiplies  // Its pointers, or others in its field, came with the growth.
+  | idle
+
+// The innermost step that shows growth of its own. An idle step is blamed too, since noise may hide
+// its growth, unless it's inside something that multiplies. There it's just one of the rarer ways
+// down from that container. If no step is blamed, the container is the array of roots at the end.
+pub fn container_position(path: [Lead], finding: Finding) -> Int? {
+  var container: Int? = none, is_in_growth = false
+  for position, lead in reverse path {
+    match role(lead, path.get(position - 1), finding) {
+      :holds_pile => {
+        container = position
+        is_in_growth = true
+      }
+      :swells => {
+        container = position
+        is_in_growth = false
+      }
+      :multiplies => is_in_growth = true
+      :idle => if not is_in_growth { container = position }
+    }
+  }
+
+  container
+}
+
+// `inner` is the step before, which is a field of what `lead` points at.
+fn role(lead: Lead, inner: read Lead?, finding: Finding) -> Role {
+  if inner is some(field) and holds_pile(lead, field, finding) { return :holds_pile }
+  if lead.is_growing(finding) { return :multiplies }
+
+  changes = lead.changes_in_place >= min_changes
+  is_enough = lead.deep.is_steady or (lead.deep.has_grown and finding.trend.verdict != :steady)
+  if changes and is_enough { return :swells }
+
+  // What was added below old pointers has nothing to do with the new ones beside them.
+  if lead.changes_in_place > 0 and not lead.pointers.has_risen { return :idle }
+
+  // A field that has leveled off may hold a container that has gone on growing.
+  has_only_multiplied = lead.field_pointers.verdict == :leveled_off and not changes
+  if lead.field_pointers.explains(finding) or has_only_multiplied { :multiplies } else { :idle }
+}
+
+fn holds_pile(lead: Lead, inner: Lead, finding: Finding) -> Bool {
+  inner.piling_up.may_have(finding.type_id) and not (inner.is_loop and lead.is_loop)
+}
