@@ -1,4 +1,5 @@
 import ./nest { Kind, Layer, Nest }
+import ./queries { Queries }
 import ./replay { Replay }
 
 // The report on a trace whose lines are separated by commas or newlines.
@@ -605,4 +606,17 @@ test "something that's stored once is named, though a list beside it leaks" {
   })
 
   expect containers_in(report) == ["App.log", "Session.cache"]
+}
+
+// The number of lines in a report's longest chain.
+fn longest_chain(report: Str) -> Int {
+  report.split_text("\n\n").map(part => part.count("  <- ")).max() else 0
+}
+
+test "a cache of parsed queries is named in every chain, and none is longer than the heap is deep" {
+  set_time_limit(120s)
+  built = Queries { max_ops: each(3, 6, 10) }.build(u64(each(0..10)))
+  report = report_of(built.trace)
+  expect Set.of(containers_in(report)) == Set.of(["App.parsed"])
+  expect longest_chain(report) <= built.depth
 }
