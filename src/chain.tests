@@ -107,7 +107,7 @@ test "an array of roots can be the container" {
   expect found.chain_of("Handle") == "root handles[]*"
 }
 
-test "in any heap, each live type's chain is unbroken, and made of real pointers" (
+test "in any heap, each live type's chain is unbroken, made of real pointers, and no longer than its objects are deep" (
   seed: u64,
   pace: u8,
 ) {
@@ -123,7 +123,9 @@ test "in any heap, each live type's chain is unbroken, and made of real pointers
   for name in Set.of(plain.things.values().map(thing => thing.type_name)) {
     finding = Finding { type_id: found.schema.find_type(name), trend: Trend { verdict: :uneven } }
     var held: Text? = name
-    for step in leads.chain(finding) {
+    chain = leads.chain(finding)
+    expect chain.size <= plain.depth_of(name)
+    for step in chain {
       target = held else panic("the chain goes on past a root")
       label = found.schema.fields[step.edge.link.field].label
       edge = edges.first_where(each => each.label == label and each.target == target)

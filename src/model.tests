@@ -93,3 +93,16 @@ pub fn Model.edge(self, pointer: Pointer) -> Edge {
   owner = @things[source].type_name
   Edge { label: "{owner}.{name}", owner, target }
 }
+
+// The most links from a root to a live object of the type, each by its shortest way.
+pub fn Model.depth_of(self, type_name: Str) -> Int {
+  var depths = Map<Int, Int>()
+  for depth in 1..=@things.size {
+    for p in @pointers {
+      above = if p.source is some(id) { depths.get(id) else continue } else { 0 }
+      if above == depth - 1 { _ = depths.get_or_insert(p.target, depth) }
+    }
+  }
+
+  depths.filter_map((id, depth) => if @things[id].type_name == type_name { depth } else { none }).max() else 0
+}

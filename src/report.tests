@@ -1,5 +1,5 @@
 import ./nest { Kind, Layer, Nest }
-import ./queries { Queries }
+import ./queries { Queries, Shape, Store }
 import ./replay { Replay }
 
 // The report on a trace whose lines are separated by commas or newlines.
@@ -558,7 +558,7 @@ test "however orders are spread over types, the list is named for each of them" 
 
 // The field that each chain blames.
 fn containers_in(report: Str) -> List<Str> {
-  report.lines().filter(line => line.contains("CONTAINER")).map(line => line.words().list()[1])
+  report.lines().filter(line => line.contains("CONTAINER")).map(line => line[5..].cut_text("  ").0)
 }
 
 test "a leak that moves from one list to another is followed to the later one" {
@@ -619,4 +619,50 @@ test "a cache of parsed queries is named in every chain, and none is longer than
   report = report_of(built.trace)
   expect Set.of(containers_in(report)) == Set.of(["App.parsed"])
   expect longest_chain(report) <= built.depth
+}
+
+// The seeds are fixed, since by chance a run of ever larger trees may look like one that grows.
+fn expect_store_named(queries: Queries, seed: u64) {
+  report = report_of(queries.build(seed).trace)
+  expect Set.of(containers_in(report)) == Set.of([queries.store.holder])
+  expect not report.contains("<- App.other")
+}
+
+test "any container is named, whatever trees it holds" {
+  set_time_limit(120s)
+  queries = Queries { store: each(Store.all), shape: each(Shape.all), types: each(1, 3, 12, 40) }
+  expect_store_named(queries, u64(each(0..2)))
+}
+
+test "a cache is named after only a few collections" {
+  set_time_limit(120s)
+  queries = Queries { collections: each(6, 12), shape: each(Shape.all), types: each(3, 12, 40) }
+  expect_store_named(queries, u64(each(0..10)))
+}
+
+test "a cache isn't confused with another holder of the same trees" {
+  set_time_limit(120s)
+  queries = Queries { neighbor: each(:quiet, :passing), shape: each(Shape.all), types: each(3, 12) }
+  expect_store_named(queries, u64(each(0..5)))
+}
+
+test "no chain through any trees is longer than the heap is deep" (
+  shape: Shape,
+  types: Choice,
+  max_ops: Choice,
+  seed: u64,
+) {
+  set_time_limit(120s)
+  queries = Queries { shape, types: 2 + types, max_ops: 3 + max_ops / 2, collections: 24 }
+  built = queries.build(seed)
+  expect longest_chain(report_of(built.trace)) <= built.depth
+}
+
+test "a list that gains many types is named, though the list that it's in grows too" {
+  types = List.filled_by(6, i => "type Order{i + 1}").join(",")
+  report = report_after("{server}, {types}, {add_session(2, 0)}", i => {
+    "{add_session(2, i)}, new 4{i} Order{i} 40, set 20 items[{i}] 4{i}"
+  })
+
+  expect chain_in(report, "Order3")[1] == "Session.history growing; CONTAINER: the List here"
 }
