@@ -7,7 +7,7 @@ import ./schema { Schema, TypeId }
 import ./summary { Edge, Link, Summary }
 
 // The leads, by the type that they point at and its level.
-pub type Leads { by_target: List<Map<Level, List<Lead>>> }
+pub type Leads { by_target: List<Map<Level, List<Lead>>>, depth_by_type: List<Int> }
   claim every number, levels in @by_target {
     every level, leads in levels {
       every lead in leads {
@@ -20,6 +20,15 @@ spec fn Leads.has(self, lead: Lead) -> Bool {
   any levels in @by_target {
     any _, leads in levels { leads.has(lead) }
   }
+}
+
+// Whether the leads run from a type to a root with no gap.
+spec fn Leads.is_path(self, path: [Lead], type_id: TypeId) -> Bool {
+  (every lead in path { @has(lead) })
+    and path.size > 0
+    and path[0].edge.link.target == type_id
+    and (every i in 1..path.size { path[i - 1].owner == path[i].target() })
+    and path[path.size - 1].owner is none
 }
 
 // Whether each lead is an edge of the graph, and has its field's owner.
@@ -63,7 +72,7 @@ pub fn Leads.new(schema: Schema, history: History) -> Leads {
     by_target[Int(edge.link.target)].get_or_insert(edge.level, []).push(lead)
   }
 
-  Leads { by_target }
+  Leads { by_target, depth_by_type: history.latest.depth_by_type }
 }
 
 // Returns the edges from the type that grew to a root.
@@ -72,7 +81,7 @@ pub fn Leads.chain(self, finding: Finding) -> List<Step> {
     if @come_from(schema, graph) { is_unbroken(result, finding.type_id, schema, graph) }
   }
 
-  path = @path_to_root(finding)
+  path = @fit_to_depth(@path_to_root(finding), finding)
   container = blame.container_position(path, finding)
   marks = @growth_marks(path, container, finding)
   rivals = @rivals(path, finding)
@@ -143,10 +152,7 @@ fn Leads.start(self, finding: Finding) -> Site {
 // Searches depth first, taking the strongest lead each time. It enters a site a second time only
 // to go once around a loop that the growth is in or beyond, such as the `next` of a list.
 fn Leads.path_to_root(self, finding: Finding) -> List<Lead> {
-  claim every lead in result { @has(lead) }
-  claim result.size > 0 and result[0].edge.link.target == finding.type_id
-  claim every i in 1..result.size { result[i - 1].owner == result[i].target() }
-  claim result[result.size - 1].owner is none
+  claim @is_path(result, finding.type_id)
 
   start = @start(finding)
   var entries = Map.of_pairs([(start, 1)])
@@ -160,15 +166,21 @@ fn Leads.path_to_root(self, finding: Finding) -> List<Lead> {
     }
 
     is_first = path.is_empty()
+    may_loop = @has_one_way_around(current)
     open = @leads_to(current).filter(lead => {
-      allowed = if lead.is_loop_to_take(finding, is_first) { 2 } else { 1 }
+      allowed = if may_loop and lead.is_loop_to_take(finding, is_first) { 2 } else { 1 }
       lead.may_hold(finding) and match lead.owner {
         none => true
         some(owner) => (entries.get(owner) else 0) < allowed
       }
     })
 
-    if open.max_by(lead => lead.strength(finding, is_first)) is some(best) {
+    // A loop comes first, since the search doesn't return to a site that it has left.
+    strongest = open.max_by(lead => {
+      (may_loop and lead.is_loop_to_take(finding, is_first), lead.strength(finding, is_first))
+    })
+
+    if strongest is some(best) {
       path.push(best)
       current = best.owner else return path
       entries.increment(current)
@@ -178,4 +190,59 @@ fn Leads.path_to_root(self, finding: Finding) -> List<Lead> {
       current = dead_end.target()
     }
   }
+}
+
+// In a tree of many types, every site has loops from many others, and going around would never end.
+fn Leads.has_one_way_around(self, site: Site) -> Bool {
+  first = @leads_to(site).first_where(lead => lead.is_loop) else return true
+  @leads_to(site).all(lead => not lead.is_loop or lead.owner == first.owner)
+}
+
+// A path may join the ways to several objects, and so be longer than the way to any of them. Then
+// as little of its beginning as will do is replaced by a shorter way. The end is kept, since it
+// tells one holder from another.
+fn Leads.fit_to_depth(self, take path: List<Lead>, finding: Finding) -> List<Lead> {
+  proved require @is_path(path, finding.type_id)
+  claim @is_path(result, finding.type_id)
+
+  depth = @depth_by_type[Int(finding.type_id)]
+  if path.size <= depth { return path }
+  ways = @shortest_ways(path[0].target(), finding)
+
+  // This ends at the root if not before, since the way to a real object fits.
+  var kept = 1
+  while ways[path[kept - 1].owner].length + path.size - kept > depth { kept += 1 }
+
+  var backward = path[kept..].reversed(), site = path[kept - 1].owner
+  while ways[site].last is some(lead) {
+    backward.push(lead)
+    site = lead.target()
+  }
+
+  backward.reversed()
+}
+
+type Way { length: Int, last: Lead? }
+
+// The shortest way from `start` to each site above it, and to a root, which is `none`. Of equals
+// it's the one with the strongest leads.
+fn Leads.shortest_ways(self, start: Site, finding: Finding) -> Map<Site?, Way> {
+  claim every site, way in result {
+    if way.last is some(lead) { @has(lead) and lead.owner == site } else { site == start }
+  }
+
+  var ways = Map<Site?, Way>(), done = 0
+  ways[start] = Way { length: 0, last: none }
+  while done < ways.size {
+    length = ways.value_at(done).length
+    done += 1
+    site = ways.key_at(done - 1) else continue
+    for lead in reverse @leads_to(site).sorted_by(each => each.strength(finding, length == 0)) {
+      if lead.may_hold(finding) {
+        _ = ways.get_or_insert(lead.owner, Way { length: length + 1, last: lead })
+      }
+    }
+  }
+
+  ways
 }

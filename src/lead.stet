@@ -130,11 +130,9 @@ pub fn Count.explains(self, finding: Finding) -> Bool {
   }
 }
 
-// A loop comes first, since the search doesn't return to a site that it has left.
-pub fn Lead.strength(self, finding: Finding, is_first: Bool) -> (Bool, Int, Int, Int) {
+pub fn Lead.strength(self, finding: Finding, is_first: Bool) -> (Int, Int, Int) {
   swelling = @swelling(is_first)
   (
-    @is_loop_to_take(finding, is_first),
     Int(@promise(finding, is_first)),
     swelling.gain,
     @largest_tree,

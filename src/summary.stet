@@ -43,7 +43,12 @@ pub fn TypeFilter.including(self, type_id: TypeId) -> TypeFilter {
 
 fn filter_bit(type_id: TypeId) -> u64 { u64(1) << (Int(type_id) % 64) }
 
-pub data Summary { live_bytes: Int, bytes_by_type: List<Int>, edges: Map<Edge, EdgeTotal> }
+pub data Summary {
+  live_bytes: Int,
+  bytes_by_type: List<Int>,
+  edges: Map<Edge, EdgeTotal>,
+  depth_by_type: List<Int> = [],  // The most links from a root to one of its objects.
+}
 
 // The totals by field, whatever the level.
 pub fn Summary.links(self) -> Map<Link, LinkTotal> {
@@ -102,7 +107,27 @@ pub fn summarize(reached: [Reached], placements: [Placement], type_count: Size) 
     bytes_by_type[Int(each.type_id)] += each.bytes
   }
 
-  Summary { live_bytes, bytes_by_type, edges: total_edges(reached, placements) }
+  Summary {
+    live_bytes,
+    bytes_by_type,
+    edges: total_edges(reached, placements),
+    depth_by_type: depths(reached, type_count),
+  }
+}
+
+// The marking is breadth first, so the next depth begins with the first child of this one.
+fn depths(reached: [Reached], type_count: Size) -> List<Int> {
+  var depth_by_type = List.filled(type_count, 0), depth = 1, depth_start = 0
+  for position, each in reached {
+    if each.parent is some(parent) and parent >= depth_start {
+      depth += 1
+      depth_start = position
+    }
+
+    depth_by_type[Int(each.type_id)] = depth
+  }
+
+  depth_by_type
 }
 
 fn total_edges(reached: [Reached], placements: [Placement]) -> Map<Edge, EdgeTotal> {

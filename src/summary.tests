@@ -32,6 +32,7 @@ test "a small heap, worked by hand" {
   )
 
   expect summary.live_bytes == 165 and summary.bytes_by_type == [100, 50, 15, 0]
+  expect summary.depth_by_type == [1, 2, 3, 0]
   expect summary.edges == Map.of_pairs([
     (edge(0, 0), total(objects: 1, bytes: 100, all_trees: 165, largest_tree: 165, bits: 7)),
     (edge(1, 1), total(objects: 2, bytes: 50, all_trees: 65, largest_tree: 35, bits: 6)),
@@ -60,7 +61,8 @@ test "the fullest container's pointers are counted apart from the others'" {
 }
 
 test "an empty heap" {
-  expect summarize([], [], 2) == Summary { live_bytes: 0, bytes_by_type: [0, 0], edges: Map() }
+  expect summarize([], [], 2)
+    == Summary { live_bytes: 0, bytes_by_type: [0, 0], edges: Map(), depth_by_type: [0, 0] }
 }
 
 test "the filter finds a type beyond the 64th" {
