@@ -53,5 +53,13 @@ fn role(lead: Lead, inner: read Lead?, finding: Finding) -> Role {
 }
 
 fn holds_pile(lead: Lead, inner: Lead, finding: Finding) -> Bool {
-  inner.piling_up.may_have(finding.type_id) and not (inner.is_loop and lead.is_loop)
+  if not inner.fullest.types_below.may_have(finding.type_id) { return false }
+  if inner.is_loop and lead.is_loop { return false }
+
+  // An array's elements may be of many types, none of which gains steadily by itself.
+  if lead.most_pointers_growth == :steady and inner.fullest_growth != :no_growth { return true }
+  if inner.fullest_growth != :steady { return false }
+
+  // The fullest array of the level may be one that this step doesn't point at.
+  inner.is_loop or lead.most_pointers >= inner.fullest.count
 }

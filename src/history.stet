@@ -18,6 +18,7 @@ pub data Sample {
   all_trees: Int,
   largest_tree: Int,
   fullest: Int,
+  most_pointers: Int,
 }
 
 pub type History {
@@ -50,6 +51,7 @@ pub fn History.record(edit self, take summary: Summary) {
       all_trees: total.all_trees,
       largest_tree: total.largest_tree,
       fullest: total.fullest.count,
+      most_pointers: total.most_pointers,
     })
   }
 

@@ -3,7 +3,7 @@ import ./growth { Trend, Verdict }
 import ./history { Finding, History, Source }
 import ./nesting { Level }
 import ./schema { Schema, TypeId }
-import ./summary { Edge, EdgeTotal, TypeFilter }
+import ./summary { Contents, Edge, EdgeTotal, TypeFilter }
 
 // A node of the graph: the objects of one type in one level of nesting.
 pub data Site { type_id: TypeId, level: Level }
@@ -26,7 +26,10 @@ pub data Lead {
   deep: Swelling,         // Of those, or of all that hangs from them.
   changes_in_place: Int,
   largest_tree: Int,
-  piling_up: TypeFilter,  // What's in a single container that steadily gains these pointers.
+  fullest: Contents,
+  fullest_growth: Verdict,
+  most_pointers: Int,
+  most_pointers_growth: Verdict,
 }
 
 // The trends of each edge's amounts, and what's known of the edges around it.
@@ -36,6 +39,7 @@ pub type Evidence {
   all_trees: Map<Edge, Trend>,
   largest_tree: Map<Edge, Trend>,
   fullest: Map<Edge, Trend>,
+  most_pointers: Map<Edge, Trend>,
   sources: Map<Source, Trend>,
   source_sizes: Map<Source, Int>,
   site_sizes: Map<Site, Int>,
@@ -56,6 +60,7 @@ pub fn Evidence.new(history: History) -> Evidence {
     all_trees: history.trends(sample => sample.all_trees, max),
     largest_tree: history.trends(sample => sample.largest_tree, max),
     fullest: history.trends(sample => sample.fullest, max),
+    most_pointers: history.trends(sample => sample.most_pointers, max),
     sources: history.source_trends(),
     source_sizes,
     site_sizes,
@@ -90,11 +95,10 @@ pub fn Evidence.lead(self, schema: Schema, history: History, edge: Edge, total: 
     deep: Swelling.of([@bytes[edge], @all_trees[edge], @largest_tree[edge]]),
     changes_in_place: history.changes_in_place(edge),
     largest_tree: total.largest_tree,
-    piling_up: if @fullest[edge].verdict == :steady {
-      total.fullest.types_below
-    } else {
-      TypeFilter {}
-    },
+    fullest: total.fullest,
+    fullest_growth: @fullest[edge].verdict,
+    most_pointers: total.most_pointers,
+    most_pointers_growth: @most_pointers[edge].verdict,
   }
 }
 
@@ -132,11 +136,7 @@ pub fn Count.explains(self, finding: Finding) -> Bool {
 
 pub fn Lead.strength(self, finding: Finding, is_first: Bool) -> (Int, Int, Int) {
   swelling = @swelling(is_first)
-  (
-    Int(@promise(finding, is_first)),
-    swelling.gain,
-    @largest_tree,
-  )
+  (Int(@promise(finding, is_first)), swelling.gain, @largest_tree)
 }
 
 // How well a lead accounts for a leak that's still going on, from the worst to the best.

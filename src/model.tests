@@ -104,5 +104,8 @@ pub fn Model.depth_of(self, type_name: Str) -> Int {
     }
   }
 
-  depths.filter_map((id, depth) => if @things[id].type_name == type_name { depth } else { none }).max() else 0
+  depths
+      .filter_map((id, depth) => if @things[id].type_name == type_name { depth } else { none })
+      .max()
+    else 0
 }

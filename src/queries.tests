@@ -3,11 +3,11 @@ import random
 
 // The container. `mixed` is a linked list whose nodes are of twelve types.
 pub table Store | holder: Str {
-  cache  | "App.parsed"
-  map    | "HashMap.table"
-  linked | "App.parsed"
-  mixed  | "App.parsed"
-  roots  | "root parsed[]"
+  cache         | "App.parsed"
+  map           | "HashMap.table"
+  linked        | "App.parsed"
+  mixed         | "App.parsed"
+  roots         | "root parsed[]"
 }
 
 // How an Op holds its operands: in a left and a right, in an array, or in a Cache of its own.
@@ -69,7 +69,10 @@ pub fn Queries.build(self, seed: u64) -> Built {
     builder.lines.push("gc")
   }
 
-  Built { trace: builder.lines.join("\n"), depth: builder.depths.max() else panic("there's an App") }
+  Built {
+    trace: builder.lines.join("\n"),
+    depth: builder.depths.max() else panic("there's an App"),
+  }
 }
 
 // `end` is the container's array, or its last node.

@@ -24,6 +24,7 @@ pub data EdgeTotal {
   types_below: TypeFilter = TypeFilter {},
   is_loop: Bool = false,  // It's a repeating field of a linked list or a tree.
   fullest: Contents = Contents {},
+  most_pointers: Int = 0,  // In one of the objects that it points at, whatever they point at.
 }
 
 // An edge's pointers in a single container, which is one object, or for a loop one list or tree.
@@ -71,6 +72,7 @@ pub fn Summary.links(self) -> Map<Link, LinkTotal> {
 type Tree {
   bytes: Int = 0,
   type_bits: u64 = 0,
+  pointers: Int = 0,
   loops: Int = 0,  // The objects that it reaches through loops alone.
 }
 
@@ -146,6 +148,7 @@ fn total_edges(reached: [Reached], placements: [Placement]) -> Map<Edge, EdgeTot
     tree = Tree {
       bytes: trees[position].bytes + each.bytes,
       type_bits: trees[position].type_bits | filter_bit(each.type_id),
+      pointers: trees[position].pointers,
       loops: trees[position].loops,
     }
 
@@ -153,6 +156,7 @@ fn total_edges(reached: [Reached], placements: [Placement]) -> Map<Edge, EdgeTot
     var owner = Placement {}
     if each.parent is some(parent) {
       owner = placements[parent]
+      trees[parent].pointers += 1
       trees[parent].bytes += tree.bytes
       trees[parent].type_bits |= tree.type_bits
       if placement.is_loop { trees[parent].loops += tree.loops + 1 }
@@ -168,6 +172,7 @@ fn total_edges(reached: [Reached], placements: [Placement]) -> Map<Edge, EdgeTot
     // Further along a list, the tree is part of one that has been counted.
     if not (placement.is_loop and owner.is_loop) { total.all_trees += tree.bytes }
     total.largest_tree = max(total.largest_tree, tree.bytes)
+    total.most_pointers = max(total.most_pointers, tree.pointers)
     total.types_below.bits |= tree.type_bits
     if placement.is_loop { total.is_loop = true }
 

@@ -18,10 +18,17 @@ fn summarize_flat(objects: [Reached], type_count: Size) -> Summary {
   summarize(objects, objects.map(_ => Placement {}), type_count)
 }
 
-fn total(objects: Int, bytes: Int, all_trees: Int, largest_tree: Int, bits: u64) -> EdgeTotal {
+fn total(
+  objects: Int,
+  bytes: Int,
+  all_trees: Int,
+  largest_tree: Int,
+  bits: u64,
+  most_pointers: Int = 0,
+) -> EdgeTotal {
   types_below = TypeFilter { bits }
   fullest = Contents { count: objects, types_below }
-  EdgeTotal { objects, bytes, all_trees, largest_tree, types_below, fullest }
+  EdgeTotal { objects, bytes, all_trees, largest_tree, types_below, fullest, most_pointers }
 }
 
 test "a small heap, worked by hand" {
@@ -34,8 +41,14 @@ test "a small heap, worked by hand" {
   expect summary.live_bytes == 165 and summary.bytes_by_type == [100, 50, 15, 0]
   expect summary.depth_by_type == [1, 2, 3, 0]
   expect summary.edges == Map.of_pairs([
-    (edge(0, 0), total(objects: 1, bytes: 100, all_trees: 165, largest_tree: 165, bits: 7)),
-    (edge(1, 1), total(objects: 2, bytes: 50, all_trees: 65, largest_tree: 35, bits: 6)),
+    (
+      edge(0, 0),
+      total(objects: 1, bytes: 100, all_trees: 165, largest_tree: 165, bits: 7, most_pointers: 2),
+    ),
+    (
+      edge(1, 1),
+      total(objects: 2, bytes: 50, all_trees: 65, largest_tree: 35, bits: 6, most_pointers: 1),
+    ),
     (edge(2, 2), total(objects: 1, bytes: 15, all_trees: 15, largest_tree: 15, bits: 4)),
   ])
 }
@@ -49,7 +62,7 @@ test "a link has an edge for each level, and a loop's trees are counted once" {
 
   looped = Placement { is_loop: true }
   list = summarize(line, [Placement {}, looped, looped], 1)
-  expect list.edges[edge(1, 0)] == EdgeTotal { ..total(2, 320, 320, 320, 1), is_loop: true }
+  expect list.edges[edge(1, 0)] == EdgeTotal { ..total(2, 320, 320, 320, 1, 1), is_loop: true }
 }
 
 test "the fullest container's pointers are counted apart from the others'" {
