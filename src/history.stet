@@ -75,25 +75,28 @@ pub fn History.findings(self) -> List<Finding> {
 // a link together.
 //
 // A passing pointer can lift an inner container into an outer level for a collection, and then no
-// level shows the growth that the link does as a whole. That goes to the link's innermost edge.
-// The lift can also look like a rise, so if the link hasn't grown, only steady growth is believed.
+// level shows the growth that the link does as a whole. That goes to the edge that has risen
+// most, or the innermost of equals. The lift can also look like a rise, so if the link hasn't
+// grown, only steady growth is believed.
 pub fn History.trends(
   self,
   amount: fn(Sample) -> Int,
   combine: fn(Int, Int) -> Int,
 ) -> Map<Edge, Trend> {
-  var trends = Map<Edge, Trend>()
+  var trends = Map<Edge, Trend>(), rises = Map<Edge, Int>()
   for edge, _ in @latest.edges {
-    trends[edge] = growth.assess(@series([edge], amount, combine))
+    series = @series([edge], amount, combine)
+    trends[edge] = growth.assess(series)
+    rises[edge] = series[series.size - 1] - (series.min() else panic("an edge has a sample"))
   }
 
   for _, edges in @edges.keys().group_by(edge => edge.link) {
     if edges.size == 1 { continue }
     current = edges.filter(edge => trends.has(edge))
-    innermost = current.max_by(edge => (edge.level, edge.owner_level)) else continue
+    leader = current.max_by(edge => (rises[edge], edge.level, edge.owner_level)) else continue
     whole = growth.assess(@series(edges, amount, combine))
     if current.all(edge => strength(trends[edge].verdict) < strength(whole.verdict)) {
-      trends[innermost] = whole
+      trends[leader] = whole
     }
 
     for edge in current {

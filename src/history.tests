@@ -34,3 +34,20 @@ test "a field's pointers are counted together, whatever they point at" {
   history = history_of(List.filled_by(6, i => List.filled_by(6, number => Int(number <= i))))
   expect history.source_trends().values().map(trend => trend.verdict) == [:steady]
 }
+
+test "growth that only a link's levels together show goes to the one that rose most" {
+  link = Link { field: FieldId(0), target: TypeId(0) }
+  outer = Edge { link }
+  inner = Edge { link, owner_level: 1, level: 1 }
+  var history = History.new()
+  for (above, below) in [(1, 1), (2, 1), (3, 1), (3, 2), (3, 3), (4, 3)] {
+    edges = Map.of_pairs([
+      (outer, EdgeTotal { objects: above * 9 }),
+      (inner, EdgeTotal { objects: below }),
+    ])
+    history.record(Summary { live_bytes: 0, bytes_by_type: [], edges })
+  }
+
+  trends = history.trends(sample => sample.objects, (a, b) => a + b)
+  expect trends[outer].verdict == :steady and trends[inner].verdict != :steady
+}
