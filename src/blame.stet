@@ -10,6 +10,7 @@ type Role =
   | holds_pile  // It points at a single container that keeps gaining elements.
   | swells      // Its pointers don't multiply, and what hangs from them grows.
   | multiplies  // Its pointers, or others in its field, came with the growth.
+  | passes      // It's an old link in the middle of a list or a tree.
   | idle
 
 // The innermost step that shows growth of its own. An idle step is blamed too, since noise may hide
@@ -28,6 +29,7 @@ pub fn container_position(path: [Lead], finding: Finding) -> Int? {
         is_in_growth = false
       }
       :multiplies => is_in_growth = true
+      :passes => {}
       :idle => if not is_in_growth { container = position }
     }
   }
@@ -37,6 +39,11 @@ pub fn container_position(path: [Lead], finding: Finding) -> Int? {
 
 // `inner` is the step before, which is a field of what `lead` points at.
 fn role(lead: Lead, inner: read Lead?, finding: Finding) -> Role {
+  // A list or a tree of several types is one container, though an array in it may be another.
+  if lead.kind == :strand and inner?.kind != :element {
+    return if lead.is_growing(finding) or lead.pointers.has_risen { :multiplies } else { :passes }
+  }
+
   if inner is some(field) and holds_pile(lead, field, finding) { return :holds_pile }
   if lead.is_growing(finding) { return :multiplies }
 

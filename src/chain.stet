@@ -65,7 +65,7 @@ pub data Step {
 pub fn Leads.new(schema: Schema, history: History) -> Leads {
   claim result.come_from(schema, history.latest)
 
-  evidence = Evidence.new(history)
+  evidence = Evidence.new(schema, history)
   var by_target = List.filled(schema.types.size, Map<Level, List<Lead>>())
   for edge, total in history.latest.edges {
     lead = evidence.lead(schema, history, edge, total)

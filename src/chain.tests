@@ -225,3 +225,24 @@ test "a list that holds nothing but lists is told apart from them" {
   )
   expect found.chain_of("List") == "List.items[] < List.items[]* < root rows"
 }
+
+test "a tree of several types that keeps growing is one container" {
+  types = List.filled_by(5, i => "type Node{i} left right").join(",")
+  found = scene(
+    "{types}, type Tree top, new 1 Tree 8, root tree 1, new 99 Node0 8, set 1 top 99",
+    i => {
+      "new {i} Node{i % 5} 8, set {99 + (i - 100) / 2} {if i % 2 == 0 { "left" } else { "right" }} {i}"
+    },
+  )
+
+  expect found.chain_of("Node{each(0..5)}").contains("Tree.top*")
+}
+
+test "a list that grows in one node of such a tree is named" {
+  found = scene(
+    "type A b log, type B a, type Log lines[], type Line, new 1 A 8, root tree 1, new 2 B 8,"
+      + "set 1 b 2, new 3 A 8, set 2 a 3, new 4 Log 8, set 3 log 4",
+    i => "new {i} Line 8, set 4 lines[{i}] {i}",
+  )
+  expect found.chain_of("Line") == "Log.lines[] < A.log* < B.a < A.b < root tree"
+}

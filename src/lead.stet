@@ -3,7 +3,8 @@ import ./growth { Trend, Verdict }
 import ./history { Finding, History, Source }
 import ./nesting { Level }
 import ./schema { Schema, TypeId }
-import ./summary { Contents, Edge, EdgeTotal, TypeFilter }
+import ./summary { Contents, Edge, EdgeTotal, Link, TypeFilter }
+import ./tangle { Kind }
 
 // A node of the graph: the objects of one type in one level of nesting.
 pub data Site { type_id: TypeId, level: Level }
@@ -18,6 +19,7 @@ pub data Count { verdict: Verdict, is_gaining: Bool, has_risen: Bool }
 pub data Lead {
   edge: Edge,
   owner: Site?,
+  kind: Kind,
   is_loop: Bool,
   types_below: TypeFilter,
   pointers: Count,
@@ -43,9 +45,10 @@ pub type Evidence {
   sources: Map<Source, Trend>,
   source_sizes: Map<Source, Int>,
   site_sizes: Map<Site, Int>,
+  kinds: Map<Link, Kind>,
 }
 
-pub fn Evidence.new(history: History) -> Evidence {
+pub fn Evidence.new(schema: Schema, history: History) -> Evidence {
   var source_sizes = Map<Source, Int>(), site_sizes = Map<Site, Int>()
   for edge, total in history.latest.edges {
     source_sizes.get_or_insert(Source.of(edge), 0) += total.objects
@@ -64,6 +67,7 @@ pub fn Evidence.new(history: History) -> Evidence {
     sources: history.source_trends(),
     source_sizes,
     site_sizes,
+    kinds: tangle.kinds(schema, history.latest.links().keys()),
   }
 }
 
@@ -87,6 +91,7 @@ pub fn Evidence.lead(self, schema: Schema, history: History, edge: Edge, total: 
   Lead {
     edge,
     owner,
+    kind: @kinds[edge.link],
     is_loop: total.is_loop,
     types_below: total.types_below,
     pointers: Count.of(@objects[edge], total.objects, is_unique),
