@@ -81,7 +81,11 @@ pub fn Leads.chain(self, finding: Finding) -> List<Step> {
     if @come_from(schema, graph) { is_unbroken(result, finding.type_id, schema, graph) }
   }
 
-  path = @fit_to_depth(@path_to_root(finding), finding)
+  // The marking came from a root to this type, so the second search can't run out of leads.
+  found = @path_to_root(finding, is_choosy: true)
+    else @path_to_root(finding, is_choosy: false)
+    else panic("a live type has a path from a root")
+  path = @fit_to_depth(found, finding)
   container = blame.container_position(path, finding)
   marks = @growth_marks(path, container, finding)
   rivals = @rivals(path, finding)
@@ -151,8 +155,11 @@ fn Leads.start(self, finding: Finding) -> Site {
 
 // Searches depth first, taking the strongest lead each time. It enters a site a second time only
 // to go once around a loop that the growth is in or beyond, such as the `next` of a list.
-fn Leads.path_to_root(self, finding: Finding) -> List<Lead> {
-  claim @is_path(result, finding.type_id)
+//
+// In a tree of many types, a site's good leads may all go back to where the search has been. A
+// choosy search then backs up, where another would leave by a holder that isn't growing.
+fn Leads.path_to_root(self, finding: Finding, is_choosy: Bool) -> List<Lead>? {
+  claim if result is some(found) { @is_path(found, finding.type_id) }
 
   start = @start(finding)
   var entries = Map.of_pairs([(start, 1)])
@@ -167,9 +174,10 @@ fn Leads.path_to_root(self, finding: Finding) -> List<Lead> {
 
     is_first = path.is_empty()
     may_loop = @has_one_way_around(current)
+    least_grade = if is_choosy { @best_grade(current, finding, is_first) } else { 0 }
     open = @leads_to(current).filter(lead => {
       allowed = if may_loop and lead.is_loop_to_take(finding, is_first) { 2 } else { 1 }
-      lead.may_hold(finding) and match lead.owner {
+      lead.may_hold(finding) and lead.grade(finding, is_first) >= least_grade and match lead.owner {
         none => true
         some(owner) => (entries.get(owner) else 0) < allowed
       }
@@ -185,11 +193,17 @@ fn Leads.path_to_root(self, finding: Finding) -> List<Lead> {
       current = best.owner else return path
       entries.increment(current)
     } else {
-      // The marking came from a root to this site, so the search can't run out of leads.
-      dead_end = path.pop() else panic("a live type has a path from a root")
+      dead_end = try path.pop()
       current = dead_end.target()
     }
   }
+}
+
+// Of the leads that go on to another site.
+fn Leads.best_grade(self, site: Site, finding: Finding, is_first: Bool) -> Int {
+  grades =
+    @leads_to(site).map(lead => if lead.owner == site { 0 } else { lead.grade(finding, is_first) })
+  grades.max() else panic("a site has a lead")
 }
 
 // In a tree of many types, every site has loops from many others, and going around would never end.

@@ -144,6 +144,15 @@ pub fn Lead.strength(self, finding: Finding, is_first: Bool) -> (Int, Int, Int) 
   (Int(@promise(finding, is_first)), swelling.gain, @largest_tree)
 }
 
+// A rough strength, in which differences that may be chance don't count.
+pub fn Lead.grade(self, finding: Finding, is_first: Bool) -> Int {
+  match @promise(finding, is_first) {
+    :steady | :gaining => 3
+    :doubtful => 2
+    :stopped => Int(@swelling(is_first).gain > 0)
+  }
+}
+
 // How well a lead accounts for a leak that's still going on, from the worst to the best.
 pub type Promise =
   | stopped
