@@ -4,13 +4,17 @@
 // through the current level. The exception is a loop of a linked list or a tree, which stays in its
 // level, or else a summary would need a level for each element.
 import ./heap { Reached }
-import ./schema { Schema }
+import ./schema { Schema, TypeId }
 import ./summary { Link, TypeFilter }
 
 // Containers nest to a small, fixed depth, while lists and trees get deeper. So a link belongs to a
 // list or a tree once its depth is over the maximum, or has reached the settled one and then risen.
 const max_depth = 9
 const settled_depth = 3
+
+// A type with two plain fields that have each pointed at more types than this is a tree's node.
+// Such a tree has too many links to learn one by one, or to count in each level.
+const max_targets = 8
 
 pub type Level = u32
 
@@ -26,6 +30,9 @@ pub type Nesting {
   // that is, and adds nothing to a depth. A type that's nothing but an array is a container,
   // though.
   is_like_next: List<Bool> = [],
+  targets: List<TypeFilter> = [],  // By field.
+  is_branch: List<Bool> = [],      // By field: it's one of a tree node's fields of many types.
+  is_tree_node: List<Bool> = [],   // By type.
   first_depths: Map<Link, u32> = Map(),
   recursive: Set<Link> = Set(),
 }
@@ -43,15 +50,21 @@ pub fn Nesting.new() -> Nesting { Nesting {} }
 pub fn Nesting.place(edit self, schema: Schema, reached: [Reached]) -> List<Placement> {
   @learn_fields(schema, reached)
   if @may_nest(reached) { return @place_nested(reached, schema.types.size) }
-  reached.map(each => Placement { is_loop: @is_like_next[Int(each.field)] })
+  reached.map(each => Placement { is_loop: @is_sure_loop(each) })
 }
 
-// Whether a type may come up again other than by a field like `next`. This only saves time.
+// Whether the object goes on with a list or a tree, however short that is.
+fn Nesting.is_sure_loop(self, object: Reached) -> Bool {
+  @is_like_next[Int(object.field)]
+    or (@is_branch[Int(object.field)] and @is_tree_node[Int(object.type_id)])
+}
+
+// Whether a type may come up again other than by a sure loop. This only saves time.
 fn Nesting.may_nest(self, reached: [Reached]) -> Bool {
   var on_path = List.filled(reached.size, TypeFilter {})
   for position, each in reached {
     above = if each.parent is some(parent) { on_path[parent] } else { TypeFilter {} }
-    if above.may_have(each.type_id) and not @is_like_next[Int(each.field)] { return true }
+    if above.may_have(each.type_id) and not @is_sure_loop(each) { return true }
     on_path[position] = above.including(each.type_id)
   }
 
@@ -69,9 +82,9 @@ fn Nesting.place_nested(edit self, reached: [Reached], type_count: Size) -> List
     var descent = Descent { level_start: here, recursion_start: here }, is_loop = false
     if each.parent is some(parent) {
       descent = descents[parent]
-      is_recursive = @is_like_next[Int(each.field)] or @recursive.has(Link.to(each))
-      if not is_recursive { descent.recursion_start = here }
-      if same_type[position] is some(earlier) and earlier >= descent.level_start {
+      is_loop = @is_sure_loop(each)
+      if not is_loop and not @recursive.has(Link.to(each)) { descent.recursion_start = here }
+      if not is_loop and same_type[position] is some(earlier) and earlier >= descent.level_start {
         is_loop = earlier >= descent.recursion_start
         if not is_loop {
           descent.level += 1
@@ -93,9 +106,28 @@ fn Nesting.learn_fields(edit self, schema: Schema, reached: [Reached]) {
     @is_like_next.push(not (field.is_array and is_alone))
   }
 
+  @targets.grow_to(schema.fields.size, TypeFilter {})
+  @is_branch.grow_to(schema.fields.size, false)
+  @is_tree_node.grow_to(schema.types.size, false)
   for each in reached {
-    if schema.fields[each.field].owner != each.type_id { @is_like_next[Int(each.field)] = false }
+    owner = schema.fields[each.field].owner
+    if owner != each.type_id { @is_like_next[Int(each.field)] = false }
+    edit targets = @targets[Int(each.field)]
+    if targets.may_have(each.type_id) { continue }
+    targets = targets.including(each.type_id)
+    if targets.least_size() == max_targets + 1 and owner is some(type_id) {
+      @learn_branches(schema, type_id)
+    }
   }
+}
+
+fn Nesting.learn_branches(edit self, schema: Schema, type_id: TypeId) {
+  branches = schema.types[type_id].slot_fields.filter(
+    field => @targets[Int(field)].least_size() > max_targets
+  )
+  if branches.size < 2 { return }
+  @is_tree_node[Int(type_id)] = true
+  for field in branches { @is_branch[Int(field)] = true }
 }
 
 fn Nesting.learn_links(edit self, reached: [Reached], same_type: [u32?]) {
@@ -103,7 +135,7 @@ fn Nesting.learn_links(edit self, reached: [Reached], same_type: [u32?]) {
   for position, each in reached {
     earlier = same_type[position] else continue
     depths[position] = depths[earlier]
-    if @is_like_next[Int(each.field)] { continue }
+    if @is_sure_loop(each) { continue }
     depths[position] += 1
     if depths[position] >= settled_depth {
       edit depth = link_depths.get_or_insert(Link.to(each), 0)

@@ -10,6 +10,10 @@ fn placer() -> Placer {
   schema.declare("Node", [FieldName { name: "next" }, FieldName { name: "item" }])
   schema.declare("Dir", [FieldName { name: "children" }])
   schema.declare("Leaf", [])
+  for number in 0..9 {
+    schema.declare("Op{number}", [FieldName { name: "left" }, FieldName { name: "right" }])
+  }
+
   _ = schema.find_or_add_root(Place { name: "top" })
   Placer { schema, nesting: Nesting.new() }
 }
@@ -65,6 +69,18 @@ test "a tree that's made of lists isn't confused with a list that it's in" {
   tree = "Dir children List items ".repeat(10) + "Dir"
   expect heap.levels(tree) == "0 0" + " 0*".repeat(19)
   expect heap.levels("List items Node item {tree}") == "0 0 0 1 1" + " 1*".repeat(18)
+}
+
+test "a type is a tree's node once two of its fields have each pointed at more than 8 types" {
+  var heap = placer()
+  for number in 0..9 { _ = heap.levels("Op0 left Op{number}") }
+  for number in 0..8 { _ = heap.levels("Op0 right Op{number}") }
+  expect heap.levels("Op0 left Op0 right Op1") == "0 1 1"
+  _ = heap.levels("Op0 right Leaf")
+  expect heap.levels("Op0 left Op0 right Op0 left Leaf") == "0 0* 0* 0"
+
+  // A container inside the tree still has a level of its own.
+  expect heap.levels("List items Op0 left Op0 left List items Op0 left Op0") == "0 0 0* 1 1 1*"
 }
 
 test "the nearest object of the same type is the one found by climbing" (choices: List<(u8, u8)>) {

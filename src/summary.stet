@@ -42,6 +42,8 @@ pub fn TypeFilter.including(self, type_id: TypeId) -> TypeFilter {
   TypeFilter { bits: @bits | filter_bit(type_id) }
 }
 
+pub fn TypeFilter.least_size(self) -> Int { @bits.count_ones() }
+
 fn filter_bit(type_id: TypeId) -> u64 { u64(1) << (Int(type_id) % 64) }
 
 pub data Summary {
