@@ -68,5 +68,8 @@ fn holds_pile(lead: Lead, inner: Lead, finding: Finding) -> Bool {
   if inner.fullest_growth != :steady { return false }
 
   // The fullest array of the level may be one that this step doesn't point at.
-  inner.is_loop or lead.most_pointers >= inner.fullest.count
+  if not inner.is_loop { return lead.most_pointers >= inner.fullest.count }
+
+  // Of a mixed tree's many links, some will be in ever larger trees by chance.
+  inner.kind != :strand or lead.largest_tree_growth == :steady
 }

@@ -1,7 +1,7 @@
 // Follows a type's growth back through the last collection's graph, toward a root.
 import ./blame
 import ./history { Finding, History }
-import ./lead { Evidence, Lead, Site, owner_of }
+import ./lead { Evidence, Lead, Site, max_grade, owner_of }
 import ./nesting { Level }
 import ./schema { Schema, TypeId }
 import ./summary { Edge, Link, Summary }
@@ -81,11 +81,7 @@ pub fn Leads.chain(self, finding: Finding) -> List<Step> {
     if @come_from(schema, graph) { is_unbroken(result, finding.type_id, schema, graph) }
   }
 
-  // The marking came from a root to this type, so the second search can't run out of leads.
-  found = @path_to_root(finding, is_choosy: true)
-    else @path_to_root(finding, is_choosy: false)
-    else panic("a live type has a path from a root")
-  path = @fit_to_depth(found, finding)
+  path = @fit_to_depth(@best_path(finding), finding)
   container = blame.container_position(path, finding)
   marks = @growth_marks(path, container, finding)
   rivals = @rivals(path, finding)
@@ -153,12 +149,24 @@ fn Leads.start(self, finding: Finding) -> Site {
   Site { type_id: finding.type_id, level: best.edge.level }
 }
 
+// In a tree of many types, a site's good leads may all go back to where the search has been. It's
+// better to back up then than to leave by a holder that isn't growing, so each search is only a
+// little less choosy than the last.
+fn Leads.best_path(self, finding: Finding) -> List<Lead> {
+  claim @is_path(result, finding.type_id)
+
+  for grade in reverse 0..=max_grade {
+    if @path_to_root(finding, grade) is some(path) { return path }
+  }
+
+  // The marking came from a root to this type, so the last search can't run out of leads.
+  panic("a live type has a path from a root")
+}
+
 // Searches depth first, taking the strongest lead each time. It enters a site a second time only
 // to go once around a loop that the growth is in or beyond, such as the `next` of a list.
-//
-// In a tree of many types, a site's good leads may all go back to where the search has been. A
-// choosy search then backs up, where another would leave by a holder that isn't growing.
-fn Leads.path_to_root(self, finding: Finding, is_choosy: Bool) -> List<Lead>? {
+// It takes no lead below `grade`, unless a site has none that good.
+fn Leads.path_to_root(self, finding: Finding, grade: Int) -> List<Lead>? {
   claim if result is some(found) { @is_path(found, finding.type_id) }
 
   start = @start(finding)
@@ -174,7 +182,7 @@ fn Leads.path_to_root(self, finding: Finding, is_choosy: Bool) -> List<Lead>? {
 
     is_first = path.is_empty()
     may_loop = @has_one_way_around(current)
-    least_grade = if is_choosy { @best_grade(current, finding, is_first) } else { 0 }
+    least_grade = min(grade, @best_grade(current, finding, is_first))
     open = @leads_to(current).filter(lead => {
       allowed = if may_loop and lead.is_loop_to_take(finding, is_first) { 2 } else { 1 }
       lead.may_hold(finding) and lead.grade(finding, is_first) >= least_grade and match lead.owner {

@@ -28,6 +28,7 @@ pub data Lead {
   deep: Swelling,         // Of those, or of all that hangs from them.
   changes_in_place: Int,
   largest_tree: Int,
+  largest_tree_growth: Verdict,
   fullest: Contents,
   fullest_growth: Verdict,
   most_pointers: Int,
@@ -100,6 +101,7 @@ pub fn Evidence.lead(self, schema: Schema, history: History, edge: Edge, total: 
     deep: Swelling.of([@bytes[edge], @all_trees[edge], @largest_tree[edge]]),
     changes_in_place: history.changes_in_place(edge),
     largest_tree: total.largest_tree,
+    largest_tree_growth: @largest_tree[edge].verdict,
     fullest: total.fullest,
     fullest_growth: @fullest[edge].verdict,
     most_pointers: total.most_pointers,
@@ -144,10 +146,12 @@ pub fn Lead.strength(self, finding: Finding, is_first: Bool) -> (Int, Int, Int) 
   (Int(@promise(finding, is_first)), swelling.gain, @largest_tree)
 }
 
+pub const max_grade = 3
+
 // A rough strength, in which differences that may be chance don't count.
 pub fn Lead.grade(self, finding: Finding, is_first: Bool) -> Int {
   match @promise(finding, is_first) {
-    :steady | :gaining => 3
+    :steady | :gaining => max_grade
     :doubtful => 2
     :stopped => Int(@swelling(is_first).gain > 0)
   }

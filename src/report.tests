@@ -640,6 +640,12 @@ test "a cache is named after only a few collections" {
   expect_store_named(queries, u64(each(0..10)))
 }
 
+test "a mixed tree isn't named because by chance one of its links was in ever larger trees" {
+  set_time_limit(120s)
+  queries = Queries { collections: 6, types: each(12, 40), max_ops: 10 }
+  expect_store_named(queries, u64(each(0..40)))
+}
+
 test "a cache isn't confused with another holder of the same trees" {
   set_time_limit(120s)
   queries = Queries { neighbor: each(:quiet, :passing), shape: each(Shape.all), types: each(3, 12) }
