@@ -1,4 +1,6 @@
-import ./schema { FieldId }
+import sim
+import ./queries { Queries }
+import ./replay { Replay }
 import ./summary { EdgeTotal, Link }
 
 fn history_of(rows: [List<Int>]) -> History {
@@ -50,4 +52,22 @@ test "growth that only a link's levels together show goes to the one that rose m
 
   trends = history.trends(sample => sample.objects, (a, b) => a + b)
   expect trends[outer].verdict == :steady and trends[inner].verdict != :steady
+}
+
+// What the history allocates for a trace, for each link at each collection.
+fn bytes_for_each_link(trace: Str) -> Int {
+  var replay = Replay.new(), history = History.new(), bytes = 0, links = 0
+  for line in trace.replace("\n", ",").split(',') {
+    var summary = replay.run_line(line) else continue
+    links += summary.links().size
+    bytes += sim.bytes_allocated(() => history.record(replace(edit summary, History.new().latest)))
+  }
+
+  bytes / links
+}
+
+test "a cache of trees of forty types takes a few numbers for each link at each collection" {
+  set_time_limit(120s)
+  queries = Queries { types: 40, max_ops: 10, collections: 100 }
+  expect bytes_for_each_link(queries.build(1).trace) <= 24
 }
