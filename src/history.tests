@@ -1,5 +1,5 @@
 import sim
-import ./queries { Queries }
+import ./queries { Queries, Shape, Store }
 import ./replay { Replay }
 import ./summary { EdgeTotal, Link }
 
@@ -70,4 +70,25 @@ test "a cache of trees of forty types takes a few numbers for each link at each 
   set_time_limit(120s)
   queries = Queries { types: 40, max_ops: 10, collections: 100 }
   expect bytes_for_each_link(queries.build(1).trace) <= 24
+}
+
+test "so does any container of any trees, however many levels they have" {
+  set_time_limit(120s)
+  queries = Queries { store: each(Store.all), shape: each(Shape.all), types: 40, collections: 100 }
+  expect bytes_for_each_link(queries.build(1).trace) <= 24
+}
+
+test "edges that don't change take no more room as collections go by" {
+  summary = Summary {
+    live_bytes: 0,
+    bytes_by_type: [],
+    edges: history_of([List.filled(each(1, 50), 8)]).latest.edges,
+  }
+
+  var history = History.new()
+  history.record(summary)
+  for _ in 0..100 {
+    var next = copy summary
+    expect sim.bytes_allocated(() => history.record(replace(edit next, History.new().latest))) == 0
+  }
 }
