@@ -3,6 +3,7 @@ import ./growth { Trend, Verdict }
 import ./nesting { Level }
 import ./schema { FieldId, TypeId }
 import ./summary { Edge, Summary }
+import ./track { Sample, Track }
 
 // An amount for each collection. The zeros before the first aren't stored, since a long trace may
 // keep bringing in new types and roots.
@@ -10,21 +11,10 @@ pub type Series { leading_zeros: Size, amounts: List<Int> = [] }
 
 pub fn Series.list(self) -> List<Int> { List.filled(@leading_zeros, 0) + @amounts }
 
-// An edge's amounts at one collection.
-pub data Sample {
-  collection: Size,
-  objects: Int,
-  bytes: Int,
-  all_trees: Int,
-  largest_tree: Int,
-  fullest: Int,
-  most_pointers: Int,
-}
-
 pub type History {
   pub readonly collections: Size = 0,
   pub readonly latest: Summary = Summary { live_bytes: 0, bytes_by_type: [], edges: Map() },
-  edges: Map<Edge, List<Sample>> = Map(),
+  edges: Map<Edge, Track> = Map(),
   bytes_by_type: Map<TypeId, Series> = Map(),
 }
 
@@ -44,15 +34,20 @@ pub fn History.record(edit self, take summary: Summary) {
   }
 
   for edge, total in summary.edges {
-    @edges.get_or_insert(edge, []).push(Sample {
-      collection: @collections,
+    sample = Sample {
       objects: total.objects,
       bytes: total.bytes,
       all_trees: total.all_trees,
       largest_tree: total.largest_tree,
       fullest: total.fullest.count,
       most_pointers: total.most_pointers,
-    })
+    }
+
+    if edit @edges.get(edge) is some(known) {
+      known.add(@collections, sample)
+    } else {
+      @edges[edge] = Track.new(@collections, sample)
+    }
   }
 
   @latest = summary
@@ -128,13 +123,14 @@ pub fn History.source_trends(self) -> Map<Source, Trend> {
 // How many times the bytes that hang from an edge changed while its pointers stayed as many. That
 // never happens to things that are finished when they're stored.
 pub fn History.changes_in_place(self, edge: Edge) -> Int {
-  samples = @edges[edge]
-  var changes = 0
-  for i in 1..samples.size {
-    before = samples[i - 1]
-    after = samples[i]
-    changes += Int(after.objects == before.objects and after.all_trees != before.all_trees)
-  }
+  var changes = 0, previous: Sample? = none
+  @edges[edge].each_run(run => {
+    if previous is some(before) and before.objects == run.sample.objects {
+      changes += Int(before.all_trees != run.sample.all_trees)
+    }
+
+    previous = run.sample
+  })
 
   changes
 }
@@ -155,10 +151,12 @@ fn History.series(
 ) -> List<Int> {
   var amounts = List<Int?>.filled(@collections, none)
   for edge in edges {
-    for sample in @edges[edge] {
-      edit slot = amounts[sample.collection]
-      slot = if slot is some(others) { combine(others, amount(sample)) } else { amount(sample) }
-    }
+    @edges[edge].each_run(run => {
+      own = amount(run.sample)
+      for edit slot in amounts[run.start..run.end] {
+        slot = if slot is some(others) { combine(others, own) } else { own }
+      }
+    })
   }
 
   first = amounts.find_where(each => each is not none) else panic("an edge has a sample")
