@@ -74,8 +74,8 @@ pub fn Summary.links(self) -> Map<Link, LinkTotal> {
 type Tree {
   bytes: Int = 0,
   type_bits: u64 = 0,
-  pointers: Int = 0,
-  loops: Int = 0,  // The objects that it reaches through loops alone.
+  pointers: u32 = 0,
+  loops: u32 = 0,  // The objects that it reaches through loops alone.
 }
 
 // Counts an edge's pointers in one object after another. The marking keeps each object's together.
