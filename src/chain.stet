@@ -163,9 +163,7 @@ fn Leads.best_path(self, finding: Finding) -> List<Lead> {
   panic("a live type has a path from a root")
 }
 
-// Searches depth first, taking the strongest lead each time. It enters a site a second time only
-// to go once around a loop that the growth is in or beyond, such as the `next` of a list.
-// It takes no lead below `grade`, unless a site has none that good.
+// Searches depth first, counting how often it has entered each site.
 fn Leads.path_to_root(self, finding: Finding, grade: Int) -> List<Lead>? {
   claim if result is some(found) { @is_path(found, finding.type_id) }
 
@@ -173,6 +171,7 @@ fn Leads.path_to_root(self, finding: Finding, grade: Int) -> List<Lead>? {
   var entries = Map.of_pairs([(start, 1)])
   var path = List<Lead>(), current = start
   loop {
+    invariant every lead in path { @has(lead) }
     invariant every i in 1..path.size { path[i - 1].owner == path[i].target() }
     invariant if path.size == 0 {
       current == start
@@ -180,23 +179,7 @@ fn Leads.path_to_root(self, finding: Finding, grade: Int) -> List<Lead>? {
       path[0].target() == start and path[path.size - 1].owner == current
     }
 
-    is_first = path.is_empty()
-    may_loop = @has_one_way_around(current)
-    least_grade = min(grade, @best_grade(current, finding, is_first))
-    open = @leads_to(current).filter(lead => {
-      allowed = if may_loop and lead.is_loop_to_take(finding, is_first) { 2 } else { 1 }
-      lead.may_hold(finding) and lead.grade(finding, is_first) >= least_grade and match lead.owner {
-        none => true
-        some(owner) => (entries.get(owner) else 0) < allowed
-      }
-    })
-
-    // A loop comes first, since the search doesn't return to a site that it has left.
-    strongest = open.max_by(lead => {
-      (may_loop and lead.is_loop_to_take(finding, is_first), lead.strength(finding, is_first))
-    })
-
-    if strongest is some(best) {
+    if @next_lead(current, entries, finding, path.is_empty(), grade) is some(best) {
       path.push(best)
       current = best.owner else return path
       entries.increment(current)
@@ -205,6 +188,35 @@ fn Leads.path_to_root(self, finding: Finding, grade: Int) -> List<Lead>? {
       current = dead_end.target()
     }
   }
+}
+
+// The strongest lead that's still open, and isn't below `grade` unless all of the site's are. A
+// site is entered a second time only to go once around a loop that the growth is in or beyond, such
+// as the `next` of a list.
+fn Leads.next_lead(
+  self,
+  site: Site,
+  entries: Map<Site, Int>,
+  finding: Finding,
+  is_first: Bool,
+  grade: Int,
+) -> Lead? {
+  claim if result is some(lead) { @has(lead) and lead.target() == site }
+
+  may_loop = @has_one_way_around(site)
+  least_grade = min(grade, @best_grade(site, finding, is_first))
+  open = @leads_to(site).filter(lead => {
+    allowed = if may_loop and lead.is_loop_to_take(finding, is_first) { 2 } else { 1 }
+    lead.may_hold(finding) and lead.grade(finding, is_first) >= least_grade and match lead.owner {
+      none => true
+      some(owner) => (entries.get(owner) else 0) < allowed
+    }
+  })
+
+  // A loop comes first, since the search doesn't return to a site that it has left.
+  open.max_by(lead => {
+    (may_loop and lead.is_loop_to_take(finding, is_first), lead.strength(finding, is_first))
+  })
 }
 
 // Of the leads that go on to another site.
@@ -237,6 +249,14 @@ fn Leads.fit_to_depth(self, take path: List<Lead>, finding: Finding) -> List<Lea
 
   var backward = path[kept..].reversed(), site = path[kept - 1].owner
   while ways[site].last is some(lead) {
+    invariant every each in backward { @has(each) }
+    invariant every i in 1..backward.size { backward[i].owner == backward[i - 1].target() }
+    invariant if backward.size == 0 {
+      site is none
+    } else {
+      backward[0].owner is none and site == backward[backward.size - 1].target()
+    }
+
     backward.push(lead)
     site = lead.target()
   }
