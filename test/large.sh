@@ -62,3 +62,27 @@ awk 'BEGIN {
   }
 }' | expect_leak 'root head     CONTAINER'
 test "$(grep -c '<-' out)" = 2
+
+# A cache of trees of 40 types, with about 200,000 objects, which are at most 13 links from the root.
+awk '
+function below(n) { seed = seed * 16807 % 2147483647; return seed % n }
+function tree(ops,    id) {
+  id = ++last_id
+  if (ops == 0 || below(10) < 3) { print "new", id, "Name 24"; return id }
+  print "new", id, "Op" below(40), 32
+  branch = tree(ops - 1); print "set", id, "left", branch
+  branch = tree(ops - 1); print "set", id, "right", branch
+  return id
+}
+BEGIN {
+  seed = 1; last_id = 2
+  print "type App parsed\ntype Cache items[]\ntype Name"
+  for (i = 0; i < 40; i++) print "type Op" i, "left right"
+  print "new 1 App 16\nroot app 1\nnew 2 Cache 32\nset 1 parsed 2"
+  for (i = 1; i <= 2000; i++) {
+    top = tree(10); print "set 2 items[" i "]", top
+    if (i % 5 == 0) print "gc"
+  }
+}' | expect_leak 'Name: '
+test "$(grep -c 'App.parsed  *CONTAINER' out)" = 41
+awk '/<-/ { if (++lines > 13) exit 1; next } { lines = 0 }' out
