@@ -49,10 +49,13 @@ fn role(lead: Lead, inner: read Lead?, finding: Finding) -> Role {
 
   changes = lead.changes_in_place >= min_changes
   is_enough = lead.deep.is_steady or (lead.deep.has_grown and finding.trend.verdict != :steady)
-  if changes and is_enough { return :swells }
+  if changes and is_enough and not lead.pointers.is_gaining { return :swells }
 
   // What was added below old pointers has nothing to do with the new ones beside them.
-  if lead.changes_in_place > 0 and not lead.pointers.has_risen { return :idle }
+  if lead.changes_in_place > 0 and not lead.pointers.has_risen {
+    is_filling = inner is some(field) and field.kind == :element and field.is_growing(finding)
+    return if changes and is_filling { :swells } else { :idle }
+  }
 
   // A field that has leveled off may hold a container that has gone on growing.
   has_only_multiplied = lead.field_pointers.verdict == :leveled_off and not changes

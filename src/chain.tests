@@ -246,3 +246,18 @@ test "a list that grows in one node of such a tree is named" {
   )
   expect found.chain_of("Line") == "Log.lines[] < A.log* < B.a < A.b < root tree"
 }
+
+test "a root that comes and goes doesn't get the outer list blamed, beside a much larger session" {
+  events = List.filled_by(300, i => "new {1000 + i} Event 8, set 6 items[{i}] {1000 + i}").join(",")
+  setup =
+    "{one_session}, new 5 Session 8, set 2 items[1] 5, new 6 List 8, set 5 history 6, {events}"
+  period = each(2, 3, 5, 7)
+  until = each(104, 112, 123)
+  found = scene(setup, i => {
+    current = if (i < 102 or i % period == 0) and i < until { "3" } else { "null" }
+    "new {i} Event 8, set 4 items[{i}] {i}, root current {current}"
+  })
+
+  expect found.chain_of("Event")
+    == "List.items[] < Session.history* < List.items[] < Server.sessions < root server"
+}

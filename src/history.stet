@@ -3,7 +3,7 @@ import ./growth { Trend, Verdict }
 import ./nesting { Level }
 import ./schema { FieldId, TypeId }
 import ./summary { Edge, Summary }
-import ./track { Sample, Track }
+import ./track { Run, Sample, Track }
 
 // An amount for each collection. The zeros before the first aren't stored, since a long trace may
 // keep bringing in new types and roots.
@@ -16,6 +16,7 @@ pub type History {
   pub readonly latest: Summary = Summary { live_bytes: 0, bytes_by_type: [], edges: Map() },
   edges: Map<Edge, Track> = Map(),
   bytes_by_type: Map<TypeId, Series> = Map(),
+  reshuffles: Set<Int> = Set(),  // The collections at which objects may have changed levels.
 }
 
 pub data Finding { type_id: TypeId, trend: Trend }
@@ -50,6 +51,7 @@ pub fn History.record(edit self, take summary: Summary) {
     }
   }
 
+  if summary.loops_learned != @latest.loops_learned { @reshuffles.add(@collections) }
   @latest = summary
   @collections += 1
 }
@@ -70,28 +72,26 @@ pub fn History.findings(self) -> List<Finding> {
 // a link together.
 //
 // A passing pointer can lift an inner container into an outer level for a collection, and then no
-// level shows the growth that the link does as a whole. That goes to the edge that has risen
-// most, or the innermost of equals. The lift can also look like a rise, so if the link hasn't
-// grown, only steady growth is believed.
+// level shows the growth that the link does as a whole. That goes to the link's innermost edge.
+// The lift can also look like a rise, so if the link hasn't grown, only steady growth is believed.
+// If no level has ever lost a pointer then nothing was lifted, and each speaks for itself.
 pub fn History.trends(
   self,
   amount: fn(Sample) -> Int,
   combine: fn(Int, Int) -> Int,
 ) -> Map<Edge, Trend> {
-  var trends = Map<Edge, Trend>(), rises = Map<Edge, Int>()
+  var trends = Map<Edge, Trend>()
   for edge, _ in @latest.edges {
-    series = @series([edge], amount, combine)
-    trends[edge] = growth.assess(series)
-    rises[edge] = series[series.size - 1] - (series.min() else panic("an edge has a sample"))
+    trends[edge] = growth.assess(@series([edge], amount, combine))
   }
 
   for _, edges in @edges.keys().group_by(edge => edge.link) {
-    if edges.size == 1 { continue }
+    if edges.size == 1 or not edges.any(edge => @has_lost_pointers(edge)) { continue }
     current = edges.filter(edge => trends.has(edge))
-    leader = current.max_by(edge => (rises[edge], edge.level, edge.owner_level)) else continue
+    innermost = current.max_by(edge => (edge.level, edge.owner_level)) else continue
     whole = growth.assess(@series(edges, amount, combine))
     if current.all(edge => strength(trends[edge].verdict) < strength(whole.verdict)) {
-      trends[leader] = whole
+      trends[innermost] = whole
     }
 
     for edge in current {
@@ -102,6 +102,19 @@ pub fn History.trends(
   trends
 }
 
+fn History.has_lost_pointers(self, edge: Edge) -> Bool {
+  var has_lost = false, previous: Run? = none
+  @edges[edge].each_run(run => {
+    if previous is some(before) {
+      if before.end < run.start or before.sample.objects > run.sample.objects { has_lost = true }
+    }
+
+    previous = run
+  })
+
+  has_lost or not @latest.edges.has(edge)
+}
+
 // A field of the objects in one level, whatever it points at.
 pub data Source { field: FieldId, level: Level }
 
@@ -109,10 +122,16 @@ pub fn Source.of(edge: Edge) -> Source {
   Source { field: edge.link.field, level: edge.owner_level }
 }
 
-// How the number of pointers has grown in each source of the latest summary.
+// How the number of pointers has grown in each source of the latest summary. A link that's now
+// only in other levels is left out, since a passing pointer may have lifted it into this one.
 pub fn History.source_trends(self) -> Map<Source, Trend> {
+  links = @latest.links()
+  places = Set.of(@latest.edges.keys().map(edge => (edge.link, edge.owner_level)))
+  counted = @edges.keys()
+    .filter(edge => places.has((edge.link, edge.owner_level)) or not links.has(edge.link))
+
   var trends = Map<Source, Trend>()
-  for source, edges in @edges.keys().group_by(edge => Source.of(edge)) {
+  for source, edges in counted.group_by(edge => Source.of(edge)) {
     if not edges.any(edge => @latest.edges.has(edge)) { continue }
     trends[source] = growth.assess(@series(edges, sample => sample.objects, (a, b) => a + b))
   }
@@ -121,15 +140,16 @@ pub fn History.source_trends(self) -> Map<Source, Trend> {
 }
 
 // How many times the bytes that hang from an edge changed while its pointers stayed as many. That
-// never happens to things that are finished when they're stored.
+// never happens to things that are finished when they're stored, unless they change levels.
 pub fn History.changes_in_place(self, edge: Edge) -> Int {
-  var changes = 0, previous: Sample? = none
+  var changes = 0, previous: Run? = none
   @edges[edge].each_run(run => {
-    if previous is some(before) and before.objects == run.sample.objects {
-      changes += Int(before.all_trees != run.sample.all_trees)
+    if previous is some(before) and before.end == run.start and not @reshuffles.has(run.start) {
+      is_in_place = before.sample.objects == run.sample.objects
+      if is_in_place and before.sample.all_trees != run.sample.all_trees { changes += 1 }
     }
 
-    previous = run.sample
+    previous = run
   })
 
   changes

@@ -37,21 +37,21 @@ test "a field's pointers are counted together, whatever they point at" {
   expect history.source_trends().values().map(trend => trend.verdict) == [:steady]
 }
 
-test "growth that only a link's levels together show goes to the one that rose most" {
+test "growth that only a link's levels together show goes to the innermost, if anything moved" {
   link = Link { field: FieldId(0), target: TypeId(0) }
   outer = Edge { link }
   inner = Edge { link, owner_level: 1, level: 1 }
+  is_lifted = each(false, true)
+  third = if is_lifted { (3, 1) } else { (2, 2) }
   var history = History.new()
-  for (above, below) in [(1, 1), (2, 1), (3, 1), (3, 2), (3, 3), (4, 3)] {
-    edges = Map.of_pairs([
-      (outer, EdgeTotal { objects: above * 9 }),
-      (inner, EdgeTotal { objects: below }),
-    ])
+  for (above, below) in [(1, 1), (1, 2), third, (2, 3), (3, 3), (4, 3)] {
+    edges =
+      Map.of_pairs([(outer, EdgeTotal { objects: above }), (inner, EdgeTotal { objects: below })])
     history.record(Summary { live_bytes: 0, bytes_by_type: [], edges })
   }
 
   trends = history.trends(sample => sample.objects, (a, b) => a + b)
-  expect trends[outer].verdict == :steady and trends[inner].verdict != :steady
+  expect (trends[inner].verdict == :steady) == is_lifted
 }
 
 // What the history allocates for a trace, for each link at each collection.

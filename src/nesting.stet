@@ -46,6 +46,11 @@ type Descent {
 
 pub fn Nesting.new() -> Nesting { Nesting {} }
 
+// How many links and types have turned out to belong to lists or trees.
+pub fn Nesting.loops_learned(self) -> Int {
+  @recursive.size + @is_tree_node.count(is_node => is_node)
+}
+
 // Returns a placement for each object of the marking.
 pub fn Nesting.place(edit self, schema: Schema, reached: [Reached]) -> List<Placement> {
   @learn_fields(schema, reached)

@@ -42,7 +42,8 @@ fn Replay.collect(edit self) -> Summary {
   }
 
   reached = @heap.collect(@schema)
-  totals = summary.summarize(reached, @nesting.place(@schema, reached), @schema.types.size)
+  var totals = summary.summarize(reached, @nesting.place(@schema, reached), @schema.types.size)
+  totals.loops_learned = @nesting.loops_learned()
   if totals.live_bytes != @heap.bytes_in_use { panic("the marking and the heap disagree") }
   totals
 }

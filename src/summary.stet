@@ -51,6 +51,7 @@ pub data Summary {
   bytes_by_type: List<Int>,
   edges: Map<Edge, EdgeTotal>,
   depth_by_type: List<Int> = [],  // The most links from a root to one of its objects.
+  loops_learned: Int = 0,         // When this rises, objects may have moved between levels.
 }
 
 // The totals by field, whatever the level.
