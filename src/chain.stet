@@ -206,8 +206,10 @@ fn Leads.next_lead(
   may_loop = @has_one_way_around(site)
   least_grade = min(grade, @best_grade(site, finding, is_first))
   open = @leads_to(site).filter(lead => {
-    allowed = if may_loop and lead.is_loop_to_take(finding, is_first) { 2 } else { 1 }
-    lead.may_hold(finding) and lead.grade(finding, is_first) >= least_grade and match lead.owner {
+    goes_around = may_loop and lead.is_loop_to_take(finding, is_first)
+    is_good = goes_around or lead.grade(finding, is_first) >= least_grade
+    allowed = if goes_around { 2 } else { 1 }
+    is_good and lead.may_hold(finding) and match lead.owner {
       none => true
       some(owner) => (entries.get(owner) else 0) < allowed
     }

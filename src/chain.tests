@@ -261,3 +261,12 @@ test "a root that comes and goes doesn't get the outer list blamed, beside a muc
   expect found.chain_of("Event")
     == "List.items[] < Session.history* < List.items[] < Server.sessions < root server"
 }
+
+test "a linked list's loop is taken, though something steadier hangs from its head" {
+  found = scene("type Node next value, type Text, type Bytes, new 99 Node 8, root first 99", i => {
+    node = "new {i} Node 8, set {if i == 100 { 99 } else { i - 8 }} next {i}, new 2{i} Text 8, set {i} value 2{i},"
+    "{if i % 8 == 4 { node } else { "" }} new 1{i} Bytes {i}, set 99 value 1{i}"
+  })
+
+  expect found.chain_of("Text").starts_with("Node.value < Node.next < root first")
+}
