@@ -1,7 +1,7 @@
 # Notes
 
 ## Open questions
-- **Which is the container when two grow, one inside the other?** The inner one, as "the innermost container that really grows" suggests. But ever more lists, each made longer than the last, give the same summaries as lists that all keep growing, so the inner ones are named there too.
+None.
 
 ## Rules that must always hold
 1. The totals by type add up exactly to the live bytes at each collection.
@@ -9,8 +9,9 @@
 3. A type that rises once and then stays level is never called a steady leak.
 4. A type that gains the same amount at every collection is called one, given enough collections.
 5. Every link in a reported chain existed in the heap, and the chain runs unbroken from the type to a root.
-6. When one container leaks, it's the one named, whether or not it sits inside others of its type. README.md has the limits.
+6. When one container leaks, it's the one named, whether or not it sits inside others of its type, and whatever mix of types and fields hangs from it. README.md has the limits.
 7. A trace with a mistake is refused with its line number, and never gets a report.
+8. Only small summaries are kept between collections.
 
 ## Other rules
 - Only a `gc` line collects. Lines after the last one are checked, but don't affect the report.
@@ -21,8 +22,10 @@
 - The second half is only judged alone if it has 12 collections, and ends above every floor of the first half.
 - A type that isn't steady is listed only if its whole last stretch is above its whole first one, or it was steady until it leveled off. One array that grows by doubling is usually listed there.
 - Each section of the report lists the fastest growth first.
-- A chain goes once around a loop, such as `Node.next`, if the growth is in that list or hangs from it past its first node. Of a tree's `left` and `right`, one is in the chain and the other is a `see also`.
-- If a type grows in several levels, its chain starts in the one that gained most, or the innermost of equals.
+- A chain goes once around a loop, such as `Node.next`, if the growth is in that list or hangs from it past its first node. Of a tree's `left` and `right`, one is in the chain and the other is a `see also`. Where several types loop back to one, the chain takes the strongest way out, and needn't go around.
+- A field counts as still gaining if it has just reached a new height, even by its first pointer. A field that can only ever have one pointer, such as a root, counts only if what hangs from it grows.
+- Inside the container, a field is marked `growing` if its pointers to all types together have grown. A rare field there may have no mark.
+- If a type grows in several levels, its chain starts in the one that gained most, or the innermost of equals. For a steady leak, one that's still gaining comes first.
 - From the container on, a field of an outer level is marked `growing` only if it grows steadily, and no other container of that level shares its count.
 - A root's first use decides whether it's an array. Names have to be printable UTF-8.
 - `--summaries` prints as it goes, so the summaries before a mistake in the trace are still printed.

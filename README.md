@@ -19,7 +19,7 @@ The example is a made-up shop with three hash maps, one of which is never emptie
       <- Shop.checkout
       <- root shop
 
-Each `<-` is a field that points at what's above it. `growing` means that there are more and more of those pointers, and `CONTAINER` marks the field that holds the innermost container that grows. `see also` names another field that steady growth hangs from. A second section lists the types that grew but not steadily, such as the shop's cache, which filled up.
+Each `<-` is a field that points at what's above it. `growing` means that there are more and more of those pointers, and `CONTAINER` marks the field that holds the innermost container that grows. `see also` names another field that steady growth hangs from. At each step, a steady leak's chain takes a field that's still gaining over one that has leveled off. A second section lists the types that grew but not steadily, such as the shop's cache, which filled up.
 
     heap-detective [--summaries] [TRACE]
 
@@ -59,11 +59,21 @@ A summary counts a container apart from those of its type that it sits inside: o
       <- Server.sessions
       <- root server
 
+When an inner and an outer container both grow steadily, the inner one is named. Ever more lists, each made longer than the last, look the same, so they're named too.
+
 A linked list or a tree is one container, and its repeating fields are shown once around. Small summaries can't always settle the path, so there are limits:
 
-- **Nesting or a tree?** A field that has only ever pointed at its own type is taken for a list's or a tree's, unless that type is nothing but an array. Other fields that repeat are taken for nesting until they go more than 9 deep, or reach 3 deep and later go deeper. So a short list of that kind is shown in full, and ten lists directly inside one another are shown as a tree. Containers that each have a holder of a different type, such as a Tenant and a Session, can nest to any depth.
+- **Nesting or a tree?** A field that has only ever pointed at its own type is taken for a list's or a tree's, unless that type is nothing but an array. So are two plain fields of one type that have each pointed at more than 8 types, where they lead to another such type. Other fields that repeat are taken for nesting until they go more than 9 deep, or reach 3 deep and later go deeper. So a short list of that kind is shown in full, and ten lists directly inside one another are shown as a tree. Containers that each have a holder of a different type, such as a Tenant and a Session, can nest to any depth.
 - **Neighbors share their counts.** Containers of one type in the same level are counted together, so if several things grow at once, a chain is the likeliest path and not a certain one. A container that grows inside another that grows is named only while it's the fullest of those neighbors.
 - **A passing pointer,** such as a root that's on a session for one collection, lifts what's below it to an outer level. Growth that no level then shows by itself is put down to the innermost.
+
+## Leaks of many types
+A container may hold any mix of types and fields, such as a cache of parsed queries, where most links are too rare to show a trend. So a step inside something that multiplies is blamed only if it shows growth of its own: it points at one container that keeps gaining elements, or what hangs from it keeps changing while its pointers stay as many. A chain is never longer than the deepest object of its type is from a root. The limits are:
+
+- **A chain through such trees is a sample.** Each link is real and joins the next, but no one object need have that whole path. If it has to be shortened, it may take a field that has leveled off.
+- **Something that's added once** to an element of a growing container is put down to that container.
+- **A list or a tree of mixed types** is known for one container once its types lead back to one another. Until then, a node in it may be blamed.
+- **Chance can look like growth,** mostly in a dozen collections or fewer. Trees that happen to get ever larger may be named, and so may a busy neighbor that holds the same types. In generated caches that was about 1 chain in 50,000 with no neighbor or a quiet one, and 1 or 2 in 100 with a busy one.
 
 ## What's proved
 - The marking lists every object that a root leads to, each once, and no others.
@@ -77,8 +87,10 @@ At each collection, the program also checks that the live bytes equal what was a
 ## What's only tested
 - That the simulated heap holds what the trace says, through stores and compaction. It's compared with a plain model on random traces, and so are the chains and the names in them.
 - That leaks are found: even ones, late ones, batched ones, and those under noise or a sawtooth. Also that noise, waves and warm-ups aren't taken for leaks.
-- That each object is put in the right level, that the chain chosen leads to the right container, and that the search always finds one. Random nests of lists, maps and linked lists are checked for their exact chains.
+- That each object is put in the right level, that the chain chosen leads to the right container, and that the search always finds one. Random nests of lists, maps and linked lists are checked for their exact chains, and caches of mixed trees for their container.
+- That a chain takes a gaining field, and is no longer than the heap is deep.
+- That the history is small, and gives back the numbers that were put in it.
 - Gathering each type's totals into a series, the error messages, and the printed text.
 
 ## Speed
-Memory goes to the objects that haven't been collected, and to a few numbers for each type, and each link in each level, at each collection. The trace is read a line at a time. `examples/shop.sh 400 10000` makes 20 million lines (480 MB), which replay in about 10 seconds and 75 MB.
+Memory goes to the objects that haven't been collected, to a number for each type at each collection, and to about a dozen bytes for each link in each level whenever it changes. The trace is read a line at a time. `examples/shop.sh 400 10000` makes 20 million lines (480 MB), which replay in about 10 seconds and 75 MB. A cache of 200,000 objects of 40 types, over 400 collections, takes about 35 MB.
