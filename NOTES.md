@@ -1,7 +1,7 @@
 # Notes
 
 ## Open questions
-None.
+- **What if the only way through gaining fields is longer than the heap is deep?** The ticket asks for both. The depth wins, so a shortened chain may take a field that has leveled off. It keeps its end, and so its holder.
 
 ## Rules that must always hold
 1. The totals by type add up exactly to the live bytes at each collection.

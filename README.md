@@ -65,7 +65,7 @@ A linked list or a tree is one container, and its repeating fields are shown onc
 
 - **Nesting or a tree?** A field that has only ever pointed at its own type is taken for a list's or a tree's, unless that type is nothing but an array. So are two plain fields of one type that have each pointed at more than 8 types, where they lead to another such type. Other fields that repeat are taken for nesting until they go more than 9 deep, or reach 3 deep and later go deeper. So a short list of that kind is shown in full, and ten lists directly inside one another are shown as a tree. Containers that each have a holder of a different type, such as a Tenant and a Session, can nest to any depth.
 - **Neighbors share their counts.** Containers of one type in the same level are counted together, so if several things grow at once, a chain is the likeliest path and not a certain one. A container that grows inside another that grows is named only while it's the fullest of those neighbors.
-- **A passing pointer,** such as a root that's on a session for one collection, lifts what's below it to an outer level. Growth that no level then shows by itself is put down to the innermost.
+- **A passing pointer,** such as a root that's on a session for one collection, lifts what's below it to an outer level. Growth that no level then shows by itself is put down to the innermost. In a short trace, the lift can also make the container around it seem to grow, and that one is named.
 
 ## Leaks of many types
 A container may hold any mix of types and fields, such as a cache of parsed queries, where most links are too rare to show a trend. So a step inside something that multiplies is blamed only if it shows growth of its own: it points at one container that keeps gaining elements, or what hangs from it keeps changing while its pointers stay as many. A chain is never longer than the deepest object of its type is from a root. The limits are:
@@ -73,7 +73,7 @@ A container may hold any mix of types and fields, such as a cache of parsed quer
 - **A chain through such trees is a sample.** Each link is real and joins the next, but no one object need have that whole path. If it has to be shortened, it may take a field that has leveled off.
 - **Something that's added once** to an element of a growing container is put down to that container.
 - **A list or a tree of mixed types** is known for one container once its types lead back to one another. Until then, a node in it may be blamed.
-- **Chance can look like growth,** mostly in a dozen collections or fewer. Trees that happen to get ever larger may be named, and so may a busy neighbor that holds the same types. In generated caches that was about 1 chain in 50,000 with no neighbor or a quiet one, and 1 or 2 in 100 with a busy one.
+- **Chance can look like growth,** mostly in a dozen collections or fewer. Trees that happen to get ever larger may be named, and so may a busy neighbor that holds the same types. In generated caches that was under 1 chain in 50,000 with no neighbor or a quiet one, and 1 or 2 in 100 with a busy one.
 
 ## What's proved
 - The marking lists every object that a root leads to, each once, and no others.

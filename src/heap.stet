@@ -188,6 +188,7 @@ fn Heap.mark(self, schema: Schema) -> Marking {
 
   var position = 0
   while position < marking.reached.size {
+    // All that an object points at is marked by the time that the queue has passed it.
     invariant every done in 0..position {
       marking.covers(self, schema, marking.reached[done].address)
     }
