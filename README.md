@@ -93,4 +93,4 @@ At each collection, the program also checks that the live bytes equal what was a
 - Gathering each type's totals into a series, the error messages, and the printed text.
 
 ## Speed
-Memory goes to the objects that haven't been collected, to a number for each type at each collection, and to about a dozen bytes for each link in each level whenever it changes. The trace is read a line at a time. `examples/shop.sh 400 10000` makes 20 million lines (480 MB), which replay in about 10 seconds and 75 MB. A cache of 200,000 objects of 40 types, over 400 collections, takes about 35 MB.
+Memory goes to the objects that haven't been collected, to a number for each type at each collection, and to about a dozen bytes for each link in each level whenever it changes. The trace is read a line at a time. `examples/shop.sh 400 10000` makes 20 million lines (480 MB), which replay in about 10 seconds and 80 MB. A cache of 200,000 objects of 40 types, over 400 collections, takes about 35 MB.

@@ -1,5 +1,6 @@
 // heap-detective [--summaries] [TRACE]
 import cli
+import cores
 import io
 import system
 import ./heap { HeapError }
@@ -53,6 +54,9 @@ fn run(options: Options) -> u8 {
 }
 
 fn main() -> u8 {
+  // Each collection takes its working lists afresh, and faulting those in by small pages is slow.
+  cores.use_huge_pages()
+
   options = cli.read<Options>("heap-detective") catch e { return cli.report(e) }
   run(options) catch failure {
     message = match failure {
