@@ -79,6 +79,7 @@ A container may hold any mix of types and fields, such as a cache of parsed quer
 - The marking lists every object that a root leads to, each once, and no others.
 - Each type's total is the bytes of its marked objects. The totals by type add up exactly to the live bytes, and so do those by field.
 - A series of totals isn't called steady if it rises once, in a jump or over consecutive collections, and then stays level. Nor is one that's level for its last half, whatever came before.
+- A series that gains the same amount at each of 6 or more collections is called steady, with a score of 100.
 - Every link in a summary was a pointer in the heap at that collection. Every link in a chain is in the last summary, and they run unbroken from the type to a root, with no jump between levels.
 - No line can crash the parser.
 
@@ -86,7 +87,7 @@ At each collection, the program also checks that the live bytes equal what was a
 
 ## What's only tested
 - That the simulated heap holds what the trace says, through stores and compaction. It's compared with a plain model on random traces, and so are the chains and the names in them.
-- That leaks are found: even ones, late ones, batched ones, and those under noise or a sawtooth. Also that noise, waves and warm-ups aren't taken for leaks.
+- That leaks are found: late ones, batched ones, and those under noise or a sawtooth. Also that noise, waves and warm-ups aren't taken for leaks.
 - That each object is put in the right level, that the chain chosen leads to the right container, and that the search always finds one. Random nests of lists, maps and linked lists are checked for their exact chains, and caches of mixed trees for their container.
 - That a chain takes a gaining field, and is no longer than the heap is deep.
 - That the history is small, and gives back the numbers that were put in it.

@@ -2,6 +2,7 @@
 //
 // A busy service's amounts rise and fall, but only a leak keeps lifting the bottom of the troughs.
 // So the series is cut into equal stretches, and each is judged by its floor, or lowest amount.
+part proofs/growth
 
 // With fewer, too many series would be in rising order by chance.
 pub const min_collections = 6
@@ -38,15 +39,20 @@ pub data Trend {
 
 // Whether the series doesn't rise before `start`, rises at each collection from there to `top`, and
 // then stays level for at least one more.
-spec fn rises_once(series: [Int], start: Int, top: Int) -> Bool {
+pub spec fn rises_once(series: [Int], start: Int, top: Int) -> Bool {
   0 <= start <= top < series.size - 1
     and (every i in 1..start + 1 { series[i] <= series[i - 1] })
     and (every i in start + 1..top + 1 { series[i] > series[i - 1] })
     and (every i in top + 1..series.size { series[i] == series[i - 1] })
 }
 
-spec fn is_level_for_last_half(series: [Int]) -> Bool {
+pub spec fn is_level_for_last_half(series: [Int]) -> Bool {
   every i in max(series.size / 2, 1)..series.size { series[i] == series[i - 1] }
+}
+
+// Whether the series has enough collections to judge, and gains `rate` at each of them.
+pub spec fn gains_evenly(series: [Int], rate: Int) -> Bool {
+  series.size >= 6 and rate > 0 and every i in 1..series.size { series[i] == series[i - 1] + rate }
 }
 
 pub fn assess(series: [Int]) -> Trend {
@@ -56,6 +62,11 @@ pub fn assess(series: [Int]) -> Trend {
 
   // However it got there, an amount that has long been level raises no alarm.
   claim if is_level_for_last_half(series) { result.verdict != :steady }
+
+  // An even gain is always called steady, however small it is beside the amount.
+  claim every rate: Int {
+    if gains_evenly(series, rate) { result.verdict == :steady and result.climb.score == 100 }
+  }
 
   if series.size < min_collections { return Trend { verdict: :no_growth } }
   whole = climb_from(series, 0)
@@ -88,6 +99,10 @@ fn ends_on_a_new_height(series: [Int], pauses: Pauses) -> Bool {
 }
 
 fn climb_from(series: [Int], start: Size) -> Climb {
+  claim every rate: Int {
+    if start == 0 and gains_evenly(series, rate) { result.score == 100 and result.keeps_pace }
+  }
+
   span = series[start..]
   floors = stretch_floors(span)
   steps = floors.size - 1
@@ -97,6 +112,14 @@ fn climb_from(series: [Int], start: Size) -> Climb {
   // quarter of the average pace, or more.
   recent_steps = floors.size / min_collections
   recent_gain = floors[steps] - floors[steps - recent_steps]
+  prove every rate: Int {
+    if gains_evenly(span, rate) {
+      is_rising(floors) and 4 * recent_gain * steps >= gain * recent_steps
+    }
+  } by {
+    even_floors_keep_pace(span, rate, floors)
+  }
+
   Climb {
     start,
     first_floor: floors[0],
@@ -126,14 +149,23 @@ fn stretch(series: [Int], number: Int) -> [Int] {
 }
 
 fn stretch_floors(series: [Int]) -> List<Int> {
+  claim if is_rising(series) { are_first_amounts(result, series) }
+
   List.filled_by(stretch_count(series), number => {
     stretch(series, number).min() else panic("a stretch is never empty")
   })
 }
 
 fn rising_percentage(floors: [Int]) -> Int {
+  claim if is_rising(floors) { result == 100 }
+
   var rising = 0
-  for later, floor in floors { rising += floors[..later].count(earlier => earlier < floor) }
+  for later, floor in floors {
+    invariant if is_rising(floors) { 2 * rising == later * (later - 1) }
+
+    rising += floors[..later].count(earlier => earlier < floor)
+  }
+
   100 * rising / (floors.size * (floors.size - 1) / 2)
 }
 
@@ -154,6 +186,7 @@ fn find_pauses(series: [Int]) -> Pauses {
   }
 
   claim if is_level_for_last_half(series) { result.last > result.longest_earlier }
+  claim if series[series.size - 1] != series[series.size - 2] { result.last == 0 }
 
   var last: Size = 0, longest_earlier: Size = 0, has_risen = false
   for i in 1..series.size {

@@ -24,6 +24,17 @@ test "the same gain at every collection is a steady leak, at just that rate" {
   }
 }
 
+type Collections = Int where 6 <= it <= 2000
+
+// The claim leaves out a call that overflows, and the rate.
+test "so is any even gain that fits in the heap" (count: Collections, base: Size, gain: Size) {
+  rate = max(gain / count, 1)
+  first = min(base, (1 << 56) - rate * count)
+  trend = assess(List.filled_by(count, i => first + rate * i))
+  expect trend.verdict == :steady and trend.climb.start == 0
+  expect (trend.climb.per_collection / F64(rate) - 1.0).abs() <= 2.0 * F64.epsilon()
+}
+
 test "too few collections give no verdict" {
   expect verdict_of(each(0..min_collections), i => i) == :no_growth
 }

@@ -1,0 +1,48 @@
+// Why an even gain is called steady.
+part of growth
+
+spec fn is_rising(series: [Int]) -> Bool {
+  every later, amount in series {
+    every earlier in 0..later { series[earlier] < amount }
+  }
+}
+
+// Whether there's a floor for each stretch, and it's the stretch's first amount.
+spec fn are_first_amounts(floors: [Int], series: [Int]) -> Bool {
+  floors.size == min(series.size, max_stretches) and every number, floor in floors {
+    series.get(
+      if series.size <= max_stretches { number } else { number * series.size / max_stretches }
+    ) == floor
+  }
+}
+
+proof fn even_gain_is_a_line(series: [Int], rate: Int) {
+  require gains_evenly(series, rate)
+  claim every i in 0..series.size { series[i] == series[0] + rate * i }
+  claim is_rising(series)
+}
+
+// Rounding makes the stretches unequal, but never by enough to hide the pace.
+proof fn even_floors_keep_pace(series: [Int], rate: Int, floors: [Int]) {
+  require gains_evenly(series, rate)
+  require if is_rising(series) { are_first_amounts(floors, series) }
+
+  spec steps = floors.size - 1
+  spec recent_steps = floors.size / min_collections
+  claim is_rising(floors)
+  claim 4 * (floors[steps] - floors[steps - recent_steps]) * steps
+    >= (floors[steps] - floors[0]) * recent_steps
+
+  even_gain_is_a_line(series, rate)
+  if series.size > max_stretches {
+    last = 11 * series.size / 12
+    recent = 9 * series.size / 12
+    prove floors[11] - floors[0] == rate * last
+    prove floors[11] - floors[9] == rate * (last - recent)
+    prove 22 * (last - recent) >= last
+    prove rate * (22 * (last - recent)) >= rate * last
+  } else {
+    prove floors[steps] - floors[0] == rate * steps
+    prove floors[steps] - floors[steps - recent_steps] == rate * recent_steps
+  }
+}
