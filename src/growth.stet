@@ -39,20 +39,28 @@ pub data Trend {
 
 // Whether the series doesn't rise before `start`, rises at each collection from there to `top`, and
 // then stays level for at least one more.
-pub spec fn rises_once(series: [Int], start: Int, top: Int) -> Bool {
+spec fn rises_once(series: [Int], start: Int, top: Int) -> Bool {
   0 <= start <= top < series.size - 1
     and (every i in 1..start + 1 { series[i] <= series[i - 1] })
     and (every i in start + 1..top + 1 { series[i] > series[i - 1] })
     and (every i in top + 1..series.size { series[i] == series[i - 1] })
 }
 
-pub spec fn is_level_for_last_half(series: [Int]) -> Bool {
+spec fn is_level_for_last_half(series: [Int]) -> Bool {
   every i in max(series.size / 2, 1)..series.size { series[i] == series[i - 1] }
 }
 
 // Whether the series has enough collections to judge, and gains `rate` at each of them.
-pub spec fn gains_evenly(series: [Int], rate: Int) -> Bool {
+spec fn gains_evenly(series: [Int], rate: Int) -> Bool {
   series.size >= 6 and rate > 0 and every i in 1..series.size { series[i] == series[i - 1] + rate }
+}
+
+pub spec fn has_stopped(series: [Int]) -> Bool {
+  is_level_for_last_half(series) or any start: Int, top: Int { rises_once(series, start, top) }
+}
+
+pub spec fn is_even_leak(series: [Int]) -> Bool {
+  any rate: Int { gains_evenly(series, rate) and series[0] >= 0 }
 }
 
 pub fn assess(series: [Int]) -> Trend {

@@ -11,22 +11,78 @@ pub type Series { leading_zeros: Size, amounts: List<Int> = [] }
 
 pub fn Series.list(self) -> List<Int> { List.filled(@leading_zeros, 0) + @amounts }
 
+spec fn Series.at(self, collection: Int) -> Int { @amounts.get(collection - @leading_zeros) else 0 }
+
 pub type History {
   pub readonly collections: Size = 0,
   pub readonly latest: Summary = Summary { live_bytes: 0, bytes_by_type: [], edges: Map() },
   edges: Map<Edge, Track> = Map(),
   bytes_by_type: Map<TypeId, Series> = Map(),
   reshuffles: Set<Int> = Set(),  // The collections at which objects may have changed levels.
+  pub readonly totals: ProofOnly<List<List<Int>>> = proof_only([]),  // By collection, then type.
+}
+  claim @totals.size == @collections
+  claim @latest.bytes_by_type == (@totals.last() else [])
+  // A type's series has its total at each collection, and nothing else.
+  claim every _, series in @bytes_by_type {
+    series.leading_zeros + series.amounts.size <= @collections
+  }
+  claim every type_id: TypeId {
+    every collection, row in @totals {
+      amount_at(@bytes_by_type, type_id, collection) == (row.get(Int(type_id)) else 0)
+    }
+  }
+
+spec fn amount_at(by_type: Map<TypeId, Series>, type_id: TypeId, collection: Int) -> Int {
+  series = by_type.get(type_id) else return 0
+  series.at(collection)
+}
+
+// A type's total at each collection, which is 0 before it's declared.
+pub spec fn totals_of(totals: [List<Int>], type_id: TypeId) -> [Int] {
+  totals.map(row => row.get(Int(type_id)) else 0)
+}
+
+// Whether the findings keep the promises about leaks, given each collection's totals by type.
+pub spec fn judges_fairly(findings: [Finding], totals: [List<Int>]) -> Bool {
+  every type_id: TypeId {
+    series = totals_of(totals, type_id)
+    is_accused = any finding in findings { finding.type_id == type_id and finding.is_steady() }
+    (if growth.has_stopped(series) { not is_accused })
+      and (if growth.is_even_leak(series) { is_accused })
+  }
 }
 
 pub data Finding { type_id: TypeId, trend: Trend }
 
-pub fn History.new() -> History { History {} }
+pub fn Finding.is_steady(self) -> Bool { @trend.verdict == :steady }
+
+pub fn History.new() -> History {
+  claim result.totals.is_empty()
+
+  History {}
+}
 
 pub fn History.record(edit self, take summary: Summary) {
   claim identical(@latest, old summary)
+  claim @totals == old @totals + [old summary.bytes_by_type]
 
   for type_number, bytes in summary.bytes_by_type {
+    invariant every type_id, series in @bytes_by_type {
+      series.leading_zeros + series.amounts.size <= @collections + Int(Int(type_id) < type_number)
+    }
+
+    invariant every type_id: TypeId {
+      every collection, row in @totals {
+        amount_at(@bytes_by_type, type_id, collection) == (row.get(Int(type_id)) else 0)
+      }
+    }
+
+    invariant every type_id: TypeId {
+      amount_at(@bytes_by_type, type_id, @collections)
+        == (summary.bytes_by_type[..type_number].get(Int(type_id)) else 0)
+    }
+
     if bytes == 0 { continue }
     edit series =
       @bytes_by_type.get_or_insert(TypeId(type_number), Series { leading_zeros: @collections })
@@ -52,16 +108,50 @@ pub fn History.record(edit self, take summary: Summary) {
   }
 
   if summary.loops_learned != @latest.loops_learned { @reshuffles.add(@collections) }
+  @totals = proof_only(@totals + [summary.bytes_by_type])
   @latest = summary
   @collections += 1
 }
 
+pub spec fn History.is_live(self, type_id: TypeId) -> Bool {
+  (@latest.bytes_by_type.get(Int(type_id)) else 0) != 0
+}
+
+spec fn History.is_finding(self, finding: Finding) -> Bool {
+  @is_live(finding.type_id)
+    and finding.trend.verdict != :no_growth
+    and growth.assess(totals_of(@totals, finding.type_id)) returns _
+    and identical(finding.trend, growth.assess(totals_of(@totals, finding.type_id)))
+}
+
 // Returns the types that have grown, the fastest first.
 pub fn History.findings(self) -> List<Finding> {
+  // A live type is listed just when its totals have grown, and with their trend.
+  claim every finding in result { @is_finding(finding) }
+  claim every type_id: TypeId {
+    if @is_live(type_id) and growth.assess(totals_of(@totals, type_id)).verdict != :no_growth {
+      any finding in result { finding.type_id == type_id }
+    }
+  }
+
+  claim judges_fairly(result, @totals)
+
   var findings = List<Finding>()
   for type_id, series in @bytes_by_type {
+    invariant every finding in findings { @is_finding(finding) }
+    invariant every done, _ in @bytes_by_type {
+      if not _rest.has(done)
+          and @is_live(done)
+          and growth.assess(totals_of(@totals, done)).verdict != :no_growth {
+        any finding in findings { finding.type_id == done }
+      }
+    }
+
     if @latest.bytes_by_type[Int(type_id)] == 0 { continue }
-    trend = growth.assess(series.list())
+    amounts = series.list()
+    prove series.at(@collections - 1) != 0
+    prove amounts == totals_of(@totals, type_id)
+    trend = growth.assess(amounts)
     if trend.verdict != :no_growth { findings.push(Finding { type_id, trend }) }
   }
 
