@@ -81,6 +81,7 @@ A container may hold any mix of types and fields, such as a cache of parsed quer
 - A series of totals isn't called steady if it rises once, in a jump or over consecutive collections, and then stays level. Nor is one that's level for its last half, whatever came before.
 - A series that gains the same amount at each of 6 or more collections is called steady, with a score of 100.
 - The series that's judged for a type is its total in each summary, in order. A live type is a finding just when that series has grown.
+- The report prints each finding once, with its chain, and under STEADY LEAKS just if it's steady. The exit code is 1 just if there's such a finding, and there's no report once a line has been refused.
 - Every link in a summary was a pointer in the heap at that collection. Every link in a chain is in the last summary, and they run unbroken from the type to a root, with no jump between levels.
 - No line can crash the parser.
 
@@ -92,7 +93,7 @@ At each collection, the program also checks that the live bytes equal what was a
 - That each object is put in the right level, that the chain chosen leads to the right container, and that the search always finds one. Random nests of lists, maps and linked lists are checked for their exact chains, and caches of mixed trees for their container.
 - That a chain takes a gaining field, and is no longer than the heap is deep.
 - That the history is small, and gives back the numbers that were put in it.
-- The error messages, and the printed text.
+- The error messages, and the wording and numbers within a finding.
 
 ## Speed
 Memory goes to the objects that haven't been collected, to a number for each type at each collection, and to about a dozen bytes for each link in each level whenever it changes. The trace is read a line at a time. `examples/shop.sh 400 10000` makes 20 million lines (480 MB), which replay in about 10 seconds and 80 MB. A cache of 200,000 objects of 40 types, over 400 collections, takes about 35 MB.

@@ -3,11 +3,12 @@ import cli
 import cores
 import io
 import system
+import ./growth
 import ./heap { HeapError }
-import ./history { History }
+import ./history { History, totals_of }
 import ./replay { Replay }
 import ./report
-import ./schema { NameError }
+import ./schema { NameError, TypeId }
 import ./trace { SyntaxError }
 
 // Replays an allocation trace, and reports the types that keep growing and what holds them.
@@ -26,8 +27,14 @@ const leak_found = 1
 const trouble = 2
 
 fn run(options: Options) -> u8 {
+  // There's no report once a line has been refused, and no success without a report.
+  claim before conclude(_, _) { Replay.run_line never failed and conclude never called }
+  claim if succeeds { last conclude returned code and result == code }
+
   var replay = Replay.new(), history = History.new(), line_number = 0
   io.reader_or_stdin(options.trace?.path()).each_line(line => {
+    invariant history.totals == replay.totals
+
     line_number += 1
     collected = replay.run_line(line) catch mistake {
       message: Text = match mistake {
@@ -48,12 +55,45 @@ fn run(options: Options) -> u8 {
     }
   })
 
+  conclude(replay, history)
+}
+
+// Prints the report, and returns the exit code.
+fn conclude(replay: Replay, history: History) -> u8 {
+  // Every collection was recorded, once and in order.
+  proved require history.totals == replay.totals
+
+  // What's printed is the report of the history's findings, and the exit code agrees with it.
+  claim if succeeds {
+    io.printed() == report.findings_text(replay.schema, history, history.findings()).bytes
+  }
+
+  claim if succeeds {
+    result
+      == if history.findings().any(finding => finding.trend.verdict == :steady) { 1 } else { 0 }
+  }
+
+  // So an even leak always raises the alarm, and types that have stopped growing never do.
+  claim every type_id: TypeId {
+    if succeeds and growth.is_even_leak(totals_of(replay.totals, type_id)) { result == 1 }
+  }
+
+  claim if succeeds
+      and every type_id: TypeId { growth.has_stopped(totals_of(replay.totals, type_id)) } {
+    result == 0
+  }
+
   findings = history.findings()
   io.write_stdout(report.findings_text(replay.schema, history, findings))
-  if findings.any(finding => finding.trend.verdict == :steady) { leak_found } else { no_leak }
+  if findings.any(finding => finding.is_steady()) { leak_found } else { no_leak }
 }
 
 fn main() -> u8 {
+  // The exit code is the report's, or else 2.
+  claim if not cli.read<Options> failed _ {
+    (last run returned code and result == code) or (run failed _ and result == 2)
+  }
+
   // Each collection takes its working lists afresh, and faulting those in by small pages is slow.
   cores.use_huge_pages()
 

@@ -118,3 +118,57 @@ test "a mistake on the last line leaves no report" with scenarios {
       == refusal("line 47: App has no field logs")
   })
 }
+
+type Course = even | one_jump | one_ramp | level | gone_at_the_end
+data Plan { course: Course, base: u16, step: u8, turn: u8 }
+type Plans = List<Plan> where it.size <= 5
+
+fn Plan.bytes_at(self, collection: Int, count: Int) -> Int {
+  turn = Int(@turn) % (count - 2)
+  step = Int(@step) + 1
+  match @course {
+    :even => @base + step * collection
+    :one_jump => if collection > turn { @base + step } else { @base }
+    :one_ramp => @base + step * min(collection, turn + 1)
+    :level => @base
+    :gone_at_the_end => if collection < count - 1 { @base + step * collection } else { 0 }
+  }
+}
+
+// Each type is one buffer, and isn't declared until it first has bytes.
+fn planned_trace(plans: [Plan], count: Int) -> Text {
+  var trace = "", declared = Set<Int>()
+  for collection in 0..count {
+    for number, plan in plans {
+      bytes = plan.bytes_at(collection, count)
+      id = collection * plans.size + number
+      if bytes > 0 and declared.add(number) { trace.add("type T{number}\n") }
+      if bytes > 0 { trace.add("new {id} T{number} {bytes}\n") }
+      trace.add("root r{number} {if bytes > 0 { "{id}" } else { "null" }}\n")
+    }
+
+    trace.add("gc\n")
+  }
+
+  trace
+}
+
+test "just the types that gain evenly are under STEADY LEAKS, whatever is beside them" (
+  plans: Plans,
+  extra: u8,
+) with scenarios {
+  with_tool(() => {
+    outcome = run_command("", input: planned_trace(plans, 6 + extra % 30))
+    (leaks, others) = outcome.stdout.cut_text("GREW, BUT NOT STEADILY")
+    for number, plan in plans {
+      expect leaks.count("\nT{number}: ") == Int(plan.course == :even)
+      is_other =
+        plan.course is :one_jump | :one_ramp and others is some(text) and text.contains("T{number}")
+      expect outcome.stdout.contains("<- root r{number} ") == (plan.course == :even or is_other)
+    }
+
+    has_leak = plans.any(plan => plan.course == :even)
+    expect leaks.contains("STEADY LEAKS") == has_leak
+    expect outcome.exit_code == Int(has_leak) and outcome.stderr == ""
+  })
+}

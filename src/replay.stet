@@ -5,14 +5,25 @@ import ./schema { Schema }
 import ./summary { Summary }
 import ./trace { ObjectId }
 
-pub type Replay { pub readonly schema: Schema, heap: Heap, nesting: Nesting }
+pub type Replay {
+  pub readonly schema: Schema,
+  heap: Heap,
+  nesting: Nesting,
+  pub readonly totals: ProofOnly<List<List<Int>>> = proof_only([]),  // By collection, then type.
+}
 
 pub fn Replay.new() -> Replay {
+  claim result.totals.is_empty()
+
   Replay { schema: Schema.new(), heap: Heap.new(), nesting: Nesting.new() }
 }
 
 // Returns a summary if the line is a collection. After a failure, the replay can't go on.
 pub fn Replay.run_line(edit self, line: [u8]) -> Summary? {
+  claim if succeeds {
+    @totals == old @totals + if result is some(summary) { [summary.bytes_by_type] } else { [] }
+  }
+
   match try trace.parse(line) {
     :declare(name, fields) => @schema.declare(name, fields)
     :allocate(id, type_name, bytes) =>
@@ -35,6 +46,8 @@ pub fn Replay.run_line(edit self, line: [u8]) -> Summary? {
 fn Replay.address_of(self, target: ObjectId?) -> Address? { @heap.find(try target) }
 
 fn Replay.collect(edit self) -> Summary {
+  claim @totals == old @totals + [result.bytes_by_type]
+
   // The heap keeps its own count, of what was allocated less what was freed.
   claim result.bytes_by_type.sum() == @heap.bytes_in_use
   claim every edge, _ in result.edges {
@@ -45,5 +58,6 @@ fn Replay.collect(edit self) -> Summary {
   var totals = summary.summarize(reached, @nesting.place(@schema, reached), @schema.types.size)
   totals.loops_learned = @nesting.loops_learned()
   if totals.live_bytes != @heap.bytes_in_use { panic("the marking and the heap disagree") }
+  @totals = proof_only(@totals + [totals.bytes_by_type])
   totals
 }

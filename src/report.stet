@@ -26,26 +26,55 @@ pub fn summary_text(schema: Schema, collection: Int, summary: Summary) -> Text {
 }
 
 pub fn findings_text(schema: Schema, history: History, findings: [Finding]) -> Text {
-  var text = history.collections.with_noun("collection", "collections")
-  if history.collections > 0 {
-    text.add(", ending with {history.latest.live_bytes.with_commas()} live bytes")
+  // Each finding is printed once, and under STEADY LEAKS just if that's its verdict.
+  claim if history.collections >= 6 {
+    if Leads.new(schema, history) returns leads {
+      leaks = findings.filter(finding => finding.trend.verdict == :steady)
+      others = findings.filter(finding => finding.trend.verdict != :steady)
+      result.bytes
+        == opening_text(history).bytes
+          + (if leaks.is_empty() { ".\n\nNo steady leaks.\n" } else { ".\n\nSTEADY LEAKS\n" }).bytes
+          + section_text(schema, history, leads, leaks).bytes
+          + (if others.is_empty() { "" } else { "\nGREW, BUT NOT STEADILY\n" }).bytes
+          + section_text(schema, history, leads, others).bytes
+    }
   }
 
+  var text = opening_text(history)
   if history.collections < growth.min_collections {
     return "{text}. It takes at least {growth.min_collections} to judge growth.\n"
   }
 
   leads = Leads.new(schema, history)
-  leaks = findings.filter(finding => finding.trend.verdict == :steady)
-  others = findings.filter(finding => finding.trend.verdict != :steady)
+  leaks = findings.filter(finding => finding.is_steady())
+  others = findings.filter(finding => not finding.is_steady())
   text.add(if leaks.is_empty() { ".\n\nNo steady leaks.\n" } else { ".\n\nSTEADY LEAKS\n" })
-  for finding in leaks { text.add(finding_text(schema, history, leads, finding)) }
+  text.add(section_text(schema, history, leads, leaks))
   if not others.is_empty() { text.add("\nGREW, BUT NOT STEADILY\n") }
-  for finding in others { text.add(finding_text(schema, history, leads, finding)) }
+  text.add(section_text(schema, history, leads, others))
+  text
+}
+
+fn opening_text(history: History) -> Text {
+  count = history.collections.with_noun("collection", "collections")
+  if history.collections == 0 { return count }
+  "{count}, ending with {history.latest.live_bytes.with_commas()} live bytes"
+}
+
+fn section_text(schema: Schema, history: History, leads: Leads, findings: [Finding]) -> Text {
+  claim result.bytes
+    == findings.flat_map(finding => finding_text(schema, history, leads, finding).bytes)
+
+  var text = ""
+  for finding in findings { text.add(finding_text(schema, history, leads, finding)) }
   text
 }
 
 fn finding_text(schema: Schema, history: History, leads: Leads, finding: Finding) -> Text {
+  // It names its own type, and gives that type's chain.
+  claim result.bytes.starts_with("\n{schema.types[finding.type_id].name}: ")
+  claim result.bytes.ends_with(chain_text(schema, leads.chain(finding)))
+
   climb = finding.trend.climb
   bytes = history.latest.bytes_by_type[Int(finding.type_id)]
   shape = match finding.trend.verdict {
