@@ -1,5 +1,7 @@
 // A simulated heap with a mark-and-compact collector. An object's bytes are only counted, so it
 // takes up no more room here than its pointers need.
+part proofs/heap
+
 import ./schema { FieldId, Schema, TypeId }
 import ./trace { ObjectId }
 
@@ -13,11 +15,95 @@ type Table = Map<(FieldId, u64), Address>
 type Object { bytes: Size, type_id: TypeId, first_slot: u32, elements: Box<Table>? = none }
 
 pub type Heap {
-  objects: List<Object> = [],  // From the oldest to the newest.
-  ids: Set<ObjectId> = Set(),  // In the same order, so an id's position is its object's address.
-  slots: List<Address?> = [],  // Each object's plain fields, side by side.
+  objects: List<Object> = [],           // From the oldest to the newest.
+  ids: Map<ObjectId, Address> = Map(),  // In the same order.
+  slots: List<Address?> = [],           // Each object's plain fields, side by side.
   roots: Table = Map(),
   pub readonly bytes_in_use: Size = 0,
+}
+  claim @ids.size == @objects.size
+  claim every position in 0..@ids.size { Int(@ids.value_at(position)) == position }
+  claim @bytes_in_use == @objects.sum(object => object.bytes)
+  // No pointer dangles.
+  claim is_below(@roots, @objects.size)
+  claim every held in @slots {
+    if held is some(target) { Int(target) < @objects.size }
+  }
+  claim every object in @objects {
+    if object.elements is some(elements) { is_below(elements, @objects.size) }
+  }
+
+spec fn is_below(table: Table, count: Int) -> Bool {
+  every _, target in table { Int(target) < count }
+}
+
+spec fn Object.end_slot(self, schema: Schema) -> Int {
+  @first_slot + schema.slots_of(@type_id).size
+}
+
+spec fn Object.fits(self, schema: Schema) -> Bool {
+  Int(@type_id) < schema.types.size
+    and if @elements is some(elements) { is_owned(elements, schema, @type_id) }
+}
+
+spec fn is_owned(table: Table, schema: Schema, owner: TypeId?) -> Bool {
+  every key, _ in table {
+    schema.owns(owner, key.0) and (owner is none or schema.fields[key.0].slot is none)
+  }
+}
+
+// Whether each object has the first `slot_count` slots that it needs to itself.
+spec fn are_apart(objects: [Object], schema: Schema, slot_count: Int) -> Bool {
+  every later, object in objects {
+    object.end_slot(schema) <= slot_count
+      and every earlier in 0..later { objects[earlier].end_slot(schema) <= object.first_slot }
+  }
+}
+
+// Whether each object has just its type's fields, and shares no slot with another.
+pub spec fn Heap.fits(self, schema: Schema) -> Bool {
+  is_owned(@roots, schema, none)
+    and (every object in @objects { object.fits(schema) })
+    and are_apart(@objects, schema, @slots.size)
+}
+
+// The next few terms are the heap as a trace sees it, by ids, which a collection doesn't change.
+
+pub spec fn Heap.address(self, id: ObjectId?) -> Address? { @ids.get(try id) }
+
+pub spec fn Heap.id_at(self, address: Address?) -> ObjectId? {
+  position = Int(try address)
+  if position < @ids.size { @ids.key_at(position) } else { none }
+}
+
+// An object's type and bytes, or none if there's no such object.
+pub spec fn Heap.object(self, id: ObjectId) -> (TypeId, Size)? {
+  object = try @objects.get(Int(try @address(id)))
+  (object.type_id, object.bytes)
+}
+
+// What a field of an object points at, or with no source, a root. A plain field's index is 0.
+pub spec fn Heap.target(
+  self,
+  schema: Schema,
+  source: ObjectId?,
+  field: FieldId,
+  index: u64,
+) -> ObjectId? {
+  if source is none { return @id_at(@roots.get((field, index))) }
+  @id_at(@pointer(schema, try @address(source), field, index))
+}
+
+spec fn Heap.pointer(
+  self,
+  schema: Schema,
+  source: Address,
+  field: FieldId,
+  index: u64,
+) -> Address? {
+  object = try @objects.get(Int(source))
+  slot = schema.slots_of(object.type_id).find(field) else return object.element((field, index))
+  if index == 0 { slot_at(@slots, object, slot) } else { none }
 }
 
 // A live object, and the pointer by which the marking first came to it.
@@ -39,20 +125,34 @@ pub fn HeapError.message(self) -> Text {
   }
 }
 
-pub fn Heap.new() -> Heap { Heap {} }
+pub fn Heap.new() -> Heap {
+  claim every schema: Schema { result.fits(schema) }
+
+  Heap {}
+}
+
+pub spec fn Heap.has(self, address: Address?) -> Bool {
+  if address is some(at) { Int(at) < @objects.size }
+}
 
 pub fn Heap.find(self, id: ObjectId) -> Address {
-  Address(@ids.position(id) else fail HeapError.no_such_object(id))
+  claim if succeeds { @has(result) }
+
+  @ids.get(id) else fail HeapError.no_such_object(id)
 }
 
 pub fn Heap.type_of(self, address: Address) -> TypeId { @objects[address].type_id }
 
 // Adds an object whose pointers are all null.
 pub fn Heap.allocate(edit self, schema: Schema, id: ObjectId, type_id: TypeId, bytes: Size) {
+  proved require @fits(schema)
+  claim @fits(schema)
+
   bytes_in_use = Size.of(@bytes_in_use + bytes) else fail HeapError.too_large
   first_slot = u32.of(@slots.size) else fail HeapError.too_large
   if @objects.size > u32.max_value() { fail HeapError.too_large }
-  if not @ids.add(id) { fail HeapError.id_in_use(id) }
+  address = Address(@objects.size)
+  if @ids.get_or_insert(id, address) != address { fail HeapError.id_in_use(id) }
   @slots.grow_by(schema.types[type_id].slot_fields.size, none)
   @objects.push(Object { bytes, type_id, first_slot })
   @bytes_in_use = bytes_in_use
@@ -68,6 +168,8 @@ pub fn Heap.store(
   target: Address?,
 ) {
   require schema.fields[field].owner == @objects[source].type_id
+  proved require @fits(schema) and schema.owns(@objects[source].type_id, field) and @has(target)
+  claim @fits(schema)
 
   edit object = @objects[source]
   if schema.fields[field].slot is some(slot) {
@@ -80,10 +182,19 @@ pub fn Heap.store(
 }
 
 pub fn Heap.set_root(edit self, root: FieldId, index: u64, target: Address?) {
+  proved require @has(target)
+  claim every schema: Schema {
+    if (old self).fits(schema) and schema.owns(none, root) { @fits(schema) }
+  }
+
   set_entry(edit @roots, root, index, target)
 }
 
 fn set_entry(edit table: Table, field: FieldId, index: u64, target: Address?) {
+  claim every key: (FieldId, u64) {
+    table.get(key) == if key == (field, index) { target } else { (old table).get(key) }
+  }
+
   if target is some(address) {
     table[(field, index)] = address
   } else {
@@ -93,14 +204,41 @@ fn set_entry(edit table: Table, field: FieldId, index: u64, target: Address?) {
 
 // Frees every object that no root leads to, and returns the others in breadth-first order.
 pub fn Heap.collect(edit self, schema: Schema) -> List<Reached> {
+  proved require @fits(schema)
+  claim @fits(schema)
+
   // Nothing is listed that a root doesn't lead to, nothing twice, and nothing is missed.
   claim (old self).bears_out(schema, result)
   claim has_no_repeats(result)
   claim (old self).stays_within(schema, result)
 
+  // Just those objects are left, and they and the roots point at what they did.
+  claim every id: ObjectId {
+    is_listed = (old self).address(id) is some(address) and lists(result, address)
+    @object(id) == if is_listed { (old self).object(id) } else { none }
+  }
+
+  claim @has_pointers_of(old self, schema)
+
   var marking = @mark(schema)
-  if marking.reached.size < @objects.size { @compact(schema, marking.is_marked) }
+  if marking.reached.size < @objects.size {
+    proof marking_is_closed(self, schema, marking)
+    moves = @compact(schema, marking.is_marked)
+    proof compaction_is_invisible(old self, self, schema, marking.is_marked, moves)
+  } else {
+    prove every is_live in marking.is_marked { is_live }
+  }
+
   take marking.reached
+}
+
+// Whether each of its roots and objects points at what it did in an earlier heap.
+pub spec fn Heap.has_pointers_of(self, earlier: Heap, schema: Schema) -> Bool {
+  every source: ObjectId?, field: FieldId, index: u64 {
+    if source is none or @address(source) is not none {
+      @target(schema, source, field, index) == earlier.target(schema, source, field, index)
+    }
+  }
 }
 
 // Whether that root, or that field of the source, points at the target.
@@ -175,12 +313,14 @@ spec fn Marking.covers(self, heap: Heap, schema: Schema, source: Address?) -> Bo
 
 type Marking { is_marked: List<Bool>, reached: List<Reached> }
   claim has_no_repeats(@reached)
+  claim @reached.size == @is_marked.count(is_live => is_live)
   claim every address: Address { @has(address) == lists(@reached, address) }
 
 // `reached` is the queue as well as the result, so a long list of objects needs no deep stack.
 fn Heap.mark(self, schema: Schema) -> Marking {
   claim @bears_out(schema, result.reached)
   claim @stays_within(schema, result.reached)
+  claim result.is_marked.size == @objects.size
 
   var marking = Marking { is_marked: List.filled(@objects.size, false), reached: [] }
   marking.reached.reserve(@objects.size)
@@ -247,45 +387,148 @@ inline fn Marking.reach(
   @reached.push(Reached { address, type_id: object.type_id, bytes: object.bytes, field, parent })
 }
 
-// Slides the live objects together, in the same order. If they were left scattered among the newer
-// garbage, each later marking would miss the cache at nearly every one.
-fn Heap.compact(edit self, schema: Schema, is_marked: [Bool]) {
+// Where the live objects go. They keep their order.
+type Moves { to: List<Address>, live_count: Size, from: ProofOnly<List<Int>> }
+
+fn Moves.new(is_marked: [Bool]) -> Moves {
+  claim result.keeps(is_marked)
+
   var live_count = 0
-  var moved_to = List.filled(is_marked.size, Address(0))
+  var to = List.filled(is_marked.size, Address(0))
+  spec var from: [Int] = []
   for position, is_live in is_marked {
-    moved_to[position] = Address(live_count)
+    invariant from.size == live_count and to.size == is_marked.size
+    invariant pairs_up(to, from, is_marked, position)
+
+    to[position] = Address(live_count)
     live_count += Int(is_live)
+    spec from = if is_live { from + [position] } else { from }
   }
 
+  Moves { to, live_count, from: proof_only(from) }
+}
+
+// Slides the live objects together, in the same order. If they were left scattered among the newer
+// garbage, each later marking would miss the cache at nearly every one.
+fn Heap.compact(edit self, schema: Schema, is_marked: [Bool]) -> ProofOnly<Moves> {
+  proved require @fits(schema) and @is_closed(schema, is_marked)
+  claim @fits(schema)
+  claim result.keeps(is_marked) and @is_compacted(old self, schema, result)
+
+  moves = Moves.new(is_marked)
   var slot_count = 0
+  spec var done = 0
+  spec was = old self
   for position, is_live in is_marked {
+    invariant 0 <= done <= position and done <= moves.live_count
+    invariant every address, from in moves.from { (address < done) == (from < position) }
+    invariant @objects.size == was.objects.size and @slots.size == was.slots.size
+    invariant 0 <= slot_count <= @slots.size
+
+    // What's still to come hasn't been overwritten.
+    invariant every later in position..@objects.size {
+      identical(@objects[later], was.objects[later]) and slot_count <= was.objects[later].first_slot
+    }
+
+    invariant every later in slot_count..@slots.size { @slots[later] == was.slots[later] }
+
+    // What's done is as it was, but for its addresses.
+    invariant every address in 0..done {
+      @objects[address].is_moved(was.objects[moves.from[address]], moves.to)
+    }
+
+    invariant every address in 0..done {
+      has_moved_slots(
+        @objects[address],
+        @slots,
+        was.objects[moves.from[address]],
+        was.slots,
+        schema,
+        moves.to,
+      )
+    }
+
+    invariant are_apart(@objects[..done], schema, slot_count)
+    invariant every held in @slots[..slot_count] {
+      if held is some(target) { Int(target) < moves.live_count }
+    }
+
+    invariant @bytes_in_use
+      == @objects[..done].sum(each => each.bytes) + was.objects[position..].sum(each => each.bytes)
+
     edit object = @objects[Address(position)]
     if not is_live {
       @bytes_in_use -= object.bytes
       continue
     }
 
-    old_first_slot = Int(object.first_slot)
+    prove Int(moves.to[position]) == done and moves.from[done] == position
+    width = schema.types[object.type_id].slot_fields.size
+    slide(edit @slots, Int(object.first_slot), slot_count, width, moves.to)
     object.first_slot = u32(slot_count)
-    for slot in 0..schema.types[object.type_id].slot_fields.size {
-      @slots[slot_count] = @slots[old_first_slot + slot].map(target => moved_to[Int(target)])
-      slot_count += 1
-    }
-
-    if edit object.elements is some(elements) { redirect(edit elements, moved_to) }
-    @objects.swap(Int(moved_to[position]), position)
+    slot_count += width
+    if edit object.elements is some(elements) { redirect(edit elements, moves.to) }
+    if moves.to[position] != Address(position) { @objects.swap(Int(moves.to[position]), position) }
+    spec done += 1
   }
 
-  @objects.truncate(live_count)
+  prove done == moves.live_count
+  @objects.truncate(moves.live_count)
   @slots.truncate(slot_count)
-  redirect(edit @roots, moved_to)
-  var position = 0
-  @ids.retain(_ => {
-    position += 1
-    is_marked[position - 1]
-  })
+  redirect(edit @roots, moves.to)
+  retain_marked(edit @ids, is_marked, moves)
+  proof_only(moves)
+}
+
+// Moves one object's slots down, and redirects them.
+inline fn slide(edit slots: List<Address?>, from: Int, to: Int, count: Int, moved_to: [Address]) {
+  proved require 0 <= to <= from and count >= 0 and from + count <= slots.size
+  claim slots.size == (old slots).size
+  claim every at, held in slots {
+    held
+      == if to <= at < to + count {
+        moved((old slots)[at - to + from], moved_to)
+      } else {
+        (old slots)[at]
+      }
+  }
+
+  for slot in 0..count {
+    invariant slots.size == (old slots).size
+    invariant every at, held in slots {
+      held
+        == if to <= at < to + slot {
+          moved((old slots)[at - to + from], moved_to)
+        } else {
+          (old slots)[at]
+        }
+    }
+
+    slots[to + slot] = slots[from + slot].map(target => moved_to[Int(target)])
+  }
+}
+
+fn retain_marked(edit ids: Map<ObjectId, Address>, is_marked: [Bool], moves: Moves) {
+  proved require moves.keeps(is_marked) and ids.size == is_marked.size
+  proved require every position in 0..ids.size { Int(ids.value_at(position)) == position }
+  claim ids.size == moves.live_count
+  claim every position in 0..ids.size { Int(ids.value_at(position)) == position }
+  claim every address, was in moves.from { ids.key_at(address) == (old ids).key_at(was) }
+
+  proof filter_follows_moves(ids.entry_list(), is_marked, moves.to, moves.from)
+  ids.retain((_, address) => is_marked[Int(address)])
+  spec kept = ids
+  for position in 0..ids.size {
+    invariant ids.size == kept.size
+      and every at in 0..ids.size { ids.key_at(at) == kept.key_at(at) }
+    invariant every at in 0..position { Int(ids.value_at(at)) == at }
+
+    ids.value_at(position) = Address(position)
+  }
 }
 
 fn redirect(edit table: Table, moved_to: [Address]) {
+  claim is_redirected(table, old table, moved_to)
+
   for entry in 0..table.size { table.value_at(entry) = moved_to[Int(table.value_at(entry))] }
 }

@@ -11,6 +11,7 @@ pub type Replay {
   nesting: Nesting,
   pub readonly totals: ProofOnly<List<List<Int>>> = proof_only([]),  // By collection, then type.
 }
+  claim @heap.fits(@schema)
 
 pub fn Replay.new() -> Replay {
   claim result.totals.is_empty()
