@@ -136,6 +136,7 @@ pub spec fn Heap.has(self, address: Address?) -> Bool {
 }
 
 pub fn Heap.find(self, id: ObjectId) -> Address {
+  claim if succeeds { @address(id) == result and @id_at(result) == id } else { @object(id) is none }
   claim if succeeds { @has(result) }
 
   @ids.get(id) else fail HeapError.no_such_object(id)
@@ -143,10 +144,27 @@ pub fn Heap.find(self, id: ObjectId) -> Address {
 
 pub fn Heap.type_of(self, address: Address) -> TypeId { @objects[address].type_id }
 
+// Whether it's an earlier heap with one more object, which has no pointers.
+pub spec fn Heap.is_after_new(
+  self,
+  earlier: Heap,
+  schema: Schema,
+  id: ObjectId,
+  type_id: TypeId,
+  bytes: Size,
+) -> Bool {
+  earlier.object(id) is none
+    and (every each: ObjectId {
+      @object(each) == if each == id { (type_id, bytes) } else { earlier.object(each) }
+    })
+    and @has_pointers_of(earlier, schema)
+}
+
 // Adds an object whose pointers are all null.
 pub fn Heap.allocate(edit self, schema: Schema, id: ObjectId, type_id: TypeId, bytes: Size) {
   proved require @fits(schema)
   claim @fits(schema)
+  claim if succeeds { @is_after_new(old self, schema, id, type_id, bytes) }
 
   bytes_in_use = Size.of(@bytes_in_use + bytes) else fail HeapError.too_large
   first_slot = u32.of(@slots.size) else fail HeapError.too_large
@@ -158,7 +176,25 @@ pub fn Heap.allocate(edit self, schema: Schema, id: ObjectId, type_id: TypeId, b
   @bytes_in_use = bytes_in_use
 }
 
-// Sets a field of an object. The index only matters if the field is an array.
+// Whether it's an earlier heap with one pointer set, and nothing else changed.
+pub spec fn Heap.is_after_store(
+  self,
+  earlier: Heap,
+  schema: Schema,
+  source: ObjectId?,
+  field: FieldId,
+  index: u64,
+  target: ObjectId?,
+) -> Bool {
+  (every id: ObjectId { @object(id) == earlier.object(id) })
+    and every holder: ObjectId?, other: FieldId, at: u64 {
+      is_that_one = holder == source and other == field and at == index
+      @target(schema, holder, other, at)
+        == if is_that_one { target } else { earlier.target(schema, holder, other, at) }
+    }
+}
+
+// Sets a field of an object. The index is 0 unless the field is an array.
 pub fn Heap.store(
   edit self,
   schema: Schema,
@@ -169,7 +205,16 @@ pub fn Heap.store(
 ) {
   require schema.fields[field].owner == @objects[source].type_id
   proved require @fits(schema) and schema.owns(@objects[source].type_id, field) and @has(target)
+  proved require schema.fields[field].slot is none or index == 0
   claim @fits(schema)
+  claim @is_after_store(
+    old self,
+    schema,
+    (old self).id_at(source),
+    field,
+    index,
+    (old self).id_at(target),
+  )
 
   edit object = @objects[source]
   if schema.fields[field].slot is some(slot) {
@@ -184,7 +229,10 @@ pub fn Heap.store(
 pub fn Heap.set_root(edit self, root: FieldId, index: u64, target: Address?) {
   proved require @has(target)
   claim every schema: Schema {
-    if (old self).fits(schema) and schema.owns(none, root) { @fits(schema) }
+    if (old self).fits(schema) and schema.owns(none, root) {
+      @fits(schema)
+        and @is_after_store(old self, schema, none, root, index, (old self).id_at(target))
+    }
   }
 
   set_entry(edit @roots, root, index, target)
@@ -199,6 +247,27 @@ fn set_entry(edit table: Table, field: FieldId, index: u64, target: Address?) {
     table[(field, index)] = address
   } else {
     table.swap_remove((field, index))
+  }
+}
+
+// Whether it has just the live objects of an earlier heap, and they and the roots are unchanged.
+pub spec fn Heap.is_after_collection(self, earlier: Heap, schema: Schema) -> Bool {
+  @has_pointers_of(earlier, schema) and every id: ObjectId {
+    @object(id) == if earlier.is_live(schema, id) { earlier.object(id) } else { none }
+  }
+}
+
+// Whether a root leads to the object.
+pub spec fn Heap.is_live(self, schema: Schema, id: ObjectId) -> Bool {
+  any steps: Size { @is_within(schema, id, steps) }
+}
+
+spec fn Heap.is_within(self, schema: Schema, id: ObjectId, steps: Int) -> Bool {
+  decreases max(steps, 0)
+
+  any source: ObjectId?, field: FieldId, index: u64 {
+    @target(schema, source, field, index) == id
+      and if source is some(holder) { steps > 0 and @is_within(schema, holder, steps - 1) }
   }
 }
 
@@ -218,9 +287,10 @@ pub fn Heap.collect(edit self, schema: Schema) -> List<Reached> {
     @object(id) == if is_listed { (old self).object(id) } else { none }
   }
 
-  claim @has_pointers_of(old self, schema)
+  claim @is_after_collection(old self, schema)
 
   var marking = @mark(schema)
+  proof listed_are_the_live(self, schema, marking.reached)
   if marking.reached.size < @objects.size {
     proof marking_is_closed(self, schema, marking)
     moves = @compact(schema, marking.is_marked)

@@ -1,9 +1,9 @@
 // Carries out the lines of a trace on a heap.
 import ./heap { Address, Heap }
 import ./nesting { Nesting }
-import ./schema { Schema }
+import ./schema { FieldId, Schema }
 import ./summary { Summary }
-import ./trace { ObjectId }
+import ./trace { Event, ObjectId }
 
 pub type Replay {
   pub readonly schema: Schema,
@@ -19,8 +19,37 @@ pub fn Replay.new() -> Replay {
   Replay { schema: Schema.new(), heap: Heap.new(), nesting: Nesting.new() }
 }
 
+// Whether it's an earlier replay after an event, as README.md describes those.
+spec fn Replay.is_after(self, earlier: Replay, event: Event?) -> Bool {
+  match event {
+    none => identical(self, earlier)
+    some(:declare(name, fields)) =>
+      @schema.is_after_type(earlier.schema, name, fields) and identical(@heap, earlier.heap)
+    some(:allocate(id, type_name, bytes)) => @schema.type_named(type_name) is some(type_id)
+      and @heap.is_after_new(earlier.heap, @schema, id, type_id, bytes)
+    some(:store(id, place, target)) => @heap.object(id) is some((owner, _))
+      and @schema.field_named(owner, place.name) is some(field)
+      and @heap.is_after_store(earlier.heap, @schema, id, field, place.index else 0, target)
+    some(:set_root(place, target)) => @schema.root_named(place.name) is some(root)
+      and @heap.is_after_store(earlier.heap, @schema, none, root, place.index else 0, target)
+    some(:collect) => @heap.is_after_collection(earlier.heap, @schema)
+  }
+}
+
 // Returns a summary if the line is a collection. After a failure, the replay can't go on.
 pub fn Replay.run_line(edit self, line: [u8]) -> Summary? {
+  // A line does what it says, and nothing else. New names don't disturb the old ones.
+  claim if succeeds { @is_after(old self, trace.parse(line)) }
+  claim if succeeds {
+    (result is not none) == (trace.parse(line) is some(:collect))
+  }
+
+  claim @schema.extends(old @schema)
+  claim every source: ObjectId?, field: FieldId, index: u64 {
+    (old @heap).target(@schema, source, field, index)
+      == (old @heap).target(old @schema, source, field, index)
+  }
+
   claim if succeeds {
     @totals == old @totals + if result is some(summary) { [summary.bytes_by_type] } else { [] }
   }
@@ -47,6 +76,7 @@ pub fn Replay.run_line(edit self, line: [u8]) -> Summary? {
 fn Replay.address_of(self, target: ObjectId?) -> Address? { @heap.find(try target) }
 
 fn Replay.collect(edit self) -> Summary {
+  claim @heap.is_after_collection(old @heap, @schema) and identical(@schema, old @schema)
   claim @totals == old @totals + [result.bytes_by_type]
 
   // The heap keeps its own count, of what was allocated less what was freed.

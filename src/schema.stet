@@ -112,18 +112,21 @@ pub fn NameError.message(self) -> Text {
 
 pub fn Schema.new() -> Schema { Schema {} }
 
+// Whether the name was free, and now stands for a type with just those fields.
+pub spec fn Schema.is_after_type(self, earlier: Schema, name: [u8], fields: [FieldName]) -> Bool {
+  earlier.type_named(name) is none
+    and @type_named(name) is some(owner)
+    and @types.get(Int(owner)) is some(info)
+    and info.fields_by_name.size == fields.size
+    and every field in fields {
+      @field_named(owner, field.name) is some(id)
+        and @fields.get(Int(id))?.is_array == field.is_array
+    }
+}
+
 pub fn Schema.declare(edit self, name: [u8], fields: [FieldName]) {
   claim @extends(old self)
-
-  // The name was free, and now stands for a type with just those fields.
-  claim if succeeds { (old self).type_named(name) is none }
-  claim if succeeds {
-    @type_named(name) is some(owner)
-      and @types[owner].fields_by_name.size == fields.size
-      and every field in fields {
-        @field_named(owner, field.name) is some(id) and @fields[id].is_array == field.is_array
-      }
-  }
+  claim if succeeds { @is_after_type(old self, name, fields) }
 
   var info = TypeInfo { name: printable(name), fields_by_name: Map(), slot_fields: [] }
   if @types_by_name.has(name) { fail NameError.duplicate_type(info.name) }

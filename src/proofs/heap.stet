@@ -184,3 +184,104 @@ proof fn compaction_is_invisible(
     }
   }
 }
+
+// The marking's pointers, by address, are the trace's, by id.
+proof fn points_by_ids(
+  heap: Heap,
+  schema: Schema,
+  source: Address?,
+  field: FieldId,
+  target: Address,
+) {
+  require heap.fits(schema) and heap.has(source) and heap.has(target)
+  claim heap.points(schema, source, field, target) == any index: u64 {
+    heap.target(schema, heap.id_at(source), field, index) == heap.id_at(target)
+  }
+
+  prove heap.address(heap.id_at(source)) == source and heap.address(heap.id_at(target)) == target
+
+  if source is some(address) {
+    object = heap.objects[address]
+    slots = schema.slots_of(object.type_id)
+    prove every slot, own in slots { slots.find(own) == slot }
+    prove every slot, own in slots {
+      heap.target(schema, heap.id_at(source), own, 0)
+        == heap.id_at(slot_at(heap.slots, object, slot))
+    }
+
+    if object.elements is some(elements) {
+      prove every key, held in elements {
+        slots.find(key.0) is none
+          and heap.target(schema, heap.id_at(source), key.0, key.1) == heap.id_at(held)
+      }
+    }
+  } else {
+    prove every key, held in heap.roots {
+      heap.target(schema, none, key.0, key.1) == heap.id_at(held)
+    }
+  }
+}
+
+proof fn listed_is_live(heap: Heap, schema: Schema, reached: [Reached], position: Int, steps: Int) {
+  require heap.fits(schema)
+    and heap.bears_out(schema, reached)
+    and 0 <= position < reached.size
+    and position <= steps
+  decreases position
+  claim heap.id_at(reached[position].address) is some(id) and heap.is_within(schema, id, steps)
+
+  each = reached[position]
+  if each.parent is some(parent) {
+    listed_is_live(heap, schema, reached, Int(parent), steps - 1)
+    points_by_ids(heap, schema, reached[parent].address, each.field, each.address)
+  } else {
+    points_by_ids(heap, schema, none, each.field, each.address)
+  }
+}
+
+proof fn live_is_listed(heap: Heap, schema: Schema, reached: [Reached], id: ObjectId, steps: Int) {
+  require heap.fits(schema) and heap.stays_within(schema, reached)
+  decreases max(steps, 0)
+  claim if heap.is_within(schema, id, steps) {
+    heap.address(id) is some(address) and lists(reached, address)
+  }
+
+  prove every source: ObjectId?, field: FieldId, index: u64 {
+    if heap.target(schema, source, field, index) == id
+        and if source is some(holder) { steps > 0 and heap.is_within(schema, holder, steps - 1) } {
+      heap.address(id) is some(address) and lists(reached, address)
+    }
+  } by {
+    if source is some(holder) { live_is_listed(heap, schema, reached, holder, steps - 1) }
+    prove heap.address(id) is not none
+      and heap.id_at(heap.address(source)) == source
+      and heap.id_at(heap.address(id)) == id
+    if heap.address(id) is some(address) {
+      points_by_ids(heap, schema, heap.address(source), field, address)
+    }
+  }
+}
+
+proof fn listed_are_the_live(heap: Heap, schema: Schema, reached: [Reached]) {
+  require heap.fits(schema)
+    and heap.bears_out(schema, reached)
+    and heap.stays_within(schema, reached)
+  require reached.size <= 1 << 56
+  claim every id: ObjectId {
+    heap.is_live(schema, id) == (heap.address(id) is some(address) and lists(reached, address))
+  }
+
+  prove every position, each in reached {
+    heap.id_at(each.address) is some(id) and heap.is_within(schema, id, Size(position))
+  } by {
+    listed_is_live(heap, schema, reached, position, position)
+  }
+
+  prove every id: ObjectId, steps: Size {
+    if heap.is_within(schema, id, steps) {
+      heap.address(id) is some(address) and lists(reached, address)
+    }
+  } by {
+    live_is_listed(heap, schema, reached, id, steps)
+  }
+}
