@@ -76,19 +76,18 @@ A container may hold any mix of types and fields, such as a cache of parsed quer
 - **Chance can look like growth,** mostly in a dozen collections or fewer. Trees that happen to get ever larger may be named, and so may a busy neighbor that holds the same types. In generated caches that was under 1 chain in 50,000 with no neighbor or a quiet one, and 1 or 2 in 100 with a busy one.
 
 ## What's proved
-- The marking lists every object that a root leads to, each once, and no others.
-- Each type's total is the bytes of its marked objects. The totals by type add up exactly to the live bytes, and so do those by field.
+- The simulated heap holds what the trace says. A line that's accepted makes just the object, or sets just the pointer, that it names.
+- The marking lists every object that a root leads to, each once, and no others. A collection leaves just those, with their pointers as they were.
+- Each type's total is the bytes of its live objects. The totals by type add up exactly to the live bytes, and so do those by field.
 - A series of totals isn't called steady if it rises once, in a jump or over consecutive collections, and then stays level. Nor is one that's level for its last half, whatever came before.
 - A series that gains the same amount at each of 6 or more collections is called steady, with a score of 100.
 - The series that's judged for a type is its total in each summary, in order. A live type is a finding just when that series has grown.
 - The report prints each finding once, with its chain, and under STEADY LEAKS just if it's steady. The exit code is 1 just if there's such a finding, and there's no report once a line has been refused.
-- Every link in a summary was a pointer in the heap at that collection. Every link in a chain is in the last summary, and they run unbroken from the type to a root, with no jump between levels.
+- Every link in a summary was a pointer in a root or a live object at that collection. Every link in a chain is in the last summary, and they run unbroken from the type to a root, with no jump between levels.
 - No line can crash the parser.
 
-At each collection, the program also checks that the live bytes equal what was allocated less what was freed.
-
 ## What's only tested
-- That the simulated heap holds what the trace says, through stores and compaction. It's compared with a plain model on random traces, and so are the chains and the names in them.
+- That a line is read as it's written, and that a correct one is accepted. Random traces are compared with a plain model, and so are the chains and the names in them.
 - That leaks are found: late ones, batched ones, and those under noise or a sawtooth. Also that noise, waves and warm-ups aren't taken for leaks.
 - That each object is put in the right level, that the chain chosen leads to the right container, and that the search always finds one. Random nests of lists, maps and linked lists are checked for their exact chains, and caches of mixed trees for their container.
 - That a chain takes a gaining field, and is no longer than the heap is deep.

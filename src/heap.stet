@@ -275,28 +275,38 @@ spec fn Heap.is_within(self, schema: Schema, id: ObjectId, steps: Int) -> Bool {
 pub fn Heap.collect(edit self, schema: Schema) -> List<Reached> {
   proved require @fits(schema)
   claim @fits(schema)
+  claim @is_after_collection(old self, schema)
 
   // Nothing is listed that a root doesn't lead to, nothing twice, and nothing is missed.
   claim (old self).bears_out(schema, result)
   claim has_no_repeats(result)
   claim (old self).stays_within(schema, result)
-
-  // Just those objects are left, and they and the roots point at what they did.
-  claim every id: ObjectId {
-    is_listed = (old self).address(id) is some(address) and lists(result, address)
-    @object(id) == if is_listed { (old self).object(id) } else { none }
+  claim every each in result {
+    (old self).has_live_pointer(schema, each.field, each.type_id)
   }
 
-  claim @is_after_collection(old self, schema)
+  // The list accounts for every byte that's left, under its own type.
+  claim result.sum(each => each.bytes) == @bytes_in_use
+  claim every number: Int {
+    result.sum(each => if Int(each.type_id) == number { each.bytes } else { 0 })
+      == @bytes_of(number)
+  }
 
   var marking = @mark(schema)
   proof listed_are_the_live(self, schema, marking.reached)
+  proof listed_pointers_are_live(self, schema, marking.reached)
   if marking.reached.size < @objects.size {
     proof marking_is_closed(self, schema, marking)
     moves = @compact(schema, marking.is_marked)
     proof compaction_is_invisible(old self, self, schema, marking.is_marked, moves)
+    proof same_bytes((old self).objects, @objects, marking.reached, moves.from)
   } else {
     prove every is_live in marking.is_marked { is_live }
+    prove every each in marking.reached {
+      range_list(0, @objects.size).get(Int(each.address)) == Int(each.address)
+    }
+
+    proof same_bytes(@objects, @objects, marking.reached, range_list(0, @objects.size))
   }
 
   take marking.reached
@@ -328,12 +338,23 @@ spec fn Heap.points(
   }
 }
 
-pub spec fn Heap.has_pointer(self, schema: Schema, field: FieldId, target_type: TypeId) -> Bool {
-  any source: Address?, target: Address {
-    @points(schema, source, field, target)
-      and @objects.get(Int(target)) is some(object)
-      and object.type_id == target_type
+// Whether that root, or that field of some live object, points at an object of the type.
+pub spec fn Heap.has_live_pointer(
+  self,
+  schema: Schema,
+  field: FieldId,
+  target_type: TypeId,
+) -> Bool {
+  any source: ObjectId?, index: u64 {
+    (if source is some(id) { @is_live(schema, id) })
+      and @target(schema, source, field, index) is some(target)
+      and @object(target) is some((type_id, _))
+      and type_id == target_type
   }
+}
+
+pub spec fn Heap.bytes_of(self, type_number: Int) -> Int {
+  @objects.sum(object => if Int(object.type_id) == type_number { object.bytes } else { 0 })
 }
 
 spec fn has_entry(table: Table, field: FieldId, target: Address) -> Bool {

@@ -79,16 +79,19 @@ fn Replay.collect(edit self) -> Summary {
   claim @heap.is_after_collection(old @heap, @schema) and identical(@schema, old @schema)
   claim @totals == old @totals + [result.bytes_by_type]
 
-  // The heap keeps its own count, of what was allocated less what was freed.
-  claim result.bytes_by_type.sum() == @heap.bytes_in_use
+  // Each type's total is the bytes of its objects that are left, which are the live ones.
+  claim result.bytes_by_type.size == @schema.types.size
+  claim every number, bytes in result.bytes_by_type { bytes == @heap.bytes_of(number) }
+  claim result.bytes_by_type.sum() == result.live_bytes and result.live_bytes == @heap.bytes_in_use
+
+  // No link is made up, or taken from garbage.
   claim every edge, _ in result.edges {
-    (old @heap).has_pointer(@schema, edge.link.field, edge.link.target)
+    (old @heap).has_live_pointer(@schema, edge.link.field, edge.link.target)
   }
 
   reached = @heap.collect(@schema)
   var totals = summary.summarize(reached, @nesting.place(@schema, reached), @schema.types.size)
   totals.loops_learned = @nesting.loops_learned()
-  if totals.live_bytes != @heap.bytes_in_use { panic("the marking and the heap disagree") }
   @totals = proof_only(@totals + [totals.bytes_by_type])
   totals
 }

@@ -285,3 +285,81 @@ proof fn listed_are_the_live(heap: Heap, schema: Schema, reached: [Reached]) {
     live_is_listed(heap, schema, reached, id, steps)
   }
 }
+
+proof fn listed_pointers_are_live(heap: Heap, schema: Schema, reached: [Reached]) {
+  require heap.fits(schema)
+    and heap.bears_out(schema, reached)
+    and heap.stays_within(schema, reached)
+  require reached.size <= 1 << 56
+  claim every each in reached { heap.has_live_pointer(schema, each.field, each.type_id) }
+
+  listed_are_the_live(heap, schema, reached)
+  prove every each in reached { heap.has_live_pointer(schema, each.field, each.type_id) } by {
+    source: Address? = if each.parent is some(parent) { reached[parent].address } else { none }
+    points_by_ids(heap, schema, source, each.field, each.address)
+    prove heap.address(heap.id_at(source)) == source
+      and heap.address(heap.id_at(each.address)) == each.address
+    prove if heap.id_at(source) is some(id) { heap.is_live(schema, id) }
+  }
+}
+
+spec fn are_distinct(numbers: [Int]) -> Bool {
+  every later, number in numbers {
+    every earlier in 0..later { numbers[earlier] != number }
+  }
+}
+
+proof fn same_members_same_sum(a: [Int], b: [Int], weights: [Int]) {
+  require are_distinct(a) and are_distinct(b)
+  require (every number in a { b.has(number) }) and every number in b { a.has(number) }
+  decreases a.size
+  claim a.sum(number => weights.get(number) else 0) == b.sum(number => weights.get(number) else 0)
+
+  if a.last() is some(last) and b.find(last) is some(at) {
+    same_members_same_sum(a[..a.size - 1], b.without(at), weights)
+    sum_without(b, at, number => weights.get(number) else 0)
+  } else {
+    prove b.first() is none
+  }
+}
+
+// The marking's list and the objects that are left have the same bytes, in another order.
+proof fn same_bytes(was: [Object], now: [Object], reached: [Reached], from: [Int]) {
+  require has_no_repeats(reached) and are_distinct(from) and from.size == now.size
+  require every each in reached {
+    was.get(Int(each.address)) is some(object)
+      and object.type_id == each.type_id
+      and object.bytes == each.bytes
+      and from.has(Int(each.address))
+  }
+
+  require every address, number in from {
+    was.get(number) is some(object)
+      and object.type_id == now[address].type_id
+      and object.bytes == now[address].bytes
+      and any each in reached { Int(each.address) == number }
+  }
+
+  claim reached.sum(each => each.bytes) == now.sum(object => object.bytes)
+  claim every number: Int {
+    reached.sum(each => if Int(each.type_id) == number { each.bytes } else { 0 })
+      == now.sum(object => if Int(object.type_id) == number { object.bytes } else { 0 })
+  }
+
+  addresses = reached.map(each => Int(each.address))
+  all_bytes = was.map(object => Int(object.bytes))
+  same_members_same_sum(addresses, from, all_bytes)
+  prove reached.map(each => Int(each.bytes)) == addresses.map(at => all_bytes.get(at) else 0)
+  prove now.map(object => Int(object.bytes)) == from.map(at => all_bytes.get(at) else 0)
+  prove every number: Int {
+    reached.sum(each => if Int(each.type_id) == number { each.bytes } else { 0 })
+      == now.sum(object => if Int(object.type_id) == number { object.bytes } else { 0 })
+  } by {
+    own = was.map(object => if Int(object.type_id) == number { Int(object.bytes) } else { 0 })
+    same_members_same_sum(addresses, from, own)
+    prove reached.map(each => if Int(each.type_id) == number { Int(each.bytes) } else { 0 })
+      == addresses.map(at => own.get(at) else 0)
+    prove now.map(object => if Int(object.type_id) == number { Int(object.bytes) } else { 0 })
+      == from.map(at => own.get(at) else 0)
+  }
+}
