@@ -281,6 +281,7 @@ pub fn Heap.collect(edit self, schema: Schema) -> List<Reached> {
   claim (old self).bears_out(schema, result)
   claim has_no_repeats(result)
   claim (old self).stays_within(schema, result)
+  claim is_forest(schema, result)
   claim every each in result {
     (old self).has_live_pointer(schema, each.field, each.type_id)
   }
@@ -372,6 +373,16 @@ pub spec fn Heap.bears_out(self, schema: Schema, reached: [Reached]) -> Bool {
         some(parent) =>
           parent < position and @points(schema, reached[parent].address, each.field, each.address)
       }
+  }
+}
+
+// Whether each entry comes after its parent, and by one of that parent's own fields.
+pub spec fn is_forest(schema: Schema, reached: [Reached]) -> Bool {
+  every position, each in reached {
+    match each.parent {
+      none => schema.owns(none, each.field)
+      some(parent) => parent < position and schema.owns(reached[parent].type_id, each.field)
+    }
   }
 }
 

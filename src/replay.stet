@@ -44,6 +44,7 @@ pub fn Replay.run_line(edit self, line: [u8]) -> Summary? {
     (result is not none) == (trace.parse(line) is some(:collect))
   }
 
+  claim if succeeds and result is some(graph) { graph.is_rooted(@schema) }
   claim @schema.extends(old @schema)
   claim every source: ObjectId?, field: FieldId, index: u64 {
     (old @heap).target(@schema, source, field, index)
@@ -77,6 +78,7 @@ fn Replay.address_of(self, target: ObjectId?) -> Address? { @heap.find(try targe
 
 fn Replay.collect(edit self) -> Summary {
   claim @heap.is_after_collection(old @heap, @schema) and identical(@schema, old @schema)
+  claim result.is_rooted(@schema)
   claim @totals == old @totals + [result.bytes_by_type]
 
   // Each type's total is the bytes of its objects that are left, which are the live ones.
