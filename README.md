@@ -84,13 +84,14 @@ A container may hold any mix of types and fields, such as a cache of parsed quer
 - The series that's judged for a type is its total in each summary, in order. A live type is a finding just when that series has grown.
 - The report prints each finding once, with its chain, and under STEADY LEAKS just if it's steady. The exit code is 1 just if there's such a finding, and there's no report once a line has been refused.
 - Every link in a summary was a pointer in a root or a live object at that collection. Every link in a chain is in the last summary, and they run unbroken from the type to a root, with no jump between levels.
+- The search for a chain and its shortening always end, with a chain and no panic, for every live type. The chain is no longer than the depth that the summary gives its type.
 - No line can crash the parser.
 
 ## What's only tested
 - That a line is read as it's written, and that a correct one is accepted. Random traces are compared with a plain model, and so are the chains and the names in them.
 - That leaks are found: late ones, batched ones, and those under noise or a sawtooth. Also that noise, waves and warm-ups aren't taken for leaks.
-- That each object is put in the right level, that the chain chosen leads to the right container, and that the search always finds one. Random nests of lists, maps and linked lists are checked for their exact chains, and caches of mixed trees for their container.
-- That a chain takes a gaining field, and is no longer than the heap is deep.
+- That each object is put in the right level and that the chain chosen leads to the right container. Random nests of lists, maps and linked lists are checked for their exact chains, and caches of mixed trees for their container.
+- That a chain takes a gaining field, and that a summary's depths are no greater than the heap's.
 - That the history is small, and gives back the numbers that were put in it.
 - The error messages, and the wording and numbers within a finding.
 

@@ -17,6 +17,8 @@ type Role =
 // its growth, unless it's inside something that multiplies. There it's just one of the rarer ways
 // down from that container. If no step is blamed, the container is the array of roots at the end.
 pub fn container_position(path: [Lead], finding: Finding) -> Int? {
+  claim if result is some(position) { 0 <= position < path.size }
+
   var container: Int? = none, is_in_growth = false
   for position, lead in reverse path {
     match role(lead, path.get(position - 1), finding) {

@@ -1,4 +1,6 @@
 // Follows a type's growth back through the last collection's graph, toward a root.
+part proofs/chain
+
 import ./blame
 import ./history { Finding, History }
 import ./lead { Evidence, Lead, Site, max_grade, owner_of }
@@ -15,6 +17,21 @@ pub type Leads { by_target: List<Map<Level, List<Lead>>>, depth_by_type: List<In
       }
     }
   }
+  // No search can come to a site that has no leads, or start where there's no way to a root.
+  claim every number, levels in @by_target {
+    every _, leads in levels {
+      leads.size > 0 and every lead in leads {
+        has_leads(@by_target, lead.owner)
+          and @depth_by_type.get(number) is some(depth)
+          and is_near_root(@by_target, lead.edge.link.target, lead.target(), depth)
+      }
+    }
+  }
+
+// Whether something points at the type.
+pub spec fn Leads.knows(self, type_id: TypeId) -> Bool {
+  @by_target.get(Int(type_id)) is some(levels) and levels.size > 0
+}
 
 spec fn Leads.has(self, lead: Lead) -> Bool {
   any levels in @by_target {
@@ -24,7 +41,7 @@ spec fn Leads.has(self, lead: Lead) -> Bool {
 
 // Whether the leads run from a type to a root with no gap.
 spec fn Leads.is_path(self, path: [Lead], type_id: TypeId) -> Bool {
-  (every lead in path { @has(lead) })
+  (every lead in path { @has(lead) and lead.types_below.may_have(type_id) })
     and path.size > 0
     and path[0].edge.link.target == type_id
     and (every i in 1..path.size { path[i - 1].owner == path[i].target() })
@@ -63,20 +80,34 @@ pub data Step {
 }
 
 pub fn Leads.new(schema: Schema, history: History) -> Leads {
+  proved require history.latest.is_rooted(schema)
   claim result.come_from(schema, history.latest)
+  claim every type_id: TypeId {
+    if history.is_live(type_id) { result.knows(type_id) }
+  }
 
   evidence = Evidence.new(schema, history)
   var by_target = List.filled(schema.types.size, Map<Level, List<Lead>>())
   for edge, total in history.latest.edges {
+    invariant are_leads_of(by_target, schema, history.latest)
+    invariant every done, _ in history.latest.edges {
+      _rest.has(done) or has_lead_for(by_target, done)
+    }
+
     lead = evidence.lead(schema, history, edge, total)
     by_target[Int(edge.link.target)].get_or_insert(edge.level, []).push(lead)
   }
 
+  proof leads_are_rooted(by_target, schema, history.latest)
   Leads { by_target, depth_by_type: history.latest.depth_by_type }
 }
 
 // Returns the edges from the type that grew to a root.
 pub fn Leads.chain(self, finding: Finding) -> List<Step> {
+  proved require @knows(finding.type_id)
+  claim never panics
+  claim terminates
+  claim result.size <= @depth_by_type[Int(finding.type_id)]
   claim every schema: Schema, graph: Summary {
     if @come_from(schema, graph) { is_unbroken(result, finding.type_id, schema, graph) }
   }
@@ -97,6 +128,11 @@ pub fn Leads.chain(self, finding: Finding) -> List<Step> {
 // An outer level's counts include any containers beside the one on the path, so past the container
 // they're only believed if there are none, and if they're steady.
 fn Leads.growth_marks(self, path: [Lead], container: Int?, finding: Finding) -> List<Bool> {
+  proved require @is_path(path, finding.type_id)
+    and if container is some(at) { 0 <= at < path.size }
+  claim never panics
+  claim result.size == path.size
+
   var marks = path.map(lead => lead.is_growing(finding)), is_shared = false
   for position, lead in path[..container else path.size] {
     if lead.pointers.is_gaining or lead.field_pointers.is_gaining { marks[position] = true }
@@ -117,8 +153,15 @@ fn Leads.leads_to(self, site: Site) -> [Lead] { @by_target[Int(site.type_id)][si
 
 // Each rival goes beside the step that leaves its site, or else the innermost site of its type.
 fn Leads.rivals(self, path: [Lead], finding: Finding) -> List<List<Link>> {
+  proved require @is_path(path, finding.type_id)
+  claim never panics
+  claim result.size == path.size
+
   var exits = Map<Site, Int>(), innermost = Map<TypeId, Site>()
   for position, lead in path {
+    invariant every _, exit in exits { 0 <= exit < path.size }
+    invariant every type_id, site in innermost { exits.has(site) and @knows(type_id) }
+
     exits[lead.target()] = position
     _ = innermost.get_or_insert(lead.target().type_id, lead.target())
   }
@@ -141,7 +184,9 @@ fn Leads.rivals(self, path: [Lead], finding: Finding) -> List<List<Link>> {
 // The level in which the type's own bytes grew most. Of equals it's the innermost, whose chain may
 // pass through the others.
 fn Leads.start(self, finding: Finding) -> Site {
-  claim result.type_id == finding.type_id
+  proved require @knows(finding.type_id)
+  claim never panics
+  claim result.type_id == finding.type_id and has_leads(@by_target, result)
 
   leads = @by_target[Int(finding.type_id)].values().flat_map(each => each)
   best = leads.max_by(lead => (Int(lead.promise(finding, true)), lead.direct.gain, lead.edge.level))
@@ -153,25 +198,44 @@ fn Leads.start(self, finding: Finding) -> Site {
 // better to back up then than to leave by a holder that isn't growing, so each search is only a
 // little less choosy than the last.
 fn Leads.best_path(self, finding: Finding) -> List<Lead> {
+  proved require @knows(finding.type_id)
+  claim never panics
+  claim terminates
   claim @is_path(result, finding.type_id)
 
-  for grade in reverse 0..=max_grade {
+  for grade in reverse 1..=max_grade {
     if @path_to_root(finding, grade) is some(path) { return path }
   }
 
-  // The marking came from a root to this type, so the last search can't run out of leads.
-  panic("a live type has a path from a root")
+  @path_to_root(finding, 0) else panic("a live type has a path from a root")
 }
 
 // Searches depth first, counting how often it has entered each site.
 fn Leads.path_to_root(self, finding: Finding, grade: Int) -> List<Lead>? {
+  proved require @knows(finding.type_id)
+  claim never panics
+  claim terminates
   claim if result is some(found) { @is_path(found, finding.type_id) }
+
+  // A search that takes any lead can't run out of them.
+  claim grade > 0 or result is not none
 
   start = @start(finding)
   var entries = Map.of_pairs([(start, 1)])
   var path = List<Lead>(), current = start
   loop {
-    invariant every lead in path { @has(lead) }
+    // It enters no site more than twice, and otherwise it backs up.
+    decreases (2 * max_sites - entries.entry_list().sum(entry => entry.value), path.size)
+    invariant entries.entry_list().sum(entry => entry.value) <= 2 * entries.size
+    invariant every _, count in entries { 1 <= count <= 2 }
+    invariant entries.has(start) and has_leads(@by_target, current)
+    invariant grade > 0 or every site, _ in entries {
+      site == current
+        or (any lead in path { lead.target() == site })
+        or is_spent(@by_target, finding.type_id, site, entries)
+    }
+
+    invariant every lead in path { @has(lead) and lead.may_hold(finding) }
     invariant every i in 1..path.size { path[i - 1].owner == path[i].target() }
     invariant if path.size == 0 {
       current == start
@@ -184,6 +248,15 @@ fn Leads.path_to_root(self, finding: Finding, grade: Int) -> List<Lead>? {
       current = best.owner else return path
       entries.increment(current)
     } else {
+      prove grade > 0 or path.size > 0 by {
+        spent_sites_have_no_root(
+          @by_target,
+          finding.type_id,
+          entries,
+          @depth_by_type[Int(finding.type_id)],
+        )
+      }
+
       dead_end = try path.pop()
       current = dead_end.target()
     }
@@ -201,7 +274,16 @@ fn Leads.next_lead(
   is_first: Bool,
   grade: Int,
 ) -> Lead? {
-  claim if result is some(lead) { @has(lead) and lead.target() == site }
+  proved require has_leads(@by_target, site)
+  claim never panics
+  claim if result is some(lead) {
+    @has(lead)
+      and lead.target() == site
+      and lead.may_hold(finding)
+      and if lead.owner is some(owner) { (entries.get(owner) else 0) < 2 }
+  }
+
+  claim if result is none and grade <= 0 { is_spent(@by_target, finding.type_id, site, entries) }
 
   may_loop = @has_one_way_around(site)
   least_grade = min(grade, @best_grade(site, finding, is_first))
@@ -239,19 +321,29 @@ fn Leads.has_one_way_around(self, site: Site) -> Bool {
 // tells one holder from another.
 fn Leads.fit_to_depth(self, take path: List<Lead>, finding: Finding) -> List<Lead> {
   proved require @is_path(path, finding.type_id)
-  claim @is_path(result, finding.type_id)
+  claim never panics
+  claim terminates
+  claim @is_path(result, finding.type_id) and result.size <= @depth_by_type[Int(finding.type_id)]
 
   depth = @depth_by_type[Int(finding.type_id)]
   if path.size <= depth { return path }
   ways = @shortest_ways(path[0].target(), finding)
 
   // This ends at the root if not before, since the way to a real object fits.
+  proof ways_are_shortest(@by_target, finding.type_id, ways, depth)
+  prove ways.get(none) is some(whole) and whole.length <= depth
   var kept = 1
-  while ways[path[kept - 1].owner].length + path.size - kept > depth { kept += 1 }
+  while ways[path[kept - 1].owner].length + path.size - kept > depth {
+    invariant 1 <= kept <= path.size and ways.has(path[kept - 1].owner)
+
+    kept += 1
+  }
 
   var backward = path[kept..].reversed(), site = path[kept - 1].owner
   while ways[site].last is some(lead) {
-    invariant every each in backward { @has(each) }
+    decreases ways[site].length
+    invariant ways.has(site) and backward.size + ways[site].length <= depth
+    invariant every each in backward { @has(each) and each.may_hold(finding) }
     invariant every i in 1..backward.size { backward[i].owner == backward[i - 1].target() }
     invariant if backward.size == 0 {
       site is none
@@ -271,22 +363,56 @@ type Way { length: Int, last: Lead? }
 // The shortest way from `start` to each site above it, and to a root, which is `none`. Of equals
 // it's the one with the strongest leads.
 fn Leads.shortest_ways(self, start: Site, finding: Finding) -> Map<Site?, Way> {
-  claim every site, way in result {
-    if way.last is some(lead) { @has(lead) and lead.owner == site } else { site == start }
-  }
+  proved require has_leads(@by_target, start)
+  claim never panics
+  claim terminates
+  claim result.get(start)?.length == 0 and @lead_back(result, start, finding.type_id)
+  claim every _, way in result { way.length <= max_sites }
+  claim every site, _ in result { is_passed(@by_target, finding.type_id, site, result) }
 
   var ways = Map<Site?, Way>(), done = 0
   ways[start] = Way { length: 0, last: none }
   while done < ways.size {
+    decreases max_sites - done
+    invariant 0 <= done <= ways.size and ways.get(start)?.length == 0
+    invariant @lead_back(ways, start, finding.type_id)
+    invariant every at in 0..done {
+      is_passed(@by_target, finding.type_id, ways.key_at(at), ways)
+    }
+
+    invariant are_in_order(ways)
+      and (done == ways.size
+        or every _, way in ways { way.length <= ways.value_at(done).length + 1 })
+    invariant every at in 0..ways.size { ways.value_at(at).length <= at }
+
     length = ways.value_at(done).length
     done += 1
     site = ways.key_at(done - 1) else continue
-    for lead in reverse @leads_to(site).sorted_by(each => each.strength(finding, length == 0)) {
-      if lead.may_hold(finding) {
-        _ = ways.get_or_insert(lead.owner, Way { length: length + 1, last: lead })
-      }
-    }
+    @add_ways(edit ways, site, length, finding)
   }
 
   ways
+}
+
+// Adds a way to each owner of the site that has none yet.
+fn Leads.add_ways(self, edit ways: Map<Site?, Way>, site: Site, length: Int, finding: Finding) {
+  proved require has_leads(@by_target, site) and 0 <= length <= max_sites
+  claim never panics
+  claim terminates
+  claim @adds_ways(old ways, ways, site, length, finding.type_id)
+  claim every lead in leads_at(@by_target, site) {
+    if lead.may_hold(finding) { ways.has(lead.owner) }
+  }
+
+  leads = @leads_to(site).sorted_by(each => each.strength(finding, length == 0))
+  for position, lead in reverse leads {
+    invariant @adds_ways(old ways, ways, site, length, finding.type_id)
+    invariant every done in leads[position..] {
+      if done.may_hold(finding) { ways.has(done.owner) }
+    }
+
+    if lead.may_hold(finding) {
+      _ = ways.get_or_insert(lead.owner, Way { length: length + 1, last: lead })
+    }
+  }
 }

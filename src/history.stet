@@ -59,6 +59,7 @@ pub fn Finding.is_steady(self) -> Bool { @trend.verdict == :steady }
 
 pub fn History.new() -> History {
   claim result.totals.is_empty()
+  claim result.latest.edges.is_empty()
 
   History {}
 }

@@ -81,6 +81,7 @@ pub spec fn owner_of(schema: Schema, edge: Edge) -> Site? {
 
 pub fn Evidence.lead(self, schema: Schema, history: History, edge: Edge, total: EdgeTotal) -> Lead {
   claim result.edge == edge and result.owner == owner_of(schema, edge)
+  claim result.types_below == total.types_below
 
   field = schema.fields[edge.link.field]
   owner = field.owner.map(type_id => Site { type_id, level: edge.owner_level })

@@ -9,6 +9,7 @@ import ./history { History, totals_of }
 import ./replay { Replay }
 import ./report
 import ./schema { NameError, TypeId }
+import ./summary { stays_rooted }
 import ./trace { SyntaxError }
 
 // Replays an allocation trace, and reports the types that keep growing and what holds them.
@@ -33,9 +34,10 @@ fn run(options: Options) -> u8 {
 
   var replay = Replay.new(), history = History.new(), line_number = 0
   io.reader_or_stdin(options.trace?.path()).each_line(line => {
-    invariant history.totals == replay.totals
+    invariant history.totals == replay.totals and history.latest.is_rooted(replay.schema)
 
     line_number += 1
+    spec names = replay.schema
     collected = replay.run_line(line) catch mistake {
       message: Text = match mistake {
         SyntaxError(e) => e.message
@@ -46,6 +48,7 @@ fn run(options: Options) -> u8 {
       fail BadLine { number: line_number, message }
     }
 
+    proof stays_rooted(history.latest, names, replay.schema)
     if collected is some(summary) {
       if options.summaries {
         io.write_stdout(report.summary_text(replay.schema, history.collections + 1, summary))
@@ -62,6 +65,7 @@ fn run(options: Options) -> u8 {
 fn conclude(replay: Replay, history: History) -> u8 {
   // Every collection was recorded, once and in order.
   proved require history.totals == replay.totals
+  proved require history.latest.is_rooted(replay.schema)
 
   // What's printed is the report of the history's findings, and the exit code agrees with it.
   claim if succeeds {
