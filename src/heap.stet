@@ -615,7 +615,9 @@ fn retain_marked(edit ids: Map<ObjectId, Address>, is_marked: [Bool], moves: Mov
   proved require every position in 0..ids.size { Int(ids.value_at(position)) == position }
   claim ids.size == moves.live_count
   claim every position in 0..ids.size { Int(ids.value_at(position)) == position }
-  claim every address, was in moves.from { ids.key_at(address) == (old ids).key_at(was) }
+  claim every address, was in moves.from {
+    ids.entry_list()[address].key == (old ids).entry_list()[was].key
+  }
 
   proof filter_follows_moves(ids.entry_list(), is_marked, moves.to, moves.from)
   ids.retain((_, address) => is_marked[Int(address)])

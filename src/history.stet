@@ -127,7 +127,8 @@ spec fn History.is_finding(self, finding: Finding) -> Bool {
 
 // Returns the types that have grown, the fastest first.
 pub fn History.findings(self) -> List<Finding> {
-  // A live type is listed just when its totals have grown, and with their trend.
+  // A live type is listed just when its totals have grown, and then once, with their trend.
+  claim result.all_distinct(finding => finding.type_id)
   claim every finding in result { @is_finding(finding) }
   claim every type_id: TypeId {
     if @is_live(type_id) and growth.assess(totals_of(@totals, type_id)).verdict != :no_growth {
@@ -139,6 +140,8 @@ pub fn History.findings(self) -> List<Finding> {
 
   var findings = List<Finding>()
   for type_id, series in @bytes_by_type {
+    invariant findings.all_distinct(finding => finding.type_id)
+    invariant every finding in findings { not _rest.has(finding.type_id) }
     invariant every finding in findings { @is_finding(finding) }
     invariant every done, _ in @bytes_by_type {
       if not _rest.has(done)

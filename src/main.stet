@@ -27,6 +27,16 @@ const no_leak = 0
 const leak_found = 1
 const trouble = 2
 
+// Whether every collection was recorded, once and in order, and the last one's graph as it was.
+spec fn is_in_step(history: History, replay: Replay) -> Bool {
+  history.totals == replay.totals
+    and if replay.latest is some(graph) {
+      identical(history.latest, graph)
+    } else {
+      history.collections == 0
+    }
+}
+
 fn run(options: Options) -> u8 {
   // There's no report once a line has been refused, and no success without a report.
   claim before conclude(_, _) { Replay.run_line never failed and conclude never called }
@@ -34,7 +44,7 @@ fn run(options: Options) -> u8 {
 
   var replay = Replay.new(), history = History.new(), line_number = 0
   io.reader_or_stdin(options.trace?.path()).each_line(line => {
-    invariant history.totals == replay.totals and history.latest.is_rooted(replay.schema)
+    invariant is_in_step(history, replay) and history.latest.is_rooted(replay.schema)
 
     line_number += 1
     spec names = replay.schema
@@ -63,8 +73,7 @@ fn run(options: Options) -> u8 {
 
 // Prints the report, and returns the exit code.
 fn conclude(replay: Replay, history: History) -> u8 {
-  // Every collection was recorded, once and in order.
-  proved require history.totals == replay.totals
+  proved require is_in_step(history, replay)
   proved require history.latest.is_rooted(replay.schema)
 
   // What's printed is the report of the history's findings, and the exit code agrees with it.

@@ -10,11 +10,12 @@ pub type Replay {
   heap: Heap,
   nesting: Nesting,
   pub readonly totals: ProofOnly<List<List<Int>>> = proof_only([]),  // By collection, then type.
+  pub readonly latest: ProofOnly<Summary?> = proof_only(none),
 }
   claim @heap.fits(@schema)
 
 pub fn Replay.new() -> Replay {
-  claim result.totals.is_empty()
+  claim result.totals.is_empty() and result.latest is none
 
   Replay { schema: Schema.new(), heap: Heap.new(), nesting: Nesting.new() }
 }
@@ -29,11 +30,31 @@ spec fn Replay.is_after(self, earlier: Replay, event: Event?) -> Bool {
       and @heap.is_after_new(earlier.heap, @schema, id, type_id, bytes)
     some(:store(id, place, target)) => @heap.object(id) is some((owner, _))
       and @schema.field_named(owner, place.name) is some(field)
+      and @schema.is_indexed_rightly(field, place)
       and @heap.is_after_store(earlier.heap, @schema, id, field, place.index else 0, target)
     some(:set_root(place, target)) => @schema.root_named(place.name) is some(root)
+      and @schema.is_indexed_rightly(root, place)
       and @heap.is_after_store(earlier.heap, @schema, none, root, place.index else 0, target)
     some(:collect) => @heap.is_after_collection(earlier.heap, @schema)
   }
+}
+
+// Whether the summary is true of the collection that has just been run on an earlier replay.
+spec fn Replay.is_summed_up(self, earlier: Replay, graph: Summary) -> Bool {
+  // Each type's total is the bytes of its objects that are left, which are the live ones.
+  graph.bytes_by_type.size == @schema.types.size
+    and (every number, bytes in graph.bytes_by_type { bytes == @heap.bytes_of(number) })
+    and graph.live_bytes == @heap.bytes_in_use
+    and graph.bytes_by_type.sum() == graph.live_bytes
+    and graph.edges.entry_list().sum(entry => entry.value.bytes) == graph.live_bytes
+    // No link is made up, or taken from garbage.
+    and (every edge, _ in graph.edges {
+      earlier.heap.has_live_pointer(@schema, edge.link.field, edge.link.target)
+    })
+    and graph.is_rooted(@schema)
+    and @totals == earlier.totals + [graph.bytes_by_type]
+    and @latest is some(noted)
+    and identical(noted, graph)
 }
 
 // Returns a summary if the line is a collection. After a failure, the replay can't go on.
@@ -44,15 +65,19 @@ pub fn Replay.run_line(edit self, line: [u8]) -> Summary? {
     (result is not none) == (trace.parse(line) is some(:collect))
   }
 
-  claim if succeeds and result is some(graph) { graph.is_rooted(@schema) }
   claim @schema.extends(old @schema)
   claim every source: ObjectId?, field: FieldId, index: u64 {
     (old @heap).target(@schema, source, field, index)
       == (old @heap).target(old @schema, source, field, index)
   }
 
+  // A collection's summary is true, and is noted for the claims in main.stet.
   claim if succeeds {
-    @totals == old @totals + if result is some(summary) { [summary.bytes_by_type] } else { [] }
+    if result is some(graph) {
+      @is_summed_up(old self, graph)
+    } else {
+      @totals == old @totals and identical(@latest, old @latest)
+    }
   }
 
   match try trace.parse(line) {
@@ -78,22 +103,12 @@ fn Replay.address_of(self, target: ObjectId?) -> Address? { @heap.find(try targe
 
 fn Replay.collect(edit self) -> Summary {
   claim @heap.is_after_collection(old @heap, @schema) and identical(@schema, old @schema)
-  claim result.is_rooted(@schema)
-  claim @totals == old @totals + [result.bytes_by_type]
-
-  // Each type's total is the bytes of its objects that are left, which are the live ones.
-  claim result.bytes_by_type.size == @schema.types.size
-  claim every number, bytes in result.bytes_by_type { bytes == @heap.bytes_of(number) }
-  claim result.bytes_by_type.sum() == result.live_bytes and result.live_bytes == @heap.bytes_in_use
-
-  // No link is made up, or taken from garbage.
-  claim every edge, _ in result.edges {
-    (old @heap).has_live_pointer(@schema, edge.link.field, edge.link.target)
-  }
+  claim @is_summed_up(old self, result)
 
   reached = @heap.collect(@schema)
   var totals = summary.summarize(reached, @nesting.place(@schema, reached), @schema.types.size)
   totals.loops_learned = @nesting.loops_learned()
   @totals = proof_only(@totals + [totals.bytes_by_type])
+  @latest = proof_only(totals)
   totals
 }

@@ -27,7 +27,9 @@ pub fn summary_text(schema: Schema, collection: Int, summary: Summary) -> Text {
 
 pub fn findings_text(schema: Schema, history: History, findings: [Finding]) -> Text {
   proved require history.latest.is_rooted(schema)
-  proved require every finding in findings { history.is_live(finding.type_id) }
+  proved require every finding in findings {
+    history.is_live(finding.type_id) and finding.trend.verdict != :no_growth
+  }
 
   // Each finding is printed once, and under STEADY LEAKS just if that's its verdict.
   claim if history.collections >= 6 {
@@ -65,7 +67,10 @@ fn opening_text(history: History) -> Text {
 }
 
 fn section_text(schema: Schema, history: History, leads: Leads, findings: [Finding]) -> Text {
-  proved require every finding in findings { leads.knows(finding.type_id) }
+  proved require every finding in findings {
+    leads.knows(finding.type_id) and finding.trend.verdict != :no_growth
+  }
+
   claim result.bytes
     == findings.flat_map(finding => finding_text(schema, history, leads, finding).bytes)
 
@@ -75,7 +80,7 @@ fn section_text(schema: Schema, history: History, leads: Leads, findings: [Findi
 }
 
 fn finding_text(schema: Schema, history: History, leads: Leads, finding: Finding) -> Text {
-  proved require leads.knows(finding.type_id)
+  proved require leads.knows(finding.type_id) and finding.trend.verdict != :no_growth
 
   // It names its own type, and gives that type's chain.
   claim result.bytes.starts_with("\n{schema.types[finding.type_id].name}: ")

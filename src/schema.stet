@@ -72,6 +72,10 @@ pub spec fn Schema.owns(self, owner: TypeId?, id: FieldId) -> Bool {
     }
 }
 
+pub spec fn Schema.is_indexed_rightly(self, id: FieldId, place: Place) -> Bool {
+  @fields.get(Int(id))?.is_array == (place.index is not none)
+}
+
 // Whether it has all of an earlier schema's types, fields and roots, by the same numbers.
 pub spec fn Schema.extends(self, earlier: Schema) -> Bool {
   earlier.fields.is_prefix_of(@fields)
