@@ -1,5 +1,7 @@
 // These tests run the real main on a simulated machine.
+import random
 import server/scenarios { CommandResult, run_command }
+import ./model { Model }
 
 fn with_tool(scene: fn()) {
   scenarios.run(main, autostart: false, files: [("empty.trace", "")], scene)
@@ -170,5 +172,42 @@ test "just the types that gain evenly are under STEADY LEAKS, whatever is beside
     has_leak = plans.any(plan => plan.course == :even)
     expect leaks.contains("STEADY LEAKS") == has_leak
     expect outcome.exit_code == Int(has_leak) and outcome.stderr == ""
+  })
+}
+
+// Each of these is wrong wherever it comes, once object 900 is a Bag and `held` is a plain root.
+table Mistake   | line: Str              | message: Str {
+  bad_word      | "free 900"             | "expected type, new, set, root or gc"
+  second_type   | "type Bag"             | "type Bag is already declared"
+  second_field  | "type Two a a[]"       | "field a is declared twice"
+  unknown_type  | "new 901 Sack 8"       | "type Sack hasn't been declared"
+  second_id     | "new 900 Leaf 8"       | "object 900 already exists"
+  no_source     | "set 901 left 900"     | "object 901 was never allocated, or has been collected"
+  no_target     | "set 900 left 901"     | "object 901 was never allocated, or has been collected"
+  others_field  | "set 900 right null"   | "Bag has no field right"
+  missing_index | "set 900 items null"   | "Bag.items[] is an array, so it needs an index"
+  extra_index   | "set 900 left[0] null" | "Bag.left isn't an array, so it takes no index"
+  indexed_root  | "root held[0] null"    | "root held isn't an array, so it takes no index"
+}
+
+test "any mistake, anywhere in a trace, is refused with its own line number" (
+  seed: u64,
+  mistake: Mistake,
+  has_cr: Bool,
+) with scenarios {
+  var rng = random.new(seed), plain = Model {}
+  plain.lines.extend(["new 900 Bag 8", "root held 900"])
+  setup_size = plain.lines.size
+  for _ in 0..8 {
+    for _ in 0..5 { plain.random_step(edit rng) }
+    plain.collect()
+    plain.lines.push(if rng.below(2) == 0 { "" } else { "  # a note" })
+  }
+
+  position = setup_size + rng.below(plain.lines.size - setup_size + 1)
+  plain.lines.insert(position, mistake.line)
+  with_tool(() => {
+    expect run_command("", input: plain.lines.join(if has_cr { "\r\n" } else { "\n" }))
+      == refusal("line {position + 1}: {mistake.message}")
   })
 }

@@ -13,6 +13,7 @@ pub data Edge { label: Text, owner: Text?, target: Text }
 pub data Model {
   things: Map<Int, Thing> = Map(),
   pointers: List<Pointer> = [],
+  size_unit: Int = 1,  // Random objects have up to 50 times this many bytes.
   lines: List<Text> = [
     "type Leaf",
     "type Pair left right",
@@ -52,7 +53,7 @@ pub fn Model.random_step(edit self, edit rng: random.Rng) {
   target = match rng.below(6) {
     0 => none
     1 | 2 => rng.choice(@things.keys())
-    else => @allocate(fields[rng.below(fields.size)].0, rng.below(50))
+    else => @allocate(fields[rng.below(fields.size)].0, rng.below(50) * @size_unit)
   }
 
   if source is some(id) and rng.below(8) > 0 {

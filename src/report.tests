@@ -1,3 +1,5 @@
+import random
+import ./model { Model }
 import ./nest { Kind, Layer, Nest }
 import ./queries { Queries, Shape, Store }
 import ./replay { Replay }
@@ -671,4 +673,53 @@ test "a list that gains many types is named, though the list that it's in grows 
   })
 
   expect chain_in(report, "Order3")[1] == "Session.history growing; CONTAINER: the List here"
+}
+
+// Checks one finding, as it's printed, against the plain heap.
+fn expect_true_of(plain: Model, finding: Str) {
+  lines = finding.lines()
+  (name, some(amounts)) = lines[0].cut(':') else panic("a finding has a heading")
+  expect amounts.starts_with(" {plain.bytes_of(name).with_commas()} bytes, ")
+  expect lines.size - 1 <= plain.depth_of(name)
+  expect finding.count("CONTAINER") == 1
+
+  edges = plain.pointers.map(pointer => plain.edge(pointer))
+  var held: Text? = name
+  for line in lines[1..] {
+    target = held else panic("the chain goes on past a root")
+    (label, _) = line.trim_prefix("  <- ").cut_text("  ")
+    edge = edges.first_where(each => each.label == label and each.target == target)
+      else panic("no {label} points at a {target}")
+    held = edge.owner
+  }
+
+  expect held is none
+}
+
+test "a random heap's report has its real totals and pointers, even with huge objects and many types" (
+  seed: u64,
+  pace: u8,
+  is_huge: Bool,
+  is_crowded: Bool,
+) {
+  var rng = random.new(seed), plain = Model { size_unit: if is_huge { 1 << 41 } else { 1 } }
+
+  // Types whose numbers differ by 64 look alike to a TypeFilter.
+  if is_crowded {
+    for number in reverse 1..plain.lines.size {
+      for filler in 0..63 { plain.lines.insert(number, "type Unused{number}_{filler}") }
+    }
+  }
+
+  // This one always leaks, so that there's a finding, and more for the random steps to hang on.
+  for collection in 0..14 {
+    plain.point(none, "kept", collection, plain.allocate("Bag", 1000 * plain.size_unit))
+    for _ in 0..pace % 30 { plain.random_step(edit rng) }
+    plain.collect()
+  }
+
+  findings =
+    report_of(plain.lines.join(",")).split_text("\n\n").filter(part => part.contains("<- "))
+  expect findings.any(finding => finding.starts_with("Bag: "))
+  for finding in findings { expect_true_of(plain, finding) }
 }
