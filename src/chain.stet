@@ -226,7 +226,6 @@ fn Leads.path_to_root(self, finding: Finding, grade: Int) -> List<Lead>? {
   loop {
     // It enters no site more than twice, and otherwise it backs up.
     decreases (2 * max_sites - entries.entry_list().sum(entry => entry.value), path.size)
-    invariant entries.entry_list().sum(entry => entry.value) <= 2 * entries.size
     invariant every _, count in entries { 1 <= count <= 2 }
     invariant entries.has(start) and has_leads(@by_target, current)
     invariant grade > 0 or every site, _ in entries {
@@ -406,7 +405,6 @@ fn Leads.add_ways(self, edit ways: Map<Site?, Way>, site: Site, length: Int, fin
 
   leads = @leads_to(site).sorted_by(each => each.strength(finding, length == 0))
   for position, lead in reverse leads {
-    invariant @adds_ways(old ways, ways, site, length, finding.type_id)
     invariant every done in leads[position..] {
       if done.may_hold(finding) { ways.has(done.owner) }
     }

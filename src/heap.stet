@@ -499,8 +499,8 @@ fn Moves.new(is_marked: [Bool]) -> Moves {
   var to = List.filled(is_marked.size, Address(0))
   spec var from: [Int] = []
   for position, is_live in is_marked {
-    invariant from.size == live_count and to.size == is_marked.size
-    invariant pairs_up(to, from, is_marked, position)
+    // Each live object so far has the next address, and `from` leads back to it.
+    invariant from.size == live_count and pairs_up(to, from, is_marked, position)
 
     to[position] = Address(live_count)
     live_count += Int(is_live)
@@ -524,8 +524,6 @@ fn Heap.compact(edit self, schema: Schema, is_marked: [Bool]) -> ProofOnly<Moves
   for position, is_live in is_marked {
     invariant 0 <= done <= position and done <= moves.live_count
     invariant every address, from in moves.from { (address < done) == (from < position) }
-    invariant @objects.size == was.objects.size and @slots.size == was.slots.size
-    invariant 0 <= slot_count <= @slots.size
 
     // What's still to come hasn't been overwritten.
     invariant every later in position..@objects.size {
@@ -596,16 +594,6 @@ inline fn slide(edit slots: List<Address?>, from: Int, to: Int, count: Int, move
   }
 
   for slot in 0..count {
-    invariant slots.size == (old slots).size
-    invariant every at, held in slots {
-      held
-        == if to <= at < to + slot {
-          moved((old slots)[at - to + from], moved_to)
-        } else {
-          (old slots)[at]
-        }
-    }
-
     slots[to + slot] = slots[from + slot].map(target => moved_to[Int(target)])
   }
 }
@@ -625,7 +613,6 @@ fn retain_marked(edit ids: Map<ObjectId, Address>, is_marked: [Bool], moves: Mov
   for position in 0..ids.size {
     invariant ids.size == kept.size
       and every at in 0..ids.size { ids.key_at(at) == kept.key_at(at) }
-    invariant every at in 0..position { Int(ids.value_at(at)) == at }
 
     ids.value_at(position) = Address(position)
   }

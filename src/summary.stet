@@ -191,7 +191,6 @@ fn depths(reached: [Reached], type_count: Size) -> List<Int> {
 
   var depth_by_type = List.filled(type_count, 0), depth = 1, depth_start = 0
   for position, each in reached {
-    invariant depth_by_type.size == type_count and are_deep_enough(depth_by_type, reached, position)
     invariant depth >= 1 and 0 <= depth_start <= position
     invariant every done in 0..position {
       depth_of(reached, done) <= depth - Int(done < depth_start)
@@ -218,9 +217,6 @@ fn total_edges(reached: [Reached], placements: [Placement]) -> Map<Edge, EdgeTot
 
   // Children come after their parents, so going backward finishes each tree before it's needed.
   for position, each in reverse reached {
-    invariant edges.values().sum(total => total.bytes)
-      == reached[position..].sum(done => done.bytes)
-    invariant every edge, _ in edges { was_followed(edge.link, reached) }
     invariant has_edges_from(edges, reached, placements, position)
     invariant trees.size == reached.size and have_types_from(trees, reached, position)
 

@@ -37,12 +37,9 @@ proof fn even_floors_keep_pace(series: [Int], rate: Int, floors: [Int]) {
   if series.size > max_stretches {
     last = 11 * series.size / 12
     recent = 9 * series.size / 12
-    prove floors[11] - floors[0] == rate * last
     prove floors[11] - floors[9] == rate * (last - recent)
+
+    // The last 2 steps of 11 need a quarter of their share, which is 1 / 22 of the gain.
     prove 22 * (last - recent) >= last
-    prove rate * (22 * (last - recent)) >= rate * last
-  } else {
-    prove floors[steps] - floors[0] == rate * steps
-    prove floors[steps] - floors[steps - recent_steps] == rate * recent_steps
   }
 }

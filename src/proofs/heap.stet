@@ -1,4 +1,4 @@
-// Why compaction changes nothing that a trace could see.
+// Why a collection leaves just the live objects, and changes nothing else that a trace could see.
 part of heap
 
 // Whether `to` and `from` match the live objects before `end` with their new addresses, in order.
@@ -103,7 +103,6 @@ proof fn filter_follows_moves(
 
   if entries.size > 0 {
     last = entries.size - 1
-    prove if is_marked[last] { from.last() == last }
     filter_follows_moves(
       entries[..last],
       is_marked,
@@ -139,12 +138,6 @@ proof fn marking_is_closed(heap: Heap, schema: Schema, marking: Marking) {
       }
     }
   }
-
-  prove every position in 0..heap.objects.size {
-    if marking.is_marked[position] {
-      marking.has(Address(position)) and marking.covers(heap, schema, Address(position))
-    }
-  }
 }
 
 proof fn compaction_is_invisible(
@@ -167,6 +160,7 @@ proof fn compaction_is_invisible(
 
   claim now.has_pointers_of(was, schema)
 
+  // An id moves with its object, so a redirected pointer has the id that it had.
   prove every id: ObjectId {
     now.address(id)
       == if is_kept(was.address(id), is_marked) { moved(was.address(id), moves.to) } else { none }
@@ -174,14 +168,6 @@ proof fn compaction_is_invisible(
 
   prove every target: Address? {
     if is_kept(target, is_marked) { now.id_at(moved(target, moves.to)) == was.id_at(target) }
-  }
-
-  prove every source: Address, field: FieldId, index: u64 {
-    if is_kept(source, is_marked) {
-      is_kept(was.pointer(schema, source, field, index), is_marked)
-        and now.pointer(schema, moves.to[Int(source)], field, index)
-          == moved(was.pointer(schema, source, field, index), moves.to)
-    }
   }
 }
 
@@ -198,22 +184,12 @@ proof fn points_by_ids(
     heap.target(schema, heap.id_at(source), field, index) == heap.id_at(target)
   }
 
-  prove heap.address(heap.id_at(source)) == source and heap.address(heap.id_at(target)) == target
-
   if source is some(address) {
     object = heap.objects[address]
     slots = schema.slots_of(object.type_id)
-    prove every slot, own in slots { slots.find(own) == slot }
     prove every slot, own in slots {
       heap.target(schema, heap.id_at(source), own, 0)
         == heap.id_at(slot_at(heap.slots, object, slot))
-    }
-
-    if object.elements is some(elements) {
-      prove every key, held in elements {
-        slots.find(key.0) is none
-          and heap.target(schema, heap.id_at(source), key.0, key.1) == heap.id_at(held)
-      }
     }
   } else {
     prove every key, held in heap.roots {
@@ -234,8 +210,6 @@ proof fn listed_is_live(heap: Heap, schema: Schema, reached: [Reached], position
   if each.parent is some(parent) {
     listed_is_live(heap, schema, reached, Int(parent), steps - 1)
     points_by_ids(heap, schema, reached[parent].address, each.field, each.address)
-  } else {
-    points_by_ids(heap, schema, none, each.field, each.address)
   }
 }
 
@@ -253,12 +227,6 @@ proof fn live_is_listed(heap: Heap, schema: Schema, reached: [Reached], id: Obje
     }
   } by {
     if source is some(holder) { live_is_listed(heap, schema, reached, holder, steps - 1) }
-    prove heap.address(id) is not none
-      and heap.id_at(heap.address(source)) == source
-      and heap.id_at(heap.address(id)) == id
-    if heap.address(id) is some(address) {
-      points_by_ids(heap, schema, heap.address(source), field, address)
-    }
   }
 }
 
@@ -297,9 +265,6 @@ proof fn listed_pointers_are_live(heap: Heap, schema: Schema, reached: [Reached]
   prove every each in reached { heap.has_live_pointer(schema, each.field, each.type_id) } by {
     source: Address? = if each.parent is some(parent) { reached[parent].address } else { none }
     points_by_ids(heap, schema, source, each.field, each.address)
-    prove heap.address(heap.id_at(source)) == source
-      and heap.address(heap.id_at(each.address)) == each.address
-    prove if heap.id_at(source) is some(id) { heap.is_live(schema, id) }
   }
 }
 
@@ -317,9 +282,6 @@ proof fn same_members_same_sum(a: [Int], b: [Int], weights: [Int]) {
 
   if a.last() is some(last) and b.find(last) is some(at) {
     same_members_same_sum(a[..a.size - 1], b.without(at), weights)
-    sum_without(b, at, number => weights.get(number) else 0)
-  } else {
-    prove b.first() is none
   }
 }
 
@@ -350,7 +312,6 @@ proof fn same_bytes(was: [Object], now: [Object], reached: [Reached], from: [Int
   all_bytes = was.map(object => Int(object.bytes))
   same_members_same_sum(addresses, from, all_bytes)
   prove reached.map(each => Int(each.bytes)) == addresses.map(at => all_bytes.get(at) else 0)
-  prove now.map(object => Int(object.bytes)) == from.map(at => all_bytes.get(at) else 0)
   prove every number: Int {
     reached.sum(each => if Int(each.type_id) == number { each.bytes } else { 0 })
       == now.sum(object => if Int(object.type_id) == number { object.bytes } else { 0 })
@@ -359,7 +320,5 @@ proof fn same_bytes(was: [Object], now: [Object], reached: [Reached], from: [Int
     same_members_same_sum(addresses, from, own)
     prove reached.map(each => if Int(each.type_id) == number { Int(each.bytes) } else { 0 })
       == addresses.map(at => own.get(at) else 0)
-    prove now.map(object => if Int(object.type_id) == number { Int(object.bytes) } else { 0 })
-      == from.map(at => own.get(at) else 0)
   }
 }

@@ -149,30 +149,8 @@ proof fn forest_is_rooted(
   }
 }
 
-proof fn stays_near_root(graph: Summary, earlier: Schema, schema: Schema, steps: Int) {
-  require earlier.fields.is_prefix_of(schema.fields)
-  decreases max(steps, 0)
-  claim every held: TypeId, type_id: TypeId, level: Level {
-    if graph.is_near_root(earlier, held, type_id, level, steps) {
-      graph.is_near_root(schema, held, type_id, level, steps)
-    }
-  }
-
-  if steps > 0 { stays_near_root(graph, earlier, schema, steps - 1) }
-}
-
 // Names that are added after a collection don't matter to its summary.
 pub proof fn stays_rooted(graph: Summary, earlier: Schema, schema: Schema) {
   require schema.extends(earlier) and graph.is_rooted(earlier)
   claim graph.is_rooted(schema)
-
-  prove every depth in graph.depth_by_type {
-    every held: TypeId, level: Level {
-      if graph.is_near_root(earlier, held, held, level, depth) {
-        graph.is_near_root(schema, held, held, level, depth)
-      }
-    }
-  } by {
-    stays_near_root(graph, earlier, schema, depth)
-  }
 }
