@@ -7,8 +7,8 @@
 1. The totals by type add up exactly to the live bytes at each collection.
 2. An object is live exactly when a root leads to it, and it's counted once.
 3. A type that rises once and then stays level is never called a steady leak.
-4. A type that gains the same amount at every collection is called one, given enough collections.
-5. Every link in a reported chain existed in the heap, and the chain runs unbroken from the type to a root.
+4. A type that gains the same amount at every collection is called one, given 6 collections or more.
+5. Every link in a reported chain existed in the heap, in a root or a live object. Every reported type gets a chain, which runs unbroken from the type to a root.
 6. When one container leaks, it's the one named, whether or not it sits inside others of its type, and whatever mix of types and fields hangs from it. README.md has the limits.
 7. A trace with a mistake is refused with its line number, and never gets a report.
 8. Only small summaries are kept between collections.

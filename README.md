@@ -76,24 +76,26 @@ A container may hold any mix of types and fields, such as a cache of parsed quer
 - **Chance can look like growth,** mostly in a dozen collections or fewer. Trees that happen to get ever larger may be named, and so may a busy neighbor that holds the same types. In generated caches that was under 1 chain in 50,000 with no neighbor or a quiet one, and 1 or 2 in 100 with a busy one.
 
 ## What's proved
-- The simulated heap holds what the trace says. A line that's accepted makes just the object, or sets just the pointer, that it names.
-- The marking lists every object that a root leads to, each once, and no others. A collection leaves just those, with their pointers as they were.
-- Each type's total is the bytes of its live objects. The totals by type add up exactly to the live bytes, and so do those by field.
-- A series of totals isn't called steady if it rises once, in a jump or over consecutive collections, and then stays level. Nor is one that's level for its last half, whatever came before.
-- A series that gains the same amount at each of 6 or more collections is called steady, with a score of 100.
-- The series that's judged for a type is its total in each summary, in order. A live type is a finding just when that series has grown.
-- The report prints each finding once, with its chain, and under STEADY LEAKS just if it's steady. The exit code is 1 just if there's such a finding, and there's no report once a line has been refused.
-- Every link in a summary was a pointer in a root or a live object at that collection. Every link in a chain is in the last summary, and they run unbroken from the type to a root, with no jump between levels.
-- The search for a chain and its shortening always end, with a chain and no panic, for every live type. The chain is no longer than the depth that the summary gives its type.
+The proofs begin with a line as the parser has read it, and end with the report's sections and the exit code. Unless a crash is ruled out below, they're about runs that don't crash.
+
+- **The heap holds what the trace says.** A line that's accepted declares just the type, makes just the object or sets just the pointer that it names. A collection leaves just the objects that a root leads to, with their pointers as they were.
+- **The totals are exact.** Each live object is counted once, and each type's total is the bytes of its live objects. The totals by type add up to the live bytes, and so do those by field.
+- **A type is judged by its own totals,** at every collection and in order. It's a finding just when it has bytes at the last one, and the scoring says that those totals have grown.
+- **One rise is never a leak.** A type isn't called steady if it rises once, in a jump or over consecutive collections, and then stays level. Nor is one that's level for the last half of the trace, whatever came before.
+- **An even gain always is.** A type that gains the same amount from each collection to the next, in a trace of 6 or more, is called steady with a score of 100.
+- **The report follows the verdicts.** With 6 collections or more, it has each finding once, under STEADY LEAKS just if it's steady. After a report, the exit code is 1 if there's such a finding, and otherwise 0. Once a line has been refused, there's no report, and the code is 2.
+- **Links are real.** Every link in a summary was a pointer in a root or a live object at that collection. Every link in a chain is in the last summary, and they run unbroken from the type to a root, with no jump between levels.
+- **There's always a chain.** For any live type, the search and the shortening come to an end, and can't crash. The chain is no longer than the depth that the summary gives that type.
 - No line can crash the parser.
 
 ## What's only tested
-- That a line is read as it's written, and that a correct one is accepted. Random traces are compared with a plain model, and so are the chains and the names in them.
-- That leaks are found: late ones, batched ones, and those under noise or a sawtooth. Also that noise, waves and warm-ups aren't taken for leaks.
-- That each object is put in the right level and that the chain chosen leads to the right container. Random nests of lists, maps and linked lists are checked for their exact chains, and caches of mixed trees for their container.
+- That the parser reads a line as it's written, that a correct line is accepted, and that a mistake gets the right message and line number. Random traces are compared with a plain model.
+- That uneven leaks are found: late ones, batched ones, and those under noise or a sawtooth. Also that noise, waves and warm-ups aren't taken for leaks.
+- That each object is put in the right level, and that the chain chosen leads to the right container. Random nests of lists, maps and linked lists are checked for their exact chains, and caches of mixed trees for their container.
 - That a chain takes a gaining field, and that a summary's depths are no greater than the heap's.
-- That the history is small, and gives back the numbers that were put in it.
-- The error messages, and the wording and numbers within a finding.
+- That the history is small, and gives back the numbers that were put in it for each link.
+- The order within a section, a finding's numbers, how a chain's steps are printed, and the text of `--summaries`. Random heaps' printed totals and chains are compared with the model.
+- That replaying, scoring and weighing the links don't crash. Their indexes and sums are proved safe or checked at run time, and are tested with heaps near the limit of 2^56 bytes.
 
 ## Speed
-Memory goes to the objects that haven't been collected, to a number for each type at each collection, and to about a dozen bytes for each link in each level whenever it changes. The trace is read a line at a time. `examples/shop.sh 400 10000` makes 20 million lines (480 MB), which replay in about 10 seconds and 80 MB. A cache of 200,000 objects of 40 types, over 400 collections, takes about 35 MB.
+Memory goes to the objects that haven't been collected, to a number for each type at each collection, and to about a dozen bytes for each link in each level whenever it changes. The trace is read a line at a time. `examples/shop.sh 400 10000` makes 20 million lines (480 MB), which replay in about 10 seconds and 85 MB. A cache of 200,000 objects of 40 types, over 400 collections, takes about 35 MB.
