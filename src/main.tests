@@ -211,3 +211,18 @@ test "any mistake, anywhere in a trace, is refused with its own line number" (
       == refusal("line {position + 1}: {mistake.message}")
   })
 }
+
+test "a cache that has filled up is no leak, though it then moves by a byte or drains"
+    with scenarios {
+  // What it has lost at each collection since it was full.
+  losses =
+    each(List.filled(20, 0) + [1], List.filled_by(21, i => i % 2), List.filled_by(21, i => 100 * i))
+
+  totals = List.filled_by(99, i => 1000 * i) + losses.map(lost => 99_000 - lost)
+  rounds = List.filled_by(totals.size, i => "new {i} Cache {totals[i]}\nroot cache {i}\ngc\n")
+  with_tool(() => {
+    outcome = run_command("", input: "type Cache\n{rounds.join("")}")
+    expect outcome.stdout.contains("No steady leaks.\n\nGREW, BUT NOT STEADILY\n\nCache: ")
+    expect outcome.exit_code == 0
+  })
+}
