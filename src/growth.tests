@@ -96,3 +96,29 @@ test "a series is gaining if it has lately reached a new height, even if no floo
   expect not assess(quiet + [3, 0, 2]).is_gaining
   expect not assess(quiet).is_gaining
 }
+
+type LongTrace = Int where 72 <= it <= 2000
+
+// The claims about one rise only cover an amount that's then level to the byte.
+test "one rise that ended a twelfth of the trace ago is no leak, however it has jittered or drained since" (
+  count: LongTrace,
+  seed: u64,
+) {
+  var rng = random.new(seed)
+  start = rng.below(count / 2)
+  top = count - 1 - count / 12 - rng.below(count / 4)
+  rate = 1 + rng.below(10_000)
+  height = rate * (top - start)
+  jitter = each(0, height / 500)
+  drain = each(0, rng.below(rate))
+  verdict = verdict_of(count, i => {
+    height + rate * i.clamp(start, top) - drain * max(i - top, 0) + rng.below(jitter + 1)
+  })
+
+  expect verdict != :steady
+}
+
+test "a leak that comes in batches is steady under jitter too, wherever the trace ends" {
+  period = each(10, 20, 25)
+  expect verdict_of(each(240..265), i => 5000 * (i / period) + i % 2) == :steady
+}
