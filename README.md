@@ -45,9 +45,10 @@ A busy service rises and falls, but only a leak keeps lifting the bottom of the 
 
 - scores 90 or more, over the whole trace or over its second half
 - is still climbing at the end, at a quarter of its average pace or more
-- doesn't end in a level run that's longer than every other since it first rose.
+- doesn't end in a level run that's longer than every other since it first rose
+- nor in such a *lull* that has lasted a twelfth of the trace, and 6 collections or more. In a lull, the total may fall, but never rises by a quarter of what its floor gains in an average stretch.
 
-It takes 6 collections to get a verdict, and a dozen or more of the service's own cycles to see a small leak beneath them.
+It takes 6 collections to get a verdict, and a dozen or more of the service's own cycles to see a small leak beneath them. A cache that's full but not level to the byte may be taken for a leak until its lull is that long. If it swings by more than about 2% of its rise, that takes a quarter of the trace.
 
 ## Containers inside containers
 A summary counts a container apart from those of its type that it sits inside: on the way down from a root, a new *level* begins wherever a type comes up again. So a chain shows each field on the way, even twice:
@@ -81,7 +82,7 @@ The proofs begin with a line as the parser has read it, and end with the report'
 - **The heap holds what the trace says.** A line that's accepted declares just the type, makes just the object or sets just the pointer that it names. A collection leaves just the objects that a root leads to, with their pointers as they were.
 - **The totals are exact.** Each live object is counted once, and each type's total is the bytes of its live objects. The totals by type add up to the live bytes, and so do those by field.
 - **A type is judged by its own totals,** at every collection and in order. It's a finding just when it has bytes at the last one, and the scoring says that those totals have grown.
-- **One rise is never a leak.** A type isn't called steady if it rises once, in a jump or over consecutive collections, and then stays level. Nor is one that's level for the last half of the trace, whatever came before.
+- **One rise is never a leak.** A type isn't called steady if it rises once, in a jump or over consecutive collections, and then stays level to the byte. Nor is one that's level for the last half of the trace, whatever came before.
 - **An even gain always is.** A type that gains the same amount from each collection to the next, in a trace of 6 or more, is called steady with a score of 100.
 - **The report follows the verdicts.** With 6 collections or more, it has each finding once, under STEADY LEAKS just if it's steady. After a report, the exit code is 1 if there's such a finding, and otherwise 0. Once a line has been refused, there's no report, and the code is 2.
 - **Links are real.** Every link in a summary was a pointer in a root or a live object at that collection. Every link in a chain is in the last summary, and they run unbroken from the type to a root, with no jump between levels.
@@ -90,7 +91,7 @@ The proofs begin with a line as the parser has read it, and end with the report'
 
 ## What's only tested
 - That the parser reads a line as it's written, that a correct line is accepted, and that a mistake gets the right message and line number. Random traces are compared with a plain model.
-- That uneven leaks are found: late ones, batched ones, and those under noise or a sawtooth. Also that noise, waves and warm-ups aren't taken for leaks.
+- That uneven leaks are found: late ones, batched ones, and those under noise or a sawtooth. Also that noise, waves, warm-ups and full caches that jitter or drain aren't taken for leaks.
 - That each object is put in the right level, and that the chain chosen leads to the right container. Random nests of lists, maps and linked lists are checked for their exact chains, and caches of mixed trees for their container.
 - That a chain takes a gaining field, and that a summary's depths are no greater than the heap's.
 - That the history is small, and gives back the numbers that were put in it for each link.

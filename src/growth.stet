@@ -24,6 +24,7 @@ pub data Climb {
   per_collection: F64 = 0.0,
   score: Int = 0,  // The percentage of the pairs of stretches in which the later floor is higher.
   keeps_pace: Bool = false,
+  has_stalled: Bool = false,
 }
 
 pub fn Climb.gain(self) -> Int { @last_floor - @first_floor }
@@ -84,7 +85,7 @@ pub fn assess(series: [Int]) -> Trend {
     :no_growth
   } else if pauses.last > pauses.longest_earlier {
     :leveled_off
-  } else if climb.is_steady() {
+  } else if climb.is_steady() and not climb.has_stalled {
     :steady
   } else {
     :uneven
@@ -108,7 +109,9 @@ fn ends_on_a_new_height(series: [Int], pauses: Pauses) -> Bool {
 
 fn climb_from(series: [Int], start: Size) -> Climb {
   claim every rate: Int {
-    if start == 0 and gains_evenly(series, rate) { result.score == 100 and result.keeps_pace }
+    if start == 0 and gains_evenly(series, rate) {
+      result.score == 100 and result.keeps_pace and not result.has_stalled
+    }
   }
 
   span = series[start..]
@@ -128,6 +131,17 @@ fn climb_from(series: [Int], start: Size) -> Climb {
     even_floors_keep_pace(span, rate, floors)
   }
 
+  // A floor lags a stretch behind, so those steps can't see that the climb ended within them.
+  least_rise = gain.ceil_div(4 * steps)
+  least_lull = max(series.size / max_stretches, min_collections)
+  prove every rate: Int {
+    if start == 0 and gains_evenly(span, rate) and least_lull < span.size {
+      span[span.size - 1] - span[span.size - 1 - least_lull] >= least_rise
+    }
+  } by {
+    even_gain_has_no_lull(span, rate, floors, least_lull)
+  }
+
   Climb {
     start,
     first_floor: floors[0],
@@ -135,7 +149,45 @@ fn climb_from(series: [Int], start: Size) -> Climb {
     per_collection: F64(gain) / F64(steps * span.size / floors.size),
     score: rising_percentage(floors),
     keeps_pace: gain > 0 and 4 * recent_gain * steps >= gain * recent_steps,
+    has_stalled: gain > 0 and ends_in_longest_lull(span, least_rise, least_lull),
   }
+}
+
+// A lull is like a pause, but the amount may fall in it, or rise by less than `least_rise`.
+fn ends_in_longest_lull(series: [Int], least_rise: Int, least_lull: Size) -> Bool {
+  claim if result {
+    least_lull < series.size
+      and series[series.size - 1] - series[series.size - 1 - least_lull] < least_rise
+  }
+
+  last = last_lull(series, least_rise)
+  if last < least_lull { return false }
+  var end = series.size - last - 1
+  while end > 0 {
+    earlier = last_lull(series[..end], least_rise)
+    end -= earlier + 1
+    follows_a_rise = end > 0
+    if follows_a_rise and earlier >= last { return false }
+  }
+
+  true
+}
+
+// For how many collections the series has gone without rising by that much.
+fn last_lull(series: [Int], least_rise: Int) -> Size {
+  require series.size > 0 and least_rise > 0
+  claim result < series.size
+  claim every amount in series[series.size - 1 - result..] {
+    series[series.size - 1] - amount < least_rise
+  }
+
+  var first = series.size - 1, peak = series[first]
+  while first > 0 and peak - series[first - 1] < least_rise {
+    first -= 1
+    peak = max(peak, series[first])
+  }
+
+  series.size - 1 - first
 }
 
 // Looks for a steady climb in the second half alone, where a leak that began late, or that's small

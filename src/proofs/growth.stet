@@ -43,3 +43,20 @@ proof fn even_floors_keep_pace(series: [Int], rate: Int, floors: [Int]) {
     prove 22 * (last - recent) >= last
   }
 }
+
+// Any run that's as long as a stretch gains a quarter of the average step between floors, or more.
+proof fn even_gain_has_no_lull(series: [Int], rate: Int, floors: [Int], length: Int) {
+  require gains_evenly(series, rate)
+  require if is_rising(series) { are_first_amounts(floors, series) }
+  require max(series.size / max_stretches, min_collections) <= length < series.size
+
+  spec steps = floors.size - 1
+  claim series[series.size - 1] - series[series.size - 1 - length]
+    >= (floors[steps] - floors[0]).ceil_div(4 * steps)
+
+  even_gain_is_a_line(series, rate)
+  prove series[series.size - 1] - series[series.size - 1 - length] == rate * length
+  prove floors[steps] - floors[0] <= rate * series.size
+  prove series.size <= 4 * steps * length
+  prove floors[steps] - floors[0] <= 4 * steps * (rate * length)
+}
