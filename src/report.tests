@@ -1,4 +1,5 @@
 import random
+import ./keyed
 import ./model { Model }
 import ./nest { Kind, Layer, Nest }
 import ./queries { Queries, Shape, Store }
@@ -722,4 +723,14 @@ test "a random heap's report has its real totals and pointers, even with huge ob
     report_of(plain.lines.join(",")).split_text("\n\n").filter(part => part.contains("<- "))
   expect findings.any(finding => finding.starts_with("Bag: "))
   for finding in findings { expect_true_of(plain, finding) }
+}
+
+test "a search tree is named, though its latest nodes have all gone to the right" {
+  report = report_of(keyed.trace(:tree, [50, 10, 5, 20, 30, 40]))
+  expect containers_in(report) == ["Map.top", "Map.top"]
+}
+
+test "a hash table is named, though its latest entries share buckets" {
+  report = report_of(keyed.trace(:hashed, List.filled_by(40, i => i) + [64, 65]))
+  expect Set.of(containers_in(report)) == Set.of(["Map.top"])
 }
