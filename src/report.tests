@@ -734,3 +734,20 @@ test "a hash table is named, though its latest entries share buckets" {
   report = report_of(keyed.trace(:hashed, List.filled_by(40, i => i) + [64, 65]))
   expect Set.of(containers_in(report)) == Set.of(["Map.top"])
 }
+
+type Keys = List<u8> where 6 <= it.size <= 100
+
+test "a search tree is named, in whatever order its keys come" (keys: Keys) {
+  report = report_of(keyed.trace(:tree, keys.map(key => Int(key))))
+  expect containers_in(report) == ["Map.top", "Map.top"]
+}
+
+// The seeds are fixed, since by chance one bucket may get so many keys that it's rightly named.
+test "a map of random keys is named, whichever of its links they go to" {
+  set_time_limit(120s)
+  var rng = random.new(u64(each(0..100)))
+  per_collection = each(1, 3)
+  keys = List.filled_by(each(12, 24, 60) * per_collection, _ => rng.below(1 << 30))
+  report = report_of(keyed.trace(each(keyed.Layout.all), keys, per_collection))
+  expect Set.of(containers_in(report)) == Set.of(["Map.top"])
+}
