@@ -41,8 +41,7 @@ pub fn container_position(path: [Lead], finding: Finding) -> Int? {
 
 // `inner` is the step before, which is a field of what `lead` points at.
 fn role(lead: Lead, inner: read Lead?, finding: Finding) -> Role {
-  // A list or a tree of several types is one container, though an array in it may be another.
-  if lead.kind == :strand and inner?.kind != :element {
+  if only_joins_nodes(lead, inner) {
     return if lead.is_growing(finding) or lead.pointers.has_risen { :multiplies } else { :passes }
   }
 
@@ -62,6 +61,13 @@ fn role(lead: Lead, inner: read Lead?, finding: Finding) -> Role {
   // A field that has leveled off may hold a container that has gone on growing.
   has_only_multiplied = lead.field_pointers.verdict == :leveled_off and not changes
   if lead.field_pointers.explains(finding) or has_only_multiplied { :multiplies } else { :idle }
+}
+
+// A list or a tree is one container, of one type or several, though an array in it may be another.
+fn only_joins_nodes(lead: Lead, inner: read Lead?) -> Bool {
+  if lead.kind == :strand and inner?.kind != :element { return true }
+  field = inner else return false
+  lead.is_loop and lead.owner == lead.target() and (field.is_loop or field.kind != :element)
 }
 
 fn holds_pile(lead: Lead, inner: Lead, finding: Finding) -> Bool {

@@ -270,3 +270,11 @@ test "a linked list's loop is taken, though something steadier hangs from its he
 
   expect found.chain_of("Text").starts_with("Node.value < Node.next < root first")
 }
+
+test "a node of a linked list is named if its own array grows" {
+  found = scene(
+    "type Node next lines[], type Line, new 1 Node 8, root first 1, new 2 Node 8, set 1 next 2",
+    i => "new {i} Line 8, set 2 lines[{i}] {i}",
+  )
+  expect found.chain_of("Line") == "Node.lines[] < Node.next* < root first"
+}

@@ -227,10 +227,15 @@ pub fn History.source_trends(self) -> Map<Source, Trend> {
   var trends = Map<Source, Trend>()
   for source, edges in counted.group_by(edge => Source.of(edge)) {
     if not edges.any(edge => @latest.edges.has(edge)) { continue }
-    trends[source] = growth.assess(@series(edges, sample => sample.objects, (a, b) => a + b))
+    trends[source] = @pointer_trend(edges)
   }
 
   trends
+}
+
+// How the number of the edges' pointers has grown, all together.
+pub fn History.pointer_trend(self, edges: [Edge]) -> Trend {
+  growth.assess(@series(edges, sample => sample.objects, (a, b) => a + b))
 }
 
 // How many times the bytes that hang from an edge changed while its pointers stayed as many. That

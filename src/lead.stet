@@ -57,7 +57,7 @@ pub fn Evidence.new(schema: Schema, history: History) -> Evidence {
   }
 
   Evidence {
-    objects: history.trends(sample => sample.objects, (a, b) => a + b),
+    objects: pointer_trends(schema, history),
     bytes: history.trends(sample => sample.bytes, (a, b) => a + b),
 
     // An outer level's trees include the inner ones, so those don't add up.
@@ -70,6 +70,26 @@ pub fn Evidence.new(schema: Schema, history: History) -> Evidence {
     site_sizes,
     kinds: tangle.kinds(schema, history.latest.links().keys()),
   }
+}
+
+// A hash table's slots pause whenever a few entries in a row go onto its buckets' lists. So an
+// array that has only just leveled off is counted with the lists that hang from it, as long as most
+// of their gain is its own.
+fn pointer_trends(schema: Schema, history: History) -> Map<Edge, Trend> {
+  var trends = history.trends(sample => sample.objects, (a, b) => a + b)
+  loops = history.latest.edges.filter((_, total) => total.is_loop).keys().group_by(target_of)
+  for edge, total in history.latest.edges {
+    own = trends[edge]
+    is_pausing = own.verdict == :leveled_off and own.level_for < growth.min_collections
+    if not is_pausing or total.is_loop or not schema.fields[edge.link.field].is_array { continue }
+    lists = loops.get(target_of(edge)) else continue
+    whole = history.pointer_trend([edge] + lists)
+    if whole.verdict == :steady and 2 * own.climb.gain() >= whole.climb.gain() {
+      trends[edge] = whole
+    }
+  }
+
+  trends
 }
 
 fn target_of(edge: Edge) -> Site { Site { type_id: edge.link.target, level: edge.level } }

@@ -751,3 +751,9 @@ test "a map of random keys is named, whichever of its links they go to" {
   report = report_of(keyed.trace(each(keyed.Layout.all), keys, per_collection))
   expect Set.of(containers_in(report)) == Set.of(["Map.top"])
 }
+
+test "a bucket that gets all of a hash table's new keys is named" {
+  keys = List.filled_by(each(1, 6), i => i) + List.filled_by(24, i => (i + 1) << 10)
+  expect containers_in(report_of(keyed.trace(:hashed, keys)).cut_text("GREW").0)
+    == ["Buckets.slots[]", "Buckets.slots[]"]
+}
