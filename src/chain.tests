@@ -278,3 +278,12 @@ test "a node of a linked list is named if its own array grows" {
   )
   expect found.chain_of("Line") == "Node.lines[] < Node.next* < root first"
 }
+
+test "a map that never held the type isn't blamed, in a trace of more than 64 types" {
+  unused = List.filled_by(62, i => "type Unused{i}").join(",")
+  found = scene(
+    "{two_maps}, {unused}, type Guest",
+    i => "new {i} Text 500, set 3 items[{i}] {i}, new 1{i} Guest 10, set 5 items[{i}] 1{i}",
+  )
+  expect found.chain_of("Guest") == "Array.items[] < Map.table* < App.sessions < root app"
+}
