@@ -757,3 +757,36 @@ test "a bucket that gets all of a hash table's new keys is named" {
   expect containers_in(report_of(keyed.trace(:hashed, keys)).cut_text("GREW").0)
     == ["Buckets.slots[]", "Buckets.slots[]"]
 }
+
+// Declares `gap` types that are never used before each of the trace's own.
+fn with_unused_types(trace: Str, gap: Size) -> Text {
+  var text = ""
+  for number, line in trace.replace("\n", ",").split(',').list() {
+    if line.trim().starts_with("type ") {
+      for filler in 0..gap { text.add("type Unused{number}_{filler},") }
+    }
+
+    text.add("{line},")
+  }
+
+  text
+}
+
+test "types that are never used change nothing in the report of a random heap" (seed: u64) {
+  var rng = random.new(seed), plain = Model {}
+  for collection in 0..14 {
+    plain.point(none, "kept", collection, plain.allocate("Bag", 1000))
+    for _ in 0..20 { plain.random_step(edit rng) }
+    plain.collect()
+  }
+
+  trace = plain.lines.join(",")
+  expect report_of(with_unused_types(trace, each(31, 63, 1023))) == report_of(trace)
+}
+
+test "nor in that of a cache of mixed trees" {
+  set_time_limit(120s)
+  queries = Queries { shape: each(Shape.all), neighbor: :passing, collections: 12 }
+  trace = queries.build(u64(each(0..5))).trace
+  expect report_of(with_unused_types(trace, each(7, 63, 127))) == report_of(trace)
+}
