@@ -74,6 +74,7 @@ A container may hold any mix of types and fields, such as a cache of parsed quer
 - **A chain through such trees is a sample.** Each link is real and joins the next, but no one object need have that whole path. If it has to be shortened, it may take a field that has leveled off.
 - **Something that's added once** to an element of a growing container is put down to that container.
 - **A list or a tree of mixed types** is known for one container once its types lead back to one another. Until then, a node in it may be blamed.
+- **Past 4,096 declared types,** those that are 4,096 apart look alike from above. If two of them grow, a chain may lead to the other's container.
 - **Chance can look like growth,** mostly in a dozen collections or fewer. Trees that happen to get ever larger may be named, and so may a busy neighbor that holds the same types. In generated caches that was under 1 chain in 50,000 with no neighbor or a quiet one, and 1 or 2 in 100 with a busy one.
 
 ## What's proved
@@ -99,4 +100,4 @@ The proofs begin with a line as the parser has read it, and end with the report'
 - That replaying, scoring and weighing the links don't crash. Their indexes and sums are proved safe or checked at run time, and are tested with heaps near the limit of 2^56 bytes.
 
 ## Speed
-Memory goes to the objects that haven't been collected, to a number for each type at each collection, and to about a dozen bytes for each link in each level whenever it changes. The trace is read a line at a time. `examples/shop.sh 400 10000` makes 20 million lines (480 MB), which replay in about 10 seconds and 85 MB. A cache of 200,000 objects of 40 types, over 400 collections, takes about 35 MB.
+Memory goes to the objects that haven't been collected, to a number for each type at each collection, and to about a dozen bytes for each link in each level whenever it changes. The trace is read a line at a time. `examples/shop.sh 400 10000` makes 20 million lines (480 MB), which replay in about 10 seconds and 85 MB. A cache of 200,000 objects of 40 types, over 400 collections, takes about 40 MB. Each 64 declared types, up to 4,096, add a quick pass over the live objects at each collection.

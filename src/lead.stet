@@ -3,8 +3,9 @@ import ./growth { Trend, Verdict }
 import ./history { Finding, History, Source }
 import ./nesting { Level }
 import ./schema { Schema, TypeId }
-import ./summary { Contents, Edge, EdgeTotal, Link, TypeFilter }
+import ./summary { Contents, Edge, EdgeTotal, Link }
 import ./tangle { Kind }
+import ./type_set { TypeSet }
 
 // A node of the graph: the objects of one type in one level of nesting.
 pub data Site { type_id: TypeId, level: Level }
@@ -21,7 +22,7 @@ pub data Lead {
   owner: Site?,
   kind: Kind,
   is_loop: Bool,
-  types_below: TypeFilter,
+  types_below: TypeSet,
   pointers: Count,
   field_pointers: Count,  // With those to other types, which may each be too rare to show a trend.
   direct: Swelling,       // Of the objects that it points at.

@@ -5,7 +5,8 @@
 // level, or else a summary would need a level for each element.
 import ./heap { Reached }
 import ./schema { Schema, TypeId }
-import ./summary { Link, TypeFilter }
+import ./summary { Link }
+import ./type_set { TypeSet, bit_of, is_in_word }
 
 // Containers nest to a small, fixed depth, while lists and trees get deeper. So a link belongs to a
 // list or a tree once its depth is over the maximum, or has reached the settled one and then risen.
@@ -30,9 +31,9 @@ pub type Nesting {
   // that is, and adds nothing to a depth. A type that's nothing but an array is a container,
   // though.
   is_like_next: List<Bool> = [],
-  targets: List<TypeFilter> = [],  // By field.
-  is_branch: List<Bool> = [],      // By field: it's one of a tree node's fields of many types.
-  is_tree_node: List<Bool> = [],   // By type.
+  targets: List<TypeSet> = [],    // By field.
+  is_branch: List<Bool> = [],     // By field: it's one of a tree node's fields of many types.
+  is_tree_node: List<Bool> = [],  // By type.
   first_depths: Map<Link, u32> = Map(),
   recursive: Set<Link> = Set(),
 }
@@ -64,13 +65,14 @@ fn Nesting.is_sure_loop(self, object: Reached) -> Bool {
     or (@is_branch[Int(object.field)] and @is_tree_node[Int(object.type_id)])
 }
 
-// Whether a type may come up again other than by a sure loop. This only saves time.
+// Whether a type may come up again other than by a sure loop. This only saves time, so it needn't
+// tell one block of types from another.
 fn Nesting.may_nest(self, reached: [Reached]) -> Bool {
-  var on_path = List.filled(reached.size, TypeFilter {})
+  var on_path = List.filled(reached.size, u64(0))
   for position, each in reached {
-    above = if each.parent is some(parent) { on_path[parent] } else { TypeFilter {} }
-    if above.may_have(each.type_id) and not @is_sure_loop(each) { return true }
-    on_path[position] = above.including(each.type_id)
+    above = if each.parent is some(parent) { on_path[parent] } else { 0 }
+    if is_in_word(above, each.type_id) and not @is_sure_loop(each) { return true }
+    on_path[position] = above | bit_of(each.type_id)
   }
 
   false
@@ -111,7 +113,7 @@ fn Nesting.learn_fields(edit self, schema: Schema, reached: [Reached]) {
     @is_like_next.push(not (field.is_array and is_alone))
   }
 
-  @targets.grow_to(schema.fields.size, TypeFilter {})
+  @targets.grow_to(schema.fields.size, TypeSet {})
   @is_branch.grow_to(schema.fields.size, false)
   @is_tree_node.grow_to(schema.types.size, false)
   for each in reached {
@@ -119,7 +121,7 @@ fn Nesting.learn_fields(edit self, schema: Schema, reached: [Reached]) {
     if owner != each.type_id { @is_like_next[Int(each.field)] = false }
     edit targets = @targets[Int(each.field)]
     if targets.may_have(each.type_id) { continue }
-    targets = targets.including(each.type_id)
+    targets.add(each.type_id)
     if targets.least_size() == max_targets + 1 and owner is some(type_id) {
       @learn_branches(schema, type_id)
     }

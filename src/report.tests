@@ -705,7 +705,7 @@ test "a random heap's report has its real totals and pointers, even with huge ob
 ) {
   var rng = random.new(seed), plain = Model { size_unit: if is_huge { 1 << 41 } else { 1 } }
 
-  // Types whose numbers differ by 64 look alike to a TypeFilter.
+  // Types whose numbers differ by 64 have the same bit in different blocks of a TypeSet.
   if is_crowded {
     for number in reverse 1..plain.lines.size {
       for filler in 0..63 { plain.lines.insert(number, "type Unused{number}_{filler}") }

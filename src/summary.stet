@@ -4,6 +4,7 @@ part proofs/summary
 import ./heap { Reached, is_forest }
 import ./nesting { Level, Placement }
 import ./schema { FieldId, Schema, TypeId }
+import ./type_set { TypeSet, bit_of, block_of, has_bit }
 
 // A field that points at objects of one type.
 pub data Link { field: FieldId, target: TypeId }
@@ -23,38 +24,16 @@ pub data EdgeTotal {
   // are alike. The first sees a leak beside a larger neighbor, and the second one among busy ones.
   all_trees: Int = 0,
   largest_tree: Int = 0,
-  types_below: TypeFilter = TypeFilter {},
+  types_below: TypeSet = TypeSet {},
   is_loop: Bool = false,  // It's a repeating field of a linked list or a tree.
   fullest: Contents = Contents {},
   most_pointers: Int = 0,  // In one of the objects that it points at, whatever they point at.
 }
 
 // An edge's pointers in a single container, which is one object, or for a loop one list or tree.
-pub data Contents { count: Int = 0, types_below: TypeFilter = TypeFilter {} }
+pub data Contents { count: Int = 0, types_below: TypeSet = TypeSet {} }
 
 pub data LinkTotal { objects: Int = 0, bytes: Int = 0 }
-
-// A set of types in one word. It has every type that was added, and may seem to have others if a
-// trace has more than 64.
-pub data TypeFilter { bits: u64 = 0 }
-
-pub fn TypeFilter.may_have(self, type_id: TypeId) -> Bool {
-  claim result == has_bit(@bits, type_id)
-
-  @bits & filter_bit(type_id) != 0
-}
-
-pub fn TypeFilter.including(self, type_id: TypeId) -> TypeFilter {
-  TypeFilter { bits: @bits | filter_bit(type_id) }
-}
-
-pub fn TypeFilter.least_size(self) -> Int { @bits.count_ones() }
-
-fn filter_bit(type_id: TypeId) -> u64 {
-  claim result == bit_of(type_id) and has_bit(result, type_id)
-
-  u64(1) << (Int(type_id) % 64)
-}
 
 pub data Summary {
   live_bytes: Int,
@@ -127,19 +106,23 @@ pub fn Summary.links(self) -> Map<Link, LinkTotal> {
 // An object, and all that was first reached through it.
 type Tree {
   bytes: Int = 0,
-  type_bits: u64 = 0,
   pointers: u32 = 0,
   loops: u32 = 0,  // The objects that it reaches through loops alone.
 }
 
-// Counts an edge's pointers in one object after another. The marking keeps each object's together.
-type Tally { owner: u32? = none, contents: Contents = Contents {} }
+// An edge's pointers in one container, which are those between two positions of the marking.
+type Span { first: Int = 0, last: Int = 0, count: Int = 0 }
 
-fn Tally.add(edit self, owner: u32?, tree: Tree) -> Contents {
-  if owner != @owner { self = Tally { owner } }
-  @contents.count += 1
-  @contents.types_below.bits |= tree.type_bits
-  @contents
+// Counts an edge's pointers in one object after another, going backward. The marking keeps each
+// object's together.
+type Tally { owner: u32? = none, current: Span = Span {}, fullest: Span = Span {} }
+
+fn Tally.add(edit self, owner: u32?, position: Int) -> Span {
+  if owner != @owner or @current.count == 0 { @current = Span { last: position } }
+  @owner = owner
+  @current.first = position
+  @current.count += 1
+  @current
 }
 
 pub spec fn was_followed(link: Link, reached: [Reached]) -> Bool {
@@ -210,25 +193,21 @@ fn depths(reached: [Reached], type_count: Size) -> List<Int> {
 fn total_edges(reached: [Reached], placements: [Placement]) -> Map<Edge, EdgeTotal> {
   claim result.values().sum(total => total.bytes) == reached.sum(each => each.bytes)
   claim every edge, _ in result { was_followed(edge.link, reached) }
-  claim has_edges_from(result, reached, placements, 0)
+  claim has_edges_from(result, reached, placements, 0) and has_types(result, reached, placements)
 
   var edges = Map<Edge, EdgeTotal>(), trees = List.filled(reached.size, Tree {})
   var tallies = List<Tally>()  // In the same order as the edges.
+  var edge_numbers = List.filled(reached.size, u32(0))
 
   // Children come after their parents, so going backward finishes each tree before it's needed.
   for position, each in reverse reached {
     invariant has_edges_from(edges, reached, placements, position)
-    invariant trees.size == reached.size and have_types_from(trees, reached, position)
+    invariant are_numbered_from(edge_numbers, edges, reached, placements, position)
 
     tree = Tree {
       bytes: trees[position].bytes + each.bytes,
-      type_bits: trees[position].type_bits | filter_bit(each.type_id),
       pointers: trees[position].pointers,
       loops: trees[position].loops,
-    }
-
-    prove every held: TypeId {
-      if holds(reached, position, held) { has_bit(tree.type_bits, held) }
     }
 
     placement = placements[position]
@@ -237,35 +216,44 @@ fn total_edges(reached: [Reached], placements: [Placement]) -> Map<Edge, EdgeTot
       owner = placements[parent]
       trees[parent].pointers += 1
       trees[parent].bytes += tree.bytes
-      trees[parent].type_bits |= tree.type_bits
       if placement.is_loop { trees[parent].loops += tree.loops + 1 }
     }
 
     edge = Edge { link: Link.to(each), owner_level: owner.level, level: placement.level }
     prove edge == edge_of(reached, placements, position)
-    add_to_edge(edit edges, edit tallies, edge, each, tree, placement, owner)
+    number = add_to_edge(edit edges, edge, each, tree, placement, owner)
+    edge_numbers[position] = u32(number)
+    if number == tallies.size { tallies.push(Tally {}) }
+    edit tally = tallies[number]
+    span = if placement.is_loop {
+      Span { first: position, last: position, count: tree.loops + 1 }
+    } else {
+      tally.add(each.parent, position)
+    }
+
+    if span.count > tally.fullest.count { tally.fullest = span }
   }
 
+  note_holdings(edit edges, holdings(reached, edge_numbers, tallies.map(tally => tally.fullest)))
   edges
 }
 
 inline fn add_to_edge(
   edit edges: Map<Edge, EdgeTotal>,
-  edit tallies: List<Tally>,
   edge: Edge,
   each: Reached,
   tree: Tree,
   placement: Placement,
   owner: Placement,
-) {
+) -> Int {
   claim edges.values().sum(total => total.bytes)
     == (old edges).values().sum(total => total.bytes) + each.bytes
   claim every other: Edge { other == edge or edges.get(other) == (old edges).get(other) }
-  claim edges.get(edge) is some(now)
-    and now.types_below.bits == ((old edges).get(edge)?.types_below.bits else 0) | tree.type_bits
+  claim edges.has(edge) and 0 <= result < edges.size and edges.key_at(result) == edge
+  claim edges.size >= (old edges).size
+  claim every at in 0..(old edges).size { edges.key_at(at) == (old edges).key_at(at) }
 
   number = edges.position_or_insert(edge, EdgeTotal {})
-  if number == tallies.size { tallies.push(Tally {}) }
   edit total = edges.value_at(number)
   total.objects += 1
   total.bytes += each.bytes
@@ -274,14 +262,92 @@ inline fn add_to_edge(
   if not (placement.is_loop and owner.is_loop) { total.all_trees += tree.bytes }
   total.largest_tree = max(total.largest_tree, tree.bytes)
   total.most_pointers = max(total.most_pointers, tree.pointers)
-  total.types_below.bits |= tree.type_bits
   if placement.is_loop { total.is_loop = true }
+  number
+}
 
-  contents = if placement.is_loop {
-    Contents { count: tree.loops + 1, types_below: TypeFilter { bits: tree.type_bits } }
-  } else {
-    tallies[number].add(each.parent, tree)
+// What's below all of an edge's pointers, and below those in its fullest container.
+type Holding { all: TypeSet = TypeSet {}, fullest: Contents }
+
+// It takes a pass for each block of types, so that an object needs only one word.
+fn holdings(reached: [Reached], edge_numbers: [u32], fullest: [Span]) -> List<Holding> {
+  claim every held: TypeId { is_noted_from(result, reached, edge_numbers, held, 0) }
+
+  var found = fullest.map(span => Holding { fullest: Contents { count: span.count } })
+
+  // The highest block comes first, so that each set is allocated once.
+  for block in reverse 0..block_count(reached) {
+    invariant every held: TypeId {
+      if block_of(held) >= block { is_noted_from(found, reached, edge_numbers, held, 0) }
+    }
+
+    note_block(edit found, reached, edge_numbers, fullest, block)
   }
 
-  if contents.count > total.fullest.count { total.fullest = contents }
+  found
+}
+
+fn block_count(reached: [Reached]) -> Int {
+  claim every each in reached { block_of(each.type_id) < result }
+
+  var count = 0
+  for each in reached { count = max(count, block_of(each.type_id) + 1) }
+  count
+}
+
+fn note_block(
+  edit found: List<Holding>,
+  reached: [Reached],
+  edge_numbers: [u32],
+  fullest: [Span],
+  block: Size,
+) {
+  claim every held: TypeId {
+    if block_of(held) == block or is_noted_from(old found, reached, edge_numbers, held, 0) {
+      is_noted_from(found, reached, edge_numbers, held, 0)
+    }
+  }
+
+  var below = List.filled(reached.size, u64(0))
+  for position, each in reverse reached {
+    invariant below.size == reached.size and have_types_from(below, reached, block, position)
+    invariant every held: TypeId {
+      if block_of(held) == block { is_noted_from(found, reached, edge_numbers, held, position) }
+    }
+
+    invariant every held: TypeId {
+      if is_noted_from(old found, reached, edge_numbers, held, 0) {
+        is_noted_from(found, reached, edge_numbers, held, 0)
+      }
+    }
+
+    var bits = below[position]
+    if block_of(each.type_id) == block { bits |= bit_of(each.type_id) }
+    prove every held: TypeId {
+      if block_of(held) == block and holds(reached, position, held) { has_bit(bits, held) }
+    }
+
+    if bits == 0 { continue }
+    if each.parent is some(parent) { below[parent] |= bits }
+    number = edge_numbers[position]
+    found[number].all.add_block(block, bits)
+    if fullest[number].first <= position <= fullest[number].last {
+      found[number].fullest.types_below.add_block(block, bits)
+    }
+  }
+}
+
+fn note_holdings(edit edges: Map<Edge, EdgeTotal>, take found: List<Holding>) {
+  claim edges.values().sum(total => total.bytes) == (old edges).values().sum(total => total.bytes)
+  claim edges.keys() == (old edges).keys()
+  claim every number, holding in old found {
+    number < edges.size and edges.value_at(number).types_below == holding.all
+  }
+
+  for number, holding in take found {
+    Holding { all, fullest } = take holding
+    edit total = edges.value_at(number)
+    total.types_below = all
+    total.fullest = fullest
+  }
 }

@@ -26,7 +26,7 @@ fn total(
   bits: u64,
   most_pointers: Int = 0,
 ) -> EdgeTotal {
-  types_below = TypeFilter { bits }
+  types_below = TypeSet { blocks: [bits] }
   fullest = Contents { count: objects, types_below }
   EdgeTotal { objects, bytes, all_trees, largest_tree, types_below, fullest, most_pointers }
 }
@@ -70,7 +70,7 @@ test "the fullest container's pointers are counted apart from the others'" {
   items = [reached(1, 1, 1, 0), reached(2, 1, 1, 0), reached(1, 1, 1, 0), reached(1, 1, 1, 1)]
   summary = summarize_flat(lists[..] + items + [reached(3, 1, 2, 5)], 4)
   expect summary.edges[edge(1, 1)].fullest
-    == Contents { count: 2, types_below: TypeFilter { bits: 2 } }
+    == Contents { count: 2, types_below: TypeSet { blocks: [2] } }
 }
 
 test "an empty heap" {
@@ -82,4 +82,30 @@ test "the filter finds a type beyond the 64th" {
   summary = summarize_flat([reached(0, 1, 0, none), reached(70, 1, 1, 0)], 71)
   below = summary.edges[edge(0, 0)].types_below
   expect below.may_have(TypeId(70)) and below.may_have(TypeId(0)) and not below.may_have(TypeId(1))
+}
+
+test "an edge has just the types that are below it" (choices: List<(u8, u8)>) {
+  // These would all share two bits of one word.
+  kinds = [0, 1, 64, 65, 128, 4032, 4033]
+  var objects = List<Reached>()
+  for position, (choice, kind) in choices {
+    back = Int(choice) % 5
+    parent: u32? = if back < position { u32(position - 1 - back) } else { none }
+    objects.push(reached(kinds[Int(kind) % kinds.size], 8, Int(choice) % 3, parent))
+  }
+
+  var pairs = Set<(Link, Int)>()
+  for position, each in objects {
+    var above: u32? = u32(position)
+    while above is some(holder) {
+      pairs.add((Link.to(objects[holder]), Int(each.type_id)))
+      above = objects[holder].parent
+    }
+  }
+
+  for found, amounts in summarize_flat(objects, 4096).edges {
+    for kind in kinds {
+      expect amounts.types_below.may_have(TypeId(kind)) == pairs.has((found.link, kind))
+    }
+  }
 }

@@ -1,21 +1,12 @@
 // Why every edge of a summary has a way to a root.
 part of summary
 
-spec fn bit_of(type_id: TypeId) -> u64 { u64(1 << (Int(type_id) % 64)) }
-
-spec fn has_bit(bits: u64, type_id: TypeId) -> Bool {
-  opaque
-  bits & bit_of(type_id) != 0
-}
-
-proof fn union_has_both(a: u64, b: u64, type_id: TypeId) {
-  about has_bit(a | b, type_id)
-  claim has_bit(a | b, type_id) == (has_bit(a, type_id) or has_bit(b, type_id))
-}
-
 // Whether an object is of the type, or has one of that type below it.
 spec fn holds(reached: [Reached], position: Int, held: TypeId) -> Bool {
   decreases max(reached.size - position, 0)
+  claim if result {
+    any each in reached { each.type_id == held }
+  }
 
   reached.get(position)?.type_id == held or any child in position + 1..reached.size {
     reached.get(child)?.parent is some(parent)
@@ -58,7 +49,7 @@ spec fn edge_of(reached: [Reached], placements: [Placement], position: Int) -> E
   }
 }
 
-// Whether the edges are those of the objects from `start` on, with the types below each.
+// Whether the edges are those of the objects from `start` on.
 spec fn has_edges_from(
   edges: Map<Edge, EdgeTotal>,
   reached: [Reached],
@@ -69,20 +60,63 @@ spec fn has_edges_from(
     any position in start..reached.size { edge_of(reached, placements, position) == edge }
   })
     and every position in start..reached.size {
-      edge_of(reached, placements, position) is some(edge)
-        and edges.get(edge) is some(total)
-        and every held: TypeId {
-          if holds(reached, position, held) { has_bit(total.types_below.bits, held) }
-        }
+      edge_of(reached, placements, position) is some(edge) and edges.has(edge)
     }
 }
 
-// Whether each object from `start` on has passed the types below it up to its parent.
-spec fn have_types_from(trees: [Tree], reached: [Reached], start: Int) -> Bool {
+// Whether each object from `start` on has the number of its edge.
+spec fn are_numbered_from(
+  numbers: [u32],
+  edges: Map<Edge, EdgeTotal>,
+  reached: [Reached],
+  placements: [Placement],
+  start: Int,
+) -> Bool {
+  numbers.size == reached.size and every position, number in numbers {
+    if position >= start {
+      number < edges.size and edge_of(reached, placements, position) == edges.key_at(number)
+    }
+  }
+}
+
+// Whether each object's edge has the types below that object.
+spec fn has_types(
+  edges: Map<Edge, EdgeTotal>,
+  reached: [Reached],
+  placements: [Placement],
+) -> Bool {
+  every position in 0..reached.size {
+    edge_of(reached, placements, position) is some(edge)
+      and edges.get(edge) is some(total)
+      and every held: TypeId {
+        if holds(reached, position, held) { total.types_below.may_have(held) }
+      }
+  }
+}
+
+// The same for one type, by the edges' numbers, and for the objects from `start` on.
+spec fn is_noted_from(
+  found: [Holding],
+  reached: [Reached],
+  numbers: [u32],
+  held: TypeId,
+  start: Int,
+) -> Bool {
+  every position in start..reached.size {
+    if holds(reached, position, held) {
+      numbers.get(position) is some(number)
+        and found.get(number) is some(holding)
+        and holding.all.may_have(held)
+    }
+  }
+}
+
+// Whether each object from `start` on has passed the block's types below it up to its parent.
+spec fn have_types_from(below: [u64], reached: [Reached], block: Int, start: Int) -> Bool {
   every child in start..reached.size {
-    if reached.get(child)?.parent is some(parent) and trees.get(Int(parent)) is some(tree) {
+    if reached.get(child)?.parent is some(parent) and below.get(Int(parent)) is some(bits) {
       every held: TypeId {
-        if holds(reached, child, held) { has_bit(tree.type_bits, held) }
+        if block_of(held) == block and holds(reached, child, held) { has_bit(bits, held) }
       }
     }
   }
@@ -98,6 +132,7 @@ proof fn object_is_near_root(
   steps: Int,
 ) {
   require is_forest(schema, reached) and has_edges_from(graph.edges, reached, placements, 0)
+  require has_types(graph.edges, reached, placements)
   require 0 <= position < reached.size
     and holds(reached, position, held)
     and depth_of(reached, position) <= steps
@@ -117,6 +152,7 @@ proof fn forest_is_rooted(
   placements: [Placement],
 ) {
   require is_forest(schema, reached) and has_edges_from(graph.edges, reached, placements, 0)
+  require has_types(graph.edges, reached, placements)
   require are_deep_enough(graph.depth_by_type, reached, reached.size)
   require every number, bytes in graph.bytes_by_type {
     if bytes != 0 {
