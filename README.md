@@ -83,7 +83,7 @@ The proofs begin with a line as the parser has read it, and end with the report'
 - **The heap holds what the trace says.** A line that's accepted declares just the type, makes just the object or sets just the pointer that it names. A collection leaves just the objects that a root leads to, with their pointers as they were.
 - **The totals are exact.** Each live object is counted once, and each type's total is the bytes of its live objects. The totals by type add up to the live bytes, and so do those by field.
 - **A type is judged by its own totals,** at every collection and in order. It's a finding just when it has bytes at the last one, and the scoring says that those totals have grown.
-- **One rise is never a leak.** A type isn't called steady if it rises once, in a jump or over consecutive collections, and then stays level to the byte. Nor is one that's level for the last half of the trace, whatever came before.
+- **One rise is never a leak.** A type isn't called steady if it rises once, in a jump or over consecutive collections, and then stays level to the byte. Nor is one that's level for the last half of the trace, whatever came before, or that ends in a level run that's longer than every other.
 - **An even gain always is.** A type that gains the same amount from each collection to the next, in a trace of 6 or more, is called steady with a score of 100.
 - **The report follows the verdicts.** With 6 collections or more, it has each finding once, under STEADY LEAKS just if it's steady. After a report, the exit code is 1 if there's such a finding, and otherwise 0. Once a line has been refused, there's no report, and the code is 2.
 - **Links are real.** Every link in a summary was a pointer in a root or a live object at that collection. Every link in a chain is in the last summary, and they run unbroken from the type to a root, with no jump between levels.

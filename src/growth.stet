@@ -51,13 +51,26 @@ spec fn is_level_for_last_half(series: [Int]) -> Bool {
   every i in max(series.size / 2, 1)..series.size { series[i] == series[i - 1] }
 }
 
+// Whether the `length` collections before `end` each brought no change.
+spec fn is_pause(series: [Int], end: Int, length: Int) -> Bool {
+  0 <= length < end <= series.size and every i in end - length..end { series[i] == series[i - 1] }
+}
+
+spec fn ends_in_longest_pause(series: [Int], length: Int) -> Bool {
+  length > 0
+    and is_pause(series, series.size, length)
+    and every end in 0..series.size { not is_pause(series, end, length) }
+}
+
 // Whether the series has enough collections to judge, and gains `rate` at each of them.
 spec fn gains_evenly(series: [Int], rate: Int) -> Bool {
   series.size >= 6 and rate > 0 and every i in 1..series.size { series[i] == series[i - 1] + rate }
 }
 
 pub spec fn has_stopped(series: [Int]) -> Bool {
-  is_level_for_last_half(series) or any start: Int, top: Int { rises_once(series, start, top) }
+  is_level_for_last_half(series)
+    or (any length: Int { ends_in_longest_pause(series, length) })
+    or any start: Int, top: Int { rises_once(series, start, top) }
 }
 
 pub spec fn is_even_leak(series: [Int]) -> Bool {
@@ -71,6 +84,9 @@ pub fn assess(series: [Int]) -> Trend {
 
   // However it got there, an amount that has long been level raises no alarm.
   claim if is_level_for_last_half(series) { result.verdict != :steady }
+  claim every length: Int {
+    if ends_in_longest_pause(series, length) { result.verdict != :steady }
+  }
 
   // An even gain is always called steady, however small it is beside the amount.
   claim every rate: Int {
@@ -246,10 +262,20 @@ fn find_pauses(series: [Int]) -> Pauses {
   }
 
   claim if is_level_for_last_half(series) { result.last > result.longest_earlier }
+  claim every length: Int {
+    if ends_in_longest_pause(series, length) { result.last >= length > result.longest_earlier }
+  }
+
   claim if series[series.size - 1] != series[series.size - 2] { result.last == 0 }
 
   var last: Size = 0, longest_earlier: Size = 0, has_risen = false
   for i in 1..series.size {
+    invariant every length in 0..=last { is_pause(series, i, length) }
+    invariant last < i and (last == i - 1 or series[i - last - 1] != series[i - last - 2])
+    invariant every length: Int {
+      if ends_in_longest_pause(series, length) { longest_earlier < length }
+    }
+
     invariant if is_level_for_last_half(series) { last >= i - series.size / 2 }
     invariant every start: Int, top: Int {
       if rises_once(series, start, top) {
