@@ -2,6 +2,11 @@
 
 ## Open questions
 - **What if the only way through gaining fields is longer than the heap is deep?** The ticket asks for both. The depth wins, so a shortened chain may take a field that has leveled off. It keeps its end, and so its holder.
+- **Should one large step in a type hide its leak?** It does. Take 100 bytes at each of 1,000 collections. If a megabyte of that type is added at collection 700, it's "not steady", and if one is freed there, it isn't listed. Both exit with 0. The alternative is to judge what follows the step by itself, at the risk of more false alarms.
+- **How late may a leak begin?** One that runs for the last 300 of 1,000 collections, or the last 12 of 23, is "not steady", since only the whole trace and its second half are judged. Shorter endings could be too, but a cache that's still filling looks the same.
+- **Should a heading say when the leak began?** It gives the span that was judged, and the average over that, to two decimals. So 100 bytes a collection from collection 31 of 100 reads "gaining 67 a collection from collection 1", and a byte in 300 reads "gaining 0.00". Two tickets said that headings stay as they are.
+- **How level is level?** README.md's rule for a lull decides. It clears a full cache that jitters or drains, and moves up to 1 in 20 leaks that come in sparse random bursts to the second section. Clearing noisier caches, or sooner, would move more.
+- **Is a larger summary worth it to tell two leaks apart?** If one list leaks Texts and holds a single User, and another leaks fewer bytes of Users, User's chain leads to the first, and the second is a `see also`. A summary knows which types are below an edge, and would need the bytes of each.
 
 ## Rules that must always hold
 1. The totals by type add up exactly to the live bytes at each collection.
@@ -17,7 +22,7 @@
 - Only a `gc` line collects. Lines after the last one are checked, but don't affect the report.
 - A type that has no bytes at the last collection isn't reported, so a trace should stop before the service shuts down.
 - An object that several fields point at is credited to the pointer nearest a root. If two containers both keep the same objects, the second shows up only once the first is mended.
-- A level ending of even one collection means no steady leak, if it's longer than every earlier pause. Such a type is still listed with its chain.
+- A level ending of even one collection means no steady leak, if it's longer than every earlier pause. So a second `gc` at the very end can hide a leak from the exit code. Such a type is still listed with its chain.
 - With fewer than 6 collections, the report says that it can't judge, and the exit code is 0.
 - The second half is only judged alone if it has 12 collections, and ends above every floor of the first half.
 - A type that isn't steady is listed only if its whole last stretch is above its whole first one, or it was steady until it leveled off. One array that grows by doubling is usually listed there.

@@ -93,8 +93,9 @@ The proofs begin with a line as the parser has read it, and end with the report'
 ## What's only tested
 - That the parser reads a line as it's written, that a correct line is accepted, and that a mistake gets the right message and line number. Random traces are compared with a plain model.
 - That uneven leaks are found: late ones, batched ones, and those under noise or a sawtooth. Also that noise, waves, warm-ups and full caches that jitter or drain aren't taken for leaks.
+- That an object's bytes go to the right field, the one nearest a root. Only the sum over the fields is proved.
 - That each object is put in the right level, and that the chain chosen leads to the right container. Random nests of lists, maps and linked lists are checked for their exact chains, and search trees, hash tables and caches of mixed trees for their container.
-- That a chain takes a gaining field, and that a summary's depths are no greater than the heap's.
+- That a chain takes a gaining field, that each of its links has the type somewhere below it, and that a summary's depths are no greater than the heap's.
 - That the history is small, and gives back the numbers that were put in it for each link.
 - The order within a section, a finding's numbers, how a chain's steps are printed, and the text of `--summaries`. Random heaps' printed totals and chains are compared with the model.
 - That replaying, scoring and weighing the links don't crash. Their indexes and sums are proved safe or checked at run time, and are tested with heaps near the limit of 2^56 bytes.
