@@ -276,7 +276,6 @@ fn find_pauses(series: [Int]) -> Pauses {
       if ends_in_longest_pause(series, length) { longest_earlier < length }
     }
 
-    invariant if is_level_for_last_half(series) { last >= i - series.size / 2 }
     invariant every start: Int, top: Int {
       if rises_once(series, start, top) {
         longest_earlier == 0 and (not has_risen or (i > start + 1 and (last == 0 or i > top + 1)))

@@ -609,13 +609,7 @@ fn retain_marked(edit ids: Map<ObjectId, Address>, is_marked: [Bool], moves: Mov
 
   proof filter_follows_moves(ids.entry_list(), is_marked, moves.to, moves.from)
   ids.retain((_, address) => is_marked[Int(address)])
-  spec kept = ids
-  for position in 0..ids.size {
-    invariant ids.size == kept.size
-      and every at in 0..ids.size { ids.key_at(at) == kept.key_at(at) }
-
-    ids.value_at(position) = Address(position)
-  }
+  for position in 0..ids.size { ids.value_at(position) = Address(position) }
 }
 
 fn redirect(edit table: Table, moved_to: [Address]) {

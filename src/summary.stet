@@ -315,12 +315,6 @@ fn note_block(
       if block_of(held) == block { is_noted_from(found, reached, edge_numbers, held, position) }
     }
 
-    invariant every held: TypeId {
-      if is_noted_from(old found, reached, edge_numbers, held, 0) {
-        is_noted_from(found, reached, edge_numbers, held, 0)
-      }
-    }
-
     var bits = below[position]
     if block_of(each.type_id) == block { bits |= bit_of(each.type_id) }
     prove every held: TypeId {

@@ -191,10 +191,6 @@ proof fn points_by_ids(
       heap.target(schema, heap.id_at(source), own, 0)
         == heap.id_at(slot_at(heap.slots, object, slot))
     }
-  } else {
-    prove every key, held in heap.roots {
-      heap.target(schema, none, key.0, key.1) == heap.id_at(held)
-    }
   }
 }
 
@@ -318,7 +314,5 @@ proof fn same_bytes(was: [Object], now: [Object], reached: [Reached], from: [Int
   } by {
     own = was.map(object => if Int(object.type_id) == number { Int(object.bytes) } else { 0 })
     same_members_same_sum(addresses, from, own)
-    prove reached.map(each => if Int(each.type_id) == number { Int(each.bytes) } else { 0 })
-      == addresses.map(at => own.get(at) else 0)
   }
 }
