@@ -95,8 +95,8 @@ pub fn Model.edge(self, pointer: Pointer) -> Edge {
   Edge { label: "{owner}.{name}", owner, target }
 }
 
-// The most links from a root to a live object of the type, each by its shortest way.
-pub fn Model.depth_of(self, type_name: Str) -> Int {
+// The fewest links from a root to each live object.
+pub fn Model.depths(self) -> Map<Int, Int> {
   var depths = Map<Int, Int>()
   for depth in 1..=@things.size {
     for p in @pointers {
@@ -106,6 +106,11 @@ pub fn Model.depth_of(self, type_name: Str) -> Int {
   }
 
   depths
+}
+
+// The most links from a root to a live object of the type, each by its shortest way.
+pub fn Model.depth_of(self, type_name: Str) -> Int {
+  @depths()
       .filter_map((id, depth) => if @things[id].type_name == type_name { depth } else { none })
       .max()
     else 0

@@ -6,12 +6,18 @@ fn expect_same(totals: Summary, names: Schema, plain: Model) {
   expect totals.bytes_by_type == names.types.map(info => plain.bytes_of(info.name))
   expect totals.links().values().sum(total => total.objects) == plain.things.size
 
+  // An object is credited to a pointer that's nearest a root.
+  depths = plain.depths()
+  nearest = plain.pointers.filter(pointer => {
+    depths[pointer.target] == if pointer.source is some(id) { depths[id] + 1 } else { 1 }
+  })
+
   var bytes_by_target = List.filled(names.types.size, 0)
   for link, total in totals.links() {
     bytes_by_target[Int(link.target)] += total.bytes
 
     // The heap has such pointers, to at least as many objects as the link is credited with.
-    targets = Set.of(plain.pointers.filter_map(pointer => {
+    targets = Set.of(nearest.filter_map(pointer => {
       edge = plain.edge(pointer)
       is_same = edge.label == names.fields[link.field].label
         and edge.target == names.types[link.target].name
