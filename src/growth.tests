@@ -99,11 +99,7 @@ test "a series is gaining if it has lately reached a new height, even if no floo
 
 type LongTrace = Int where 72 <= it <= 2000
 
-// The claims about one rise only cover an amount that's then level to the byte.
-test "one rise that ended a twelfth of the trace ago is no leak, however it has jittered or drained since" (
-  count: LongTrace,
-  seed: u64,
-) {
+fn verdict_of_full_cache(count: LongTrace, seed: u64) -> Verdict {
   var rng = random.new(seed)
   start = rng.below(count / 2)
   top = count - 1 - count / 12 - rng.below(count / 4)
@@ -111,11 +107,21 @@ test "one rise that ended a twelfth of the trace ago is no leak, however it has 
   height = rate * (top - start)
   jitter = each(0, height / 500)
   drain = each(0, rng.below(rate))
-  verdict = verdict_of(count, i => {
+  verdict_of(count, i => {
     height + rate * i.clamp(start, top) - drain * max(i - top, 0) + rng.below(jitter + 1)
   })
+}
 
-  expect verdict != :steady
+// The claims about one rise only cover an amount that's then level to the byte.
+test "one rise that ended a twelfth of the trace ago is no leak, however it has jittered or drained since" (
+  count: LongTrace,
+  seed: u64,
+) {
+  expect verdict_of_full_cache(count, seed) != :steady
+}
+
+test "jitter doesn't make the quiet before the rise count as an earlier lull" {
+  expect verdict_of_full_cache(90, 5156498481062743414) != :steady
 }
 
 test "a leak that comes in batches is steady under jitter too, wherever the trace ends" {
