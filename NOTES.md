@@ -5,7 +5,7 @@
 - **Should one large step in a type hide its leak?** It does. Take 100 bytes at each of 1,000 collections. If a megabyte of that type is added at collection 700, it's "not steady", and if one is freed there, it isn't listed. Both exit with 0. The alternative is to judge what follows the step by itself, at the risk of more false alarms.
 - **How late may a leak begin?** One that runs for the last 300 of 1,000 collections, or the last 12 of 23, is "not steady", since only the whole trace and its second half are judged. Shorter endings could be too, but a cache that's still filling looks the same.
 - **Should a heading say when the leak began?** It gives the span that was judged, and the average over that, to two decimals. So 100 bytes a collection from collection 31 of 100 reads "gaining 67 a collection from collection 1", and a byte in 300 reads "gaining 0.00". Two tickets said that headings stay as they are.
-- **How level is level?** README.md's rule for a lull decides. It clears a full cache that jitters or drains, and moves up to 1 in 20 leaks that come in sparse random bursts to the second section. Clearing noisier caches, or sooner, would move more.
+- **How level is level?** README.md's rule for a lull decides. It clears a full cache that jitters or drains, and moves up to 6 in 100 leaks that come in sparse random bursts to the second section. Clearing noisier caches, or sooner, would move more.
 - **Is a larger summary worth it to tell two leaks apart?** If one list leaks Texts and holds a single User, and another leaks fewer bytes of Users, User's chain leads to the first, and the second is a `see also`. A summary knows which types are below an edge, and would need the bytes of each.
 
 ## Rules that must always hold

@@ -178,15 +178,15 @@ fn ends_in_longest_lull(series: [Int], least_rise: Int, least_lull: Size) -> Boo
 
   last = last_lull(series, least_rise)
   if last < least_lull { return false }
-  var end = series.size - last - 1
+  var earlier = List<Size>(), end = series.size - last - 1
   while end > 0 {
-    earlier = last_lull(series[..end], least_rise)
-    end -= earlier + 1
-    follows_a_rise = end > 0
-    if follows_a_rise and earlier >= last { return false }
+    lull = last_lull(series[..end], least_rise)
+    earlier.push(lull)
+    end -= lull + 1
   }
 
-  true
+  // The quiet before the first rise doesn't count, and a dip in it may have cut it in two.
+  earlier.first_items(max(earlier.size - 2, 0)).all(lull => lull < last)
 }
 
 // For how many collections the series has gone without rising by that much.
