@@ -790,3 +790,52 @@ test "nor in that of a cache of mixed trees" {
   trace = queries.build(u64(each(0..5))).trace
   expect report_of(with_unused_types(trace, each(7, 63, 127))) == report_of(trace)
 }
+
+// A trace in which each type is one buffer, which has the given bytes at each collection.
+fn buffers_trace(types: [(Str, List<Int>)]) -> Text {
+  var lines = types.map(((name, _)) => "type {name}")
+  for collection in 0..types[0].1.size {
+    for (name, totals) in types {
+      id = lines.size
+      lines.push("new {id} {name} {totals[collection]}, root the{name} {id}")
+    }
+
+    lines.push("gc")
+  }
+
+  lines.join(",")
+}
+
+fn headings_of(types: [(Str, List<Int>)]) -> List<Text> {
+  report_of(buffers_trace(types))
+    .lines()
+    .filter(line => line.contains("(score"))
+    .map(line => "{line}")
+}
+
+// The totals of 100 collections, which gain `rate` at each from the one numbered `first`.
+fn leak_from(first: Int, rate: Int) -> List<Int> {
+  List.filled_by(100, i => rate * max(i + 2 - first, 0))
+}
+
+test "a leak that began late is dated, and ranked by its pace since then" {
+  expect headings_of([("View", leak_from(1, 80)), ("String", leak_from(31, 100))]) == [
+    "String: 7,000 bytes, gaining 100 a collection from collection 30 (score 90)",
+    "View: 8,000 bytes, gaining 80 a collection from collection 1 (score 100)",
+  ]
+}
+
+test "so is one that began in the second half" {
+  expect headings_of([("String", leak_from(61, 100))])
+    == ["String: 4,000 bytes, gaining 100 a collection from collection 60 (score 95)"]
+}
+
+test "a leak that's only steady in the second half may be older than that" {
+  expect headings_of([("String", leak_from(41, 100))])
+    == ["String: 6,000 bytes, gaining 100 a collection from collection 51 or earlier (score 100)"]
+}
+
+test "a very slow leak isn't said to gain nothing" {
+  expect headings_of([("String", List.filled_by(3600, i => 1 + i / 300))])
+    == ["String: 12 bytes, gaining under 0.01 a collection from collection 1 (score 100)"]
+}
