@@ -4,7 +4,6 @@
 - **What if the only way through gaining fields is longer than the heap is deep?** The ticket asks for both. The depth wins, so a shortened chain may take a field that has leveled off. It keeps its end, and so its holder.
 - **Should one large step in a type hide its leak?** It does. Take 100 bytes at each of 1,000 collections. If a megabyte of that type is added at collection 700, it's "not steady", and if one is freed there, it isn't listed. Both exit with 0. The alternative is to judge what follows the step by itself, at the risk of more false alarms.
 - **How late may a leak begin?** One that runs for the last 300 of 1,000 collections, or the last 12 of 23, is "not steady", since only the whole trace and its second half are judged. Shorter endings could be too, but a cache that's still filling looks the same.
-- **Should a heading say when the leak began?** It gives the span that was judged, and the average over that, to two decimals. So 100 bytes a collection from collection 31 of 100 reads "gaining 67 a collection from collection 1", and a byte in 300 reads "gaining 0.00". Two tickets said that headings stay as they are.
 - **How level is level?** README.md's rule for a lull decides. It clears a full cache that jitters or drains, and moves up to 6 in 100 leaks that come in sparse random bursts to the second section. Clearing noisier caches, or sooner, would move more.
 - **Is a larger summary worth it to tell two leaks apart?** If one list leaks Texts and holds a single User, and another leaks fewer bytes of Users, User's chain leads to the first, and the second is a `see also`. A summary knows which types are below an edge, and would need the bytes of each.
 
@@ -17,6 +16,7 @@
 6. When one container leaks, it's the one named, whether or not it sits inside others of its type, and whatever mix of types and fields hangs from it. README.md has the limits.
 7. A trace with a mistake is refused with its line number, and never gets a report.
 8. Only small summaries are kept between collections.
+9. A type that's level and then gains evenly, if it's called steady, is headed with exactly that gain, unless its start is within the trace's first stretch.
 
 ## Other rules
 - Only a `gc` line collects. Lines after the last one are checked, but don't affect the report.
@@ -26,7 +26,7 @@
 - With fewer than 6 collections, the report says that it can't judge, and the exit code is 0.
 - The second half is only judged alone if it has 12 collections, and ends above every floor of the first half.
 - A type that isn't steady is listed only if its whole last stretch is above its whole first one, or it was steady until it leveled off. One array that grows by doubling is usually listed there.
-- Each section of the report lists the fastest growth first.
+- The second section lists the fastest growth first, by its average over the span that was judged.
 - A chain goes once around a loop, such as `Node.next`, if the growth is in that list or hangs from it past its first node. Of a tree's `left` and `right`, one is in the chain and the other is a `see also`. Where several types loop back to one, the chain takes the strongest way out, and needn't go around.
 - A hash table whose slots have been level for fewer than 6 collections is still the container, if its buckets' lists have gone on gaining and the slots had at least half of the gain. Otherwise a bucket is named.
 - A field counts as still gaining if it has just reached a new height, even by its first pointer. A field that can only ever have one pointer, such as a root, counts only if what hangs from it grows.

@@ -48,6 +48,8 @@ A busy service rises and falls, but only a leak keeps lifting the bottom of the 
 - doesn't end in a level run that's longer than every other since it first rose
 - nor in such a *lull* that has lasted a twelfth of the trace, and 6 collections or more. In a lull, the total may fall, but never rises by a quarter of what its floor gains in an average stretch.
 
+A steady leak's heading says when it began, and how fast it has gained since. Its *start* is the last collection, in the span that was judged steady, at which its total was at or below that span's first floor. A start within the trace's first stretch counts as collection 1. If only the second half is steady, and the start is within that half's first stretch, the leak may be older, and the heading says `from collection 51 or earlier`. The rate comes from cutting the collections from the start on into stretches, and comparing the first floor with the last. The fastest leak is listed first, and a rate that rounds to 0.00 reads `under 0.01`.
+
 It takes 6 collections to get a verdict, and a dozen or more of the service's own cycles to see a small leak beneath them. A cache that's full but not level to the byte may be taken for a leak until its lull is that long. If it swings by more than about 2% of its rise, that takes a quarter of the trace.
 
 ## Containers inside containers

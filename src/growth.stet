@@ -16,26 +16,39 @@ pub type Verdict =
   | uneven       // It ended clearly above where it began, but not by steady growth.
   | no_growth
 
+// How far the floor rose from the first stretch to the last, and over how many collections.
+pub data Rate { gain: Int = 0, collections: Int = 1 }
+
+pub fn Rate.per_collection(self) -> F64 { F64(@gain) / F64(@collections) }
+
 // How the floor moved between the collection at `start` and the last one.
 pub data Climb {
   start: Size = 0,
   first_floor: Int = 0,
-  last_floor: Int = 0,
-  per_collection: F64 = 0.0,
+  rate: Rate = Rate {},
   score: Int = 0,  // The percentage of the pairs of stretches in which the later floor is higher.
   keeps_pace: Bool = false,
   has_stalled: Bool = false,
 }
 
-pub fn Climb.gain(self) -> Int { @last_floor - @first_floor }
+pub fn Climb.gain(self) -> Int { @rate.gain }
 
 fn Climb.is_steady(self) -> Bool { @score >= min_score and @keeps_pace }
+
+// When a steady leak began, and how fast it has gained since.
+pub data Onset { start: Size = 0, may_be_earlier: Bool = false, rate: Rate = Rate {} }
 
 pub data Trend {
   verdict: Verdict,
   climb: Climb = Climb {},
+  onset: Onset = Onset {},   // Only a steady leak has one.
   level_for: Size = 0,       // How many collections have gone by since the last change.
   is_gaining: Bool = false,  // It's still going up, if only lately or now and then.
+}
+
+// The gain for each collection, which for a steady leak is since it began.
+pub fn Trend.pace(self) -> F64 {
+  (if @verdict == :steady { @onset.rate } else { @climb.rate }).per_collection()
 }
 
 // Whether the series doesn't rise before `start`, rises at each collection from there to `top`, and
@@ -113,7 +126,28 @@ pub fn assess(series: [Int]) -> Trend {
     :no_growth => ends_on_a_new_height(series, pauses)
   }
 
-  Trend { verdict, climb, level_for: pauses.last, is_gaining }
+  onset = if verdict == :steady { find_onset(series, climb) } else { Onset {} }
+  Trend { verdict, climb, onset, level_for: pauses.last, is_gaining }
+}
+
+// A leak began when the amount last left its climb's first floor. Within that first stretch, it may
+// only have been the bottom of a trough, so the leak may be older.
+fn find_onset(series: [Int], climb: Climb) -> Onset {
+  span = series[climb.start..]
+  last_low = span.find_last_where(amount => amount <= climb.first_floor)
+    else panic("a floor is one of the amounts")
+  is_early = last_low < stretch(span, 0).size
+  start = if is_early and climb.start == 0 { 0 } else { climb.start + last_low }
+  Onset {
+    start,
+    may_be_earlier: is_early and climb.start > 0,
+    rate: Rate.of(stretch_floors(series[start..]), series.size - start),
+  }
+}
+
+fn Rate.of(floors: [Int], span_size: Size) -> Rate {
+  steps = floors.size - 1
+  Rate { gain: floors[steps] - floors[0], collections: steps * span_size / floors.size }
 }
 
 // A rise that began within the last stretch lifts no floor.
@@ -161,8 +195,7 @@ fn climb_from(series: [Int], start: Size) -> Climb {
   Climb {
     start,
     first_floor: floors[0],
-    last_floor: floors[steps],
-    per_collection: F64(gain) / F64(steps * span.size / floors.size),
+    rate: Rate.of(floors, span.size),
     score: rising_percentage(floors),
     keeps_pace: gain > 0 and 4 * recent_gain * steps >= gain * recent_steps,
     has_stalled: gain > 0 and ends_in_longest_lull(span, least_rise, least_lull),
@@ -213,7 +246,8 @@ fn late_climb(series: [Int]) -> Climb? {
   half = series.size / 2
   if half < max_stretches { return none }
   climb = climb_from(series, half)
-  is_new_height = stretch_floors(series[..half]).all(floor => floor < climb.last_floor)
+  is_new_height =
+    stretch_floors(series[..half]).all(floor => floor < climb.first_floor + climb.gain())
   if climb.is_steady() and is_new_height { climb } else { none }
 }
 

@@ -19,7 +19,7 @@ test "the same gain at every collection is a steady leak, at just that rate" {
     for (base, rate) in [(0, 1), (1 << 55, 1), (5, 640), (0, 1 << 47)] {
       trend = assess(List.filled_by(count, i => base + rate * i))
       expect trend.verdict == :steady and trend.climb.score == 100
-      expect trend.climb.per_collection == F64(rate)
+      expect trend.pace() == F64(rate)
     }
   }
 }
@@ -32,7 +32,7 @@ test "so is any even gain that fits in the heap" (count: Collections, base: Size
   first = min(base, (1 << 56) - rate * count)
   trend = assess(List.filled_by(count, i => first + rate * i))
   expect trend.verdict == :steady and trend.climb.start == 0
-  expect (trend.climb.per_collection / F64(rate) - 1.0).abs() <= 2.0 * F64.epsilon()
+  expect (trend.pace() / F64(rate) - 1.0).abs() <= 2.0 * F64.epsilon()
 }
 
 test "too few collections give no verdict" {
@@ -65,7 +65,7 @@ test "a leak is found under a sawtooth that dwarfs it" {
 
 test "a leak is found if it begins late, or follows a large warm-up" {
   late = assess(List.filled_by(120, i => max(i - 60, 0)))
-  expect late.verdict == :steady and late.climb.start == 60 and late.climb.per_collection == 1.0
+  expect late.verdict == :steady and late.climb.start == 60 and late.pace() == 1.0
   expect verdict_of(120, i => 1_000_000 * min(i, 20) + i) == :steady
 }
 

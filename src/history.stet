@@ -159,7 +159,7 @@ pub fn History.findings(self) -> List<Finding> {
     if trend.verdict != :no_growth { findings.push(Finding { type_id, trend }) }
   }
 
-  findings.sorted_by(finding => -finding.trend.climb.per_collection)
+  findings.sorted_by(finding => -finding.trend.pace())
 }
 
 // How an amount has grown on each edge of the latest summary. `combine` gives it for two levels of

@@ -1,6 +1,6 @@
 // The text that the command prints.
 import ./chain { Leads, Step }
-import ./growth
+import ./growth { Onset, Rate }
 import ./history { Finding, History }
 import ./schema { Schema, TypeId }
 import ./summary { Summary }
@@ -89,8 +89,7 @@ fn finding_text(schema: Schema, history: History, leads: Leads, finding: Finding
   climb = finding.trend.climb
   bytes = history.latest.bytes_by_type[Int(finding.type_id)]
   shape = match finding.trend.verdict {
-    :steady =>
-      "gaining {rate_text(climb.per_collection)} a collection from collection {climb.start + 1}"
+    :steady => onset_text(finding.trend.onset)
     :leveled_off => "level since collection {history.collections - finding.trend.level_for}"
     :uneven => "its floor up by {climb.gain().with_commas()} in all"
     :no_growth => panic("a finding has grown")
@@ -123,7 +122,18 @@ fn chain_text(schema: Schema, steps: [Step]) -> Text {
   text
 }
 
-fn rate_text(rate: F64) -> Text {
-  if rate < 10.0 { return rate.to_fixed(2) }
-  (rate.round().to_int() else panic("a rate is at most the heap's size")).with_commas()
+fn onset_text(onset: Onset) -> Text {
+  hedge = if onset.may_be_earlier { " or earlier" } else { "" }
+  "gaining {rate_text(onset.rate)} a collection from collection {onset.start + 1}{hedge}"
+}
+
+fn rate_text(rate: Rate) -> Text {
+  if rate.per_collection() < 10.0 {
+    digits = rate.per_collection().to_fixed(2)
+    return if digits == "0.00" { "under 0.01" } else { digits }
+  }
+
+  // A float can't hold all the digits of the largest.
+  whole = rate.gain.mul_div(1, rate.collections, :half_up) else panic("a rate has collections")
+  whole.with_commas()
 }
