@@ -919,3 +919,68 @@ test "however leaks begin and swing, each is dated and ranked by the rule" (
 fn rate_words(rate: F64) -> Text {
   if rate < 10.0 { rate.to_fixed(2) } else { rate.round().to_fixed(0).with_commas() }
 }
+
+test "a type isn't blamed on a list that leaks something else, and holds a level stock of it" {
+  stock = List.filled_by(each(1, 20), i => "new 3{i} User 40, set 2 items[10{i}] 3{i}")
+  rounds = List.filled_by(12, i => {
+    "new 1{i} Text 100, set 2 items[{i}] 1{i}, new 2{i} User 40, set 3 items[{i}] 2{i}, gc"
+  })
+
+  setup = """
+    type App log users, type List items[], type Text, type User
+    new 1 App 16, root app 1, new 2 List 32, set 1 log 2, new 3 List 32, set 1 users 3
+    """
+
+  report = report_of("{setup}, {stock.join(",")}, {rounds.join(",")}")
+  expect chain_in(report, "Text")
+    == ["List.items[] growing", "App.log CONTAINER: the List here", "root app"]
+  expect chain_in(report, "User")
+    == ["List.items[] growing", "App.users CONTAINER: the List here", "root app"]
+}
+
+// Puts an entry with a String key in a map. Its objects' ids begin with the digits of `id`.
+fn add_entry(buckets: Int, id: Int, value: Str) -> Text {
+  "new {id}0 Entry 32, set {buckets} slots[{id}] {id}0, new {id}1 String 20, set {id}0 key {id}1,"
+    + "new {id}2 {value}, set {id}0 value {id}2"
+}
+
+test "a type that leaks in two maps is blamed on the one where it gains most" {
+  setup = """
+    type App images names, type HashMap table, type Buckets slots[], type Entry key value
+    type String, type Image, new 1 App 16, root app 1
+    new 2 HashMap 48, set 1 images 2, new 3 Buckets 256, set 2 table 3
+    new 4 HashMap 48, set 1 names 4, new 5 Buckets 256, set 4 table 5
+    """
+
+  rounds = List.filled_by(12, i => {
+    "{add_entry(3, 100 + i, "Image 5000")}, {add_entry(5, 200 + i, "String 900")},"
+      + "{add_entry(5, 300 + i, "String 900")}, gc"
+  })
+
+  expect report_of("{setup}, {rounds.join(",")}") == """
+    12 collections, ending with 84,096 live bytes.
+
+    STEADY LEAKS
+
+    Image: 60,000 bytes, gaining 5,000 a collection from collection 1 (score 100)
+      <- Entry.value      growing
+      <- Buckets.slots[]  growing
+      <- HashMap.table    CONTAINER: the Buckets here
+      <- App.images
+      <- root app
+
+    String: 22,320 bytes, gaining 1,860 a collection from collection 1 (score 100)
+      <- Entry.value      growing; see also Entry.key
+      <- Buckets.slots[]  growing
+      <- HashMap.table    CONTAINER: the Buckets here
+      <- App.names        see also App.images
+      <- root app
+
+    Entry: 1,152 bytes, gaining 96 a collection from collection 1 (score 100)
+      <- Buckets.slots[]  growing
+      <- HashMap.table    CONTAINER: the Buckets here
+      <- App.names        see also App.images
+      <- root app
+
+    """
+}
