@@ -4,6 +4,7 @@ import ./model { Model }
 import ./nest { Kind, Layer, Nest }
 import ./queries { Queries, Shape, Store }
 import ./replay { Replay }
+import ./services { Service }
 
 // The report on a trace whose lines are separated by commas or newlines.
 fn report_of(trace: Str) -> Text {
@@ -983,4 +984,42 @@ test "a type that leaks in two maps is blamed on the one where it gains most" {
       <- root app
 
     """
+}
+
+fn expect_rightly_blamed(service: Service, report: Str, type_number: Int) {
+  chain = chain_in(report.cut_text("GREW").0, services.type_names[type_number])
+  gains = service.containers.map(container => container.gain(type_number))
+  if chain.is_empty() or gains.sum() == 0 { return }
+
+  // It takes the field below which the type gains most, and then the holder.
+  gain_below = services.Kind.all.map(kind => {
+    service.containers.sum(each => if each.kind == kind { each.gain(type_number) } else { 0 })
+  })
+
+  blamed = List
+      .filled_by(gains.size, i => i)
+      .first_where(number => chain.any(line => line.starts_with("App.f{number}")))
+    else panic("a chain goes through the App")
+  kind = service.containers[blamed].kind
+  expect gains[blamed] > 0 and chain[0].starts_with(kind.link)
+  expect gain_below[Int(kind)] == gain_below.max()
+
+  // The others in which it leaks are named as well, and none in which it doesn't.
+  text = chain.join("\n")
+  for number, container in service.containers {
+    if container.kind == kind { expect gains[number] <= gains[blamed] }
+    expect text.contains("App.f{number}") == (container.kind == kind and gains[number] > 0)
+  }
+
+  for other in services.Kind.all {
+    expect text.contains(other.link) == (gain_below[Int(other)] > 0)
+  }
+}
+
+test "whatever else containers hold or leak, a type is blamed where it gains most" (seed: u64) {
+  service = Service.draw(seed)
+  report = report_of(service.trace(seed))
+  for type_number in 0..services.type_names.size {
+    expect_rightly_blamed(service, report, type_number)
+  }
 }

@@ -1,0 +1,118 @@
+// Builds traces in which several containers each hold a mix of types, some of which leak, and knows
+// from how they were built where each type gains.
+import random
+
+pub const type_names: List<Text> = ["Text", "User", "Image"]
+
+// `link` is the field that points at what the container holds.
+pub table Kind | link: Str {
+  list         | "List.items[]"
+  map          | "Entry.value"
+  linked       | "Node.item"
+}
+
+// What a container does with one type. A `stock` is there from the start, a `cache` fills up in the
+// first sixth of the trace, and a `busy` one then keeps replacing its last object by one of about
+// that size.
+pub type Habit = absent | stock | cache | busy | leak
+
+pub data Holding { habit: Habit, bytes: Int }
+
+// It has a holding for each type.
+pub data Container { kind: Kind, holdings: List<Holding> }
+
+// The containers are in App.f0, App.f1 and so on.
+pub data Service { containers: List<Container>, collections: Int }
+
+pub fn Service.draw(seed: u64) -> Service {
+  var rng = random.new(seed)
+  kinds = Kind.all.first_items(1 + rng.below(3))
+  containers = List.filled_by(2 + rng.below(3), _ => Container {
+    kind: kinds[rng.below(kinds.size)],
+    holdings: type_names.map(_ => {
+      habit = Habit.all.get(rng.below(7)) else :leak
+      Holding { habit, bytes: 100 * (1 + rng.below(if habit == :leak { 100 } else { 1000 })) }
+    }),
+  })
+
+  Service { containers, collections: 12 * (1 + rng.below(5)) }
+}
+
+// The bytes of a type that a container goes on gaining at each collection.
+pub fn Container.gain(self, type_number: Int) -> Int {
+  holding = @holdings[type_number]
+  if holding.habit == :leak { holding.bytes } else { 0 }
+}
+
+type Builder { rng: random.Rng, lines: List<Text>, last_id: Int = 0 }
+
+pub fn Service.trace(self, seed: u64) -> Text {
+  var builder = Builder {
+    rng: random.new(seed),
+    lines: [
+      "type App f0 f1 f2 f3, type List items[], type Linked head, type Node next item",
+      "type HashMap table, type Buckets slots[], type Entry value",
+      type_names.map(name => "type {name}").join(","),
+    ],
+  }
+
+  app = builder.attach("root app", "App")
+  var ends = List.filled_by(@containers.size, number => {
+    builder.container(@containers[number].kind, "set {app} f{number}")
+  })
+
+  // Where each container last put each type.
+  var places = Map<(Int, Int), Text>()
+  for collection in 0..@collections {
+    for number, container in @containers {
+      for type_number, holding in container.holdings {
+        is_adding = match holding.habit {
+          :absent => false
+          :stock => collection == 0
+          :cache | :busy => collection < @collections / 6
+          :leak => true
+        }
+
+        if is_adding {
+          places[(number, type_number)] = builder.new_place(container.kind, edit ends[number])
+        } else if holding.habit != :busy {
+          continue
+        }
+
+        bytes = holding.bytes - if is_adding { 0 } else { builder.rng.below(30) }
+        _ = builder.attach(places[(number, type_number)], type_names[type_number], bytes)
+      }
+    }
+
+    builder.lines.push("gc")
+  }
+
+  builder.lines.join("\n")
+}
+
+// `place` is the beginning of the line that stores the new object.
+fn Builder.attach(edit self, place: Str, type_name: Str, bytes: Int = 16) -> Int {
+  @last_id += 1
+  @lines.push("new {@last_id} {type_name} {bytes}, {place} {@last_id}")
+  @last_id
+}
+
+// Returns its array, or its last node.
+fn Builder.container(edit self, kind: Kind, place: Str) -> Int {
+  match kind {
+    :list => @attach(place, "List")
+    :map => @attach("set {@attach(place, "HashMap")} table", "Buckets")
+    :linked => @attach("set {@attach(place, "Linked")} head", "Node")
+  }
+}
+
+fn Builder.new_place(edit self, kind: Kind, edit end: Int) -> Text {
+  match kind {
+    :list => "set {end} items[{@last_id}]"
+    :map => "set {@attach("set {end} slots[{@last_id}]", "Entry")} value"
+    :linked => {
+      end = @attach("set {end} next", "Node")
+      "set {end} item"
+    }
+  }
+}
