@@ -1,10 +1,15 @@
 // Boils one marking pass down to a graph of which types point at which.
 part proofs/summary
 
+import ./breakdown { Share }
 import ./heap { Reached, is_forest }
 import ./nesting { Level, Placement }
 import ./schema { FieldId, Schema, TypeId }
 import ./type_set { TypeSet, bit_of, block_of, has_bit }
+
+// A tree of many types has a great many loops, each with most of those types below it. Splitting
+// their bytes by type would take as long as all the rest of a collection.
+const max_loop_types = 16
 
 // A field that points at objects of one type.
 pub data Link { field: FieldId, target: TypeId }
@@ -25,7 +30,8 @@ pub data EdgeTotal {
   all_trees: Int = 0,
   largest_tree: Int = 0,
   types_below: TypeSet = TypeSet {},
-  is_loop: Bool = false,  // It's a repeating field of a linked list or a tree.
+  shares: List<Share> = [],  // Each type's bytes below it, unless it's too deep to have them.
+  is_loop: Bool = false,     // It's a repeating field of a linked list or a tree.
   fullest: Contents = Contents {},
   most_pointers: Int = 0,  // In one of the objects that it points at, whatever they point at.
 }
@@ -155,7 +161,7 @@ pub fn summarize(reached: [Reached], placements: [Placement], type_count: Size) 
   summary = Summary {
     live_bytes,
     bytes_by_type,
-    edges: total_edges(reached, placements),
+    edges: total_edges(reached, placements, type_count),
     depth_by_type: depths(reached, type_count),
   }
 
@@ -190,7 +196,11 @@ fn depths(reached: [Reached], type_count: Size) -> List<Int> {
   depth_by_type
 }
 
-fn total_edges(reached: [Reached], placements: [Placement]) -> Map<Edge, EdgeTotal> {
+fn total_edges(
+  reached: [Reached],
+  placements: [Placement],
+  type_count: Size,
+) -> Map<Edge, EdgeTotal> {
   claim result.values().sum(total => total.bytes) == reached.sum(each => each.bytes)
   claim every edge, _ in result { was_followed(edge.link, reached) }
   claim has_edges_from(result, reached, placements, 0) and has_types(result, reached, placements)
@@ -234,8 +244,36 @@ fn total_edges(reached: [Reached], placements: [Placement]) -> Map<Edge, EdgeTot
     if span.count > tally.fullest.count { tally.fullest = span }
   }
 
-  note_holdings(edit edges, holdings(reached, edge_numbers, tallies.map(tally => tally.fullest)))
+  found = holdings(reached, edge_numbers, tallies.map(tally => tally.fullest))
+  shares = edge_shares(edges, found, reached, edge_numbers, type_count)
+  note_holdings(edit edges, found, shares)
   edges
+}
+
+fn edge_shares(
+  edges: Map<Edge, EdgeTotal>,
+  found: [Holding],
+  reached: [Reached],
+  edge_numbers: [u32],
+  type_count: Size,
+) -> List<List<Share>> {
+  is_wanted = List.filled_by(edges.size, number => {
+    total = edges.value_at(number)
+    total.most_pointers > 0
+      and (not total.is_loop or found[number].all.least_size() <= max_loop_types)
+  })
+
+  var shares = breakdown.by_type(reached, edge_numbers, is_wanted, type_count)
+
+  // Many objects point at nothing, and an edge that has only those needs no splitting.
+  for number, edit own in shares {
+    total = edges.value_at(number)
+    if total.most_pointers == 0 {
+      own = [Share { type_id: edges.key_at(number).link.target, bytes: total.bytes }]
+    }
+  }
+
+  shares
 }
 
 inline fn add_to_edge(
@@ -331,7 +369,11 @@ fn note_block(
   }
 }
 
-fn note_holdings(edit edges: Map<Edge, EdgeTotal>, take found: List<Holding>) {
+fn note_holdings(
+  edit edges: Map<Edge, EdgeTotal>,
+  take found: List<Holding>,
+  take shares: List<List<Share>>,
+) {
   claim edges.values().sum(total => total.bytes) == (old edges).values().sum(total => total.bytes)
   claim edges.keys() == (old edges).keys()
   claim every number, holding in old found {
@@ -343,5 +385,6 @@ fn note_holdings(edit edges: Map<Edge, EdgeTotal>, take found: List<Holding>) {
     edit total = edges.value_at(number)
     total.types_below = all
     total.fullest = fullest
+    total.shares = replace(edit shares[number], [])
   }
 }

@@ -23,12 +23,15 @@ fn total(
   bytes: Int,
   all_trees: Int,
   largest_tree: Int,
-  bits: u64,
+  by_type: [Int],
   most_pointers: Int = 0,
 ) -> EdgeTotal {
-  types_below = TypeSet { blocks: [bits] }
+  shares = List
+    .filled_by(by_type.size, i => Share { type_id: TypeId(i), bytes: by_type[i] })
+    .filter(share => share.bytes > 0)
+  types_below = TypeSet { blocks: [u64(shares.sum(share => 1 << Int(share.type_id)))] }
   fullest = Contents { count: objects, types_below }
-  EdgeTotal { objects, bytes, all_trees, largest_tree, types_below, fullest, most_pointers }
+  EdgeTotal { objects, bytes, all_trees, largest_tree, types_below, shares, fullest, most_pointers }
 }
 
 test "a small heap, worked by hand" {
@@ -43,13 +46,30 @@ test "a small heap, worked by hand" {
   expect summary.edges == Map.of_pairs([
     (
       edge(0, 0),
-      total(objects: 1, bytes: 100, all_trees: 165, largest_tree: 165, bits: 7, most_pointers: 2),
+      total(
+        objects: 1,
+        bytes: 100,
+        all_trees: 165,
+        largest_tree: 165,
+        by_type: [100, 50, 15],
+        most_pointers: 2,
+      ),
     ),
     (
       edge(1, 1),
-      total(objects: 2, bytes: 50, all_trees: 65, largest_tree: 35, bits: 6, most_pointers: 1),
+      total(
+        objects: 2,
+        bytes: 50,
+        all_trees: 65,
+        largest_tree: 35,
+        by_type: [0, 50, 15],
+        most_pointers: 1,
+      ),
     ),
-    (edge(2, 2), total(objects: 1, bytes: 15, all_trees: 15, largest_tree: 15, bits: 4)),
+    (
+      edge(2, 2),
+      total(objects: 1, bytes: 15, all_trees: 15, largest_tree: 15, by_type: [0, 0, 15]),
+    ),
   ])
 }
 
@@ -62,7 +82,7 @@ test "a link has an edge for each level, and a loop's trees are counted once" {
 
   looped = Placement { is_loop: true }
   list = summarize(line, [Placement {}, looped, looped], 1)
-  expect list.edges[edge(1, 0)] == EdgeTotal { ..total(2, 320, 320, 320, 1, 1), is_loop: true }
+  expect list.edges[edge(1, 0)] == EdgeTotal { ..total(2, 320, 320, 320, [320], 1), is_loop: true }
 }
 
 test "the fullest container's pointers are counted apart from the others'" {
@@ -108,4 +128,13 @@ test "an edge has just the types that are below it" (choices: List<(u8, u8)>) {
       expect amounts.types_below.may_have(TypeId(kind)) == pairs.has((found.link, kind))
     }
   }
+}
+
+test "a loop's bytes are split by type unless more than 16 types are below it" {
+  types = each(16, 17)
+  items = List.filled_by(types - 1, i => reached(i + 1, 8, 2, 1))
+  placements = List.filled_by(types + 1, i => Placement { is_loop: i == 1 })
+  summary = summarize([reached(0, 8, 0, none), reached(0, 8, 1, 0)][..] + items, placements, types)
+  expect summary.edges[edge(1, 0)].shares.size == if types == 16 { 16 } else { 0 }
+  expect summary.edges[edge(0, 0)].shares.size == types
 }
