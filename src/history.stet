@@ -1,7 +1,9 @@
-// All that's kept from one collection to the next: a few numbers for each type and each edge.
+// All that's kept from one collection to the next: a few numbers for each type and each edge,
+// and the changes in each type's bytes below an edge.
 import ./growth { Trend, Verdict }
 import ./nesting { Level }
 import ./schema { FieldId, TypeId }
+import ./share_track { Change, ShareTrack }
 import ./summary { Edge, Summary }
 import ./track { Run, Sample, Track }
 
@@ -17,6 +19,7 @@ pub type History {
   pub readonly collections: Size = 0,
   pub readonly latest: Summary = Summary { live_bytes: 0, bytes_by_type: [], edges: Map() },
   edges: Map<Edge, Track> = Map(),
+  shares: Map<Edge, ShareTrack> = Map(),
   bytes_by_type: Map<TypeId, Series> = Map(),
   reshuffles: Set<Int> = Set(),  // The collections at which objects may have changed levels.
   pub readonly totals: ProofOnly<List<List<Int>>> = proof_only([]),  // By collection, then type.
@@ -106,6 +109,9 @@ pub fn History.record(edit self, take summary: Summary) {
     } else {
       @edges[edge] = Track.new(@collections, sample)
     }
+
+    if total.shares.is_empty() { continue }
+    @shares.get_or_insert_by(edge, () => ShareTrack.new()).add(@collections, total.shares)
   }
 
   if summary.loops_learned != @latest.loops_learned { @reshuffles.add(@collections) }
@@ -164,11 +170,6 @@ pub fn History.findings(self) -> List<Finding> {
 
 // How an amount has grown on each edge of the latest summary. `combine` gives it for two levels of
 // a link together.
-//
-// A passing pointer can lift an inner container into an outer level for a collection, and then no
-// level shows the growth that the link does as a whole. That goes to the link's innermost edge.
-// The lift can also look like a rise, so if the link hasn't grown, only steady growth is believed.
-// If no level has ever lost a pointer then nothing was lifted, and each speaks for itself.
 pub fn History.trends(
   self,
   amount: fn(Sample) -> Int,
@@ -180,20 +181,65 @@ pub fn History.trends(
   }
 
   for _, edges in @edges.keys().group_by(edge => edge.link) {
-    if edges.size == 1 or not edges.any(edge => @has_lost_pointers(edge)) { continue }
-    current = edges.filter(edge => trends.has(edge))
-    innermost = current.max_by(edge => (edge.level, edge.owner_level)) else continue
-    whole = growth.assess(@series(edges, amount, combine))
-    if current.all(edge => strength(trends[edge].verdict) < strength(whole.verdict)) {
-      trends[innermost] = whole
-    }
-
-    for edge in current {
-      if whole.verdict == :no_growth and trends[edge].verdict != :steady { trends[edge] = whole }
+    if @may_have_lifts(edges) {
+      allow_for_lifts(edit trends, edges, () => @series(edges, amount, combine))
     }
   }
 
   trends
+}
+
+// How each wanted type's bytes have grown below each edge that has a share of it in the latest
+// summary.
+pub fn History.each_share_trend(self, wanted: Set<TypeId>, visit: fn(Edge, TypeId, Trend)) {
+  for _, edges in @edges.keys().group_by(edge => edge.link) {
+    if not edges.any(edge => @latest.edges.has(edge)) { continue }
+    var by_type = Map<TypeId, Map<Edge, List<Change>>>()
+    for edge in edges {
+      track = @shares.get(edge) else continue
+      for (type_id, changes) in take track.changes(wanted).into_list() {
+        by_type.get_or_insert(type_id, Map())[edge] = changes
+      }
+    }
+
+    may_have_lifts = @may_have_lifts(edges)
+    for type_id, levels in by_type {
+      var trends = Map<Edge, Trend>()
+      for edge, changes in levels {
+        if changes.last()?.collection == @collections {
+          trends[edge] = growth.assess(@share_series([changes]))
+        }
+      }
+
+      if may_have_lifts {
+        allow_for_lifts(edit trends, levels.keys(), () => @share_series(levels.values()))
+      }
+
+      for edge, trend in trends { visit(edge, type_id, trend) }
+    }
+  }
+}
+
+// If none of a link's levels has ever lost a pointer then nothing was lifted, and each speaks for
+// itself.
+fn History.may_have_lifts(self, edges: [Edge]) -> Bool {
+  edges.size > 1 and edges.any(edge => @has_lost_pointers(edge))
+}
+
+// A passing pointer can lift an inner container into an outer level for a collection, and then no
+// level shows the growth that the link does as a whole. That goes to the link's innermost edge.
+// The lift can also look like a rise, so if the link hasn't grown, only steady growth is believed.
+fn allow_for_lifts(edit trends: Map<Edge, Trend>, edges: [Edge], together: fn() -> List<Int>) {
+  current = edges.filter(edge => trends.has(edge))
+  innermost = current.max_by(edge => (edge.level, edge.owner_level)) else return
+  whole = growth.assess(together())
+  if current.all(edge => strength(trends[edge].verdict) < strength(whole.verdict)) {
+    trends[innermost] = whole
+  }
+
+  for edge in current {
+    if whole.verdict == :no_growth and trends[edge].verdict != :steady { trends[edge] = whole }
+  }
 }
 
 fn History.has_lost_pointers(self, edge: Edge) -> Bool {
@@ -260,8 +306,7 @@ table strength(verdict: Verdict) -> Int {
   :no_growth              => 0
 }
 
-// The edges' amount at each collection. Once one of them has appeared, collections that lack them
-// all are left out, since a passing pointer nearer to a root may have taken the credit in those.
+// The edges' amount at each collection.
 fn History.series(
   self,
   edges: [Edge],
@@ -278,6 +323,29 @@ fn History.series(
     })
   }
 
+  without_gaps(amounts)
+}
+
+// A type's share at each collection, in whichever level had the largest. An outer level's includes
+// the inner ones.
+fn History.share_series(self, levels: [List<Change>]) -> List<Int> {
+  var amounts = List<Int?>.filled(@collections, none)
+  for changes in levels {
+    for number in 1..changes.size {
+      Change { collection, bytes } = changes[number - 1]
+      if bytes == 0 { continue }
+      for edit slot in amounts[collection..changes[number].collection] {
+        slot = max(slot else 0, bytes)
+      }
+    }
+  }
+
+  without_gaps(amounts)
+}
+
+// Once an amount has appeared, collections that lack it are left out, since a passing pointer
+// nearer to a root may have taken the credit in those.
+fn without_gaps(amounts: [Int?]) -> List<Int> {
   first = amounts.find_where(each => each is not none) else panic("an edge has a sample")
   List.filled(first, 0) + amounts.filter_map(each => each)
 }

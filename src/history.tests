@@ -1,4 +1,5 @@
 import sim
+import ./breakdown { Share }
 import ./queries { Queries, Shape, Store }
 import ./replay { Replay }
 import ./summary { EdgeTotal, Link }
@@ -10,7 +11,8 @@ fn history_of(rows: [List<Int>]) -> History {
     for number, bytes in row {
       if bytes == 0 { continue }
       link = Link { field: FieldId(0), target: TypeId(number) }
-      edges[Edge { link }] = EdgeTotal { objects: 1, bytes }
+      shares = [Share { type_id: link.target, bytes }]
+      edges[Edge { link }] = EdgeTotal { objects: 1, bytes, shares }
     }
 
     history.record(Summary { live_bytes: row.sum(), bytes_by_type: row, edges })
@@ -54,6 +56,43 @@ test "growth that only a link's levels together show goes to the innermost, if a
   expect (trends[inner].verdict == :steady) == is_lifted
 }
 
+// The verdict on each type below each edge, by the edge's level and the type's number.
+fn share_verdicts(rows: [[[Int; 2]; 2]]) -> Map<(Level, Int), Verdict> {
+  link = Link { field: FieldId(0), target: TypeId(0) }
+  var history = History.new()
+  for row in rows {
+    var edges = Map<Edge, EdgeTotal>()
+    for level, by_type in row {
+      shares = List.filled_by(2, i => Share { type_id: TypeId(i), bytes: by_type[i] })
+      edges[Edge { link, level: u32(level) }] = EdgeTotal { objects: by_type[0], shares }
+    }
+
+    history.record(Summary { live_bytes: 0, bytes_by_type: [], edges })
+  }
+
+  var verdicts = Map<(Level, Int), Verdict>()
+  history.each_share_trend(Set.of([TypeId(0), TypeId(1)]), (edge, type_id, trend) => {
+    verdicts[(edge.level, Int(type_id))] = trend.verdict
+  })
+
+  verdicts
+}
+
+test "each type below an edge has a trend of its own" {
+  verdicts = share_verdicts(List.filled_by(6, i => [[1 + i, 9], [1, 1 + i]]))
+  expect verdicts.size == 4
+  expect Set.of(verdicts.filter((_, verdict) => verdict == :steady).keys())
+    == Set.of([(Level(0), 0), (Level(1), 1)])
+}
+
+test "a type's growth goes to the innermost level too, if it was lifted now and then" {
+  verdicts = share_verdicts(List.filled_by(8, i => {
+    if i % 3 == 1 { [[2, 10 + i], [1, 1]] } else { [[1, 1], [2, 10 + i]] }
+  }))
+
+  expect verdicts.filter((_, verdict) => verdict == :steady).keys() == [(Level(1), 1)]
+}
+
 // What the history allocates for a trace, for each link at each collection.
 fn bytes_for_each_link(trace: Str) -> Int {
   var replay = Replay.new(), history = History.new(), bytes = 0, links = 0
@@ -75,7 +114,10 @@ test "a cache of trees of forty types takes a few numbers for each link at each 
 test "so does any container of any trees, however many levels they have" {
   set_time_limit(120s)
   queries = Queries { store: each(Store.all), shape: each(Shape.all), types: 40, collections: 200 }
-  expect bytes_for_each_link(queries.build(1).trace) <= 24
+
+  // Those have few links, each of which has all forty types below it in several levels.
+  most = if queries.shape == :cached { 60 } else { 24 }
+  expect bytes_for_each_link(queries.build(1).trace) <= most
 }
 
 test "edges that don't change take no more room as collections go by" {

@@ -1,0 +1,79 @@
+// One edge's bytes by type over all the collections. Only the changes are stored.
+import leb128
+import ./breakdown { Share }
+import ./schema { TypeId }
+
+// A type has these bytes from this collection on.
+pub data Change { collection: Size, bytes: Int }
+
+// `packed` has each collection at which something changed, with each gain and its type, and then
+// a 0. `end` is the collection after that of `latest`.
+pub type ShareTrack { packed: List<u8> = [], latest: List<Share> = [], end: Size = 0 }
+
+pub fn ShareTrack.new() -> ShareTrack { ShareTrack {} }
+
+// The shares are in the order of their types. A collection that's skipped has none.
+pub fn ShareTrack.add(edit self, collection: Size, shares: [Share]) {
+  require collection >= @end
+
+  if collection > @end { @change_to(@end, []) }
+  @change_to(collection, shares)
+  @end = collection + 1
+}
+
+fn ShareTrack.change_to(edit self, collection: Size, shares: [Share]) {
+  if shares == @latest { return }
+  leb128.put(edit @packed, u64(collection))
+  var passed = 0
+  for share in shares {
+    var before = 0
+    while @latest.get(passed) is some(earlier) and Int(earlier.type_id) <= Int(share.type_id) {
+      if earlier.type_id == share.type_id {
+        before = earlier.bytes
+      } else {
+        pack(edit @packed, earlier.type_id, -earlier.bytes)
+      }
+
+      passed += 1
+    }
+
+    pack(edit @packed, share.type_id, share.bytes - before)
+  }
+
+  for gone in @latest[passed..] { pack(edit @packed, gone.type_id, -gone.bytes) }
+  leb128.put(edit @packed, 0)
+  @latest.clear()
+  @latest.extend(shares)
+}
+
+fn pack(edit packed: List<u8>, type_id: TypeId, gain: Int) {
+  if gain == 0 { return }
+  leb128.put_zigzag(edit packed, gain)
+  leb128.put(edit packed, u64(Int(type_id)))
+}
+
+fn unpack(packed: [u8], edit at: Int) -> u64 {
+  leb128.read(packed, edit at) else panic("a change is whole")
+}
+
+// Each wanted type's changes, up to the one that ends its last share.
+pub fn ShareTrack.changes(self, wanted: Set<TypeId>) -> Map<TypeId, List<Change>> {
+  var by_type = Map<TypeId, List<Change>>(), at = 0
+  while at < @packed.size {
+    collection = Int(unpack(@packed, edit at))
+    loop {
+      gain = leb128.from_zigzag(unpack(@packed, edit at))
+      if gain == 0 { break }
+      type_id = TypeId(Int(unpack(@packed, edit at)))
+      if not wanted.has(type_id) { continue }
+      edit own = by_type.get_or_insert(type_id, [])
+      own.push(Change { collection, bytes: (own.last()?.bytes else 0) + gain })
+    }
+  }
+
+  for _, edit own in by_type {
+    if own.last()?.bytes != 0 { own.push(Change { collection: @end, bytes: 0 }) }
+  }
+
+  by_type
+}

@@ -1,0 +1,25 @@
+type Amount = Int where 0 <= it <= 1 << 56
+
+data Turn { wait: u8, small: [u8; 3], large: Amount }
+
+test "a track gives back each wanted type's bytes at each collection" (turns: List<Turn>) {
+  var track = ShareTrack.new(), rows = List<List<Int>>()
+  for turn in turns {
+    rows.grow_by(turn.wait % 3, [0, 0, 0, 0])
+    row = turn.small[..].map(bytes => Int(bytes % 3)) + [turn.large]
+    shares = List.filled_by(4, number => Share { type_id: TypeId(number), bytes: row[number] })
+    track.add(rows.size, shares.filter(share => share.bytes > 0))
+    rows.push(row)
+  }
+
+  rows.push([0, 0, 0, 0])
+  found = track.changes(Set.of([TypeId(0), TypeId(1), TypeId(3)]))
+  expect not found.has(TypeId(2))
+  for number in [0, 1, 3] {
+    changes = found.get(TypeId(number)) else []
+    for collection, row in rows {
+      expect (changes.last_where(each => each.collection <= collection)?.bytes else 0)
+        == row[number]
+    }
+  }
+}
