@@ -5,7 +5,6 @@
 - **Should one large step in a type hide its leak?** It does. Take 100 bytes at each of 1,000 collections. If a megabyte of that type is added at collection 700, it's "not steady", and if one is freed there, it isn't listed. Both exit with 0. The alternative is to judge what follows the step by itself, at the risk of more false alarms.
 - **How late may a leak begin?** One that runs for the last 300 of 1,000 collections, or the last 12 of 23, is "not steady", since only the whole trace and its second half are judged. Shorter endings could be too, but a cache that's still filling looks the same.
 - **How level is level?** README.md's rule for a lull decides. It clears a full cache that jitters or drains, and moves up to 6 in 100 leaks that come in sparse random bursts to the second section. Clearing noisier caches, or sooner, would move more.
-- **Is a larger summary worth it to tell two leaks apart?** If one list leaks Texts and holds a single User, and another leaks fewer bytes of Users, User's chain leads to the first, and the second is a `see also`. A summary knows which types are below an edge, and would need the bytes of each.
 
 ## Rules that must always hold
 1. The totals by type add up exactly to the live bytes at each collection.
@@ -17,6 +16,7 @@
 7. A trace with a mistake is refused with its line number, and never gets a report.
 8. Only small summaries are kept between collections.
 9. A type that's level and then gains evenly, if it's called steady, is headed with exactly that gain, unless its start is within the trace's first stretch.
+10. While a type leaks in one container, another in which it doesn't grow is never blamed for it. README.md has the limits.
 
 ## Other rules
 - Only a `gc` line collects. Lines after the last one are checked, but don't affect the report.
@@ -31,6 +31,8 @@
 - A hash table whose slots have been level for fewer than 6 collections is still the container, if its buckets' lists have gone on gaining and the slots had at least half of the gain. Otherwise a bucket is named.
 - A field counts as still gaining if it has just reached a new height, even by its first pointer. A field that can only ever have one pointer, such as a root, counts only if what hangs from it grows.
 - Inside the container, a field is marked `growing` if its pointers to all types together have grown. A rare field there may have no mark.
+- What a type gains below a field is its floor's rise over the whole trace. For a steady leak, that counts for no more than it would have been at the second half's pace, so a warm-up doesn't count.
+- Chains in the second section go by their own type's bytes too, and there a `see also` may name a field below which the type has leveled off.
 - If a type grows in several levels, its chain starts in the one that gained most, or the innermost of equals. For a steady leak, one that's still gaining comes first.
 - From the container on, a field of an outer level is marked `growing` only if it grows steadily, and no other container of that level shares its count.
 - A root's first use decides whether it's an array. Names have to be printable UTF-8.

@@ -19,7 +19,7 @@ The example is a made-up shop with three hash maps, one of which is never emptie
       <- Shop.checkout
       <- root shop
 
-Each `<-` is a field that points at what's above it. `growing` means that there are more and more of those pointers, and `CONTAINER` marks the field that holds the innermost container that grows. `see also` names another field that steady growth hangs from. At each step, a steady leak's chain takes a field that's still gaining over one that has leveled off. A second section lists the types that grew but not steadily, such as the shop's cache, which filled up.
+Each `<-` is a field that points at what's above it. `growing` means that there are more and more of those pointers, and `CONTAINER` marks the field that holds the innermost container that grows. `see also` names another field that steady growth hangs from, and below which this type grows. At each step, a steady leak's chain takes a field that's still gaining over one that has leveled off. A second section lists the types that grew but not steadily, such as the shop's cache, which filled up.
 
     heap-detective [--summaries] [TRACE]
 
@@ -51,6 +51,11 @@ A busy service rises and falls, but only a leak keeps lifting the bottom of the 
 A steady leak's heading says when it began, and how fast it has gained since. Its *start* is the last collection, in the span that was judged steady, at which its total was at or below that span's first floor. A start within the trace's first stretch counts as collection 1. If only the second half is steady, and the start is within that half's first stretch, the leak may be older, and the heading says `from collection 51 or earlier`. The rate comes from cutting the collections from the start on into stretches, and comparing the first floor with the last. The fastest leak is listed first, and a rate that rounds to 0.00 reads `under 0.01`.
 
 It takes 6 collections to get a verdict, and a dozen or more of the service's own cycles to see a small leak beneath them. A cache that's full but not level to the byte may be taken for a leak until its lull is that long. If it swings by more than about 2% of its rise, that takes a quarter of the trace.
+
+## Several leaks at once
+A summary has the bytes of each type below each field. Where several fields are still gaining, a chain takes the one below which its own type gains most. Other types' growth doesn't count, and nor does a stock of the type that stays level. Between equals, it takes the one below which all types together gain most.
+
+To keep summaries small, two kinds of field aren't split by type: one that comes after 32 different links on the way from a root, and one that loops from one type to another in a list or a tree, and has more than 8 types below it. **Such a field is weighed by all the bytes below it,** so a chain may follow another type's leak there. It's a `see also` only for the type that it points at.
 
 ## Containers inside containers
 A summary counts a container apart from those of its type that it sits inside: on the way down from a root, a new *level* begins wherever a type comes up again. So a chain shows each field on the way, even twice:

@@ -79,14 +79,14 @@ pub data Step {
   rivals: List<Link>,  // Other links to the same type that steady growth hangs from.
 }
 
-pub fn Leads.new(schema: Schema, history: History) -> Leads {
+pub fn Leads.new(schema: Schema, history: History, findings: [Finding]) -> Leads {
   proved require history.latest.is_rooted(schema)
   claim result.come_from(schema, history.latest)
   claim every type_id: TypeId {
     if history.is_live(type_id) { result.knows(type_id) }
   }
 
-  evidence = Evidence.new(schema, history)
+  evidence = Evidence.new(schema, history, findings)
   var by_target = List.filled(schema.types.size, Map<Level, List<Lead>>())
   for edge, total in history.latest.edges {
     invariant are_leads_of(by_target, schema, history.latest)
@@ -171,7 +171,7 @@ fn Leads.rivals(self, path: [Lead], finding: Finding) -> List<List<Link>> {
   for type_id, site in innermost {
     for _, leads in @by_target[Int(type_id)] {
       for other in leads {
-        if other.deep.is_steady and other.may_hold(finding) and named.add(other.edge.link) {
+        if other.is_rival(finding) and named.add(other.edge.link) {
           rivals[exits.get(other.target()) else exits[site]].push(other.edge.link)
         }
       }
@@ -189,8 +189,10 @@ fn Leads.start(self, finding: Finding) -> Site {
   claim result.type_id == finding.type_id and has_leads(@by_target, result)
 
   leads = @by_target[Int(finding.type_id)].values().flat_map(each => each)
-  best = leads.max_by(lead => (Int(lead.promise(finding, true)), lead.direct.gain, lead.edge.level))
-    else panic("a live type has a lead")
+  best = leads.max_by(lead => {
+    (lead.own_strength(finding, true), Int(lead.promise(finding, true)), lead.edge.level)
+  }) else panic("a live type has a lead")
+
   Site { type_id: finding.type_id, level: best.edge.level }
 }
 
@@ -297,15 +299,29 @@ fn Leads.next_lead(
   })
 
   // A loop comes first, since the search doesn't return to a site that it has left.
-  open.max_by(lead => {
-    (may_loop and lead.is_loop_to_take(finding, is_first), lead.strength(finding, is_first))
-  })
+  loops = open.filter(lead => may_loop and lead.is_loop_to_take(finding, is_first))
+  strongest(if loops.is_empty() { open } else { loops }, finding, is_first)
 }
 
-// Of the leads that go on to another site.
+// The one below which the finding's own bytes gain most. Those of all types decide between equals,
+// and between that one and any whose bytes aren't split by type.
+fn strongest(leads: [Lead], finding: Finding, is_first: Bool) -> Lead? {
+  claim never panics
+  claim (result is none) == leads.is_empty()
+  claim if result is some(lead) { leads.has(lead) }
+
+  split = leads.filter(lead => lead.is_split(is_first))
+  best = split.map(lead => lead.own_strength(finding, is_first)).max()
+  leads
+    .filter(lead => not lead.is_split(is_first) or lead.own_strength(finding, is_first) == best)
+    .max_by(lead => lead.strength(finding, is_first))
+}
+
+// Of the leads that go on to another site. All types count, so that where they mostly grow by
+// another way, the search backs up before it leaves by a holder that just happens to have this one.
 fn Leads.best_grade(self, site: Site, finding: Finding, is_first: Bool) -> Int {
-  grades =
-    @leads_to(site).map(lead => if lead.owner == site { 0 } else { lead.grade(finding, is_first) })
+  grades = @leads_to(site)
+    .map(lead => if lead.owner == site { 0 } else { lead.full_grade(finding, is_first) })
   grades.max() else panic("a site has a lead")
 }
 
@@ -403,7 +419,9 @@ fn Leads.add_ways(self, edit ways: Map<Site?, Way>, site: Site, length: Int, fin
     if lead.may_hold(finding) { ways.has(lead.owner) }
   }
 
-  leads = @leads_to(site).sorted_by(each => each.strength(finding, length == 0))
+  leads = @leads_to(site).sorted_by(
+    each => (each.own_strength(finding, length == 0), each.strength(finding, length == 0))
+  )
   for position, lead in reverse leads {
     invariant every done in leads[position..] {
       if done.may_hold(finding) { ways.has(done.owner) }

@@ -24,7 +24,7 @@ fn scene(setup: Str, round: fn(Int) -> Text) -> Replayed {
 fn Replayed.chain_of(self, type_name: Str) -> Text {
   type_id = @schema.find_type(type_name)
   finding = @history.findings().first_where(each => each.type_id == type_id) else return "no growth"
-  chain = Leads.new(@schema, @history).chain(finding)
+  chain = Leads.new(@schema, @history, [finding]).chain(finding)
   var labels = List<Text>()
   container = chain.find_where(step => step.holds_container) else chain.size - 1
   for position, step in chain {
@@ -118,7 +118,7 @@ test "in any heap, each live type's chain is unbroken, made of real pointers, an
   }
 
   found = replayed(plain.lines)
-  leads = Leads.new(found.schema, found.history)
+  leads = Leads.new(found.schema, found.history, found.history.findings())
   edges = plain.pointers.map(pointer => plain.edge(pointer))
   for name in Set.of(plain.things.values().map(thing => thing.type_name)) {
     finding = Finding { type_id: found.schema.find_type(name), trend: Trend { verdict: :uneven } }
@@ -286,4 +286,95 @@ test "a map that never held the type isn't blamed, in a trace of more than 64 ty
     i => "new {i} Text 500, set 3 items[{i}] {i}, new 1{i} Guest 10, set 5 items[{i}] 1{i}",
   )
   expect found.chain_of("Guest") == "Array.items[] < Map.table* < App.sessions < root app"
+}
+
+// Adds objects, each given as its type and bytes, to one of the two maps' arrays.
+fn add_to(array: Int, i: Int, objects: [Str]) -> Text {
+  List
+    .filled_by(objects.size, number => {
+      id = "{array}{number}{i}"
+      "new {id} {objects[number]}, set {array} items[{id}] {id}"
+    })
+    .join(",")
+}
+
+test "between equal leaks of a type, the chain goes where all types together gain most" {
+  (busier, other, holders) =
+    each((3, 5, "App.config (App.sessions)"), (5, 3, "App.sessions (App.config)"))
+  found = scene(
+    two_maps,
+    i => "{add_to(busier, i, ["User 10", "Text 9"])}, {add_to(other, i, ["User 10"])}",
+  )
+  expect found.chain_of("User") == "Array.items[] < Map.table* < {holders} < root app"
+}
+
+test "a leak in large batches comes before a small steady one" {
+  found = scene(two_maps, i => {
+    "{add_to(3, i, ["User 10"])}, {if i % 7 == 3 { add_to(5, i, ["User 200"]) } else { "" }}"
+  })
+
+  expect found.chain_of("User")
+    == "Array.items[] < Map.table* < App.sessions (App.config) < root app"
+}
+
+test "a type that has left a leaking map for another is followed there" {
+  moved = each(112, 120, 123)
+  found = scene(two_maps, i => {
+    "{add_to(3, i + 100, ["Text 500"])}, {add_to(if i < moved { 3 } else { 5 }, i, ["User 10"])}"
+  })
+
+  expect found.chain_of("User") == "Array.items[] < Map.table* < App.sessions < root app"
+}
+
+test "a cache that has filled up isn't blamed on a leaking map that got one of its type" {
+  found = scene(two_maps, i => {
+    leak = add_to(3, i, if i == 105 { ["Text 500", "User 10"] } else { ["Text 500"] })
+    "{leak}, {if i < 110 { add_to(5, i, ["User 10"]) } else { "" }}"
+  })
+
+  expect found.chain_of("User").contains("Map.table* < App.sessions")
+}
+
+test "a linked list's loop isn't taken for a type that only grows at its head" {
+  found = scene(
+    "type Node next item, type List items[], type User, new 1 Node 8, root first 1, new 2 List 8,"
+      + "set 1 item 2, new 99 Node 8, set 1 next 99, new 3 User 8, set 99 item 3",
+    i => "new {i} Node 8, set {i - 1} next {i}, new 1{i} User 8, set 2 items[{i}] 1{i}",
+  )
+  expect found.chain_of("User") == "List.items[] < Node.item* < root first"
+}
+
+test "each of a hundred types is followed to its own map, though the other holds one too" {
+  types = List.filled_by(100, number => {
+    "type T{number}, new 9{number}000 T{number} 8, set {5 - number % 2 * 2} items[{number + 1}] 9{number}000"
+  })
+
+  found = scene("{two_maps}, {types.join(",")}", i => {
+    List
+      .filled_by(100, number => {
+        id = 1000 * (number + 1) + i
+        "new {id} T{number} 8, set {3 + number % 2 * 2} items[{id}] {id}"
+      })
+      .join(",")
+  })
+
+  for number in [0, 1, 64, 99] {
+    holder = if number % 2 == 0 { "App.config" } else { "App.sessions" }
+    expect found.chain_of("T{number}") == "Array.items[] < Map.table* < {holder} < root app"
+  }
+}
+
+test "a type isn't blamed on a passing object that happens to have its latest one" {
+  setup = """
+    type App other kept, type List items[], type A note, type B note, type Note
+    new 1 App 8, root app 1, new 2 List 8, set 1 kept 2
+    """
+
+  found = scene(setup, i => {
+    note = if i < 123 { "set 2{i} note 4{i}" } else { "new 3 A 8, set 1 other 3, set 3 note 4{i}" }
+    "new 1{i} A 8, set 2 items[1{i}] 1{i}, new 2{i} B 8, set 2 items[2{i}] 2{i},"
+      + "new 4{i} Note 8, {note}"
+  })
+
+  expect found.chain_of("Note") == "B.note < List.items[] < App.kept* < root app"
 }

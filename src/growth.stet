@@ -26,6 +26,7 @@ pub data Climb {
   start: Size = 0,
   first_floor: Int = 0,
   rate: Rate = Rate {},
+  lasting_gain: Int = 0,
   score: Int = 0,  // The percentage of the pairs of stretches in which the later floor is higher.
   keeps_pace: Bool = false,
   has_stalled: Bool = false,
@@ -41,9 +42,11 @@ pub data Onset { start: Size = 0, may_be_earlier: Bool = false, rate: Rate = Rat
 pub data Trend {
   verdict: Verdict,
   climb: Climb = Climb {},
-  onset: Onset = Onset {},   // Only a steady leak has one.
-  level_for: Size = 0,       // How many collections have gone by since the last change.
-  is_gaining: Bool = false,  // It's still going up, if only lately or now and then.
+  onset: Onset = Onset {},    // Only a steady leak has one.
+  level_for: Size = 0,        // How many collections have gone by since the last change.
+  is_gaining: Bool = false,   // It's still going up, if only lately or now and then.
+  is_climbing: Bool = false,  // It has grown, and goes on doing so, evenly or not.
+  lasting_gain: Int = 0,      // The whole series' gain, without any warm-up.
 }
 
 // The gain for each collection, which for a steady leak is since it began.
@@ -127,7 +130,23 @@ pub fn assess(series: [Int]) -> Trend {
   }
 
   onset = if verdict == :steady { find_onset(series, climb) } else { Onset {} }
-  Trend { verdict, climb, onset, level_for: pauses.last, is_gaining }
+  is_climbing =
+    verdict == :steady or (verdict == :uneven and climbs_unevenly(series, whole, pauses))
+  Trend {
+    verdict,
+    climb,
+    onset,
+    level_for: pauses.last,
+    is_gaining,
+    is_climbing,
+    lasting_gain: whole.lasting_gain,
+  }
+}
+
+// Whether it's more than a full cache or a level amount that swings.
+fn climbs_unevenly(series: [Int], whole: Climb, pauses: Pauses) -> Bool {
+  tops_first_half(series, whole)
+    and ((whole.keeps_pace and not whole.has_stalled) or ends_on_a_new_height(series, pauses))
 }
 
 // A leak began when the amount last left its climb's first floor. Within that first stretch, it may
@@ -196,10 +215,23 @@ fn climb_from(series: [Int], start: Size) -> Climb {
     start,
     first_floor: floors[0],
     rate: Rate.of(floors, span.size),
+    lasting_gain: lasting_gain(floors, span.size),
     score: rising_percentage(floors),
     keeps_pace: gain > 0 and 4 * recent_gain * steps >= gain * recent_steps,
     has_stalled: gain > 0 and ends_in_longest_lull(span, least_rise, least_lull),
   }
+}
+
+// The floor's gain, but no more than it would have been at the pace of the later half. That leaves
+// out a warm-up.
+fn lasting_gain(floors: [Int], span_size: Size) -> Int {
+  whole = Rate.of(floors, span_size)
+  middle = (floors.size - 1) / 2
+  late_gain = floors[floors.size - 1] - floors[middle]
+  late_collections = whole.collections - middle * span_size / floors.size
+  at_late_pace = late_gain.mul_div(whole.collections, late_collections, :down)
+    else panic("it's a few times the heap's size at most")
+  min(whole.gain, at_late_pace)
 }
 
 // A lull is like a pause, but the amount may fall in it, or rise by less than `least_rise`.
@@ -246,9 +278,11 @@ fn late_climb(series: [Int]) -> Climb? {
   half = series.size / 2
   if half < max_stretches { return none }
   climb = climb_from(series, half)
-  is_new_height =
-    stretch_floors(series[..half]).all(floor => floor < climb.first_floor + climb.gain())
-  if climb.is_steady() and is_new_height { climb } else { none }
+  if climb.is_steady() and tops_first_half(series, climb) { climb } else { none }
+}
+
+fn tops_first_half(series: [Int], climb: Climb) -> Bool {
+  stretch_floors(series[..series.size / 2]).all(floor => floor < climb.first_floor + climb.gain())
 }
 
 fn stretch_count(series: [Int]) -> Size { min(series.size, max_stretches) }

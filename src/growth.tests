@@ -128,3 +128,16 @@ test "a leak that comes in batches is steady under jitter too, wherever the trac
   period = each(10, 20, 25)
   expect verdict_of(each(240..265), i => 5000 * (i / period) + i % 2) == :steady
 }
+
+test "a gain that lasts leaves out a warm-up, and is otherwise the floor's" {
+  expect assess(List.filled_by(120, i => 10 * i)).lasting_gain == 1100
+  warm_up = each(100, 9000)
+  expect assess(List.filled_by(120, i => 10 * i + warm_up * min(i, 20))).lasting_gain == 1100
+  expect assess(List.filled_by(120, i => 10 * max(i - 70, 0))).lasting_gain == 400
+}
+
+test "large batches are still climbing, and a full cache or a sawtooth isn't" {
+  expect assess(List.filled_by(100, i => 1000 * (i / 35))).is_climbing
+  expect not assess(List.filled_by(100, i => 100 * min(i, 85) - i % 2)).is_climbing
+  expect not assess(List.filled_by(12, i => i % 4)).is_climbing
+}

@@ -11,7 +11,17 @@ import ./type_set { TypeSet }
 pub data Site { type_id: TypeId, level: Level }
 
 // How an amount of bytes has grown.
-pub data Swelling { is_steady: Bool, is_gaining: Bool, has_grown: Bool, gain: Int }
+pub data Swelling {
+  is_steady: Bool = false,
+  is_climbing: Bool = false,
+  is_gaining: Bool = false,
+  has_grown: Bool = false,
+  gain: Int = 0,
+  lasting_gain: Int = 0,
+}
+
+// How each reported type's bytes have grown below an edge.
+type Shares = Frozen<Map<TypeId, Swelling>>
 
 // How a number of pointers has grown.
 pub data Count { verdict: Verdict, is_gaining: Bool, has_risen: Bool }
@@ -27,6 +37,7 @@ pub data Lead {
   field_pointers: Count,  // With those to other types, which may each be too rare to show a trend.
   direct: Swelling,       // Of the objects that it points at.
   deep: Swelling,         // Of those, or of all that hangs from them.
+  shares: Shares?,        // It has none if the summary doesn't split its bytes by type.
   changes_in_place: Int,
   largest_tree: Int,
   largest_tree_growth: Verdict,
@@ -44,13 +55,14 @@ pub type Evidence {
   largest_tree: Map<Edge, Trend>,
   fullest: Map<Edge, Trend>,
   most_pointers: Map<Edge, Trend>,
+  shares: Map<Edge, Shares>,
   sources: Map<Source, Trend>,
   source_sizes: Map<Source, Int>,
   site_sizes: Map<Site, Int>,
   kinds: Map<Link, Kind>,
 }
 
-pub fn Evidence.new(schema: Schema, history: History) -> Evidence {
+pub fn Evidence.new(schema: Schema, history: History, findings: [Finding]) -> Evidence {
   var source_sizes = Map<Source, Int>(), site_sizes = Map<Site, Int>()
   for edge, total in history.latest.edges {
     source_sizes.get_or_insert(Source.of(edge), 0) += total.objects
@@ -66,11 +78,25 @@ pub fn Evidence.new(schema: Schema, history: History) -> Evidence {
     largest_tree: history.trends(sample => sample.largest_tree, max),
     fullest: history.trends(sample => sample.fullest, max),
     most_pointers: history.trends(sample => sample.most_pointers, max),
+    shares: share_swellings(history, findings),
     sources: history.source_trends(),
     source_sizes,
     site_sizes,
     kinds: tangle.kinds(schema, history.latest.links().keys()),
   }
+}
+
+fn share_swellings(history: History, findings: [Finding]) -> Map<Edge, Shares> {
+  var shares = Map<Edge, Shares>()
+  for edge, total in history.latest.edges {
+    if not total.shares.is_empty() { shares[edge] = Frozen.of(Map()) }
+  }
+
+  history.each_share_trend(Set.of(findings.map(each => each.type_id)), (edge, type_id, trend) => {
+    shares[edge].edit_value(by_type => by_type.set(type_id, Swelling.of([trend])))
+  })
+
+  shares
 }
 
 // A hash table's slots pause whenever a few entries in a row go onto its buckets' lists. So an
@@ -121,6 +147,7 @@ pub fn Evidence.lead(self, schema: Schema, history: History, edge: Edge, total: 
     field_pointers: Count.of(@sources[source], @source_sizes[source], is_unique),
     direct: Swelling.of([@bytes[edge]]),
     deep: Swelling.of([@bytes[edge], @all_trees[edge], @largest_tree[edge]]),
+    shares: @shares.get(edge),
     changes_in_place: history.changes_in_place(edge),
     largest_tree: total.largest_tree,
     largest_tree_growth: @largest_tree[edge].verdict,
@@ -142,9 +169,12 @@ fn Count.of(trend: Trend, pointers: Int, is_unique: Bool) -> Count {
 fn Swelling.of(trends: [Trend]) -> Swelling {
   Swelling {
     is_steady: trends.any(trend => trend.verdict == :steady),
+    is_climbing: trends.any(trend => trend.is_climbing),
     is_gaining: trends.any(trend => trend.is_gaining),
     has_grown: trends.any(trend => trend.verdict != :no_growth),
     gain: trends.map(trend => trend.climb.gain()).max() else panic("there's at least one trend"),
+    lasting_gain: trends.map(trend => trend.lasting_gain).max()
+      else panic("there's at least one trend"),
   }
 }
 
@@ -163,20 +193,60 @@ pub fn Count.explains(self, finding: Finding) -> Bool {
   }
 }
 
+// How the finding's own bytes have grown here. If they aren't split by type, all are taken for its
+// own. A chain's first step has to point at the growing objects themselves.
+fn Lead.own(self, finding: Finding, is_first: Bool) -> Swelling {
+  if is_first { return @direct }
+  shares = @shares else return @deep
+  shares.get(finding.type_id) else Swelling {}
+}
+
+pub fn Lead.is_split(self, is_first: Bool) -> Bool { is_first or @shares is not none }
+
+// How strong a lead is by the finding's own bytes.
+pub fn Lead.own_strength(self, finding: Finding, is_first: Bool) -> (Int, Int) {
+  own = @own(finding, is_first)
+  (@grade(finding, is_first), if finding.is_steady() { own.lasting_gain } else { own.gain })
+}
+
+// How strong it is by the bytes of all types.
 pub fn Lead.strength(self, finding: Finding, is_first: Bool) -> (Int, Int, Int) {
   swelling = @swelling(is_first)
   (Int(@promise(finding, is_first)), swelling.gain, @largest_tree)
 }
 
-pub const max_grade = 3
+// A rough strength, in which differences that may be chance don't count, from the worst to the
+// best. A field that points at one thing after another can seem to gain, so the pointers count too.
+type Grade =
+  | level
+  | has_grown
+  | gains_in_place
+  | in_gaining_field  // It may only have paused, as a rare type does among others.
+  | gains_pointers
+  | climbs
 
-// A rough strength, in which differences that may be chance don't count.
+pub const max_grade = Int(Grade.climbs)
+
+// By the finding's own bytes.
 pub fn Lead.grade(self, finding: Finding, is_first: Bool) -> Int {
-  match @promise(finding, is_first) {
-    :steady | :gaining => max_grade
-    :doubtful => 2
-    :stopped => Int(@swelling(is_first).gain > 0)
+  Int(@grade_by(@own(finding, is_first), finding))
+}
+
+// By those or by the bytes of all types, whichever is better.
+pub fn Lead.full_grade(self, finding: Finding, is_first: Bool) -> Int {
+  max(@grade(finding, is_first), Int(@grade_by(@swelling(is_first), finding)))
+}
+
+fn Lead.grade_by(self, bytes: Swelling, finding: Finding) -> Grade {
+  if bytes.is_steady { return :climbs }
+  if finding.is_steady() {
+    if bytes.is_climbing and (@pointers.is_gaining or @changes_in_place > 1) { return :climbs }
+    if bytes.is_gaining and @pointers.is_gaining { return :gains_pointers }
+    if bytes.has_grown and @field_pointers.is_gaining { return :in_gaining_field }
+    if bytes.is_gaining and @changes_in_place > 0 { return :gains_in_place }
   }
+
+  if bytes.gain > 0 or bytes.has_grown { :has_grown } else { :level }
 }
 
 // How well a lead accounts for a leak that's still going on, from the worst to the best.
@@ -198,11 +268,27 @@ pub fn Lead.promise(self, finding: Finding, is_first: Bool) -> Promise {
   if @field_pointers.is_gaining and swelling.gain > 0 { :doubtful } else { :stopped }
 }
 
-// A chain's first step has to point at the growing objects themselves.
 fn Lead.swelling(self, is_first: Bool) -> Swelling {
   if is_first { @direct } else { @deep }
 }
 
 pub fn Lead.is_loop_to_take(self, finding: Finding, is_first: Bool) -> Bool {
-  @is_loop and (@is_growing(finding) or @swelling(is_first).is_steady)
+  @is_loop
+    and (@is_growing(finding) or @swelling(is_first).is_steady)
+    and @own(finding, is_first).may_explain(finding)
+}
+
+// Bytes that have leveled off can't explain a type that's still growing.
+pub fn Swelling.may_explain(self, finding: Finding) -> Bool {
+  @is_gaining or (@has_grown and not finding.is_steady())
+}
+
+// Whether it's worth a mention beside a chain: steady growth hangs from it, and the finding's own
+// type is known to grow there.
+pub fn Lead.is_rival(self, finding: Finding) -> Bool {
+  is_direct = @shares is none
+  if is_direct and @edge.link.target != finding.type_id { return false }
+  own = @own(finding, is_direct)
+  grows = if finding.is_steady() { own.is_climbing } else { own.has_grown }
+  own.is_steady or (grows and @deep.is_steady)
 }

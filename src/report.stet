@@ -33,7 +33,7 @@ pub fn findings_text(schema: Schema, history: History, findings: [Finding]) -> T
 
   // Each finding is printed once, and under STEADY LEAKS just if that's its verdict.
   claim if history.collections >= 6 {
-    if Leads.new(schema, history) returns leads {
+    if Leads.new(schema, history, findings) returns leads {
       leaks = findings.filter(finding => finding.trend.verdict == :steady)
       others = findings.filter(finding => finding.trend.verdict != :steady)
       result.bytes
@@ -50,7 +50,7 @@ pub fn findings_text(schema: Schema, history: History, findings: [Finding]) -> T
     return "{text}. It takes at least {growth.min_collections} to judge growth.\n"
   }
 
-  leads = Leads.new(schema, history)
+  leads = Leads.new(schema, history, findings)
   leaks = findings.filter(finding => finding.is_steady())
   others = findings.filter(finding => not finding.is_steady())
   text.add(if leaks.is_empty() { ".\n\nNo steady leaks.\n" } else { ".\n\nSTEADY LEAKS\n" })

@@ -7,9 +7,9 @@ import ./nesting { Level, Placement }
 import ./schema { FieldId, Schema, TypeId }
 import ./type_set { TypeSet, bit_of, block_of, has_bit }
 
-// A tree of many types has a great many loops, each with most of those types below it. Splitting
-// their bytes by type would take as long as all the rest of a collection.
-const max_loop_types = 16
+// A tree of many types has a great many loops from one type to another, each with most of those
+// types below it. Splitting their bytes by type would take as long as all the rest of a collection.
+const max_loop_types = 8
 
 // A field that points at objects of one type.
 pub data Link { field: FieldId, target: TypeId }
@@ -244,8 +244,9 @@ fn total_edges(
     if span.count > tally.fullest.count { tally.fullest = span }
   }
 
-  found = holdings(reached, edge_numbers, tallies.map(tally => tally.fullest))
-  shares = edge_shares(edges, found, reached, edge_numbers, type_count)
+  fullest = tallies.map(tally => tally.fullest)
+  found = holdings(reached, edge_numbers, fullest)
+  shares = edge_shares(edges, found, fullest, reached, edge_numbers, type_count)
   note_holdings(edit edges, found, shares)
   edges
 }
@@ -253,14 +254,19 @@ fn total_edges(
 fn edge_shares(
   edges: Map<Edge, EdgeTotal>,
   found: [Holding],
+  fullest: [Span],
   reached: [Reached],
   edge_numbers: [u32],
   type_count: Size,
 ) -> List<List<Share>> {
   is_wanted = List.filled_by(edges.size, number => {
     total = edges.value_at(number)
+    example = reached[fullest[number].first]
+    is_mixed_loop = total.is_loop
+      and example.parent is some(parent)
+      and reached[parent].type_id != example.type_id
     total.most_pointers > 0
-      and (not total.is_loop or found[number].all.least_size() <= max_loop_types)
+      and not (is_mixed_loop and found[number].all.least_size() > max_loop_types)
   })
 
   var shares = breakdown.by_type(reached, edge_numbers, is_wanted, type_count)

@@ -130,11 +130,11 @@ test "an edge has just the types that are below it" (choices: List<(u8, u8)>) {
   }
 }
 
-test "a loop's bytes are split by type unless more than 16 types are below it" {
-  types = each(16, 17)
+test "a loop from one type to another isn't split by type if more than 8 types are below it" {
+  (owner, types, is_split) = each((20, 8, true), (20, 9, false), (0, 9, true))
   items = List.filled_by(types - 1, i => reached(i + 1, 8, 2, 1))
   placements = List.filled_by(types + 1, i => Placement { is_loop: i == 1 })
-  summary = summarize([reached(0, 8, 0, none), reached(0, 8, 1, 0)][..] + items, placements, types)
-  expect summary.edges[edge(1, 0)].shares.size == if types == 16 { 16 } else { 0 }
-  expect summary.edges[edge(0, 0)].shares.size == types
+  summary = summarize([reached(owner, 8, 0, none), reached(0, 8, 1, 0)][..] + items, placements, 21)
+  expect summary.edges[edge(1, 0)].shares.size == if is_split { types } else { 0 }
+  expect summary.edges[edge(0, owner)].shares.sum(share => share.bytes) == summary.live_bytes
 }
