@@ -1023,3 +1023,27 @@ test "whatever else containers hold or leak, a type is blamed where it gains mos
     expect_rightly_blamed(service, report, type_number)
   }
 }
+
+const sessions_with_maps = """
+  type App log sessions, type List items[], type Session attributes, type HashMap table
+  type Buckets slots[], type Entry key value, type String, type Text, type User
+  new 1 App 16, root app 1, new 2 List 32, set 1 sessions 2
+  new 3 HashMap 48, new 4 Buckets 256, set 3 table 4
+  """
+
+test "each session's small map isn't blamed for its User because another map leaks Texts" {
+  holder = each("set 1 log 3", "new 5 Session 8, set 2 items[0] 5, set 5 attributes 3")
+  report = report_after("{sessions_with_maps}, {holder}, {add_entry(4, 50, "User 40")}", i => {
+    "{add_entry(4, 60 + i, "Text 100")}, new 1{i} Session 8, set 2 items[{i}] 1{i},"
+      + "new 2{i} HashMap 48, set 1{i} attributes 2{i}, new 3{i} Buckets 16, set 2{i} table 3{i},"
+      + add_entry(30 + i, 70 + i, "User 40")
+  })
+
+  expect chain_in(report, "User")[2..] == [
+    "HashMap.table growing",
+    "Session.attributes growing",
+    "List.items[] growing",
+    "App.sessions CONTAINER: the List here",
+    "root app",
+  ]
+}
