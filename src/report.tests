@@ -4,7 +4,7 @@ import ./model { Model }
 import ./nest { Kind, Layer, Nest }
 import ./queries { Queries, Shape, Store }
 import ./replay { Replay }
-import ./services { Service }
+import ./services { Crowd, Service }
 
 // The report on a trace whose lines are separated by commas or newlines.
 fn report_of(trace: Str) -> Text {
@@ -1046,4 +1046,18 @@ test "each session's small map isn't blamed for its User because another map lea
     "App.sessions CONTAINER: the List here",
     "root app",
   ]
+}
+
+test "a container inside a growing list is blamed for a type just if that type grows in one" (
+  crowd: Crowd,
+) {
+  chain = chain_in(report_of(crowd.trace()), "User")
+  container = chain.find_where(line => line.contains("CONTAINER")) else panic("it has one")
+  session = chain.find_where(line => line.starts_with("Session.content"))
+    else panic("most Users are in sessions")
+  if crowd.is_in_session and crowd.gains_users {
+    expect container <= session
+  } else {
+    expect chain[container].starts_with("App.f0")
+  }
 }

@@ -46,16 +46,19 @@ pub fn Container.gain(self, type_number: Int) -> Int {
 
 type Builder { rng: random.Rng, lines: List<Text>, last_id: Int = 0 }
 
-pub fn Service.trace(self, seed: u64) -> Text {
-  var builder = Builder {
+fn Builder.new(seed: u64) -> Builder {
+  Builder {
     rng: random.new(seed),
     lines: [
       "type App f0 f1 f2 f3, type List items[], type Linked head, type Node next item",
-      "type HashMap table, type Buckets slots[], type Entry value",
+      "type HashMap table, type Buckets slots[], type Entry value, type Session content",
       type_names.map(name => "type {name}").join(","),
     ],
   }
+}
 
+pub fn Service.trace(self, seed: u64) -> Text {
+  var builder = Builder.new(seed)
   app = builder.attach("root app", "App")
   var ends = List.filled_by(@containers.size, number => {
     builder.container(@containers[number].kind, "set {app} f{number}")
@@ -115,4 +118,37 @@ fn Builder.new_place(edit self, kind: Kind, edit end: Int) -> Text {
       "set {end} item"
     }
   }
+}
+
+// App.f0 is a list that gains a Session at each collection, each with a small container that has one
+// User. One more container of that kind gains a Text at each. It's in App.f1, or an old Session.
+pub data Crowd { kind: Kind, is_in_session: Bool, old_users: Few, gains_users: Bool, count: Count }
+
+type Few = Int where 0 <= it <= 20
+type Count = Int where 6 <= it <= 40
+
+pub fn Crowd.trace(self) -> Text {
+  var builder = Builder.new(0)
+  app = builder.attach("root app", "App")
+  var sessions = builder.container(:list, "set {app} f0")
+  place = if @is_in_session { builder.new_session(edit sessions) } else { "set {app} f1" }
+  var pile = builder.container(@kind, place)
+  for _ in 0..@old_users { builder.add(@kind, edit pile, "User", 40) }
+  for _ in 0..@count {
+    builder.add(@kind, edit pile, "Text", 100)
+    if @gains_users { builder.add(@kind, edit pile, "User", 10) }
+    var small = builder.container(@kind, builder.new_session(edit sessions))
+    builder.add(@kind, edit small, "User", 40)
+    builder.lines.push("gc")
+  }
+
+  builder.lines.join("\n")
+}
+
+fn Builder.new_session(edit self, edit sessions: Int) -> Text {
+  "set {@attach(@new_place(:list, edit sessions), "Session")} content"
+}
+
+fn Builder.add(edit self, kind: Kind, edit end: Int, type_name: Str, bytes: Int) {
+  _ = @attach(@new_place(kind, edit end), type_name, bytes)
 }
