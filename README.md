@@ -72,7 +72,7 @@ When an inner and an outer container both grow steadily, the inner one is named.
 A linked list or a tree is one container, and its repeating fields are shown once around. Small summaries can't always settle the path, so there are limits:
 
 - **Nesting or a tree?** A field that has only ever pointed at its own type is taken for a list's or a tree's, unless that type is nothing but an array. So are two plain fields of one type that have each pointed at more than 8 types, where they lead to another such type. Other fields that repeat are taken for nesting until they go more than 9 deep, or reach 3 deep and later go deeper. So a short list of that kind is shown in full, and ten lists directly inside one another are shown as a tree. Containers that each have a holder of a different type, such as a Tenant and a Session, can nest to any depth.
-- **Neighbors share their counts.** Containers of one type in the same level are counted together, so if several things grow at once, a chain is the likeliest path and not a certain one. A container that grows inside another that grows is named only while it's the fullest of those neighbors.
+- **Neighbors share their counts.** Containers of one type in the same level are counted together, so if several things grow at once, a chain is the likeliest path and not a certain one. A container that grows inside another that grows is named only while it's the fullest of those neighbors, and only for the types that grow in it.
 - **A passing pointer,** such as a root that's on a session for one collection, lifts what's below it to an outer level. Growth that no level then shows by itself is put down to the innermost. In a short trace, the lift can also make the container around it seem to grow, and that one is named.
 
 ## Leaks of many types

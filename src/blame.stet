@@ -21,7 +21,7 @@ pub fn container_position(path: [Lead], finding: Finding) -> Int? {
 
   var container: Int? = none, is_in_growth = false
   for position, lead in reverse path {
-    match role(lead, path.get(position - 1), finding) {
+    match role(lead, path.get(position - 1), path[position..], finding) {
       :holds_pile => {
         container = position
         is_in_growth = true
@@ -39,13 +39,19 @@ pub fn container_position(path: [Lead], finding: Finding) -> Int? {
   container
 }
 
-// `inner` is the step before, which is a field of what `lead` points at.
-fn role(lead: Lead, inner: read Lead?, finding: Finding) -> Role {
+// `inner` is the step before, which is a field of what `lead` points at. `outward` is the path from
+// `lead` on.
+fn role(lead: Lead, inner: read Lead?, outward: [Lead], finding: Finding) -> Role {
   if only_joins_nodes(lead, inner) {
     return if lead.is_growing(finding) or lead.pointers.has_risen { :multiplies } else { :passes }
   }
 
-  if inner is some(field) and holds_pile(lead, field, finding) { return :holds_pile }
+  if inner is some(field)
+      and holds_pile(lead, field, finding)
+      and not is_elsewhere(field, outward) {
+    return :holds_pile
+  }
+
   if lead.is_growing(finding) { return :multiplies }
 
   changes = lead.changes_in_place >= min_changes
@@ -71,7 +77,7 @@ fn only_joins_nodes(lead: Lead, inner: read Lead?) -> Bool {
 }
 
 fn holds_pile(lead: Lead, inner: Lead, finding: Finding) -> Bool {
-  if not inner.fullest.types_below.may_have(finding.type_id) { return false }
+  if not inner.piles_up(finding) { return false }
   if inner.is_loop and lead.is_loop { return false }
 
   // An array's elements may be of many types, none of which gains steadily by itself.
@@ -83,4 +89,12 @@ fn holds_pile(lead: Lead, inner: Lead, finding: Finding) -> Bool {
 
   // Of a mixed tree's many links, some will be in ever larger trees by chance.
   inner.kind != :strand or lead.largest_tree_growth == :steady
+}
+
+// The fullest container of a level can't be on a path that has nothing as large below it. But a
+// lesser one may be, if something there keeps growing.
+fn is_elsewhere(inner: Lead, outward: [Lead]) -> Bool {
+  outward.any(lead => {
+    lead.largest_tree_growth != :steady and lead.largest_tree < inner.fullest_bytes
+  })
 }

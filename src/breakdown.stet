@@ -11,25 +11,32 @@ const max_open_lots = 4096
 
 pub data Share { type_id: TypeId, bytes: Int }
 
+// An edge's shares, in the order of their types: below all of its pointers, and below those in its
+// fullest container.
+pub data Split { all: List<Share> = [], fullest: List<Share> = [] }
+
+// An edge to split, and the positions in the marking of its fullest container's elements, if any.
+pub data Wanted { first: Int = 0, last: Int = -1 }
+
 // A way down from a root, as its last edge and the way to that. No edge is in it twice, so all of a
 // linked list has one way. The first is the empty way, where the roots are.
-type Way { edge: u32 = 0, above: u32 = 0, length: u32 = 0 }
+type Way { edge: u32 = 0, above: u32 = 0, length: u8 = 0, is_in_fullest: Bool = false }
 
 // `latest` has the way that last ended in each edge.
-type Ways { ways: List<Way> = [Way {}], latest: List<u32>, is_split: List<Bool> }
+type Ways { ways: List<Way> = [Way {}], latest: List<u32>, wanted: List<Wanted?> }
 
 // The bytes of some objects that have the same type and the same way.
 type Lot { type_id: TypeId = TypeId(0), way: u32 = 0, bytes: Int = 0 }
 
-// Returns each edge's shares in the order of their types. It has none if it isn't wanted, or is too
-// deep. `edge_numbers` has the edge of each object.
+// Returns each edge's split, which is empty if it isn't wanted, or is too deep. `edge_numbers` has
+// the edge of each object.
 pub fn by_type(
   reached: [Reached],
   edge_numbers: [u32],
-  is_wanted: [Bool],
+  wanted: [Wanted?],
   type_count: Size,
-) -> List<List<Share>> {
-  var ways = Ways { latest: List.filled(is_wanted.size, u32(0)), is_split: is_wanted }
+) -> List<Split> {
+  var ways = Ways { latest: List.filled(wanted.size, u32(0)), wanted }
   var way_of = List.filled(reached.size, u32(0))
 
   // Most heaps have few lots, so each stays open until another needs its slot.
@@ -38,7 +45,10 @@ pub fn by_type(
   for position, each in reached {
     var way = if each.parent is some(parent) { way_of[parent] } else { 0 }
     edge = edge_numbers[position]
-    if ways.is_split[edge] { way = ways.extend(way, edge) }
+    if ways.wanted[edge] is some(fullest) {
+      way = ways.extend(way, edge, fullest.first <= position <= fullest.last)
+    }
+
     way_of[position] = way
 
     edit lot = open[(Int(way) * type_count + Int(each.type_id)) & (open.size - 1)]
@@ -55,9 +65,12 @@ pub fn by_type(
 
 // The way that goes on from `above` by an edge. The marking keeps a container's elements together,
 // so it's usually the same as last time, and otherwise a repeat does no harm.
-inline fn Ways.extend(edit self, above: u32, edge: u32) -> u32 {
+inline fn Ways.extend(edit self, above: u32, edge: u32, is_in_fullest: Bool) -> u32 {
   latest = @latest[edge]
-  if latest != 0 and @ways[latest].above == above { return latest }
+  if latest != 0 and @ways[latest].above == above and @ways[latest].is_in_fullest == is_in_fullest {
+    return latest
+  }
+
   var at = above
   while at != 0 {
     if @ways[at].edge == edge { return above }
@@ -65,39 +78,46 @@ inline fn Ways.extend(edit self, above: u32, edge: u32) -> u32 {
   }
 
   if @ways[above].length == max_edges {
-    @is_split[edge] = false
+    @wanted[edge] = none
     return above
   }
 
   @latest[edge] = u32(@ways.size)
-  @ways.push(Way { edge, above, length: @ways[above].length + 1 })
+  @ways.push(Way { edge, above, length: @ways[above].length + 1, is_in_fullest })
   @latest[edge]
 }
 
-fn Ways.add_up(self, take lots: List<Lot>) -> List<List<Share>> {
-  var shares = List.filled(@is_split.size, List<Share>())
-  var sums = List.filled(@is_split.size, 0), touched = List<u32>()
+type Sum { all: Int = 0, fullest: Int = 0 }
+
+fn Ways.add_up(self, take lots: List<Lot>) -> List<Split> {
+  var splits = List.filled(@wanted.size, Split {})
+  var sums = List.filled(@wanted.size, Sum {}), touched = List<u32>()
   lots.sort_by_int(lot => Int(lot.type_id))
   for of_type in lots.chunks_by(lot => lot.type_id) {
     for lot in of_type {
       var at = lot.way
       while at != 0 {
         way = @ways[at]
-        if sums[way.edge] == 0 { touched.push(way.edge) }
-        sums[way.edge] += lot.bytes
+        edit sum = sums[way.edge]
+        if sum.all == 0 { touched.push(way.edge) }
+        sum.all += lot.bytes
+        if way.is_in_fullest { sum.fullest += lot.bytes }
         at = way.above
       }
     }
 
+    type_id = of_type[0].type_id
     for edge in touched {
-      bytes = replace(edit sums[edge], 0)
-      if @is_split[edge] {
-        shares[edge].push(Share { type_id: of_type[0].type_id, bytes })
+      sum = replace(edit sums[edge], Sum {})
+      if @wanted[edge] is none { continue }
+      splits[edge].all.push(Share { type_id, bytes: sum.all })
+      if sum.fullest > 0 {
+        splits[edge].fullest.push(Share { type_id, bytes: sum.fullest })
       }
     }
 
     touched.clear()
   }
 
-  shares
+  splits
 }

@@ -1,5 +1,6 @@
 // All that's kept from one collection to the next: a few numbers for each type and each edge,
 // and the changes in each type's bytes below an edge.
+import ./breakdown { Share }
 import ./growth { Trend, Verdict }
 import ./nesting { Level }
 import ./schema { FieldId, TypeId }
@@ -15,11 +16,14 @@ pub fn Series.list(self) -> List<Int> { List.filled(@leading_zeros, 0) + @amount
 
 spec fn Series.at(self, collection: Int) -> Int { @amounts.get(collection - @leading_zeros) else 0 }
 
+// Which of an edge's pointers a share is below: all of them, or those in its fullest container.
+pub type Part = all | fullest
+
 pub type History {
   pub readonly collections: Size = 0,
   pub readonly latest: Summary = Summary { live_bytes: 0, bytes_by_type: [], edges: Map() },
   edges: Map<Edge, Track> = Map(),
-  shares: Map<Edge, ShareTrack> = Map(),
+  shares: Map<(Edge, Part), ShareTrack> = Map(),
   bytes_by_type: Map<TypeId, Series> = Map(),
   reshuffles: Set<Int> = Set(),  // The collections at which objects may have changed levels.
   pub readonly totals: ProofOnly<List<List<Int>>> = proof_only([]),  // By collection, then type.
@@ -110,14 +114,24 @@ pub fn History.record(edit self, take summary: Summary) {
       @edges[edge] = Track.new(@collections, sample)
     }
 
-    if total.shares.is_empty() { continue }
-    @shares.get_or_insert_by(edge, () => ShareTrack.new()).add(@collections, total.shares)
+    add_shares(edit @shares, (edge, :all), @collections, total.shares)
+    add_shares(edit @shares, (edge, :fullest), @collections, total.fullest.shares)
   }
 
   if summary.loops_learned != @latest.loops_learned { @reshuffles.add(@collections) }
   @totals = proof_only(@totals + [summary.bytes_by_type])
   @latest = summary
   @collections += 1
+}
+
+fn add_shares(
+  edit tracks: Map<(Edge, Part), ShareTrack>,
+  key: (Edge, Part),
+  collection: Size,
+  shares: [Share],
+) {
+  if shares.is_empty() { return }
+  tracks.get_or_insert_by(key, () => ShareTrack.new()).add(collection, shares)
 }
 
 pub spec fn History.is_live(self, type_id: TypeId) -> Bool {
@@ -191,12 +205,17 @@ pub fn History.trends(
 
 // How each wanted type's bytes have grown below each edge that has a share of it in the latest
 // summary.
-pub fn History.each_share_trend(self, wanted: Set<TypeId>, visit: fn(Edge, TypeId, Trend)) {
+pub fn History.each_share_trend(
+  self,
+  part: Part,
+  wanted: Set<TypeId>,
+  visit: fn(Edge, TypeId, Trend),
+) {
   for _, edges in @edges.keys().group_by(edge => edge.link) {
     if not edges.any(edge => @latest.edges.has(edge)) { continue }
     var by_type = Map<TypeId, Map<Edge, List<Change>>>()
     for edge in edges {
-      track = @shares.get(edge) else continue
+      track = @shares.get((edge, part)) else continue
       for (type_id, changes) in take track.changes(wanted).into_list() {
         by_type.get_or_insert(type_id, Map())[edge] = changes
       }

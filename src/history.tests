@@ -1,5 +1,4 @@
 import sim
-import ./breakdown { Share }
 import ./queries { Queries, Shape, Store }
 import ./replay { Replay }
 import ./summary { EdgeTotal, Link }
@@ -71,7 +70,7 @@ fn share_verdicts(rows: [[[Int; 2]; 2]]) -> Map<(Level, Int), Verdict> {
   }
 
   var verdicts = Map<(Level, Int), Verdict>()
-  history.each_share_trend(Set.of([TypeId(0), TypeId(1)]), (edge, type_id, trend) => {
+  history.each_share_trend(:all, Set.of([TypeId(0), TypeId(1)]), (edge, type_id, trend) => {
     verdicts[(edge.level, Int(type_id))] = trend.verdict
   })
 

@@ -1,6 +1,6 @@
 // What the history shows about each edge of the last collection's graph.
 import ./growth { Trend, Verdict }
-import ./history { Finding, History, Source }
+import ./history { Finding, History, Part, Source }
 import ./nesting { Level }
 import ./schema { Schema, TypeId }
 import ./summary { Contents, Edge, EdgeTotal, Link }
@@ -42,7 +42,9 @@ pub data Lead {
   largest_tree: Int,
   largest_tree_growth: Verdict,
   fullest: Contents,
+  fullest_bytes: Int,  // Of what hangs from it, if that's split by type.
   fullest_growth: Verdict,
+  fullest_shares: Shares?,
   most_pointers: Int,
   most_pointers_growth: Verdict,
 }
@@ -56,6 +58,7 @@ pub type Evidence {
   fullest: Map<Edge, Trend>,
   most_pointers: Map<Edge, Trend>,
   shares: Map<Edge, Shares>,
+  fullest_shares: Map<Edge, Shares>,
   sources: Map<Source, Trend>,
   source_sizes: Map<Source, Int>,
   site_sizes: Map<Site, Int>,
@@ -78,7 +81,8 @@ pub fn Evidence.new(schema: Schema, history: History, findings: [Finding]) -> Ev
     largest_tree: history.trends(sample => sample.largest_tree, max),
     fullest: history.trends(sample => sample.fullest, max),
     most_pointers: history.trends(sample => sample.most_pointers, max),
-    shares: share_swellings(history, findings),
+    shares: share_swellings(history, :all, findings),
+    fullest_shares: share_swellings(history, :fullest, findings),
     sources: history.source_trends(),
     source_sizes,
     site_sizes,
@@ -86,15 +90,20 @@ pub fn Evidence.new(schema: Schema, history: History, findings: [Finding]) -> Ev
   }
 }
 
-fn share_swellings(history: History, findings: [Finding]) -> Map<Edge, Shares> {
+fn share_swellings(history: History, part: Part, findings: [Finding]) -> Map<Edge, Shares> {
   var shares = Map<Edge, Shares>()
   for edge, total in history.latest.edges {
-    if not total.shares.is_empty() { shares[edge] = Frozen.of(Map()) }
+    has_none = if part == :all { total.shares.is_empty() } else { total.fullest.shares.is_empty() }
+    if not has_none { shares[edge] = Frozen.of(Map()) }
   }
 
-  history.each_share_trend(Set.of(findings.map(each => each.type_id)), (edge, type_id, trend) => {
-    shares[edge].edit_value(by_type => by_type.set(type_id, Swelling.of([trend])))
-  })
+  history.each_share_trend(
+    part,
+    Set.of(findings.map(each => each.type_id)),
+    (edge, type_id, trend) => {
+      shares[edge].edit_value(by_type => by_type.set(type_id, Swelling.of([trend])))
+    },
+  )
 
   shares
 }
@@ -152,7 +161,9 @@ pub fn Evidence.lead(self, schema: Schema, history: History, edge: Edge, total: 
     largest_tree: total.largest_tree,
     largest_tree_growth: @largest_tree[edge].verdict,
     fullest: total.fullest,
+    fullest_bytes: total.fullest.shares.sum(share => share.bytes),
     fullest_growth: @fullest[edge].verdict,
+    fullest_shares: @fullest_shares.get(edge),
     most_pointers: total.most_pointers,
     most_pointers_growth: @most_pointers[edge].verdict,
   }
@@ -273,14 +284,16 @@ fn Lead.swelling(self, is_first: Bool) -> Swelling {
 }
 
 pub fn Lead.is_loop_to_take(self, finding: Finding, is_first: Bool) -> Bool {
+  own = @own(finding, is_first)
   @is_loop
     and (@is_growing(finding) or @swelling(is_first).is_steady)
-    and @own(finding, is_first).may_explain(finding)
+    and (own.is_gaining or own.explains(finding))
 }
 
-// Bytes that have leveled off can't explain a type that's still growing.
-pub fn Swelling.may_explain(self, finding: Finding) -> Bool {
-  @is_gaining or (@has_grown and not finding.is_steady())
+// Whether the finding's type grows in the fullest container, as far as the summaries can tell.
+pub fn Lead.piles_up(self, finding: Finding) -> Bool {
+  shares = @fullest_shares else return @fullest.types_below.may_have(finding.type_id)
+  shares.get(finding.type_id) is some(own) and own.explains(finding)
 }
 
 // Whether it's worth a mention beside a chain: steady growth hangs from it, and the finding's own
@@ -289,6 +302,10 @@ pub fn Lead.is_rival(self, finding: Finding) -> Bool {
   is_direct = @shares is none
   if is_direct and @edge.link.target != finding.type_id { return false }
   own = @own(finding, is_direct)
-  grows = if finding.is_steady() { own.is_climbing } else { own.has_grown }
-  own.is_steady or (grows and @deep.is_steady)
+  own.is_steady or (own.explains(finding) and @deep.is_steady)
+}
+
+// Bytes that have stopped climbing can't explain a type that's still growing.
+fn Swelling.explains(self, finding: Finding) -> Bool {
+  if finding.is_steady() { @is_climbing } else { @has_grown }
 }

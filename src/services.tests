@@ -120,8 +120,9 @@ fn Builder.new_place(edit self, kind: Kind, edit end: Int) -> Text {
   }
 }
 
-// App.f0 is a list that gains a Session at each collection, each with a small container that has one
-// User. One more container of that kind gains a Text at each. It's in App.f1, or an old Session.
+// App.f0 is a list that gains a Session at each collection, each with a small container that has
+// one User. One more container of that kind gains a Text at each. It's in App.f1, or an old
+// Session.
 pub data Crowd { kind: Kind, is_in_session: Bool, old_users: Few, gains_users: Bool, count: Count }
 
 type Few = Int where 0 <= it <= 20

@@ -1,7 +1,7 @@
 // Boils one marking pass down to a graph of which types point at which.
 part proofs/summary
 
-import ./breakdown { Share }
+import ./breakdown { Share, Split, Wanted }
 import ./heap { Reached, is_forest }
 import ./nesting { Level, Placement }
 import ./schema { FieldId, Schema, TypeId }
@@ -30,14 +30,18 @@ pub data EdgeTotal {
   all_trees: Int = 0,
   largest_tree: Int = 0,
   types_below: TypeSet = TypeSet {},
-  shares: List<Share> = [],  // Each type's bytes below it, unless it's too deep to have them.
+  shares: List<Share> = [],  // Each type's bytes below it, unless it's too costly to split.
   is_loop: Bool = false,     // It's a repeating field of a linked list or a tree.
   fullest: Contents = Contents {},
   most_pointers: Int = 0,  // In one of the objects that it points at, whatever they point at.
 }
 
 // An edge's pointers in a single container, which is one object, or for a loop one list or tree.
-pub data Contents { count: Int = 0, types_below: TypeSet = TypeSet {} }
+pub data Contents {
+  count: Int = 0,
+  types_below: TypeSet = TypeSet {},
+  shares: List<Share> = [],  // Only if its edge has them, and it has more than one pointer.
+}
 
 pub data LinkTotal { objects: Int = 0, bytes: Int = 0 }
 
@@ -246,40 +250,41 @@ fn total_edges(
 
   fullest = tallies.map(tally => tally.fullest)
   found = holdings(reached, edge_numbers, fullest)
-  shares = edge_shares(edges, found, fullest, reached, edge_numbers, type_count)
-  note_holdings(edit edges, found, shares)
+  splits = split_edges(edges, found, fullest, reached, edge_numbers, type_count)
+  note_holdings(edit edges, found, splits)
   edges
 }
 
-fn edge_shares(
+fn split_edges(
   edges: Map<Edge, EdgeTotal>,
   found: [Holding],
   fullest: [Span],
   reached: [Reached],
   edge_numbers: [u32],
   type_count: Size,
-) -> List<List<Share>> {
-  is_wanted = List.filled_by(edges.size, number => {
+) -> List<Split> {
+  wanted = List<Wanted?>.filled_by(edges.size, number => {
     total = edges.value_at(number)
-    example = reached[fullest[number].first]
+    Span { first, last, count } = fullest[number]
     is_mixed_loop = total.is_loop
-      and example.parent is some(parent)
-      and reached[parent].type_id != example.type_id
-    total.most_pointers > 0
-      and not (is_mixed_loop and found[number].all.least_size() > max_loop_types)
+      and reached[first].parent is some(parent)
+      and reached[parent].type_id != reached[first].type_id
+    if is_mixed_loop and found[number].all.least_size() > max_loop_types { return none }
+    if count > 1 { return Wanted { first, last } }
+    if total.most_pointers > 0 { Wanted {} } else { none }
   })
 
-  var shares = breakdown.by_type(reached, edge_numbers, is_wanted, type_count)
+  var splits = breakdown.by_type(reached, edge_numbers, wanted, type_count)
 
-  // Many objects point at nothing, and an edge that has only those needs no splitting.
-  for number, edit own in shares {
+  // Many objects point at nothing, and an edge that has only those has just their bytes below it.
+  for number, edit split in splits {
     total = edges.value_at(number)
     if total.most_pointers == 0 {
-      own = [Share { type_id: edges.key_at(number).link.target, bytes: total.bytes }]
+      split.all = [Share { type_id: edges.key_at(number).link.target, bytes: total.bytes }]
     }
   }
 
-  shares
+  splits
 }
 
 inline fn add_to_edge(
@@ -378,7 +383,7 @@ fn note_block(
 fn note_holdings(
   edit edges: Map<Edge, EdgeTotal>,
   take found: List<Holding>,
-  take shares: List<List<Share>>,
+  take splits: List<Split>,
 ) {
   claim edges.values().sum(total => total.bytes) == (old edges).values().sum(total => total.bytes)
   claim edges.keys() == (old edges).keys()
@@ -391,6 +396,7 @@ fn note_holdings(
     edit total = edges.value_at(number)
     total.types_below = all
     total.fullest = fullest
-    total.shares = replace(edit shares[number], [])
+    total.shares = replace(edit splits[number].all, [])
+    total.fullest.shares = replace(edit splits[number].fullest, [])
   }
 }

@@ -30,7 +30,7 @@ fn total(
     .filled_by(by_type.size, i => Share { type_id: TypeId(i), bytes: by_type[i] })
     .filter(share => share.bytes > 0)
   types_below = TypeSet { blocks: [u64(shares.sum(share => 1 << Int(share.type_id)))] }
-  fullest = Contents { count: objects, types_below }
+  fullest = Contents { count: objects, types_below, shares: if objects > 1 { shares } else { [] } }
   EdgeTotal { objects, bytes, all_trees, largest_tree, types_below, shares, fullest, most_pointers }
 }
 
@@ -89,8 +89,11 @@ test "the fullest container's pointers are counted apart from the others'" {
   lists = [reached(0, 1, 0, none), reached(0, 1, 0, none)]
   items = [reached(1, 1, 1, 0), reached(2, 1, 1, 0), reached(1, 1, 1, 0), reached(1, 1, 1, 1)]
   summary = summarize_flat(lists[..] + items + [reached(3, 1, 2, 5)], 4)
-  expect summary.edges[edge(1, 1)].fullest
-    == Contents { count: 2, types_below: TypeSet { blocks: [2] } }
+  expect summary.edges[edge(1, 1)].fullest == Contents {
+    count: 2,
+    types_below: TypeSet { blocks: [2] },
+    shares: [Share { type_id: TypeId(1), bytes: 2 }],
+  }
 }
 
 test "an empty heap" {
