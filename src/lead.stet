@@ -20,8 +20,17 @@ pub data Swelling {
   lasting_gain: Int = 0,
 }
 
-// How each reported type's bytes have grown below an edge.
-type Shares = Frozen<Map<TypeId, Swelling>>
+// How each reported type's bytes have grown below an edge, in the order of the types.
+type Shares { by_type: Frozen<List<(TypeId, Swelling)>> }
+
+fn Shares.of_type(self, type_id: TypeId) -> Swelling {
+  at = @by_type.partition_point(((each, _)) => Int(each) < Int(type_id))
+  if @by_type.get(at) is some((found, swelling)) and found == type_id {
+    swelling
+  } else {
+    Swelling {}
+  }
+}
 
 // How a number of pointers has grown.
 pub data Count { verdict: Verdict, is_gaining: Bool, has_risen: Bool }
@@ -91,21 +100,20 @@ pub fn Evidence.new(schema: Schema, history: History, findings: [Finding]) -> Ev
 }
 
 fn share_swellings(history: History, part: Part, findings: [Finding]) -> Map<Edge, Shares> {
-  var shares = Map<Edge, Shares>()
+  var by_edge = Map<Edge, List<(TypeId, Swelling)>>()
   for edge, total in history.latest.edges {
-    has_none = if part == :all { total.shares.is_empty() } else { total.fullest.shares.is_empty() }
-    if not has_none { shares[edge] = Frozen.of(Map()) }
+    shares = if part == :all { total.shares[..] } else { total.fullest.shares[..] }
+    if not shares.is_empty() { by_edge[edge] = [] }
   }
 
-  history.each_share_trend(
-    part,
-    Set.of(findings.map(each => each.type_id)),
-    (edge, type_id, trend) => {
-      shares[edge].edit_value(by_type => by_type.set(type_id, Swelling.of([trend])))
-    },
-  )
+  wanted = Set.of(findings.map(finding => finding.type_id))
+  history.each_share_trend(part, wanted, (edge, type_id, trend) => {
+    by_edge[edge].push((type_id, Swelling.of([trend])))
+  })
 
-  shares
+  Map.of_pairs(by_edge.map((edge, swellings) => {
+    (edge, Shares { by_type: Frozen.of(swellings.sorted_by(((type_id, _)) => Int(type_id))) })
+  }))
 }
 
 // A hash table's slots pause whenever a few entries in a row go onto its buckets' lists. So an
@@ -209,7 +217,7 @@ pub fn Count.explains(self, finding: Finding) -> Bool {
 fn Lead.own(self, finding: Finding, is_first: Bool) -> Swelling {
   if is_first { return @direct }
   shares = @shares else return @deep
-  shares.get(finding.type_id) else Swelling {}
+  shares.of_type(finding.type_id)
 }
 
 pub fn Lead.is_split(self, is_first: Bool) -> Bool { is_first or @shares is not none }
@@ -293,7 +301,7 @@ pub fn Lead.is_loop_to_take(self, finding: Finding, is_first: Bool) -> Bool {
 // Whether the finding's type grows in the fullest container, as far as the summaries can tell.
 pub fn Lead.piles_up(self, finding: Finding) -> Bool {
   shares = @fullest_shares else return @fullest.types_below.may_have(finding.type_id)
-  shares.get(finding.type_id) is some(own) and own.explains(finding)
+  shares.of_type(finding.type_id).explains(finding)
 }
 
 // Whether it's worth a mention beside a chain: steady growth hangs from it, and the finding's own
