@@ -83,6 +83,23 @@ spec fn gains_evenly(series: [Int], rate: Int) -> Bool {
   series.size >= 6 and rate > 0 and every i in 1..series.size { series[i] == series[i - 1] + rate }
 }
 
+// Whether the series is level up to `start`, and gains `rate` at each collection after it.
+spec fn gains_evenly_after(series: [Int], start: Int, rate: Int) -> Bool {
+  0 <= start < series.size and rate > 0 and every i in 1..series.size {
+    series[i] == series[i - 1] + (if i > start { rate } else { 0 })
+  }
+}
+
+spec fn is_past_first_stretch(series: [Int], start: Int) -> Bool {
+  start >= max(series.size / 12, 1)
+}
+
+// Whether it gives just that gain, and that start or a later one that it says may be too late.
+spec fn Onset.is_exact(self, start: Int, rate: Int) -> Bool {
+  @rate.gain == rate * @rate.collections
+    and (@start == start or (@start > start and @may_be_earlier))
+}
+
 pub spec fn has_stopped(series: [Int]) -> Bool {
   is_level_for_last_half(series)
     or (any length: Int { ends_in_longest_pause(series, length) })
@@ -107,6 +124,13 @@ pub fn assess(series: [Int]) -> Trend {
   // An even gain is always called steady, however small it is beside the amount.
   claim every rate: Int {
     if gains_evenly(series, rate) { result.verdict == :steady and result.climb.score == 100 }
+  }
+
+  // A leak that began after a level time isn't made to look older or slower by it.
+  claim every start: Int, rate: Int {
+    if gains_evenly_after(series, start, rate) and result.verdict == :steady {
+      if start == 0 or is_past_first_stretch(series, start) { result.onset.is_exact(start, rate) }
+    }
   }
 
   if series.size < min_collections { return Trend { verdict: :no_growth } }
@@ -152,16 +176,43 @@ fn climbs_unevenly(series: [Int], whole: Climb, pauses: Pauses) -> Bool {
 // A leak began when the amount last left its climb's first floor. Within that first stretch, it may
 // only have been the bottom of a trough, so the leak may be older.
 fn find_onset(series: [Int], climb: Climb) -> Onset {
+  claim every start: Int, rate: Int {
+    if gains_evenly_after(series, start, rate) and series.get(climb.start) == climb.first_floor {
+      if start == 0 or is_past_first_stretch(series, start) { result.is_exact(start, rate) }
+    }
+  }
+
   span = series[climb.start..]
   last_low = span.find_last_where(amount => amount <= climb.first_floor)
     else panic("a floor is one of the amounts")
+  prove every level: Int, rate: Int {
+    if gains_evenly_after(series, level, rate) and series.get(climb.start) == climb.first_floor {
+      climb.start + last_low == max(level, climb.start)
+        and gains_evenly_after(series[climb.start + last_low..], 0, rate)
+    }
+  } by {
+    late_gain_is_a_line(series, level, rate)
+  }
+
   is_early = last_low < stretch(span, 0).size
   start = if is_early and climb.start == 0 { 0 } else { climb.start + last_low }
-  Onset {
-    start,
-    may_be_earlier: is_early and climb.start > 0,
-    rate: Rate.of(stretch_floors(series[start..]), series.size - start),
+  Onset { start, may_be_earlier: is_early and climb.start > 0, rate: rate_of(series[start..]) }
+}
+
+fn rate_of(span: [Int]) -> Rate {
+  claim every rate: Int {
+    if gains_evenly_after(span, 0, rate) { result.gain == rate * result.collections }
   }
+
+  prove every rate: Int {
+    if gains_evenly_after(span, 0, rate) {
+      is_rising(span) and every i in 0..span.size { span[i] == span[0] + rate * i }
+    }
+  } by {
+    late_gain_is_a_line(span, 0, rate)
+  }
+
+  Rate.of(stretch_floors(span), span.size)
 }
 
 fn Rate.of(floors: [Int], span_size: Size) -> Rate {
@@ -177,6 +228,11 @@ fn ends_on_a_new_height(series: [Int], pauses: Pauses) -> Bool {
 }
 
 fn climb_from(series: [Int], start: Size) -> Climb {
+  claim result.start == start
+  claim every level: Int, rate: Int {
+    if gains_evenly_after(series, level, rate) { series.get(start) == result.first_floor }
+  }
+
   claim every rate: Int {
     if start == 0 and gains_evenly(series, rate) {
       result.score == 100 and result.keeps_pace and not result.has_stalled
@@ -184,6 +240,14 @@ fn climb_from(series: [Int], start: Size) -> Climb {
   }
 
   span = series[start..]
+  prove every level: Int, rate: Int {
+    if gains_evenly_after(series, level, rate) {
+      every amount in span { span[0] <= amount }
+    }
+  } by {
+    late_gain_is_a_line(series, level, rate)
+  }
+
   floors = stretch_floors(span)
   steps = floors.size - 1
   gain = floors[steps] - floors[0]
@@ -294,6 +358,9 @@ fn stretch(series: [Int], number: Int) -> [Int] {
 
 fn stretch_floors(series: [Int]) -> List<Int> {
   claim if is_rising(series) { are_first_amounts(result, series) }
+  claim if series.size > 0 and (every amount in series { series[0] <= amount }) {
+    result.first() == series[0]
+  }
 
   List.filled_by(stretch_count(series), number => {
     stretch(series, number).min() else panic("a stretch is never empty")

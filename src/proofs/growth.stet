@@ -58,3 +58,13 @@ proof fn even_gain_has_no_lull(series: [Int], rate: Int, floors: [Int], length: 
   prove floors[steps] - floors[0] <= rate * series.size
   prove series.size <= 4 * steps * length
 }
+
+proof fn late_gain_is_a_line(series: [Int], start: Int, rate: Int) {
+  require gains_evenly_after(series, start, rate)
+  claim every i in 0..series.size { series[i] == series[0] + rate * max(i - start, 0) }
+  claim every later, amount in series {
+    every earlier in 0..later {
+      if later > start { series[earlier] < amount } else { series[earlier] == amount }
+    }
+  }
+}
