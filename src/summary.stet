@@ -123,6 +123,11 @@ type Tree {
 // An edge's pointers in one container, which are those between two positions of the marking.
 type Span { first: Int = 0, last: Int = 0, count: Int = 0 }
 
+// It's one comparison, since the outcome of either bound's alone would be hard to predict.
+inline fn Span.has(self, position: Int) -> Bool {
+  u64.wrap(position - @first) <= u64(@last - @first)
+}
+
 // Counts an edge's pointers in one object after another, going backward. The marking keeps each
 // object's together.
 type Tally { owner: u32? = none, current: Span = Span {}, fullest: Span = Span {} }
@@ -212,6 +217,7 @@ fn total_edges(
   var edges = Map<Edge, EdgeTotal>(), trees = List.filled(reached.size, Tree {})
   var tallies = List<Tally>()  // In the same order as the edges.
   var edge_numbers = List.filled(reached.size, u32(0))
+  var guesses = List.filled(min(1 << reached.size.bit_width(), max_guesses), u32(0))
 
   // Children come after their parents, so going backward finishes each tree before it's needed.
   for position, each in reverse reached {
@@ -235,7 +241,9 @@ fn total_edges(
 
     edge = Edge { link: Link.to(each), owner_level: owner.level, level: placement.level }
     prove edge == edge_of(reached, placements, position)
-    number = add_to_edge(edit edges, edge, each, tree, placement, owner)
+    edit guess = guesses[guess_slot(edge, type_count) & (guesses.size - 1)]
+    number = add_to_edge(edit edges, edge, guess, each, tree, placement, owner)
+    guess = u32(number)
     edge_numbers[position] = u32(number)
     if number == tallies.size { tallies.push(Tally {}) }
     edit tally = tallies[number]
@@ -287,9 +295,19 @@ fn split_edges(
   splits
 }
 
+// Looking up each object's edge in the map would be a fifth of a collection's work. So its number
+// is first guessed to be that of the last edge with the same slot.
+const max_guesses = 1 << 14
+
+inline fn guess_slot(edge: Edge, type_count: Size) -> Int {
+  row = u32(Int(edge.link.field)) +% 101 *% edge.level +% 37 *% edge.owner_level
+  Int(row *% u32.wrap(type_count) +% u32(Int(edge.link.target)))
+}
+
 inline fn add_to_edge(
   edit edges: Map<Edge, EdgeTotal>,
   edge: Edge,
+  guess: u32,
   each: Reached,
   tree: Tree,
   placement: Placement,
@@ -302,7 +320,8 @@ inline fn add_to_edge(
   claim edges.size >= (old edges).size
   claim every at in 0..(old edges).size { edges.key_at(at) == (old edges).key_at(at) }
 
-  number = edges.position_or_insert(edge, EdgeTotal {})
+  is_guessed = guess < edges.size and edges.key_at(guess) == edge
+  number = if is_guessed { Int(guess) } else { edges.position_or_insert(edge, EdgeTotal {}) }
   edit total = edges.value_at(number)
   total.objects += 1
   total.bytes += each.bytes
@@ -374,9 +393,7 @@ fn note_block(
     if each.parent is some(parent) { below[parent] |= bits }
     number = edge_numbers[position]
     found[number].all.add_block(block, bits)
-    if fullest[number].first <= position <= fullest[number].last {
-      found[number].fullest.types_below.add_block(block, bits)
-    }
+    if fullest[number].has(position) { found[number].fullest.types_below.add_block(block, bits) }
   }
 }
 
