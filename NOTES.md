@@ -1,10 +1,8 @@
 # Notes
 
 ## Open questions
-- **What if the only way through gaining fields is longer than the heap is deep?** The ticket asks for both. The depth wins, so a shortened chain may take a field that has leveled off. It keeps its end, and so its holder.
-- **Should one large step in a type hide its leak?** It does. Take 100 bytes at each of 1,000 collections. If a megabyte of that type is added at collection 700, it's "not steady", and if one is freed there, it isn't listed. Both exit with 0. The alternative is to judge what follows the step by itself, at the risk of more false alarms.
-- **How late may a leak begin?** One that runs for the last 300 of 1,000 collections, or the last 12 of 23, is "not steady", since only the whole trace and its second half are judged. Shorter endings could be too, but a cache that's still filling looks the same.
-- **How level is level?** README.md's rule for a lull decides. It clears a full cache that jitters or drains, and moves up to 6 in 100 leaks that come in sparse random bursts to the second section. Clearing noisier caches, or sooner, would move more.
+- **Does "gains most" mean the most bytes, or the fastest pace?** It's taken as bytes. A container that has leaked 50 a collection for 100 collections is blamed before one that has leaked 100 for the last 40, which is a `see also`. Going by pace would match the order of STEADY LEAKS.
+- **Is twice the time too much for some caches of mixed trees?** Trees of 40 types that hold their operands in arrays take that, with half as much memory again, and trees of 3 types take half as long again. Splitting fewer of their fields by type would be quicker, but ordinary nested containers look the same, and could then be blamed for another type's leak.
 
 ## Rules that must always hold
 1. The totals by type add up exactly to the live bytes at each collection.
@@ -32,6 +30,7 @@
 - A field counts as still gaining if it has just reached a new height, even by its first pointer. A field that can only ever have one pointer, such as a root, counts only if what hangs from it grows.
 - Inside the container, a field is marked `growing` if its pointers to all types together have grown. A rare field there may have no mark.
 - What a type gains below a field is its floor's rise over the whole trace. For a steady leak, that counts for no more than it would have been at the second half's pace, so a warm-up doesn't count.
+- A type's bytes below a field are still gaining unevenly if their floor tops all those of the first half, and either keeps pace with no longest lull, or the bytes are at a new height. That's as good as steady when a chain chooses, but makes a `see also` only if the bytes of all types there are steady.
 - Chains in the second section go by their own type's bytes too, and there a `see also` may name a field below which the type has leveled off.
 - If a type grows in several levels, its chain starts in the one that gained most, or the innermost of equals. For a steady leak, one that's still gaining comes first.
 - From the container on, a field of an outer level is marked `growing` only if it grows steadily, and no other container of that level shares its count.

@@ -50,12 +50,19 @@ A busy service rises and falls, but only a leak keeps lifting the bottom of the 
 
 A steady leak's heading says when it began, and how fast it has gained since. Its *start* is the last collection, in the span that was judged steady, at which its total was at or below that span's first floor. A start within the trace's first stretch counts as collection 1. If only the second half is steady, and the start is within that half's first stretch, the leak may be older, and the heading says `from collection 51 or earlier`. The rate comes from cutting the collections from the start on into stretches, and comparing the first floor with the last. The fastest leak is listed first, and a rate that rounds to 0.00 reads `under 0.01`.
 
-It takes 6 collections to get a verdict, and a dozen or more of the service's own cycles to see a small leak beneath them. A cache that's full but not level to the byte may be taken for a leak until its lull is that long. If it swings by more than about 2% of its rise, that takes a quarter of the trace.
+It takes 6 collections to get a verdict, and a dozen or more of the service's own cycles to see a small leak beneath them. A cache that's full but not level to the byte may be taken for a leak until its lull is that long. If it swings by more than about 2% of its rise, that takes a quarter of the trace. The rule for a lull also moves up to 6 in 100 leaks that come in sparse random bursts to the second section.
+
+A type's totals can't show every leak. These two exit with 0:
+
+- **One large step can hide a leak,** since it looks like a cache that's loaded or flushed. Take 100 bytes at each of 1,000 collections. If a megabyte of that type is added at collection 700, it's listed as not steady, and if one is freed there, it isn't listed.
+- **So can a late beginning.** Only the whole trace and its second half are judged, so a leak in just the last 300 of 1,000 collections, or the last 12 of 23, is listed as not steady.
 
 ## Several leaks at once
 A summary has the bytes of each type below each field. Where several fields are still gaining, a chain takes the one below which its own type gains most. Other types' growth doesn't count, and nor does a stock of the type that stays level. Between equals, it takes the one below which all types together gain most.
 
 To keep summaries small, two kinds of field aren't split by type: one that comes after 32 different links on the way from a root, and one that loops from one type to another in a list or a tree, and has more than 8 types below it. **Such a field is weighed by all the bytes below it,** so a chain may follow another type's leak there. It's a `see also` only for the type that it points at.
+
+Gains are read from floors, so in a dozen collections or so, a leak that comes in bursts may lose to a somewhat smaller one, and a stock that swings may be a `see also` by chance.
 
 ## Containers inside containers
 A summary counts a container apart from those of its type that it sits inside: on the way down from a root, a new *level* begins wherever a type comes up again. So a chain shows each field on the way, even twice:
@@ -78,7 +85,7 @@ A linked list or a tree is one container, and its repeating fields are shown onc
 ## Leaks of many types
 A container may hold any mix of types and fields, such as a cache of parsed queries, where most links are too rare to show a trend. So a step inside something that multiplies is blamed only if it shows growth of its own: it points at one container that keeps gaining elements, or what hangs from it keeps changing while its pointers stay as many. A chain is never longer than the deepest object of its type is from a root. The limits are:
 
-- **A chain through such trees is a sample.** Each link is real and joins the next, but no one object need have that whole path. If it has to be shortened, it may take a field that has leveled off.
+- **A chain through such trees is a sample.** Each link is real and joins the next, but no one object need have that whole path. If it has to be shortened, it may take a field that has leveled off, since the heap's depth wins over a longer way through gaining fields.
 - **Something that's added once** to an element of a growing container is put down to that container.
 - **A list or a tree of mixed types** is known for one container once its types lead back to one another. Until then, a node in it may be blamed.
 - **Past 4,096 declared types,** those that are 4,096 apart look alike from above. If two of them grow, a chain may lead to the other's container.
@@ -92,6 +99,7 @@ The proofs begin with a line as the parser has read it, and end with the report'
 - **A type is judged by its own totals,** at every collection and in order. It's a finding just when it has bytes at the last one, and the scoring says that those totals have grown.
 - **One rise is never a leak.** A type isn't called steady if it rises once, in a jump or over consecutive collections, and then stays level to the byte. Nor is one that's level for the last half of the trace, whatever came before, or that ends in a level run that's longer than every other.
 - **An even gain always is.** A type that gains the same amount from each collection to the next, in a trace of 6 or more, is called steady with a score of 100.
+- **A late leak keeps its true pace.** If a type is level, then gains evenly, and is called steady, the rate that's worked out is exactly that gain. Its start is the last level collection, or a later one that's marked as "or earlier". This leaves out a start after collection 1 but within the trace's first stretch. Printing them is only tested.
 - **The report follows the verdicts.** With 6 collections or more, it has each finding once, under STEADY LEAKS just if it's steady. After a report, the exit code is 1 if there's such a finding, and otherwise 0. Once a line has been refused, there's no report, and the code is 2.
 - **Links are real.** Every link in a summary was a pointer in a root or a live object at that collection. Every link in a chain is in the last summary, and they run unbroken from the type to a root, with no jump between levels.
 - **There's always a chain.** For any live type, the search and the shortening come to an end, and can't crash. The chain is no longer than the depth that the summary gives that type.
@@ -102,10 +110,12 @@ The proofs begin with a line as the parser has read it, and end with the report'
 - That uneven leaks are found: late ones, batched ones, and those under noise or a sawtooth. Also that noise, waves, warm-ups and full caches that jitter or drain aren't taken for leaks.
 - That an object's bytes go to the right field, the one nearest a root. Only the sum over the fields is proved.
 - That each object is put in the right level, and that the chain chosen leads to the right container. Random nests of lists, maps and linked lists are checked for their exact chains, and search trees, hash tables and caches of mixed trees for their container.
+- That each type's bytes below a field are right, and that with several leaks, a type is blamed where it gains most and never where it doesn't grow. Random services of lists, maps and linked lists are checked for their containers and each `see also`.
 - That a chain takes a gaining field, that each of its links has the type somewhere below it, and that a summary's depths are no greater than the heap's.
 - That the history is small, and gives back the numbers that were put in it for each link.
+- The start and the rate of any other leak, which are compared with a plain version of the rule.
 - The order within a section, a finding's numbers, how a chain's steps are printed, and the text of `--summaries`. Random heaps' printed totals and chains are compared with the model.
-- That replaying, scoring and weighing the links don't crash. Their indexes and sums are proved safe or checked at run time, and are tested with heaps near the limit of 2^56 bytes.
+- That replaying, splitting by type, scoring and weighing the links don't crash. Their indexes and sums are proved safe or checked at run time, and are tested with heaps near the limit of 2^56 bytes.
 
 ## Speed
-Memory goes to the objects that haven't been collected, to a number for each type at each collection, and to about a dozen bytes for each link in each level whenever it changes. The trace is read a line at a time. `examples/shop.sh 400 10000` makes 20 million lines (480 MB), which replay in about 10 seconds and 85 MB. A cache of 200,000 objects of 40 types, over 400 collections, takes about 40 MB. Each 64 declared types, up to 4,096, add a quick pass over the live objects at each collection.
+Memory goes to the objects that haven't been collected, to a number for each type at each collection, to about a dozen bytes for each link in each level whenever it changes, and to a few more for each type whose bytes below it change. The trace is read a line at a time. `examples/shop.sh 400 10000` makes 20 million lines (480 MB), which replay in about 15 seconds and 85 MB. A cache of 200,000 objects of 40 types, over 400 collections, takes about 4 seconds and 47 MB. If its trees hold their operands in arrays, far more fields are split by type, and it takes about 13 seconds and 80 MB. Each 64 declared types, up to 4,096, add a quick pass over the live objects at each collection.
