@@ -208,8 +208,6 @@ fn rate_of(span: [Int]) -> Rate {
     if gains_evenly_after(span, 0, rate) {
       is_rising(span) and every i in 0..span.size { span[i] == span[0] + rate * i }
     }
-  } by {
-    late_gain_is_a_line(span, 0, rate)
   }
 
   Rate.of(stretch_floors(span), span.size)
@@ -244,8 +242,6 @@ fn climb_from(series: [Int], start: Size) -> Climb {
     if gains_evenly_after(series, level, rate) {
       every amount in span { span[0] <= amount }
     }
-  } by {
-    late_gain_is_a_line(series, level, rate)
   }
 
   floors = stretch_floors(span)

@@ -55,7 +55,6 @@ proof fn even_gain_has_no_lull(series: [Int], rate: Int, floors: [Int], length: 
     >= (floors[steps] - floors[0]).ceil_div(4 * steps)
 
   even_gain_is_a_line(series, rate)
-  prove floors[steps] - floors[0] <= rate * series.size
   prove series.size <= 4 * steps * length
 }
 
