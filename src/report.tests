@@ -1012,16 +1012,30 @@ fn expect_rightly_blamed(service: Service, report: Str, type_number: Int) {
   }
 
   for other in services.Kind.all {
-    expect text.contains(other.link) == (gain_below[Int(other)] > 0)
+    // Only steady growth makes a `see also`, and a short trace can't show that after a warm-up.
+    may_be_hidden = service.collections < 24 and service.containers.any(each => {
+      each.kind == other and each.holdings[type_number].habit is :cache | :busy
+    })
+
+    leaks = gain_below[Int(other)] > 0
+    if not (leaks and may_be_hidden) { expect text.contains(other.link) == leaks }
   }
 }
 
-test "whatever else containers hold or leak, a type is blamed where it gains most" (seed: u64) {
+fn expect_service_rightly_blamed(seed: u64) {
   service = Service.draw(seed)
   report = report_of(service.trace(seed))
   for type_number in 0..services.type_names.size {
     expect_rightly_blamed(service, report, type_number)
   }
+}
+
+test "whatever else containers hold or leak, a type is blamed where it gains most" (seed: u64) {
+  expect_service_rightly_blamed(seed)
+}
+
+test "it is even if a lesser leak shares its field with a large cache, in a short trace" {
+  expect_service_rightly_blamed(9975758013730097854)
 }
 
 const sessions_with_maps = """
