@@ -1,20 +1,23 @@
 # Notes
 
 ## Open questions
-- **Does "gains most" mean the most bytes, or the fastest pace?** It's taken as bytes. A container that has leaked 50 a collection for 100 collections is blamed before one that has leaked 100 for the last 40, which is a `see also`. Going by pace would match the order of STEADY LEAKS.
-- **Is twice the time too much for some caches of mixed trees?** Trees of 40 types that hold their operands in arrays take that, with half as much memory again, and trees of 3 types take half as long again. Splitting fewer of their fields by type would be quicker, but ordinary nested containers look the same, and could then be blamed for another type's leak.
+- **Should a level total always mean that objects only moved?** It does, as the ticket defines it. So a holder that gains 100 new bytes of String at each collection isn't reported if a cache frees exactly 100 at each, or does so at just the last one and String's total never paused before. Telling those from a real move would take the objects' ages.
+- **Does "reached through this holder" follow only the pointers that objects are credited to?** It's taken so. An object that the holder also leads to, but that's credited to a pointer elsewhere, isn't in `with the holders inside it`.
 
 ## Rules that must always hold
 1. The totals by type add up exactly to the live bytes at each collection.
 2. An object is live exactly when a root leads to it, and it's counted once.
 3. A type that rises once and then stays level is never called a steady leak.
 4. A type that gains the same amount at every collection is called one, given 6 collections or more.
-5. Every link in a reported chain existed in the heap, in a root or a live object. Every reported type gets a chain, which runs unbroken from the type to a root.
+5. Every link in a reported chain existed in the heap, in a root or a live object. Every reported type gets a chain, which runs unbroken from the type to a root. So does every reported holder but a root, from an object that holds something by it.
 6. When one container leaks, it's the one named, whether or not it sits inside others of its type, and whatever mix of types and fields hangs from it. README.md has the limits.
 7. A trace with a mistake is refused with its line number, and never gets a report.
 8. Only small summaries are kept between collections.
 9. A type that's level and then gains evenly, if it's called steady, is headed with exactly that gain, unless its start is within the trace's first stretch.
 10. While a type leaks in one container, another in which it doesn't grow is never blamed for it. README.md has the limits.
+11. Each live object has one holder, and the holders' bytes add up exactly to the live bytes at each collection.
+12. Given 6 collections or more, a holder that gains the same amount at each is reported, whatever the others do, unless objects only moved into it.
+13. A holder that rises once and then stays level is never reported.
 
 ## Other rules
 - Only a `gc` line collects. Lines after the last one are checked, but don't affect the report.
@@ -35,4 +38,9 @@
 - If a type grows in several levels, its chain starts in the one that gained most, or the innermost of equals. For a steady leak, one that's still gaining comes first.
 - From the container on, a field of an outer level is marked `growing` only if it grows steadily, and no other container of that level shares its count.
 - A root's first use decides whether it's an array. Names have to be printable UTF-8.
-- `--summaries` prints as it goes, so the summaries before a mistake in the trace are still printed.
+- `--summaries` prints as it goes, so the summaries before a mistake in the trace are still printed, and so are all of them if a `--library` name matches nothing.
+- A `--library` name may match a type that's declared after the last collection. The error names each one that matches nothing, even under 6 collections, but a mistake in the trace comes first. A `*` that isn't last is an ordinary character.
+- A holder that has no bytes at the last collection isn't reported.
+- A holder's name is sorted as it's printed, with any `root ` and `[]`. Rates are compared before they're rounded.
+- A plain field that points at both library and other types is a holder only by its pointers to library types. The others don't count in `with the holders inside it`, or for its chain.
+- A holder's chain starts at the object that holds most by that field, with the holders inside it, or the furthest from a root of equals.
