@@ -1,4 +1,4 @@
-// heap-detective [--summaries] [TRACE]
+// heap-detective [--summaries] [--holders] [--library NAME]... [TRACE]
 import cli
 import cores
 import io
@@ -6,6 +6,7 @@ import system
 import ./growth
 import ./heap { HeapError }
 import ./history { History, totals_of }
+import ./library { Library }
 import ./replay { Replay }
 import ./report
 import ./schema { NameError, TypeId }
@@ -17,11 +18,16 @@ import ./trace { SyntaxError }
 data Options {
   trace: cli.FileOrDash?,  // the trace, or standard input if there's none
   summaries: Bool,         // print each collection's totals as it happens
+  holders: Bool,           // judge growth by the field or root that holds it, too
+  library: List<Text>,     // a type in a collection class, or NAME* for several; implies --holders
 }
 
-Options is cli.Cli { trace as "TRACE", summaries as "-s --summaries" }
+Options is cli.Cli {
+  trace as "TRACE", summaries as "-s --summaries", library as "--library NAME"
+}
 
 type BadLine { number: Int, message: Text }
+type UnknownLibrary { names: List<Text> }
 
 const no_leak = 0
 const leak_found = 1
@@ -42,7 +48,9 @@ fn run(options: Options) -> u8 {
   claim before conclude(_, _) { Replay.run_line never failed and conclude never called }
   claim if succeeds { last conclude returned code and result == code }
 
-  var replay = Replay.new(), history = History.new(), line_number = 0
+  wants_holders = options.holders or not options.library.is_empty()
+  var replay = Replay.new(if wants_holders { Library.new(options.library) } else { none })
+  var history = History.new(), line_number = 0
   io.reader_or_stdin(options.trace?.path()).each_line(line => {
     invariant is_in_step(history, replay) and history.latest.is_rooted(replay.schema)
 
@@ -68,6 +76,8 @@ fn run(options: Options) -> u8 {
     }
   })
 
+  unknown = library.unmatched(options.library, replay.schema)
+  if not unknown.is_empty() { fail UnknownLibrary { names: unknown } }
   conclude(replay, history)
 }
 
@@ -114,6 +124,8 @@ fn main() -> u8 {
   run(options) catch failure {
     message = match failure {
       BadLine(bad) => "line {bad.number}: {bad.message}"
+      UnknownLibrary(unknown) =>
+        "no declared type matches {unknown.names.map(name => "--library {name}").join(" or ")}"
       io.Error(e) => "{e}"
     }
 

@@ -226,3 +226,88 @@ test "a cache that has filled up is no leak, though it then moves by a byte or d
     expect outcome.exit_code == 0
   })
 }
+
+const shared_string = """
+  type App rows name tags[]
+  type util.List items[]
+  type util.Set list
+  type String
+  new 1 App 16
+  root app 1
+  new 2 util.List 32
+  set 1 rows 2
+  new 3 util.Set 8
+  set 2 items[0] 3
+  new 4 util.List 32
+  set 3 list 4
+  new 5 String 100
+  set 4 items[0] 5
+  new 6 String 5
+  set 1 name 6
+  gc
+  set 1 tags[3] 5
+  gc
+  """
+
+test "--summaries ends each collection with its holders" with scenarios {
+  with_tool(() => {
+    expect run_command("--summaries --library util.*", input: shared_string) == CommandResult {
+      stdout: """
+        Collection 1: 193 live bytes
+          App: 16
+            <- root app: 16 in 1 object
+          util.List: 64
+            <- App.rows: 32 in 1 object
+            <- util.Set.list: 32 in 1 object
+          util.Set: 8
+            <- util.List.items[]: 8 in 1 object
+          String: 105
+            <- App.name: 5 in 1 object
+            <- util.List.items[]: 100 in 1 object
+          holder App.rows: 172
+          holder root app: 21
+        Collection 2: 193 live bytes
+          App: 16
+            <- root app: 16 in 1 object
+          util.List: 64
+            <- App.rows: 32 in 1 object
+            <- util.Set.list: 32 in 1 object
+          util.Set: 8
+            <- util.List.items[]: 8 in 1 object
+          String: 105
+            <- App.name: 5 in 1 object
+            <- App.tags[]: 100 in 1 object
+          holder App.rows: 72
+          holder App.tags[]: 100
+          holder root app: 21
+        2 collections, ending with 193 live bytes. It takes at least 6 to judge growth.
+
+        """,
+    }
+
+    // With no library types, a list's own array is the holder.
+    expect run_command("-s --holders", input: shared_string).stdout
+      .contains("  holder root app: 53\n  holder util.List.items[]: 140\nCollection 2")
+  })
+}
+
+test "a library name that matches no type is refused" with scenarios {
+  trace = "type HashMap table\n" + "gc\n".repeat(each(0, 6))
+  with_tool(() => {
+    for name in ["Hashmap", "Hash", "HashMaps*", "*Map", "H*p"] {
+      expect run_command("--library {name}", input: trace)
+        == refusal("no declared type matches --library {name}")
+    }
+
+    expect run_command("--library A --library HashMap --library B*", input: trace)
+      == refusal("no declared type matches --library A or --library B*")
+    expect run_command("--library *") == refusal("no declared type matches --library *")
+  })
+}
+
+test "a library type may be declared as late as the last line" with scenarios {
+  name = each("HashMap", "HashMap*", "H*", "*")
+  with_tool(() => {
+    expect run_command("--library {name}", input: "gc\ntype HashMap table").exit_code == 0
+  })
+}

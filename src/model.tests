@@ -115,3 +115,63 @@ pub fn Model.depth_of(self, type_name: Str) -> Int {
       .max()
     else 0
 }
+
+// Some of the types' names, to be library types.
+pub fn draw_library(edit rng: random.Rng) -> List<Text> {
+  var names = List<Text>()
+  for (name, _) in fields {
+    if rng.below(3) == 0 { names.push(name) }
+  }
+
+  names
+}
+
+// The pointers to each live object that are nearest a root.
+fn Model.nearest_pointers(self) -> Map<Int, List<Pointer>> {
+  depths = @depths()
+  nearest = @pointers.filter(p => {
+    above = if p.source is some(id) { depths.get(id) else return false } else { 0 }
+    depths[p.target] == above + 1
+  })
+
+  nearest.group_by(p => p.target)
+}
+
+// Collects, but first leaves each object just one pointer that's nearest a root, since it could be
+// credited to any of those.
+pub fn Model.collect_unshared(edit self) {
+  for _, nearest in @nearest_pointers() {
+    for p in nearest[1..] { @point(p.source, p.field, p.index, none) }
+  }
+
+  @collect()
+}
+
+// For each live object, the pointers from it back to a root.
+pub fn Model.paths(self) -> Map<Int, List<Pointer>> {
+  nearest = @nearest_pointers()
+  Map.of(@things.keys(), id => {
+    var path: List<Pointer> = [nearest[id][0]]
+    while path[path.size - 1].source is some(source) { path.push(nearest[source][0]) }
+    (id, path)
+  })
+}
+
+// Whether the pointer's root or field is the holder of what it points at.
+pub fn Model.is_holding(self, pointer: Pointer, library: [Text]) -> Bool {
+  edge = @edge(pointer)
+  owner = edge.owner else return true
+  not library.has(owner) and (pointer.index is not none or library.has(edge.target))
+}
+
+// The bytes of each holder and type that has any.
+pub fn Model.held_bytes(self, library: [Text]) -> Map<(Text, Text), Int> {
+  var bytes = Map<(Text, Text), Int>()
+  for id, path in @paths() {
+    holding = path.first_where(p => @is_holding(p, library)) else panic("a root is a holder")
+    thing = @things[id]
+    bytes.get_or_insert((@edge(holding).label, thing.type_name), 0) += thing.bytes
+  }
+
+  bytes.filter((_, amount) => amount > 0)
+}

@@ -1,5 +1,7 @@
 // Carries out the lines of a trace on a heap.
 import ./heap { Address, Heap }
+import ./holder { Holders }
+import ./library { Library }
 import ./nesting { Nesting }
 import ./schema { FieldId, Schema }
 import ./summary { Summary }
@@ -9,15 +11,16 @@ pub type Replay {
   pub readonly schema: Schema,
   heap: Heap,
   nesting: Nesting,
+  pub readonly library: Library?,  // Holders are only worked out if there's one.
   pub readonly totals: ProofOnly<List<List<Int>>> = proof_only([]),  // By collection, then type.
   pub readonly latest: ProofOnly<Summary?> = proof_only(none),
 }
   claim @heap.fits(@schema)
 
-pub fn Replay.new() -> Replay {
+pub fn Replay.new(take library: Library? = none) -> Replay {
   claim result.totals.is_empty() and result.latest is none
 
-  Replay { schema: Schema.new(), heap: Heap.new(), nesting: Nesting.new() }
+  Replay { schema: Schema.new(), heap: Heap.new(), nesting: Nesting.new(), library }
 }
 
 // Whether it's an earlier replay after an event, as README.md describes those.
@@ -108,6 +111,11 @@ fn Replay.collect(edit self) -> Summary {
   reached = @heap.collect(@schema)
   var totals = summary.summarize(reached, @nesting.place(@schema, reached), @schema.types.size)
   totals.loops_learned = @nesting.loops_learned()
+  if edit @library is some(library) {
+    library.learn(@schema)
+    totals.holders = Holders.of(@schema, library, reached)
+  }
+
   @totals = proof_only(@totals + [totals.bytes_by_type])
   @latest = proof_only(totals)
   totals

@@ -5,7 +5,8 @@ import ./history { Finding, History }
 import ./schema { Schema, TypeId }
 import ./summary { Summary }
 
-// Lists each live type, in the order of declaration, with the fields that point at it.
+// Lists each live type, in the order of declaration, with the fields that point at it, and then
+// any holders by name.
 pub fn summary_text(schema: Schema, collection: Int, summary: Summary) -> Text {
   var text = "Collection {collection}: {summary.live_bytes} live bytes\n"
   totals = summary.links()
@@ -20,6 +21,14 @@ pub fn summary_text(schema: Schema, collection: Int, summary: Summary) -> Text {
     total = totals[link]
     objects = total.objects.with_noun("object", "objects")
     text.add("    <- {schema.fields[link.field].label}: {total.bytes} in {objects}\n")
+  }
+
+  holders = summary.holders.by_field
+  for holder in holders.keys().sorted_by(field => schema.fields[field].label[..]) {
+    bytes = holders[holder].bytes
+    if bytes > 0 {
+      text.add("  holder {schema.fields[holder].label}: {bytes}\n")
+    }
   }
 
   text

@@ -3,6 +3,7 @@ part proofs/summary
 
 import ./breakdown { Share, Split, Wanted }
 import ./heap { Reached, is_forest }
+import ./holder { Holders }
 import ./nesting { Level, Placement }
 import ./schema { FieldId, Schema, TypeId }
 import ./type_set { TypeSet, bit_of, block_of, has_bit }
@@ -51,6 +52,7 @@ pub data Summary {
   edges: Map<Edge, EdgeTotal>,
   depth_by_type: List<Int> = [],  // The most links from a root to one of its objects.
   loops_learned: Int = 0,         // When this rises, objects may have moved between levels.
+  holders: Holders = Holders {},  // It has none unless they were asked for.
 }
 
 // Whether at most `steps` edges lead from a type in some level to a root, each of which has the

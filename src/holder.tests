@@ -1,0 +1,68 @@
+import random
+import ./model { Model }
+import ./replay { Replay }
+
+// The last summary's holders, for a trace whose lines are separated by commas or newlines.
+fn bytes_by_holder(names: [Text], trace: Str) -> List<Text> {
+  var replay = Replay.new(Library.new(names)), holders = Holders {}
+  for line in trace.replace("\n", ",").split(',') {
+    if replay.run_line(line) is some(summary) { holders = summary.holders }
+  }
+
+  holders.by_field.map((field, held) => "{replay.schema.fields[field].label} {held.bytes}").sorted()
+}
+
+test "a plain field is a holder only of the library objects that it points at" {
+  trace = """
+    type Box content, type List items[], type Text
+    new 1 Box 1, root boxes[0] 1, new 2 List 10, set 1 content 2, new 3 Text 100, set 2 items[0] 3
+    new 4 Box 1, root boxes[1] 4, new 5 Text 1000, set 4 content 5, gc
+    """
+  expect bytes_by_holder(["List"], trace) == ["Box.content 110", "root boxes[] 1002"]
+  expect bytes_by_holder([], trace) == ["List.items[] 100", "root boxes[] 1012"]
+  expect bytes_by_holder(["*"], trace) == ["root boxes[] 1112"]
+}
+
+test "a library type that's declared after a collection is marked too" {
+  trace = """
+    type App rows, new 1 App 1, root app 1, gc
+    type List items[], new 2 List 10, set 1 rows 2, gc
+    """
+  expect bytes_by_holder(["List"], trace) == ["App.rows 10", "root app 1"]
+}
+
+test "each holder's bytes of each type agree with a plain heap" (seed: u64, pace: u8) {
+  var rng = random.new(seed), plain = Model {}
+  names = model.draw_library(edit rng)
+  var replay = Replay.new(Library.new(names))
+  for _ in 0..10 {
+    for _ in 0..pace % 40 { plain.random_step(edit rng) }
+    plain.collect_unshared()
+    for line in plain.lines.take() {
+      summary = replay.run_line(line) else continue
+      var found = Map<(Text, Text), Int>()
+      for field, held in summary.holders.by_field {
+        expect held.bytes == held.by_type.values().sum()
+        for type_id, bytes in held.by_type {
+          found[(replay.schema.fields[field].label, replay.schema.types[type_id].name)] = bytes
+        }
+      }
+
+      expect found == plain.held_bytes(names)
+    }
+  }
+}
+
+test "the holders add up to the live bytes, however objects are shared" (seed: u64, pace: u8) {
+  var rng = random.new(seed), plain = Model {}
+  var replay = Replay.new(Library.new(model.draw_library(edit rng)))
+  for _ in 0..10 {
+    for _ in 0..pace % 40 { plain.random_step(edit rng) }
+    plain.collect()
+    for line in plain.lines.take() {
+      summary = replay.run_line(line) else continue
+      expect summary.holders.by_field.values().sum(held => held.bytes)
+        == plain.things.values().sum(thing => thing.bytes)
+    }
+  }
+}
