@@ -1,7 +1,8 @@
 // All that's kept from one collection to the next: a few numbers for each type and each edge,
-// and the changes in each type's bytes below an edge.
+// and the changes in each type's bytes below an edge or in a holder.
 import ./breakdown { Share }
 import ./growth { Trend, Verdict }
+import ./ledger { Ledger }
 import ./nesting { Level }
 import ./schema { FieldId, TypeId }
 import ./share_track { Change, ShareTrack }
@@ -25,6 +26,7 @@ pub type History {
   edges: Map<Edge, Track> = Map(),
   shares: Map<(Edge, Part), ShareTrack> = Map(),
   bytes_by_type: Map<TypeId, Series> = Map(),
+  pub readonly ledger: Ledger = Ledger.new(),
   reshuffles: Set<Int> = Set(),  // The collections at which objects may have changed levels.
   pub readonly totals: ProofOnly<List<List<Int>>> = proof_only([]),  // By collection, then type.
 }
@@ -118,6 +120,7 @@ pub fn History.record(edit self, take summary: Summary) {
     add_shares(edit @shares, (edge, :fullest), @collections, total.fullest.shares)
   }
 
+  @ledger.record(summary.holders.by_field)
   if summary.loops_learned != @latest.loops_learned { @reshuffles.add(@collections) }
   @totals = proof_only(@totals + [summary.bytes_by_type])
   @latest = summary
