@@ -167,6 +167,12 @@ pub fn assess(series: [Int]) -> Trend {
   }
 }
 
+// Whether the series ends in a level run that's longer than every other since it first rose.
+pub fn ends_level(series: [Int]) -> Bool {
+  pauses = find_pauses(series)
+  pauses.last > pauses.longest_earlier
+}
+
 // Whether it's more than a full cache or a level amount that swings.
 fn climbs_unevenly(series: [Int], whole: Climb, pauses: Pauses) -> Bool {
   tops_first_half(series, whole)

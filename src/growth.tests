@@ -141,3 +141,21 @@ test "large batches are still climbing, and a full cache or a sawtooth isn't" {
   expect not assess(List.filled_by(100, i => 100 * min(i, 85) - i % 2)).is_climbing
   expect not assess(List.filled_by(12, i => i % 4)).is_climbing
 }
+
+type Steps = List<Bool?> where 1 <= it.size <= 12
+
+test "a series ends level if its last run is longer than every other since it first rose" (
+  steps: Steps,
+) {
+  var series: List<Int> = [20]
+  for step in steps {
+    series.push(series[series.size - 1] + if step is some(is_up) { 2 * Int(is_up) - 1 } else { 0 })
+  }
+
+  runs = series.chunks_by(amount => amount).map(run => (run[0], run.size - 1))
+  last = runs.size - 1
+  first_rise =
+    List.filled_by(last, i => i + 1).first_where(i => runs[i].0 > runs[i - 1].0) else last
+  expect ends_level(series)
+    == (runs[last].1 > 0 and runs[first_rise..last].all(run => run.1 < runs[last].1))
+}

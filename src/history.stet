@@ -185,6 +185,11 @@ pub fn History.findings(self) -> List<Finding> {
   findings.sorted_by(finding => -finding.trend.pace())
 }
 
+// Whether a live type's total over the whole heap has stopped changing.
+pub fn History.has_stopped(self, type_id: TypeId) -> Bool {
+  growth.ends_level(@bytes_by_type[type_id].list())
+}
+
 // How an amount has grown on each edge of the latest summary. `combine` gives it for two levels of
 // a link together.
 pub fn History.trends(

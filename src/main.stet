@@ -6,6 +6,7 @@ import system
 import ./growth
 import ./heap { HeapError }
 import ./history { History, totals_of }
+import ./leak { Leak }
 import ./library { Library }
 import ./replay { Replay }
 import ./report
@@ -14,7 +15,7 @@ import ./summary { stays_rooted }
 import ./trace { SyntaxError }
 
 // Replays an allocation trace, and reports the types that keep growing and what holds them.
-// Exits with 1 if it finds a steady leak, and with 2 if it can't finish.
+// Exits with 1 if it finds a steady leak or a leaking holder, and with 2 if it can't finish.
 data Options {
   trace: cli.FileOrDash?,  // the trace, or standard input if there's none
   summaries: Bool,         // print each collection's totals as it happens
@@ -86,14 +87,18 @@ fn conclude(replay: Replay, history: History) -> u8 {
   proved require is_in_step(history, replay)
   proved require history.latest.is_rooted(replay.schema)
 
-  // What's printed is the report of the history's findings, and the exit code agrees with it.
+  // What's printed is the report of the history's findings and of any leaking holders, and the exit
+  // code agrees with it.
   claim if succeeds {
-    io.printed() == report.findings_text(replay.schema, history, history.findings()).bytes
+    leaks = leak.find(replay.schema, history, history.findings())
+    holders: [Leak]? = if replay.library is none { none } else { leaks }
+    io.printed() == report.findings_text(replay.schema, history, history.findings(), holders).bytes
   }
 
   claim if succeeds {
-    result
-      == if history.findings().any(finding => finding.trend.verdict == :steady) { 1 } else { 0 }
+    has_steady_type = history.findings().any(finding => finding.trend.verdict == :steady)
+    has_leaking_holder = leak.find(replay.schema, history, history.findings()).size > 0
+    result == if has_steady_type or has_leaking_holder { 1 } else { 0 }
   }
 
   // So an even leak always raises the alarm, and types that have stopped growing never do.
@@ -107,8 +112,14 @@ fn conclude(replay: Replay, history: History) -> u8 {
   }
 
   findings = history.findings()
-  io.write_stdout(report.findings_text(replay.schema, history, findings))
-  if findings.any(finding => finding.is_steady()) { leak_found } else { no_leak }
+  leaks = leak.find(replay.schema, history, findings)
+  holders: [Leak]? = if replay.library is none { none } else { leaks }
+  io.write_stdout(report.findings_text(replay.schema, history, findings, holders))
+  if findings.any(finding => finding.is_steady()) or not leaks.is_empty() {
+    leak_found
+  } else {
+    no_leak
+  }
 }
 
 fn main() -> u8 {

@@ -311,3 +311,95 @@ test "a library type may be declared as late as the last line" with scenarios {
     expect run_command("--library {name}", input: "gc\ntype HashMap table").exit_code == 0
   })
 }
+
+// Runs `setup`, and then rounds from 1 on that each end in a collection. Commas separate lines.
+fn rounds_after(setup: Str, count: Size, round: fn(Int) -> Text) -> Text {
+  "{setup},{List.filled_by(count, i => "{round(i + 1)}, gc").join(",")}".replace(",", "\n")
+}
+
+test "a holder that objects only move into doesn't leak" with scenarios {
+  jobs = List.filled_by(20, i => "new {i + 2} Job 100, set 1 waiting[{i}] {i + 2}").join(",")
+  trace = rounds_after(
+    "type Worker waiting[] done[], type Job, new 1 Worker 16, root worker 1, {jobs}",
+    12,
+    i => "set 1 done[{i - 1}] {i + 1}, set 1 waiting[{i - 1}] null",
+  )
+
+  with_tool(() => {
+    expect run_command("--holders", input: trace) == CommandResult {
+      stdout: """
+        12 collections, ending with 2,016 live bytes.
+
+        No leaking holders.
+
+        No steady leaks.
+
+        """,
+    }
+  })
+}
+
+test "leaking holders go by their pace since they began, and then by name" with scenarios {
+  setup = "type Cache blob, type Audit lines[], type String, new 1 Cache 16, root cache 1,"
+    + "new 2 Audit 16, root audit 2"
+  trace = rounds_after(setup, 100, i => {
+    blob = 200_000 - 10_000 * (i / 10) + 10_000 * (i % 3)
+    audit = if i > 60 { "new {3000 + i} String 50, set 2 lines[{i}] {3000 + i}" } else { "" }
+    "new {1000 + i} String {blob}, set 1 blob {1000 + i},"
+      + "new {2000 + i} String 50, root handles[{i}] {2000 + i}, {audit}"
+  })
+
+  with_tool(() => {
+    expect run_command("--holders", input: trace) == CommandResult {
+      exit_code: 1,
+      stdout: """
+        100 collections, ending with 117,032 live bytes.
+
+        LEAKING HOLDERS
+
+        Audit.lines[]: 2,000 bytes, gaining 50 a collection from collection 60 (score 95)
+          String: 2,000, growing
+
+        root handles[]: 5,000 bytes, gaining 50 a collection from collection 1 (score 100)
+          String: 5,000, growing
+
+        No type leaks steadily.
+
+        """,
+    }
+  })
+}
+
+test "under 6 collections, --holders changes nothing in the report" with scenarios {
+  trace = rounds_after("type A", each(0..6), i => "new {i} A 8, root all[{i}] {i}")
+  with_tool(() => {
+    expect run_command("--holders", input: trace) == run_command("", input: trace)
+  })
+}
+
+test "just the holders that gain evenly are reported, whatever else has their type" (
+  plans: Plans,
+  extra: u8,
+) with scenarios {
+  // Every root has a T0, and one that swings keeps that type from ever stopping.
+  count = 6 + extra % 30
+  trace = rounds_after("type T0", count, i => {
+    var lines: List<Text> = ["new {i} T0 {(i % 2) << 30}, root noise {i}"]
+    for number, plan in plans {
+      id = 100 * (number + 1) + i
+      lines.push("new {id} T0 {plan.bytes_at(i - 1, count)}, root r{number} {id}")
+    }
+
+    lines.join(",")
+  })
+
+  with_tool(() => {
+    outcome = run_command("--holders", input: trace)
+    for number, plan in plans {
+      expect outcome.stdout.count("\nroot r{number}: ") == Int(plan.course == :even)
+    }
+
+    type_leaks = run_command("", input: trace).exit_code == 1
+    expect outcome.exit_code == Int(type_leaks or plans.any(plan => plan.course == :even))
+  })
+}

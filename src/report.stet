@@ -2,6 +2,7 @@
 import ./chain { Leads, Step }
 import ./growth { Onset, Rate }
 import ./history { Finding, History }
+import ./leak { Leak }
 import ./schema { Schema, TypeId }
 import ./summary { Summary }
 
@@ -34,7 +35,13 @@ pub fn summary_text(schema: Schema, collection: Int, summary: Summary) -> Text {
   text
 }
 
-pub fn findings_text(schema: Schema, history: History, findings: [Finding]) -> Text {
+// `holders` has those that leak, if they were asked for.
+pub fn findings_text(
+  schema: Schema,
+  history: History,
+  findings: [Finding],
+  holders: [Leak]? = none,
+) -> Text {
   proved require history.latest.is_rooted(schema)
   proved require every finding in findings {
     history.is_live(finding.type_id) and finding.trend.verdict != :no_growth
@@ -47,7 +54,9 @@ pub fn findings_text(schema: Schema, history: History, findings: [Finding]) -> T
       others = findings.filter(finding => finding.trend.verdict != :steady)
       result.bytes
         == opening_text(history).bytes
-          + (if leaks.is_empty() { ".\n\nNo steady leaks.\n" } else { ".\n\nSTEADY LEAKS\n" }).bytes
+          + ".\n".bytes
+          + holders_text(schema, holders).bytes
+          + (if leaks.is_empty() { no_leaks_text(holders) } else { "\nSTEADY LEAKS\n" }).bytes
           + section_text(schema, history, leads, leaks).bytes
           + (if others.is_empty() { "" } else { "\nGREW, BUT NOT STEADILY\n" }).bytes
           + section_text(schema, history, leads, others).bytes
@@ -62,7 +71,9 @@ pub fn findings_text(schema: Schema, history: History, findings: [Finding]) -> T
   leads = Leads.new(schema, history, findings)
   leaks = findings.filter(finding => finding.is_steady())
   others = findings.filter(finding => not finding.is_steady())
-  text.add(if leaks.is_empty() { ".\n\nNo steady leaks.\n" } else { ".\n\nSTEADY LEAKS\n" })
+  text.add(".\n")
+  text.add(holders_text(schema, holders))
+  text.add(if leaks.is_empty() { no_leaks_text(holders) } else { "\nSTEADY LEAKS\n" })
   text.add(section_text(schema, history, leads, leaks))
   if not others.is_empty() { text.add("\nGREW, BUT NOT STEADILY\n") }
   text.add(section_text(schema, history, leads, others))
@@ -73,6 +84,33 @@ fn opening_text(history: History) -> Text {
   count = history.collections.with_noun("collection", "collections")
   if history.collections == 0 { return count }
   "{count}, ending with {history.latest.live_bytes.with_commas()} live bytes"
+}
+
+fn no_leaks_text(holders: [Leak]?) -> Str {
+  has_leak = holders is some(leaks) and not leaks.is_empty()
+  if has_leak { "\nNo type leaks steadily.\n" } else { "\nNo steady leaks.\n" }
+}
+
+fn holders_text(schema: Schema, holders: [Leak]?) -> Text {
+  leaks = holders else return ""
+  if leaks.is_empty() { return "\nNo leaking holders.\n" }
+  var text = "\nLEAKING HOLDERS\n"
+  for each in leaks { text.add(leak_text(schema, each)) }
+  text
+}
+
+fn leak_text(schema: Schema, leak: Leak) -> Text {
+  Leak { holder, held, trend, portions, leaking_owner } = leak
+  var text = "\n{schema.fields[holder].label}: {held.bytes.with_commas()} bytes, "
+  text.add("{onset_text(trend.onset)} (score {trend.climb.score})")
+  if leaking_owner is some(owner) { text.add(", as {schema.types[owner].name} leaks") }
+  text.add("\n")
+  for portion in portions {
+    note = if portion.is_growing { ", growing" } else { "" }
+    text.add("  {schema.types[portion.type_id].name}: {portion.bytes.with_commas()}{note}\n")
+  }
+
+  text
 }
 
 fn section_text(schema: Schema, history: History, leads: Leads, findings: [Finding]) -> Text {
