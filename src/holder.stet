@@ -1,10 +1,15 @@
 // Divides one collection's live objects among their holders, which are roots and fields.
 import ./heap { Reached }
 import ./library { Library }
+import ./nesting
 import ./schema { FieldId, Schema, TypeId }
 
 // What one holder has at one collection.
-pub data Held { bytes: Int = 0, by_type: Map<TypeId, Int> = Map() }
+pub data Held {
+  bytes: Int = 0,
+  by_type: Map<TypeId, Int> = Map(),
+  all_bytes: Int = 0,  // With those of the holders inside it.
+}
 
 pub data Holders { by_field: Map<FieldId, Held> = Map() }
 
@@ -24,7 +29,21 @@ pub fn Holders.of(schema: Schema, library: Library, reached: [Reached]) -> Holde
     if each.bytes > 0 { held.by_type.get_or_insert(each.type_id, 0) += each.bytes }
   }
 
+  add_trees(edit by_field, reached, numbers)
   Holders { by_field }
+}
+
+// Adds up all that hangs from each holder. `numbers` has each object's holder.
+fn add_trees(edit by_field: Map<FieldId, Held>, reached: [Reached], numbers: [u32]) {
+  same_holder = nesting.nearest_alike(reached, by_field.size, position => Int(numbers[position]))
+  var below = List.filled(reached.size, 0)
+  for position, each in reverse reached {
+    tree = below[position] + each.bytes
+    if each.parent is some(parent) { below[parent] += tree }
+
+    // A holder may be inside itself, and then its outermost object's tree has the others.
+    if same_holder[position] is none { by_field.value_at(numbers[position]).all_bytes += tree }
+  }
 }
 
 // Whether the field by which the owner points at the object is that object's holder.

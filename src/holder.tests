@@ -3,13 +3,15 @@ import ./model { Model }
 import ./replay { Replay }
 
 // The last summary's holders, for a trace whose lines are separated by commas or newlines.
-fn bytes_by_holder(names: [Text], trace: Str) -> List<Text> {
+fn bytes_by_holder(names: [Text], trace: Str, amount: fn(Held) -> Int) -> List<Text> {
   var replay = Replay.new(Library.new(names)), holders = Holders {}
   for line in trace.replace("\n", ",").split(',') {
     if replay.run_line(line) is some(summary) { holders = summary.holders }
   }
 
-  holders.by_field.map((field, held) => "{replay.schema.fields[field].label} {held.bytes}").sorted()
+  holders.by_field
+    .map((field, held) => "{replay.schema.fields[field].label} {amount(held)}")
+    .sorted()
 }
 
 test "a plain field is a holder only of the library objects that it points at" {
@@ -18,9 +20,10 @@ test "a plain field is a holder only of the library objects that it points at" {
     new 1 Box 1, root boxes[0] 1, new 2 List 10, set 1 content 2, new 3 Text 100, set 2 items[0] 3
     new 4 Box 1, root boxes[1] 4, new 5 Text 1000, set 4 content 5, gc
     """
-  expect bytes_by_holder(["List"], trace) == ["Box.content 110", "root boxes[] 1002"]
-  expect bytes_by_holder([], trace) == ["List.items[] 100", "root boxes[] 1012"]
-  expect bytes_by_holder(["*"], trace) == ["root boxes[] 1112"]
+  expect bytes_by_holder(["List"], trace, held => held.bytes)
+    == ["Box.content 110", "root boxes[] 1002"]
+  expect bytes_by_holder([], trace, held => held.bytes) == ["List.items[] 100", "root boxes[] 1012"]
+  expect bytes_by_holder(["*"], trace, held => held.bytes) == ["root boxes[] 1112"]
 }
 
 test "a library type that's declared after a collection is marked too" {
@@ -28,10 +31,23 @@ test "a library type that's declared after a collection is marked too" {
     type App rows, new 1 App 1, root app 1, gc
     type List items[], new 2 List 10, set 1 rows 2, gc
     """
-  expect bytes_by_holder(["List"], trace) == ["App.rows 10", "root app 1"]
+  expect bytes_by_holder(["List"], trace, held => held.bytes) == ["App.rows 10", "root app 1"]
 }
 
-test "each holder's bytes of each type agree with a plain heap" (seed: u64, pace: u8) {
+test "a holder that's inside itself counts each object once" {
+  trace = """
+    type Dir dirs[] files[], type File dirs[]
+    new 1 Dir 1, root top 1, new 2 Dir 10, set 1 dirs[0] 2, new 3 File 100, set 2 files[0] 3
+    new 4 Dir 1000, set 3 dirs[0] 4, new 5 Dir 10000, set 4 dirs[0] 5, set 5 dirs[0] 1, gc
+    """
+  expect bytes_by_holder([], trace, held => held.all_bytes)
+    == ["Dir.dirs[] 11110", "Dir.files[] 11100", "File.dirs[] 11000", "root top 11111"]
+}
+
+test "each holder's bytes, by type and with those inside it, agree with a plain heap" (
+  seed: u64,
+  pace: u8,
+) {
   var rng = random.new(seed), plain = Model {}
   names = model.draw_library(edit rng)
   var replay = Replay.new(Library.new(names))
@@ -43,6 +59,7 @@ test "each holder's bytes of each type agree with a plain heap" (seed: u64, pace
       var found = Map<(Text, Text), Int>()
       for field, held in summary.holders.by_field {
         expect held.bytes == held.by_type.values().sum()
+        expect held.all_bytes == plain.bytes_through(replay.schema.fields[field].label, names)
         for type_id, bytes in held.by_type {
           found[(replay.schema.fields[field].label, replay.schema.types[type_id].name)] = bytes
         }

@@ -403,3 +403,35 @@ test "just the holders that gain evenly are reported, whatever else has their ty
     expect outcome.exit_code == Int(type_leaks or plans.any(plan => plan.course == :even))
   })
 }
+
+test "a leaking holder gives the total with those inside it, which come later" with scenarios {
+  setup = "type Server sessions, type Session attrs, type List items[], type String,"
+    + "new 1 Server 16, root server 1, new 2 List 32, set 1 sessions 2"
+  trace = rounds_after(setup, 12, i => {
+    "new 1{i} Session 40, set 2 items[{i}] 1{i}, new 2{i} List 32, set 1{i} attrs 2{i},"
+      + "new 3{i} String 500, set 2{i} items[0] 3{i}"
+  })
+
+  with_tool(() => {
+    (_, some(as_today)) =
+      run_command("", input: trace).stdout.cut_text("bytes.\n") else panic("there's a first line")
+    expect run_command("--holders --library List", input: trace) == CommandResult {
+      exit_code: 1,
+      stdout: """
+        12 collections, ending with 6,912 live bytes.
+
+        LEAKING HOLDERS
+
+        Server.sessions: 512 bytes, gaining 40 a collection from collection 1 (score 100)
+          Session: 480, growing
+          List: 32
+          with the holders inside it: 6,896
+
+        Session.attrs: 6,384 bytes, gaining 532 a collection from collection 1 (score 100), as Session leaks
+          String: 6,000, growing
+          List: 384, growing
+        {as_today}
+        """,
+    }
+  })
+}

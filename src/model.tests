@@ -175,3 +175,12 @@ pub fn Model.held_bytes(self, library: [Text]) -> Map<(Text, Text), Int> {
 
   bytes.filter((_, amount) => amount > 0)
 }
+
+// The bytes of the objects that are reached through a holder, at any depth.
+pub fn Model.bytes_through(self, holder: Str, library: [Text]) -> Int {
+  inside = @paths().filter((_, path) => {
+    path.any(p => @is_holding(p, library) and @edge(p).label == holder)
+  })
+
+  inside.keys().sum(id => @things[id].bytes)
+}

@@ -79,7 +79,7 @@ fn Nesting.may_nest(self, reached: [Reached]) -> Bool {
 }
 
 fn Nesting.place_nested(edit self, reached: [Reached], type_count: Size) -> List<Placement> {
-  same_type = nearest_of_same_type(reached, type_count)
+  same_type = nearest_alike(reached, type_count, position => Int(reached[position].type_id))
   @learn_links(reached, same_type)
 
   var descents = List.filled(reached.size, Descent { level_start: 0, recursion_start: 0 })
@@ -156,9 +156,9 @@ fn Nesting.learn_links(edit self, reached: [Reached], same_type: [u32?]) {
   }
 }
 
-// For each object, the nearest one of its type on the way down to it. This walks the marking depth
+// For each object, the nearest one of its kind on the way down to it. This walks the marking depth
 // first, since climbing from each object would be slow in a deep heap.
-fn nearest_of_same_type(reached: [Reached], type_count: Size) -> List<u32?> {
+pub fn nearest_alike(reached: [Reached], kind_count: Size, kind_at: fn(u32) -> Int) -> List<u32?> {
   var first_child = List<u32?>.filled(reached.size, none), first_root: u32? = none
   var next_sibling = List<u32?>.filled(reached.size, none)
   for position, each in reverse reached {
@@ -167,15 +167,15 @@ fn nearest_of_same_type(reached: [Reached], type_count: Size) -> List<u32?> {
   }
 
   var nearest = List<u32?>.filled(reached.size, none)
-  var on_path = List<u32?>.filled(type_count, none), current: u32? = none, next = first_root
+  var on_path = List<u32?>.filled(kind_count, none), current: u32? = none, next = first_root
   loop {
     if next is some(entered) {
-      nearest[entered] = replace(edit on_path[Int(reached[entered].type_id)], entered)
+      nearest[entered] = replace(edit on_path[kind_at(entered)], entered)
       current = entered
       next = first_child[entered]
     } else {
       left = current else return nearest
-      on_path[Int(reached[left].type_id)] = nearest[left]
+      on_path[kind_at(left)] = nearest[left]
       current = reached[left].parent
       next = next_sibling[left]
     }

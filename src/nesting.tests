@@ -92,7 +92,7 @@ test "the nearest object of the same type is the one found by climbing" (choices
     reached.push(Reached { address: Address(0), type_id, bytes: 8, field: FieldId(0), parent })
   }
 
-  for position, found in nearest_of_same_type(reached, 3) {
+  for position, found in nearest_alike(reached, 3, at => Int(reached[at].type_id)) {
     var above = reached[position].parent
     while above is some(other) and reached[other].type_id != reached[position].type_id {
       above = reached[other].parent

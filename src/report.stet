@@ -110,6 +110,10 @@ fn leak_text(schema: Schema, leak: Leak) -> Text {
     text.add("  {schema.types[portion.type_id].name}: {portion.bytes.with_commas()}{note}\n")
   }
 
+  if held.all_bytes > held.bytes {
+    text.add("  with the holders inside it: {held.all_bytes.with_commas()}\n")
+  }
+
   text
 }
 
