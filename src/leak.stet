@@ -3,6 +3,7 @@ import ./growth { Trend }
 import ./history { Finding, History }
 import ./holder { Held }
 import ./schema { FieldId, Schema, TypeId }
+import ./summary { Link }
 
 // A type's bytes in a holder.
 pub data Portion { type_id: TypeId, bytes: Int, is_growing: Bool }
@@ -13,6 +14,7 @@ pub data Leak {
   trend: Trend,
   portions: List<Portion>,  // The largest is first.
   leaking_owner: TypeId?,   // The type that has the field, if that's a steady leak itself.
+  chain: List<Link>,
 }
 
 // Returns the leaking holders, the fastest first. Those of a leaking type come last, since their
@@ -34,6 +36,7 @@ pub fn find(schema: Schema, history: History, findings: [Finding]) -> List<Leak>
       } else {
         none
       },
+      chain: history.latest.holders.trails.chain(holder),
     })
   }
 

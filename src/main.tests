@@ -359,6 +359,7 @@ test "leaking holders go by their pace since they began, and then by name" with 
 
         Audit.lines[]: 2,000 bytes, gaining 50 a collection from collection 60 (score 95)
           String: 2,000, growing
+          <- root audit
 
         root handles[]: 5,000 bytes, gaining 50 a collection from collection 1 (score 100)
           String: 5,000, growing
@@ -426,12 +427,142 @@ test "a leaking holder gives the total with those inside it, which come later" w
           Session: 480, growing
           List: 32
           with the holders inside it: 6,896
+          <- root server
 
         Session.attrs: 6,384 bytes, gaining 532 a collection from collection 1 (score 100), as Session leaks
           String: 6,000, growing
           List: 384, growing
+          <- List.items[]
+          <- Server.sessions
+          <- root server
         {as_today}
         """,
     }
+  })
+}
+
+test "a holder's leak is found though a cache frees more of its type" with scenarios {
+  setup = "type App cache[] lines[], type String, new 1 App 16, root app 1,"
+    + "new 2 String 100000, set 1 cache[0] 2"
+  trace = rounds_after(setup, 100, i => {
+    flush = if i == 70 { "set 1 cache[0] null" } else { "" }
+    "{flush}, new {i + 2} String 100, set 1 lines[{i}] {i + 2}"
+  })
+
+  with_tool(() => {
+    expect run_command("", input: trace).exit_code == 0
+    expect run_command("--holders", input: trace) == CommandResult {
+      exit_code: 1,
+      stdout: """
+        100 collections, ending with 10,016 live bytes.
+
+        LEAKING HOLDERS
+
+        App.lines[]: 10,000 bytes, gaining 100 a collection from collection 1 (score 100)
+          String: 10,000, growing
+          <- root app
+
+        No type leaks steadily.
+
+        """,
+    }
+  })
+}
+
+// Its Buckets have the id after its own.
+fn new_map(id: Int, place: Str) -> Text {
+  "new {id} HashMap 48, set {place} {id}, new {id + 1} Buckets 256, set {id} table {id + 1}"
+}
+
+fn put(map: Int, key: Int, id: Int, value: Str) -> Text {
+  "new {id} {value}, new 9{id} Entry 32, set {map + 1} slots[{key}] 9{id}, set 9{id} value {id}"
+}
+
+fn put_order(map: Int, key: Int) -> Text {
+  id = 100 * map + key
+  "{put(map, key, id, "Order 120")}, new 8{id} String 20, set {id} name 8{id}"
+}
+
+test "a field is one holder in all of its objects, with its maps and what's in them"
+    with scenarios {
+  setup = [
+    "type App tenants cache, type Tenant orders, type HashMap table, type Buckets slots[]",
+    "type Entry value, type Order name, type String, type Image, new 1 App 16, root app 1",
+  ].join(",")
+    + ",{new_map(2, "1 tenants")}, {new_map(4, "1 cache")},"
+    + "{put(2, 0, 6, "Tenant 40")}, {new_map(8, "6 orders")},"
+    + "{put(2, 1, 10, "Tenant 40")}, {new_map(12, "10 orders")}"
+  trace = rounds_after(setup, 12, i => {
+    image = if i <= 4 { put(4, i, 400 + i, "Image 5000") } else { "" }
+    "{image}, {put_order(8, i)}, {put_order(12, i)}"
+  })
+
+  with_tool(() => {
+    expect run_command("--library HashMap --library Buckets --library Entry", input: trace)
+      == CommandResult {
+        exit_code: 1,
+        stdout: """
+          12 collections, ending with 25,632 live bytes.
+
+          LEAKING HOLDERS
+
+          Tenant.orders: 4,736 bytes, gaining 344 a collection from collection 1 (score 100)
+            Order: 2,880, growing
+            Entry: 768, growing
+            Buckets: 512
+            String: 480, growing
+            HashMap: 96
+            <- Entry.value
+            <- Buckets.slots[]
+            <- HashMap.table
+            <- App.tenants
+            <- root app
+
+          STEADY LEAKS
+
+          Order: 2,880 bytes, gaining 240 a collection from collection 1 (score 100)
+            <- Entry.value      growing
+            <- Buckets.slots[]  growing
+            <- HashMap.table    CONTAINER: the Buckets here
+            <- Tenant.orders
+            <- Entry.value
+            <- Buckets.slots[]
+            <- HashMap.table
+            <- App.tenants
+            <- root app
+
+          Entry: 960 bytes, gaining 73 a collection from collection 1 (score 100)
+            <- Buckets.slots[]  growing
+            <- HashMap.table    CONTAINER: the Buckets here
+            <- Tenant.orders
+            <- Entry.value
+            <- Buckets.slots[]
+            <- HashMap.table
+            <- App.tenants
+            <- root app
+
+          String: 480 bytes, gaining 40 a collection from collection 1 (score 100)
+            <- Order.name       growing
+            <- Entry.value      growing
+            <- Buckets.slots[]  growing
+            <- HashMap.table    CONTAINER: the Buckets here
+            <- Tenant.orders
+            <- Entry.value
+            <- Buckets.slots[]
+            <- HashMap.table
+            <- App.tenants
+            <- root app
+
+          GREW, BUT NOT STEADILY
+
+          Image: 20,000 bytes, level since collection 4 (score 45)
+            <- Entry.value      growing
+            <- Buckets.slots[]  growing
+            <- HashMap.table    CONTAINER: the Buckets here
+            <- App.cache
+            <- root app
+
+          """,
+      }
   })
 }

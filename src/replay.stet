@@ -109,11 +109,12 @@ fn Replay.collect(edit self) -> Summary {
   claim @is_summed_up(old self, result)
 
   reached = @heap.collect(@schema)
-  var totals = summary.summarize(reached, @nesting.place(@schema, reached), @schema.types.size)
+  placements = @nesting.place(@schema, reached)
+  var totals = summary.summarize(reached, placements, @schema.types.size)
   totals.loops_learned = @nesting.loops_learned()
   if edit @library is some(library) {
     library.learn(@schema)
-    totals.holders = Holders.of(@schema, library, reached)
+    totals.holders = Holders.of(@schema, library, reached, placements)
   }
 
   @totals = proof_only(@totals + [totals.bytes_by_type])

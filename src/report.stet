@@ -100,7 +100,7 @@ fn holders_text(schema: Schema, holders: [Leak]?) -> Text {
 }
 
 fn leak_text(schema: Schema, leak: Leak) -> Text {
-  Leak { holder, held, trend, portions, leaking_owner } = leak
+  Leak { holder, held, trend, portions, leaking_owner, chain } = leak
   var text = "\n{schema.fields[holder].label}: {held.bytes.with_commas()} bytes, "
   text.add("{onset_text(trend.onset)} (score {trend.climb.score})")
   if leaking_owner is some(owner) { text.add(", as {schema.types[owner].name} leaks") }
@@ -114,6 +114,7 @@ fn leak_text(schema: Schema, leak: Leak) -> Text {
     text.add("  with the holders inside it: {held.all_bytes.with_commas()}\n")
   }
 
+  for link in chain { text.add("  <- {schema.fields[link.field].label}\n") }
   text
 }
 

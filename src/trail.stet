@@ -1,0 +1,67 @@
+// The way back to a root from one object for each holder. It's taken from the marking, since the
+// graph of types can't tell an object that holds something from the others of its type.
+import ./heap { Reached }
+import ./nesting { Placement }
+import ./schema { FieldId }
+import ./summary { Link }
+
+// A link, and the step that leads to its owner. Trails share their steps.
+type Step { link: Link, above: u32? }
+
+pub type Trails { steps: List<Step> = [], starts: Map<FieldId, u32> = Map() }
+
+pub fn Trails.new() -> Trails { Trails {} }
+
+// `owners` has the position of the object that each field's trail starts at.
+pub fn Trails.of(
+  reached: [Reached],
+  placements: [Placement],
+  type_count: Size,
+  owners: Map<FieldId, u32>,
+) -> Trails {
+  same_type = nesting.nearest_alike(reached, type_count, at => Int(reached[at].type_id))
+  var steps = List<Step>(), step_of = List.filled(reached.size, u32(0))
+  for position, is_wanted in with_all_above(reached, owners.values()) {
+    if not is_wanted { continue }
+
+    // A type only comes up again in a level by a loop. Going back to its second object leaves just
+    // one turn of that.
+    if same_type[position] is some(previous)
+        and same_type[previous] is some(earlier)
+        and placements[earlier].level == placements[position].level {
+      step_of[position] = step_of[previous]
+      continue
+    }
+
+    each = reached[position]
+    step_of[position] = u32(steps.size)
+    steps.push(Step { link: Link.to(each), above: each.parent.map(parent => step_of[parent]) })
+  }
+
+  Trails { steps, starts: Map.of_pairs(owners.map((field, owner) => (field, step_of[owner]))) }
+}
+
+// For each object, whether it's at one of the positions or on the way down to one.
+fn with_all_above(reached: [Reached], positions: [u32]) -> List<Bool> {
+  var is_wanted = List.filled(reached.size, false)
+  for position in positions {
+    var next: u32? = position
+    while next is some(at) and not is_wanted[at] {
+      is_wanted[at] = true
+      next = reached[at].parent
+    }
+  }
+
+  is_wanted
+}
+
+// The links from the holder's object to a root. A root has none.
+pub fn Trails.chain(self, holder: FieldId) -> List<Link> {
+  var links = List<Link>(), next = @starts.get(holder)
+  while next is some(number) {
+    links.push(@steps[number].link)
+    next = @steps[number].above
+  }
+
+  links
+}
