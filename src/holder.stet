@@ -39,7 +39,7 @@ pub fn Holders.of(
   }
 
   var owners = Map<FieldId, u32>()
-  for number, trees in total_trees(reached, holds, by_field.size) {
+  for number, trees in total_trees(reached, placements, holds, by_field.size) {
     by_field.value_at(number).all_bytes = trees.bytes
     if trees.fullest.owner is some(owner) { owners[by_field.key_at(number)] = owner }
   }
@@ -59,8 +59,20 @@ type Load { owner: u32? = none, bytes: Int = 0 }
 // All that hangs from a holder's pointers.
 type Trees { bytes: Int = 0, current: Load = Load {}, fullest: Load = Load {} }
 
-fn total_trees(reached: [Reached], holds: [Hold], holder_count: Size) -> List<Trees> {
-  same_holder = nesting.nearest_alike(reached, holder_count, at => Int(holds[at].number))
+fn total_trees(
+  reached: [Reached],
+  placements: [Placement],
+  holds: [Hold],
+  holder_count: Size,
+) -> List<Trees> {
+  // A field can't come up twice unless its type does, and it's slow to look.
+  may_repeat = nesting.may_repeat(placements)
+  same_holder: List<u32?> = if may_repeat {
+    nesting.nearest_alike(reached, holder_count, at => Int(holds[at].number))
+  } else {
+    []
+  }
+
   var totals = List.filled(holder_count, Trees {}), below = List.filled(reached.size, 0)
   for position, each in reverse reached {
     tree = below[position] + each.bytes
@@ -69,7 +81,7 @@ fn total_trees(reached: [Reached], holds: [Hold], holder_count: Size) -> List<Tr
     edit trees = totals[holds[position].number]
 
     // A holder may be inside itself, and then its outermost object's tree has the others.
-    if same_holder[position] is none { trees.bytes += tree }
+    if not may_repeat or same_holder[position] is none { trees.bytes += tree }
 
     // The marking keeps each owner's objects together.
     if trees.current.owner != each.parent { trees.current = Load { owner: each.parent } }

@@ -156,6 +156,11 @@ fn Nesting.learn_links(edit self, reached: [Reached], same_type: [u32?]) {
   }
 }
 
+// Whether a type may come up twice on the way down to some object.
+pub fn may_repeat(placements: [Placement]) -> Bool {
+  placements.any(placement => placement.is_loop or placement.level > 0)
+}
+
 // For each object, the nearest one of its kind on the way down to it. This walks the marking depth
 // first, since climbing from each object would be slow in a deep heap.
 pub fn nearest_alike(reached: [Reached], kind_count: Size, kind_at: fn(u32) -> Int) -> List<u32?> {

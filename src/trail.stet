@@ -19,14 +19,21 @@ pub fn Trails.of(
   type_count: Size,
   owners: Map<FieldId, u32>,
 ) -> Trails {
-  same_type = nesting.nearest_alike(reached, type_count, at => Int(reached[at].type_id))
+  may_repeat = nesting.may_repeat(placements)
+  same_type: List<u32?> = if may_repeat {
+    nesting.nearest_alike(reached, type_count, at => Int(reached[at].type_id))
+  } else {
+    []
+  }
+
   var steps = List<Step>(), step_of = List.filled(reached.size, u32(0))
   for position, is_wanted in with_all_above(reached, owners.values()) {
     if not is_wanted { continue }
 
     // A type only comes up again in a level by a loop. Going back to its second object leaves just
     // one turn of that.
-    if same_type[position] is some(previous)
+    if may_repeat
+        and same_type[position] is some(previous)
         and same_type[previous] is some(earlier)
         and placements[earlier].level == placements[position].level {
       step_of[position] = step_of[previous]

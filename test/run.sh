@@ -39,7 +39,25 @@ awk '
   { finish(); exit seen != 240 }
 ' out
 
+# By holder, the same leak is told once, and the holders add up to the live bytes too.
+maps='--library HashMap --library Buckets --library Entry'
+expect_exit 1 "$PROGRAM" $maps shop.trace
+sed -n '/^LEAKING HOLDERS/,/^STEADY LEAKS/p' out > leaks
+test "$(sed -n 's/: .* bytes, gaining .*//p' leaks)" = Checkout.pending
+test "$(sed -n 's/: .*, growing//p' leaks | xargs)" = 'Order String Entry'
+
+expect_exit 1 "$PROGRAM" --summaries $maps shop.trace
+awk '
+  function finish() { if (holders != live) exit 1 }
+  /^Collection/ { finish(); live = $3; holders = 0; seen++; next }
+  /^  holder / { holders += $NF; next }
+  /^  / { next }
+  { finish(); exit seen != 240 }
+' out
+
 sh "$shop" 240 500 mended > mended.trace
+expect_exit 0 "$PROGRAM" $maps mended.trace
+expect_text out 'No leaking holders.'
 expect_exit 0 "$PROGRAM" mended.trace
 expect_text out 'No steady leaks.'
 
