@@ -1,8 +1,9 @@
 // Divides one collection's live objects among their holders, which are roots and fields.
-import ./heap { Reached }
+import ./heap { Reached, is_forest }
 import ./library { Library }
 import ./nesting { Placement }
 import ./schema { FieldId, Schema, TypeId }
+import ./summary { Edge, EdgeTotal }
 import ./trail { Trails }
 
 // What one holder has at one collection.
@@ -17,14 +18,75 @@ pub data Holders { by_field: Map<FieldId, Held> = Map(), trails: Trails = Trails
 // An object's holder, by its position among the holders, and whether that points at it directly.
 type Hold { number: u32 = 0, is_direct: Bool = false }
 
+// The holder of the object at that position of the marking, by the rule in README.md.
+spec fn holder_at(schema: Schema, library: Library, reached: [Reached], position: Int) -> FieldId? {
+  decreases max(position, 0)
+
+  object = try reached.get(position)
+  parent = object.parent else return object.field
+  if parent >= position { return none }
+  is_array = schema.fields.get(Int(object.field))?.is_array == true
+  if not library.marks(reached[parent].type_id) and (is_array or library.marks(object.type_id)) {
+    object.field
+  } else {
+    holder_at(schema, library, reached, Int(parent))
+  }
+}
+
+pub spec fn bytes_in(by_field: Map<FieldId, Held>, holder: FieldId) -> Int {
+  by_field.get(holder)?.bytes else 0
+}
+
+pub spec fn share_in(by_field: Map<FieldId, Held>, holder: FieldId, type_id: TypeId) -> Int {
+  by_field.get(holder)?.by_type.get(type_id) else 0
+}
+
+// Whether each holder has just the bytes of its own objects before `end`, in all and by type.
+spec fn is_divided(
+  by_field: Map<FieldId, Held>,
+  schema: Schema,
+  library: Library,
+  reached: [Reached],
+  end: Int,
+) -> Bool {
+  0 <= end <= reached.size
+    and (every holder: FieldId {
+      bytes_in(by_field, holder) == range_list(0, end).sum(at => {
+        if holder_at(schema, library, reached, at) == holder {
+          reached.get(at)?.bytes else 0
+        } else {
+          0
+        }
+      })
+    })
+    and every holder: FieldId, type_id: TypeId {
+      share_in(by_field, holder, type_id) == range_list(0, end).sum(at => {
+        is_own =
+          holder_at(schema, library, reached, at) == holder and reached.get(at)?.type_id == type_id
+        if is_own { reached.get(at)?.bytes else 0 } else { 0 }
+      })
+    }
+}
+
 pub fn Holders.of(
   schema: Schema,
   library: Library,
   reached: [Reached],
   placements: [Placement],
+  edges: Map<Edge, EdgeTotal>,
 ) -> Holders {
+  proved require is_forest(schema, reached)
+  claim result.by_field.values().sum(held => held.bytes) == reached.sum(each => each.bytes)
+  claim is_divided(result.by_field, schema, library, reached, reached.size)
+
   var by_field = Map<FieldId, Held>(), holds = List.filled(reached.size, Hold {})
   for position, each in reached {
+    invariant is_divided(by_field, schema, library, reached, position)
+    invariant every done in 0..position {
+      holds[done].number < by_field.size
+        and holder_at(schema, library, reached, done) == by_field.key_at(holds[done].number)
+    }
+
     hold = if each.parent is some(parent)
         and not takes_hold(schema, library, reached[parent], each) {
       Hold { number: holds[parent].number }
@@ -33,18 +95,42 @@ pub fn Holders.of(
     }
 
     holds[position] = hold
-    edit held = by_field.value_at(hold.number)
-    held.bytes += each.bytes
-    if each.bytes > 0 { held.by_type.get_or_insert(each.type_id, 0) += each.bytes }
+    add_object(edit by_field, hold.number, each)
   }
 
   var owners = Map<FieldId, u32>()
   for number, trees in total_trees(reached, placements, holds, by_field.size) {
+    invariant is_divided(by_field, schema, library, reached, reached.size)
+
     by_field.value_at(number).all_bytes = trees.bytes
     if trees.fullest.owner is some(owner) { owners[by_field.key_at(number)] = owner }
   }
 
-  Holders { by_field, trails: Trails.of(reached, placements, schema.types.size, owners) }
+  Holders { by_field, trails: Trails.of(schema, reached, placements, edges, owners) }
+}
+
+inline fn add_object(edit by_field: Map<FieldId, Held>, number: u32, object: Reached) {
+  proved require number < by_field.size
+  claim by_field.keys() == (old by_field).keys()
+  claim by_field.values().sum(held => held.bytes)
+    == (old by_field).values().sum(held => held.bytes) + object.bytes
+  claim every holder: FieldId {
+    bytes_in(by_field, holder)
+      == bytes_in(old by_field, holder)
+        + if holder == by_field.key_at(number) { object.bytes } else { 0 }
+  }
+
+  claim every holder: FieldId, type_id: TypeId {
+    is_own = holder == by_field.key_at(number) and type_id == object.type_id
+    share_in(by_field, holder, type_id)
+      == share_in(old by_field, holder, type_id) + if is_own { object.bytes } else { 0 }
+  }
+
+  edit held = by_field.value_at(number)
+  held.bytes += object.bytes
+  if object.bytes > 0 {
+    held.by_type.get_or_insert(object.type_id, 0) += object.bytes
+  }
 }
 
 // Whether the field by which the owner points at the object is that object's holder.

@@ -15,6 +15,8 @@ pub fn Library.learn(edit self, schema: Schema) {
   }
 }
 
+pub spec fn Library.marks(self, type_id: TypeId) -> Bool { @is_marked.get(Int(type_id)) == true }
+
 pub fn Library.has(self, type_id: TypeId) -> Bool { @is_marked[Int(type_id)] }
 
 // The names that match no declared type.

@@ -50,6 +50,11 @@ spec fn Replay.is_summed_up(self, earlier: Replay, graph: Summary) -> Bool {
     and graph.live_bytes == @heap.bytes_in_use
     and graph.bytes_by_type.sum() == graph.live_bytes
     and graph.edges.entry_list().sum(entry => entry.value.bytes) == graph.live_bytes
+    and (if @library is none {
+      graph.holders.by_field.is_empty()
+    } else {
+      graph.holders.by_field.values().sum(held => held.bytes) == graph.live_bytes
+    })
     // No link is made up, or taken from garbage.
     and (every edge, _ in graph.edges {
       earlier.heap.has_live_pointer(@schema, edge.link.field, edge.link.target)
@@ -114,7 +119,7 @@ fn Replay.collect(edit self) -> Summary {
   totals.loops_learned = @nesting.loops_learned()
   if edit @library is some(library) {
     library.learn(@schema)
-    totals.holders = Holders.of(@schema, library, reached, placements)
+    totals.holders = Holders.of(@schema, library, reached, placements, totals.edges)
   }
 
   @totals = proof_only(@totals + [totals.bytes_by_type])

@@ -81,6 +81,24 @@ test "so is a loop of two types, and one of a tree's branches" {
   ).chain_of("Node.lines[]") == "Node.left < root top"
 }
 
+test "a list of many types isn't gone around, so no field comes twice" (seed: u64) {
+  var rng = random.new(seed)
+  types = lines(5, i => "type N{i} next lines[]")
+
+  // It ends with every pair of types, since a link that's never deep is taken for nesting.
+  kinds = List.filled_by(250, _ => rng.below(5))
+    + List.filled_by(25, i => [i / 5, i % 5]).flat_map(pair => pair)
+  nodes = lines(300, i => "new {i + 1} N{kinds[i]} 8, set {i} next {i + 1}")
+  labels = replayed(
+    [],
+    "{types}, type Text, new 0 N0 8, root first 0, {nodes},"
+      + "new 999 Text 8, set 300 lines[0] 999, gc",
+  ).labels("N4.lines[]")
+
+  expect labels.size == Set.of(labels).size
+  expect labels.last_items(2) == ["N0.next", "root first"]
+}
+
 type Layers = List<Layer> where it.size <= 3
 
 test "however containers nest, a holder's chain is the rest of its type's chain" (outer: Layers) {
