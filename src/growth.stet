@@ -78,6 +78,24 @@ spec fn ends_in_longest_pause(series: [Int], length: Int) -> Bool {
     and every end in 0..series.size { not is_pause(series, end, length) }
 }
 
+// Whether the series rose somewhere before `end`.
+spec fn has_risen_before(series: [Int], end: Int) -> Bool {
+  any i in 1..min(end, series.size) { series[i] > series[i - 1] }
+}
+
+// Whether it ends in a pause that's longer than every other since it first rose.
+pub spec fn ends_in_record_pause(series: [Int]) -> Bool {
+  any length: Int { is_record_pause(series, length) }
+}
+
+spec fn is_record_pause(series: [Int], length: Int) -> Bool {
+  length > 0 and is_pause(series, series.size, length) and every end in 1..series.size {
+    if series[end] != series[end - 1] and has_risen_before(series, end) {
+      not is_pause(series, end, length)
+    }
+  }
+}
+
 // Whether the series has enough collections to judge, and gains `rate` at each of them.
 spec fn gains_evenly(series: [Int], rate: Int) -> Bool {
   series.size >= 6 and rate > 0 and every i in 1..series.size { series[i] == series[i - 1] + rate }
@@ -169,6 +187,9 @@ pub fn assess(series: [Int]) -> Trend {
 
 // Whether the series ends in a level run that's longer than every other since it first rose.
 pub fn ends_level(series: [Int]) -> Bool {
+  claim result == ends_in_record_pause(series)
+  claim if has_stopped(series) { result }
+
   pauses = find_pauses(series)
   pauses.last > pauses.longest_earlier
 }
@@ -403,6 +424,11 @@ fn find_pauses(series: [Int]) -> Pauses {
     if ends_in_longest_pause(series, length) { result.last >= length > result.longest_earlier }
   }
 
+  claim if result.last > result.longest_earlier { is_record_pause(series, result.last) }
+  claim every length: Int {
+    if is_record_pause(series, length) { result.last >= length > result.longest_earlier }
+  }
+
   claim if series[series.size - 1] != series[series.size - 2] { result.last == 0 }
 
   var last: Size = 0, longest_earlier: Size = 0, has_risen = false
@@ -411,6 +437,21 @@ fn find_pauses(series: [Int]) -> Pauses {
     invariant last < i and (last == i - 1 or series[i - last - 1] != series[i - last - 2])
     invariant every length: Int {
       if ends_in_longest_pause(series, length) { longest_earlier < length }
+    }
+
+    invariant has_risen == has_risen_before(series, i)
+    invariant every length: Int {
+      if is_record_pause(series, length) { longest_earlier < length }
+    }
+
+    invariant every end in 1..i {
+      every length: Int {
+        if series[end] != series[end - 1]
+            and has_risen_before(series, end)
+            and is_pause(series, end, length) {
+          length <= longest_earlier
+        }
+      }
     }
 
     invariant every start: Int, top: Int {

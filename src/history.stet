@@ -32,6 +32,12 @@ pub type History {
 }
   claim @totals.size == @collections
   claim @latest.bytes_by_type == (@totals.last() else [])
+  claim @ledger.rows.size == @collections
+  claim if @ledger.rows.last() is some(row) {
+    identical(@latest.holders.by_field, row)
+  } else {
+    @latest.holders.by_field.is_empty()
+  }
   // A type's series has its total at each collection, and nothing else.
   claim every _, series in @bytes_by_type {
     series.leading_zeros + series.amounts.size <= @collections
@@ -76,6 +82,7 @@ pub fn History.new() -> History {
 pub fn History.record(edit self, take summary: Summary) {
   claim identical(@latest, old summary)
   claim @totals == old @totals + [old summary.bytes_by_type]
+  claim identical(@ledger.rows, old @ledger.rows + [old summary.holders.by_field])
 
   for type_number, bytes in summary.bytes_by_type {
     invariant every type_id, series in @bytes_by_type {
@@ -174,6 +181,12 @@ pub fn History.findings(self) -> List<Finding> {
       }
     }
 
+    invariant every done, _ in @bytes_by_type {
+      if not _rest.has(done) and @is_live(done) and growth.is_even_leak(totals_of(@totals, done)) {
+        any finding in findings { finding.type_id == done and finding.is_steady() }
+      }
+    }
+
     if @latest.bytes_by_type[Int(type_id)] == 0 { continue }
     amounts = series.list()
     prove series.at(@collections - 1) != 0
@@ -182,12 +195,26 @@ pub fn History.findings(self) -> List<Finding> {
     if trend.verdict != :no_growth { findings.push(Finding { type_id, trend }) }
   }
 
+  prove every type_id: TypeId {
+    if growth.is_even_leak(totals_of(@totals, type_id)) {
+      @is_live(type_id) and @bytes_by_type.has(type_id)
+    }
+  }
+
   findings.sorted_by(finding => -finding.trend.pace())
 }
 
 // Whether a live type's total over the whole heap has stopped changing.
 pub fn History.has_stopped(self, type_id: TypeId) -> Bool {
-  growth.ends_level(@bytes_by_type[type_id].list())
+  require @latest.bytes_by_type[Int(type_id)] != 0
+  claim result == growth.ends_in_record_pause(totals_of(@totals, type_id))
+  claim if growth.has_stopped(totals_of(@totals, type_id)) { result }
+
+  series = @bytes_by_type[type_id]
+  amounts = series.list()
+  prove series.at(@collections - 1) != 0
+  prove amounts == totals_of(@totals, type_id)
+  growth.ends_level(amounts)
 }
 
 // How an amount has grown on each edge of the latest summary. `combine` gives it for two levels of

@@ -1,7 +1,7 @@
 // Each holder's bytes over all the collections. A trace may have a great many roots and fields that
 // seldom change, so only the changes are stored.
 import ./breakdown { Share }
-import ./holder { Held }
+import ./holder { Held, bytes_in }
 import ./schema { FieldId, TypeId }
 import ./share_track { ShareTrack }
 
@@ -10,19 +10,82 @@ type Run { start: Size, end: Size, bytes: Int }
 
 type Account { runs: List<Run> = [], shares: ShareTrack = ShareTrack.new() }
 
-pub type Ledger { collections: Size = 0, accounts: Map<FieldId, Account> = Map() }
+pub type Ledger {
+  collections: Size = 0,
+  accounts: Map<FieldId, Account> = Map(),
+  pub readonly rows: ProofOnly<List<Map<FieldId, Held>>> = proof_only([]),  // By collection.
+}
+  claim @rows.size == @collections
+  // A holder's runs have its bytes at each collection, and nothing else.
+  claim every _, account in @accounts { end_by(account.runs, @collections) }
+  claim every holder: FieldId {
+    every collection, row in @rows {
+      bytes_at(runs_of(@accounts, holder), collection) == bytes_in(row, holder)
+    }
+  }
 
-pub fn Ledger.new() -> Ledger { Ledger {} }
+spec fn runs_of(accounts: Map<FieldId, Account>, holder: FieldId) -> [Run] {
+  accounts.get(holder)?.runs else []
+}
+
+spec fn end_by(runs: [Run], end: Int) -> Bool {
+  every run in runs { run.start <= run.end <= end }
+}
+
+spec fn bytes_at(runs: [Run], collection: Int) -> Int {
+  decreases runs.size
+  claim if end_by(runs, collection) { result == 0 }
+
+  last = runs.last() else return 0
+  if last.start <= collection < last.end {
+    last.bytes
+  } else {
+    bytes_at(runs[..runs.size - 1], collection)
+  }
+}
+
+// A holder's bytes at each collection.
+pub spec fn series_of(rows: [Map<FieldId, Held>], holder: FieldId) -> [Int] {
+  rows.map(row => bytes_in(row, holder))
+}
+
+pub fn Ledger.new() -> Ledger {
+  claim result.rows.is_empty()
+
+  Ledger {}
+}
 
 pub fn Ledger.record(edit self, holders: Map<FieldId, Held>) {
+  claim identical(@rows, old @rows + [holders])
+
   for holder, held in holders {
+    invariant every each: FieldId {
+      is_done = holders.has(each) and not _rest.has(each)
+      end_by(runs_of(@accounts, each), @collections + Int(is_done))
+        and bytes_at(runs_of(@accounts, each), @collections)
+          == if is_done { bytes_in(holders, each) } else { 0 }
+    }
+
+    invariant every each: FieldId {
+      every collection, row in @rows {
+        bytes_at(runs_of(@accounts, each), collection) == bytes_in(row, each)
+      }
+    }
+
     @accounts.get_or_insert_by(holder, () => Account {}).add(@collections, held)
   }
 
+  @rows = proof_only(@rows + [holders])
   @collections += 1
 }
 
 fn Account.add(edit self, collection: Size, held: Held) {
+  proved require end_by(@runs, collection)
+  claim end_by(@runs, collection + 1)
+  claim every at: Int {
+    bytes_at(@runs, at) == if at == collection { held.bytes } else { bytes_at(old @runs, at) }
+  }
+
   if edit @runs.last() is some(last) and last.end == collection and last.bytes == held.bytes {
     last.end += 1
   } else {
@@ -36,8 +99,16 @@ fn Account.add(edit self, collection: Size, held: Held) {
 
 // The holder's bytes at each collection, which are 0 when it has none.
 pub fn Ledger.series(self, holder: FieldId) -> List<Int> {
+  claim result == series_of(@rows, holder)
+
+  runs = @accounts[holder].runs
   var amounts = List.filled(@collections, 0)
-  for run in @accounts[holder].runs { amounts[run.start..run.end].fill(run.bytes) }
+  for done, run in runs {
+    invariant every collection, bytes in amounts { bytes == bytes_at(runs[..done], collection) }
+
+    amounts[run.start..run.end].fill(run.bytes)
+  }
+
   amounts
 }
 

@@ -7,10 +7,11 @@ import ./growth
 import ./heap { HeapError }
 import ./history { History, totals_of }
 import ./leak { Leak }
+import ./ledger { series_of }
 import ./library { Library }
 import ./replay { Replay }
 import ./report
-import ./schema { NameError, TypeId }
+import ./schema { FieldId, NameError, TypeId }
 import ./summary { stays_rooted }
 import ./trace { SyntaxError }
 
@@ -37,6 +38,7 @@ const trouble = 2
 // Whether every collection was recorded, once and in order, and the last one's graph as it was.
 spec fn is_in_step(history: History, replay: Replay) -> Bool {
   history.totals == replay.totals
+    and identical(history.ledger.rows, replay.holdings)
     and if replay.latest is some(graph) {
       identical(history.latest, graph)
     } else {
@@ -109,6 +111,15 @@ fn conclude(replay: Replay, history: History) -> u8 {
   claim if succeeds
       and every type_id: TypeId { growth.has_stopped(totals_of(replay.totals, type_id)) } {
     result == 0
+  }
+
+  // The same goes for an even leak in a holder, unless all of its types have stopped.
+  claim every holder, held in history.latest.holders.by_field {
+    if succeeds
+        and growth.is_even_leak(series_of(replay.holdings, holder))
+        and leak.has_changing_type(held, replay.totals) {
+      result == 1
+    }
   }
 
   findings = history.findings()

@@ -1,6 +1,6 @@
 // Carries out the lines of a trace on a heap.
 import ./heap { Address, Heap }
-import ./holder { Holders }
+import ./holder { Held, Holders }
 import ./library { Library }
 import ./nesting { Nesting }
 import ./schema { FieldId, Schema }
@@ -13,12 +13,13 @@ pub type Replay {
   nesting: Nesting,
   pub readonly library: Library?,  // Holders are only worked out if there's one.
   pub readonly totals: ProofOnly<List<List<Int>>> = proof_only([]),  // By collection, then type.
+  pub readonly holdings: ProofOnly<List<Map<FieldId, Held>>> = proof_only([]),  // By collection.
   pub readonly latest: ProofOnly<Summary?> = proof_only(none),
 }
   claim @heap.fits(@schema)
 
 pub fn Replay.new(take library: Library? = none) -> Replay {
-  claim result.totals.is_empty() and result.latest is none
+  claim result.totals.is_empty() and result.holdings.is_empty() and result.latest is none
 
   Replay { schema: Schema.new(), heap: Heap.new(), nesting: Nesting.new(), library }
 }
@@ -61,6 +62,7 @@ spec fn Replay.is_summed_up(self, earlier: Replay, graph: Summary) -> Bool {
     })
     and graph.is_rooted(@schema)
     and @totals == earlier.totals + [graph.bytes_by_type]
+    and identical(@holdings, earlier.holdings + [graph.holders.by_field])
     and @latest is some(noted)
     and identical(noted, graph)
 }
@@ -84,7 +86,9 @@ pub fn Replay.run_line(edit self, line: [u8]) -> Summary? {
     if result is some(graph) {
       @is_summed_up(old self, graph)
     } else {
-      @totals == old @totals and identical(@latest, old @latest)
+      @totals == old @totals
+        and identical(@holdings, old @holdings)
+        and identical(@latest, old @latest)
     }
   }
 
@@ -123,6 +127,7 @@ fn Replay.collect(edit self) -> Summary {
   }
 
   @totals = proof_only(@totals + [totals.bytes_by_type])
+  @holdings = proof_only(@holdings + [totals.holders.by_field])
   @latest = proof_only(totals)
   totals
 }
