@@ -78,6 +78,7 @@ pub fn Holders.of(
   proved require is_forest(schema, reached)
   claim result.by_field.values().sum(held => held.bytes) == reached.sum(each => each.bytes)
   claim is_divided(result.by_field, schema, library, reached, reached.size)
+  claim result.trails.come_from(schema, reached)
 
   var by_field = Map<FieldId, Held>(), holds = List.filled(reached.size, Hold {})
   for position, each in reached {

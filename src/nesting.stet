@@ -164,6 +164,13 @@ pub fn may_repeat(placements: [Placement]) -> Bool {
 // For each object, the nearest one of its kind on the way down to it. This walks the marking depth
 // first, since climbing from each object would be slow in a deep heap.
 pub fn nearest_alike(reached: [Reached], kind_count: Size, kind_at: fn(u32) -> Int) -> List<u32?> {
+  claim result.size == reached.size
+  claim every position: u32 {
+    if result.get(position) is some(some(earlier)) {
+      earlier < reached.size and kind_at(earlier) == kind_at(position)
+    }
+  }
+
   var first_child = List<u32?>.filled(reached.size, none), first_root: u32? = none
   var next_sibling = List<u32?>.filled(reached.size, none)
   for position, each in reverse reached {
@@ -174,6 +181,16 @@ pub fn nearest_alike(reached: [Reached], kind_count: Size, kind_at: fn(u32) -> I
   var nearest = List<u32?>.filled(reached.size, none)
   var on_path = List<u32?>.filled(kind_count, none), current: u32? = none, next = first_root
   loop {
+    invariant every kind, found in on_path {
+      if found is some(earlier) { earlier < reached.size and kind_at(earlier) == kind }
+    }
+
+    invariant every position: u32 {
+      if nearest.get(position) is some(some(earlier)) {
+        earlier < reached.size and kind_at(earlier) == kind_at(position)
+      }
+    }
+
     if next is some(entered) {
       nearest[entered] = replace(edit on_path[kind_at(entered)], entered)
       current = entered

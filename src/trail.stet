@@ -1,10 +1,10 @@
 // The way back to a root from one object for each holder. It's taken from the marking, since the
 // graph of types can't tell an object that holds something from the others of its type.
-import ./heap { Reached }
+import ./heap { Reached, is_forest }
 import ./lead { Site }
 import ./nesting { Placement }
 import ./schema { FieldId, Schema, TypeId }
-import ./summary { Edge, EdgeTotal, Link }
+import ./summary { Edge, EdgeTotal, Link, was_followed }
 
 // A link, and the step that leads to its owner. Trails share their steps.
 type Step { link: Link, above: u32? }
@@ -12,6 +12,23 @@ type Step { link: Link, above: u32? }
 pub type Trails { steps: List<Step> = [], starts: Map<FieldId, u32> = Map() }
 
 pub fn Trails.new() -> Trails { Trails {} }
+
+// Whether each step was a pointer in the marking, and is a root or a field of what its next points
+// at.
+spec fn are_joined(steps: [Step], schema: Schema, reached: [Reached]) -> Bool {
+  every number, step in steps {
+    was_followed(step.link, reached)
+      and if step.above is some(above) {
+        above < number and schema.owns(steps[above].link.target, step.link.field)
+      } else {
+        schema.owns(none, step.link.field)
+      }
+  }
+}
+
+pub spec fn Trails.come_from(self, schema: Schema, reached: [Reached]) -> Bool {
+  are_joined(@steps, schema, reached)
+}
 
 // `owners` has the position of the object that each field's trail starts at.
 pub fn Trails.of(
@@ -21,6 +38,9 @@ pub fn Trails.of(
   edges: Map<Edge, EdgeTotal>,
   owners: Map<FieldId, u32>,
 ) -> Trails {
+  proved require is_forest(schema, reached)
+  claim result.come_from(schema, reached)
+
   may_repeat = nesting.may_repeat(placements)
   same_type: List<u32?> = if may_repeat {
     nesting.nearest_alike(reached, schema.types.size, at => Int(reached[at].type_id))
@@ -28,9 +48,22 @@ pub fn Trails.of(
     []
   }
 
+  prove every at: u32 {
+    if same_type.get(at) is some(some(previous)) {
+      at < reached.size
+        and previous < reached.size
+        and reached[previous].type_id == reached[at].type_id
+    }
+  }
+
   tangled = tangled_sites(schema, edges)
-  var steps = List<Step>(), step_of = List.filled(reached.size, u32(0))
+  var steps = List<Step>(), step_of = List<u32?>.filled(reached.size, none)
   for position, is_wanted in with_all_above(reached, owners.values()) {
+    invariant are_joined(steps, schema, reached)
+    invariant every at, found in step_of {
+      if found is some(number) { steps.get(number)?.link.target == reached[at].type_id }
+    }
+
     if not is_wanted { continue }
 
     // A type only comes up again in a level by a loop. Going back to its second object leaves one
@@ -42,16 +75,27 @@ pub fn Trails.of(
         and placements[previous].level == level {
       has_turned = same_type[previous] is some(earlier) and placements[earlier].level == level
       if has_turned or tangled.has(Site { type_id: each.type_id, level }) {
+        prove reached[previous].type_id == each.type_id
         step_of[position] = step_of[previous]
         continue
       }
     }
 
     step_of[position] = u32(steps.size)
-    steps.push(Step { link: Link.to(each), above: each.parent.map(parent => step_of[parent]) })
+    steps.push(Step {
+      link: Link.to(each),
+      above: each.parent.map(parent => step_at(step_of, parent)),
+    })
   }
 
-  Trails { steps, starts: Map.of_pairs(owners.map((field, owner) => (field, step_of[owner]))) }
+  Trails {
+    steps,
+    starts: Map.of_pairs(owners.map((field, owner) => (field, step_at(step_of, owner)))),
+  }
+}
+
+fn step_at(step_of: [u32?], position: u32) -> u32 {
+  step_of[position] else panic("all that's above a wanted object is wanted")
 }
 
 // The sites that several types loop back to.
@@ -81,10 +125,36 @@ fn with_all_above(reached: [Reached], positions: [u32]) -> List<Bool> {
   is_wanted
 }
 
+// Whether each link was a pointer in the marking, and is a field of what the next one points at.
+spec fn is_path(links: [Link], schema: Schema, reached: [Reached]) -> Bool {
+  (every link in links { was_followed(link, reached) })
+    and every i in 1..links.size { schema.owns(links[i].target, links[i - 1].field) }
+}
+
 // The links from the holder's object to a root. A root has none.
 pub fn Trails.chain(self, holder: FieldId) -> List<Link> {
+  claim every schema: Schema, reached: [Reached] {
+    if @come_from(schema, reached) {
+      is_path(result, schema, reached)
+        and if result.last() is some(top) { schema.owns(none, top.field) }
+    }
+  }
+
   var links = List<Link>(), next = @starts.get(holder)
   while next is some(number) {
+    invariant every schema: Schema, reached: [Reached] {
+      if @come_from(schema, reached) {
+        is_path(links, schema, reached)
+          and if links.last() is some(last) {
+            if next is some(above) {
+              above < @steps.size and schema.owns(@steps[above].link.target, last.field)
+            } else {
+              schema.owns(none, last.field)
+            }
+          }
+      }
+    }
+
     links.push(@steps[number].link)
     next = @steps[number].above
   }
