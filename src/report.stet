@@ -92,6 +92,12 @@ fn no_leaks_text(holders: [Leak]?) -> Str {
 }
 
 fn holders_text(schema: Schema, holders: [Leak]?) -> Text {
+  // Each leak is printed once, and in order.
+  claim if holders is some(all) and not all.is_empty() {
+    result.bytes
+      == "\nLEAKING HOLDERS\n".bytes + all.flat_map(each => leak_text(schema, each).bytes)
+  }
+
   leaks = holders else return ""
   if leaks.is_empty() { return "\nNo leaking holders.\n" }
   var text = "\nLEAKING HOLDERS\n"
