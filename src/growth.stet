@@ -435,9 +435,6 @@ fn find_pauses(series: [Int]) -> Pauses {
   for i in 1..series.size {
     invariant every length in 0..=last { is_pause(series, i, length) }
     invariant last < i and (last == i - 1 or series[i - last - 1] != series[i - last - 2])
-    invariant every length: Int {
-      if ends_in_longest_pause(series, length) { longest_earlier < length }
-    }
 
     invariant has_risen == has_risen_before(series, i)
     invariant every length: Int {

@@ -210,9 +210,7 @@ pub fn History.has_stopped(self, type_id: TypeId) -> Bool {
   claim result == growth.ends_in_record_pause(totals_of(@totals, type_id))
   claim if growth.has_stopped(totals_of(@totals, type_id)) { result }
 
-  series = @bytes_by_type[type_id]
-  amounts = series.list()
-  prove series.at(@collections - 1) != 0
+  amounts = @bytes_by_type[type_id].list()
   prove amounts == totals_of(@totals, type_id)
   growth.ends_level(amounts)
 }

@@ -55,6 +55,8 @@ proof fn even_gain_has_no_lull(series: [Int], rate: Int, floors: [Int], length: 
     >= (floors[steps] - floors[0]).ceil_div(4 * steps)
 
   even_gain_is_a_line(series, rate)
+
+  // Such a run is at least that share of the series.
   prove series.size <= 4 * steps * length
 }
 
