@@ -43,4 +43,4 @@
 - A holder that has no bytes at the last collection isn't reported.
 - A holder's name is sorted as it's printed, with any `root ` and `[]`. Rates are compared before they're rounded.
 - A plain field that points at both library and other types is a holder only by its pointers to library types. The others don't count in `with the holders inside it`, or for its chain.
-- A holder's chain starts at the object that holds most by that field, with the holders inside it, or the furthest from a root of equals.
+- If a field's owners are reached by several ways from a root, its chain takes the way on which it gains most, of those that are still gaining, or else the one on which it holds most. README.md has the limit. A tree's own field, such as `Node.children[]`, gets the chain of the tree's top.

@@ -2,6 +2,7 @@
 import ./heap { Reached, is_forest }
 import ./library { Library }
 import ./nesting { Placement }
+import ./route { Grip, Route }
 import ./schema { FieldId, Schema, TypeId }
 import ./summary { Edge, EdgeTotal }
 import ./trail { Trails }
@@ -10,7 +11,8 @@ import ./trail { Trails }
 pub data Held {
   bytes: Int = 0,
   by_type: Map<TypeId, Int> = Map(),
-  all_bytes: Int = 0,  // With those of the holders inside it.
+  all_bytes: Int = 0,               // With those of the holders inside it.
+  routes: List<(Route, Int)> = [],  // The largest, with their bytes.
 }
 
 pub data Holders { by_field: Map<FieldId, Held> = Map(), trails: Trails = Trails.new() }
@@ -99,14 +101,17 @@ pub fn Holders.of(
     add_object(edit by_field, hold.number, each)
   }
 
-  var owners = Map<FieldId, u32>()
-  for number, trees in total_trees(reached, placements, holds, by_field.size) {
+  outer = outer_objects(reached, placements, holds, by_field.size)
+  loads = route.loads(reached, placements, at => grip_at(holds, outer, at))
+  for number, bytes in total_trees(reached, holds, outer, by_field.size) {
     invariant is_divided(by_field, schema, library, reached, reached.size)
 
-    by_field.value_at(number).all_bytes = trees.bytes
-    if trees.fullest.owner is some(owner) { owners[by_field.key_at(number)] = owner }
+    own = loads.get(by_field.key_at(number)) else []
+    by_field.value_at(number).all_bytes = bytes
+    by_field.value_at(number).routes = own.map(load => (load.route, load.bytes))
   }
 
+  owners = Map.of(loads.values().flat_map(own => own), load => (load.route, load.owner))
   Holders { by_field, trails: Trails.of(schema, reached, placements, edges, owners) }
 }
 
@@ -140,42 +145,30 @@ inline fn takes_hold(schema: Schema, library: Library, owner: Reached, object: R
     and (schema.fields[object.field].is_array or library.has(object.type_id))
 }
 
-// All that hangs from a holder in one object. A root has no owner.
-type Load { owner: u32? = none, bytes: Int = 0 }
-
-// All that hangs from a holder's pointers.
-type Trees { bytes: Int = 0, current: Load = Load {}, fullest: Load = Load {} }
-
-fn total_trees(
+// For each object, the nearest one above it that has the same holder. A field can't come up twice
+// unless its type does, and it's slow to look, so it's empty if none does.
+fn outer_objects(
   reached: [Reached],
   placements: [Placement],
   holds: [Hold],
   holder_count: Size,
-) -> List<Trees> {
-  // A field can't come up twice unless its type does, and it's slow to look.
-  may_repeat = nesting.may_repeat(placements)
-  same_holder: List<u32?> = if may_repeat {
-    nesting.nearest_alike(reached, holder_count, at => Int(holds[at].number))
-  } else {
-    []
-  }
+) -> List<u32?> {
+  if not nesting.may_repeat(placements) { return [] }
+  nesting.nearest_alike(reached, holder_count, at => Int(holds[at].number))
+}
 
-  var totals = List.filled(holder_count, Trees {}), below = List.filled(reached.size, 0)
+inline fn grip_at(holds: [Hold], outer: [u32?], position: Int) -> Grip {
+  if not holds[position].is_direct { return :inherited }
+  if outer.get(position) is some(some(above)) { :inside(above) } else { :outermost }
+}
+
+// All that hangs from each holder. If it's inside itself, its outermost trees have the others.
+fn total_trees(reached: [Reached], holds: [Hold], outer: [u32?], holder_count: Size) -> List<Int> {
+  var totals = List.filled(holder_count, 0), below = List.filled(reached.size, 0)
   for position, each in reverse reached {
     tree = below[position] + each.bytes
     if each.parent is some(parent) { below[parent] += tree }
-    if not holds[position].is_direct { continue }
-    edit trees = totals[holds[position].number]
-
-    // A holder may be inside itself, and then its outermost object's tree has the others.
-    if not may_repeat or same_holder[position] is none { trees.bytes += tree }
-
-    // The marking keeps each owner's objects together.
-    if trees.current.owner != each.parent { trees.current = Load { owner: each.parent } }
-    trees.current.bytes += tree
-    if trees.fullest.owner is none or trees.current.bytes > trees.fullest.bytes {
-      trees.fullest = trees.current
-    }
+    if grip_at(holds, outer, position) == :outermost { totals[holds[position].number] += tree }
   }
 
   totals

@@ -103,7 +103,7 @@ pub fn find(schema: Schema, history: History, findings: [Finding]) -> List<Leak>
       } else {
         none
       },
-      chain: history.latest.holders.trails.chain(holder),
+      chain: chain(history, held),
     })
   }
 
@@ -118,6 +118,16 @@ fn has_only_moved(history: History, held: Held) -> Bool {
   claim if have_all_stopped(history.totals) { result }
 
   held.by_type.all((type_id, _) => history.has_stopped(type_id))
+}
+
+// The chain goes by the route that gains most, of those that are still gaining. A root has none.
+pub fn chain(history: History, held: Held) -> List<Link> {
+  (best, _) = held.routes.max_by(((way, bytes)) => {
+    trend = growth.assess(history.ledger.route_series(way))
+    (trend.is_climbing, trend.lasting_gain, bytes)
+  }) else return []
+
+  history.latest.holders.trails.chain(best)
 }
 
 fn portions(schema: Schema, history: History, holder: FieldId, held: Held) -> List<Portion> {

@@ -2,13 +2,18 @@
 // seldom change, so only the changes are stored.
 import ./breakdown { Share }
 import ./holder { Held, bytes_in }
+import ./route { Route }
 import ./schema { FieldId, TypeId }
 import ./share_track { ShareTrack }
 
 // The bytes at each collection from `start` up to `end`.
 type Run { start: Size, end: Size, bytes: Int }
 
-type Account { runs: List<Run> = [], shares: ShareTrack = ShareTrack.new() }
+type Account {
+  runs: List<Run> = [],
+  shares: ShareTrack = ShareTrack.new(),
+  routes: Map<Route, List<Run>> = Map(),
+}
 
 pub type Ledger {
   collections: Size = 0,
@@ -80,16 +85,11 @@ pub fn Ledger.record(edit self, holders: Map<FieldId, Held>) {
 }
 
 fn Account.add(edit self, collection: Size, held: Held) {
-  proved require end_by(@runs, collection)
-  claim end_by(@runs, collection + 1)
-  claim every at: Int {
-    bytes_at(@runs, at) == if at == collection { held.bytes } else { bytes_at(old @runs, at) }
-  }
+  claim if end_by(old @runs, collection) { is_extended(@runs, old @runs, collection, held.bytes) }
 
-  if edit @runs.last() is some(last) and last.end == collection and last.bytes == held.bytes {
-    last.end += 1
-  } else {
-    @runs.push(Run { start: collection, end: collection + 1, bytes: held.bytes })
+  extend(edit @runs, collection, held.bytes)
+  for (way, bytes) in held.routes {
+    extend(edit @routes.get_or_insert(way, []), collection, bytes)
   }
 
   var shares = held.by_type.map((type_id, bytes) => Share { type_id, bytes })
@@ -97,12 +97,27 @@ fn Account.add(edit self, collection: Size, held: Held) {
   @shares.add(collection, shares)
 }
 
-// The holder's bytes at each collection, which are 0 when it has none.
-pub fn Ledger.series(self, holder: FieldId) -> List<Int> {
-  claim result == series_of(@rows, holder)
+spec fn is_extended(runs: [Run], earlier: [Run], collection: Int, bytes: Int) -> Bool {
+  end_by(runs, collection + 1) and every at: Int {
+    bytes_at(runs, at) == if at == collection { bytes } else { bytes_at(earlier, at) }
+  }
+}
 
-  runs = @accounts[holder].runs
-  var amounts = List.filled(@collections, 0)
+fn extend(edit runs: List<Run>, collection: Size, bytes: Int) {
+  claim if end_by(old runs, collection) { is_extended(runs, old runs, collection, bytes) }
+
+  if edit runs.last() is some(last) and last.end == collection and last.bytes == bytes {
+    last.end += 1
+  } else {
+    runs.push(Run { start: collection, end: collection + 1, bytes })
+  }
+}
+
+fn expand(runs: [Run], collections: Size) -> List<Int> {
+  claim result.size == collections
+  claim every collection, bytes in result { bytes == bytes_at(runs, collection) }
+
+  var amounts = List.filled(collections, 0)
   for done, run in runs {
     invariant every collection, bytes in amounts { bytes == bytes_at(runs[..done], collection) }
 
@@ -110,6 +125,18 @@ pub fn Ledger.series(self, holder: FieldId) -> List<Int> {
   }
 
   amounts
+}
+
+// The holder's bytes at each collection, which are 0 when it has none.
+pub fn Ledger.series(self, holder: FieldId) -> List<Int> {
+  claim result == series_of(@rows, holder)
+
+  expand(@accounts[holder].runs, @collections)
+}
+
+// The same for one of its routes, which has 0 when it's not among the largest.
+pub fn Ledger.route_series(self, way: Route) -> List<Int> {
+  expand(@accounts[way.holder].routes[way], @collections)
 }
 
 // The same for each of those types that has ever had bytes in it.

@@ -1,15 +1,16 @@
-// The way back to a root from one object for each holder. It's taken from the marking, since the
+// The way back to a root from one object on each route. It's taken from the marking, since the
 // graph of types can't tell an object that holds something from the others of its type.
 import ./heap { Reached, is_forest }
 import ./lead { Site }
 import ./nesting { Placement }
-import ./schema { FieldId, Schema, TypeId }
+import ./route { Route }
+import ./schema { Schema, TypeId }
 import ./summary { Edge, EdgeTotal, Link, was_followed }
 
 // A link, and the step that leads to its owner. Trails share their steps.
 type Step { link: Link, above: u32? }
 
-pub type Trails { steps: List<Step> = [], starts: Map<FieldId, u32> = Map() }
+pub type Trails { steps: List<Step> = [], starts: Map<Route, u32> = Map() }
 
 pub fn Trails.new() -> Trails { Trails {} }
 
@@ -30,13 +31,13 @@ pub spec fn Trails.come_from(self, schema: Schema, reached: [Reached]) -> Bool {
   are_joined(@steps, schema, reached)
 }
 
-// `owners` has the position of the object that each field's trail starts at.
+// `owners` has the position of the object that each route's trail starts at.
 pub fn Trails.of(
   schema: Schema,
   reached: [Reached],
   placements: [Placement],
   edges: Map<Edge, EdgeTotal>,
-  owners: Map<FieldId, u32>,
+  owners: Map<Route, u32>,
 ) -> Trails {
   proved require is_forest(schema, reached)
   claim result.come_from(schema, reached)
@@ -88,10 +89,7 @@ pub fn Trails.of(
     })
   }
 
-  Trails {
-    steps,
-    starts: Map.of_pairs(owners.map((field, owner) => (field, step_at(step_of, owner)))),
-  }
+  Trails { steps, starts: Map.of_pairs(owners.map((way, owner) => (way, step_at(step_of, owner)))) }
 }
 
 fn step_at(step_of: [u32?], position: u32) -> u32 {
@@ -131,8 +129,8 @@ spec fn is_path(links: [Link], schema: Schema, reached: [Reached]) -> Bool {
     and every i in 1..links.size { schema.owns(links[i].target, links[i - 1].field) }
 }
 
-// The links from the holder's object to a root. A root has none.
-pub fn Trails.chain(self, holder: FieldId) -> List<Link> {
+// The links from the route's first owner to a root.
+pub fn Trails.chain(self, way: Route) -> List<Link> {
   claim every schema: Schema, reached: [Reached] {
     if @come_from(schema, reached) {
       is_path(result, schema, reached)
@@ -140,7 +138,7 @@ pub fn Trails.chain(self, holder: FieldId) -> List<Link> {
     }
   }
 
-  var links = List<Link>(), next = @starts.get(holder)
+  var links = List<Link>(), next: u32? = @starts[way]
   while next is some(number) {
     invariant every schema: Schema, reached: [Reached] {
       if @come_from(schema, reached) {

@@ -1,25 +1,29 @@
 import random
+import ./history { History }
+import ./leak
 import ./library { Library }
 import ./model { Model }
 import ./nest { Layer, Nest }
 import ./replay { Replay }
-import ./schema { Schema }
+import ./schema { FieldId, Schema }
+import ./services { Service }
 
-data Replayed { schema: Schema, trails: Trails }
+data Replayed { schema: Schema, history: History }
 
 // Lines are separated by commas or newlines.
 fn replayed(library: [Text], trace: Str) -> Replayed {
-  var replay = Replay.new(Library.new(library)), trails = Trails.new()
+  var replay = Replay.new(Library.new(library)), history = History.new()
   for line in trace.replace("\n", ",").split(',') {
-    if replay.run_line(line) is some(summary) { trails = summary.holders.trails }
+    if replay.run_line(line) is some(summary) { history.record(summary) }
   }
 
-  Replayed { schema: replay.schema, trails }
+  Replayed { schema: replay.schema, history }
 }
 
 fn Replayed.labels(self, holder: Str) -> List<Text> {
   number = @schema.fields.find_where(field => field.label == holder) else panic("no such field")
-  @trails.chain(FieldId(number)).map(link => @schema.fields[link.field].label)
+  leak.chain(@history, @history.latest.holders.by_field[FieldId(number)])
+    .map(link => @schema.fields[link.field].label)
 }
 
 fn Replayed.chain_of(self, holder: Str) -> Text { @labels(holder).join(" < ") }
@@ -36,7 +40,7 @@ test "a chain starts at an object that holds something, and not at another of it
   expect replayed([], trace).chain_of("root app") == ""
 }
 
-test "it starts at the one that holds most, however its arrays were filled" {
+test "with no growth to go by, it starts at the one that holds most, however its arrays were filled" {
   trace = """
     type Log lines[] other[], type Text
     new 1 Log 8, root a 1, new 2 Log 8, root b 2, new 3 Log 8, root c 3
@@ -58,7 +62,7 @@ test "a linked list's loop is shown once, if the object is past its first node" 
 
   expect found.chain_of("Node.lines[]")
     == if at == 0 { "root first" } else { "Node.next < root first" }
-  expect found.trails.steps.size <= 2
+  expect found.history.latest.holders.trails.steps.size <= 2
 }
 
 test "so is a loop of two types, and one of a tree's branches" {
@@ -99,20 +103,51 @@ test "a list of many types isn't gone around, so no field comes twice" (seed: u6
   expect labels.last_items(2) == ["N0.next", "root first"]
 }
 
+test "a field that's in several containers is followed to the one that gains most" (seed: u64) {
+  service = Service.draw(seed)
+  found = replayed([], service.trace(seed))
+  for (kind, holder, overhead) in [
+    (services.Kind.list, "List.items[]", 0),
+    (services.Kind.map, "Buckets.slots[]", 16),
+  ] {
+    gains = service.containers.map(container => {
+      leaks = container.holdings.filter(holding => holding.habit == :leak)
+      if container.kind == kind { leaks.sum(holding => holding.bytes + overhead) } else { 0 }
+    })
+
+    most = gains.max() else panic("there's a container")
+    if most == 0 { continue }
+    [.., field, _] = found.labels(holder) else panic("it's in the App")
+    number = field.trim_prefix("App.f").to_int() else panic("it's in the App")
+
+    // A busy stock swings by up to 30 bytes, which may decide between near equals.
+    expect gains[number] > 0 and gains[number] > most - 100
+  }
+}
+
+test "a tree's own field isn't in its chain, but a list's is if it grows in another list" {
+  tree = lines(30, i => "new {i + 1} Node 8, set {i / 2} children[{i}] {i + 1}, gc")
+  expect replayed([], "type Node children[] name, new 0 Node 8, root top 0, {tree}")
+      .chain_of("Node.children[]")
+    == "root top"
+
+  setup = "type List items[], type Session history, type Event, new 100 List 8, root sessions 100,"
+    + "new 101 Session 9999, set 100 items[0] 101, new 102 List 8, set 101 history 102"
+  events = lines(6, i => "new {i} Event 8, set 102 items[{i}] {i}, gc")
+  expect replayed([], "{setup}, {events}").chain_of("List.items[]")
+    == "Session.history < List.items[] < root sessions"
+}
+
 type Layers = List<Layer> where it.size <= 3
 
 test "however containers nest, a holder's chain is the rest of its type's chain" (outer: Layers) {
   nest = Nest { layers: outer + [Layer { kind: :list, holder: :own }], leaking: outer.size }
 
-  // The quiet lists have 9 Events, so the one that leaks is given more.
-  trace = nest.trace()
-  (_, some(last)) = trace.lines()[trace.lines().size - 2].cut_text("set ") else panic("it adds one")
-  extra = "new 9000000 Event 999, set {last.cut(' ').0} items[99] 9000000, gc"
-  found = replayed(["List", "HashMap", "Buckets", "Entry", "Linked", "Node"], "{trace},{extra}")
+  found = replayed(["List", "HashMap", "Buckets", "Entry", "Linked", "Node"], nest.trace())
   expect found.labels("Holder{outer.size}.content") == nest.chain()[2..]
 }
 
-test "in any heap, a chain is made of the pointers on the way to an object that holds most" (
+test "in any heap, a chain is made of the pointers on the way to an object that holds something" (
   seed: u64,
   pace: u8,
 ) {
@@ -125,22 +160,12 @@ test "in any heap, a chain is made of the pointers on the way to an object that 
 
   found = replayed(library, plain.lines.join(","))
   paths = plain.paths()
-  var loads = Map<Text, Map<Int, Int>>()  // By holder, then owner.
-  for id, path in paths {
-    for p in path {
-      owner = p.source else continue
-      if not plain.is_holding(p, library) { continue }
-      loads
-        .get_or_insert(plain.edge(p).label, Map())
-        .get_or_insert(owner, 0) += plain.things[id].bytes
-    }
-  }
-
-  for holder, by_owner in loads {
+  holding = paths.values().flat_map(path => path).filter(p => plain.is_holding(p, library))
+  for holder, pointers in holding.group_by(p => plain.edge(p).label) {
     labels = found.labels(holder)
-    expect by_owner.any((owner, bytes) => {
-      whole = paths[owner].map(p => plain.edge(p))
-      by_owner.values().max() == bytes and is_shortened(labels, whole)
+    expect pointers.any(pointer => {
+      owner = pointer.source else return labels.is_empty()
+      is_shortened(labels, paths[owner].map(p => plain.edge(p)))
     })
   }
 }

@@ -46,6 +46,12 @@ sed -n '/^LEAKING HOLDERS/,/^STEADY LEAKS/p' out > leaks
 test "$(sed -n 's/: .* bytes, gaining .*//p' leaks)" = Checkout.pending
 test "$(sed -n 's/: .*, growing//p' leaks | xargs)" = 'Order String Entry'
 
+# With no library types, the three maps are one holder, whose chain leads to the one that leaks.
+expect_exit 1 "$PROGRAM" --holders shop.trace
+sed -n '/^LEAKING HOLDERS/,/^STEADY LEAKS/p' out > leaks
+expect_text leaks 'Buckets.slots[]: '
+expect_text leaks '<- Checkout.pending'
+
 expect_exit 1 "$PROGRAM" --summaries $maps shop.trace
 awk '
   function finish() { if (holders != live) exit 1 }
