@@ -87,12 +87,20 @@ fn opening_text(history: History) -> Text {
 }
 
 fn no_leaks_text(holders: [Leak]?) -> Str {
+  claim result
+    == if (holders?.size else 0) == 0 {
+      "\nNo steady leaks.\n"
+    } else {
+      "\nNo type leaks steadily.\n"
+    }
+
   has_leak = holders is some(leaks) and not leaks.is_empty()
   if has_leak { "\nNo type leaks steadily.\n" } else { "\nNo steady leaks.\n" }
 }
 
 fn holders_text(schema: Schema, holders: [Leak]?) -> Text {
-  // Each leak is printed once, and in order.
+  // Each leak is printed once and in order, and there's nothing unless holders were asked for.
+  claim result.is_empty() == (holders is none)
   claim if holders is some(all) and not all.is_empty() {
     result.bytes
       == "\nLEAKING HOLDERS\n".bytes + all.flat_map(each => leak_text(schema, each).bytes)
