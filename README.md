@@ -21,9 +21,9 @@ The example is a made-up shop with three hash maps, one of which is never emptie
 
 Each `<-` is a field that points at what's above it. `growing` means that there are more and more of those pointers, and `CONTAINER` marks the field that holds the innermost container that grows. `see also` names another field that steady growth hangs from, and below which this type grows. At each step, a steady leak's chain takes a field that's still gaining over one that has leveled off. A second section lists the types that grew but not steadily, such as the shop's cache, which filled up.
 
-    heap-detective [--summaries] [TRACE]
+    heap-detective [--summaries] [--holders] [--library NAME]... [TRACE]
 
-It reads standard input if TRACE is missing or `-`. `--summaries` also prints each collection's bytes by type and by field. It exits with 0 if there's no steady leak, 1 if there is one, and 2 if it can't finish, as after a mistake in the trace.
+It reads standard input if TRACE is missing or `-`. `--summaries` also prints each collection's bytes by type and by field. `--holders` and `--library` judge growth by [holder](#holders) too. It exits with 0 if there's no steady leak or leaking holder, 1 if there is one, and 2 if it can't finish, as after a mistake in the trace.
 
 ## The trace
 Each line is one event, and a word that begins with `#` starts a comment.
@@ -52,10 +52,50 @@ A steady leak's heading says when it began, and how fast it has gained since. It
 
 It takes 6 collections to get a verdict, and a dozen or more of the service's own cycles to see a small leak beneath them. A cache that's full but not level to the byte may be taken for a leak until its lull is that long. If it swings by more than about 2% of its rise, that takes a quarter of the trace. The rule for a lull also moves up to 6 in 100 leaks that come in sparse random bursts to the second section.
 
-A type's totals can't show every leak. These two exit with 0:
+A type's totals can't show every leak. These two exit with 0, though `--holders` finds the first if the step is in another holder:
 
 - **One large step can hide a leak,** since it looks like a cache that's loaded or flushed. Take 100 bytes at each of 1,000 collections. If a megabyte of that type is added at collection 700, it's listed as not steady, and if one is freed there, it isn't listed.
 - **So can a late beginning.** Only the whole trace and its second half are judged, so a leak in just the last 300 of 1,000 collections, or the last 12 of 23, is listed as not steady.
+
+## Holders
+A type's total mixes all of its uses, so a cache of strings can hide a leak of strings. And one leak is told once for each of its types. `--holders` also judges each root and field that holds objects, which is usually the thing to mend. `--library NAME` implies it, and marks a type as part of a collection class:
+
+    examples/shop.sh | tmp/heap-detective --library HashMap --library Buckets --library Entry
+
+The report then has this after its first line:
+
+    LEAKING HOLDERS
+
+    Checkout.pending: 477,604 bytes, gaining 1,954 a collection from collection 1 (score 100)
+      Order: 290,760, growing
+      String: 105,164, growing
+      Entry: 77,536, growing
+      Buckets: 4,096
+      HashMap: 48
+      <- Shop.checkout
+      <- root shop
+
+Each live object has one holder, which is decided by the pointer that `--summaries` credits it to:
+
+- If that's a root, the root is its holder.
+- If it's a field of a type that isn't a library type, and the field is an array or the object is of a library type, that field is its holder.
+- Otherwise, it has the same holder as the object that points at it.
+
+A field or a root is one holder, however many pointers it has. Its bytes, which are 0 when it has none, are scored as a type's are. A steady holder leaks, unless objects have only moved into it. They have if every type in it has *stopped*, which means that the type's total over the whole heap ends in a level run that's longer than every other since it first rose.
+
+A type is marked `growing` if its bytes in the holder are steady and it hasn't stopped. `with the holders inside it` counts all that's reached through the holder, if that's more than its own bytes. The chain leads from an object that has the field to a root. The fastest holder is first, but a field of a type that's itself a steady leak comes after the others, and its heading ends like `, as Session leaks`, since the cause is probably further out. With `--summaries`, each collection ends with its holders.
+
+### Choosing library types
+Mark the types whose fields you'd never mend: each list, map and set, **and all of its inner parts,** such as its array, entries and nodes. Leave out your own types, even those that are stored in them. A final `*` matches any ending, so `--library 'java.util.*'` marks a whole package. A name that matches no declared type is an error.
+
+Start with `--holders` alone. If a heading names a field inside a collection class, mark that class and try again. The shop's first heading is `Buckets.slots[]`, which is all three of its maps together, and `--library HashMap` alone doesn't change that. If you mark one of your own types, its fields' bytes go to the holder further out.
+
+### Limits
+- **All the objects that have a field are counted together.** So a large step or a swing in one of them can hide a leak in another, as in a type's total, and so can one in any plain field below the holder. A late beginning hides a leak here too.
+- **A list of your own that's made of plain fields** isn't a holder. Its nodes go to the holder further out, which may be a root. Mark the node type to have the field that points at the list named.
+- **Moves are told by totals alone.** A real leak is missed if others free just as much of its types, even at only the last collection if those totals never paused before. And a holder that objects only move into is reported if one of its types changes elsewhere in the heap.
+- **A shared object counts once,** for the pointer nearest a root. A passing pointer that's nearer takes it, and all below it, from its usual holder for that collection. If that happens often, or at the last collection, it can hide that holder's leak.
+- **A chain is one of the ways to the field.** It takes the one on which the holder gains most, of the 32 on which it holds most. With more, as when a hundred maps share `Buckets.slots[]`, it may lead to one that's large and doesn't grow.
 
 ## Several leaks at once
 A summary has the bytes of each type below each field. Where several fields are still gaining, a chain takes the one below which its own type gains most. Other types' growth doesn't count, and nor does a stock of the type that stays level. Between equals, it takes the one below which all types together gain most.
@@ -100,9 +140,12 @@ The proofs begin with a line as the parser has read it, and end with the report'
 - **One rise is never a leak.** A type isn't called steady if it rises once, in a jump or over consecutive collections, and then stays level to the byte. Nor is one that's level for the last half of the trace, whatever came before, or that ends in a level run that's longer than every other.
 - **An even gain always is.** A type that gains the same amount from each collection to the next, in a trace of 6 or more, is called steady with a score of 100.
 - **A late leak keeps its true pace.** If a type is level, then gains evenly, and is called steady, the rate that's worked out is exactly that gain. Its start is the last level collection, or a later one that's marked as "or earlier". This leaves out a start after collection 1 but within the trace's first stretch. Printing them is only tested.
-- **The report follows the verdicts.** With 6 collections or more, it has each finding once, under STEADY LEAKS just if it's steady. After a report, the exit code is 1 if there's such a finding, and otherwise 0. Once a line has been refused, there's no report, and the code is 2.
-- **Links are real.** Every link in a summary was a pointer in a root or a live object at that collection. Every link in a chain is in the last summary, and they run unbroken from the type to a root, with no jump between levels.
+- **The report follows the verdicts.** With 6 collections or more, it has each finding once, under STEADY LEAKS just if it's steady. With `--holders`, it has each leaking holder once too. After a report, the exit code is 1 if there's such a finding or a leaking holder, and otherwise 0. Once a line has been refused, there's no report, and the code is 2.
+- **Links are real.** Every link in a summary was a pointer in a root or a live object at that collection. Every link in a type's chain is in the last summary, and they run unbroken from the type to a root, with no jump between levels.
 - **There's always a chain.** For any live type, the search and the shortening come to an end, and can't crash. The chain is no longer than the depth that the summary gives that type.
+- **The holders' totals are exact.** Given which types are marked and which pointer each object is credited to, each holder has just the bytes that the rule gives it, in all and by type. The holders add up to the live bytes.
+- **A holder is judged by its own bytes,** at every collection and in order. It leaks just when it's in the last collection, the scoring calls those bytes steady, and one of its types hasn't stopped. So one that gains the same amount at each of 6 collections or more leaks unless all of its types have stopped, and one that rises once and then stays level never does.
+- **A holder's chain is real,** as it's taken from a collection's marking. Each link was a pointer there, each is a field of what the next points at, and the last is a root. That there is a chain, and where it starts, are only tested.
 - No line can crash the parser.
 
 ## What's only tested
@@ -115,7 +158,12 @@ The proofs begin with a line as the parser has read it, and end with the report'
 - That the history is small, and gives back the numbers that were put in it for each link.
 - The start and the rate of any other leak, which are compared with a plain version of the rule.
 - The order within a section, a finding's numbers, how a chain's steps are printed, and the text of `--summaries`. Random heaps' printed totals and chains are compared with the model.
-- That replaying, splitting by type, scoring and weighing the links don't crash. Their indexes and sums are proved safe or checked at run time, and are tested with heaps near the limit of 2^56 bytes.
+- That the options turn holders on, which types a `--library` name matches, and the error if it matches none.
+- A leaking holder's order and its lines: `growing`, `as Session leaks` and the total with the holders inside it. That total is compared with the model on random heaps.
+- That a holder's chain starts at an object that holds something by it, is shortened rightly, and goes where the holder gains most. Random heaps, nests and services are checked.
+- That replaying, finding holders, splitting by type, scoring and weighing the links don't crash. Their indexes and sums are proved safe or checked at run time, and are tested with heaps near the limit of 2^56 bytes.
 
 ## Speed
 Memory goes to the objects that haven't been collected, to a number for each type at each collection, to about a dozen bytes for each link in each level whenever it changes, and to a few more for each type whose bytes below it change. The trace is read a line at a time. `examples/shop.sh 400 10000` makes 20 million lines (480 MB), which replay in about 15 seconds and 85 MB. A cache of 200,000 objects of 40 types, over 400 collections, takes about 4 seconds and 47 MB. If its trees hold their operands in arrays, far more fields are split by type, and it takes about 13 seconds and 80 MB. Each 64 declared types, up to 4,096, add a quick pass over the live objects at each collection.
+
+Holders add about a fifth to the large shop's time, and a few percent to its memory. They add up to three quarters to the time of deep lists, mixed trees or thousands of roots. A holder's history takes a few dozen bytes whenever its bytes change.
