@@ -118,11 +118,7 @@ fn expand(runs: [Run], collections: Size) -> List<Int> {
   claim every collection, bytes in result { bytes == bytes_at(runs, collection) }
 
   var amounts = List.filled(collections, 0)
-  for done, run in runs {
-    invariant every collection, bytes in amounts { bytes == bytes_at(runs[..done], collection) }
-
-    amounts[run.start..run.end].fill(run.bytes)
-  }
+  for run in runs { amounts[run.start..run.end].fill(run.bytes) }
 
   amounts
 }
