@@ -1,8 +1,7 @@
 # Notes
 
 ## Open questions
-- **Should a level total always mean that objects only moved?** It does, as the ticket defines it. So a holder that gains 100 new bytes of String at each collection isn't reported if a cache frees exactly 100 at each, or does so at just the last one and String's total never paused before. Telling those from a real move would take the objects' ages.
-- **Does "reached through this holder" follow only the pointers that objects are credited to?** It's taken so. An object that the holder also leads to, but that's credited to a pointer elsewhere, isn't in `with the holders inside it`.
+- **Should `--until N` overlook a mistake that comes after collection N?** It doesn't. The ticket says to answer as if the trace had ended there, but it doesn't name rule 7, so that rule wins and the whole trace is still checked. So a trace whose last line was cut off is refused, and a pipe gets no report until it closes.
 
 ## Rules that must always hold
 1. The totals by type add up exactly to the live bytes at each collection.
@@ -11,17 +10,19 @@
 4. A type that gains the same amount at every collection is called one, given 6 collections or more.
 5. Every link in a reported chain existed in the heap, in a root or a live object. Every reported type gets a chain, which runs unbroken from the type to a root. So does every reported holder but a root, from an object that holds something by it.
 6. When one container leaks, it's the one named, whether or not it sits inside others of its type, and whatever mix of types and fields hangs from it. README.md has the limits.
-7. A trace with a mistake is refused with its line number, and never gets a report.
+7. A trace with a mistake is refused with its line number, and never gets a report. That goes for a mistake after `--until`'s collection too.
 8. Only small summaries are kept between collections.
 9. A type that's level and then gains evenly, if it's called steady, is headed with exactly that gain, unless its start is within the trace's first stretch.
 10. While a type leaks in one container, another in which it doesn't grow is never blamed for it. README.md has the limits.
 11. Each live object has one holder, and the holders' bytes add up exactly to the live bytes at each collection.
 12. Given 6 collections or more, a holder that gains the same amount at each is reported, whatever the others do, unless objects only moved into it.
 13. A holder that rises once and then stays level is never reported.
+14. With `--until N`, nothing that the service allocates, moves or frees after collection N changes a verdict, a number or a chain.
 
 ## Other rules
 - Only a `gc` line collects. Lines after the last one are checked, but don't affect the report.
-- A type that has no bytes at the last collection isn't reported, so a trace should stop before the service shuts down.
+- With `--until N`, the last collection in these rules is the Nth, if the trace has that many. N is written in decimal digits alone, and can be of any size.
+- A type that has no bytes at the last collection isn't reported, so a trace should stop before the service shuts down, or be judged with `--until`.
 - An object that several fields point at is credited to the pointer nearest a root. If two containers both keep the same objects, the second shows up only once the first is mended.
 - A level ending of even one collection means no steady leak, if it's longer than every earlier pause. So a second `gc` at the very end can hide a leak from the exit code. Such a type is still listed with its chain.
 - With fewer than 6 collections, the report says that it can't judge, and the exit code is 0.
@@ -39,7 +40,7 @@
 - From the container on, a field of an outer level is marked `growing` only if it grows steadily, and no other container of that level shares its count.
 - A root's first use decides whether it's an array. Names have to be printable UTF-8.
 - `--summaries` prints as it goes, so the summaries before a mistake in the trace are still printed, and so are all of them if a `--library` name matches nothing.
-- A `--library` name may match a type that's declared after the last collection. The error names each one that matches nothing, even under 6 collections, but a mistake in the trace comes first. A `*` that isn't last is an ordinary character.
+- A `--library` name may match a type that's declared after the last collection, but not one that's declared after `--until`'s. The error names each one that matches nothing, even under 6 collections, but a mistake in the trace comes first. A `*` that isn't last is an ordinary character.
 - A holder that has no bytes at the last collection isn't reported.
 - A holder's name is sorted as it's printed, with any `root ` and `[]`. Rates are compared before they're rounded.
 - A plain field that points at both library and other types is a holder only by its pointers to library types. The others don't count in `with the holders inside it`, or for its chain.
