@@ -1,4 +1,4 @@
-// heap-detective [--summaries] [--holders] [--library NAME]... [TRACE]
+// heap-detective [--summaries] [--holders] [--library NAME]... [--until N] [TRACE]
 import cli
 import cores
 import io
@@ -22,10 +22,19 @@ data Options {
   summaries: Bool,         // print each collection's totals as it happens
   holders: Bool,           // judge growth by the field or root that holds it, too
   library: List<Text>,     // a type in a collection class, or NAME* for several; implies --holders
+  until: Count?,           // judge the trace as if it had ended with its Nth gc line
 }
 
+// It's kept as digits, since it may be too large for an Int.
+type Count = Text
+  where it.bytes.all(c => c.is_digit()) and it.bytes.any(c => c != '0'),
+    "has to be a whole number, 1 or more"
+
+// No trace gets as far as a number that's too large for an Int, so that's as good as none.
+fn Options.last_collection(self) -> Int? { (try @until).to_int() }
+
 Options is cli.Cli {
-  trace as "TRACE", summaries as "-s --summaries", library as "--library NAME"
+  trace as "TRACE", summaries as "-s --summaries", library as "--library NAME", until as "--until N"
 }
 
 type BadLine { number: Int, message: Text }
@@ -52,7 +61,10 @@ fn run(options: Options) -> u8 {
   claim if succeeds { last conclude returned code and result == code }
 
   wants_holders = options.holders or not options.library.is_empty()
-  var replay = Replay.new(if wants_holders { Library.new(options.library) } else { none })
+  var replay = Replay.new(
+    if wants_holders { Library.new(options.library) } else { none },
+    options.last_collection(),
+  )
   var history = History.new(), line_number = 0
   io.reader_or_stdin(options.trace?.path()).each_line(line => {
     invariant is_in_step(history, replay) and history.latest.is_rooted(replay.schema)

@@ -566,3 +566,183 @@ test "a field is one holder in all of its objects, with its maps and what's in t
       }
   })
 }
+
+// A Bus gains a Listener at each of 12 collections, and then the trace goes on with `ending`.
+fn bus_trace(ending: Str) -> Text {
+  setup = "type Bus listeners retired,type List items[],type Listener,new 1 Bus 16,root bus 1,"
+    + "new 2 List 32,set 1 listeners 2"
+  rounds = rounds_after(setup, 12, i => "new {i + 2} Listener 100,set 2 items[{i - 1}] {i + 2}")
+  "{rounds}\n{ending.replace(",", "\n")}"
+}
+
+const listener_chain = """
+    <- List.items[]   growing
+    <- Bus.listeners  CONTAINER: the List here
+    <- root bus
+  """
+
+test "--until finds a leak that one last collection hides" with scenarios {
+  with_tool(() => {
+    expect run_command("--until 12", input: bus_trace("gc")) == CommandResult {
+      exit_code: 1,
+      stdout: """
+        12 collections, ending with 1,248 live bytes.
+
+        STEADY LEAKS
+
+        Listener: 1,200 bytes, gaining 100 a collection from collection 1 (score 100)
+        {listener_chain}
+
+        """,
+    }
+  })
+}
+
+test "--until finds a leak and its holder before a shutdown" with scenarios {
+  with_tool(() => {
+    expect run_command("--until 12 --library List", input: bus_trace("root bus null,gc,gc"))
+      == CommandResult {
+        exit_code: 1,
+        stdout: """
+          12 collections, ending with 1,248 live bytes.
+
+          LEAKING HOLDERS
+
+          Bus.listeners: 1,232 bytes, gaining 100 a collection from collection 1 (score 100)
+            Listener: 1,200, growing
+            List: 32
+            <- root bus
+
+          STEADY LEAKS
+
+          Listener: 1,200 bytes, gaining 100 a collection from collection 1 (score 100)
+          {listener_chain}
+
+          """,
+      }
+  })
+}
+
+test "--until takes no notice of a later move or a later leak" with scenarios {
+  notes = rounds_after("type Note,set 1 retired 2,set 1 listeners null", 18, i => {
+    "new {i + 14} Note 500,set 2 items[{i + 11}] {i + 14}"
+  })
+
+  with_tool(() => {
+    expect run_command("--until 8", input: bus_trace(notes)) == CommandResult {
+      exit_code: 1,
+      stdout: """
+        8 collections, ending with 848 live bytes.
+
+        STEADY LEAKS
+
+        Listener: 800 bytes, gaining 100 a collection from collection 1 (score 100)
+        {listener_chain}
+
+        """,
+    }
+  })
+}
+
+test "--until ends the summaries, and can't judge under 6 collections" with scenarios {
+  with_tool(() => {
+    expect run_command("--until 2 --summaries --holders", input: bus_trace("")) == CommandResult {
+      stdout: """
+        Collection 1: 148 live bytes
+          Bus: 16
+            <- root bus: 16 in 1 object
+          List: 32
+            <- Bus.listeners: 32 in 1 object
+          Listener: 100
+            <- List.items[]: 100 in 1 object
+          holder List.items[]: 100
+          holder root bus: 48
+        Collection 2: 248 live bytes
+          Bus: 16
+            <- root bus: 16 in 1 object
+          List: 32
+            <- Bus.listeners: 32 in 1 object
+          Listener: 200
+            <- List.items[]: 200 in 2 objects
+          holder List.items[]: 200
+          holder root bus: 48
+        2 collections, ending with 248 live bytes. It takes at least 6 to judge growth.
+
+        """,
+    }
+  })
+}
+
+test "--until changes nothing from the trace's last collection on, however large it is"
+    with scenarios {
+  last = each("13", "14", "9223372036854775807", "9223372036854775808", "9".repeat(40))
+  with_tool(() => {
+    expect run_command("--until {last}", input: bus_trace("gc")) == CommandResult {
+      stdout: """
+        13 collections, ending with 1,248 live bytes.
+
+        No steady leaks.
+
+        GREW, BUT NOT STEADILY
+
+        Listener: 1,200 bytes, level since collection 12 (score 100)
+        {listener_chain}
+
+        """,
+    }
+  })
+}
+
+test "--until takes only a whole number, 1 or more" with scenarios {
+  with_tool(() => {
+    for value in [" 0", " 00", " last", " -1", " +1", " 1.5", " 1e3", " 0x10", " 1,000", "=", ""] {
+      outcome = run_command("--until{value}", input: bus_trace(""))
+      expect outcome.exit_code == 2 and outcome.stdout == "" and outcome.stderr.contains("--until")
+    }
+
+    expect run_command("--until {"0".repeat(40)}7", input: bus_trace("")).stdout
+      .starts_with("7 collections,")
+    expect run_command("--help").stdout.contains("--until N")
+  })
+}
+
+test "a mistake after --until's collection is still refused" (mistake: Mistake) with scenarios {
+  trace = "type Leaf\ntype Bag left items[]\ngc\nnew 900 Bag 8\nroot held 900\ngc\n{mistake.line}"
+  with_tool(() => {
+    expect run_command("--until 1", input: trace) == refusal("line 7: {mistake.message}")
+  })
+}
+
+test "collections after --until's still free their garbage" with scenarios {
+  shutdown = "root bus null,gc"
+  with_tool(() => {
+    expect run_command("--until 12", input: bus_trace("{shutdown},new 1 Bus 16")).exit_code == 1
+    expect run_command("--until 12", input: bus_trace("{shutdown},root bus 1"))
+      == refusal("line 46: object 1 was never allocated, or has been collected")
+  })
+}
+
+const other_options = ["", "--summaries", "--holders", "--summaries --library Bag --library P*"]
+
+test "--until gives the answer for a trace that's cut there by hand" (seed: u64, pace: u8)
+    with scenarios {
+  var rng = random.new(seed), plain = Model {}, cuts = List<Text>()
+  for round in 0..16 {
+    for _ in 0..pace % 12 { plain.random_step(edit rng) }
+    plain.point(none, "log", round, plain.allocate("Pair", rng.below(50)))
+    plain.collect()
+    cuts.push(plain.lines.join("\n"))
+    plain.lines.extend(["type Late{round} next", "root late{round} null"])
+  }
+
+  last = 1 + rng.below(cuts.size)
+  with_tool(() => {
+    scenarios.write_file("whole.trace", plain.lines.join("\n"))
+    for options in other_options {
+      by_hand = run_command(options, input: cuts[last - 1])
+      expect by_hand.stdout.contains("{last.with_noun("collection", "collections")}, ending with")
+      expect run_command("--until {last} {options}", input: plain.lines.join("\n")) == by_hand
+      expect run_command("whole.trace --until {last} {options}") == by_hand
+    }
+  })
+}

@@ -12,17 +12,22 @@ pub type Replay {
   heap: Heap,
   nesting: Nesting,
   pub readonly library: Library?,  // Holders are only worked out if there's one.
+  pub readonly until: Int?,        // No collection after this one gets a summary.
+  pub readonly collections: Size = 0,
   pub readonly totals: ProofOnly<List<List<Int>>> = proof_only([]),  // By collection, then type.
   pub readonly holdings: ProofOnly<List<Map<FieldId, Held>>> = proof_only([]),  // By collection.
   pub readonly latest: ProofOnly<Summary?> = proof_only(none),
 }
   claim @heap.fits(@schema)
 
-pub fn Replay.new(take library: Library? = none) -> Replay {
+pub fn Replay.new(take library: Library? = none, until: Int? = none) -> Replay {
   claim result.totals.is_empty() and result.holdings.is_empty() and result.latest is none
 
-  Replay { schema: Schema.new(), heap: Heap.new(), nesting: Nesting.new(), library }
+  Replay { schema: Schema.new(), heap: Heap.new(), nesting: Nesting.new(), library, until }
 }
+
+// Whether it has run the collection that it was to stop summing up at.
+pub fn Replay.has_reached_until(self) -> Bool { @until is some(last) and @collections >= last }
 
 // Whether it's an earlier replay after an event, as README.md describes those.
 spec fn Replay.is_after(self, earlier: Replay, event: Event?) -> Bool {
@@ -67,12 +72,21 @@ spec fn Replay.is_summed_up(self, earlier: Replay, graph: Summary) -> Bool {
     and identical(noted, graph)
 }
 
-// Returns a summary if the line is a collection. After a failure, the replay can't go on.
+// Whether no summary has been noted since an earlier replay.
+spec fn Replay.has_notes_of(self, earlier: Replay) -> Bool {
+  @totals == earlier.totals
+    and identical(@holdings, earlier.holdings)
+    and identical(@latest, earlier.latest)
+}
+
+// Returns a summary if the line is a collection, up to `until`. After a failure, the replay can't
+// go on.
 pub fn Replay.run_line(edit self, line: [u8]) -> Summary? {
   // A line does what it says, and nothing else. New names don't disturb the old ones.
   claim if succeeds { @is_after(old self, trace.parse(line)) }
   claim if succeeds {
-    (result is not none) == (trace.parse(line) is some(:collect))
+    (result is not none)
+      == (trace.parse(line) is some(:collect) and not (old self).has_reached_until())
   }
 
   claim @schema.extends(old @schema)
@@ -83,13 +97,7 @@ pub fn Replay.run_line(edit self, line: [u8]) -> Summary? {
 
   // A collection's summary is true, and is noted for the claims in main.stet.
   claim if succeeds {
-    if result is some(graph) {
-      @is_summed_up(old self, graph)
-    } else {
-      @totals == old @totals
-        and identical(@holdings, old @holdings)
-        and identical(@latest, old @latest)
-    }
+    if result is some(graph) { @is_summed_up(old self, graph) } else { @has_notes_of(old self) }
   }
 
   match try trace.parse(line) {
@@ -113,11 +121,17 @@ pub fn Replay.run_line(edit self, line: [u8]) -> Summary? {
 
 fn Replay.address_of(self, target: ObjectId?) -> Address? { @heap.find(try target) }
 
-fn Replay.collect(edit self) -> Summary {
+fn Replay.collect(edit self) -> Summary? {
   claim @heap.is_after_collection(old @heap, @schema) and identical(@schema, old @schema)
-  claim @is_summed_up(old self, result)
+  claim (result is none) == (old self).has_reached_until()
+  claim if result is some(graph) { @is_summed_up(old self, graph) } else { @has_notes_of(old self) }
 
+  // A later collection still frees its garbage, since that decides which ids a line may use.
   reached = @heap.collect(@schema)
+  is_too_late = @has_reached_until()
+  @collections += 1
+  if is_too_late { return none }
+
   placements = @nesting.place(@schema, reached)
   var totals = summary.summarize(reached, placements, @schema.types.size)
   totals.loops_learned = @nesting.loops_learned()
