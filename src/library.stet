@@ -1,5 +1,5 @@
 // The types that `--library` marks as parts of collection classes.
-import ./schema { Schema, TypeId }
+import ./schema { Schema, TypeId, TypeInfo }
 
 pub type Library {
   pub readonly names: List<Text>,
@@ -19,9 +19,9 @@ pub spec fn Library.marks(self, type_id: TypeId) -> Bool { @is_marked.get(Int(ty
 
 pub fn Library.has(self, type_id: TypeId) -> Bool { @is_marked[Int(type_id)] }
 
-// The names that match no declared type.
-pub fn unmatched(names: [Text], schema: Schema) -> List<Text> {
-  names.filter(name => not schema.types.any(info => matches(name, info.name)))
+// The names that match none of the types.
+pub fn unmatched(names: [Text], types: [TypeInfo]) -> List<Text> {
+  names.filter(name => not types.any(info => matches(name, info.name)))
 }
 
 fn matches(name: Str, type_name: Str) -> Bool {

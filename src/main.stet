@@ -91,7 +91,15 @@ fn run(options: Options) -> u8 {
     }
   })
 
-  unknown = library.unmatched(options.library, replay.schema)
+  // A trace that ended at `--until`'s collection would have just the types that it has totals for.
+  types = replay.schema.types
+  type_count = if replay.has_reached_until() {
+    history.latest.bytes_by_type.size
+  } else {
+    types.size
+  }
+
+  unknown = library.unmatched(options.library, types[..type_count])
   if not unknown.is_empty() { fail UnknownLibrary { names: unknown } }
   conclude(replay, history)
 }

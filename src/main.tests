@@ -746,3 +746,15 @@ test "--until gives the answer for a trace that's cut there by hand" (seed: u64,
     }
   })
 }
+
+test "a library type has to be declared by --until's collection, if there is one" with scenarios {
+  trace = "gc\ntype List\ngc\ntype Map"
+  with_tool(() => {
+    expect run_command("--until 1 --library List", input: trace)
+      == refusal("no declared type matches --library List")
+    expect run_command("--until 2 --library List", input: trace).exit_code == 0
+    expect run_command("--until 2 --library Map", input: trace)
+      == refusal("no declared type matches --library Map")
+    expect run_command("--until 3 --library Map", input: trace).exit_code == 0
+  })
+}
