@@ -30,8 +30,8 @@ type Count = Text
   where it.bytes.all(c => c.is_digit()) and it.bytes.any(c => c != '0'),
     "has to be a whole number, 1 or more"
 
-// No trace gets as far as a number that's too large for an Int, so that's as good as none.
-fn Options.last_collection(self) -> Int? { (try @until).to_int() }
+// No trace gets as far as a number that's too large for a Size, so that's as good as none.
+fn Options.last_collection(self) -> Size? { Size.of(try (try @until).to_int()) }
 
 Options is cli.Cli {
   trace as "TRACE", summaries as "-s --summaries", library as "--library NAME", until as "--until N"
@@ -60,6 +60,11 @@ fn run(options: Options) -> u8 {
   claim before conclude(_, _) { Replay.run_line never failed and conclude never called }
   claim if succeeds { last conclude returned code and result == code }
 
+  // The report goes by every collection up to `--until`'s, and by no later one.
+  claim before conclude(ended, judged) {
+    judged.collections == min(ended.collections, options.last_collection() else ended.collections)
+  }
+
   wants_holders = options.holders or not options.library.is_empty()
   var replay = Replay.new(
     if wants_holders { Library.new(options.library) } else { none },
@@ -68,6 +73,7 @@ fn run(options: Options) -> u8 {
   var history = History.new(), line_number = 0
   io.reader_or_stdin(options.trace?.path()).each_line(line => {
     invariant is_in_step(history, replay) and history.latest.is_rooted(replay.schema)
+    invariant replay.until == options.last_collection()
 
     line_number += 1
     spec names = replay.schema

@@ -12,16 +12,18 @@ pub type Replay {
   heap: Heap,
   nesting: Nesting,
   pub readonly library: Library?,  // Holders are only worked out if there's one.
-  pub readonly until: Int?,        // No collection after this one gets a summary.
+  pub readonly until: Size?,       // No collection after this one gets a summary.
   pub readonly collections: Size = 0,
   pub readonly totals: ProofOnly<List<List<Int>>> = proof_only([]),  // By collection, then type.
   pub readonly holdings: ProofOnly<List<Map<FieldId, Held>>> = proof_only([]),  // By collection.
   pub readonly latest: ProofOnly<Summary?> = proof_only(none),
 }
   claim @heap.fits(@schema)
+  claim @totals.size == min(@collections, @until else @collections)
 
-pub fn Replay.new(take library: Library? = none, until: Int? = none) -> Replay {
+pub fn Replay.new(take library: Library? = none, until: Size? = none) -> Replay {
   claim result.totals.is_empty() and result.holdings.is_empty() and result.latest is none
+  claim result.until == until and result.collections == 0
 
   Replay { schema: Schema.new(), heap: Heap.new(), nesting: Nesting.new(), library, until }
 }
@@ -89,6 +91,14 @@ pub fn Replay.run_line(edit self, line: [u8]) -> Summary? {
       == (trace.parse(line) is some(:collect) and not (old self).has_reached_until())
   }
 
+  // Each gc line is counted, and nothing after the `until`th is noted or gets a summary.
+  claim @until == old @until
+  claim if succeeds {
+    @collections == old @collections + Int(trace.parse(line) is some(:collect))
+  }
+
+  claim if succeeds and old @totals.size == @until { result is none and @has_notes_of(old self) }
+
   claim @schema.extends(old @schema)
   claim every source: ObjectId?, field: FieldId, index: u64 {
     (old @heap).target(@schema, source, field, index)
@@ -123,6 +133,7 @@ fn Replay.address_of(self, target: ObjectId?) -> Address? { @heap.find(try targe
 
 fn Replay.collect(edit self) -> Summary? {
   claim @heap.is_after_collection(old @heap, @schema) and identical(@schema, old @schema)
+  claim @until == old @until and @collections == old @collections + 1
   claim (result is none) == (old self).has_reached_until()
   claim if result is some(graph) { @is_summed_up(old self, graph) } else { @has_notes_of(old self) }
 
