@@ -61,6 +61,22 @@ awk '
   { finish(); exit seen != 240 }
 ' out
 
+# A shutdown hides the leak, and --until gives back the report of the trace without it.
+expect_exit 1 "$PROGRAM" $maps shop.trace
+mv out before_shutdown
+printf 'root shop null\ngc\n' | cat shop.trace - > shutdown.trace
+expect_exit 0 "$PROGRAM" $maps shutdown.trace
+expect_exit 1 "$PROGRAM" $maps --until 240 shutdown.trace
+cmp out before_shutdown
+
+# Partway through, it gives the answer for a trace that's cut by hand, and reads a pipe to its end.
+awk '{ print } $1 == "gc" && ++seen == 40 { exit }' shop.trace > cut.trace
+expect_exit 1 "$PROGRAM" --summaries $maps cut.trace
+mv out by_hand
+{ cat shop.trace && touch all_read; } | expect_exit 1 "$PROGRAM" --summaries $maps --until 40
+cmp out by_hand
+test -e all_read
+
 sh "$shop" 240 500 mended > mended.trace
 expect_exit 0 "$PROGRAM" $maps mended.trace
 expect_text out 'No leaking holders.'
