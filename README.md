@@ -21,9 +21,9 @@ The example is a made-up shop with three hash maps, one of which is never emptie
 
 Each `<-` is a field that points at what's above it. `growing` means that there are more and more of those pointers, and `CONTAINER` marks the field that holds the innermost container that grows. `see also` names another field that steady growth hangs from, and below which this type grows. At each step, a steady leak's chain takes a field that's still gaining over one that has leveled off. A second section lists the types that grew but not steadily, such as the shop's cache, which filled up.
 
-    heap-detective [--summaries] [--holders] [--library NAME]... [TRACE]
+    heap-detective [--summaries] [--holders] [--library NAME]... [--until N] [TRACE]
 
-It reads standard input if TRACE is missing or `-`. `--summaries` also prints each collection's bytes by type and by field. `--holders` and `--library` judge growth by [holder](#holders) too. It exits with 0 if there's no steady leak or leaking holder, 1 if there is one, and 2 if it can't finish, as after a mistake in the trace.
+It reads standard input if TRACE is missing or `-`. `--summaries` also prints each collection's bytes by type and by field. `--holders` and `--library` judge growth by [holder](#holders) too. `--until` judges just [the first N collections](#when-the-ending-hides-a-leak). It exits with 0 if there's no steady leak or leaking holder, 1 if there is one, and 2 if it can't finish, as after a mistake in the trace.
 
 ## The trace
 Each line is one event, and a word that begins with `#` starts a comment.
@@ -56,6 +56,22 @@ A type's totals can't show every leak. These two exit with 0, though `--holders`
 
 - **One large step can hide a leak,** since it looks like a cache that's loaded or flushed. Take 100 bytes at each of 1,000 collections. If a megabyte of that type is added at collection 700, it's listed as not steady, and if one is freed there, it isn't listed.
 - **So can a late beginning.** Only the whole trace and its second half are judged, so a leak in just the last 300 of 1,000 collections, or the last 12 of 23, is listed as not steady.
+
+## When the ending hides a leak
+A trace seldom ends where the service's ordinary work does. Either of these endings can turn a plain leak into `No steady leaks.` and exit code 0:
+
+- **One last collection is forced** before the trace is saved, so the leak seems to have leveled off.
+- **The recording runs on through a clean shutdown,** which frees what leaked.
+
+`--until N` cures both. It answers as if the trace had ended with its Nth `gc` line, so give it the last collection of ordinary work. Here the shop's 240 are followed by a forced one, and then by a shutdown. Both commands print the report at the top of this page:
+
+    (examples/shop.sh; echo gc) | tmp/heap-detective --until 240
+    (examples/shop.sh; echo root shop null; echo gc) | tmp/heap-detective --until 240
+
+Without the option, the report's first line says how many collections there are, and `--summaries` shows where the live bytes fall. N is a whole number, 1 or more, and changes nothing if the trace has fewer collections. `--summaries` stops at N too, and a `--library` name has to match a type that's declared by then.
+
+- **A cache that's still filling at N may be called a leak,** even if it levels off later, since growth is judged by collections 1 to N alone. With `--until 40`, the shop's cache of Products is the first steady leak.
+- **The rest of the trace is still read and checked.** A mistake after collection N is refused like any other, and the report comes only when the input ends.
 
 ## Holders
 A type's total mixes all of its uses, so a cache of strings can hide a leak of strings. And one leak is told once for each of its types. `--holders` also judges each root and field that holds objects, which is usually the thing to mend. `--library NAME` implies it, and marks a type as part of a collection class:
@@ -137,6 +153,7 @@ The proofs begin with a line as the parser has read it, and end with the report'
 - **The heap holds what the trace says.** A line that's accepted declares just the type, makes just the object or sets just the pointer that it names. A collection leaves just the objects that a root leads to, with their pointers as they were.
 - **The totals are exact.** Each live object is counted once, and each type's total is the bytes of its live objects. The totals by type add up to the live bytes, and so do those by field.
 - **A type is judged by its own totals,** at every collection and in order. It's a finding just when it has bytes at the last one, and the scoring says that those totals have grown.
+- **`--until` counts exactly.** Given N, every collection up to the Nth is judged, and no later one is summed up or judged. In this list, the collections are those.
 - **One rise is never a leak.** A type isn't called steady if it rises once, in a jump or over consecutive collections, and then stays level to the byte. Nor is one that's level for the last half of the trace, whatever came before, or that ends in a level run that's longer than every other.
 - **An even gain always is.** A type that gains the same amount from each collection to the next, in a trace of 6 or more, is called steady with a score of 100.
 - **A late leak keeps its true pace.** If a type is level, then gains evenly, and is called steady, the rate that's worked out is exactly that gain. Its start is the last level collection, or a later one that's marked as "or earlier". This leaves out a start after collection 1 but within the trace's first stretch. Printing them is only tested.
@@ -158,6 +175,7 @@ The proofs begin with a line as the parser has read it, and end with the report'
 - That the history is small, and gives back the numbers that were put in it for each link.
 - The start and the rate of any other leak, which are compared with a plain version of the rule.
 - The order within a section, a finding's numbers, how a chain's steps are printed, and the text of `--summaries`. Random heaps' printed totals and chains are compared with the model.
+- That `--until` reads its number rightly, and that names declared after collection N don't change the report. Random traces are compared with the same ones cut by hand.
 - That the options turn holders on, which types a `--library` name matches, and the error if it matches none.
 - A leaking holder's order and its lines: `growing`, `as Session leaks` and the total with the holders inside it. That total is compared with the model on random heaps.
 - That a holder's chain starts at an object that holds something by it, is shortened rightly, and goes where the holder gains most. Random heaps, nests and services are checked.
@@ -165,5 +183,7 @@ The proofs begin with a line as the parser has read it, and end with the report'
 
 ## Speed
 Memory goes to the objects that haven't been collected, to a number for each type at each collection, to about a dozen bytes for each link in each level whenever it changes, and to a few more for each type whose bytes below it change. The trace is read a line at a time. `examples/shop.sh 400 10000` makes 20 million lines (480 MB), which replay in about 15 seconds and 85 MB. A cache of 200,000 objects of 40 types, over 400 collections, takes about 4 seconds and 47 MB. If its trees hold their operands in arrays, far more fields are split by type, and it takes about 13 seconds and 80 MB. Each 64 declared types, up to 4,096, add a quick pass over the live objects at each collection.
+
+Collections after `--until`'s get no summary, but are still replayed, so even `--until 1` takes about half of the large shop's time.
 
 Holders add about a fifth to the large shop's time, and a few percent to its memory. They add up to three quarters to the time of deep lists, mixed trees or thousands of roots. A holder's history takes a few dozen bytes whenever its bytes change.
