@@ -25,13 +25,13 @@ data Options {
   until: Count?,           // judge the trace as if it had ended with its Nth gc line
 }
 
-// It's kept as digits, since it may be too large for an Int.
+// It's kept as digits, since it may be too large for any integer type.
 type Count = Text
   where it.bytes.all(c => c.is_digit()) and it.bytes.any(c => c != '0'),
     "has to be a whole number, 1 or more"
 
 // No trace gets as far as a number that's too large for a Size, so that's as good as none.
-fn Options.last_collection(self) -> Size? { Size.of(try (try @until).to_int()) }
+fn Options.last_collection(self) -> Size? { Size.of(try (try @until).to_u64()) }
 
 Options is cli.Cli {
   trace as "TRACE", summaries as "-s --summaries", library as "--library NAME", until as "--until N"
