@@ -63,7 +63,7 @@ A trace seldom ends where the service's ordinary work does. Either of these endi
 - **One last collection is forced** before the trace is saved, so the leak seems to have leveled off.
 - **The recording runs on through a clean shutdown,** which frees what leaked.
 
-`--until N` cures both. It answers as if the trace had ended with its Nth `gc` line, so give it the last collection of ordinary work. Here the shop's 240 are followed by a forced one, and then by a shutdown. Both commands print the report at the top of this page:
+`--until N` cures both. It answers as if the trace had ended with its Nth `gc` line, so give it the last collection of ordinary work. After the shop's 240, a forced collection would take Order out of the steady leaks, and a shutdown would hide all of them. But both of these commands print the report at the top of this page:
 
     (examples/shop.sh; echo gc) | tmp/heap-detective --until 240
     (examples/shop.sh; echo root shop null; echo gc) | tmp/heap-detective --until 240
