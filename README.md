@@ -148,22 +148,24 @@ A container may hold any mix of types and fields, such as a cache of parsed quer
 - **Chance can look like growth,** mostly in a dozen collections or fewer. Trees that happen to get ever larger may be named, and so may a busy neighbor that holds the same types. In generated caches that was under 1 chain in 50,000 with no neighbor or a quiet one, and 1 or 2 in 100 with a busy one.
 
 ## What's proved
-The proofs begin with a line as the parser has read it, and end with the report's sections and the exit code. Unless a crash is ruled out below, they're about runs that don't crash.
+The proofs cover what happens between reading a line and laying out the report. That every line is read rightly, and that the numbers and chains are printed rightly, is only tested. Unless a rule says that there's no crash, it's about runs that don't crash. With `--until`, the collections in these rules are 1 to N.
 
-- **The heap holds what the trace says.** A line that's accepted declares just the type, makes just the object or sets just the pointer that it names. A collection leaves just the objects that a root leads to, with their pointers as they were.
+- **The heap holds what the trace says.** A line that's accepted declares the type that it names, or makes just that object, or sets just that pointer. A collection leaves just the objects that a root leads to, with their pointers as they were.
 - **The totals are exact.** Each live object is counted once, and each type's total is the bytes of its live objects. The totals by type add up to the live bytes, and so do those by field.
-- **A type is judged by its own totals,** at every collection and in order. It's a finding just when it has bytes at the last one, and the scoring says that those totals have grown.
-- **`--until` counts exactly.** Given N, every collection up to the Nth is judged, and no later one is summed up or judged. In this list, the collections are those.
-- **One rise is never a leak.** A type isn't called steady if it rises once, in a jump or over consecutive collections, and then stays level to the byte. Nor is one that's level for the last half of the trace, whatever came before, or that ends in a level run that's longer than every other.
-- **An even gain always is.** A type that gains the same amount from each collection to the next, in a trace of 6 or more, is called steady with a score of 100.
-- **A late leak keeps its true pace.** If a type is level, then gains evenly, and is called steady, the rate that's worked out is exactly that gain. Its start is the last level collection, or a later one that's marked as "or earlier". This leaves out a start after collection 1 but within the trace's first stretch. Printing them is only tested.
-- **The report follows the verdicts.** With 6 collections or more, it has each finding once, under STEADY LEAKS just if it's steady. With `--holders`, it has each leaking holder once too. After a report, the exit code is 1 if there's such a finding or a leaking holder, and otherwise 0. Once a line has been refused, there's no report, and the code is 2.
-- **Links are real.** Every link in a summary was a pointer in a root or a live object at that collection. Every link in a type's chain is in the last summary, and they run unbroken from the type to a root, with no jump between levels.
-- **There's always a chain.** For any live type, the search and the shortening come to an end, and can't crash. The chain is no longer than the depth that the summary gives that type.
-- **The holders' totals are exact.** Given which types are marked and which pointer each object is credited to, each holder has just the bytes that the rule gives it, in all and by type. The holders add up to the live bytes.
-- **A holder is judged by its own bytes,** at every collection and in order. It leaks just when it's in the last collection, the scoring calls those bytes steady, and one of its types hasn't stopped. So one that gains the same amount at each of 6 collections or more leaks unless all of its types have stopped, and one that rises once and then stays level never does.
-- **A holder's chain is real,** as it's taken from a collection's marking. Each link was a pointer there, each is a field of what the next points at, and the last is a root. That there is a chain, and where it starts, are only tested.
-- No line can crash the parser.
+- **A type is judged by its own totals,** at every collection and in order. It's listed just when it has bytes at the last one, and the scoring says that those totals have grown.
+- **`--until` counts exactly.** Given N, every collection up to the Nth is judged, and no later one is summed up or judged.
+- **One rise is never a leak.** A type isn't called steady if its total rises once, in a jump or over consecutive collections, and then stays level to the byte. Nor is it if the total is level for the last half of the trace, or ends in a level run that's longer than every other.
+- **An even gain is always a leak.** A type whose whole total gains the same amount at each of 6 collections or more is called steady, with a score of 100. This doesn't cover an even leak in a type whose other objects come and go.
+- **A late leak keeps its true pace.** If a type's total is level, then gains evenly, and is called steady, its rate is exactly that gain. Its start is the last level collection, or a later one that's marked "or earlier". This doesn't cover a start after collection 1 but within the trace's first stretch.
+- **The report follows the verdicts.** With 6 collections or more, each listed type appears once, and under STEADY LEAKS just if it's steady. When holders are on, each leaking holder appears once too. After a report, the exit code is 1 if there's a steady type or a leaking holder, and otherwise 0. Once a line has been refused, there's no report, and the code is 2.
+- **A type's chain is real.** Each link was a pointer in a root or a live object at the last collection, and the links run unbroken from the type to a root. They join by type and level, so no one object need have that whole path. The links in each collection's summary are real too.
+- **Every listed type gets a chain.** The search for it always ends, and can't crash.
+- **The holders' totals are exact.** They add up to the live bytes. The step that divides the objects among holders follows [the rule](#holders), in all and by type, given which types are marked and which pointer each object is credited to.
+- **A holder is judged by the bytes credited to it,** at every collection and in order. It leaks just when it holds something at the last one, the scoring calls its bytes steady, and one of its types hasn't stopped. So an even gain over 6 collections or more is reported unless all of its types have stopped, and one rise that stays level never is. This doesn't cover a leak whose objects are credited to one holder and later to another, as shared ones can be.
+- **The chains that are saved for holders are real.** Each link was a pointer at that collection, and they run unbroken to a root. That the report gives a holder one of these, and the right one, is only tested.
+- **No line can crash the parser.**
+
+It isn't proved that a chain leads to the container that leaks. [REVIEWS.md](REVIEWS.md) has cases in which it doesn't.
 
 ## What's only tested
 - That the parser reads a line as it's written, that a correct line is accepted, and that a mistake gets the right message and line number. Random traces are compared with a plain model.
@@ -171,13 +173,13 @@ The proofs begin with a line as the parser has read it, and end with the report'
 - That an object's bytes go to the right field, the one nearest a root. Only the sum over the fields is proved.
 - That each object is put in the right level, and that the chain chosen leads to the right container. Random nests of lists, maps and linked lists are checked for their exact chains, and search trees, hash tables and caches of mixed trees for their container.
 - That each type's bytes below a field are right, and that with several leaks, a type is blamed where it gains most and never where it doesn't grow. Random services of lists, maps and linked lists are checked for their containers and each `see also`.
-- That a chain takes a gaining field, that each of its links has the type somewhere below it, and that a summary's depths are no greater than the heap's.
+- That a chain takes a gaining field, that each of its links has the type somewhere below it, and that it's no longer than its type's deepest object is from a root. It's proved to fit the depth that the summary gives, but not that this depth is right.
 - That the history is small, and gives back the numbers that were put in it for each link.
 - The start and the rate of any other leak, which are compared with a plain version of the rule.
 - The order within a section, a finding's numbers, how a chain's steps are printed, and the text of `--summaries`. Random heaps' printed totals and chains are compared with the model.
 - That `--until` reads its number rightly, and that names declared after collection N don't change the report. Random traces are compared with the same ones cut by hand.
 - That the options turn holders on, which types a `--library` name matches, and the error if it matches none.
-- A leaking holder's order and its lines: `growing`, `as Session leaks` and the total with the holders inside it. That total is compared with the model on random heaps.
+- A leaking holder's order and its lines: its heading, its chain, `growing`, `as Session leaks` and the total with the holders inside it. That total is compared with the model on random heaps.
 - That a holder's chain starts at an object that holds something by it, is shortened rightly, and goes where the holder gains most. Random heaps, nests and services are checked.
 - That replaying, finding holders, splitting by type, scoring and weighing the links don't crash. Their indexes and sums are proved safe or checked at run time, and are tested with heaps near the limit of 2^56 bytes.
 
