@@ -1,8 +1,5 @@
 # Notes
 
-## Open questions
-- **Should `--until N` overlook a mistake that comes after collection N?** It doesn't. The ticket says to answer as if the trace had ended there, but it doesn't name rule 7, so that rule wins and the whole trace is still checked. So a trace whose last line was cut off is refused, and a pipe gets no report until it closes.
-
 ## Rules that must always hold
 1. The totals by type add up exactly to the live bytes at each collection.
 2. An object is live exactly when a root leads to it, and it's counted once.
