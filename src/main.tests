@@ -758,3 +758,67 @@ test "a library type has to be declared by --until's collection, if there is one
     expect run_command("--until 3 --library Map", input: trace).exit_code == 0
   })
 }
+
+// The list gains 100 bytes at each collection, and a cache's fall hides that from Text's total.
+fn shared_list_trace(setup: Str, list: Int, cache: Str, loader: Str) -> Text {
+  rounds_after(setup, 24, i => {
+    event = match i {
+      17 => "new 99 Text 1000, {cache} 99"
+      20 => "{loader} null"
+      else => ""
+    }
+
+    "new {100 + i} Text 100, set {list} items[{i}] {100 + i}, {event}"
+  })
+}
+
+test "clearing another root doesn't hide the leak in a list that two roots share" with scenarios {
+  setup = "type List items[], type Text, type Loader, new 1 Loader 16, root loader 1,"
+    + "new 2 Text 1000000, root cache 2, new 3 List 16, root producer 3, root consumer 3"
+  trace = shared_list_trace(setup, 3, "root cache", "root loader")
+  with_tool(() => {
+    expect run_command("--library List", input: trace) == CommandResult {
+      exit_code: 1,
+      stdout: """
+        24 collections, ending with 3,416 live bytes.
+
+        LEAKING HOLDERS
+
+        root producer: 2,416 bytes, gaining 100 a collection from collection 1 (score 100)
+          Text: 2,400, growing
+          List: 16
+
+        No type leaks steadily.
+
+        """,
+    }
+  })
+}
+
+test "nor does clearing another element of the array above two fields that share it"
+    with scenarios {
+  setup = "type App parts[] cache, type Loader, type Producer queue, type Consumer queue,"
+    + "type List items[], type Text, new 1 App 16, root app 1, new 2 Text 1000000, set 1 cache 2,"
+    + "new 3 Loader 16, set 1 parts[0] 3, new 4 Producer 16, set 1 parts[1] 4,"
+    + "new 5 Consumer 16, set 1 parts[2] 5, new 6 List 16, set 4 queue 6, set 5 queue 6"
+  trace = shared_list_trace(setup, 6, "set 1 cache", "set 1 parts[0]")
+  with_tool(() => {
+    expect run_command("--library List", input: trace) == CommandResult {
+      exit_code: 1,
+      stdout: """
+        24 collections, ending with 3,464 live bytes.
+
+        LEAKING HOLDERS
+
+        Producer.queue: 2,416 bytes, gaining 100 a collection from collection 1 (score 100)
+          Text: 2,400, growing
+          List: 16
+          <- App.parts[]
+          <- root app
+
+        No type leaks steadily.
+
+        """,
+    }
+  })
+}
