@@ -83,3 +83,58 @@ test "the holders add up to the live bytes, however objects are shared" (seed: u
     }
   }
 }
+
+// Runs the model's new lines and a collection, and gives each live object's holder. An object's
+// bytes are the bit that has its id.
+fn holders_after(edit plain: Model, edit replay: Replay) -> Map<Int, FieldId> {
+  plain.collect()
+  var holders = Map<Int, FieldId>()
+  for line in plain.lines.take() {
+    summary = replay.run_line(line) else continue
+    for field, held in summary.holders.by_field {
+      for id, _ in plain.things {
+        if (held.bytes >> id) & 1 == 1 { holders[id] = field }
+      }
+    }
+  }
+
+  holders
+}
+
+test "setting or clearing a pointer changes no holder but those of the objects that it leads to" (
+  seed: u64,
+) {
+  var rng = random.new(seed), plain = Model {}
+  var replay = Replay.new(Library.new(model.draw_library(edit rng)))
+  var before = Map<Int, FieldId>()
+  for _ in 0..60 {
+    // With few objects and places, many pointers are equally near a root.
+    source = if rng.below(3) == 0 { none } else { rng.choice(plain.things.keys()) }
+    is_bag = source is some(id) and plain.things[id].type_name == "Bag"
+    (field, index): (Text, Int?) = if source is none {
+      ("r{rng.below(3)}", rng.below(2))
+    } else if is_bag {
+      ("items", rng.below(4))
+    } else {
+      (if rng.below(2) == 0 { "left" } else { "right" }, none)
+    }
+
+    free_id = List.filled_by(9, id => id).find_where(id => not plain.things.has(id))
+    target = match rng.below(3) {
+      0 => none
+      1 if free_id is some(id) => plain.allocate(if id % 2 == 0 { "Bag" } else { "Pair" }, 1 << id)
+      else => rng.choice(plain.things.keys())
+    }
+
+    former =
+      plain.pointers.first_where(p => p.source == source and p.field == field and p.index == index)
+    touched = plain.reachable(former?.target).union(plain.reachable(target))
+    plain.point(source, field, index, target)
+    after = holders_after(edit plain, edit replay)
+    for id, holder in before {
+      if not touched.has(id) { expect after[id] == holder }
+    }
+
+    before = after
+  }
+}

@@ -83,6 +83,19 @@ pub fn Model.collect(edit self) {
   @lines.push("gc")
 }
 
+// The objects that a pointer to this one leads to.
+pub fn Model.reachable(self, start: Int?) -> Set<Int> {
+  var found = Set.of([start else return Set()])
+  loop {
+    before = found.size
+    for p in @pointers {
+      if p.source is some(id) and found.has(id) { found.add(p.target) }
+    }
+
+    if found.size == before { return found }
+  }
+}
+
 pub fn Model.bytes_of(self, type_name: Str) -> Int {
   @things.values().sum(thing => if thing.type_name == type_name { thing.bytes } else { 0 })
 }
