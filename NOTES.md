@@ -15,12 +15,14 @@
 12. Given 6 collections or more, a holder that gains the same amount at each is reported, whatever the others do, unless objects only moved into it.
 13. A holder that rises once and then stays level is never reported.
 14. With `--until N`, nothing that the service allocates, moves or frees after collection N changes a verdict, a number or a chain.
+15. Setting or clearing a pointer that doesn't lead to an object never changes that object's holder.
 
 ## Other rules
 - Only a `gc` line collects. Lines after the last one are checked, but don't affect the report.
 - With `--until N`, the last collection in these rules is the Nth, if the trace has that many. N is written in decimal digits alone, and can be of any size.
 - A type that has no bytes at the last collection isn't reported, so a trace should stop before the service shuts down, or be judged with `--until`.
 - An object that several fields point at is credited to the pointer nearest a root. If two containers both keep the same objects, the second shows up only once the first is mended.
+- Between equally near pointers, the first place where their ways part decides. Plain fields come first, as they were declared, and then the root or array element that has gone longest without being null.
 - A level ending of even one collection means no steady leak, if it's longer than every earlier pause. So a second `gc` at the very end can hide a leak from the exit code. Such a type is still listed with its chain.
 - With fewer than 6 collections, the report says that it can't judge, and the exit code is 0.
 - The second half is only judged alone if it has 12 collections, and ends above every floor of the first half.

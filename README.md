@@ -97,6 +97,8 @@ Each live object has one holder, which is decided by the pointer that `--summari
 - If it's a field of a type that isn't a library type, and the field is an array or the object is of a library type, that field is its holder.
 - Otherwise, it has the same holder as the object that points at it.
 
+Between pointers that are equally near a root, the choice depends only on the ways to that object: a root or an element that has long been set comes before a newer one. So no other pointer can change its holder.
+
 A field or a root is one holder, however many pointers it has. Its bytes, which are 0 when it has none, are scored as a type's are. A steady holder leaks, unless objects have only moved into it. They have if every type in it has *stopped*, which means that the type's total over the whole heap ends in a level run that's longer than every other since it first rose.
 
 A type is marked `growing` if its bytes in the holder are steady and it hasn't stopped. `with the holders inside it` counts all that's reached through the holder, if that's more than its own bytes. The chain leads from an object that has the field to a root. The fastest holder is first, but a field of a type that's itself a steady leak comes after the others, and its heading ends like `, as Session leaks`, since the cause is probably further out. With `--summaries`, each collection ends with its holders.

@@ -10,7 +10,11 @@ pub type Address = index of Heap.objects
 
 // The pointers that have no slot, by their field and index. It has no entry for a null, so an array
 // needs no length, and may be as sparse as a hash table.
-type Table = Map<(FieldId, u64), Address>
+type Table = Map<(FieldId, u64), Entry>
+
+// `since` tells the order in which entries stopped being null. The table's own order can't, since
+// clearing one entry moves another.
+type Entry { target: Address, since: Size }
 
 type Object { bytes: Size, type_id: TypeId, first_slot: u32, elements: Box<Table>? = none }
 
@@ -19,6 +23,7 @@ pub type Heap {
   ids: Map<ObjectId, Address> = Map(),  // In the same order.
   slots: List<Address?> = [],           // Each object's plain fields, side by side.
   roots: Table = Map(),
+  entries_made: Size = 0,
   pub readonly bytes_in_use: Size = 0,
 }
   claim @ids.size == @objects.size
@@ -34,7 +39,7 @@ pub type Heap {
   }
 
 spec fn is_below(table: Table, count: Int) -> Bool {
-  every _, target in table { Int(target) < count }
+  every _, entry in table { Int(entry.target) < count }
 }
 
 spec fn Object.end_slot(self, schema: Schema) -> Int {
@@ -90,7 +95,7 @@ pub spec fn Heap.target(
   field: FieldId,
   index: u64,
 ) -> ObjectId? {
-  if source is none { return @id_at(@roots.get((field, index))) }
+  if source is none { return @id_at(@roots.get((field, index))?.target) }
   @id_at(@pointer(schema, try @address(source), field, index))
 }
 
@@ -223,7 +228,9 @@ pub fn Heap.store(
   }
 
   if object.elements is none { object.elements = Box.of(Table()) }
-  if edit object.elements is some(elements) { set_entry(edit elements, field, index, target) }
+  if edit object.elements is some(elements) {
+    set_entry(edit elements, edit @entries_made, (field, index), target)
+  }
 }
 
 pub fn Heap.set_root(edit self, root: FieldId, index: u64, target: Address?) {
@@ -235,18 +242,19 @@ pub fn Heap.set_root(edit self, root: FieldId, index: u64, target: Address?) {
     }
   }
 
-  set_entry(edit @roots, root, index, target)
+  set_entry(edit @roots, edit @entries_made, (root, index), target)
 }
 
-fn set_entry(edit table: Table, field: FieldId, index: u64, target: Address?) {
-  claim every key: (FieldId, u64) {
-    table.get(key) == if key == (field, index) { target } else { (old table).get(key) }
-  }
+fn set_entry(edit table: Table, edit entries_made: Size, place: (FieldId, u64), target: Address?) {
+  claim table.get(place)?.target == target
+  claim every key: (FieldId, u64) { key == place or table.get(key) == (old table).get(key) }
 
   if target is some(address) {
-    table[(field, index)] = address
+    edit entry = table.get_or_insert(place, Entry { target: address, since: entries_made })
+    entry.target = address
+    if entry.since == entries_made { entries_made += 1 }
   } else {
-    table.swap_remove((field, index))
+    table.swap_remove(place)
   }
 }
 
@@ -359,7 +367,7 @@ pub spec fn Heap.bytes_of(self, type_number: Int) -> Int {
 }
 
 spec fn has_entry(table: Table, field: FieldId, target: Address) -> Bool {
-  any key, held in table { key.0 == field and held == target }
+  any key, entry in table { key.0 == field and entry.target == target }
 }
 
 // Whether each entry describes its object, and a pointer to it from a root or an earlier entry.
@@ -447,7 +455,7 @@ fn Marking.scan_roots(edit self, heap: Heap, schema: Schema) {
   claim heap.bears_out(schema, @reached)
   claim @covers(heap, schema, none)
 
-  for (root, _), target in heap.roots { @reach(heap.objects, target, root, none) }
+  @scan_table(heap, schema, heap.roots, none)
 }
 
 inline fn Marking.scan_object(edit self, heap: Heap, schema: Schema, position: u32) {
@@ -471,9 +479,41 @@ inline fn Marking.scan_object(edit self, heap: Heap, schema: Schema, position: u
     }
   }
 
-  if object.elements is some(elements) {
-    for (field, _), target in elements { @reach(heap.objects, target, field, position) }
+  if object.elements is some(elements) { @scan_table(heap, schema, elements, position) }
+}
+
+// The oldest entry comes first, so a tie between two pointers is never decided by a third.
+fn Marking.scan_table(edit self, heap: Heap, schema: Schema, table: Table, parent: u32?) {
+  proved require heap.bears_out(schema, @reached)
+  proved require if parent is some(position) { position < @reached.size }
+  proved require every key, entry in table {
+    heap.points(schema, parent.map(position => @reached[position].address), key.0, entry.target)
   }
+
+  claim heap.bears_out(schema, @reached)
+  claim every _, entry in table { @has(entry.target) }
+  claim @reached.size >= (old @reached).size
+  claim every earlier, each in old @reached { @reached[earlier] == each }
+  claim every address: Address {
+    if (old self).has(address) { @has(address) }
+  }
+
+  if is_oldest_first(table) {
+    for (field, _), entry in table { @reach(heap.objects, entry.target, field, parent) }
+    return
+  }
+
+  var entries = table.entry_list()
+  entries.sort_by_int(each => each.value.since)
+  for each in entries { @reach(heap.objects, each.value.target, each.key.0, parent) }
+}
+
+fn is_oldest_first(table: Table) -> Bool {
+  for at in 1..table.size {
+    if table.value_at(at).since < table.value_at(at - 1).since { return false }
+  }
+
+  true
 }
 
 inline fn Marking.reach(
@@ -615,5 +655,7 @@ fn retain_marked(edit ids: Map<ObjectId, Address>, is_marked: [Bool], moves: Mov
 fn redirect(edit table: Table, moved_to: [Address]) {
   claim is_redirected(table, old table, moved_to)
 
-  for entry in 0..table.size { table.value_at(entry) = moved_to[Int(table.value_at(entry))] }
+  for at in 0..table.size {
+    table.value_at(at).target = moved_to[Int(table.value_at(at).target)]
+  }
 }

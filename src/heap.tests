@@ -68,3 +68,12 @@ test "an id can't be used twice, and the bytes can't overflow" {
   expect world.add(1) fails :id_in_use(1)
   expect world.add(1 << 56) fails :too_large
 }
+
+test "an array's elements are marked by how long they've gone without being null" {
+  var world = nodes(6)
+  for id in 2..=5 { world.link(1, items, u64(id), index: u64(10 - id)) }
+  world.link(1, items, none, index: 8)
+  world.link(1, items, 6, index: 7)
+  world.link(1, items, 2, index: 8)
+  expect world.collect() == [1, 6, 4, 5, 2]
+}

@@ -24,10 +24,10 @@ spec fn Moves.keeps(self, is_marked: [Bool]) -> Bool {
 spec fn moved(target: Address?, to: [Address]) -> Address? { to.get(Int(try target)) }
 
 spec fn is_redirected(table: Table, was: Table, to: [Address]) -> Bool {
-  every key: (FieldId, u64) { table.get(key) == moved(was.get(key), to) }
+  every key: (FieldId, u64) { table.get(key)?.target == moved(was.get(key)?.target, to) }
 }
 
-spec fn Object.element(self, key: (FieldId, u64)) -> Address? { (try @elements).get(key) }
+spec fn Object.element(self, key: (FieldId, u64)) -> Address? { (try @elements).get(key)?.target }
 
 spec fn is_kept(target: Address?, is_marked: [Bool]) -> Bool {
   if target is some(address) { is_marked.get(Int(address)) == true }
@@ -36,7 +36,7 @@ spec fn is_kept(target: Address?, is_marked: [Bool]) -> Bool {
 // Whether the roots and the marked objects point only at marked objects.
 spec fn Heap.is_closed(self, schema: Schema, is_marked: [Bool]) -> Bool {
   is_marked.size == @objects.size
-    and (every _, target in @roots { is_kept(target, is_marked) })
+    and (every _, entry in @roots { is_kept(entry.target, is_marked) })
     and every position, object in @objects {
       if is_marked[position] {
         (every key: (FieldId, u64) { is_kept(object.element(key), is_marked) })
@@ -117,7 +117,7 @@ proof fn marking_is_closed(heap: Heap, schema: Schema, marking: Marking) {
   require marking.is_marked.size == heap.objects.size
   claim heap.is_closed(schema, marking.is_marked)
 
-  prove every key, target in heap.roots { heap.points(schema, none, key.0, target) }
+  prove every key, entry in heap.roots { heap.points(schema, none, key.0, entry.target) }
   prove every position, object in heap.objects {
     every key: (FieldId, u64) {
       if object.element(key) is some(target) {
