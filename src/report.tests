@@ -1075,3 +1075,44 @@ test "a container inside a growing list is blamed for a type just if that type g
     expect chain[container].starts_with("App.f0")
   }
 }
+
+// Svc.log gains an Event at each of 24 collections, and `ending` comes just before the last.
+fn log_report(ending: Str) -> Text {
+  setup = """
+    type App svc, type Svc log, type Request copy, type List items[], type Event
+    new 1 App 16, root app 1, new 2 Svc 16, set 1 svc 2, new 3 List 16, set 2 log 3
+    """
+
+  rounds = List.filled_by(24, i => "new {100 + i} Event 100, set 3 items[{i}] {100 + i}")
+  report_of("{setup}, {rounds.join(", gc,")}, {ending}, gc")
+}
+
+const log_chain: List<Text> = [
+  "List.items[] growing",
+  "Svc.log CONTAINER: the List here",
+  "App.svc",
+  "root app",
+]
+
+fn copy_of_log() -> Text {
+  items = List.filled_by(24, i => "set 5 items[{i}] {100 + i}")
+  "new 4 Request 16, root req 4, new 5 List 16, set 4 copy 5, {items.join(",")}"
+}
+
+test "a request's copy of a leaking list isn't blamed at the last collection" {
+  expect chain_in(log_report(copy_of_log()), "Event") == log_chain
+}
+
+test "nor is a stack root that's on the list then" {
+  expect chain_in(log_report("root stack[0] 3"), "Event") == log_chain
+}
+
+test "a stack root that's a leak's only holder is named" {
+  rounds = List.filled_by(24, i => "new 1{i} Event 100, set 1 items[{i}] 1{i}, gc").join(",")
+  always = report_of("type List items[], type Event, new 1 List 16, root stack[0] 1, {rounds}")
+  emptied = each("set 2 log null", "new 6 List 16, set 2 log 6", "root app null")
+  for report in [always, log_report("root stack[0] 3, {emptied}")] {
+    expect chain_in(report, "Event")
+      == ["List.items[] growing", "root stack[] CONTAINER: the List here"]
+  }
+}
