@@ -23,7 +23,7 @@ type Container { depth: Int, id: Int, end: Int, size: Int }
 
 type Builder { layers: List<Layer>, lines: List<Text>, last_id: Int = 0 }
 
-pub fn Nest.trace(self) -> Text {
+pub fn Nest.trace(self, collections: Size = 6) -> Text {
   var builder = Builder {
     layers: @layers,
     lines: [
@@ -55,7 +55,7 @@ pub fn Nest.trace(self) -> Text {
   app = builder.allocate("App")
   quiet = builder.filled(0, quiet_events)
   builder.lines.push("root app {app}, set {app} quiet {quiet}, set {app} top {inner}")
-  for _ in 0..6 {
+  for _ in 0..collections {
     builder.add(edit leak, builder.filled(@leaking + 1, 1))
     if edit second is some(outer) { builder.add(edit outer, builder.filled(outer.depth + 1, 1)) }
     builder.lines.push("gc")

@@ -5,6 +5,7 @@ import ./nest { Kind, Layer, Nest }
 import ./queries { Queries, Shape, Store }
 import ./replay { Replay }
 import ./services { Crowd, Service }
+import ./visits { Visit }
 
 // The report on a trace whose lines are separated by commas or newlines.
 fn report_of(trace: Str) -> Text {
@@ -1115,4 +1116,17 @@ test "a stack root that's a leak's only holder is named" {
     expect chain_in(report, "Event")
       == ["List.items[] growing", "root stack[] CONTAINER: the List here"]
   }
+}
+
+type FewLayers = List<Layer> where 1 <= it.size <= 3
+
+test "no pointer that comes in the last twelfth changes a leak's chain" (
+  layers: FewLayers,
+  choice: u8,
+  extra: u8,
+  visit: Visit,
+) {
+  nest = Nest { layers, leaking: Int(choice) % layers.size }
+  trace = visit.added_to(nest.trace(6 + extra % 45))
+  expect chain_in(report_of(trace), "Event") == nest.chain()
 }
