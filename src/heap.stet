@@ -3,6 +3,7 @@
 part proofs/heap
 
 import ./schema { FieldId, Schema, TypeId }
+import ./summary { Link }
 import ./trace { ObjectId }
 
 // An object's position in the heap, which is good until the next collection.
@@ -119,6 +120,10 @@ pub data Reached {
   field: FieldId,
   parent: u32?,  // The position of the object that has this pointer, or none for a root.
 }
+
+// The live objects in breadth-first order, and each link's number of spare pointers. Those point at
+// an object that the marking had already come to.
+pub data Survivors { reached: List<Reached>, spares: Map<Link, Int> }
 
 pub type HeapError = id_in_use(ObjectId) | no_such_object(ObjectId) | too_large
 
@@ -279,25 +284,25 @@ spec fn Heap.is_within(self, schema: Schema, id: ObjectId, steps: Int) -> Bool {
   }
 }
 
-// Frees every object that no root leads to, and returns the others in breadth-first order.
-pub fn Heap.collect(edit self, schema: Schema) -> List<Reached> {
+// Frees every object that no root leads to, and returns the others.
+pub fn Heap.collect(edit self, schema: Schema) -> Survivors {
   proved require @fits(schema)
   claim @fits(schema)
   claim @is_after_collection(old self, schema)
 
   // Nothing is listed that a root doesn't lead to, nothing twice, and nothing is missed.
-  claim (old self).bears_out(schema, result)
-  claim has_no_repeats(result)
-  claim (old self).stays_within(schema, result)
-  claim is_forest(schema, result)
-  claim every each in result {
+  claim (old self).bears_out(schema, result.reached)
+  claim has_no_repeats(result.reached)
+  claim (old self).stays_within(schema, result.reached)
+  claim is_forest(schema, result.reached)
+  claim every each in result.reached {
     (old self).has_live_pointer(schema, each.field, each.type_id)
   }
 
   // The list accounts for every byte that's left, under its own type.
-  claim result.sum(each => each.bytes) == @bytes_in_use
+  claim result.reached.sum(each => each.bytes) == @bytes_in_use
   claim every number: Int {
-    result.sum(each => if Int(each.type_id) == number { each.bytes } else { 0 })
+    result.reached.sum(each => if Int(each.type_id) == number { each.bytes } else { 0 })
       == @bytes_of(number)
   }
 
@@ -318,7 +323,7 @@ pub fn Heap.collect(edit self, schema: Schema) -> List<Reached> {
     proof same_bytes(@objects, @objects, marking.reached, range_list(0, @objects.size))
   }
 
-  take marking.reached
+  Survivors { reached: take marking.reached, spares: take marking.spares }
 }
 
 // Whether each of its roots and objects points at what it did in an earlier heap.
@@ -421,7 +426,7 @@ spec fn Marking.covers(self, heap: Heap, schema: Schema, source: Address?) -> Bo
   }
 }
 
-type Marking { is_marked: List<Bool>, reached: List<Reached> }
+type Marking { is_marked: List<Bool>, reached: List<Reached>, spares: Map<Link, Int> = Map() }
   claim has_no_repeats(@reached)
   claim @reached.size == @is_marked.count(is_live => is_live)
   claim every address: Address { @has(address) == lists(@reached, address) }
@@ -523,9 +528,13 @@ inline fn Marking.reach(
   field: FieldId,
   parent: u32?,
 ) {
-  if @is_marked[Int(address)] { return }
-  @is_marked[Int(address)] = true
   object = objects[Int(address)]
+  if @is_marked[Int(address)] {
+    @spares.increment(Link { field, target: object.type_id })
+    return
+  }
+
+  @is_marked[Int(address)] = true
   @reached.push(Reached { address, type_id: object.type_id, bytes: object.bytes, field, parent })
 }
 

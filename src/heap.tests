@@ -24,7 +24,9 @@ fn Nodes.link(edit self, source: u64, field: FieldId, target: u64?, index: u64 =
   @heap.store(@schema, @heap.find(source), field, index, address)
 }
 
-fn Nodes.collect(edit self) -> List<Int> { @heap.collect(@schema).map(each => Int(each.bytes)) }
+fn Nodes.collect(edit self) -> List<Int> {
+  @heap.collect(@schema).reached.map(each => Int(each.bytes))
+}
 
 test "what a root leads to survives, and a cycle of garbage doesn't" {
   var world = nodes(5)
@@ -48,7 +50,7 @@ test "an object is credited to the pointer nearest a root" {
   world.link(1, next, 2)
   world.link(2, next, 3)
   world.link(1, items, 3)
-  expect world.heap.collect(world.schema).map(each => (each.field, each.parent))
+  expect world.heap.collect(world.schema).reached.map(each => (each.field, each.parent))
     == [(world.root, none), (next, 0), (items, 0)]
 }
 

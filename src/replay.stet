@@ -1,5 +1,5 @@
 // Carries out the lines of a trace on a heap.
-import ./heap { Address, Heap }
+import ./heap { Address, Heap, Survivors }
 import ./holder { Held, Holders }
 import ./library { Library }
 import ./nesting { Nesting }
@@ -138,13 +138,14 @@ fn Replay.collect(edit self) -> Summary? {
   claim if result is some(graph) { @is_summed_up(old self, graph) } else { @has_notes_of(old self) }
 
   // A later collection still frees its garbage, since that decides which ids a line may use.
-  reached = @heap.collect(@schema)
+  Survivors { reached, spares } = take @heap.collect(@schema)
   is_too_late = @has_reached_until()
   @collections += 1
   if is_too_late { return none }
 
   placements = @nesting.place(@schema, reached)
   var totals = summary.summarize(reached, placements, @schema.types.size)
+  totals.spares = spares
   totals.loops_learned = @nesting.loops_learned()
   if edit @library is some(library) {
     library.learn(@schema)

@@ -29,6 +29,22 @@ fn expect_same(totals: Summary, names: Schema, plain: Model) {
   }
 
   expect bytes_by_target == totals.bytes_by_type
+
+  // Every other pointer is counted as a spare.
+  var counted = Map<(Text, Text), Int>(), pointers = Map<(Text, Text), Int>()
+  for (link, count) in totals.links().map((link, total) => (link, total.objects))
+      + totals.spares.map((link, count) => (link, count)) {
+    counted.get_or_insert(
+      (names.fields[link.field].label, names.types[link.target].name),
+      0,
+    ) += count
+  }
+
+  for edge in plain.pointers.map(pointer => plain.edge(pointer)) {
+    pointers.increment((edge.label, edge.target))
+  }
+
+  expect counted == pointers
 }
 
 test "every summary agrees with a plain heap" (seed: u64, pace: u8) {

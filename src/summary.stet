@@ -52,6 +52,8 @@ pub data Summary {
   edges: Map<Edge, EdgeTotal>,
   depth_by_type: List<Int> = [],  // The most links from a root to one of its objects.
   loops_learned: Int = 0,         // When this rises, objects may have moved between levels.
+  // How many pointers lead to an object that's credited to another.
+  spares: Map<Link, Int> = Map(),
   holders: Holders = Holders {},  // It has none unless they were asked for.
 }
 

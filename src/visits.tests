@@ -21,11 +21,13 @@ pub fn Visit.added_to(self, trace: Str) -> Text {
     }
 
     if line == "gc" {
-      text.add(if first <= collection <= last {
-        ", {@lines(1_000_000 * (collection + 1), ids, events)}"
-      } else {
-        ", root visitor null"
-      })
+      text.add(
+        if first <= collection <= last {
+          ", {@lines(1_000_000 * (collection + 1), ids, events)}"
+        } else {
+          ", root visitor null"
+        }
+      )
 
       collection += 1
     }
@@ -57,11 +59,13 @@ fn Visit.lines(self, base: Int, ids: [Text], events: [Text]) -> Text {
     }
   }
 
-  lines.push(if @is_in_request {
-    "new {base} Request 0, set {base} held {target}, root visitor {base}"
-  } else {
-    "root visitor {target}"
-  })
+  lines.push(
+    if @is_in_request {
+      "new {base} Request 0, set {base} held {target}, root visitor {base}"
+    } else {
+      "root visitor {target}"
+    }
+  )
 
   lines.join(",")
 }
