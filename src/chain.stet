@@ -1,8 +1,8 @@
-// Follows a type's growth back through the last collection's graph, toward a root.
+// Follows a type's growth back through one collection's graph, toward a root.
 part proofs/chain
 
 import ./blame
-import ./history { Finding, History }
+import ./history { Era, Finding }
 import ./lead { Evidence, Lead, Site, max_grade, owner_of }
 import ./nesting { Level }
 import ./schema { Schema, TypeId }
@@ -79,27 +79,25 @@ pub data Step {
   rivals: List<Link>,  // Other links to the same type that steady growth hangs from.
 }
 
-pub fn Leads.new(schema: Schema, history: History, findings: [Finding]) -> Leads {
-  proved require history.latest.is_rooted(schema)
-  claim result.come_from(schema, history.latest)
+pub fn Leads.new(schema: Schema, era: Era, findings: [Finding]) -> Leads {
+  proved require era.graph.is_rooted(schema)
+  claim result.come_from(schema, era.graph)
   claim every type_id: TypeId {
-    if history.is_live(type_id) { result.knows(type_id) }
+    if era.graph.is_live(type_id) { result.knows(type_id) }
   }
 
-  evidence = Evidence.new(schema, history, findings)
+  evidence = Evidence.new(schema, era, findings)
   var by_target = List.filled(schema.types.size, Map<Level, List<Lead>>())
-  for edge, total in history.latest.edges {
-    invariant are_leads_of(by_target, schema, history.latest)
-    invariant every done, _ in history.latest.edges {
-      _rest.has(done) or has_lead_for(by_target, done)
-    }
+  for edge, total in era.graph.edges {
+    invariant are_leads_of(by_target, schema, era.graph)
+    invariant every done, _ in era.graph.edges { _rest.has(done) or has_lead_for(by_target, done) }
 
-    lead = evidence.lead(schema, history, edge, total)
+    lead = evidence.lead(schema, era, edge, total)
     by_target[Int(edge.link.target)].get_or_insert(edge.level, []).push(lead)
   }
 
-  proof leads_are_rooted(by_target, schema, history.latest)
-  Leads { by_target, depth_by_type: history.latest.depth_by_type }
+  proof leads_are_rooted(by_target, schema, era.graph)
+  Leads { by_target, depth_by_type: era.graph.depth_by_type }
 }
 
 // Returns the edges from the type that grew to a root.

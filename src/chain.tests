@@ -1,5 +1,6 @@
 import random
 import ./growth { Trend }
+import ./history { History }
 import ./model { Model }
 import ./replay { Replay }
 
@@ -24,7 +25,7 @@ fn scene(setup: Str, round: fn(Int) -> Text) -> Replayed {
 fn Replayed.chain_of(self, type_name: Str) -> Text {
   type_id = @schema.find_type(type_name)
   finding = @history.findings().first_where(each => each.type_id == type_id) else return "no growth"
-  chain = Leads.new(@schema, @history, [finding]).chain(finding)
+  chain = Leads.new(@schema, @history.whole(), [finding]).chain(finding)
   var labels = List<Text>()
   container = chain.find_where(step => step.holds_container) else chain.size - 1
   for position, step in chain {
@@ -118,7 +119,7 @@ test "in any heap, each live type's chain is unbroken, made of real pointers, an
   }
 
   found = replayed(plain.lines)
-  leads = Leads.new(found.schema, found.history, found.history.findings())
+  leads = Leads.new(found.schema, found.history.whole(), found.history.findings())
   edges = plain.pointers.map(pointer => plain.edge(pointer))
   for name in Set.of(plain.things.values().map(thing => thing.type_name)) {
     finding = Finding { type_id: found.schema.find_type(name), trend: Trend { verdict: :uneven } }

@@ -128,7 +128,8 @@ pub spec fn is_even_leak(series: [Int]) -> Bool {
   any rate: Int { gains_evenly(series, rate) and series[0] >= 0 }
 }
 
-pub fn assess(series: [Int]) -> Trend {
+// A series that `is_cut_short` may have one collection too few.
+pub fn assess(series: [Int], is_cut_short: Bool = false) -> Trend {
   claim every start: Int, top: Int {
     if rises_once(series, start, top) { result.verdict != :steady }
   }
@@ -151,7 +152,7 @@ pub fn assess(series: [Int]) -> Trend {
     }
   }
 
-  if series.size < min_collections { return Trend { verdict: :no_growth } }
+  if series.size + Int(is_cut_short) < min_collections { return Trend { verdict: :no_growth } }
   whole = climb_from(series, 0)
   climb = if whole.is_steady() { whole } else { late_climb(series) else whole }
   pauses = find_pauses(series)

@@ -144,9 +144,7 @@ fn add_shares(
   tracks.get_or_insert_by(key, () => ShareTrack.new()).add(collection, shares)
 }
 
-pub spec fn History.is_live(self, type_id: TypeId) -> Bool {
-  (@latest.bytes_by_type.get(Int(type_id)) else 0) != 0
-}
+pub spec fn History.is_live(self, type_id: TypeId) -> Bool { @latest.is_live(type_id) }
 
 spec fn History.is_finding(self, finding: Finding) -> Bool {
   @is_live(finding.type_id)
@@ -215,41 +213,63 @@ pub fn History.has_stopped(self, type_id: TypeId) -> Bool {
   growth.ends_level(amounts)
 }
 
-// How an amount has grown on each edge of the latest summary. `combine` gives it for two levels of
+// The edges' history up to some collection, and that collection's graph.
+pub type Era { history: read History, pub readonly graph: read Summary, collections: Size }
+
+pub fn History.up_to(self, collections: Size, graph: Summary) -> Era {
+  claim identical(result.graph, graph)
+
+  Era { history: self, graph, collections }
+}
+
+pub fn History.whole(self) -> Era {
+  claim identical(result.graph, @latest)
+
+  @up_to(@collections, @latest)
+}
+
+// If the whole trace is just long enough to judge, so is the part before its last collection.
+fn Era.assess(self, series: [Int]) -> Trend {
+  growth.assess(series, is_cut_short: series.size == @collections < @history.collections)
+}
+
+fn Era.edges(self) -> List<Edge> {
+  @history.edges.filter_map((edge, track) => if track.start < @collections { edge } else { none })
+}
+
+fn Era.each_run(self, edge: Edge, visit: fn(Run)) {
+  @history.edges[edge].each_run(run => {
+    if run.start < @collections { visit(Run { ..run, end: min(run.end, @collections) }) }
+  })
+}
+
+// How an amount has grown on each edge of the graph. `combine` gives it for two levels of
 // a link together.
-pub fn History.trends(
+pub fn Era.trends(
   self,
   amount: fn(Sample) -> Int,
   combine: fn(Int, Int) -> Int,
 ) -> Map<Edge, Trend> {
   var trends = Map<Edge, Trend>()
-  for edge, _ in @latest.edges {
-    trends[edge] = growth.assess(@series([edge], amount, combine))
-  }
+  for edge, _ in @graph.edges { trends[edge] = @assess(@series([edge], amount, combine)) }
 
-  for _, edges in @edges.keys().group_by(edge => edge.link) {
+  for _, edges in @edges().group_by(edge => edge.link) {
     if @may_have_lifts(edges) {
-      allow_for_lifts(edit trends, edges, () => @series(edges, amount, combine))
+      @allow_for_lifts(edit trends, edges, () => @series(edges, amount, combine))
     }
   }
 
   trends
 }
 
-// How each wanted type's bytes have grown below each edge that has a share of it in the latest
-// summary.
-pub fn History.each_share_trend(
-  self,
-  part: Part,
-  wanted: Set<TypeId>,
-  visit: fn(Edge, TypeId, Trend),
-) {
-  for _, edges in @edges.keys().group_by(edge => edge.link) {
-    if not edges.any(edge => @latest.edges.has(edge)) { continue }
+// How each wanted type's bytes have grown below each edge that has a share of it in the graph.
+pub fn Era.each_share_trend(self, part: Part, wanted: Set<TypeId>, visit: fn(Edge, TypeId, Trend)) {
+  for _, edges in @edges().group_by(edge => edge.link) {
+    if not edges.any(edge => @graph.edges.has(edge)) { continue }
     var by_type = Map<TypeId, Map<Edge, List<Change>>>()
     for edge in edges {
-      track = @shares.get((edge, part)) else continue
-      for (type_id, changes) in take track.changes(wanted).into_list() {
+      track = @history.shares.get((edge, part)) else continue
+      for (type_id, changes) in take track.changes(wanted, @collections).into_list() {
         by_type.get_or_insert(type_id, Map())[edge] = changes
       }
     }
@@ -259,12 +279,12 @@ pub fn History.each_share_trend(
       var trends = Map<Edge, Trend>()
       for edge, changes in levels {
         if changes.last()?.collection == @collections {
-          trends[edge] = growth.assess(@share_series([changes]))
+          trends[edge] = @assess(@share_series([changes]))
         }
       }
 
       if may_have_lifts {
-        allow_for_lifts(edit trends, levels.keys(), () => @share_series(levels.values()))
+        @allow_for_lifts(edit trends, levels.keys(), () => @share_series(levels.values()))
       }
 
       for edge, trend in trends { visit(edge, type_id, trend) }
@@ -274,17 +294,22 @@ pub fn History.each_share_trend(
 
 // If none of a link's levels has ever lost a pointer then nothing was lifted, and each speaks for
 // itself.
-fn History.may_have_lifts(self, edges: [Edge]) -> Bool {
+fn Era.may_have_lifts(self, edges: [Edge]) -> Bool {
   edges.size > 1 and edges.any(edge => @has_lost_pointers(edge))
 }
 
 // A passing pointer can lift an inner container into an outer level for a collection, and then no
 // level shows the growth that the link does as a whole. That goes to the link's innermost edge.
 // The lift can also look like a rise, so if the link hasn't grown, only steady growth is believed.
-fn allow_for_lifts(edit trends: Map<Edge, Trend>, edges: [Edge], together: fn() -> List<Int>) {
+fn Era.allow_for_lifts(
+  self,
+  edit trends: Map<Edge, Trend>,
+  edges: [Edge],
+  together: fn() -> List<Int>,
+) {
   current = edges.filter(edge => trends.has(edge))
   innermost = current.max_by(edge => (edge.level, edge.owner_level)) else return
-  whole = growth.assess(together())
+  whole = @assess(together())
   if current.all(edge => strength(trends[edge].verdict) < strength(whole.verdict)) {
     trends[innermost] = whole
   }
@@ -294,9 +319,9 @@ fn allow_for_lifts(edit trends: Map<Edge, Trend>, edges: [Edge], together: fn() 
   }
 }
 
-fn History.has_lost_pointers(self, edge: Edge) -> Bool {
+fn Era.has_lost_pointers(self, edge: Edge) -> Bool {
   var has_lost = false, previous: Run? = none
-  @edges[edge].each_run(run => {
+  @each_run(edge, run => {
     if previous is some(before) {
       if before.end < run.start or before.sample.objects > run.sample.objects { has_lost = true }
     }
@@ -304,7 +329,7 @@ fn History.has_lost_pointers(self, edge: Edge) -> Bool {
     previous = run
   })
 
-  has_lost or not @latest.edges.has(edge)
+  has_lost or not @graph.edges.has(edge)
 }
 
 // A field of the objects in one level, whatever it points at.
@@ -314,17 +339,17 @@ pub fn Source.of(edge: Edge) -> Source {
   Source { field: edge.link.field, level: edge.owner_level }
 }
 
-// How the number of pointers has grown in each source of the latest summary. A link that's now
+// How the number of pointers has grown in each source of the graph. A link that's now
 // only in other levels is left out, since a passing pointer may have lifted it into this one.
-pub fn History.source_trends(self) -> Map<Source, Trend> {
-  links = @latest.links()
-  places = Set.of(@latest.edges.keys().map(edge => (edge.link, edge.owner_level)))
-  counted = @edges.keys()
-    .filter(edge => places.has((edge.link, edge.owner_level)) or not links.has(edge.link))
+pub fn Era.source_trends(self) -> Map<Source, Trend> {
+  links = @graph.links()
+  places = Set.of(@graph.edges.keys().map(edge => (edge.link, edge.owner_level)))
+  counted =
+    @edges().filter(edge => places.has((edge.link, edge.owner_level)) or not links.has(edge.link))
 
   var trends = Map<Source, Trend>()
   for source, edges in counted.group_by(edge => Source.of(edge)) {
-    if not edges.any(edge => @latest.edges.has(edge)) { continue }
+    if not edges.any(edge => @graph.edges.has(edge)) { continue }
     trends[source] = @pointer_trend(edges)
   }
 
@@ -332,16 +357,18 @@ pub fn History.source_trends(self) -> Map<Source, Trend> {
 }
 
 // How the number of the edges' pointers has grown, all together.
-pub fn History.pointer_trend(self, edges: [Edge]) -> Trend {
-  growth.assess(@series(edges, sample => sample.objects, (a, b) => a + b))
+pub fn Era.pointer_trend(self, edges: [Edge]) -> Trend {
+  @assess(@series(edges, sample => sample.objects, (a, b) => a + b))
 }
 
 // How many times the bytes that hang from an edge changed while its pointers stayed as many. That
 // never happens to things that are finished when they're stored, unless they change levels.
-pub fn History.changes_in_place(self, edge: Edge) -> Int {
+pub fn Era.changes_in_place(self, edge: Edge) -> Int {
   var changes = 0, previous: Run? = none
-  @edges[edge].each_run(run => {
-    if previous is some(before) and before.end == run.start and not @reshuffles.has(run.start) {
+  @each_run(edge, run => {
+    if previous is some(before)
+        and before.end == run.start
+        and not @history.reshuffles.has(run.start) {
       is_in_place = before.sample.objects == run.sample.objects
       if is_in_place and before.sample.all_trees != run.sample.all_trees { changes += 1 }
     }
@@ -359,7 +386,7 @@ table strength(verdict: Verdict) -> Int {
 }
 
 // The edges' amount at each collection.
-fn History.series(
+fn Era.series(
   self,
   edges: [Edge],
   amount: fn(Sample) -> Int,
@@ -367,7 +394,7 @@ fn History.series(
 ) -> List<Int> {
   var amounts = List<Int?>.filled(@collections, none)
   for edge in edges {
-    @edges[edge].each_run(run => {
+    @each_run(edge, run => {
       own = amount(run.sample)
       for edit slot in amounts[run.start..run.end] {
         slot = if slot is some(others) { combine(others, own) } else { own }
@@ -380,7 +407,7 @@ fn History.series(
 
 // A type's share at each collection, in whichever level had the largest. An outer level's includes
 // the inner ones.
-fn History.share_series(self, levels: [List<Change>]) -> List<Int> {
+fn Era.share_series(self, levels: [List<Change>]) -> List<Int> {
   var amounts = List<Int?>.filled(@collections, none)
   for changes in levels {
     for number in 1..changes.size {

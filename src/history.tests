@@ -24,7 +24,8 @@ test "a type's gaps are zeros, and an edge's are left out once it has appeared" 
   history = history_of([[5], [5, 0], [5, 7], [5, 0], [0, 9]])
   expect history.bytes_by_type.values().map(series => series.list())
     == [[5, 5, 5, 5], [0, 0, 7, 0, 9]]
-  expect history.edges.keys().map(edge => history.series([edge], sample => sample.bytes, max))
+  expect history.edges.keys()
+      .map(edge => history.whole().series([edge], sample => sample.bytes, max))
     == [[5, 5, 5, 5], [0, 0, 7, 9]]
 }
 
@@ -35,7 +36,7 @@ test "growing types are ranked, and one that was freed at the end is left out" {
 
 test "a field's pointers are counted together, whatever they point at" {
   history = history_of(List.filled_by(6, i => List.filled_by(6, number => Int(number <= i))))
-  expect history.source_trends().values().map(trend => trend.verdict) == [:steady]
+  expect history.whole().source_trends().values().map(trend => trend.verdict) == [:steady]
 }
 
 test "growth that only a link's levels together show goes to the innermost, if anything moved" {
@@ -51,7 +52,7 @@ test "growth that only a link's levels together show goes to the innermost, if a
     history.record(Summary { live_bytes: 0, bytes_by_type: [], edges })
   }
 
-  trends = history.trends(sample => sample.objects, (a, b) => a + b)
+  trends = history.whole().trends(sample => sample.objects, (a, b) => a + b)
   expect (trends[inner].verdict == :steady) == is_lifted
 }
 
@@ -70,7 +71,7 @@ fn share_verdicts(rows: [[[Int; 2]; 2]]) -> Map<(Level, Int), Verdict> {
   }
 
   var verdicts = Map<(Level, Int), Verdict>()
-  history.each_share_trend(:all, Set.of([TypeId(0), TypeId(1)]), (edge, type_id, trend) => {
+  history.whole().each_share_trend(:all, Set.of([TypeId(0), TypeId(1)]), (edge, type_id, trend) => {
     verdicts[(edge.level, Int(type_id))] = trend.verdict
   })
 
@@ -132,4 +133,24 @@ test "edges that don't change take no more room as collections go by" {
     var next = copy summary
     expect sim.bytes_allocated(() => history.record(replace(edit next, History.new().latest))) == 0
   }
+}
+
+test "an era has the trends of a trace that ended there" (rows: List<[u8; 3]>, cut: u8) {
+  amounts =
+    List.filled_by(6, i => [1 + i, 0, 1][..].list()) + rows.map(row => row[..].map(n => Int(n % 4)))
+  collections = 6 + cut % (rows.size + 1)
+  whole = history_of(amounts)
+  short = history_of(amounts[..collections])
+  expect trends_in(whole.up_to(collections, short.latest)) == trends_in(short.whole())
+}
+
+fn trends_in(era: Era) -> (Map<Edge, Trend>, Map<Source, Trend>, List<Trend>, List<Int>) {
+  var shares = List<Trend>()
+  era.each_share_trend(:all, Set.of([TypeId(0), TypeId(1)]), (_, _, trend) => shares.push(trend))
+  (
+    era.trends(sample => sample.bytes, max),
+    era.source_trends(),
+    shares,
+    era.graph.edges.keys().map(edge => era.changes_in_place(edge)),
+  )
 }

@@ -1,6 +1,6 @@
-// What the history shows about each edge of the last collection's graph.
+// What the history shows about each edge of one collection's graph.
 import ./growth { Trend, Verdict }
-import ./history { Finding, History, Part, Source }
+import ./history { Era, Finding, Part, Source }
 import ./nesting { Level }
 import ./schema { Schema, TypeId }
 import ./summary { Contents, Edge, EdgeTotal, Link }
@@ -74,40 +74,40 @@ pub type Evidence {
   kinds: Map<Link, Kind>,
 }
 
-pub fn Evidence.new(schema: Schema, history: History, findings: [Finding]) -> Evidence {
+pub fn Evidence.new(schema: Schema, era: Era, findings: [Finding]) -> Evidence {
   var source_sizes = Map<Source, Int>(), site_sizes = Map<Site, Int>()
-  for edge, total in history.latest.edges {
+  for edge, total in era.graph.edges {
     source_sizes.get_or_insert(Source.of(edge), 0) += total.objects
     site_sizes.get_or_insert(target_of(edge), 0) += total.objects
   }
 
   Evidence {
-    objects: pointer_trends(schema, history),
-    bytes: history.trends(sample => sample.bytes, (a, b) => a + b),
+    objects: pointer_trends(schema, era),
+    bytes: era.trends(sample => sample.bytes, (a, b) => a + b),
 
     // An outer level's trees include the inner ones, so those don't add up.
-    all_trees: history.trends(sample => sample.all_trees, max),
-    largest_tree: history.trends(sample => sample.largest_tree, max),
-    fullest: history.trends(sample => sample.fullest, max),
-    most_pointers: history.trends(sample => sample.most_pointers, max),
-    shares: share_swellings(history, :all, findings),
-    fullest_shares: share_swellings(history, :fullest, findings),
-    sources: history.source_trends(),
+    all_trees: era.trends(sample => sample.all_trees, max),
+    largest_tree: era.trends(sample => sample.largest_tree, max),
+    fullest: era.trends(sample => sample.fullest, max),
+    most_pointers: era.trends(sample => sample.most_pointers, max),
+    shares: share_swellings(era, :all, findings),
+    fullest_shares: share_swellings(era, :fullest, findings),
+    sources: era.source_trends(),
     source_sizes,
     site_sizes,
-    kinds: tangle.kinds(schema, history.latest.links().keys()),
+    kinds: tangle.kinds(schema, era.graph.links().keys()),
   }
 }
 
-fn share_swellings(history: History, part: Part, findings: [Finding]) -> Map<Edge, Shares> {
+fn share_swellings(era: Era, part: Part, findings: [Finding]) -> Map<Edge, Shares> {
   var by_edge = Map<Edge, List<(TypeId, Swelling)>>()
-  for edge, total in history.latest.edges {
+  for edge, total in era.graph.edges {
     shares = if part == :all { total.shares[..] } else { total.fullest.shares[..] }
     if not shares.is_empty() { by_edge[edge] = [] }
   }
 
   wanted = Set.of(findings.map(finding => finding.type_id))
-  history.each_share_trend(part, wanted, (edge, type_id, trend) => {
+  era.each_share_trend(part, wanted, (edge, type_id, trend) => {
     by_edge[edge].push((type_id, Swelling.of([trend])))
   })
 
@@ -119,15 +119,15 @@ fn share_swellings(history: History, part: Part, findings: [Finding]) -> Map<Edg
 // A hash table's slots pause whenever a few entries in a row go onto its buckets' lists. So an
 // array that has only just leveled off is counted with the lists that hang from it, as long as most
 // of their gain is its own.
-fn pointer_trends(schema: Schema, history: History) -> Map<Edge, Trend> {
-  var trends = history.trends(sample => sample.objects, (a, b) => a + b)
-  loops = history.latest.edges.filter((_, total) => total.is_loop).keys().group_by(target_of)
-  for edge, total in history.latest.edges {
+fn pointer_trends(schema: Schema, era: Era) -> Map<Edge, Trend> {
+  var trends = era.trends(sample => sample.objects, (a, b) => a + b)
+  loops = era.graph.edges.filter((_, total) => total.is_loop).keys().group_by(target_of)
+  for edge, total in era.graph.edges {
     own = trends[edge]
     is_pausing = own.verdict == :leveled_off and own.level_for < growth.min_collections
     if not is_pausing or total.is_loop or not schema.fields[edge.link.field].is_array { continue }
     lists = loops.get(target_of(edge)) else continue
-    whole = history.pointer_trend([edge] + lists)
+    whole = era.pointer_trend([edge] + lists)
     if whole.verdict == :steady and 2 * own.climb.gain() >= whole.climb.gain() {
       trends[edge] = whole
     }
@@ -143,7 +143,7 @@ pub spec fn owner_of(schema: Schema, edge: Edge) -> Site? {
   Site { type_id, level: edge.owner_level }
 }
 
-pub fn Evidence.lead(self, schema: Schema, history: History, edge: Edge, total: EdgeTotal) -> Lead {
+pub fn Evidence.lead(self, schema: Schema, era: Era, edge: Edge, total: EdgeTotal) -> Lead {
   claim result.edge == edge and result.owner == owner_of(schema, edge)
   claim result.types_below == total.types_below
 
@@ -165,7 +165,7 @@ pub fn Evidence.lead(self, schema: Schema, history: History, edge: Edge, total: 
     direct: Swelling.of([@bytes[edge]]),
     deep: Swelling.of([@bytes[edge], @all_trees[edge], @largest_tree[edge]]),
     shares: @shares.get(edge),
-    changes_in_place: history.changes_in_place(edge),
+    changes_in_place: era.changes_in_place(edge),
     largest_tree: total.largest_tree,
     largest_tree_growth: @largest_tree[edge].verdict,
     fullest: total.fullest,

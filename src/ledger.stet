@@ -142,7 +142,7 @@ pub fn Ledger.each_type_series(
   types: Set<TypeId>,
   visit: fn(TypeId, [Int]),
 ) {
-  for type_id, changes in @accounts[holder].shares.changes(types) {
+  for type_id, changes in @accounts[holder].shares.changes(types, @collections) {
     var amounts = List.filled(@collections, 0)
     for number in 1..changes.size {
       earlier = changes[number - 1]

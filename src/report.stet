@@ -49,7 +49,7 @@ pub fn findings_text(
 
   // Each finding is printed once, and under STEADY LEAKS just if that's its verdict.
   claim if history.collections >= 6 {
-    if Leads.new(schema, history, findings) returns leads {
+    if Leads.new(schema, history.whole(), findings) returns leads {
       leaks = findings.filter(finding => finding.trend.verdict == :steady)
       others = findings.filter(finding => finding.trend.verdict != :steady)
       result.bytes
@@ -68,7 +68,7 @@ pub fn findings_text(
     return "{text}. It takes at least {growth.min_collections} to judge growth.\n"
   }
 
-  leads = Leads.new(schema, history, findings)
+  leads = Leads.new(schema, history.whole(), findings)
   leaks = findings.filter(finding => finding.is_steady())
   others = findings.filter(finding => not finding.is_steady())
   text.add(".\n")

@@ -56,11 +56,12 @@ fn unpack(packed: [u8], edit at: Int) -> u64 {
   leb128.read(packed, edit at) else panic("a change is whole")
 }
 
-// Each wanted type's changes, up to the one that ends its last share.
-pub fn ShareTrack.changes(self, wanted: Set<TypeId>) -> Map<TypeId, List<Change>> {
+// Each wanted type's changes, up to the one that ends its last share, at `end` if not before.
+pub fn ShareTrack.changes(self, wanted: Set<TypeId>, end: Size) -> Map<TypeId, List<Change>> {
   var by_type = Map<TypeId, List<Change>>(), at = 0
   while at < @packed.size {
     collection = Int(unpack(@packed, edit at))
+    if collection >= end { break }
     loop {
       gain = leb128.from_zigzag(unpack(@packed, edit at))
       if gain == 0 { break }
@@ -72,7 +73,7 @@ pub fn ShareTrack.changes(self, wanted: Set<TypeId>) -> Map<TypeId, List<Change>
   }
 
   for _, edit own in by_type {
-    if own.last()?.bytes != 0 { own.push(Change { collection: @end, bytes: 0 }) }
+    if own.last()?.bytes != 0 { own.push(Change { collection: min(@end, end), bytes: 0 }) }
   }
 
   by_type

@@ -2,7 +2,7 @@ type Amount = Int where 0 <= it <= 1 << 56
 
 data Turn { wait: u8, small: [u8; 3], large: Amount }
 
-test "a track gives back each wanted type's bytes at each collection" (turns: List<Turn>) {
+test "a track gives back each wanted type's bytes at each collection" (turns: List<Turn>, cut: u8) {
   var track = ShareTrack.new(), rows = List<List<Int>>()
   for turn in turns {
     rows.grow_by(turn.wait % 3, [0, 0, 0, 0])
@@ -13,13 +13,14 @@ test "a track gives back each wanted type's bytes at each collection" (turns: Li
   }
 
   rows.push([0, 0, 0, 0])
-  found = track.changes(Set.of([TypeId(0), TypeId(1), TypeId(3)]))
+  end = each(rows.size, cut % rows.size)
+  found = track.changes(Set.of([TypeId(0), TypeId(1), TypeId(3)]), end)
   expect not found.has(TypeId(2))
   for number in [0, 1, 3] {
     changes = found.get(TypeId(number)) else []
     for collection, row in rows {
       expect (changes.last_where(each => each.collection <= collection)?.bytes else 0)
-        == row[number]
+        == if collection < end { row[number] } else { 0 }
     }
   }
 }

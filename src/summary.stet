@@ -57,6 +57,10 @@ pub data Summary {
   holders: Holders = Holders {},  // It has none unless they were asked for.
 }
 
+pub spec fn Summary.is_live(self, type_id: TypeId) -> Bool {
+  (@bytes_by_type.get(Int(type_id)) else 0) != 0
+}
+
 // Whether at most `steps` edges lead from a type in some level to a root, each of which has the
 // type `held` below it.
 pub spec fn Summary.is_near_root(

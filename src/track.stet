@@ -15,10 +15,10 @@ pub data Sample {
 // The sample of each collection from `start` up to `end`.
 pub data Run { start: Size, end: Size, sample: Sample }
 
-pub type Track { earlier: List<u8> = [], latest: Run }
+pub type Track { pub readonly start: Size, earlier: List<u8> = [], latest: Run }
 
 pub fn Track.new(collection: Size, sample: Sample) -> Track {
-  Track { latest: Run { start: collection, end: collection + 1, sample } }
+  Track { start: collection, latest: Run { start: collection, end: collection + 1, sample } }
 }
 
 pub fn Track.add(edit self, collection: Size, sample: Sample) {
