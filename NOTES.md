@@ -16,6 +16,7 @@
 13. A holder that rises once and then stays level is never reported.
 14. With `--until N`, nothing that the service allocates, moves or frees after collection N changes a verdict, a number or a chain.
 15. Setting or clearing a pointer that doesn't lead to an object never changes that object's holder.
+16. A brief pointer doesn't take the blame from a container that has leaked all along. README.md has the limits.
 
 ## Other rules
 - Only a `gc` line collects. Lines after the last one are checked, but don't affect the report.
@@ -37,6 +38,7 @@
 - Chains in the second section go by their own type's bytes too, and there a `see also` may name a field below which the type has leveled off.
 - If a type grows in several levels, its chain starts in the one that gained most, or the innermost of equals. For a steady leak, one that's still gaining comes first.
 - From the container on, a field of an outer level is marked `growing` only if it grows steadily, and no other container of that level shares its count.
+- A chain that's taken from before the last twelfth has its marks and its `see also` from then too. That goes for the second section as well, if the type had grown by then. A heading's numbers are always the last collection's.
 - A root's first use decides whether it's an array. Names have to be printable UTF-8.
 - `--summaries` prints as it goes, so the summaries before a mistake in the trace are still printed, and so are all of them if a `--library` name matches nothing.
 - A `--library` name may match a type that's declared after the last collection, but not one that's declared after `--until`'s. The error names each one that matches nothing, even under 6 collections, but a mistake in the trace comes first. A `*` that isn't last is an ordinary character.

@@ -122,6 +122,14 @@ To keep summaries small, two kinds of field aren't split by type: one that comes
 
 Gains are read from floors, so in a dozen collections or so, a leak that comes in bursts may lose to a somewhat smaller one, and a stock that swings may be a `see also` by chance.
 
+## Passing pointers
+An object is credited to the pointer nearest a root, which may be a stack root or a request's copy of a list. So the summaries also count each link's *spare* pointers, which lead to an object that's credited to another. If there are more than usual in the trace's last twelfth, on the way to a type that had grown by then, its chain is taken from a collection before that twelfth. So a pointer that first comes that late isn't blamed while the leaking container still has the objects.
+
+- **A pointer that came earlier** and is still there may be taken for the objects' new home, and named. It always is if it came before the last quarter.
+- **A copy is told from a move by the spares.** If the container has lost the credit, it's still named only if a link that leads to it has a spare at the last collection, or some link above the type has more than usual. So a root that the leak has moved to is named, unless something else is shared in that way.
+- **Spares are counted by link.** It's usual for them to stay level, or to gain at up to twice their recent pace. So a copy may go unseen if it only replaces another as large.
+- **Such a chain knows nothing of the ending,** as when the leak has just gone on to another container. Its links are all still in the heap, though.
+
 ## Containers inside containers
 A summary counts a container apart from those of its type that it sits inside: on the way down from a root, a new *level* begins wherever a type comes up again. So a chain shows each field on the way, even twice:
 

@@ -1,4 +1,5 @@
 import random
+import ./chains { Chains }
 import ./growth { Trend }
 import ./history { History }
 import ./model { Model }
@@ -25,7 +26,7 @@ fn scene(setup: Str, round: fn(Int) -> Text) -> Replayed {
 fn Replayed.chain_of(self, type_name: Str) -> Text {
   type_id = @schema.find_type(type_name)
   finding = @history.findings().first_where(each => each.type_id == type_id) else return "no growth"
-  chain = Leads.new(@schema, @history.whole(), [finding]).chain(finding)
+  chain = Chains.new(@schema, @history, [finding]).of(finding)
   var labels = List<Text>()
   container = chain.find_where(step => step.holds_container) else chain.size - 1
   for position, step in chain {
@@ -203,11 +204,15 @@ test "a root that now and then points at the leaking session doesn't hide its gr
 }
 
 test "nor does a root that points at it only in the last collection" {
+  (ending, rest) = each(
+    ("root current 3", "List.items[] < Server.sessions < root server"),
+    ("root current 3, set 2 items[0] null", "root current"),
+  )
   found = scene(one_session, i => {
-    "new {i} Event 8, set 4 items[{i}] {i}, root current {if i == 123 { "3" } else { "null" }}"
+    "new {i} Event 8, set 4 items[{i}] {i}, {if i == 123 { ending } else { "" }}"
   })
 
-  expect found.chain_of("Event") == "List.items[] < Session.history* < root current"
+  expect found.chain_of("Event") == "List.items[] < Session.history* < {rest}"
 }
 
 test "a tree whose nodes hold other things too is one container, even if it gets no deeper" {

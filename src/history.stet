@@ -1,12 +1,13 @@
 // All that's kept from one collection to the next: a few numbers for each type and each edge,
-// and the changes in each type's bytes below an edge or in a holder.
+// the changes in each type's bytes below an edge or in a holder, and a few recent summaries.
 import ./breakdown { Share }
 import ./growth { Trend, Verdict }
 import ./ledger { Ledger }
+import ./lookback { Hindsight, Lookback, Snapshot }
 import ./nesting { Level }
-import ./schema { FieldId, TypeId }
+import ./schema { FieldId, Schema, TypeId }
 import ./share_track { Change, ShareTrack }
-import ./summary { Edge, Summary }
+import ./summary { Edge, Summary, stays_rooted }
 import ./track { Run, Sample, Track }
 
 // An amount for each collection. The zeros before the first aren't stored, since a long trace may
@@ -27,6 +28,7 @@ pub type History {
   shares: Map<(Edge, Part), ShareTrack> = Map(),
   bytes_by_type: Map<TypeId, Series> = Map(),
   pub readonly ledger: Ledger = Ledger.new(),
+  pub readonly lookback: Lookback = Lookback.new(),
   reshuffles: Set<Int> = Set(),  // The collections at which objects may have changed levels.
   pub readonly totals: ProofOnly<List<List<Int>>> = proof_only([]),  // By collection, then type.
 }
@@ -74,7 +76,7 @@ pub fn Finding.is_steady(self) -> Bool { @trend.verdict == :steady }
 
 pub fn History.new() -> History {
   claim result.totals.is_empty()
-  claim result.latest.edges.is_empty()
+  claim result.latest.edges.is_empty() and result.lookback.snapshots.is_empty()
 
   History {}
 }
@@ -83,6 +85,14 @@ pub fn History.record(edit self, take summary: Summary) {
   claim identical(@latest, old summary)
   claim @totals == old @totals + [old summary.bytes_by_type]
   claim identical(@ledger.rows, old @ledger.rows + [old summary.holders.by_field])
+  claim every snapshot in @lookback.snapshots {
+    identical(snapshot.graph, old @latest)
+      or any earlier in old @lookback.snapshots { identical(snapshot, earlier) }
+  }
+
+  claim every schema: Schema {
+    if (old self).is_rooted(schema) and (old summary).is_rooted(schema) { @is_rooted(schema) }
+  }
 
   for type_number, bytes in summary.bytes_by_type {
     invariant every type_id, series in @bytes_by_type {
@@ -130,7 +140,8 @@ pub fn History.record(edit self, take summary: Summary) {
   @ledger.record(summary.holders.by_field)
   if summary.loops_learned != @latest.loops_learned { @reshuffles.add(@collections) }
   @totals = proof_only(@totals + [summary.bytes_by_type])
-  @latest = summary
+  graph = replace(edit @latest, summary)
+  @lookback.add(Snapshot { collections: @collections, graph }, @latest)
   @collections += 1
 }
 
@@ -143,6 +154,22 @@ fn add_shares(
   if shares.is_empty() { return }
   tracks.get_or_insert_by(key, () => ShareTrack.new()).add(collection, shares)
 }
+
+pub spec fn History.is_rooted(self, schema: Schema) -> Bool {
+  @latest.is_rooted(schema) and @lookback.is_rooted(schema)
+}
+
+pub proof fn history_stays_rooted(history: History, earlier: Schema, schema: Schema) {
+  require schema.extends(earlier) and history.is_rooted(earlier)
+  claim history.is_rooted(schema)
+
+  stays_rooted(history.latest, earlier, schema)
+  prove every snapshot in history.lookback.snapshots { snapshot.graph.is_rooted(schema) } by {
+    stays_rooted(snapshot.graph, earlier, schema)
+  }
+}
+
+pub fn History.hindsight(self) -> Hindsight? { @lookback.hindsight(@collections, @latest) }
 
 pub spec fn History.is_live(self, type_id: TypeId) -> Bool { @latest.is_live(type_id) }
 
@@ -231,6 +258,14 @@ pub fn History.whole(self) -> Era {
 // If the whole trace is just long enough to judge, so is the part before its last collection.
 fn Era.assess(self, series: [Int]) -> Trend {
   growth.assess(series, is_cut_short: series.size == @collections < @history.collections)
+}
+
+// Whether a type that's live at the end of the trace was then too, and had grown.
+pub fn Era.has_grown(self, type_id: TypeId) -> Bool {
+  claim if result { @graph.is_live(type_id) }
+
+  (@graph.bytes_by_type.get(Int(type_id)) else 0) != 0
+    and @assess(@history.bytes_by_type[type_id].list()[..@collections]).verdict != :no_growth
 }
 
 fn Era.edges(self) -> List<Edge> {

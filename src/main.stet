@@ -5,14 +5,13 @@ import io
 import system
 import ./growth
 import ./heap { HeapError }
-import ./history { History, totals_of }
+import ./history { History, history_stays_rooted, totals_of }
 import ./leak { Leak }
 import ./ledger { series_of }
 import ./library { Library }
 import ./replay { Replay }
 import ./report
 import ./schema { FieldId, NameError, TypeId }
-import ./summary { stays_rooted }
 import ./trace { SyntaxError }
 
 // Replays an allocation trace, and reports the types that keep growing and what holds them.
@@ -72,29 +71,11 @@ fn run(options: Options) -> u8 {
   )
   var history = History.new(), line_number = 0
   io.reader_or_stdin(options.trace?.path()).each_line(line => {
-    invariant is_in_step(history, replay) and history.latest.is_rooted(replay.schema)
+    invariant is_in_step(history, replay) and history.is_rooted(replay.schema)
     invariant replay.until == options.last_collection()
 
     line_number += 1
-    spec names = replay.schema
-    collected = replay.run_line(line) catch mistake {
-      message: Text = match mistake {
-        SyntaxError(e) => e.message
-        NameError(e) => e.message()
-        HeapError(e) => e.message()
-      }
-
-      fail BadLine { number: line_number, message }
-    }
-
-    proof stays_rooted(history.latest, names, replay.schema)
-    if collected is some(summary) {
-      if options.summaries {
-        io.write_stdout(report.summary_text(replay.schema, history.collections + 1, summary))
-      }
-
-      history.record(summary)
-    }
+    follow(edit replay, edit history, line, line_number, options.summaries)
   })
 
   // A trace that ended at `--until`'s collection would have just the types that it has totals for.
@@ -110,10 +91,44 @@ fn run(options: Options) -> u8 {
   conclude(replay, history)
 }
 
+// Runs a line, and records its summary if it has one.
+fn follow(
+  edit replay: Replay,
+  edit history: History,
+  line: [u8],
+  line_number: Int,
+  is_printed: Bool,
+) {
+  proved require is_in_step(history, replay) and history.is_rooted(replay.schema)
+  claim if succeeds {
+    is_in_step(history, replay) and history.is_rooted(replay.schema)
+  }
+
+  claim replay.until == old replay.until
+
+  collected = replay.run_line(line) catch mistake {
+    message: Text = match mistake {
+      SyntaxError(e) => e.message
+      NameError(e) => e.message()
+      HeapError(e) => e.message()
+    }
+
+    fail BadLine { number: line_number, message }
+  }
+
+  proof history_stays_rooted(history, old replay.schema, replay.schema)
+  summary = collected else return
+  if is_printed {
+    io.write_stdout(report.summary_text(replay.schema, history.collections + 1, summary))
+  }
+
+  history.record(summary)
+}
+
 // Prints the report, and returns the exit code.
 fn conclude(replay: Replay, history: History) -> u8 {
   proved require is_in_step(history, replay)
-  proved require history.latest.is_rooted(replay.schema)
+  proved require history.is_rooted(replay.schema)
 
   // What's printed is the report of the history's findings and of any leaking holders, and the exit
   // code agrees with it.

@@ -1,5 +1,6 @@
 // The text that the command prints.
-import ./chain { Leads, Step }
+import ./chain { Step }
+import ./chains { Chains }
 import ./growth { Onset, Rate }
 import ./history { Finding, History }
 import ./leak { Leak }
@@ -42,14 +43,14 @@ pub fn findings_text(
   findings: [Finding],
   holders: [Leak]? = none,
 ) -> Text {
-  proved require history.latest.is_rooted(schema)
+  proved require history.is_rooted(schema)
   proved require every finding in findings {
     history.is_live(finding.type_id) and finding.trend.verdict != :no_growth
   }
 
   // Each finding is printed once, and under STEADY LEAKS just if that's its verdict.
   claim if history.collections >= 6 {
-    if Leads.new(schema, history.whole(), findings) returns leads {
+    if Chains.new(schema, history, findings) returns chains {
       leaks = findings.filter(finding => finding.trend.verdict == :steady)
       others = findings.filter(finding => finding.trend.verdict != :steady)
       result.bytes
@@ -57,9 +58,9 @@ pub fn findings_text(
           + ".\n".bytes
           + holders_text(schema, holders).bytes
           + (if leaks.is_empty() { no_leaks_text(holders) } else { "\nSTEADY LEAKS\n" }).bytes
-          + section_text(schema, history, leads, leaks).bytes
+          + section_text(schema, history, chains, leaks).bytes
           + (if others.is_empty() { "" } else { "\nGREW, BUT NOT STEADILY\n" }).bytes
-          + section_text(schema, history, leads, others).bytes
+          + section_text(schema, history, chains, others).bytes
     }
   }
 
@@ -68,15 +69,15 @@ pub fn findings_text(
     return "{text}. It takes at least {growth.min_collections} to judge growth.\n"
   }
 
-  leads = Leads.new(schema, history.whole(), findings)
+  chains = Chains.new(schema, history, findings)
   leaks = findings.filter(finding => finding.is_steady())
   others = findings.filter(finding => not finding.is_steady())
   text.add(".\n")
   text.add(holders_text(schema, holders))
   text.add(if leaks.is_empty() { no_leaks_text(holders) } else { "\nSTEADY LEAKS\n" })
-  text.add(section_text(schema, history, leads, leaks))
+  text.add(section_text(schema, history, chains, leaks))
   if not others.is_empty() { text.add("\nGREW, BUT NOT STEADILY\n") }
-  text.add(section_text(schema, history, leads, others))
+  text.add(section_text(schema, history, chains, others))
   text
 }
 
@@ -132,25 +133,25 @@ fn leak_text(schema: Schema, leak: Leak) -> Text {
   text
 }
 
-fn section_text(schema: Schema, history: History, leads: Leads, findings: [Finding]) -> Text {
+fn section_text(schema: Schema, history: History, chains: Chains, findings: [Finding]) -> Text {
   proved require every finding in findings {
-    leads.knows(finding.type_id) and finding.trend.verdict != :no_growth
+    chains.knows(finding.type_id) and finding.trend.verdict != :no_growth
   }
 
   claim result.bytes
-    == findings.flat_map(finding => finding_text(schema, history, leads, finding).bytes)
+    == findings.flat_map(finding => finding_text(schema, history, chains, finding).bytes)
 
   var text = ""
-  for finding in findings { text.add(finding_text(schema, history, leads, finding)) }
+  for finding in findings { text.add(finding_text(schema, history, chains, finding)) }
   text
 }
 
-fn finding_text(schema: Schema, history: History, leads: Leads, finding: Finding) -> Text {
-  proved require leads.knows(finding.type_id) and finding.trend.verdict != :no_growth
+fn finding_text(schema: Schema, history: History, chains: Chains, finding: Finding) -> Text {
+  proved require chains.knows(finding.type_id) and finding.trend.verdict != :no_growth
 
   // It names its own type, and gives that type's chain.
   claim result.bytes.starts_with("\n{schema.types[finding.type_id].name}: ")
-  claim result.bytes.ends_with(chain_text(schema, leads.chain(finding)))
+  claim result.bytes.ends_with(chain_text(schema, chains.of(finding)))
 
   climb = finding.trend.climb
   bytes = history.latest.bytes_by_type[Int(finding.type_id)]
@@ -163,7 +164,7 @@ fn finding_text(schema: Schema, history: History, leads: Leads, finding: Finding
 
   name = schema.types[finding.type_id].name
   heading = "{name}: {bytes.with_commas()} bytes, {shape} (score {climb.score})"
-  "\n{heading}\n{chain_text(schema, leads.chain(finding))}"
+  "\n{heading}\n{chain_text(schema, chains.of(finding))}"
 }
 
 fn chain_text(schema: Schema, steps: [Step]) -> Text {

@@ -240,26 +240,32 @@ test "containers with holders of their own can nest to any depth" {
 test "a root that lifts lists out of their level at the end doesn't make them seem to multiply" {
   setup = "{server}, {add_session(2, 1)}, {add_session(2, 2)}, root server null,"
     + "new 3 List 32, set 3 items[0] 1, root servers 3"
+  is_moved = each(false, true)
+  ending = "root current 1, {if is_moved { "set 3 items[0] null" } else { "" }}"
   report = report_after(setup, i => {
-    "new 4{i} Event 100, set 21 items[{i}] 4{i}, root current {if i == 6 { "1" } else { "null" }}"
+    "new 4{i} Event 100, set 21 items[{i}] 4{i}, {if i == 6 { ending } else { "" }}"
   })
 
-  expect chain_in(report, "Event") == [
+  chain = chain_in(report, "Event")
+  expect chain[..4] == [
     "List.items[] growing",
     "Session.history CONTAINER: the List here",
     "List.items[]",
     "Server.sessions",
-    "root current",
   ]
+  expect chain[4..].join(" < ")
+    == if is_moved { "root current" } else { "List.items[] < root servers" }
 }
 
 test "a root that lifts a map out of its level at the end doesn't make it seem to grow" {
   setup = "{two_tenants}, type Host tenants, new 12 Host 8, set 12 tenants 1, root app null,"
     + "new 13 Entry 32, set 13 value 12, new 14 Buckets 8, set 14 slots[0] 13,"
     + "new 15 HashMap 8, set 15 table 14, root hosts 15"
-  report =
-    report_after(setup, i => add_order(11, i) + if i == 6 { ", root current 12" } else { "" })
-  expect chain_in(report, "Order") == [
+  is_moved = each(false, true)
+  ending = ", root current 12, {if is_moved { "set 13 value null" } else { "" }}"
+  report = report_after(setup, i => add_order(11, i) + if i == 6 { ending } else { "" })
+  chain = chain_in(report, "Order")
+  expect chain[..9] == [
     "Entry.value growing",
     "Buckets.slots[] growing",
     "HashMap.table CONTAINER: the Buckets here",
@@ -269,8 +275,13 @@ test "a root that lifts a map out of its level at the end doesn't make it seem t
     "HashMap.table",
     "App.tenants",
     "Host.tenants",
-    "root current",
   ]
+  expect chain[9..].join(" < ")
+    == if is_moved {
+      "root current"
+    } else {
+      "Entry.value < Buckets.slots[] < HashMap.table < root hosts"
+    }
 }
 
 test "an outer map isn't marked as growing because the map beside it grows" {
@@ -678,12 +689,13 @@ test "a list that gains many types is named, though the list that it's in grows 
   expect chain_in(report, "Order3")[1] == "Session.history growing; CONTAINER: the List here"
 }
 
-// Checks one finding, as it's printed, against the plain heap.
-fn expect_true_of(plain: Model, finding: Str) {
+// Checks one finding, as it's printed, against the plain heap. `earlier` is that heap just before
+// the last twelfth, where a chain may be taken from.
+fn expect_true_of(plain: Model, earlier: Model, finding: Str) {
   lines = finding.lines()
   (name, some(amounts)) = lines[0].cut(':') else panic("a finding has a heading")
   expect amounts.starts_with(" {plain.bytes_of(name).with_commas()} bytes, ")
-  expect lines.size - 1 <= plain.depth_of(name)
+  expect lines.size - 1 <= max(plain.depth_of(name), earlier.depth_of(name))
   expect finding.count("CONTAINER") == 1
 
   edges = plain.pointers.map(pointer => plain.edge(pointer))
@@ -715,7 +727,9 @@ test "a random heap's report has its real totals and pointers, even with huge ob
   }
 
   // This one always leaks, so that there's a finding, and more for the random steps to hang on.
+  var earlier = Model {}
   for collection in 0..14 {
+    if collection == 12 { earlier = plain }
     plain.point(none, "kept", collection, plain.allocate("Bag", 1000 * plain.size_unit))
     for _ in 0..pace % 30 { plain.random_step(edit rng) }
     plain.collect()
@@ -724,7 +738,7 @@ test "a random heap's report has its real totals and pointers, even with huge ob
   findings =
     report_of(plain.lines.join(",")).split_text("\n\n").filter(part => part.contains("<- "))
   expect findings.any(finding => finding.starts_with("Bag: "))
-  for finding in findings { expect_true_of(plain, finding) }
+  for finding in findings { expect_true_of(plain, earlier, finding) }
 }
 
 test "a search tree is named, though its latest nodes have all gone to the right" {

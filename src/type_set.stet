@@ -14,6 +14,10 @@ pub fn TypeSet.may_have(self, type_id: TypeId) -> Bool {
 
 pub fn TypeSet.add(edit self, type_id: TypeId) { @add_block(block_of(type_id), bit_of(type_id)) }
 
+pub fn TypeSet.add_all(edit self, other: TypeSet) {
+  for block, bits in other.blocks { @add_block(block, bits) }
+}
+
 pub inline fn TypeSet.add_block(edit self, block: Size, bits: u64) {
   claim every type_id: TypeId {
     if (old self).may_have(type_id) or (block_of(type_id) == block and has_bit(bits, type_id)) {
