@@ -1144,3 +1144,38 @@ test "no pointer that comes in the last twelfth changes a leak's chain" (
   trace = visit.added_to(nest.trace(6 + extra % 45))
   expect chain_in(report_of(trace), "Event") == nest.chain()
 }
+
+// App.log gains an Event of 100 bytes at each collection. `queued` gives the bytes of each Event
+// that's in App.work at a collection.
+fn queue_report(collections: Size, queue_type: Str, queued: fn(Int) -> List<Int>) -> Text {
+  setup = """
+    type App log work, type List items[], type Queue items[], type Event, new 1 App 16, root app 1
+    new 2 List 16, set 1 log 2
+    """
+
+  rounds = List.filled_by(collections, i => {
+    id = 1000 * (i + 1)
+    var text = "new {id} Event 100, set 2 items[{i}] {id}, new {id + 1} {queue_type} 16,"
+    for at, bytes in queued(i) {
+      text.add("new {id + 2 + at} Event {bytes}, set {id + 1} items[{at}] {id + 2 + at},")
+    }
+
+    "{text} set 1 work {id + 1}, gc"
+  })
+
+  report_of("{setup}, {rounds.join(",")}")
+}
+
+const app_log_chain: List<Text> = [
+  "List.items[] growing",
+  "App.log CONTAINER: the List here",
+  "root app",
+]
+
+test "a queue that had one Event long ago isn't blamed for a late batch" {
+  report = queue_report(120, "List", i => {
+    if i == 0 { [100] } else { List.filled(max(i - 113, 0), 50_000) }
+  })
+
+  expect chain_in(report, "Event") == app_log_chain
+}
