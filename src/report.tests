@@ -1179,3 +1179,22 @@ test "a queue that had one Event long ago isn't blamed for a late batch" {
 
   expect chain_in(report, "Event") == app_log_chain
 }
+
+test "a queue that's seldom in use is never blamed, whatever batch it takes in the last twelfth" (
+  seed: u64,
+  is_list: Bool,
+) {
+  var rng = random.new(seed)
+  count = 12 * (2 + rng.below(9))
+  one_in = 5 + rng.below(60)
+  batch_start = count - 1 - rng.below(count / 12)
+  pace = rng.below(10)
+  report = queue_report(count, if is_list { "List" } else { "Queue" }, i => {
+    if i >= batch_start { return List.filled(1 + pace * (i - batch_start), 50_000) }
+
+    // It's never in use twice in a row, so it can't lift an earlier floor.
+    if i % 2 == 0 and rng.below(one_in) == 0 { List.filled(1 + rng.below(30), 1) } else { [] }
+  })
+
+  expect chain_in(report, "Event") == app_log_chain
+}
