@@ -120,7 +120,7 @@ A summary has the bytes of each type below each field. Where several fields are 
 
 To keep summaries small, two kinds of field aren't split by type: one that comes after 32 different links on the way from a root, and one that loops from one type to another in a list or a tree, and has more than 8 types below it. **Such a field is weighed by all the bytes below it,** so a chain may follow another type's leak there. It's a `see also` only for the type that it points at.
 
-Gains are read from floors, so in a dozen collections or so, a leak that comes in bursts may lose to a somewhat smaller one, and a stock that swings may be a `see also` by chance.
+Gains are read from floors, so in a dozen collections or so, a leak that comes in bursts may lose to a somewhat smaller one, and a stock that swings may be a `see also` by chance. A queue that's mostly empty gains nothing by its odd uses, and nor by a batch within the last twelfth. But a batch that keeps rising for the last sixth or more looks like a second leak, and is named if it gains more.
 
 ## Passing pointers
 An object is credited to the pointer nearest a root, which may be a stack root or a request's copy of a list. So the summaries also count each link's *spare* pointers, which lead to an object that's credited to another. If there are more than usual in the trace's last twelfth, on the way to a type that had grown by then, its chain is taken from a collection before that twelfth. So a pointer that first comes that late isn't blamed while the leaking container still has the objects.

@@ -46,7 +46,7 @@ pub data Trend {
   level_for: Size = 0,        // How many collections have gone by since the last change.
   is_gaining: Bool = false,   // It's still going up, if only lately or now and then.
   is_climbing: Bool = false,  // It has grown, and goes on doing so, evenly or not.
-  lasting_gain: Int = 0,      // The whole series' gain, without any warm-up.
+  lasting_gain: Int = 0,      // The whole series' gain, without any warm-up or last batch.
 }
 
 // The gain for each collection, which for a steady leak is since it began.
@@ -311,7 +311,7 @@ fn climb_from(series: [Int], start: Size) -> Climb {
 }
 
 // The floor's gain, but no more than it would have been at the pace of the later half. That leaves
-// out a warm-up.
+// out a warm-up. Nor is it over twice the gain before the last stretch, which may be one batch.
 fn lasting_gain(floors: [Int], span_size: Size) -> Int {
   whole = Rate.of(floors, span_size)
   middle = (floors.size - 1) / 2
@@ -319,7 +319,7 @@ fn lasting_gain(floors: [Int], span_size: Size) -> Int {
   late_collections = whole.collections - middle * span_size / floors.size
   at_late_pace = late_gain.mul_div(whole.collections, late_collections, :down)
     else panic("it's a few times the heap's size at most")
-  min(whole.gain, at_late_pace)
+  min(min(whole.gain, at_late_pace), 2 * (floors[floors.size - 2] - floors[0]))
 }
 
 // A lull is like a pause, but the amount may fall in it, or rise by less than `least_rise`.

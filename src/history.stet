@@ -1,6 +1,7 @@
 // All that's kept from one collection to the next: a few numbers for each type and each edge,
 // the changes in each type's bytes below an edge or in a holder, and a few recent summaries.
 import ./breakdown { Share }
+import ./gaps
 import ./growth { Trend, Verdict }
 import ./ledger { Ledger }
 import ./lookback { Hindsight, Lookback, Snapshot }
@@ -437,7 +438,7 @@ fn Era.series(
     })
   }
 
-  without_gaps(amounts)
+  gaps.series(amounts)
 }
 
 // A type's share at each collection, in whichever level had the largest. An outer level's includes
@@ -454,12 +455,5 @@ fn Era.share_series(self, levels: [List<Change>]) -> List<Int> {
     }
   }
 
-  without_gaps(amounts)
-}
-
-// Once an amount has appeared, collections that lack it are left out, since a passing pointer
-// nearer to a root may have taken the credit in those.
-fn without_gaps(amounts: [Int?]) -> List<Int> {
-  first = amounts.find_where(each => each is not none) else panic("an edge has a sample")
-  List.filled(first, 0) + amounts.filter_map(each => each)
+  gaps.series(amounts)
 }

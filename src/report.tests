@@ -1196,5 +1196,8 @@ test "a queue that's seldom in use is never blamed, whatever batch it takes in t
     if i % 2 == 0 and rng.below(one_in) == 0 { List.filled(1 + rng.below(30), 1) } else { [] }
   })
 
-  expect chain_in(report, "Event") == app_log_chain
+  // Two Lists share their count of pointers, which may end level, so the first step needs no mark.
+  chain = chain_in(report, "Event")
+  expect chain[0] == app_log_chain[0] or (is_list and chain[0] == "List.items[]")
+  expect chain[1..] == app_log_chain[1..]
 }
