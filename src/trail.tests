@@ -180,3 +180,23 @@ fn is_shortened(labels: [Text], whole: [model.Edge]) -> Bool {
 
   false
 }
+
+// Shop.log leaks beside a larger App.pages. `on_stack` gives a root's target at each collection.
+fn shop_chain(collections: Size, on_stack: fn(Int) -> Int?) -> Text {
+  setup = """
+    type App shop pages, type Shop log, type List items[], type Event, type Page
+    new 1 App 16, root app 1, new 2 Shop 16, set 1 shop 2, new 3 List 16, set 2 log 3
+    new 4 List 16, set 1 pages 4, new 5 Page 50000, set 4 items[0] 5
+    """
+
+  rounds = lines(collections, i => {
+    target = if on_stack(i + 1) is some(id) { "{id}" } else { "null" }
+    "new 1{i} Event 100, set 3 items[{i}] 1{i}, root stack {target}, gc"
+  })
+
+  replayed([], "{setup}, {rounds}").chain_of("List.items[]")
+}
+
+test "a root that passes over a leaking list's owner doesn't send the chain to a level list" {
+  expect shop_chain(100, i => if i == 95 { 2 } else { none }) == "Shop.log < App.shop < root app"
+}
