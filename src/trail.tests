@@ -7,6 +7,7 @@ import ./nest { Layer, Nest }
 import ./replay { Replay }
 import ./schema { FieldId, Schema }
 import ./services { Service }
+import ./visits { Visit }
 
 data Replayed { schema: Schema, history: History }
 
@@ -199,4 +200,27 @@ fn shop_chain(collections: Size, on_stack: fn(Int) -> Int?) -> Text {
 
 test "a root that passes over a leaking list's owner doesn't send the chain to a level list" {
   expect shop_chain(100, i => if i == 95 { 2 } else { none }) == "Shop.log < App.shop < root app"
+}
+
+test "nor does one that's on any object above the leak, at any collection or every so often" (
+  seed: u64,
+) {
+  var rng = random.new(seed)
+  count = 36 + rng.below(80)
+  period = each(2 + rng.below(10), count)
+  turn = each(1 + rng.below(count), count - rng.below(count / 12))
+  target = 1 + rng.below(4)
+  expect shop_chain(count, i => if i % period == turn % period { target } else { none })
+    == "Shop.log < App.shop < root app"
+}
+
+test "no pointer that comes in the last twelfth changes a leaking holder's chain" (
+  outer: Layers,
+  extra: u8,
+  visit: Visit,
+) {
+  nest = Nest { layers: outer + [Layer { kind: :list, holder: :own }], leaking: outer.size }
+  found = replayed([], visit.added_to(nest.trace(6 + extra % 45)))
+  expect found.labels("List.items[]")
+    == nest.chain()[1..].map(line => "{line.cut_text(" CONTAINER").0}")
 }
