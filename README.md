@@ -113,7 +113,7 @@ Start with `--holders` alone. If a heading names a field inside a collection cla
 - **A list of your own that's made of plain fields** isn't a holder. Its nodes go to the holder further out, which may be a root. Mark the node type to have the field that points at the list named.
 - **Moves are told by totals alone.** A real leak is missed if others free just as much of its types, even at only the last collection if those totals never paused before. And a holder that objects only move into is reported if one of its types changes elsewhere in the heap.
 - **A shared object counts once,** for the pointer nearest a root. A passing pointer that's nearer takes it, and all below it, from its usual holder for that collection. If that happens often, or at the last collection, it can hide that holder's leak.
-- **A chain is one of the ways to the field.** It takes the one on which the holder gains most, of the 32 on which it holds most. With more, as when a hundred maps share `Buckets.slots[]`, it may lead to one that's large and doesn't grow.
+- **A chain is one of the ways to the field.** It takes the one on which the holder gains most, of the 32 on which it holds most. With more, as when a hundred maps share `Buckets.slots[]`, it may lead to one that's large and doesn't grow. It looks past [passing pointers](#passing-pointers) as a type's chain does.
 
 ## Several leaks at once
 A summary has the bytes of each type below each field. Where several fields are still gaining, a chain takes the one below which its own type gains most. Other types' growth doesn't count, and nor does a stock of the type that stays level. Between equals, it takes the one below which all types together gain most.

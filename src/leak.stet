@@ -3,6 +3,8 @@ import ./growth { Trend }
 import ./history { Finding, History, totals_of }
 import ./holder { Held }
 import ./ledger { series_of }
+import ./lookback { Case, Hindsight, Snapshot }
+import ./route { Route }
 import ./schema { FieldId, Schema, TypeId }
 import ./summary { Link }
 
@@ -67,6 +69,7 @@ pub fn find(schema: Schema, history: History, findings: [Finding]) -> List<Leak>
   claim if have_all_stopped(history.totals) { result.is_empty() }
 
   leaking_types = Set.of(findings.filter(each => each.is_steady()).map(each => each.type_id))
+  hindsight = history.hindsight()
   var leaks = List<Leak>()
   for holder, held in history.latest.holders.by_field {
     invariant leaks.all_distinct(leak => leak.holder)
@@ -103,7 +106,7 @@ pub fn find(schema: Schema, history: History, findings: [Finding]) -> List<Leak>
       } else {
         none
       },
-      chain: chain(history, held),
+      chain: chain(history, hindsight, holder),
     })
   }
 
@@ -120,14 +123,44 @@ fn has_only_moved(history: History, held: Held) -> Bool {
   held.by_type.all((type_id, _) => history.has_stopped(type_id))
 }
 
-// The chain goes by the route that gains most, of those that are still gaining. A root has none.
-pub fn chain(history: History, held: Held) -> List<Link> {
-  (best, _) = held.routes.max_by(((way, bytes)) => {
-    trend = growth.assess(history.ledger.route_series(way))
-    (trend.is_climbing, trend.lasting_gain, bytes)
-  }) else return []
+// A root has no chain.
+pub fn chain(history: History, hindsight: read Hindsight?, holder: FieldId) -> List<Link> {
+  if hindsight is some(found) and upheld_chain(history, found, holder) is some(earlier) {
+    return earlier
+  }
 
-  history.latest.holders.trails.chain(best)
+  holders = history.latest.holders
+  best = best_route(history, history.collections, holders.by_field[holder]) else return []
+  holders.trails.chain(best.way)
+}
+
+// The chain that it had before a passing pointer came, if one did.
+fn upheld_chain(history: History, hindsight: Hindsight, holder: FieldId) -> List<Link>? {
+  Snapshot { collections, graph } = hindsight.snapshot
+  held = try graph.holders.by_field.get(holder)
+  best = try best_route(history, collections, held)
+  case = Case {
+    types: held.by_type.keys(),
+    chain: graph.holders.trails.chain(best.way),
+    container: 0,
+    has_kept: history.latest.holders.by_field[holder].routes.any(((way, bytes)) => {
+      way == best.way and bytes >= best.bytes
+    }),
+  }
+
+  if best.trend.is_climbing and hindsight.upholds(case) { case.chain } else { none }
+}
+
+type Choice { way: Route, bytes: Int, trend: Trend }
+
+// The route that gains most in the first `collections`, of those that are still gaining.
+fn best_route(history: History, collections: Size, held: Held) -> Choice? {
+  choices = held.routes.map(((way, bytes)) => {
+    series = history.ledger.route_series(way, collections)
+    Choice { way, bytes, trend: growth.assess(series, is_cut_short: true) }
+  })
+
+  choices.max_by(each => (each.trend.is_climbing, each.trend.lasting_gain, each.bytes))
 }
 
 fn portions(schema: Schema, history: History, holder: FieldId, held: Held) -> List<Portion> {

@@ -1,6 +1,7 @@
 // Each holder's bytes over all the collections. A trace may have a great many roots and fields that
 // seldom change, so only the changes are stored.
 import ./breakdown { Share }
+import ./gaps
 import ./holder { Held, bytes_in }
 import ./route { Route }
 import ./schema { FieldId, TypeId }
@@ -130,12 +131,14 @@ pub fn Ledger.series(self, holder: FieldId) -> List<Int> {
   expand(@accounts[holder].runs, @collections)
 }
 
-// The same for one of its routes, which has 0 when it's not among the largest.
-pub fn Ledger.route_series(self, way: Route) -> List<Int> {
-  expand(@accounts[way.holder].routes[way], @collections)
+// A route's bytes in the first `collections`. It has a gap when it's not among the largest.
+pub fn Ledger.route_series(self, way: Route, collections: Size) -> List<Int> {
+  var amounts = List<Int?>.filled(@collections, none)
+  for run in @accounts[way.holder].routes[way] { amounts[run.start..run.end].fill(run.bytes) }
+  gaps.series(amounts[..collections])
 }
 
-// The same for each of those types that has ever had bytes in it.
+// The bytes at each collection of each of those types that the holder has ever had.
 pub fn Ledger.each_type_series(
   self,
   holder: FieldId,

@@ -23,7 +23,7 @@ fn replayed(library: [Text], trace: Str) -> Replayed {
 
 fn Replayed.labels(self, holder: Str) -> List<Text> {
   number = @schema.fields.find_where(field => field.label == holder) else panic("no such field")
-  leak.chain(@history, @history.latest.holders.by_field[FieldId(number)])
+  leak.chain(@history, @history.hindsight(), FieldId(number))
     .map(link => @schema.fields[link.field].label)
 }
 
@@ -154,21 +154,33 @@ test "in any heap, a chain is made of the pointers on the way to an object that 
 ) {
   var rng = random.new(seed), plain = Model {}
   library = model.draw_library(edit rng)
+  var before_last = Model {}
   for _ in 0..10 {
+    before_last = plain
     for _ in 0..pace % 40 { plain.random_step(edit rng) }
     plain.collect_unshared()
   }
 
   found = replayed(library, plain.lines.join(","))
-  paths = plain.paths()
-  holding = paths.values().flat_map(path => path).filter(p => plain.is_holding(p, library))
-  for holder, pointers in holding.group_by(p => plain.edge(p).label) {
+  earlier = ways_to_holders(before_last, library)
+  for holder, ways in ways_to_holders(plain, library) {
     labels = found.labels(holder)
-    expect pointers.any(pointer => {
-      owner = pointer.source else return labels.is_empty()
-      is_shortened(labels, paths[owner].map(p => plain.edge(p)))
-    })
+
+    // If a pointer passes at the last collection, the chain is that of the one before.
+    expect (ways + (earlier.get(holder) else [])).any(way => is_shortened(labels, way))
+    expect labels.all(label => plain.pointers.any(p => plain.edge(p).label == label))
   }
+}
+
+// For each holder, the way back to a root from each object that holds something by it.
+fn ways_to_holders(plain: Model, library: [Text]) -> Map<Text, List<List<model.Edge>>> {
+  var ways = Map<Text, List<List<model.Edge>>>()
+  for _, path in plain.paths() {
+    if not plain.is_holding(path[0], library) { continue }
+    ways.get_or_insert(plain.edge(path[0]).label, []).push(path[1..].map(p => plain.edge(p)))
+  }
+
+  ways
 }
 
 // Whether the labels are of those edges, in order, but for some that lead back to the same type.
