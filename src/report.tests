@@ -1201,3 +1201,35 @@ test "a queue that's seldom in use is never blamed, whatever batch it takes in t
   expect chain[0] == app_log_chain[0] or (is_list and chain[0] == "List.items[]")
   expect chain[1..] == app_log_chain[1..]
 }
+
+// App.next leads to a list that grows for 20 collections, and whose nodes' types are drawn at
+// random. Each node has a Text if `has_items`.
+fn mixed_list_report(types: Size, nodes: Size, has_items: Bool, seed: u64) -> Text {
+  var rng = random.new(seed)
+  var trace = "type App next, type Text, new 0 App 16, root app 0,"
+  for number in 0..types { trace.add("type E{number} next item,") }
+  for id in 1..=nodes {
+    trace.add("new {id} E{rng.below(types)} 40, set {id - 1} next {id},")
+    if has_items {
+      trace.add("new {nodes + id} Text 8, set {id} item {nodes + id},")
+    }
+
+    if id % (nodes / 20) == 0 { trace.add("gc,") }
+  }
+
+  report_of(trace)
+}
+
+fn expect_short_chains(report: Str) {
+  expect Set.of(containers_in(report)) == Set.of(["App.next"])
+  expect longest_chain(report) <= 12
+  for part in report.split_text("\n\n") {
+    fields =
+      part.lines().filter(line => line.starts_with("  <- ")).map(line => line[5..].cut(' ').0)
+    expect Set.of(fields).size == fields.size
+  }
+}
+
+test "a linked list of forty types gets short chains" {
+  expect_short_chains(mixed_list_report(40, 2000, false, 1))
+}

@@ -86,3 +86,17 @@ BEGIN {
 }' | expect_leak 'Name: '
 test "$(grep -c 'App.parsed  *CONTAINER' out)" = 41
 awk '/<-/ { if (++lines > 13) exit 1; next } { lines = 0 }' out
+
+# A linked list of 100,000 nodes, each of any of 1,000 types.
+awk 'BEGIN {
+  seed = 1
+  print "type App next\nnew 0 App 16\nroot app 0"
+  for (i = 0; i < 1000; i++) print "type E" i, "next"
+  for (i = 1; i <= 100000; i++) {
+    seed = seed * 16807 % 2147483647
+    print "new", i, "E" seed % 1000, "40\nset", i - 1, "next", i
+    if (i % 5000 == 0) print "gc"
+  }
+}' | expect_leak 'E999: '
+test "$(grep -c 'App.next  *CONTAINER' out)" = 1000
+awk '/<-/ { if (++lines > 12 || length > 100) exit 1; next } { lines = 0 }' out
