@@ -1233,3 +1233,13 @@ fn expect_short_chains(report: Str) {
 test "a linked list of forty types gets short chains" {
   expect_short_chains(mixed_list_report(40, 2000, false, 1))
 }
+
+test "so does one of any number of types, however seldom each follows another" (
+  seed: u64,
+  has_items: Bool,
+) {
+  var rng = random.new(seed)
+  types = 9 + rng.below(each(10, 100))
+  nodes = 20 * (types / 2 + rng.below(types))
+  expect_short_chains(mixed_list_report(types, nodes, has_items, seed))
+}
