@@ -4,7 +4,7 @@
 // through the current level. The exception is a loop of a linked list or a tree, which stays in its
 // level, or else a summary would need a level for each element.
 import ./heap { Reached }
-import ./schema { Schema, TypeId }
+import ./schema { FieldId, Schema, TypeId }
 import ./summary { Link }
 import ./type_set { TypeSet, bit_of, is_in_word }
 
@@ -16,6 +16,10 @@ const settled_depth = 3
 // A type with two plain fields that have each pointed at more types than this is a tree's node.
 // Such a tree has too many links to learn one by one, or to count in each level.
 const max_targets = 8
+
+// A list of mixed types has too many links as well. It's known by a run of pointers whose fields
+// share a name, as when each type inherits a `next`, and which changes type more often than this.
+const max_type_changes = 12
 
 pub type Level = u32
 
@@ -36,6 +40,7 @@ pub type Nesting {
   is_tree_node: List<Bool> = [],  // By type.
   first_depths: Map<Link, u32> = Map(),
   recursive: Set<Link> = Set(),
+  pub readonly list_families: Set<FieldId> = Set(),  // All the links of these are recursive.
 }
 
 // The way down to an object, by positions in the marking. Those rise along any one path.
@@ -47,15 +52,15 @@ type Descent {
 
 pub fn Nesting.new() -> Nesting { Nesting {} }
 
-// How many links and types have turned out to belong to lists or trees.
+// How many links, names and types have turned out to belong to lists or trees.
 pub fn Nesting.loops_learned(self) -> Int {
-  @recursive.size + @is_tree_node.count(is_node => is_node)
+  @recursive.size + @list_families.size + @is_tree_node.count(is_node => is_node)
 }
 
 // Returns a placement for each object of the marking.
 pub fn Nesting.place(edit self, schema: Schema, reached: [Reached]) -> List<Placement> {
   @learn_fields(schema, reached)
-  if @may_nest(reached) { return @place_nested(reached, schema.types.size) }
+  if @may_nest(reached) { return @place_nested(schema, reached) }
   reached.map(each => Placement { is_loop: @is_sure_loop(each) })
 }
 
@@ -78,8 +83,9 @@ fn Nesting.may_nest(self, reached: [Reached]) -> Bool {
   false
 }
 
-fn Nesting.place_nested(edit self, reached: [Reached], type_count: Size) -> List<Placement> {
-  same_type = nearest_alike(reached, type_count, position => Int(reached[position].type_id))
+fn Nesting.place_nested(edit self, schema: Schema, reached: [Reached]) -> List<Placement> {
+  same_type = nearest_alike(reached, schema.types.size, position => Int(reached[position].type_id))
+  @learn_lists(schema, reached, same_type)
   @learn_links(reached, same_type)
 
   var descents = List.filled(reached.size, Descent { level_start: 0, recursion_start: 0 })
@@ -90,7 +96,7 @@ fn Nesting.place_nested(edit self, reached: [Reached], type_count: Size) -> List
     if each.parent is some(parent) {
       descent = descents[parent]
       is_loop = @is_sure_loop(each)
-      if not is_loop and not @recursive.has(Link.to(each)) { descent.recursion_start = here }
+      if not is_loop and not @is_recursive(schema, each) { descent.recursion_start = here }
       if not is_loop and same_type[position] is some(earlier) and earlier >= descent.level_start {
         is_loop = earlier >= descent.recursion_start
         if not is_loop {
@@ -105,6 +111,27 @@ fn Nesting.place_nested(edit self, reached: [Reached], type_count: Size) -> List
   }
 
   placements
+}
+
+fn Nesting.is_recursive(self, schema: Schema, object: Reached) -> Bool {
+  @recursive.has(Link.to(object))
+    or (schema.fields[object.field].family is some(family) and @list_families.has(family))
+}
+
+fn Nesting.learn_lists(edit self, schema: Schema, reached: [Reached], same_type: [u32?]) {
+  var changes = List.filled(reached.size, u32(0))
+  for position, each in reached {
+    family = schema.fields[each.field].family else continue
+    parent = each.parent else continue
+    above = reached[parent].field
+    if schema.fields[above].family != family { continue }
+    changes[position] = changes[parent] + u32(Int(above != each.field))
+    if changes[position] > max_type_changes
+        and same_type[position] is not none
+        and not @is_sure_loop(each) {
+      @list_families.add(family)
+    }
+  }
 }
 
 fn Nesting.learn_fields(edit self, schema: Schema, reached: [Reached]) {

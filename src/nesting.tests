@@ -32,7 +32,7 @@ fn Placer.levels(edit self, path: Str) -> Text {
   placements = @nesting.place(@schema, reached)
 
   // The short cut for a heap with no nesting changes nothing.
-  expect placements == @nesting.place_nested(reached, @schema.types.size)
+  expect placements == @nesting.place_nested(@schema, reached)
   placements.map(each => "{each.level}{if each.is_loop { "*" } else { "" }}").join(" ")
 }
 
@@ -81,6 +81,17 @@ test "a type is a tree's node once two of its fields have each pointed at more t
 
   // A container inside the tree still has a level of its own.
   expect heap.levels("List items Op0 left Op0 left List items Op0 left Op0") == "0 0 0* 1 1 1*"
+}
+
+test "a field's name is a list's once a run of it has changed type more than 12 times" {
+  var heap = placer()
+  turn = List.filled_by(7, i => "Op{i} left ").join("")
+  expect heap.levels("{turn}{turn}".trim_suffix("left ")) == "0 0 0 0 0 0 0 1 1 1 1 1 1 1"
+  heap = placer()
+  expect heap.levels("{turn}{turn}Op0") == "0 0 0 0 0 0 0" + " 0*".repeat(8)
+
+  // That goes for links that weren't in the run, but not for another name.
+  expect heap.levels("Op8 left Op7 left Op8 right Op7") == "0 0 0* 1"
 }
 
 test "the nearest object of the same type is the one found by climbing" (choices: List<(u8, u8)>) {

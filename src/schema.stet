@@ -17,6 +17,7 @@ pub data Field {
   owner: TypeId?,
   slot: Size?,  // An array or a root has no slot, since it's kept in a table.
   is_array: Bool,
+  family: FieldId?,  // For a plain field, the first one of any type to have its name.
 }
 
 pub type Schema {
@@ -24,6 +25,7 @@ pub type Schema {
   pub readonly fields: List<Field> = [],
   types_by_name: Map<List<u8>, TypeId> = Map(),
   roots_by_name: Map<List<u8>, FieldId> = Map(),
+  families_by_name: Map<List<u8>, FieldId> = Map(),
 }
   // A name stands for the type, the field or the root that's printed by that name.
   claim every name, type_id in @types_by_name {
@@ -152,6 +154,7 @@ pub fn Schema.declare(edit self, name: [u8], fields: [FieldName]) {
       owner,
       slot: if field.is_array { none } else { info.slot_fields.size },
       is_array: field.is_array,
+      family: if field.is_array { none } else { @families_by_name.get_or_insert(field.name, id) },
     })
 
     if not field.is_array { info.slot_fields.push(id) }
@@ -194,7 +197,14 @@ pub fn Schema.find_or_add_root(edit self, place: Place) -> FieldId {
   root = FieldId(@fields.size)
   is_array = place.index is not none
   name = "root {printable(place.name)}"
-  @fields.push(Field { label: label(name, is_array), owner: none, slot: none, is_array })
+  @fields.push(Field {
+    label: label(name, is_array),
+    owner: none,
+    slot: none,
+    is_array,
+    family: none,
+  })
+
   @roots_by_name[place.name] = root
   root
 }

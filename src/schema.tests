@@ -14,9 +14,9 @@ test "only a plain field takes up a slot" {
   entries = schema.find_field(cache, Place { name: "entries", index: 9 })
   expect schema.types[cache].slot_fields == [name]
   expect schema.fields[name]
-    == Field { label: "Cache.name", owner: cache, slot: 0, is_array: false }
+    == Field { label: "Cache.name", owner: cache, slot: 0, is_array: false, family: name }
   expect schema.fields[entries]
-    == Field { label: "Cache.entries[]", owner: cache, slot: none, is_array: true }
+    == Field { label: "Cache.entries[]", owner: cache, slot: none, is_array: true, family: none }
 }
 
 test "the elements of an array of roots are one field" {
