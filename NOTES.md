@@ -30,6 +30,7 @@
 - A type that isn't steady is listed only if its whole last stretch is above its whole first one, or it was steady until it leveled off. One array that grows by doubling is usually listed there.
 - The second section lists the fastest growth first, by its average over the span that was judged.
 - A chain goes once around a loop, such as `Node.next`, if the growth is in that list or hangs from it past its first node. Of a tree's `left` and `right`, one is in the chain and the other is a `see also`. Where several types loop back to one, the chain takes the strongest way out, and needn't go around.
+- In a list of more than 8 types, a chain goes as directly as it can to the field that points into the list and gains most, whether or not the links between are gaining. None of the list's own links is a `see also`.
 - A hash table whose slots have been level for fewer than 6 collections is still the container, if its buckets' lists have gone on gaining and the slots had at least half of the gain. Otherwise a bucket is named.
 - A field counts as still gaining if it has just reached a new height, even by its first pointer. A field that can only ever have one pointer, such as a root, counts only if what hangs from it grows.
 - Inside the container, a field is marked `growing` if its pointers to all types together have grown. A rare field there may have no mark.

@@ -144,7 +144,7 @@ When an inner and an outer container both grow steadily, the inner one is named.
 
 A linked list or a tree is one container, and its repeating fields are shown once around. Small summaries can't always settle the path, so there are limits:
 
-- **Nesting or a tree?** A field that has only ever pointed at its own type is taken for a list's or a tree's, unless that type is nothing but an array. So are two plain fields of one type that have each pointed at more than 8 types, where they lead to another such type. Other fields that repeat are taken for nesting until they go more than 9 deep, or reach 3 deep and later go deeper. So a short list of that kind is shown in full, and ten lists directly inside one another are shown as a tree. Containers that each have a holder of a different type, such as a Tenant and a Session, can nest to any depth.
+- **Nesting or a tree?** A field that has only ever pointed at its own type is taken for a list's or a tree's, unless that type is nothing but an array. So are two plain fields of one type that have each pointed at more than 8 types, where they lead to another such type. So are all plain fields of one name, such as an inherited `next`, once a run of them has changed type more than 12 times. Other fields that repeat are taken for nesting until they go more than 9 deep, or reach 3 deep and later go deeper. So a short list of that kind is shown in full, and ten lists directly inside one another are shown as a tree. Containers that each have a holder of a different type, such as a Tenant and a Session, can nest to any depth.
 - **Neighbors share their counts.** Containers of one type in the same level are counted together, so if several things grow at once, a chain is the likeliest path and not a certain one. A container that grows inside another that grows is named only while it's the fullest of those neighbors, and only for the types that grow in it.
 - **A passing pointer,** such as a root that's on a session for one collection, lifts what's below it to an outer level. Growth that no level then shows by itself is put down to the innermost. In a short trace, the lift can also make the container around it seem to grow, and that one is named.
 
@@ -154,6 +154,7 @@ A container may hold any mix of types and fields, such as a cache of parsed quer
 - **A chain through such trees is a sample.** Each link is real and joins the next, but no one object need have that whole path. If it has to be shortened, it may take a field that has leveled off, since the heap's depth wins over a longer way through gaining fields.
 - **Something that's added once** to an element of a growing container is put down to that container.
 - **A list or a tree of mixed types** is known for one container once its types lead back to one another. Until then, a node in it may be blamed.
+- **A list of more than 8 types is crossed by a short way,** usually of two or three links, if its nodes' fields share a name. The way is longer if each type has only a few nodes. If the fields' names differ, a long list of many types is still taken for nesting, and its chains can run to hundreds of lines.
 - **Past 4,096 declared types,** those that are 4,096 apart look alike from above. If two of them grow, a chain may lead to the other's container.
 - **Chance can look like growth,** mostly in a dozen collections or fewer. Trees that happen to get ever larger may be named, and so may a busy neighbor that holds the same types. In generated caches that was under 1 chain in 50,000 with no neighbor or a quiet one, and 1 or 2 in 100 with a busy one.
 

@@ -2,14 +2,19 @@
 part proofs/chain
 
 import ./blame
+import ./course { Courses }
 import ./history { Era, Finding }
-import ./lead { Evidence, Lead, Site, max_grade, owner_of }
+import ./lead { Evidence, Lead, Site, max_grade, owner_of, strongest }
 import ./nesting { Level }
 import ./schema { Schema, TypeId }
 import ./summary { Edge, Link, Summary }
 
 // The leads, by the type that they point at and its level.
-pub type Leads { by_target: List<Map<Level, List<Lead>>>, depth_by_type: List<Int> }
+pub type Leads {
+  by_target: List<Map<Level, List<Lead>>>,
+  depth_by_type: List<Int>,
+  courses: Courses,
+}
   claim every number, levels in @by_target {
     every level, leads in levels {
       every lead in leads {
@@ -97,7 +102,8 @@ pub fn Leads.new(schema: Schema, era: Era, findings: [Finding]) -> Leads {
   }
 
   proof leads_are_rooted(by_target, schema, era.graph)
-  Leads { by_target, depth_by_type: era.graph.depth_by_type }
+  courses = Courses.new(schema, era.graph.list_families, by_target, findings)
+  Leads { by_target, depth_by_type: era.graph.depth_by_type, courses }
 }
 
 // Returns the edges from the type that grew to a root.
@@ -169,6 +175,7 @@ fn Leads.rivals(self, path: [Lead], finding: Finding) -> List<List<Link>> {
   for type_id, site in innermost {
     for _, leads in @by_target[Int(type_id)] {
       for other in leads {
+        if @courses.is_within_list(other) { continue }
         if other.is_rival(finding) and named.add(other.edge.link) {
           rivals[exits.get(other.target()) else exits[site]].push(other.edge.link)
         }
@@ -284,16 +291,22 @@ fn Leads.next_lead(
 
   claim if result is none and grade <= 0 { is_spent(@by_target, finding.type_id, site, entries) }
 
+  // The shortest way through a list may not hold the type, but only the last search takes another.
+  if @courses.through(site, finding) is some(course) {
+    ahead = @leads_to(site).filter(lead => {
+      (grade <= 0 or course.is_shortest_by(lead)) and is_open(lead, entries, finding, 1)
+    })
+
+    fewest = ahead.filter_map(lead => course.links_after(lead)).min()
+    return strongest(ahead.filter(lead => course.links_after(lead) == fewest), finding, is_first)
+  }
+
   may_loop = @has_one_way_around(site)
   least_grade = min(grade, @best_grade(site, finding, is_first))
   open = @leads_to(site).filter(lead => {
     goes_around = may_loop and lead.is_loop_to_take(finding, is_first)
     is_good = goes_around or lead.grade(finding, is_first) >= least_grade
-    allowed = if goes_around { 2 } else { 1 }
-    is_good and lead.may_hold(finding) and match lead.owner {
-      none => true
-      some(owner) => (entries.get(owner) else 0) < allowed
-    }
+    is_good and is_open(lead, entries, finding, if goes_around { 2 } else { 1 })
   })
 
   // A loop comes first, since the search doesn't return to a site that it has left.
@@ -301,18 +314,12 @@ fn Leads.next_lead(
   strongest(if loops.is_empty() { open } else { loops }, finding, is_first)
 }
 
-// The one below which the finding's own bytes gain most. Those of all types decide between equals,
-// and between that one and any whose bytes aren't split by type.
-fn strongest(leads: [Lead], finding: Finding, is_first: Bool) -> Lead? {
-  claim never panics
-  claim (result is none) == leads.is_empty()
-  claim if result is some(lead) { leads.has(lead) }
-
-  split = leads.filter(lead => lead.is_split(is_first))
-  best = split.map(lead => lead.own_strength(finding, is_first)).max()
-  leads
-    .filter(lead => not lead.is_split(is_first) or lead.own_strength(finding, is_first) == best)
-    .max_by(lead => lead.strength(finding, is_first))
+// Whether it may hold the type, and its owner has been entered fewer times than are allowed.
+fn is_open(lead: Lead, entries: Map<Site, Int>, finding: Finding, allowed: Int) -> Bool {
+  lead.may_hold(finding) and match lead.owner {
+    none => true
+    some(owner) => (entries.get(owner) else 0) < allowed
+  }
 }
 
 // Of the leads that go on to another site. All types count, so that where they mostly grow by

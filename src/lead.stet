@@ -234,6 +234,20 @@ pub fn Lead.strength(self, finding: Finding, is_first: Bool) -> (Int, Int, Int) 
   (Int(@promise(finding, is_first)), swelling.gain, @largest_tree)
 }
 
+// The one below which the finding's own bytes gain most. Those of all types decide between equals,
+// and between that one and any whose bytes aren't split by type.
+pub fn strongest(leads: [Lead], finding: Finding, is_first: Bool) -> Lead? {
+  claim never panics
+  claim (result is none) == leads.is_empty()
+  claim if result is some(lead) { leads.has(lead) }
+
+  split = leads.filter(lead => lead.is_split(is_first))
+  best = split.map(lead => lead.own_strength(finding, is_first)).max()
+  leads
+    .filter(lead => not lead.is_split(is_first) or lead.own_strength(finding, is_first) == best)
+    .max_by(lead => lead.strength(finding, is_first))
+}
+
 // A rough strength, in which differences that may be chance don't count, from the worst to the
 // best. A field that points at one thing after another can seem to gain, so the pointers count too.
 type Grade =

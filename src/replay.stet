@@ -145,6 +145,7 @@ fn Replay.collect(edit self) -> Summary? {
 
   placements = @nesting.place(@schema, reached)
   var totals = summary.summarize(reached, placements, @schema.types.size)
+  totals.list_families = @nesting.list_families
   totals.spares = spares
   totals.loops_learned = @nesting.loops_learned()
   if edit @library is some(library) {

@@ -1220,9 +1220,9 @@ fn mixed_list_report(types: Size, nodes: Size, has_items: Bool, seed: u64) -> Te
   report_of(trace)
 }
 
-fn expect_short_chains(report: Str) {
+fn expect_short_chains(report: Str, most_lines: Int = 12) {
   expect Set.of(containers_in(report)) == Set.of(["App.next"])
-  expect longest_chain(report) <= 12
+  expect longest_chain(report) <= most_lines
   for part in report.split_text("\n\n") {
     fields =
       part.lines().filter(line => line.starts_with("  <- ")).map(line => line[5..].cut(' ').0)
@@ -1240,6 +1240,10 @@ test "so does one of any number of types, however seldom each follows another" (
 ) {
   var rng = random.new(seed)
   types = 9 + rng.below(each(10, 100))
-  nodes = 20 * (types / 2 + rng.below(types))
-  expect_short_chains(mixed_list_report(types, nodes, has_items, seed))
+  is_sparse = each(false, true)
+  nodes = 20 * (types / 2 + rng.below(types)) + if is_sparse { 0 } else { 40 * types }
+
+  // In a sparse list, a type's only node may be the 20th, with no shorter way that holds it.
+  most_lines = if is_sparse { max(types / 2, 12) } else { 12 }
+  expect_short_chains(mixed_list_report(types, nodes, has_items, seed), most_lines)
 }

@@ -54,7 +54,8 @@ pub data Summary {
   loops_learned: Int = 0,         // When this rises, objects may have moved between levels.
   // How many pointers lead to an object that's credited to another.
   spares: Map<Link, Int> = Map(),
-  holders: Holders = Holders {},  // It has none unless they were asked for.
+  list_families: Set<FieldId> = Set(),  // The fields' names that join lists of mixed types.
+  holders: Holders = Holders {},        // It has none unless they were asked for.
 }
 
 pub spec fn Summary.is_live(self, type_id: TypeId) -> Bool {
