@@ -34,7 +34,7 @@
 - A hash table whose slots have been level for fewer than 6 collections is still the container, if its buckets' lists have gone on gaining and the slots had at least half of the gain. Otherwise a bucket is named.
 - A field counts as still gaining if it has just reached a new height, even by its first pointer. A field that can only ever have one pointer, such as a root, counts only if what hangs from it grows.
 - Inside the container, a field is marked `growing` if its pointers to all types together have grown. A rare field there may have no mark.
-- What a type gains below a field is its floor's rise over the whole trace. For a steady leak, that counts for no more than it would have been at the second half's pace, so a warm-up doesn't count, and for no more than twice its rise before the last stretch, so a last batch doesn't.
+- What a type gains below a field is its floor's rise over the whole trace. For a steady leak, that counts for no more than it would have been at the second half's pace, so a warm-up doesn't count. An uneven gain also counts for no more than twice its rise before the last stretch, so a last batch doesn't.
 - Collections in which a link, a type below it or a way to a holder has nothing are left out of its trend, since a passing pointer may have had the credit. They count as zeros instead if, from some collection on, they outnumber the rest by over a twelfth of the trace, unless it always comes back larger within a sixth of the trace.
 - A type's bytes below a field are still gaining unevenly if their floor tops all those of the first half, and either keeps pace with no longest lull, or the bytes are at a new height. That's as good as steady when a chain chooses, but makes a `see also` only if the bytes of all types there are steady.
 - Chains in the second section go by their own type's bytes too, and there a `see also` may name a field below which the type has leveled off.

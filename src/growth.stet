@@ -27,6 +27,7 @@ pub data Climb {
   first_floor: Int = 0,
   rate: Rate = Rate {},
   lasting_gain: Int = 0,
+  earlier_gain: Int = 0,  // Before the last stretch.
   score: Int = 0,  // The percentage of the pairs of stretches in which the later floor is higher.
   keeps_pace: Bool = false,
   has_stalled: Bool = false,
@@ -175,6 +176,9 @@ pub fn assess(series: [Int], is_cut_short: Bool = false) -> Trend {
   onset = if verdict == :steady { find_onset(series, climb) } else { Onset {} }
   is_climbing =
     verdict == :steady or (verdict == :uneven and climbs_unevenly(series, whole, pauses))
+
+  // Most of an uneven gain may be one last batch.
+  most = if verdict == :uneven { 2 * whole.earlier_gain } else { whole.lasting_gain }
   Trend {
     verdict,
     climb,
@@ -182,7 +186,7 @@ pub fn assess(series: [Int], is_cut_short: Bool = false) -> Trend {
     level_for: pauses.last,
     is_gaining,
     is_climbing,
-    lasting_gain: whole.lasting_gain,
+    lasting_gain: min(whole.lasting_gain, most),
   }
 }
 
@@ -304,6 +308,7 @@ fn climb_from(series: [Int], start: Size) -> Climb {
     first_floor: floors[0],
     rate: Rate.of(floors, span.size),
     lasting_gain: lasting_gain(floors, span.size),
+    earlier_gain: floors[steps - 1] - floors[0],
     score: rising_percentage(floors),
     keeps_pace: gain > 0 and 4 * recent_gain * steps >= gain * recent_steps,
     has_stalled: gain > 0 and ends_in_longest_lull(span, least_rise, least_lull),
@@ -311,7 +316,7 @@ fn climb_from(series: [Int], start: Size) -> Climb {
 }
 
 // The floor's gain, but no more than it would have been at the pace of the later half. That leaves
-// out a warm-up. Nor is it over twice the gain before the last stretch, which may be one batch.
+// out a warm-up.
 fn lasting_gain(floors: [Int], span_size: Size) -> Int {
   whole = Rate.of(floors, span_size)
   middle = (floors.size - 1) / 2
@@ -319,7 +324,7 @@ fn lasting_gain(floors: [Int], span_size: Size) -> Int {
   late_collections = whole.collections - middle * span_size / floors.size
   at_late_pace = late_gain.mul_div(whole.collections, late_collections, :down)
     else panic("it's a few times the heap's size at most")
-  min(min(whole.gain, at_late_pace), 2 * (floors[floors.size - 2] - floors[0]))
+  min(whole.gain, at_late_pace)
 }
 
 // A lull is like a pause, but the amount may fall in it, or rise by less than `least_rise`.
