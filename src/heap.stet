@@ -323,7 +323,7 @@ pub fn Heap.collect(edit self, schema: Schema) -> Survivors {
     proof same_bytes(@objects, @objects, marking.reached, range_list(0, @objects.size))
   }
 
-  Survivors { reached: take marking.reached, spares: take marking.spares }
+  Survivors { reached: take marking.reached, spares: take marking.spares.by_link }
 }
 
 // Whether each of its roots and objects points at what it did in an earlier heap.
@@ -426,10 +426,23 @@ spec fn Marking.covers(self, heap: Heap, schema: Schema, source: Address?) -> Bo
   }
 }
 
-type Marking { is_marked: List<Bool>, reached: List<Reached>, spares: Map<Link, Int> = Map() }
+type Marking { is_marked: List<Bool>, reached: List<Reached>, spares: Spares = Spares {} }
   claim has_no_repeats(@reached)
   claim @reached.size == @is_marked.count(is_live => is_live)
   claim every address: Address { @has(address) == lists(@reached, address) }
+
+// Looking up each spare's link would double the marking of a doubly linked list. So its position is
+// first guessed to be that of the last one with a like field.
+type Spares { by_link: Map<Link, Int> = Map(), guesses: [u32; 64] = [0; 64] }
+
+inline fn Spares.add(edit self, link: Link) {
+  edit guess = @guesses[Int(link.field) % 64]
+  if guess >= @by_link.size or @by_link.key_at(guess) != link {
+    guess = u32(@by_link.position_or_insert(link, 0))
+  }
+
+  @by_link.value_at(guess) += 1
+}
 
 // `reached` is the queue as well as the result, so a long list of objects needs no deep stack.
 fn Heap.mark(self, schema: Schema) -> Marking {
@@ -508,9 +521,11 @@ fn Marking.scan_table(edit self, heap: Heap, schema: Schema, table: Table, paren
     return
   }
 
-  var entries = table.entry_list()
-  entries.sort_by_int(each => each.value.since)
-  for each in entries { @reach(heap.objects, each.value.target, each.key.0, parent) }
+  var order = List.filled_by(table.size, at => u32(at))
+  order.sort_by_int(at => table.value_at(at).since)
+  for at in order {
+    @reach(heap.objects, table.value_at(at).target, table.key_at(at).0, parent)
+  }
 }
 
 fn is_oldest_first(table: Table) -> Bool {
@@ -530,7 +545,7 @@ inline fn Marking.reach(
 ) {
   object = objects[Int(address)]
   if @is_marked[Int(address)] {
-    @spares.increment(Link { field, target: object.type_id })
+    @spares.add(Link { field, target: object.type_id })
     return
   }
 
