@@ -82,7 +82,7 @@ type Surge = over | ongoing
 // What has become of a snapshot's links.
 pub type Hindsight {
   pub readonly snapshot: read Snapshot,
-  surged: TypeSet,    // The types that were below a link that has had a surge.
+  surged: TypeSet,    // The types that may be below a link that has had a surge.
   surging: TypeSet,   // Those below one whose surge is ongoing.
   shared: Set<Link>,  // The links that have spare pointers at the last collection.
   present: Set<Link>,
@@ -96,16 +96,21 @@ pub fn Lookback.hindsight(self, collections: Size, latest: Summary) -> Hindsight
 
   if collections < growth.min_collections { return none }
   snapshot = @snapshots[0]
-  var surged = TypeSet {}, surging = TypeSet {}, shared = Set<Link>()
+  var surged = TypeSet {}, surging = TypeSet {}, shared = Set<Link>(), shared_types = TypeSet {}
   for edge, total in snapshot.graph.edges {
     counts = @spares.get(edge.link) else continue
     if latest.spares.has(edge.link) { shared.add(edge.link) }
+    if snapshot.graph.spares.has(edge.link) { shared_types.add_all(total.types_below) }
     found = surge(counts, snapshot.collections, collections) else continue
     surged.add_all(total.types_below)
     if found == :ongoing { surging.add_all(total.types_below) }
   }
 
-  if surged.least_size() == 0 and shared.is_empty() { return none }
+  if surged.is_empty() and shared.is_empty() { return none }
+
+  // What was shared already may also be below links that weren't credited with it.
+  if not surged.is_empty() { surged.add_all(shared_types) }
+  if not surging.is_empty() { surging.add_all(shared_types) }
   present = Set.of(latest.edges.map((edge, _) => edge.link) + latest.spares.keys())
   Hindsight { snapshot, surged, surging, shared, present }
 }

@@ -1247,3 +1247,18 @@ test "so does one of any number of types, however seldom each follows another" (
   most_lines = if is_sparse { max(types / 2, 12) } else { 12 }
   expect_short_chains(mixed_list_report(types, nodes, has_items, seed), most_lines)
 }
+
+test "a root on one of two lists that keep the same objects isn't blamed at the last collection" {
+  setup = """
+    type App index svc, type Svc log, type List items[], type Event, new 1 App 16, root app 1
+    new 2 Svc 16, set 1 svc 2, new 3 List 16, set 2 log 3, new 4 List 16, set 1 index 4
+    """
+
+  report = report_after(setup, i => {
+    "new 1{i} Event 100, set 3 items[{i}] 1{i}, set 4 items[{i}] 1{i},"
+      + if i == 6 { "root stack {each(3, 4)}" } else { "" }
+  })
+
+  expect chain_in(report, "Event")
+    == ["List.items[] growing", "App.index CONTAINER: the List here", "root app"]
+}

@@ -29,6 +29,8 @@ pub inline fn TypeSet.add_block(edit self, block: Size, bits: u64) {
   @blocks[block] |= bits
 }
 
+pub fn TypeSet.is_empty(self) -> Bool { @blocks.all(bits => bits == 0) }
+
 pub fn TypeSet.least_size(self) -> Int { @blocks.sum(bits => bits.count_ones()) }
 
 pub fn block_of(type_id: TypeId) -> Size { Int(type_id) / 64 % max_blocks }
