@@ -126,7 +126,7 @@ Gains are read from floors, so in a dozen collections or so, a leak that comes i
 An object is credited to the pointer nearest a root, which may be a stack root or a request's copy of a list. So the summaries also count each link's *spare* pointers, which lead to an object that's credited to another. If there are more than usual in the trace's last twelfth, on the way to a type that had grown by then, its chain is taken from a collection before that twelfth. So a pointer that first comes that late isn't blamed while the leaking container still has the objects.
 
 - **A pointer that came earlier** and is still there may be taken for the objects' new home, and named. It always is if it came before the last quarter.
-- **A copy is told from a move by the spares.** If the container has lost the credit, it's still named only if a link that leads to it has a spare at the last collection, or some link above the type has more than usual. So a root that the leak has moved to is named, unless something else is shared in that way.
+- **A copy is told from a move by the spares.** If the container has lost the credit, it's still named only if a link that leads to it has a spare at the last collection, or a link that may lead to the type has more than usual. So a root that the leak has moved to is named, unless something else is shared in that way.
 - **Spares are counted by link.** It's usual for them to stay level, or to gain at up to twice their recent pace. So a copy may go unseen if it only replaces another as large.
 - **Such a chain knows nothing of the ending,** as when the leak has just gone on to another container. Its links are all still in the heap, though.
 
@@ -146,10 +146,10 @@ A linked list or a tree is one container, and its repeating fields are shown onc
 
 - **Nesting or a tree?** A field that has only ever pointed at its own type is taken for a list's or a tree's, unless that type is nothing but an array. So are two plain fields of one type that have each pointed at more than 8 types, where they lead to another such type. So are all plain fields of one name, such as an inherited `next`, once a run of them has changed type more than 12 times. Other fields that repeat are taken for nesting until they go more than 9 deep, or reach 3 deep and later go deeper. So a short list of that kind is shown in full, and ten lists directly inside one another are shown as a tree. Containers that each have a holder of a different type, such as a Tenant and a Session, can nest to any depth.
 - **Neighbors share their counts.** Containers of one type in the same level are counted together, so if several things grow at once, a chain is the likeliest path and not a certain one. A container that grows inside another that grows is named only while it's the fullest of those neighbors, and only for the types that grow in it.
-- **A passing pointer,** such as a root that's on a session for one collection, lifts what's below it to an outer level. Growth that no level then shows by itself is put down to the innermost. In a short trace, the lift can also make the container around it seem to grow, and that one is named.
+- **A passing pointer,** such as a root that's on a session for one earlier collection, lifts what's below it to an outer level. Growth that no level then shows by itself is put down to the innermost. In a short trace, the lift can also make the container around it seem to grow, and that one is named.
 
 ## Leaks of many types
-A container may hold any mix of types and fields, such as a cache of parsed queries, where most links are too rare to show a trend. So a step inside something that multiplies is blamed only if it shows growth of its own: it points at one container that keeps gaining elements, or what hangs from it keeps changing while its pointers stay as many. A chain is never longer than the deepest object of its type is from a root. The limits are:
+A container may hold any mix of types and fields, such as a cache of parsed queries, where most links are too rare to show a trend. So a step inside something that multiplies is blamed only if it shows growth of its own: it points at one container that keeps gaining elements, or what hangs from it keeps changing while its pointers stay as many. A chain is never longer than the deepest object of its type was from a root, at the collection that it's taken from. The limits are:
 
 - **A chain through such trees is a sample.** Each link is real and joins the next, but no one object need have that whole path. If it has to be shortened, it may take a field that has leveled off, since the heap's depth wins over a longer way through gaining fields.
 - **Something that's added once** to an element of a growing container is put down to that container.
@@ -169,7 +169,7 @@ The proofs cover what happens between reading a line and laying out the report. 
 - **An even gain is always a leak.** A type whose whole total gains the same amount at each of 6 collections or more is called steady, with a score of 100. This doesn't cover an even leak in a type whose other objects come and go.
 - **A late leak keeps its true pace.** If a type's total is level, then gains evenly, and is called steady, its rate is exactly that gain. Its start is the last level collection, or a later one that's marked "or earlier". This doesn't cover a start after collection 1 but within the trace's first stretch.
 - **The report follows the verdicts.** With 6 collections or more, each listed type appears once, and under STEADY LEAKS just if it's steady. When holders are on, each leaking holder appears once too. After a report, the exit code is 1 if there's a steady type or a leaking holder, and otherwise 0. Once a line has been refused, there's no report, and the code is 2.
-- **A type's chain is real.** Each link was a pointer in a root or a live object at the last collection, and the links run unbroken from the type to a root. They join by type and level, so no one object need have that whole path. The links in each collection's summary are real too.
+- **A type's chain is real.** Its links were all pointers in roots or live objects at one collection, the last or one that's kept for [passing pointers](#passing-pointers), and they run unbroken from the type to a root. They join by type and level, so no one object need have that whole path. The links in each collection's summary are real too.
 - **Every listed type gets a chain.** The search for it always ends, and can't crash.
 - **The holders' totals are exact.** They add up to the live bytes. The step that divides the objects among holders follows [the rule](#holders), in all and by type, given which types are marked and which pointer each object is credited to.
 - **A holder is judged by the bytes credited to it,** at every collection and in order. It leaks just when it holds something at the last one, the scoring calls its bytes steady, and one of its types hasn't stopped. So an even gain over 6 collections or more is reported unless all of its types have stopped, and one rise that stays level never is. This doesn't cover a leak whose objects are credited to one holder and later to another, as shared ones can be.
@@ -182,6 +182,9 @@ It isn't proved that a chain leads to the container that leaks. [REVIEWS.md](REV
 - That the parser reads a line as it's written, that a correct line is accepted, and that a mistake gets the right message and line number. Random traces are compared with a plain model.
 - That uneven leaks are found: late ones, batched ones, and those under noise or a sawtooth. Also that noise, waves, warm-ups and full caches that jitter or drain aren't taken for leaks.
 - That an object's bytes go to the right field, the one nearest a root. Only the sum over the fields is proved.
+- That a pointer changes the holder only of objects that it leads to. Random heaps are checked after each change.
+- That a passing pointer or a late batch isn't blamed, that spares are counted rightly, and that an earlier collection's chain still has its links at the last. Random nests are given late roots and copies, for types' and holders' chains, and a leak is put beside random queues.
+- That a list of many types gets short chains that repeat no field. Random lists are checked, and one of 1,000 types.
 - That each object is put in the right level, and that the chain chosen leads to the right container. Random nests of lists, maps and linked lists are checked for their exact chains, and search trees, hash tables and caches of mixed trees for their container.
 - That each type's bytes below a field are right, and that with several leaks, a type is blamed where it gains most and never where it doesn't grow. Random services of lists, maps and linked lists are checked for their containers and each `see also`.
 - That a chain takes a gaining field, that each of its links has the type somewhere below it, and that it's no longer than its type's deepest object is from a root. It's proved to fit the depth that the summary gives, but not that this depth is right.
@@ -195,7 +198,7 @@ It isn't proved that a chain leads to the container that leaks. [REVIEWS.md](REV
 - That replaying, finding holders, splitting by type, scoring and weighing the links don't crash. Their indexes and sums are proved safe or checked at run time, and are tested with heaps near the limit of 2^56 bytes.
 
 ## Speed
-Memory goes to the objects that haven't been collected, to a number for each type at each collection, to about a dozen bytes for each link in each level whenever it changes, and to a few more for each type whose bytes below it change. The trace is read a line at a time. `examples/shop.sh 400 10000` makes 20 million lines (480 MB), which replay in about 15 seconds and 85 MB. A cache of 200,000 objects of 40 types, over 400 collections, takes about 4 seconds and 47 MB. If its trees hold their operands in arrays, far more fields are split by type, and it takes about 13 seconds and 80 MB. Each 64 declared types, up to 4,096, add a quick pass over the live objects at each collection.
+Memory goes to the objects that haven't been collected, to a number for each type at each collection, to about a dozen bytes for each link in each level whenever it changes, and to a few more for each type whose bytes below it change. Up to four recent summaries are kept whole. The trace is read a line at a time. `examples/shop.sh 400 10000` makes 20 million lines (480 MB), which replay in about 15 seconds and 85 MB. A cache of 200,000 objects of 40 types, over 400 collections, takes about 4 seconds and 47 MB. If its trees hold their operands in arrays, far more fields are split by type, and it takes about 13 seconds and 80 MB. Each 64 declared types, up to 4,096, add a quick pass over the live objects at each collection. A linked list of 100,000 nodes of 1,000 types takes about 3 seconds and 350 MB. A large array or set of roots that has had an element cleared is sorted at each collection, which adds about a sixth. If objects are shared, the chains may be worked out twice.
 
 Collections after `--until`'s get no summary, but are still replayed, so even `--until 1` takes about half of the large shop's time.
 

@@ -1,4 +1,5 @@
 # Reviews
+Each review describes the program as it was then. The first one's three bugs and the second's bugs 1 and 2 have since been fixed, and the question about `--until` is settled. The other findings stand.
 
 ## 2027-01-07, at 094b554
 
