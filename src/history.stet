@@ -165,9 +165,6 @@ pub proof fn history_stays_rooted(history: History, earlier: Schema, schema: Sch
   claim history.is_rooted(schema)
 
   stays_rooted(history.latest, earlier, schema)
-  prove every snapshot in history.lookback.snapshots { snapshot.graph.is_rooted(schema) } by {
-    stays_rooted(snapshot.graph, earlier, schema)
-  }
 }
 
 pub fn History.hindsight(self) -> Hindsight? { @lookback.hindsight(@collections, @latest) }

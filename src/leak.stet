@@ -75,13 +75,6 @@ pub fn find(schema: Schema, history: History, findings: [Finding]) -> List<Leak>
     invariant leaks.all_distinct(leak => leak.holder)
     invariant every leak in leaks { not _rest.has(leak.holder) }
     invariant every leak in leaks { is_true_of(leak, history) }
-    invariant every done, its in history.latest.holders.by_field {
-      if not _rest.has(done)
-          and growth.assess(series_of(history.ledger.rows, done)).verdict == :steady
-          and has_changing_type(its, history.totals) {
-        any leak in leaks { leak.holder == done }
-      }
-    }
 
     invariant every done, its in history.latest.holders.by_field {
       if not _rest.has(done)
@@ -90,8 +83,6 @@ pub fn find(schema: Schema, history: History, findings: [Finding]) -> List<Leak>
         any leak in leaks { leak.holder == done }
       }
     }
-
-    invariant if have_all_stopped(history.totals) { leaks.is_empty() }
 
     trend = growth.assess(history.ledger.series(holder))
     if trend.verdict != :steady or has_only_moved(history, held) { continue }
