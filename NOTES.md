@@ -1,22 +1,16 @@
 # Notes
 
 ## Rules that must always hold
-1. The totals by type add up exactly to the live bytes at each collection.
-2. An object is live exactly when a root leads to it, and it's counted once.
-3. A type that rises once and then stays level is never called a steady leak.
-4. A type that gains the same amount at every collection is called one, given 6 collections or more.
+1. An object is live exactly when a root leads to it. At each collection it's counted once, for one type and one holder, so the totals by type and those by holder each add up exactly to the live bytes.
+2. A type or a holder that rises once and then stays level is never called a leak.
+3. Given 6 collections or more, a type or a holder that gains the same amount at each is called a leak, whatever the others do. The exception is a holder that objects only moved into.
+4. A type that's level and then gains evenly, if it's called steady, is headed with exactly that gain, unless its start is within the trace's first stretch.
 5. Every link in a reported chain existed in the heap, in a root or a live object. Every reported type gets a chain, which runs unbroken from the type to a root. So does every reported holder but a root, from an object that holds something by it.
-6. When one container leaks, it's the one named, whether or not it sits inside others of its type, and whatever mix of types and fields hangs from it. README.md has the limits.
-7. A trace with a mistake is refused with its line number, and never gets a report. That goes for a mistake after `--until`'s collection too.
-8. Only small summaries are kept between collections.
-9. A type that's level and then gains evenly, if it's called steady, is headed with exactly that gain, unless its start is within the trace's first stretch.
-10. While a type leaks in one container, another in which it doesn't grow is never blamed for it. README.md has the limits.
-11. Each live object has one holder, and the holders' bytes add up exactly to the live bytes at each collection.
-12. Given 6 collections or more, a holder that gains the same amount at each is reported, whatever the others do, unless objects only moved into it.
-13. A holder that rises once and then stays level is never reported.
-14. With `--until N`, nothing that the service allocates, moves or frees after collection N changes a verdict, a number or a chain.
-15. Setting or clearing a pointer that doesn't lead to an object never changes that object's holder.
-16. A brief pointer or a late batch doesn't take the blame from a container that has leaked all along. README.md has the limits.
+6. When one container leaks a type, it's the one named, whether or not it sits inside others of its type, and whatever mix of types and fields hangs from it. The blame never goes to a container in which the type doesn't grow, to a brief pointer or to a late batch. README.md has the limits.
+7. Setting or clearing a pointer that doesn't lead to an object never changes that object's holder.
+8. A trace with a mistake is refused with its line number, and never gets a report. That goes for a mistake after `--until`'s collection too.
+9. With `--until N`, nothing that the service allocates, moves or frees after collection N changes a verdict, a number or a chain.
+10. Only small summaries are kept between collections.
 
 ## Other rules
 - Only a `gc` line collects. Lines after the last one are checked, but don't affect the report.
