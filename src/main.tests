@@ -822,3 +822,173 @@ test "nor does clearing another element of the array above two fields that share
     }
   })
 }
+
+test "a file may have comments and hex numbers, and use a dead object's id again" with scenarios {
+  rounds = List.filled_by(6, i => {
+    id = 10 + i
+    "new 0xff Scratch 9000\nnew 0x{id.hex(1)} Handle 100\nroot handles[0x{i + 1}] {id}\ngc\n"
+  })
+
+  types = "# handles that are never closed\ntype Handle  # no fields\ntype Scratch\n\n"
+  with_tool(() => {
+    scenarios.write_file("day.trace", types + rounds.join(""))
+    expect run_command("day.trace") == CommandResult {
+      exit_code: 1,
+      stdout: """
+        6 collections, ending with 600 live bytes.
+
+        STEADY LEAKS
+
+        Handle: 600 bytes, gaining 100 a collection from collection 1 (score 100)
+          <- root handles[]  growing; CONTAINER: this root
+
+        """,
+    }
+  })
+}
+
+test "a type that grew unevenly is headed with its floor's rise" with scenarios {
+  sizes = [100, 500, 300, 900, 700, 800]
+  trace = rounds_after("type Buffer", 6, i => "new {i} Buffer {sizes[i - 1]}, root buffer {i}")
+  with_tool(() => {
+    expect run_command("", input: trace) == CommandResult {
+      stdout: """
+        6 collections, ending with 800 live bytes.
+
+        No steady leaks.
+
+        GREW, BUT NOT STEADILY
+
+        Buffer: 800 bytes, its floor up by 700 in all (score 80)
+          <- root buffer  CONTAINER: the Buffer here
+
+        """,
+    }
+  })
+}
+
+test "an object that's made and collected after --until's collection can't be used" with scenarios {
+  trace = "type A\nnew 1 A 8\nroot a 1\ngc\nnew 2 A 8\ngc\nroot b 2\n"
+  with_tool(() => {
+    expect run_command("--until 1", input: trace)
+      == refusal("line 7: object 2 was never allocated, or has been collected")
+  })
+}
+
+test "a tie goes to a plain field before an array, and to the root that has been set longest"
+    with scenarios {
+  trace = "type App all[] main, type Text, type Blob, new 1 App 16, root app 1,"
+    + "new 2 Text 100, set 1 all[0] 2, set 1 main 2, new 3 Blob 40, root a 3, root b 3, gc,"
+    + "root a null, root a 3, gc"
+  with_tool(() => {
+    expect run_command("--summaries --holders", input: trace.replace(",", "\n")) == CommandResult {
+      stdout: """
+        Collection 1: 156 live bytes
+          App: 16
+            <- root app: 16 in 1 object
+          Text: 100
+            <- App.main: 100 in 1 object
+          Blob: 40
+            <- root a: 40 in 1 object
+          holder root a: 40
+          holder root app: 116
+        Collection 2: 156 live bytes
+          App: 16
+            <- root app: 16 in 1 object
+          Text: 100
+            <- App.main: 100 in 1 object
+          Blob: 40
+            <- root b: 40 in 1 object
+          holder root app: 116
+          holder root b: 40
+        2 collections, ending with 156 live bytes. It takes at least 6 to judge growth.
+
+        """,
+    }
+  })
+}
+
+// Svc.log gains an Event at each collection, and `change` comes just before the one numbered `at`.
+fn log_trace(count: Size, at: Int, change: Str) -> Text {
+  setup = "type App svc, type Svc log, type List items[], type Event, new 1 App 16, root app 1,"
+    + "new 2 Svc 16, set 1 svc 2, new 3 List 16, set 2 log 3"
+  rounds_after(setup, count, i => {
+    "new {i + 3} Event 100, set 3 items[{i}] {i + 3}, {if i == at { change } else { "" }}"
+  })
+}
+
+test "a root that comes at the last of 6 collections is in no chain" with scenarios {
+  with_tool(() => {
+    expect run_command("--holders", input: log_trace(6, 6, "root stack[0] 2")) == CommandResult {
+      exit_code: 1,
+      stdout: """
+        6 collections, ending with 648 live bytes.
+
+        LEAKING HOLDERS
+
+        List.items[]: 600 bytes, gaining 100 a collection from collection 1 (score 100)
+          Event: 600, growing
+          <- Svc.log
+          <- App.svc
+          <- root app
+
+        STEADY LEAKS
+
+        Event: 600 bytes, gaining 100 a collection from collection 1 (score 100)
+          <- List.items[]  growing
+          <- Svc.log       CONTAINER: the List here
+          <- App.svc
+          <- root app
+
+        """,
+    }
+  })
+}
+
+test "a root is named if the leak has moved to it, or if it has been there since halfway"
+    with scenarios {
+  (at, change) = each((24, "root stack[0] 3, set 2 log null"), (12, "root stack[0] 3"))
+  with_tool(() => {
+    expect run_command("", input: log_trace(24, at, change)) == CommandResult {
+      exit_code: 1,
+      stdout: """
+        24 collections, ending with 2,448 live bytes.
+
+        STEADY LEAKS
+
+        Event: 2,400 bytes, gaining 100 a collection from collection 1 (score 100)
+          <- List.items[]  growing
+          <- root stack[]  CONTAINER: the List here
+
+        """,
+    }
+  })
+}
+
+test "a tree's faster branch is in the chain, and the other is a see also" with scenarios {
+  setup = "type Tree top, type Node left right, new 1 Tree 16, root tree 1,"
+    + "new 2 Node 40, set 1 top 2"
+  trace = rounds_after(setup, 6, i => {
+    id = 3 * i
+    (left_end, right_end) = if i == 1 { (2, 2) } else { (id - 2, id - 1) }
+    "new {id} Node 40, set {left_end} left {id}, new {id + 1} Node 40, set {id} left {id + 1},"
+      + "new {id + 2} Node 40, set {right_end} right {id + 2}"
+  })
+
+  with_tool(() => {
+    expect run_command("", input: trace) == CommandResult {
+      exit_code: 1,
+      stdout: """
+        6 collections, ending with 776 live bytes.
+
+        STEADY LEAKS
+
+        Node: 760 bytes, gaining 120 a collection from collection 1 (score 100)
+          <- Node.left  growing
+          <- Tree.top   CONTAINER: the Node here; see also Node.right
+          <- root tree
+
+        """,
+    }
+  })
+}
