@@ -3,7 +3,8 @@ part proofs/chain
 
 import ./blame
 import ./course { Courses }
-import ./history { Era, Finding }
+import ./era { Era }
+import ./history { Finding }
 import ./lead { Evidence, Lead, Site, max_grade, owner_of, strongest }
 import ./nesting { Level }
 import ./schema { Schema, TypeId }

@@ -120,7 +120,7 @@ test "in any heap, each live type's chain is unbroken, made of real pointers, an
   }
 
   found = replayed(plain.lines)
-  leads = Leads.new(found.schema, found.history.whole(), found.history.findings())
+  leads = Leads.new(found.schema, Era.whole(found.history), found.history.findings())
   edges = plain.pointers.map(pointer => plain.edge(pointer))
   for name in Set.of(plain.things.values().map(thing => thing.type_name)) {
     finding = Finding { type_id: found.schema.find_type(name), trend: Trend { verdict: :uneven } }

@@ -1,6 +1,7 @@
 // Chooses between a type's chain at the last collection, and the one that it had before a passing
 // pointer came.
 import ./chain { Leads, Step, is_unbroken }
+import ./era { Era }
 import ./history { Finding, History }
 import ./lookback { Case, Hindsight }
 import ./schema { Schema, TypeId }
@@ -30,7 +31,7 @@ pub fn Chains.new(schema: Schema, history: History, findings: [Finding]) -> Chai
   }
 
   upheld = upheld_chains(schema, history, findings)
-  Chains { leads: Leads.new(schema, history.whole(), findings), upheld }
+  Chains { leads: Leads.new(schema, Era.whole(history), findings), upheld }
 }
 
 fn upheld_chains(schema: Schema, history: History, findings: [Finding]) -> Map<TypeId, List<Step>> {
@@ -39,10 +40,10 @@ fn upheld_chains(schema: Schema, history: History, findings: [Finding]) -> Map<T
 
   var upheld = Map<TypeId, List<Step>>()
   hindsight = history.hindsight() else return upheld
-  era = history.up_to(hindsight.snapshot.collections, hindsight.snapshot.graph)
-  grown = findings.filter(finding => era.has_grown(finding.type_id))
+  earlier = Era.up_to(history, hindsight.snapshot)
+  grown = findings.filter(finding => earlier.has_grown(finding.type_id))
   if grown.is_empty() { return upheld }
-  leads = Leads.new(schema, era, grown)
+  leads = Leads.new(schema, earlier, grown)
   for finding in grown {
     steps = leads.chain(finding)
     if hindsight.upholds(case_of(steps, hindsight, history)) { upheld[finding.type_id] = steps }

@@ -1,7 +1,8 @@
 // Steers a chain through a linked list of many types. Nearly any of them may follow any other, so
 // the strongest link at each step would wander through them all.
 import graph { Graph }
-import ./history { Finding, Source }
+import ./era { Source }
+import ./history { Finding }
 import ./lead { Lead, Site, strongest }
 import ./nesting { Level }
 import ./schema { FieldId, Schema, TypeId }

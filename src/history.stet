@@ -1,15 +1,14 @@
 // All that's kept from one collection to the next: a few numbers for each type and each edge,
 // the changes in each type's bytes below an edge or in a holder, and a few recent summaries.
+// era.stet reads the edges' trends from it.
 import ./breakdown { Share }
-import ./gaps
-import ./growth { Trend, Verdict }
+import ./growth { Trend }
 import ./ledger { Ledger }
 import ./lookback { Hindsight, Lookback, Snapshot }
-import ./nesting { Level }
-import ./schema { FieldId, Schema, TypeId }
-import ./share_track { Change, ShareTrack }
+import ./schema { Schema, TypeId }
+import ./share_track { ShareTrack }
 import ./summary { Edge, Summary, stays_rooted }
-import ./track { Run, Sample, Track }
+import ./track { Sample, Track }
 
 // An amount for each collection. The zeros before the first aren't stored, since a long trace may
 // keep bringing in new types and roots.
@@ -25,12 +24,12 @@ pub type Part = all | fullest
 pub type History {
   pub readonly collections: Size = 0,
   pub readonly latest: Summary = Summary { live_bytes: 0, bytes_by_type: [], edges: Map() },
-  edges: Map<Edge, Track> = Map(),
-  shares: Map<(Edge, Part), ShareTrack> = Map(),
-  bytes_by_type: Map<TypeId, Series> = Map(),
+  pub readonly edges: Map<Edge, Track> = Map(),
+  pub readonly shares: Map<(Edge, Part), ShareTrack> = Map(),
+  pub readonly bytes_by_type: Map<TypeId, Series> = Map(),
   pub readonly ledger: Ledger = Ledger.new(),
   pub readonly lookback: Lookback = Lookback.new(),
-  reshuffles: Set<Int> = Set(),  // The collections at which objects may have changed levels.
+  pub readonly reshuffles: Set<Int> = Set(),  // When objects may have changed levels.
   pub readonly totals: ProofOnly<List<List<Int>>> = proof_only([]),  // By collection, then type.
 }
   claim @totals.size == @collections
@@ -236,221 +235,4 @@ pub fn History.has_stopped(self, type_id: TypeId) -> Bool {
   amounts = @bytes_by_type[type_id].list()
   prove amounts == totals_of(@totals, type_id)
   growth.ends_level(amounts)
-}
-
-// The edges' history up to some collection, and that collection's graph.
-pub type Era { history: read History, pub readonly graph: read Summary, collections: Size }
-
-pub fn History.up_to(self, collections: Size, graph: Summary) -> Era {
-  claim identical(result.graph, graph)
-
-  Era { history: self, graph, collections }
-}
-
-pub fn History.whole(self) -> Era {
-  claim identical(result.graph, @latest)
-
-  @up_to(@collections, @latest)
-}
-
-// If the whole trace is just long enough to judge, so is the part before its last collection.
-fn Era.assess(self, series: [Int]) -> Trend {
-  growth.assess(series, is_cut_short: series.size == @collections < @history.collections)
-}
-
-// Whether a type that's live at the end of the trace was then too, and had grown.
-pub fn Era.has_grown(self, type_id: TypeId) -> Bool {
-  claim if result { @graph.is_live(type_id) }
-
-  (@graph.bytes_by_type.get(Int(type_id)) else 0) != 0
-    and @assess(@history.bytes_by_type[type_id].list()[..@collections]).verdict != :no_growth
-}
-
-fn Era.edges(self) -> List<Edge> {
-  @history.edges.filter_map((edge, track) => if track.start < @collections { edge } else { none })
-}
-
-fn Era.each_run(self, edge: Edge, visit: fn(Run)) {
-  @history.edges[edge].each_run(run => {
-    if run.start < @collections { visit(Run { ..run, end: min(run.end, @collections) }) }
-  })
-}
-
-// How an amount has grown on each edge of the graph. `combine` gives it for two levels of
-// a link together.
-pub fn Era.trends(
-  self,
-  amount: fn(Sample) -> Int,
-  combine: fn(Int, Int) -> Int,
-) -> Map<Edge, Trend> {
-  var trends = Map<Edge, Trend>()
-  for edge, _ in @graph.edges { trends[edge] = @assess(@series([edge], amount, combine)) }
-
-  for _, edges in @edges().group_by(edge => edge.link) {
-    if @may_have_lifts(edges) {
-      @allow_for_lifts(edit trends, edges, () => @series(edges, amount, combine))
-    }
-  }
-
-  trends
-}
-
-// How each wanted type's bytes have grown below each edge that has a share of it in the graph.
-pub fn Era.each_share_trend(self, part: Part, wanted: Set<TypeId>, visit: fn(Edge, TypeId, Trend)) {
-  for _, edges in @edges().group_by(edge => edge.link) {
-    if not edges.any(edge => @graph.edges.has(edge)) { continue }
-    var by_type = Map<TypeId, Map<Edge, List<Change>>>()
-    for edge in edges {
-      track = @history.shares.get((edge, part)) else continue
-      for (type_id, changes) in take track.changes(wanted, @collections).into_list() {
-        by_type.get_or_insert(type_id, Map())[edge] = changes
-      }
-    }
-
-    may_have_lifts = @may_have_lifts(edges)
-    for type_id, levels in by_type {
-      var trends = Map<Edge, Trend>()
-      for edge, changes in levels {
-        if changes.last()?.collection == @collections {
-          trends[edge] = @assess(@share_series([changes]))
-        }
-      }
-
-      if may_have_lifts {
-        @allow_for_lifts(edit trends, levels.keys(), () => @share_series(levels.values()))
-      }
-
-      for edge, trend in trends { visit(edge, type_id, trend) }
-    }
-  }
-}
-
-// If none of a link's levels has ever lost a pointer then nothing was lifted, and each speaks for
-// itself.
-fn Era.may_have_lifts(self, edges: [Edge]) -> Bool {
-  edges.size > 1 and edges.any(edge => @has_lost_pointers(edge))
-}
-
-// A passing pointer can lift an inner container into an outer level for a collection, and then no
-// level shows the growth that the link does as a whole. That goes to the link's innermost edge.
-// The lift can also look like a rise, so if the link hasn't grown, only steady growth is believed.
-fn Era.allow_for_lifts(
-  self,
-  edit trends: Map<Edge, Trend>,
-  edges: [Edge],
-  together: fn() -> List<Int>,
-) {
-  current = edges.filter(edge => trends.has(edge))
-  innermost = current.max_by(edge => (edge.level, edge.owner_level)) else return
-  whole = @assess(together())
-  if current.all(edge => strength(trends[edge].verdict) < strength(whole.verdict)) {
-    trends[innermost] = whole
-  }
-
-  for edge in current {
-    if whole.verdict == :no_growth and trends[edge].verdict != :steady { trends[edge] = whole }
-  }
-}
-
-fn Era.has_lost_pointers(self, edge: Edge) -> Bool {
-  var has_lost = false, previous: Run? = none
-  @each_run(edge, run => {
-    if previous is some(before) {
-      if before.end < run.start or before.sample.objects > run.sample.objects { has_lost = true }
-    }
-
-    previous = run
-  })
-
-  has_lost or not @graph.edges.has(edge)
-}
-
-// A field of the objects in one level, whatever it points at.
-pub data Source { field: FieldId, level: Level }
-
-pub fn Source.of(edge: Edge) -> Source {
-  Source { field: edge.link.field, level: edge.owner_level }
-}
-
-// How the number of pointers has grown in each source of the graph. A link that's now
-// only in other levels is left out, since a passing pointer may have lifted it into this one.
-pub fn Era.source_trends(self) -> Map<Source, Trend> {
-  links = @graph.links()
-  places = Set.of(@graph.edges.keys().map(edge => (edge.link, edge.owner_level)))
-  counted =
-    @edges().filter(edge => places.has((edge.link, edge.owner_level)) or not links.has(edge.link))
-
-  var trends = Map<Source, Trend>()
-  for source, edges in counted.group_by(edge => Source.of(edge)) {
-    if not edges.any(edge => @graph.edges.has(edge)) { continue }
-    trends[source] = @pointer_trend(edges)
-  }
-
-  trends
-}
-
-// How the number of the edges' pointers has grown, all together.
-pub fn Era.pointer_trend(self, edges: [Edge]) -> Trend {
-  @assess(@series(edges, sample => sample.objects, (a, b) => a + b))
-}
-
-// How many times the bytes that hang from an edge changed while its pointers stayed as many. That
-// never happens to things that are finished when they're stored, unless they change levels.
-pub fn Era.changes_in_place(self, edge: Edge) -> Int {
-  var changes = 0, previous: Run? = none
-  @each_run(edge, run => {
-    if previous is some(before)
-        and before.end == run.start
-        and not @history.reshuffles.has(run.start) {
-      is_in_place = before.sample.objects == run.sample.objects
-      if is_in_place and before.sample.all_trees != run.sample.all_trees { changes += 1 }
-    }
-
-    previous = run
-  })
-
-  changes
-}
-
-table strength(verdict: Verdict) -> Int {
-  :steady                 => 2
-  :leveled_off or :uneven => 1
-  :no_growth              => 0
-}
-
-// The edges' amount at each collection.
-fn Era.series(
-  self,
-  edges: [Edge],
-  amount: fn(Sample) -> Int,
-  combine: fn(Int, Int) -> Int,
-) -> List<Int> {
-  var amounts = List<Int?>.filled(@collections, none)
-  for edge in edges {
-    @each_run(edge, run => {
-      own = amount(run.sample)
-      for edit slot in amounts[run.start..run.end] {
-        slot = if slot is some(others) { combine(others, own) } else { own }
-      }
-    })
-  }
-
-  gaps.series(amounts)
-}
-
-// A type's share at each collection, in whichever level had the largest. An outer level's includes
-// the inner ones.
-fn Era.share_series(self, levels: [List<Change>]) -> List<Int> {
-  var amounts = List<Int?>.filled(@collections, none)
-  for changes in levels {
-    for number in 1..changes.size {
-      Change { collection, bytes } = changes[number - 1]
-      if bytes == 0 { continue }
-      for edit slot in amounts[collection..changes[number].collection] {
-        slot = max(slot else 0, bytes)
-      }
-    }
-  }
-
-  gaps.series(amounts)
 }

@@ -1,6 +1,7 @@
 // What the history shows about each edge of one collection's graph.
+import ./era { Era, Source }
 import ./growth { Trend, Verdict }
-import ./history { Era, Finding, Part, Source }
+import ./history { Finding, Part }
 import ./nesting { Level }
 import ./schema { Schema, TypeId }
 import ./summary { Contents, Edge, EdgeTotal, Link }
