@@ -5,9 +5,9 @@ import ./history { History, Part }
 import ./lookback { Snapshot }
 import ./nesting { Level }
 import ./schema { FieldId, TypeId }
-import ./share_track { Change }
+import ./series { Run, largest, overlay }
 import ./summary { Edge, Summary }
-import ./track { Run, Sample }
+import ./track { Sample }
 
 // The first so many collections of a history, and the graph at the last of those.
 pub type Era { history: read History, pub readonly graph: read Summary, collections: Size }
@@ -41,9 +41,9 @@ fn Era.edges(self) -> List<Edge> {
   @history.edges.filter_map((edge, track) => if track.start < @collections { edge } else { none })
 }
 
-fn Era.each_run(self, edge: Edge, visit: fn(Run)) {
+fn Era.each_run(self, edge: Edge, visit: fn(Run<Sample>)) {
   @history.edges[edge].each_run(run => {
-    if run.start < @collections { visit(Run { ..run, end: min(run.end, @collections) }) }
+    if run.cut_to(@collections) is some(part) { visit(part) }
   })
 }
 
@@ -70,21 +70,19 @@ pub fn Era.trends(
 pub fn Era.each_share_trend(self, part: Part, wanted: Set<TypeId>, visit: fn(Edge, TypeId, Trend)) {
   for _, edges in @edges().group_by(edge => edge.link) {
     if not edges.any(edge => @graph.edges.has(edge)) { continue }
-    var by_type = Map<TypeId, Map<Edge, List<Change>>>()
+    var by_type = Map<TypeId, Map<Edge, List<Run<Int>>>>()
     for edge in edges {
       track = @history.shares.get((edge, part)) else continue
-      for (type_id, changes) in take track.changes(wanted, @collections).into_list() {
-        by_type.get_or_insert(type_id, Map())[edge] = changes
+      for (type_id, runs) in take track.runs(wanted, @collections).into_list() {
+        by_type.get_or_insert(type_id, Map())[edge] = runs
       }
     }
 
     may_have_lifts = @may_have_lifts(edges)
     for type_id, levels in by_type {
       var trends = Map<Edge, Trend>()
-      for edge, changes in levels {
-        if changes.last()?.collection == @collections {
-          trends[edge] = @assess(@share_series([changes]))
-        }
+      for edge, runs in levels {
+        if runs.last()?.end == @collections { trends[edge] = @assess(@share_series([runs])) }
       }
 
       if may_have_lifts {
@@ -124,10 +122,10 @@ fn Era.allow_for_lifts(
 }
 
 fn Era.has_lost_pointers(self, edge: Edge) -> Bool {
-  var has_lost = false, previous: Run? = none
+  var has_lost = false, previous: Run<Sample>? = none
   @each_run(edge, run => {
     if previous is some(before) {
-      if before.end < run.start or before.sample.objects > run.sample.objects { has_lost = true }
+      if before.end < run.start or before.value.objects > run.value.objects { has_lost = true }
     }
 
     previous = run
@@ -168,13 +166,13 @@ pub fn Era.pointer_trend(self, edges: [Edge]) -> Trend {
 // How many times the bytes that hang from an edge changed while its pointers stayed as many. That
 // never happens to things that are finished when they're stored, unless they change levels.
 pub fn Era.changes_in_place(self, edge: Edge) -> Int {
-  var changes = 0, previous: Run? = none
+  var changes = 0, previous: Run<Sample>? = none
   @each_run(edge, run => {
     if previous is some(before)
         and before.end == run.start
         and not @history.reshuffles.has(run.start) {
-      is_in_place = before.sample.objects == run.sample.objects
-      if is_in_place and before.sample.all_trees != run.sample.all_trees { changes += 1 }
+      is_in_place = before.value.objects == run.value.objects
+      if is_in_place and before.value.all_trees != run.value.all_trees { changes += 1 }
     }
 
     previous = run
@@ -199,10 +197,11 @@ fn Era.series(
   var amounts = List<Int?>.filled(@collections, none)
   for edge in edges {
     @each_run(edge, run => {
-      own = amount(run.sample)
-      for edit slot in amounts[run.start..run.end] {
-        slot = if slot is some(others) { combine(others, own) } else { own }
-      }
+      overlay(
+        edit amounts,
+        Run { start: run.start, end: run.end, value: amount(run.value) },
+        combine,
+      )
     })
   }
 
@@ -211,17 +210,6 @@ fn Era.series(
 
 // A type's share at each collection, in whichever level had the largest. An outer level's includes
 // the inner ones.
-fn Era.share_series(self, levels: [List<Change>]) -> List<Int> {
-  var amounts = List<Int?>.filled(@collections, none)
-  for changes in levels {
-    for number in 1..changes.size {
-      Change { collection, bytes } = changes[number - 1]
-      if bytes == 0 { continue }
-      for edit slot in amounts[collection..changes[number].collection] {
-        slot = max(slot else 0, bytes)
-      }
-    }
-  }
-
-  gaps.series(amounts)
+fn Era.share_series(self, levels: [List<Run<Int>>]) -> List<Int> {
+  gaps.series(largest(levels, @collections))
 }

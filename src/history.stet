@@ -6,17 +6,10 @@ import ./growth { Trend }
 import ./ledger { Ledger }
 import ./lookback { Hindsight, Lookback, Snapshot }
 import ./schema { Schema, TypeId }
+import ./series { Series }
 import ./share_track { ShareTrack }
 import ./summary { Edge, Summary, stays_rooted }
 import ./track { Sample, Track }
-
-// An amount for each collection. The zeros before the first aren't stored, since a long trace may
-// keep bringing in new types and roots.
-pub type Series { leading_zeros: Size, amounts: List<Int> = [] }
-
-pub fn Series.list(self) -> List<Int> { List.filled(@leading_zeros, 0) + @amounts }
-
-spec fn Series.at(self, collection: Int) -> Int { @amounts.get(collection - @leading_zeros) else 0 }
 
 // Which of an edge's pointers a share is below: all of them, or those in its fullest container.
 pub type Part = all | fullest

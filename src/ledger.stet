@@ -1,19 +1,17 @@
 // Each holder's bytes over all the collections. A trace may have a great many roots and fields that
-// seldom change, so only the changes are stored.
+// seldom change, so they're kept as runs.
 import ./breakdown { Share }
 import ./gaps
 import ./holder { Held, bytes_in }
 import ./route { Route }
 import ./schema { FieldId, TypeId }
+import ./series { Run, end_by, expand, extend, is_extended, largest, value_at }
 import ./share_track { ShareTrack }
 
-// The bytes at each collection from `start` up to `end`.
-type Run { start: Size, end: Size, bytes: Int }
-
 type Account {
-  runs: List<Run> = [],
+  runs: List<Run<Int>> = [],
   shares: ShareTrack = ShareTrack.new(),
-  routes: Map<Route, List<Run>> = Map(),
+  routes: Map<Route, List<Run<Int>>> = Map(),
 }
 
 pub type Ledger {
@@ -26,28 +24,12 @@ pub type Ledger {
   claim every _, account in @accounts { end_by(account.runs, @collections) }
   claim every holder: FieldId {
     every collection, row in @rows {
-      bytes_at(runs_of(@accounts, holder), collection) == bytes_in(row, holder)
+      value_at(runs_of(@accounts, holder), collection) == bytes_in(row, holder)
     }
   }
 
-spec fn runs_of(accounts: Map<FieldId, Account>, holder: FieldId) -> [Run] {
+spec fn runs_of(accounts: Map<FieldId, Account>, holder: FieldId) -> [Run<Int>] {
   accounts.get(holder)?.runs else []
-}
-
-spec fn end_by(runs: [Run], end: Int) -> Bool {
-  every run in runs { run.start <= run.end <= end }
-}
-
-spec fn bytes_at(runs: [Run], collection: Int) -> Int {
-  decreases runs.size
-  claim if end_by(runs, collection) { result == 0 }
-
-  last = runs.last() else return 0
-  if last.start <= collection < last.end {
-    last.bytes
-  } else {
-    bytes_at(runs[..runs.size - 1], collection)
-  }
 }
 
 // A holder's bytes at each collection.
@@ -68,13 +50,13 @@ pub fn Ledger.record(edit self, holders: Map<FieldId, Held>) {
     invariant every each: FieldId {
       is_done = holders.has(each) and not _rest.has(each)
       end_by(runs_of(@accounts, each), @collections + Int(is_done))
-        and bytes_at(runs_of(@accounts, each), @collections)
+        and value_at(runs_of(@accounts, each), @collections)
           == if is_done { bytes_in(holders, each) } else { 0 }
     }
 
     invariant every each: FieldId {
       every collection, row in @rows {
-        bytes_at(runs_of(@accounts, each), collection) == bytes_in(row, each)
+        value_at(runs_of(@accounts, each), collection) == bytes_in(row, each)
       }
     }
 
@@ -98,32 +80,6 @@ fn Account.add(edit self, collection: Size, held: Held) {
   @shares.add(collection, shares)
 }
 
-spec fn is_extended(runs: [Run], earlier: [Run], collection: Int, bytes: Int) -> Bool {
-  end_by(runs, collection + 1) and every at: Int {
-    bytes_at(runs, at) == if at == collection { bytes } else { bytes_at(earlier, at) }
-  }
-}
-
-fn extend(edit runs: List<Run>, collection: Size, bytes: Int) {
-  claim if end_by(old runs, collection) { is_extended(runs, old runs, collection, bytes) }
-
-  if edit runs.last() is some(last) and last.end == collection and last.bytes == bytes {
-    last.end += 1
-  } else {
-    runs.push(Run { start: collection, end: collection + 1, bytes })
-  }
-}
-
-fn expand(runs: [Run], collections: Size) -> List<Int> {
-  claim result.size == collections
-  claim every collection, bytes in result { bytes == bytes_at(runs, collection) }
-
-  var amounts = List.filled(collections, 0)
-  for run in runs { amounts[run.start..run.end].fill(run.bytes) }
-
-  amounts
-}
-
 // The holder's bytes at each collection, which are 0 when it has none.
 pub fn Ledger.series(self, holder: FieldId) -> List<Int> {
   claim result == series_of(@rows, holder)
@@ -133,9 +89,7 @@ pub fn Ledger.series(self, holder: FieldId) -> List<Int> {
 
 // A route's bytes in the first `collections`. It has a gap when it's not among the largest.
 pub fn Ledger.route_series(self, way: Route, collections: Size) -> List<Int> {
-  var amounts = List<Int?>.filled(@collections, none)
-  for run in @accounts[way.holder].routes[way] { amounts[run.start..run.end].fill(run.bytes) }
-  gaps.series(amounts[..collections])
+  gaps.series(largest([@accounts[way.holder].routes[way]], collections))
 }
 
 // The bytes at each collection of each of those types that the holder has ever had.
@@ -145,13 +99,7 @@ pub fn Ledger.each_type_series(
   types: Set<TypeId>,
   visit: fn(TypeId, [Int]),
 ) {
-  for type_id, changes in @accounts[holder].shares.changes(types, @collections) {
-    var amounts = List.filled(@collections, 0)
-    for number in 1..changes.size {
-      earlier = changes[number - 1]
-      amounts[earlier.collection..changes[number].collection].fill(earlier.bytes)
-    }
-
-    visit(type_id, amounts)
+  for type_id, runs in @accounts[holder].shares.runs(types, @collections) {
+    visit(type_id, expand(runs, @collections))
   }
 }

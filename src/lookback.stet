@@ -2,6 +2,7 @@
 // objects from the container that leaks them, and then an earlier graph has the truer chain.
 import ./growth
 import ./schema { Schema, TypeId }
+import ./series { Run, extend }
 import ./summary { Link, Summary }
 import ./type_set { TypeSet }
 
@@ -11,15 +12,12 @@ const max_snapshots = 4
 // The summary of the last of that many collections.
 pub data Snapshot { collections: Size, graph: Summary }
 
-// A link has this many spare pointers from this collection on.
-type Count { collection: Size, pointers: Int }
-
 // The trace's end isn't known until it comes. So it's cut into periods, each a twelfth of all that
 // went before, and the last few have a snapshot each.
 pub type Lookback {
   pub readonly snapshots: List<Snapshot> = [],
   period_end: Size = 0,
-  spares: Map<Link, List<Count>> = Map(),
+  spares: Map<Link, List<Run<Int>>> = Map(),  // How many each link had.
 }
 
 pub fn Lookback.new() -> Lookback {
@@ -43,7 +41,9 @@ pub fn Lookback.add(edit self, take passed: Snapshot, next: Summary) {
 
   collection = passed.collections
   if collection == 0 { @snapshots.reserve(max_snapshots) }
-  count_spares(edit @spares, collection, passed.graph.spares, next.spares)
+  for link, count in next.spares {
+    extend(edit @spares.get_or_insert(link, []), collection, count)
+  }
 
   // A period keeps the summary that has the fewest spares, and so the fewest passing pointers.
   if edit @snapshots.last() is some(kept) and collection <= @period_end {
@@ -56,23 +56,6 @@ pub fn Lookback.add(edit self, take passed: Snapshot, next: Summary) {
   while @snapshots.get(1) is some(second)
       and second.collections <= before_last_twelfth(collection + 1) {
     _ = @snapshots.remove(0)
-  }
-}
-
-fn count_spares(
-  edit counts: Map<Link, List<Count>>,
-  collection: Size,
-  before: Map<Link, Int>,
-  now: Map<Link, Int>,
-) {
-  for link, pointers in now {
-    if before.get(link) != pointers {
-      counts.get_or_insert(link, []).push(Count { collection, pointers })
-    }
-  }
-
-  for link, _ in before {
-    if not now.has(link) { counts[link].push(Count { collection, pointers: 0 }) }
   }
 }
 
@@ -117,19 +100,15 @@ pub fn Lookback.hindsight(self, collections: Size, latest: Summary) -> Hindsight
 
 // Spares may multiply all along, as in a doubly linked list. So it's usual for them to gain as much
 // since `start` as they did in twice as long before it.
-fn surge(counts: [Count], start: Size, end: Size) -> Surge? {
+fn surge(counts: [Run<Int>], start: Size, end: Size) -> Surge? {
   at_start = count_before(counts, start)
   usual = at_start + max(at_start - count_before(counts, start - 2 * (end - start)), 0)
   if count_before(counts, end) > usual { return :ongoing }
-  if counts.any(count => count.collection >= start and count.pointers > usual) {
-    :over
-  } else {
-    none
-  }
+  if counts.any(run => run.start >= start and run.value > usual) { :over } else { none }
 }
 
-fn count_before(counts: [Count], collection: Int) -> Int {
-  counts.last_where(count => count.collection < collection)?.pointers else 0
+fn count_before(counts: [Run<Int>], collection: Int) -> Int {
+  counts.last_where(run => run.start < collection <= run.end)?.value else 0
 }
 
 // A chain in the snapshot, to a container in which some types grow.

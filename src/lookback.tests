@@ -22,7 +22,7 @@ fn after_each(spares: [Int], check: fn(Lookback, Size)) {
 }
 
 fn surge_in(spares: [Int]) -> Surge? {
-  counts = List.filled_by(spares.size, i => Count { collection: i, pointers: spares[i] })
+  counts = List.filled_by(spares.size, i => Run { start: i, end: i + 1, value: spares[i] })
   surge(counts, before_last_twelfth(spares.size), spares.size)
 }
 

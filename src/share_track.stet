@@ -1,10 +1,9 @@
-// One edge's bytes by type over all the collections. Only the changes are stored.
+// One edge's bytes by type over all the collections. Most types stay as they were when one
+// changes, so only the gains are stored.
 import leb128
 import ./breakdown { Share }
 import ./schema { TypeId }
-
-// A type has these bytes from this collection on.
-pub data Change { collection: Size, bytes: Int }
+import ./series { Run }
 
 // `packed` has each collection at which something changed, with each gain and its type, and then
 // a 0. `end` is the collection after that of `latest`.
@@ -56,9 +55,14 @@ fn unpack(packed: [u8], edit at: Int) -> u64 {
   leb128.read(packed, edit at) else panic("a change is whole")
 }
 
-// Each wanted type's changes, up to the one that ends its last share, at `end` if not before.
-pub fn ShareTrack.changes(self, wanted: Set<TypeId>, end: Size) -> Map<TypeId, List<Change>> {
-  var by_type = Map<TypeId, List<Change>>(), at = 0
+// Each wanted type's bytes in the first `collections`. It has a gap wherever it has none.
+pub fn ShareTrack.runs(
+  self,
+  wanted: Set<TypeId>,
+  collections: Size,
+) -> Map<TypeId, List<Run<Int>>> {
+  end = min(@end, collections)
+  var by_type = Map<TypeId, List<Run<Int>>>(), at = 0
   while at < @packed.size {
     collection = Int(unpack(@packed, edit at))
     if collection >= end { break }
@@ -67,13 +71,17 @@ pub fn ShareTrack.changes(self, wanted: Set<TypeId>, end: Size) -> Map<TypeId, L
       if gain == 0 { break }
       type_id = TypeId(Int(unpack(@packed, edit at)))
       if not wanted.has(type_id) { continue }
-      edit own = by_type.get_or_insert(type_id, [])
-      own.push(Change { collection, bytes: (own.last()?.bytes else 0) + gain })
-    }
-  }
 
-  for _, edit own in by_type {
-    if own.last()?.bytes != 0 { own.push(Change { collection: min(@end, end), bytes: 0 }) }
+      // A run is taken to last to the end, until a later gain cuts it short.
+      edit runs = by_type.get_or_insert(type_id, [])
+      var bytes = gain
+      if edit runs.last() is some(last) and last.end == end {
+        last.end = collection
+        bytes += last.value
+      }
+
+      if bytes != 0 { runs.push(Run { start: collection, end, value: bytes }) }
+    }
   }
 
   by_type

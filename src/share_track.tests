@@ -14,12 +14,12 @@ test "a track gives back each wanted type's bytes at each collection" (turns: Li
 
   rows.push([0, 0, 0, 0])
   end = each(rows.size, cut % rows.size)
-  found = track.changes(Set.of([TypeId(0), TypeId(1), TypeId(3)]), end)
+  found = track.runs(Set.of([TypeId(0), TypeId(1), TypeId(3)]), end)
   expect not found.has(TypeId(2))
   for number in [0, 1, 3] {
-    changes = found.get(TypeId(number)) else []
+    runs = found.get(TypeId(number)) else []
     for collection, row in rows {
-      expect (changes.last_where(each => each.collection <= collection)?.bytes else 0)
+      expect (runs.first_where(run => run.start <= collection < run.end)?.value else 0)
         == if collection < end { row[number] } else { 0 }
     }
   }

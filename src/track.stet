@@ -1,6 +1,7 @@
 // One edge's amounts over all the collections. A heap of many types has a great many edges, most of
 // which seldom change, so a run of equal samples is stored once, in as few bytes as it needs.
 import leb128
+import ./series { Run }
 
 // An edge's amounts at one collection.
 pub data Sample {
@@ -12,38 +13,35 @@ pub data Sample {
   most_pointers: Int,
 }
 
-// The sample of each collection from `start` up to `end`.
-pub data Run { start: Size, end: Size, sample: Sample }
-
-pub type Track { pub readonly start: Size, earlier: List<u8> = [], latest: Run }
+pub type Track { pub readonly start: Size, earlier: List<u8> = [], latest: Run<Sample> }
 
 pub fn Track.new(collection: Size, sample: Sample) -> Track {
-  Track { start: collection, latest: Run { start: collection, end: collection + 1, sample } }
+  Track { start: collection, latest: Run { start: collection, end: collection + 1, value: sample } }
 }
 
 pub fn Track.add(edit self, collection: Size, sample: Sample) {
   require collection >= @latest.end
 
-  if collection > @latest.end or sample != @latest.sample {
-    @latest.pack(edit @earlier)
+  if collection > @latest.end or sample != @latest.value {
+    pack(edit @earlier, @latest)
     @latest.start = collection
-    @latest.sample = sample
+    @latest.value = sample
   }
 
   @latest.end = collection + 1
 }
 
-pub fn Track.each_run(self, visit: fn(Run)) {
+pub fn Track.each_run(self, visit: fn(Run<Sample>)) {
   var at = 0
-  while at < @earlier.size { visit(Run.unpack(@earlier, edit at)) }
+  while at < @earlier.size { visit(unpack(@earlier, edit at)) }
   visit(@latest)
 }
 
-fn Run.pack(self, edit packed: List<u8>) {
-  Sample { objects, bytes, all_trees, largest_tree, fullest, most_pointers } = @sample
+fn pack(edit packed: List<u8>, run: Run<Sample>) {
+  Sample { objects, bytes, all_trees, largest_tree, fullest, most_pointers } = run.value
   for number in [
-    @start,
-    @end - @start,
+    run.start,
+    run.end - run.start,
     objects,
     bytes,
     all_trees,
@@ -55,7 +53,7 @@ fn Run.pack(self, edit packed: List<u8>) {
   }
 }
 
-fn Run.unpack(packed: [u8], edit at: Int) -> Run {
+fn unpack(packed: [u8], edit at: Int) -> Run<Sample> {
   var numbers = [0; 8]
   for edit number in numbers {
     number = Int(leb128.read(packed, edit at) else panic("a run is whole"))
@@ -65,6 +63,6 @@ fn Run.unpack(packed: [u8], edit at: Int) -> Run {
   Run {
     start,
     end: start + length,
-    sample: Sample { objects, bytes, all_trees, largest_tree, fullest, most_pointers },
+    value: Sample { objects, bytes, all_trees, largest_tree, fullest, most_pointers },
   }
 }

@@ -26,7 +26,7 @@ test "a track gives back each collection's sample, and none for a gap" (changes:
   track.each_run(run => {
     expect run.start >= found.size
     found.grow_to(run.start, none)
-    found.grow_to(run.end, run.sample)
+    found.grow_to(run.end, run.value)
   })
 
   expect found == expected
