@@ -2,6 +2,7 @@
 //
 // It may be missing because a passing pointer took the credit, and then a zero would hide its
 // growth. But if a queue is really empty, leaving that out would join its few uses into a climb.
+import ./growth { twelfths }
 
 // It's zero until the amount first appears, and ends with its last. The gaps between are either all
 // left out or all zeros, since a mix would make a step.
@@ -9,7 +10,8 @@ pub fn series(amounts: [Int?]) -> List<Int> {
   first = amounts.find_where(each => each is not none) else panic("it has appeared")
   last = amounts.find_last_where(each => each is not none) else panic("it has appeared")
   span = amounts[first..=last]
-  is_passing = is_mostly_there(span, amounts.size / 12) or comes_back_larger(span, amounts.size / 6)
+  is_passing = is_mostly_there(span, twelfths(1, amounts.size))
+    or comes_back_larger(span, twelfths(2, amounts.size))
   List.filled(first, 0)
     + if is_passing { span.filter_map(each => each) } else { span.map(each => each else 0) }
 }

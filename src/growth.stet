@@ -294,7 +294,7 @@ fn climb_from(series: [Int], start: Size) -> Climb {
 
   // A floor lags a stretch behind, so those steps can't see that the climb ended within them.
   least_rise = gain.ceil_div(4 * steps)
-  least_lull = max(series.size / max_stretches, min_collections)
+  least_lull = max(twelfths(1, series.size), min_collections)
   prove every rate: Int {
     if start == 0 and gains_evenly(span, rate) and least_lull < span.size {
       span[span.size - 1] - span[span.size - 1 - least_lull] >= least_rise
@@ -377,6 +377,16 @@ fn late_climb(series: [Int]) -> Climb? {
 fn tops_first_half(series: [Int], climb: Climb) -> Bool {
   stretch_floors(series[..series.size / 2]).all(floor => floor < climb.first_floor + climb.gain())
 }
+
+// Where the last stretch of that many collections begins. README.md calls it the last twelfth. It's
+// rounded up, so that it's never empty.
+pub fn last_stretch_start(collections: Size) -> Size {
+  collections - collections.ceil_div(max_stretches)
+}
+
+// How many whole collections fit in `count` twelfths of that many. It's rounded down, since it's
+// used as a limit.
+pub fn twelfths(count: Size, collections: Size) -> Size { count * collections / max_stretches }
 
 fn stretch_count(series: [Int]) -> Size { min(series.size, max_stretches) }
 

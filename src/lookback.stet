@@ -30,8 +30,6 @@ pub spec fn Lookback.is_rooted(self, schema: Schema) -> Bool {
   every snapshot in @snapshots { snapshot.graph.is_rooted(schema) }
 }
 
-fn before_last_twelfth(collections: Size) -> Size { collections - collections.ceil_div(12) }
-
 // Notes that `next` has taken the place of the latest summary.
 pub fn Lookback.add(edit self, take passed: Snapshot, next: Summary) {
   claim every snapshot in @snapshots {
@@ -50,11 +48,11 @@ pub fn Lookback.add(edit self, take passed: Snapshot, next: Summary) {
     if passed.graph.spares.values().sum() <= kept.graph.spares.values().sum() { kept = passed }
   } else {
     @snapshots.push(passed)
-    @period_end = collection + max(collection / 12 - 1, 0)
+    @period_end = collection + max(growth.twelfths(1, collection) - 1, 0)
   }
 
   while @snapshots.get(1) is some(second)
-      and second.collections <= before_last_twelfth(collection + 1) {
+      and second.collections <= growth.last_stretch_start(collection + 1) {
     _ = @snapshots.remove(0)
   }
 }

@@ -23,7 +23,7 @@ fn after_each(spares: [Int], check: fn(Lookback, Size)) {
 
 fn surge_in(spares: [Int]) -> Surge? {
   counts = List.filled_by(spares.size, i => Run { start: i, end: i + 1, value: spares[i] })
-  surge(counts, before_last_twelfth(spares.size), spares.size)
+  surge(counts, growth.last_stretch_start(spares.size), spares.size)
 }
 
 test "few summaries are kept, and the first is from before the last twelfth but not long before" {
