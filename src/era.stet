@@ -24,9 +24,12 @@ pub fn Era.up_to(history: History, snapshot: Snapshot) -> Era {
   Era { history, graph: snapshot.graph, collections: snapshot.collections }
 }
 
-// If the whole trace is just long enough to judge, so is the part before its last collection.
+// The era before the last collection of the shortest trace that can be judged is one too short, and
+// is judged all the same. But a series that's too short because its gaps were left out isn't.
 fn Era.assess(self, series: [Int]) -> Trend {
-  growth.assess(series, is_cut_short: series.size == @collections < @history.collections)
+  is_earlier = @collections < @history.collections
+  has_no_gaps = series.size == @collections
+  if is_earlier and has_no_gaps { growth.assess_one_short(series) } else { growth.assess(series) }
 }
 
 // Whether a type that's live at the end of the trace was then too, and had grown.

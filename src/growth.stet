@@ -129,31 +129,41 @@ pub spec fn is_even_leak(series: [Int]) -> Bool {
   any rate: Int { gains_evenly(series, rate) and series[0] >= 0 }
 }
 
-// A series that `is_cut_short` may have one collection too few.
-pub fn assess(series: [Int], is_cut_short: Bool = false) -> Trend {
-  claim every start: Int, top: Int {
-    if rises_once(series, start, top) { result.verdict != :steady }
-  }
-
-  // However it got there, an amount that has long been level raises no alarm.
-  claim if is_level_for_last_half(series) { result.verdict != :steady }
-  claim every length: Int {
-    if ends_in_longest_pause(series, length) { result.verdict != :steady }
-  }
-
-  // An even gain is always called steady, however small it is beside the amount.
-  claim every rate: Int {
-    if gains_evenly(series, rate) { result.verdict == :steady and result.climb.score == 100 }
-  }
-
-  // A leak that began after a level time isn't made to look older or slower by it.
-  claim every start: Int, rate: Int {
-    if gains_evenly_after(series, start, rate) and result.verdict == :steady {
-      if start == 0 or is_past_first_stretch(series, start) { result.onset.is_exact(start, rate) }
+// Whether the trend keeps the promises about a series' verdict and its onset.
+spec fn Trend.is_fair_to(self, series: [Int]) -> Bool {
+  (every start: Int, top: Int {
+    if rises_once(series, start, top) { @verdict != :steady }
+  })
+    // However it got there, an amount that has long been level raises no alarm.
+    and (if is_level_for_last_half(series) { @verdict != :steady })
+    and (every length: Int {
+      if ends_in_longest_pause(series, length) { @verdict != :steady }
+    })
+    // An even gain is always called steady, however small it is beside the amount.
+    and (every rate: Int {
+      if gains_evenly(series, rate) { @verdict == :steady and @climb.score == 100 }
+    })
+    // A leak that began after a level time isn't made to look older or slower by it.
+    and every start: Int, rate: Int {
+      if gains_evenly_after(series, start, rate) and @verdict == :steady {
+        if start == 0 or is_past_first_stretch(series, start) { @onset.is_exact(start, rate) }
+      }
     }
-  }
+}
 
-  if series.size + Int(is_cut_short) < min_collections { return Trend { verdict: :no_growth } }
+pub fn assess(series: [Int]) -> Trend {
+  claim result.is_fair_to(series)
+
+  if series.size < min_collections { return Trend { verdict: :no_growth } }
+  assess_one_short(series)
+}
+
+// Like `assess`, but the series may have one collection too few. A trace that's just long enough
+// for a verdict has no more than that left for a chain, once a passing pointer has spoiled one.
+pub fn assess_one_short(series: [Int]) -> Trend {
+  claim result.is_fair_to(series)
+
+  if series.size < min_collections - 1 { return Trend { verdict: :no_growth } }
   whole = climb_from(series, 0)
   climb = if whole.is_steady() { whole } else { late_climb(series) else whole }
   pauses = find_pauses(series)

@@ -39,6 +39,12 @@ test "too few collections give no verdict" {
   expect verdict_of(each(0..min_collections), i => i) == :no_growth
 }
 
+test "assess_one_short judges a series that has one collection too few, but no shorter one" {
+  count = each(0..=min_collections)
+  verdict = assess_one_short(List.filled_by(count, i => i)).verdict
+  expect verdict == if count >= min_collections - 1 { :steady } else { :no_growth }
+}
+
 test "one rise is never a leak, wherever it is and however long it takes" {
   for count in min_collections..40 {
     for start in 0..count - 1 {

@@ -145,10 +145,13 @@ fn upheld_chain(history: History, hindsight: Hindsight, holder: FieldId) -> List
 type Choice { way: Route, bytes: Int, trend: Trend }
 
 // The route that gains most in the first `collections`, of those that are still gaining.
+//
+// Unlike an edge's, a route's series may be one short in any era. The holder is known to leak, and
+// its routes are only compared, so one that a pointer took for a collection mustn't drop out.
 fn best_route(history: History, collections: Size, held: Held) -> Choice? {
   choices = held.routes.map(((way, bytes)) => {
     series = history.ledger.route_series(way, collections)
-    Choice { way, bytes, trend: growth.assess(series, is_cut_short: true) }
+    Choice { way, bytes, trend: growth.assess_one_short(series) }
   })
 
   choices.max_by(each => (each.trend.is_climbing, each.trend.lasting_gain, each.bytes))
