@@ -7,7 +7,7 @@ import ./nesting { Level }
 import ./schema { FieldId, TypeId }
 import ./series { Run, largest, overlay }
 import ./summary { Edge, Summary }
-import ./track { Sample }
+import ./edge_runs { Sample }
 
 // The first so many collections of a history, and the graph at the last of those.
 pub type Era { history: read History, pub readonly graph: read Summary, collections: Size }
@@ -41,7 +41,7 @@ pub fn Era.has_grown(self, type_id: TypeId) -> Bool {
 }
 
 fn Era.edges(self) -> List<Edge> {
-  @history.edges.filter_map((edge, track) => if track.start < @collections { edge } else { none })
+  @history.edges.filter_map((edge, runs) => if runs.start < @collections { edge } else { none })
 }
 
 fn Era.each_run(self, edge: Edge, visit: fn(Run<Sample>)) {
@@ -75,8 +75,8 @@ pub fn Era.each_share_trend(self, part: Part, wanted: Set<TypeId>, visit: fn(Edg
     if not edges.any(edge => @graph.edges.has(edge)) { continue }
     var by_type = Map<TypeId, Map<Edge, List<Run<Int>>>>()
     for edge in edges {
-      track = @history.shares.get((edge, part)) else continue
-      for (type_id, runs) in take track.runs(wanted, @collections).into_list() {
+      packed = @history.shares.get((edge, part)) else continue
+      for (type_id, runs) in take packed.runs(wanted, @collections).into_list() {
         by_type.get_or_insert(type_id, Map())[edge] = runs
       }
     }

@@ -7,9 +7,9 @@ import ./ledger { Ledger }
 import ./lookback { Hindsight, Lookback, Snapshot }
 import ./schema { Schema, TypeId }
 import ./series { Series }
-import ./share_track { ShareTrack }
+import ./share_runs { ShareRuns }
 import ./summary { Edge, Summary, stays_rooted }
-import ./track { Sample, Track }
+import ./edge_runs { Sample, EdgeRuns }
 
 // Which of an edge's pointers a share is below: all of them, or those in its fullest container.
 pub type Part = all | fullest
@@ -17,8 +17,8 @@ pub type Part = all | fullest
 pub type History {
   pub readonly collections: Size = 0,
   pub readonly latest: Summary = Summary { live_bytes: 0, bytes_by_type: [], edges: Map() },
-  pub readonly edges: Map<Edge, Track> = Map(),
-  pub readonly shares: Map<(Edge, Part), ShareTrack> = Map(),
+  pub readonly edges: Map<Edge, EdgeRuns> = Map(),
+  pub readonly shares: Map<(Edge, Part), ShareRuns> = Map(),
   pub readonly bytes_by_type: Map<TypeId, Series> = Map(),
   pub readonly ledger: Ledger = Ledger.new(),
   pub readonly lookback: Lookback = Lookback.new(),
@@ -123,7 +123,7 @@ pub fn History.record(edit self, take summary: Summary) {
     if edit @edges.get(edge) is some(known) {
       known.add(@collections, sample)
     } else {
-      @edges[edge] = Track.new(@collections, sample)
+      @edges[edge] = EdgeRuns.new(@collections, sample)
     }
 
     add_shares(edit @shares, (edge, :all), @collections, total.shares)
@@ -139,13 +139,13 @@ pub fn History.record(edit self, take summary: Summary) {
 }
 
 fn add_shares(
-  edit tracks: Map<(Edge, Part), ShareTrack>,
+  edit by_edge: Map<(Edge, Part), ShareRuns>,
   key: (Edge, Part),
   collection: Size,
   shares: [Share],
 ) {
   if shares.is_empty() { return }
-  tracks.get_or_insert_by(key, () => ShareTrack.new()).add(collection, shares)
+  by_edge.get_or_insert_by(key, () => ShareRuns.new()).add(collection, shares)
 }
 
 pub spec fn History.is_rooted(self, schema: Schema) -> Bool {

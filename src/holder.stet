@@ -5,7 +5,7 @@ import ./nesting { Placement }
 import ./route { Grip, Route }
 import ./schema { FieldId, Schema, TypeId }
 import ./summary { Edge, EdgeTotal }
-import ./trail { Trails }
+import ./route_chain { RouteChains }
 
 // What one holder has at one collection.
 pub data Held {
@@ -15,7 +15,7 @@ pub data Held {
   routes: List<(Route, Int)> = [],  // The largest, with their bytes.
 }
 
-pub data Holders { by_field: Map<FieldId, Held> = Map(), trails: Trails = Trails.new() }
+pub data Holders { by_field: Map<FieldId, Held> = Map(), chains: RouteChains = RouteChains.new() }
 
 // An object's holder, by its position among the holders, and whether that points at it directly.
 type Hold { number: u32 = 0, is_direct: Bool = false }
@@ -80,7 +80,7 @@ pub fn Holders.of(
   proved require is_forest(schema, reached)
   claim result.by_field.values().sum(held => held.bytes) == reached.sum(each => each.bytes)
   claim is_divided(result.by_field, schema, library, reached, reached.size)
-  claim result.trails.come_from(schema, reached)
+  claim result.chains.come_from(schema, reached)
 
   var by_field = Map<FieldId, Held>(), holds = List.filled(reached.size, Hold {})
   for position, each in reached {
@@ -112,7 +112,7 @@ pub fn Holders.of(
   }
 
   owners = Map.of(loads.values().flat_map(own => own), load => (load.route, load.owner))
-  Holders { by_field, trails: Trails.of(schema, reached, placements, edges, owners) }
+  Holders { by_field, chains: RouteChains.of(schema, reached, placements, edges, owners) }
 }
 
 inline fn add_object(edit by_field: Map<FieldId, Held>, number: u32, object: Reached) {

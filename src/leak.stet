@@ -122,7 +122,7 @@ pub fn chain(history: History, hindsight: read Hindsight?, holder: FieldId) -> L
 
   holders = history.latest.holders
   best = best_route(history, history.collections, holders.by_field[holder]) else return []
-  holders.trails.chain(best.way)
+  holders.chains.links(best.route)
 }
 
 // The chain that it had before a passing pointer came, if one did.
@@ -132,26 +132,26 @@ fn upheld_chain(history: History, hindsight: Hindsight, holder: FieldId) -> List
   best = try best_route(history, collections, held)
   case = Case {
     types: held.by_type.keys(),
-    chain: graph.holders.trails.chain(best.way),
+    chain: graph.holders.chains.links(best.route),
     container: 0,
-    has_kept: history.latest.holders.by_field[holder].routes.any(((way, bytes)) => {
-      way == best.way and bytes >= best.bytes
+    has_kept: history.latest.holders.by_field[holder].routes.any(((route, bytes)) => {
+      route == best.route and bytes >= best.bytes
     }),
   }
 
   if best.trend.is_climbing and hindsight.upholds(case) { case.chain } else { none }
 }
 
-type Choice { way: Route, bytes: Int, trend: Trend }
+type Choice { route: Route, bytes: Int, trend: Trend }
 
 // The route that gains most in the first `collections`, of those that are still gaining.
 //
 // Unlike an edge's, a route's series may be one short in any era. The holder is known to leak, and
 // its routes are only compared, so one that a pointer took for a collection mustn't drop out.
 fn best_route(history: History, collections: Size, held: Held) -> Choice? {
-  choices = held.routes.map(((way, bytes)) => {
-    series = history.ledger.route_series(way, collections)
-    Choice { way, bytes, trend: growth.assess_one_short(series) }
+  choices = held.routes.map(((route, bytes)) => {
+    series = history.ledger.route_series(route, collections)
+    Choice { route, bytes, trend: growth.assess_one_short(series) }
   })
 
   choices.max_by(each => (each.trend.is_climbing, each.trend.lasting_gain, each.bytes))

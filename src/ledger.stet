@@ -6,11 +6,11 @@ import ./holder { Held, bytes_in }
 import ./route { Route }
 import ./schema { FieldId, TypeId }
 import ./series { Run, end_by, expand, extend, is_extended, largest, value_at }
-import ./share_track { ShareTrack }
+import ./share_runs { ShareRuns }
 
 type Account {
   runs: List<Run<Int>> = [],
-  shares: ShareTrack = ShareTrack.new(),
+  shares: ShareRuns = ShareRuns.new(),
   routes: Map<Route, List<Run<Int>>> = Map(),
 }
 
@@ -71,8 +71,8 @@ fn Account.add(edit self, collection: Size, held: Held) {
   claim if end_by(old @runs, collection) { is_extended(@runs, old @runs, collection, held.bytes) }
 
   extend(edit @runs, collection, held.bytes)
-  for (way, bytes) in held.routes {
-    extend(edit @routes.get_or_insert(way, []), collection, bytes)
+  for (route, bytes) in held.routes {
+    extend(edit @routes.get_or_insert(route, []), collection, bytes)
   }
 
   var shares = held.by_type.map((type_id, bytes) => Share { type_id, bytes })
@@ -88,8 +88,8 @@ pub fn Ledger.series(self, holder: FieldId) -> List<Int> {
 }
 
 // A route's bytes in the first `collections`. It has a gap when it's not among the largest.
-pub fn Ledger.route_series(self, way: Route, collections: Size) -> List<Int> {
-  gaps.series(largest([@accounts[way.holder].routes[way]], collections))
+pub fn Ledger.route_series(self, route: Route, collections: Size) -> List<Int> {
+  gaps.series(largest([@accounts[route.holder].routes[route]], collections))
 }
 
 // The bytes at each collection of each of those types that the holder has ever had.

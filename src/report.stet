@@ -1,6 +1,6 @@
 // The text that the command prints.
-import ./chain { Step }
-import ./chains { Chains }
+import ./type_chain { Step }
+import ./passing { Chains }
 import ./growth { Onset, Rate }
 import ./history { Finding, History }
 import ./leak { Leak }

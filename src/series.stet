@@ -2,7 +2,7 @@
 //
 // Most amounts seldom change, and a trace may have a great many of them, so they're kept as runs.
 // That goes for edges, holders, routes and spare pointers. The edges' runs are so many that
-// track.stet and share_track.stet pack them into bytes until they're read.
+// edge_runs.stet and share_runs.stet pack them into bytes until they're read.
 //
 // A type's total changes at nearly every collection, and runs would take three times the room. So
 // it's kept as a plain Series.

@@ -1,5 +1,5 @@
 // Why the search for a chain always finds one, and why shortening it comes to an end.
-part of chain
+part of type_chain
 
 // As many as a Map has room for.
 const max_sites = 1 << 32

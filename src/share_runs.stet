@@ -7,12 +7,12 @@ import ./series { Run }
 
 // `packed` has each collection at which something changed, with each gain and its type, and then
 // a 0. `end` is the collection after that of `latest`.
-pub type ShareTrack { packed: List<u8> = [], latest: List<Share> = [], end: Size = 0 }
+pub type ShareRuns { packed: List<u8> = [], latest: List<Share> = [], end: Size = 0 }
 
-pub fn ShareTrack.new() -> ShareTrack { ShareTrack {} }
+pub fn ShareRuns.new() -> ShareRuns { ShareRuns {} }
 
 // The shares are in the order of their types. A collection that's skipped has none.
-pub fn ShareTrack.add(edit self, collection: Size, shares: [Share]) {
+pub fn ShareRuns.add(edit self, collection: Size, shares: [Share]) {
   require collection >= @end
 
   if collection > @end { @change_to(@end, []) }
@@ -20,7 +20,7 @@ pub fn ShareTrack.add(edit self, collection: Size, shares: [Share]) {
   @end = collection + 1
 }
 
-fn ShareTrack.change_to(edit self, collection: Size, shares: [Share]) {
+fn ShareRuns.change_to(edit self, collection: Size, shares: [Share]) {
   if shares == @latest { return }
   leb128.put(edit @packed, u64(collection))
   var passed = 0
@@ -56,11 +56,7 @@ fn unpack(packed: [u8], edit at: Int) -> u64 {
 }
 
 // Each wanted type's bytes in the first `collections`. It has a gap wherever it has none.
-pub fn ShareTrack.runs(
-  self,
-  wanted: Set<TypeId>,
-  collections: Size,
-) -> Map<TypeId, List<Run<Int>>> {
+pub fn ShareRuns.runs(self, wanted: Set<TypeId>, collections: Size) -> Map<TypeId, List<Run<Int>>> {
   end = min(@end, collections)
   var by_type = Map<TypeId, List<Run<Int>>>(), at = 0
   while at < @packed.size {

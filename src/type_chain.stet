@@ -1,8 +1,8 @@
 // Follows a type's growth back through one collection's graph, toward a root.
-part proofs/chain
+part proofs/type_chain
 
 import ./blame
-import ./course { Courses }
+import ./mixed_list { MixedLists }
 import ./era { Era }
 import ./history { Finding }
 import ./lead { Evidence, Lead, Site, max_grade, owner_of, strongest }
@@ -14,7 +14,7 @@ import ./summary { Edge, Link, Summary }
 pub type Leads {
   by_target: List<Map<Level, List<Lead>>>,
   depth_by_type: List<Int>,
-  courses: Courses,
+  mixed_lists: MixedLists,
 }
   claim every number, levels in @by_target {
     every level, leads in levels {
@@ -103,8 +103,8 @@ pub fn Leads.new(schema: Schema, era: Era, findings: [Finding]) -> Leads {
   }
 
   proof leads_are_rooted(by_target, schema, era.graph)
-  courses = Courses.new(schema, era.graph.list_families, by_target, findings)
-  Leads { by_target, depth_by_type: era.graph.depth_by_type, courses }
+  mixed_lists = MixedLists.new(schema, era.graph.list_families, by_target, findings)
+  Leads { by_target, depth_by_type: era.graph.depth_by_type, mixed_lists }
 }
 
 // Returns the edges from the type that grew to a root.
@@ -176,7 +176,7 @@ fn Leads.rivals(self, path: [Lead], finding: Finding) -> List<List<Link>> {
   for type_id, site in innermost {
     for _, leads in @by_target[Int(type_id)] {
       for other in leads {
-        if @courses.is_within_list(other) { continue }
+        if @mixed_lists.is_within_list(other) { continue }
         if other.is_rival(finding) and named.add(other.edge.link) {
           rivals[exits.get(other.target()) else exits[site]].push(other.edge.link)
         }
@@ -293,13 +293,13 @@ fn Leads.next_lead(
   claim if result is none and grade <= 0 { is_spent(@by_target, finding.type_id, site, entries) }
 
   // The shortest way through a list may not hold the type, but only the last search takes another.
-  if @courses.through(site, finding) is some(course) {
+  if @mixed_lists.crossing(site, finding) is some(crossing) {
     ahead = @leads_to(site).filter(lead => {
-      (grade <= 0 or course.is_shortest_by(lead)) and is_open(lead, entries, finding, 1)
+      (grade <= 0 or crossing.is_shortest_by(lead)) and is_open(lead, entries, finding, 1)
     })
 
-    fewest = ahead.filter_map(lead => course.links_after(lead)).min()
-    return strongest(ahead.filter(lead => course.links_after(lead) == fewest), finding, is_first)
+    fewest = ahead.filter_map(lead => crossing.links_after(lead)).min()
+    return strongest(ahead.filter(lead => crossing.links_after(lead) == fewest), finding, is_first)
   }
 
   may_loop = @has_one_way_around(site)

@@ -63,7 +63,7 @@ test "a linked list's loop is shown once, if the object is past its first node" 
 
   expect found.chain_of("Node.lines[]")
     == if at == 0 { "root first" } else { "Node.next < root first" }
-  expect found.history.latest.holders.trails.steps.size <= 2
+  expect found.history.latest.holders.chains.nodes.size <= 2
 }
 
 test "so is a loop of two types, and one of a tree's branches" {

@@ -7,38 +7,38 @@ import ./route { Route }
 import ./schema { Schema, TypeId }
 import ./summary { Edge, EdgeTotal, Link, was_followed }
 
-// A link, and the step that leads to its owner. Trails share their steps.
-type Step { link: Link, above: u32? }
+// A link, and the node that leads to its owner. Chains share their nodes, so they make a tree.
+type Node { link: Link, above: u32? }
 
-pub type Trails { steps: List<Step> = [], starts: Map<Route, u32> = Map() }
+pub type RouteChains { nodes: List<Node> = [], starts: Map<Route, u32> = Map() }
 
-pub fn Trails.new() -> Trails { Trails {} }
+pub fn RouteChains.new() -> RouteChains { RouteChains {} }
 
-// Whether each step was a pointer in the marking, and is a root or a field of what its next points
+// Whether each node was a pointer in the marking, and is a root or a field of what its next points
 // at.
-spec fn are_joined(steps: [Step], schema: Schema, reached: [Reached]) -> Bool {
-  every number, step in steps {
-    was_followed(step.link, reached)
-      and if step.above is some(above) {
-        above < number and schema.owns(steps[above].link.target, step.link.field)
+spec fn are_joined(nodes: [Node], schema: Schema, reached: [Reached]) -> Bool {
+  every number, node in nodes {
+    was_followed(node.link, reached)
+      and if node.above is some(above) {
+        above < number and schema.owns(nodes[above].link.target, node.link.field)
       } else {
-        schema.owns(none, step.link.field)
+        schema.owns(none, node.link.field)
       }
   }
 }
 
-pub spec fn Trails.come_from(self, schema: Schema, reached: [Reached]) -> Bool {
-  are_joined(@steps, schema, reached)
+pub spec fn RouteChains.come_from(self, schema: Schema, reached: [Reached]) -> Bool {
+  are_joined(@nodes, schema, reached)
 }
 
-// `owners` has the position of the object that each route's trail starts at.
-pub fn Trails.of(
+// `owners` has the position of the object that each route's chain starts at.
+pub fn RouteChains.of(
   schema: Schema,
   reached: [Reached],
   placements: [Placement],
   edges: Map<Edge, EdgeTotal>,
   owners: Map<Route, u32>,
-) -> Trails {
+) -> RouteChains {
   proved require is_forest(schema, reached)
   claim result.come_from(schema, reached)
 
@@ -58,11 +58,11 @@ pub fn Trails.of(
   }
 
   tangled = tangled_sites(schema, edges)
-  var steps = List<Step>(), step_of = List<u32?>.filled(reached.size, none)
+  var nodes = List<Node>(), node_of = List<u32?>.filled(reached.size, none)
   for position, is_wanted in with_all_above(reached, owners.values()) {
-    invariant are_joined(steps, schema, reached)
-    invariant every at, found in step_of {
-      if found is some(number) { steps.get(number)?.link.target == reached[at].type_id }
+    invariant are_joined(nodes, schema, reached)
+    invariant every at, found in node_of {
+      if found is some(number) { nodes.get(number)?.link.target == reached[at].type_id }
     }
 
     if not is_wanted { continue }
@@ -77,23 +77,26 @@ pub fn Trails.of(
       has_turned = same_type[previous] is some(earlier) and placements[earlier].level == level
       if has_turned or tangled.has(Site { type_id: each.type_id, level }) {
         prove reached[previous].type_id == each.type_id
-        step_of[position] = step_of[previous]
+        node_of[position] = node_of[previous]
         continue
       }
     }
 
-    step_of[position] = u32(steps.size)
-    steps.push(Step {
+    node_of[position] = u32(nodes.size)
+    nodes.push(Node {
       link: Link.to(each),
-      above: each.parent.map(parent => step_at(step_of, parent)),
+      above: each.parent.map(parent => node_at(node_of, parent)),
     })
   }
 
-  Trails { steps, starts: Map.of_pairs(owners.map((way, owner) => (way, step_at(step_of, owner)))) }
+  RouteChains {
+    nodes,
+    starts: Map.of_pairs(owners.map((route, owner) => (route, node_at(node_of, owner)))),
+  }
 }
 
-fn step_at(step_of: [u32?], position: u32) -> u32 {
-  step_of[position] else panic("all that's above a wanted object is wanted")
+fn node_at(node_of: [u32?], position: u32) -> u32 {
+  node_of[position] else panic("all that's above a wanted object is wanted")
 }
 
 // The sites that several types loop back to.
@@ -130,7 +133,7 @@ spec fn is_path(links: [Link], schema: Schema, reached: [Reached]) -> Bool {
 }
 
 // The links from the route's first owner to a root.
-pub fn Trails.chain(self, way: Route) -> List<Link> {
+pub fn RouteChains.links(self, route: Route) -> List<Link> {
   claim every schema: Schema, reached: [Reached] {
     if @come_from(schema, reached) {
       is_path(result, schema, reached)
@@ -138,14 +141,14 @@ pub fn Trails.chain(self, way: Route) -> List<Link> {
     }
   }
 
-  var links = List<Link>(), next: u32? = @starts[way]
+  var links = List<Link>(), next: u32? = @starts[route]
   while next is some(number) {
     invariant every schema: Schema, reached: [Reached] {
       if @come_from(schema, reached) {
         is_path(links, schema, reached)
           and if links.last() is some(last) {
             if next is some(above) {
-              above < @steps.size and schema.owns(@steps[above].link.target, last.field)
+              above < @nodes.size and schema.owns(@nodes[above].link.target, last.field)
             } else {
               schema.owns(none, last.field)
             }
@@ -153,8 +156,8 @@ pub fn Trails.chain(self, way: Route) -> List<Link> {
       }
     }
 
-    links.push(@steps[number].link)
-    next = @steps[number].above
+    links.push(@nodes[number].link)
+    next = @nodes[number].above
   }
 
   links

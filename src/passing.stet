@@ -1,6 +1,6 @@
 // Chooses between a type's chain at the last collection, and the one that it had before a passing
 // pointer came.
-import ./chain { Leads, Step, is_unbroken }
+import ./type_chain { Leads, Step, is_unbroken }
 import ./era { Era }
 import ./history { Finding, History }
 import ./lookback { Case, Hindsight }

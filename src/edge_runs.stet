@@ -13,13 +13,16 @@ pub data Sample {
   most_pointers: Int,
 }
 
-pub type Track { pub readonly start: Size, earlier: List<u8> = [], latest: Run<Sample> }
+pub type EdgeRuns { pub readonly start: Size, earlier: List<u8> = [], latest: Run<Sample> }
 
-pub fn Track.new(collection: Size, sample: Sample) -> Track {
-  Track { start: collection, latest: Run { start: collection, end: collection + 1, value: sample } }
+pub fn EdgeRuns.new(collection: Size, sample: Sample) -> EdgeRuns {
+  EdgeRuns {
+    start: collection,
+    latest: Run { start: collection, end: collection + 1, value: sample },
+  }
 }
 
-pub fn Track.add(edit self, collection: Size, sample: Sample) {
+pub fn EdgeRuns.add(edit self, collection: Size, sample: Sample) {
   require collection >= @latest.end
 
   if collection > @latest.end or sample != @latest.value {
@@ -31,7 +34,7 @@ pub fn Track.add(edit self, collection: Size, sample: Sample) {
   @latest.end = collection + 1
 }
 
-pub fn Track.each_run(self, visit: fn(Run<Sample>)) {
+pub fn EdgeRuns.each_run(self, visit: fn(Run<Sample>)) {
   var at = 0
   while at < @earlier.size { visit(unpack(@earlier, edit at)) }
   visit(@latest)

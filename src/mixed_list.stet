@@ -11,22 +11,22 @@ import ./schema { FieldId, Schema, TypeId }
 const max_few_types = 8
 
 // A field that points into a list, and how many links it takes from its owner to each of the sites.
-pub type Course { entrance: Source, distances: Map<Site, Int> }
+pub type Crossing { entrance: Source, distances: Map<Site, Int> }
 
-pub type Courses {
+pub type MixedLists {
   lists: Map<Site, Int>,             // The number of the list that each site is in, if any.
-  chosen: Map<(TypeId, Int), Size>,  // A finding's course through a list.
-  courses: List<Course>,
+  chosen: Map<(TypeId, Int), Size>,  // A finding's crossing of a list.
+  crossings: List<Crossing>,
 }
 
 // Each finding goes by the strongest way into each list. `by_target` has the leads to each site.
-pub fn Courses.new(
+pub fn MixedLists.new(
   schema: Schema,
   families: Set<FieldId>,
   by_target: [Map<Level, List<Lead>>],
   findings: [Finding],
-) -> Courses {
-  var found = Courses { lists: Map(), chosen: Map(), courses: [] }
+) -> MixedLists {
+  var found = MixedLists { lists: Map(), chosen: Map(), crossings: [] }
   if families.is_empty() { return found }
   followers = followers_of(schema, families, by_target)
   for number, sites in long_lists(followers) {
@@ -41,10 +41,10 @@ pub fn Courses.new(
         strongest(entrances.filter(lead => lead.may_hold(finding)), finding, false) else continue
       entrance = Source.of(best.edge)
       if not planned.has(entrance) {
-        planned[entrance] = found.courses.size
+        planned[entrance] = found.crossings.size
         starts =
           entrances.filter(lead => Source.of(lead.edge) == entrance).map(lead => lead.target())
-        found.courses.push(Course {
+        found.crossings.push(Crossing {
           entrance,
           distances: found.distances(followers, starts, number),
         })
@@ -88,7 +88,7 @@ fn long_lists(followers: Map<Site, List<Site>>) -> List<List<Site>> {
     .map(members => members.map(member => followers.key_at(member)))
 }
 
-fn Courses.distances(
+fn MixedLists.distances(
   self,
   followers: Map<Site, List<Site>>,
   starts: [Site],
@@ -107,22 +107,22 @@ fn Courses.distances(
   distances
 }
 
-pub fn Courses.is_within_list(self, lead: Lead) -> Bool {
+pub fn MixedLists.is_within_list(self, lead: Lead) -> Bool {
   @lists.get(lead.target()) is some(list)
     and lead.owner is some(owner)
     and @lists.get(owner) == list
 }
 
-// The finding's course, if the site is in such a list.
-pub fn Courses.through(self, site: Site, finding: Finding) -> read Course? {
-  @courses.get(try @chosen.get((finding.type_id, try @lists.get(site))))
+// How the finding crosses the list that the site is in, if it's in one.
+pub fn MixedLists.crossing(self, site: Site, finding: Finding) -> read Crossing? {
+  @crossings.get(try @chosen.get((finding.type_id, try @lists.get(site))))
 }
 
 // How many links are left to the entrance's owner after this one, or none if it leaves another way.
-pub fn Course.links_after(self, lead: Lead) -> Int? {
+pub fn Crossing.links_after(self, lead: Lead) -> Int? {
   if Source.of(lead.edge) == @entrance { 0 } else { @distances.get(try lead.owner) }
 }
 
-pub fn Course.is_shortest_by(self, lead: Lead) -> Bool {
+pub fn Crossing.is_shortest_by(self, lead: Lead) -> Bool {
   @links_after(lead) is some(after) and @distances.get(lead.target()) is some(own) and after < own
 }

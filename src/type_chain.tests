@@ -1,5 +1,5 @@
 import random
-import ./chains { Chains }
+import ./passing { Chains }
 import ./growth { Trend }
 import ./history { History }
 import ./model { Model }
