@@ -18,15 +18,15 @@ pub data Split { all: List<Share> = [], fullest: List<Share> = [] }
 // An edge to split, and the positions in the marking of its fullest container's elements, if any.
 pub data Wanted { first: Int = 0, last: Int = -1 }
 
-// A way down from a root, as its last edge and the way to that. No edge is in it twice, so all of a
-// linked list has one way. The first is the empty way, where the roots are.
-type Way { edge: u32 = 0, above: u32 = 0, length: u8 = 0, is_in_fullest: Bool = false }
+// A way down from a root, as its last edge and the path to that. No edge is in it twice, so all of
+// a linked list has one path. The first is the empty path, where the roots are.
+type EdgePath { edge: u32 = 0, above: u32 = 0, length: u8 = 0, is_in_fullest: Bool = false }
 
-// `latest` has the way that last ended in each edge.
-type Ways { ways: List<Way> = [Way {}], latest: List<u32>, wanted: List<Wanted?> }
+// `latest` has the path that last ended in each edge.
+type EdgePaths { paths: List<EdgePath> = [EdgePath {}], latest: List<u32>, wanted: List<Wanted?> }
 
-// The bytes of some objects that have the same type and the same way.
-type Lot { type_id: TypeId = TypeId(0), way: u32 = 0, bytes: Int = 0 }
+// The bytes of some objects that have the same type and the same path.
+type Lot { type_id: TypeId = TypeId(0), path: u32 = 0, bytes: Int = 0 }
 
 // Returns each edge's split, which is empty if it isn't wanted, or is too deep. `edge_numbers` has
 // the edge of each object.
@@ -36,73 +36,75 @@ pub fn by_type(
   wanted: [Wanted?],
   type_count: Size,
 ) -> List<Split> {
-  var ways = Ways { latest: List.filled(wanted.size, u32(0)), wanted }
-  var way_of = List.filled(reached.size, u32(0))
+  var paths = EdgePaths { latest: List.filled(wanted.size, u32(0)), wanted }
+  var path_of = List.filled(reached.size, u32(0))
 
   // Most heaps have few lots, so each stays open until another needs its slot.
   var open = List.filled(min(1 << reached.size.bit_width(), max_open_lots), Lot {})
   var closed = List<Lot>()
   for position, each in reached {
-    var way = if each.parent is some(parent) { way_of[parent] } else { 0 }
+    var path = if each.parent is some(parent) { path_of[parent] } else { 0 }
     edge = edge_numbers[position]
-    if ways.wanted[edge] is some(fullest) {
-      way = ways.extend(way, edge, fullest.first <= position <= fullest.last)
+    if paths.wanted[edge] is some(fullest) {
+      path = paths.extend(path, edge, fullest.first <= position <= fullest.last)
     }
 
-    way_of[position] = way
+    path_of[position] = path
 
-    edit lot = open[(Int(way) * type_count + Int(each.type_id)) & (open.size - 1)]
-    if lot.way != way or lot.type_id != each.type_id {
+    edit lot = open[(Int(path) * type_count + Int(each.type_id)) & (open.size - 1)]
+    if lot.path != path or lot.type_id != each.type_id {
       if lot.bytes > 0 { closed.push(lot) }
-      lot = Lot { type_id: each.type_id, way }
+      lot = Lot { type_id: each.type_id, path }
     }
 
     lot.bytes += each.bytes
   }
 
-  ways.add_up(closed + open.filter(lot => lot.bytes > 0))
+  paths.add_up(closed + open.filter(lot => lot.bytes > 0))
 }
 
-// The way that goes on from `above` by an edge. The marking keeps a container's elements together,
+// The path that goes on from `above` by an edge. The marking keeps a container's elements together,
 // so it's usually the same as last time, and otherwise a repeat does no harm.
-inline fn Ways.extend(edit self, above: u32, edge: u32, is_in_fullest: Bool) -> u32 {
+inline fn EdgePaths.extend(edit self, above: u32, edge: u32, is_in_fullest: Bool) -> u32 {
   latest = @latest[edge]
-  if latest != 0 and @ways[latest].above == above and @ways[latest].is_in_fullest == is_in_fullest {
+  if latest != 0
+      and @paths[latest].above == above
+      and @paths[latest].is_in_fullest == is_in_fullest {
     return latest
   }
 
   var at = above
   while at != 0 {
-    if @ways[at].edge == edge { return above }
-    at = @ways[at].above
+    if @paths[at].edge == edge { return above }
+    at = @paths[at].above
   }
 
-  if @ways[above].length == max_edges {
+  if @paths[above].length == max_edges {
     @wanted[edge] = none
     return above
   }
 
-  @latest[edge] = u32(@ways.size)
-  @ways.push(Way { edge, above, length: @ways[above].length + 1, is_in_fullest })
+  @latest[edge] = u32(@paths.size)
+  @paths.push(EdgePath { edge, above, length: @paths[above].length + 1, is_in_fullest })
   @latest[edge]
 }
 
 type Sum { all: Int = 0, fullest: Int = 0 }
 
-fn Ways.add_up(self, take lots: List<Lot>) -> List<Split> {
+fn EdgePaths.add_up(self, take lots: List<Lot>) -> List<Split> {
   var splits = List.filled(@wanted.size, Split {})
   var sums = List.filled(@wanted.size, Sum {}), touched = List<u32>()
   lots.sort_by_int(lot => Int(lot.type_id))
   for of_type in lots.chunks_by(lot => lot.type_id) {
     for lot in of_type {
-      var at = lot.way
+      var at = lot.path
       while at != 0 {
-        way = @ways[at]
-        edit sum = sums[way.edge]
-        if sum.all == 0 { touched.push(way.edge) }
+        path = @paths[at]
+        edit sum = sums[path.edge]
+        if sum.all == 0 { touched.push(path.edge) }
         sum.all += lot.bytes
-        if way.is_in_fullest { sum.fullest += lot.bytes }
-        at = way.above
+        if path.is_in_fullest { sum.fullest += lot.bytes }
+        at = path.above
       }
     }
 

@@ -34,7 +34,7 @@ fn Shares.of_type(self, type_id: TypeId) -> Swelling {
 }
 
 // How a number of pointers has grown.
-pub data Count { verdict: Verdict, is_gaining: Bool, has_risen: Bool }
+pub data PointerGrowth { verdict: Verdict, is_gaining: Bool, has_risen: Bool }
 
 // An edge, with the evidence for following it.
 pub data Lead {
@@ -43,11 +43,12 @@ pub data Lead {
   kind: Kind,
   is_loop: Bool,
   types_below: TypeSet,
-  pointers: Count,
-  field_pointers: Count,  // With those to other types, which may each be too rare to show a trend.
-  direct: Swelling,       // Of the objects that it points at.
-  deep: Swelling,         // Of those, or of all that hangs from them.
-  shares: Shares?,        // It has none if the summary doesn't split its bytes by type.
+  pointers: PointerGrowth,
+  // With those to other types, which may each be too rare to show a trend.
+  field_pointers: PointerGrowth,
+  direct: Swelling,  // Of the objects that it points at.
+  deep: Swelling,    // Of those, or of all that hangs from them.
+  shares: Shares?,   // It has none if the summary doesn't split its bytes by type.
   changes_in_place: Int,
   largest_tree: Int,
   largest_tree_growth: Verdict,
@@ -161,8 +162,8 @@ pub fn Evidence.lead(self, schema: Schema, era: Era, edge: Edge, total: EdgeTota
     kind: @kinds[edge.link],
     is_loop: total.is_loop,
     types_below: total.types_below,
-    pointers: Count.of(@objects[edge], total.objects, is_unique),
-    field_pointers: Count.of(@sources[source], @source_sizes[source], is_unique),
+    pointers: PointerGrowth.of(@objects[edge], total.objects, is_unique),
+    field_pointers: PointerGrowth.of(@sources[source], @source_sizes[source], is_unique),
     direct: Swelling.of([@bytes[edge]]),
     deep: Swelling.of([@bytes[edge], @all_trees[edge], @largest_tree[edge]]),
     shares: @shares.get(edge),
@@ -178,8 +179,8 @@ pub fn Evidence.lead(self, schema: Schema, era: Era, edge: Edge, total: EdgeTota
   }
 }
 
-fn Count.of(trend: Trend, pointers: Int, is_unique: Bool) -> Count {
-  Count {
+fn PointerGrowth.of(trend: Trend, pointers: Int, is_unique: Bool) -> PointerGrowth {
+  PointerGrowth {
     verdict: if pointers > 1 { trend.verdict } else { :no_growth },
     is_gaining: trend.is_gaining and not is_unique,
     has_risen: trend.is_gaining or trend.climb.gain() > 0,
@@ -205,7 +206,7 @@ pub fn Lead.may_hold(self, finding: Finding) -> Bool { @types_below.may_have(fin
 pub fn Lead.is_growing(self, finding: Finding) -> Bool { @pointers.explains(finding) }
 
 // Pointers that have leveled off can't explain a type that's still growing.
-pub fn Count.explains(self, finding: Finding) -> Bool {
+pub fn PointerGrowth.explains(self, finding: Finding) -> Bool {
   match @verdict {
     :steady | :uneven => true
     :leveled_off => finding.trend.verdict != :steady

@@ -21,11 +21,11 @@ data Options {
   summaries: Bool,         // print each collection's totals as it happens
   holders: Bool,           // judge growth by the field or root that holds it, too
   library: List<Text>,     // a type in a collection class, or NAME* for several; implies --holders
-  until: Count?,           // judge the trace as if it had ended with its Nth gc line
+  until: PositiveDigits?,  // judge the trace as if it had ended with its Nth gc line
 }
 
 // It's kept as digits, since it may be too large for any integer type.
-type Count = Text
+type PositiveDigits = Text
   where it.bytes.all(c => c.is_digit()) and it.bytes.any(c => c != '0'),
     "has to be a whole number, 1 or more"
 

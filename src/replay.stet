@@ -144,17 +144,24 @@ fn Replay.collect(edit self) -> Summary? {
   if is_too_late { return none }
 
   placements = @nesting.place(@schema, reached)
-  var totals = summary.summarize(reached, placements, @schema.types.size)
-  totals.list_families = @nesting.list_families
-  totals.spares = spares
-  totals.loops_learned = @nesting.loops_learned()
-  if edit @library is some(library) {
+  graph = summary.summarize(reached, placements, @schema.types.size)
+  holders = if edit @library is some(library) {
     library.learn(@schema)
-    totals.holders = Holders.of(@schema, library, reached, placements, totals.edges)
+    Holders.of(@schema, library, reached, placements, graph.edges)
+  } else {
+    Holders {}
   }
 
-  @totals = proof_only(@totals + [totals.bytes_by_type])
-  @holdings = proof_only(@holdings + [totals.holders.by_field])
-  @latest = proof_only(totals)
-  totals
+  whole = Summary {
+    ..graph,
+    loops_learned: @nesting.loops_learned(),
+    spares,
+    list_families: @nesting.list_families,
+    holders,
+  }
+
+  @totals = proof_only(@totals + [whole.bytes_by_type])
+  @holdings = proof_only(@holdings + [whole.holders.by_field])
+  @latest = proof_only(whole)
+  whole
 }

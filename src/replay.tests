@@ -1,10 +1,10 @@
 import random
 import ./model { Model }
 
-fn expect_same(totals: Summary, names: Schema, plain: Model) {
-  expect totals.live_bytes == plain.things.values().sum(thing => thing.bytes)
-  expect totals.bytes_by_type == names.types.map(info => plain.bytes_of(info.name))
-  expect totals.links().values().sum(total => total.objects) == plain.things.size
+fn expect_same(summary: Summary, names: Schema, plain: Model) {
+  expect summary.live_bytes == plain.things.values().sum(thing => thing.bytes)
+  expect summary.bytes_by_type == names.types.map(info => plain.bytes_of(info.name))
+  expect summary.links().values().sum(total => total.objects) == plain.things.size
 
   // An object is credited to a pointer that's nearest a root.
   depths = plain.depths()
@@ -13,7 +13,7 @@ fn expect_same(totals: Summary, names: Schema, plain: Model) {
   })
 
   var bytes_by_target = List.filled(names.types.size, 0)
-  for link, total in totals.links() {
+  for link, total in summary.links() {
     bytes_by_target[Int(link.target)] += total.bytes
 
     // The heap has such pointers, to at least as many objects as the link is credited with.
@@ -28,12 +28,12 @@ fn expect_same(totals: Summary, names: Schema, plain: Model) {
     expect total.bytes <= targets.keys().sum(id => plain.things[id].bytes)
   }
 
-  expect bytes_by_target == totals.bytes_by_type
+  expect bytes_by_target == summary.bytes_by_type
 
   // Every other pointer is counted as a spare.
   var counted = Map<(Text, Text), Int>(), pointers = Map<(Text, Text), Int>()
-  for (link, count) in totals.links().map((link, total) => (link, total.objects))
-      + totals.spares.map((link, count) => (link, count)) {
+  for (link, count) in summary.links().map((link, total) => (link, total.objects))
+      + summary.spares.map((link, count) => (link, count)) {
     counted.get_or_insert(
       (names.fields[link.field].label, names.types[link.target].name),
       0,
@@ -53,9 +53,9 @@ test "every summary agrees with a plain heap" (seed: u64, pace: u8) {
     for _ in 0..pace % 40 { plain.random_step(edit rng) }
     plain.collect()
     for line in plain.lines.take() {
-      totals = replay.run_line(line)
-      expect (totals is not none) == (line == "gc")
-      if totals is some(found) { expect_same(found, replay.schema, plain) }
+      summary = replay.run_line(line)
+      expect (summary is not none) == (line == "gc")
+      if summary is some(found) { expect_same(found, replay.schema, plain) }
     }
   }
 }

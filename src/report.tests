@@ -1029,7 +1029,7 @@ fn expect_rightly_blamed(service: Service, report: Str, type_number: Int) {
   for other in services.Kind.all {
     // Only steady growth makes a `see also`, and a short trace can't show that after a warm-up.
     may_be_hidden = service.collections < 24 and service.containers.any(each => {
-      each.kind == other and each.holdings[type_number].habit is :cache | :busy
+      each.kind == other and each.uses[type_number].habit is :cache | :busy
     })
 
     leaks = gain_below[Int(other)] > 0

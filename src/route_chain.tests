@@ -112,8 +112,8 @@ test "a field that's in several containers is followed to the one that gains mos
     (services.Kind.map, "Buckets.slots[]", 16),
   ] {
     gains = service.containers.map(container => {
-      leaks = container.holdings.filter(holding => holding.habit == :leak)
-      if container.kind == kind { leaks.sum(holding => holding.bytes + overhead) } else { 0 }
+      leaks = container.uses.filter(use => use.habit == :leak)
+      if container.kind == kind { leaks.sum(use => use.bytes + overhead) } else { 0 }
     })
 
     most = gains.max() else panic("there's a container")

@@ -16,10 +16,10 @@ pub table Kind | link: Str {
 // that size.
 pub type Habit = absent | stock | cache | busy | leak
 
-pub data Holding { habit: Habit, bytes: Int }
+pub data Use { habit: Habit, bytes: Int }
 
-// It has a holding for each type.
-pub data Container { kind: Kind, holdings: List<Holding> }
+// It has a use for each type.
+pub data Container { kind: Kind, uses: List<Use> }
 
 // The containers are in App.f0, App.f1 and so on.
 pub data Service { containers: List<Container>, collections: Int }
@@ -29,9 +29,9 @@ pub fn Service.draw(seed: u64) -> Service {
   kinds = Kind.all.first_items(1 + rng.below(3))
   containers = List.filled_by(2 + rng.below(3), _ => Container {
     kind: kinds[rng.below(kinds.size)],
-    holdings: type_names.map(_ => {
+    uses: type_names.map(_ => {
       habit = Habit.all.get(rng.below(7)) else :leak
-      Holding { habit, bytes: 100 * (1 + rng.below(if habit == :leak { 100 } else { 1000 })) }
+      Use { habit, bytes: 100 * (1 + rng.below(if habit == :leak { 100 } else { 1000 })) }
     }),
   })
 
@@ -40,8 +40,8 @@ pub fn Service.draw(seed: u64) -> Service {
 
 // The bytes of a type that a container goes on gaining at each collection.
 pub fn Container.gain(self, type_number: Int) -> Int {
-  holding = @holdings[type_number]
-  if holding.habit == :leak { holding.bytes } else { 0 }
+  use = @uses[type_number]
+  if use.habit == :leak { use.bytes } else { 0 }
 }
 
 type Builder { rng: random.Rng, lines: List<Text>, last_id: Int = 0 }
@@ -68,8 +68,8 @@ pub fn Service.trace(self, seed: u64) -> Text {
   var places = Map<(Int, Int), Text>()
   for collection in 0..@collections {
     for number, container in @containers {
-      for type_number, holding in container.holdings {
-        is_adding = match holding.habit {
+      for type_number, use in container.uses {
+        is_adding = match use.habit {
           :absent => false
           :stock => collection == 0
           :cache | :busy => collection < @collections / 6
@@ -78,11 +78,11 @@ pub fn Service.trace(self, seed: u64) -> Text {
 
         if is_adding {
           places[(number, type_number)] = builder.new_place(container.kind, edit ends[number])
-        } else if holding.habit != :busy {
+        } else if use.habit != :busy {
           continue
         }
 
-        bytes = holding.bytes - if is_adding { 0 } else { builder.rng.below(30) }
+        bytes = use.bytes - if is_adding { 0 } else { builder.rng.below(30) }
         _ = builder.attach(places[(number, type_number)], type_names[type_number], bytes)
       }
     }
@@ -123,10 +123,16 @@ fn Builder.new_place(edit self, kind: Kind, edit end: Int) -> Text {
 // App.f0 is a list that gains a Session at each collection, each with a small container that has
 // one User. One more container of that kind gains a Text at each. It's in App.f1, or an old
 // Session.
-pub data Crowd { kind: Kind, is_in_session: Bool, old_users: Few, gains_users: Bool, count: Count }
+pub data Crowd {
+  kind: Kind,
+  is_in_session: Bool,
+  old_users: Few,
+  gains_users: Bool,
+  count: Collections,
+}
 
 type Few = Int where 0 <= it <= 20
-type Count = Int where 6 <= it <= 40
+type Collections = Int where 6 <= it <= 40
 
 pub fn Crowd.trace(self) -> Text {
   var builder = Builder.new(0)

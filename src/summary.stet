@@ -153,6 +153,7 @@ pub spec fn was_followed(link: Link, reached: [Reached]) -> Bool {
   any each in reached { each.field == link.field and each.type_id == link.target }
 }
 
+// Returns the graph alone. Replay.collect adds what the marking, the nesting and the holders know.
 pub fn summarize(reached: [Reached], placements: [Placement], type_count: Size) -> Summary {
   claim result.live_bytes == reached.sum(each => each.bytes)
   claim result.bytes_by_type.sum() == result.live_bytes
@@ -266,15 +267,15 @@ fn total_edges(
   }
 
   fullest = tallies.map(tally => tally.fullest)
-  found = holdings(reached, edge_numbers, fullest)
+  found = find_types_below(reached, edge_numbers, fullest)
   splits = split_edges(edges, found, fullest, reached, edge_numbers, type_count)
-  note_holdings(edit edges, found, splits)
+  note_contents(edit edges, found, splits)
   edges
 }
 
 fn split_edges(
   edges: Map<Edge, EdgeTotal>,
-  found: [Holding],
+  found: [TypesBelow],
   fullest: [Span],
   reached: [Reached],
   edge_numbers: [u32],
@@ -344,13 +345,13 @@ inline fn add_to_edge(
 }
 
 // What's below all of an edge's pointers, and below those in its fullest container.
-type Holding { all: TypeSet = TypeSet {}, fullest: Contents }
+type TypesBelow { all: TypeSet = TypeSet {}, fullest: Contents }
 
 // It takes a pass for each block of types, so that an object needs only one word.
-fn holdings(reached: [Reached], edge_numbers: [u32], fullest: [Span]) -> List<Holding> {
+fn find_types_below(reached: [Reached], edge_numbers: [u32], fullest: [Span]) -> List<TypesBelow> {
   claim every held: TypeId { is_noted_from(result, reached, edge_numbers, held, 0) }
 
-  var found = fullest.map(span => Holding { fullest: Contents { count: span.count } })
+  var found = fullest.map(span => TypesBelow { fullest: Contents { count: span.count } })
 
   // The highest block comes first, so that each set is allocated once.
   for block in reverse 0..block_count(reached) {
@@ -373,7 +374,7 @@ fn block_count(reached: [Reached]) -> Int {
 }
 
 fn note_block(
-  edit found: List<Holding>,
+  edit found: List<TypesBelow>,
   reached: [Reached],
   edge_numbers: [u32],
   fullest: [Span],
@@ -406,19 +407,19 @@ fn note_block(
   }
 }
 
-fn note_holdings(
+fn note_contents(
   edit edges: Map<Edge, EdgeTotal>,
-  take found: List<Holding>,
+  take found: List<TypesBelow>,
   take splits: List<Split>,
 ) {
   claim edges.values().sum(total => total.bytes) == (old edges).values().sum(total => total.bytes)
   claim edges.keys() == (old edges).keys()
-  claim every number, holding in old found {
-    number < edges.size and edges.value_at(number).types_below == holding.all
+  claim every number, below in old found {
+    number < edges.size and edges.value_at(number).types_below == below.all
   }
 
-  for number, holding in take found {
-    Holding { all, fullest } = take holding
+  for number, below in take found {
+    TypesBelow { all, fullest } = take below
     edit total = edges.value_at(number)
     total.types_below = all
     total.fullest = fullest

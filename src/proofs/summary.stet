@@ -96,7 +96,7 @@ spec fn has_types(
 
 // The same for one type, by the edges' numbers, and for the objects from `start` on.
 spec fn is_noted_from(
-  found: [Holding],
+  found: [TypesBelow],
   reached: [Reached],
   numbers: [u32],
   held: TypeId,
@@ -105,8 +105,8 @@ spec fn is_noted_from(
   every position in start..reached.size {
     if holds(reached, position, held) {
       numbers.get(position) is some(number)
-        and found.get(number) is some(holding)
-        and holding.all.may_have(held)
+        and found.get(number) is some(below)
+        and below.all.may_have(held)
     }
   }
 }
