@@ -4,7 +4,7 @@
 import ./breakdown { Share }
 import ./growth { Trend }
 import ./ledger { Ledger }
-import ./lookback { Hindsight, Lookback, Snapshot }
+import ./lookback { Lookback, Snapshot }
 import ./schema { Schema, TypeId }
 import ./series { Series }
 import ./share_runs { ShareRuns }
@@ -158,8 +158,6 @@ pub proof fn history_stays_rooted(history: History, earlier: Schema, schema: Sch
 
   stays_rooted(history.latest, earlier, schema)
 }
-
-pub fn History.hindsight(self) -> Hindsight? { @lookback.hindsight(@collections, @latest) }
 
 pub spec fn History.is_live(self, type_id: TypeId) -> Bool { @latest.is_live(type_id) }
 

@@ -1,12 +1,10 @@
-// Decides which holders leak.
+// Decides which holders leak, and on which route.
 import ./growth { Trend }
 import ./history { Finding, History, totals_of }
 import ./holder { Held }
-import ./ledger { series_of }
-import ./lookback { Case, Hindsight, Snapshot }
+import ./ledger { Ledger, series_of }
 import ./route { Route }
 import ./schema { FieldId, Schema, TypeId }
-import ./summary { Link }
 
 // A type's bytes in a holder.
 pub data Portion { type_id: TypeId, bytes: Int, is_growing: Bool }
@@ -17,7 +15,6 @@ pub data Leak {
   trend: Trend,
   portions: List<Portion>,  // The largest is first.
   leaking_owner: TypeId?,   // The type that has the field, if that's a steady leak itself.
-  chain: List<Link>,
 }
 
 // Whether the leaks keep the promises about holders, given what each collection had.
@@ -69,7 +66,6 @@ pub fn find(schema: Schema, history: History, findings: [Finding]) -> List<Leak>
   claim if have_all_stopped(history.totals) { result.is_empty() }
 
   leaking_types = Set.of(findings.filter(each => each.is_steady()).map(each => each.type_id))
-  hindsight = history.hindsight()
   var leaks = List<Leak>()
   for holder, held in history.latest.holders.by_field {
     invariant leaks.all_distinct(leak => leak.holder)
@@ -97,7 +93,6 @@ pub fn find(schema: Schema, history: History, findings: [Finding]) -> List<Leak>
       } else {
         none
       },
-      chain: chain(history, hindsight, holder),
     })
   }
 
@@ -114,49 +109,6 @@ fn has_only_moved(history: History, held: Held) -> Bool {
   held.by_type.all((type_id, _) => history.has_stopped(type_id))
 }
 
-// A root has no chain.
-pub fn chain(history: History, hindsight: read Hindsight?, holder: FieldId) -> List<Link> {
-  if hindsight is some(found) and upheld_chain(history, found, holder) is some(earlier) {
-    return earlier
-  }
-
-  holders = history.latest.holders
-  best = best_route(history, history.collections, holders.by_field[holder]) else return []
-  holders.chains.links(best.route)
-}
-
-// The chain that it had before a passing pointer came, if one did.
-fn upheld_chain(history: History, hindsight: Hindsight, holder: FieldId) -> List<Link>? {
-  Snapshot { collections, graph } = hindsight.snapshot
-  held = try graph.holders.by_field.get(holder)
-  best = try best_route(history, collections, held)
-  case = Case {
-    types: held.by_type.keys(),
-    chain: graph.holders.chains.links(best.route),
-    container: 0,
-    has_kept: history.latest.holders.by_field[holder].routes.any(((route, bytes)) => {
-      route == best.route and bytes >= best.bytes
-    }),
-  }
-
-  if best.trend.is_climbing and hindsight.upholds(case) { case.chain } else { none }
-}
-
-type Choice { route: Route, bytes: Int, trend: Trend }
-
-// The route that gains most in the first `collections`, of those that are still gaining.
-//
-// Unlike an edge's, a route's series may be one short in any era. The holder is known to leak, and
-// its routes are only compared, so one that a pointer took for a collection mustn't drop out.
-fn best_route(history: History, collections: Size, held: Held) -> Choice? {
-  choices = held.routes.map(((route, bytes)) => {
-    series = history.ledger.route_series(route, collections)
-    Choice { route, bytes, trend: growth.assess_one_short(series) }
-  })
-
-  choices.max_by(each => (each.trend.is_climbing, each.trend.lasting_gain, each.bytes))
-}
-
 fn portions(schema: Schema, history: History, holder: FieldId, held: Held) -> List<Portion> {
   var found = List<Portion>()
   history.ledger.each_type_series(holder, Set.of(held.by_type.keys()), (type_id, series) => {
@@ -165,4 +117,22 @@ fn portions(schema: Schema, history: History, holder: FieldId, held: Held) -> Li
   })
 
   found.sorted_by(portion => (-portion.bytes, schema.types[portion.type_id].name[..]))
+}
+
+pub data BestRoute { route: Route, bytes: Int, trend: Trend }
+
+// The route that gains most in the first `collections`, of those that are still gaining. `held` is
+// what the holder had at the last of those. A root has no route.
+pub fn best_route(ledger: Ledger, held: Held, collections: Size) -> BestRoute? {
+  choices = held.routes.map(((route, bytes)) => {
+    // Unlike an edge's, a route's series may always be one short. The holder is known to leak, and
+    // its routes are only compared, so one that a pointer took for a collection mustn't drop out.
+    BestRoute {
+      route,
+      bytes,
+      trend: growth.assess_one_short(ledger.route_series(route, collections)),
+    }
+  })
+
+  choices.max_by(each => (each.trend.is_climbing, each.trend.lasting_gain, each.bytes))
 }

@@ -1,4 +1,4 @@
-import ./schema { FieldId }
+import ./schema { FieldId, TypeId }
 
 const link = Link { field: FieldId(0), target: TypeId(0) }
 
@@ -21,11 +21,6 @@ fn after_each(spares: [Int], check: fn(Lookback, Size)) {
   }
 }
 
-fn surge_in(spares: [Int]) -> Surge? {
-  counts = List.filled_by(spares.size, i => Run { start: i, end: i + 1, value: spares[i] })
-  surge(counts, growth.last_stretch_start(spares.size), spares.size)
-}
-
 test "few summaries are kept, and the first is from before the last twelfth but not long before" {
   pace = each(0, 1)
   after_each(List.filled_by(3000, i => pace * i), (lookback, collections) => {
@@ -40,12 +35,4 @@ test "a snapshot isn't taken while a pointer passes, if its period has another c
   after_each(List.filled_by(200, i => Int(i % period == 0)), (lookback, collections) => {
     if collections >= 36 { expect lookback.snapshots[0].graph.spares.is_empty() }
   })
-}
-
-test "spares that are level or multiply all along are no surge, but more on top of those are" {
-  pace = each(0, 1, 5)
-  usual = List.filled_by(each(6, 24, 100), i => 1000 + pace * i)
-  expect surge_in(usual) is none
-  expect surge_in(usual + [2000]) == :ongoing
-  expect surge_in(usual + List.filled(12, 1000) + [9000, 1000]) == :over
 }

@@ -56,7 +56,7 @@ pub fn findings_text(
       result.bytes
         == opening_text(history).bytes
           + ".\n".bytes
-          + holders_text(schema, holders).bytes
+          + holders_text(schema, chains, holders).bytes
           + (if leaks.is_empty() { no_leaks_text(holders) } else { "\nSTEADY LEAKS\n" }).bytes
           + section_text(schema, history, chains, leaks).bytes
           + (if others.is_empty() { "" } else { "\nGREW, BUT NOT STEADILY\n" }).bytes
@@ -73,7 +73,7 @@ pub fn findings_text(
   leaks = findings.filter(finding => finding.is_steady())
   others = findings.filter(finding => not finding.is_steady())
   text.add(".\n")
-  text.add(holders_text(schema, holders))
+  text.add(holders_text(schema, chains, holders))
   text.add(if leaks.is_empty() { no_leaks_text(holders) } else { "\nSTEADY LEAKS\n" })
   text.add(section_text(schema, history, chains, leaks))
   if not others.is_empty() { text.add("\nGREW, BUT NOT STEADILY\n") }
@@ -99,23 +99,23 @@ fn no_leaks_text(holders: [Leak]?) -> Str {
   if has_leak { "\nNo type leaks steadily.\n" } else { "\nNo steady leaks.\n" }
 }
 
-fn holders_text(schema: Schema, holders: [Leak]?) -> Text {
+fn holders_text(schema: Schema, chains: Chains, holders: [Leak]?) -> Text {
   // Each leak is printed once and in order, and there's nothing unless holders were asked for.
   claim result.is_empty() == (holders is none)
   claim if holders is some(all) and not all.is_empty() {
     result.bytes
-      == "\nLEAKING HOLDERS\n".bytes + all.flat_map(each => leak_text(schema, each).bytes)
+      == "\nLEAKING HOLDERS\n".bytes + all.flat_map(each => leak_text(schema, chains, each).bytes)
   }
 
   leaks = holders else return ""
   if leaks.is_empty() { return "\nNo leaking holders.\n" }
   var text = "\nLEAKING HOLDERS\n"
-  for each in leaks { text.add(leak_text(schema, each)) }
+  for each in leaks { text.add(leak_text(schema, chains, each)) }
   text
 }
 
-fn leak_text(schema: Schema, leak: Leak) -> Text {
-  Leak { holder, held, trend, portions, leaking_owner, chain } = leak
+fn leak_text(schema: Schema, chains: Chains, leak: Leak) -> Text {
+  Leak { holder, held, trend, portions, leaking_owner } = leak
   var text = "\n{schema.fields[holder].label}: {held.bytes.with_commas()} bytes, "
   text.add("{onset_text(trend.onset)} (score {trend.climb.score})")
   if leaking_owner is some(owner) { text.add(", as {schema.types[owner].name} leaks") }
@@ -129,7 +129,7 @@ fn leak_text(schema: Schema, leak: Leak) -> Text {
     text.add("  with the holders inside it: {held.all_bytes.with_commas()}\n")
   }
 
-  for link in chain { text.add("  <- {schema.fields[link.field].label}\n") }
+  for link in chains.of_holder(holder) { text.add("  <- {schema.fields[link.field].label}\n") }
   text
 }
 
@@ -151,7 +151,7 @@ fn finding_text(schema: Schema, history: History, chains: Chains, finding: Findi
 
   // It names its own type, and gives that type's chain.
   claim result.bytes.starts_with("\n{schema.types[finding.type_id].name}: ")
-  claim result.bytes.ends_with(chain_text(schema, chains.of(finding)))
+  claim result.bytes.ends_with(chain_text(schema, chains.of_type(finding)))
 
   climb = finding.trend.climb
   bytes = history.latest.bytes_by_type[Int(finding.type_id)]
@@ -164,7 +164,7 @@ fn finding_text(schema: Schema, history: History, chains: Chains, finding: Findi
 
   name = schema.types[finding.type_id].name
   heading = "{name}: {bytes.with_commas()} bytes, {shape} (score {climb.score})"
-  "\n{heading}\n{chain_text(schema, chains.of(finding))}"
+  "\n{heading}\n{chain_text(schema, chains.of_type(finding))}"
 }
 
 fn chain_text(schema: Schema, steps: [Step]) -> Text {

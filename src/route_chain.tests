@@ -1,6 +1,6 @@
 import random
 import ./history { History }
-import ./leak
+import ./passing { Chains }
 import ./library { Library }
 import ./model { Model }
 import ./nest { Layer, Nest }
@@ -23,7 +23,8 @@ fn replayed(library: [Text], trace: Str) -> Replayed {
 
 fn Replayed.labels(self, holder: Str) -> List<Text> {
   number = @schema.fields.find_where(field => field.label == holder) else panic("no such field")
-  leak.chain(@history, @history.hindsight(), FieldId(number))
+  Chains.new(@schema, @history, [])
+    .of_holder(FieldId(number))
     .map(link => @schema.fields[link.field].label)
 }
 

@@ -26,7 +26,7 @@ fn scene(setup: Str, round: fn(Int) -> Text) -> Replayed {
 fn Replayed.chain_of(self, type_name: Str) -> Text {
   type_id = @schema.find_type(type_name)
   finding = @history.findings().first_where(each => each.type_id == type_id) else return "no growth"
-  chain = Chains.new(@schema, @history, [finding]).of(finding)
+  chain = Chains.new(@schema, @history, [finding]).of_type(finding)
   var labels = List<Text>()
   container = chain.find_where(step => step.holds_container) else chain.size - 1
   for position, step in chain {
