@@ -214,105 +214,8 @@ pub fn PointerGrowth.explains(self, finding: Finding) -> Bool {
   }
 }
 
-// How the finding's own bytes have grown here. If they aren't split by type, all are taken for its
-// own. A chain's first step has to point at the growing objects themselves.
-fn Lead.own(self, finding: Finding, is_first: Bool) -> Swelling {
-  if is_first { return @direct }
-  shares = @shares else return @deep
-  shares.of_type(finding.type_id)
-}
-
-pub fn Lead.is_split(self, is_first: Bool) -> Bool { is_first or @shares is not none }
-
-// How strong a lead is by the finding's own bytes.
-pub fn Lead.own_strength(self, finding: Finding, is_first: Bool) -> (Int, Int) {
-  own = @own(finding, is_first)
-  (@grade(finding, is_first), if finding.is_steady() { own.lasting_gain } else { own.gain })
-}
-
-// How strong it is by the bytes of all types.
-pub fn Lead.strength(self, finding: Finding, is_first: Bool) -> (Int, Int, Int) {
-  swelling = @swelling(is_first)
-  (Int(@promise(finding, is_first)), swelling.gain, @largest_tree)
-}
-
-// The one below which the finding's own bytes gain most. Those of all types decide between equals,
-// and between that one and any whose bytes aren't split by type.
-pub fn strongest(leads: [Lead], finding: Finding, is_first: Bool) -> Lead? {
-  claim never panics
-  claim (result is none) == leads.is_empty()
-  claim if result is some(lead) { leads.has(lead) }
-
-  split = leads.filter(lead => lead.is_split(is_first))
-  best = split.map(lead => lead.own_strength(finding, is_first)).max()
-  leads
-    .filter(lead => not lead.is_split(is_first) or lead.own_strength(finding, is_first) == best)
-    .max_by(lead => lead.strength(finding, is_first))
-}
-
-// A rough strength, in which differences that may be chance don't count, from the worst to the
-// best. A field that points at one thing after another can seem to gain, so the pointers count too.
-type Grade =
-  | level
-  | has_grown
-  | gains_in_place
-  | in_gaining_field  // It may only have paused, as a rare type does among others.
-  | gains_pointers
-  | climbs
-
-pub const max_grade = Int(Grade.climbs)
-
-// By the finding's own bytes.
-pub fn Lead.grade(self, finding: Finding, is_first: Bool) -> Int {
-  Int(@grade_by(@own(finding, is_first), finding))
-}
-
-// By those or by the bytes of all types, whichever is better.
-pub fn Lead.full_grade(self, finding: Finding, is_first: Bool) -> Int {
-  max(@grade(finding, is_first), Int(@grade_by(@swelling(is_first), finding)))
-}
-
-fn Lead.grade_by(self, bytes: Swelling, finding: Finding) -> Grade {
-  if bytes.is_steady { return :climbs }
-  if finding.is_steady() {
-    if bytes.is_climbing and (@pointers.is_gaining or @changes_in_place > 1) { return :climbs }
-    if bytes.is_gaining and @pointers.is_gaining { return :gains_pointers }
-    if bytes.has_grown and @field_pointers.is_gaining { return :in_gaining_field }
-    if bytes.is_gaining and @changes_in_place > 0 { return :gains_in_place }
-  }
-
-  if bytes.gain > 0 or bytes.has_grown { :has_grown } else { :level }
-}
-
-// How well a lead accounts for a leak that's still going on, from the worst to the best.
-pub type Promise =
-  | stopped
-  | doubtful  // Just one of the edge and its field is gaining, which chance may explain.
-  | gaining
-  | steady
-
-pub fn Lead.promise(self, finding: Finding, is_first: Bool) -> Promise {
-  swelling = @swelling(is_first)
-  if swelling.is_steady { return :steady }
-  if finding.trend.verdict != :steady { return :stopped }
-  edge_gains = @pointers.is_gaining or (swelling.is_gaining and @changes_in_place > 0)
-  if edge_gains {
-    return if @field_pointers.is_gaining { :gaining } else { :doubtful }
-  }
-
-  if @field_pointers.is_gaining and swelling.gain > 0 { :doubtful } else { :stopped }
-}
-
-fn Lead.swelling(self, is_first: Bool) -> Swelling {
-  if is_first { @direct } else { @deep }
-}
-
-pub fn Lead.is_loop_to_take(self, finding: Finding, is_first: Bool) -> Bool {
-  own = @own(finding, is_first)
-  @is_loop
-    and (@is_growing(finding) or @swelling(is_first).is_steady)
-    and (own.is_gaining or own.explains(finding))
-}
+// How the finding's own bytes have grown below it, if they're split by type.
+pub fn Lead.share_of(self, finding: Finding) -> Swelling? { (try @shares).of_type(finding.type_id) }
 
 // Whether the finding's type grows in the fullest container, as far as the summaries can tell.
 pub fn Lead.piles_up(self, finding: Finding) -> Bool {
@@ -321,15 +224,15 @@ pub fn Lead.piles_up(self, finding: Finding) -> Bool {
 }
 
 // Whether it's worth a mention beside a chain: steady growth hangs from it, and the finding's own
-// type is known to grow there.
+// type is known to grow there. If its bytes aren't split, that's only known of the type it points
+// at.
 pub fn Lead.is_rival(self, finding: Finding) -> Bool {
-  is_direct = @shares is none
-  if is_direct and @edge.link.target != finding.type_id { return false }
-  own = @own(finding, is_direct)
+  if @shares is none and @edge.link.target != finding.type_id { return false }
+  own = @share_of(finding) else @direct
   own.is_steady or (own.explains(finding) and @deep.is_steady)
 }
 
 // Bytes that have stopped climbing can't explain a type that's still growing.
-fn Swelling.explains(self, finding: Finding) -> Bool {
+pub fn Swelling.explains(self, finding: Finding) -> Bool {
   if finding.is_steady() { @is_climbing } else { @has_grown }
 }

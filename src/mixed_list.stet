@@ -3,8 +3,9 @@
 import graph { Graph }
 import ./era { Source }
 import ./history { Finding }
-import ./lead { Lead, Site, strongest }
+import ./lead { Lead, Site }
 import ./nesting { Level }
+import ./rank { Ranker }
 import ./schema { FieldId, Schema, TypeId }
 
 // A list of no more types than this is short enough however it's crossed.
@@ -37,8 +38,8 @@ pub fn MixedLists.new(
 
     var planned = Map<Source, Size>()
     for finding in findings {
-      best =
-        strongest(entrances.filter(lead => lead.may_hold(finding)), finding, false) else continue
+      candidates = entrances.filter(lead => lead.may_hold(finding))
+      best = Ranker.for_later_step(finding).strongest(candidates) else continue
       entrance = Source.of(best.edge)
       if not planned.has(entrance) {
         planned[entrance] = found.crossings.size

@@ -2,11 +2,12 @@
 part proofs/type_chain
 
 import ./blame
-import ./mixed_list { MixedLists }
+import ./mixed_list { Crossing, MixedLists }
 import ./era { Era }
 import ./history { Finding }
-import ./lead { Evidence, Lead, Site, max_grade, owner_of, strongest }
+import ./lead { Evidence, Lead, Site, owner_of }
 import ./nesting { Level }
+import ./rank { Ranker, max_grade, strongest_start }
 import ./schema { Schema, TypeId }
 import ./summary { Edge, Link, Summary }
 
@@ -187,18 +188,14 @@ fn Leads.rivals(self, path: [Lead], finding: Finding) -> List<List<Link>> {
   rivals
 }
 
-// The level in which the type's own bytes grew most. Of equals it's the innermost, whose chain may
-// pass through the others.
+// The level in which the type's own bytes grew most.
 fn Leads.start(self, finding: Finding) -> Site {
   proved require @knows(finding.type_id)
   claim never panics
   claim result.type_id == finding.type_id and has_leads(@by_target, result)
 
   leads = @by_target[Int(finding.type_id)].values().flat_map(each => each)
-  best = leads.max_by(lead => {
-    (lead.own_strength(finding, true), Int(lead.promise(finding, true)), lead.edge.level)
-  }) else panic("a live type has a lead")
-
+  best = strongest_start(leads, finding) else panic("a live type has a lead")
   Site { type_id: finding.type_id, level: best.edge.level }
 }
 
@@ -250,7 +247,7 @@ fn Leads.path_to_root(self, finding: Finding, grade: Int) -> List<Lead>? {
       path[0].target() == start and path[path.size - 1].owner == current
     }
 
-    if @next_lead(current, entries, finding, path.is_empty(), grade) is some(best) {
+    if @next_lead(current, entries, Ranker.for_step(finding, path.size), grade) is some(best) {
       path.push(best)
       current = best.owner else return path
       entries.increment(current)
@@ -270,49 +267,68 @@ fn Leads.path_to_root(self, finding: Finding, grade: Int) -> List<Lead>? {
   }
 }
 
-// The strongest lead that's still open, and isn't below `grade` unless all of the site's are. A
-// site is entered a second time only to go once around a loop that the growth is in or beyond, such
-// as the `next` of a list.
-fn Leads.next_lead(
-  self,
-  site: Site,
-  entries: Map<Site, Int>,
-  finding: Finding,
-  is_first: Bool,
-  grade: Int,
-) -> Lead? {
+// The strongest of the leads that the search may take from the site.
+fn Leads.next_lead(self, site: Site, entries: Map<Site, Int>, ranker: Ranker, grade: Int) -> Lead? {
   proved require has_leads(@by_target, site)
   claim never panics
   claim if result is some(lead) {
     @has(lead)
       and lead.target() == site
-      and lead.may_hold(finding)
+      and lead.may_hold(ranker.finding)
       and if lead.owner is some(owner) { (entries.get(owner) else 0) < 2 }
   }
 
-  claim if result is none and grade <= 0 { is_spent(@by_target, finding.type_id, site, entries) }
-
-  // The shortest way through a list may not hold the type, but only the last search takes another.
-  if @mixed_lists.crossing(site, finding) is some(crossing) {
-    ahead = @leads_to(site).filter(lead => {
-      (grade <= 0 or crossing.is_shortest_by(lead)) and is_open(lead, entries, finding, 1)
-    })
-
-    fewest = ahead.filter_map(lead => crossing.links_after(lead)).min()
-    return strongest(ahead.filter(lead => crossing.links_after(lead) == fewest), finding, is_first)
+  claim if result is none and grade <= 0 {
+    is_spent(@by_target, ranker.finding.type_id, site, entries)
   }
 
+  candidates = if @mixed_lists.crossing(site, ranker.finding) is some(crossing) {
+    @leads_across(crossing, site, entries, ranker.finding, grade)
+  } else {
+    @good_leads(site, entries, ranker, grade)
+  }
+
+  ranker.strongest(candidates)
+}
+
+// In a list of many types, the open leads that leave the fewest links to its entrance. The shortest
+// way may not hold the type, but only the last search takes another.
+fn Leads.leads_across(
+  self,
+  crossing: Crossing,
+  site: Site,
+  entries: Map<Site, Int>,
+  finding: Finding,
+  grade: Int,
+) -> List<Lead> {
+  ahead = @leads_to(site).filter(lead => {
+    (grade <= 0 or crossing.is_shortest_by(lead)) and is_open(lead, entries, finding, 1)
+  })
+
+  fewest = ahead.filter_map(lead => crossing.links_after(lead)).min()
+  ahead.filter(lead => crossing.links_after(lead) == fewest)
+}
+
+// Anywhere else, the open leads that aren't below `grade`, unless all of the site's are. A site is
+// entered a second time only to go once around a loop, such as the `next` of a list.
+fn Leads.good_leads(
+  self,
+  site: Site,
+  entries: Map<Site, Int>,
+  ranker: Ranker,
+  grade: Int,
+) -> List<Lead> {
   may_loop = @has_one_way_around(site)
-  least_grade = min(grade, @best_grade(site, finding, is_first))
+  least_grade = min(grade, @best_grade(site, ranker))
   open = @leads_to(site).filter(lead => {
-    goes_around = may_loop and lead.is_loop_to_take(finding, is_first)
-    is_good = goes_around or lead.grade(finding, is_first) >= least_grade
-    is_good and is_open(lead, entries, finding, if goes_around { 2 } else { 1 })
+    goes_around = may_loop and ranker.is_loop_to_take(lead)
+    is_good = goes_around or ranker.grade(lead) >= least_grade
+    is_good and is_open(lead, entries, ranker.finding, if goes_around { 2 } else { 1 })
   })
 
   // A loop comes first, since the search doesn't return to a site that it has left.
-  loops = open.filter(lead => may_loop and lead.is_loop_to_take(finding, is_first))
-  strongest(if loops.is_empty() { open } else { loops }, finding, is_first)
+  loops = open.filter(lead => may_loop and ranker.is_loop_to_take(lead))
+  if loops.is_empty() { open } else { loops }
 }
 
 // Whether it may hold the type, and its owner has been entered fewer times than are allowed.
@@ -323,11 +339,10 @@ fn is_open(lead: Lead, entries: Map<Site, Int>, finding: Finding, allowed: Int) 
   }
 }
 
-// Of the leads that go on to another site. All types count, so that where they mostly grow by
-// another way, the search backs up before it leaves by a holder that just happens to have this one.
-fn Leads.best_grade(self, site: Site, finding: Finding, is_first: Bool) -> Int {
-  grades = @leads_to(site)
-    .map(lead => if lead.owner == site { 0 } else { lead.full_grade(finding, is_first) })
+// Of the leads that go on to another site.
+fn Leads.best_grade(self, site: Site, ranker: Ranker) -> Int {
+  grades =
+    @leads_to(site).map(lead => if lead.owner == site { 0 } else { ranker.grade_to_match(lead) })
   grades.max() else panic("a site has a lead")
 }
 
@@ -425,9 +440,8 @@ fn Leads.add_ways(self, edit ways: Map<Site?, Way>, site: Site, length: Int, fin
     if lead.may_hold(finding) { ways.has(lead.owner) }
   }
 
-  leads = @leads_to(site).sorted_by(
-    each => (each.own_strength(finding, length == 0), each.strength(finding, length == 0))
-  )
+  ranker = Ranker.for_step(finding, length)
+  leads = @leads_to(site).sorted_by(each => ranker.rank(each))
   for position, lead in reverse leads {
     invariant every done in leads[position..] {
       if done.may_hold(finding) { ways.has(done.owner) }
