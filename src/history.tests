@@ -1,7 +1,8 @@
 import sim
-import ./queries { Queries, Shape, Store }
+import ./helpers/harness { summaries_of }
+import ./helpers/queries { Queries, Shape, Store }
 import ./replay { Replay }
-import ./tables { history_of }
+import ./helpers/tables { history_of }
 
 test "a type's gaps are zeros" {
   history = history_of([[5], [5, 0], [5, 7], [5, 0], [0, 9]])
@@ -17,8 +18,8 @@ test "growing types are ranked, and one that was freed at the end is left out" {
 // What the history allocates for a trace, for each link at each collection.
 fn bytes_for_each_link(trace: Str) -> Int {
   var replay = Replay.new(), history = History.new(), bytes = 0, links = 0
-  for line in trace.replace("\n", ",").split(',') {
-    var summary = replay.run_line(line) else continue
+  var summaries = summaries_of(edit replay, trace)
+  for edit summary in summaries {
     links += summary.links().size
     bytes += sim.bytes_allocated(() => history.record(replace(edit summary, History.new().latest)))
   }

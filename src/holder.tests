@@ -1,17 +1,20 @@
 import random
-import ./model { Model }
+import ./helpers/harness { Replayed, replayed, summaries_of }
+import ./helpers/model { Model }
 import ./replay { Replay }
 
-// The last summary's holders, for a trace whose lines are separated by commas or newlines.
+// The holders at the last collection.
 fn bytes_by_holder(names: [Text], trace: Str, amount: fn(Held) -> Int) -> List<Text> {
-  var replay = Replay.new(Library.new(names)), holders = Holders {}
-  for line in trace.replace("\n", ",").split(',') {
-    if replay.run_line(line) is some(summary) { holders = summary.holders }
-  }
-
-  holders.by_field
-    .map((field, held) => "{replay.schema.fields[field].label} {amount(held)}")
+  Replayed { schema, history } = replayed(trace, names)
+  history.latest.holders.by_field
+    .map((field, held) => "{schema.fields[field].label} {amount(held)}")
     .sorted()
+}
+
+// Runs the model's new lines, which end in a collection.
+fn catch_up(edit replay: Replay, edit plain: Model) -> Map<FieldId, Held> {
+  [summary] = summaries_of(edit replay, plain.lines.take().join(",")) else panic("it collects once")
+  summary.holders.by_field
 }
 
 test "a plain field is a holder only of the library objects that it points at" {
@@ -54,19 +57,16 @@ test "each holder's bytes, by type and with those inside it, agree with a plain 
   for _ in 0..10 {
     for _ in 0..pace % 40 { plain.random_step(edit rng) }
     plain.collect_unshared()
-    for line in plain.lines.take() {
-      summary = replay.run_line(line) else continue
-      var found = Map<(Text, Text), Int>()
-      for field, held in summary.holders.by_field {
-        expect held.bytes == held.by_type.values().sum()
-        expect held.all_bytes == plain.bytes_through(replay.schema.fields[field].label, names)
-        for type_id, bytes in held.by_type {
-          found[(replay.schema.fields[field].label, replay.schema.types[type_id].name)] = bytes
-        }
+    var found = Map<(Text, Text), Int>()
+    for field, held in catch_up(edit replay, edit plain) {
+      expect held.bytes == held.by_type.values().sum()
+      expect held.all_bytes == plain.bytes_through(replay.schema.fields[field].label, names)
+      for type_id, bytes in held.by_type {
+        found[(replay.schema.fields[field].label, replay.schema.types[type_id].name)] = bytes
       }
-
-      expect found == plain.held_bytes(names)
     }
+
+    expect found == plain.held_bytes(names)
   }
 }
 
@@ -76,11 +76,8 @@ test "the holders add up to the live bytes, however objects are shared" (seed: u
   for _ in 0..10 {
     for _ in 0..pace % 40 { plain.random_step(edit rng) }
     plain.collect()
-    for line in plain.lines.take() {
-      summary = replay.run_line(line) else continue
-      expect summary.holders.by_field.values().sum(held => held.bytes)
-        == plain.things.values().sum(thing => thing.bytes)
-    }
+    expect catch_up(edit replay, edit plain).values().sum(held => held.bytes)
+      == plain.things.values().sum(thing => thing.bytes)
   }
 }
 
@@ -89,12 +86,9 @@ test "the holders add up to the live bytes, however objects are shared" (seed: u
 fn holders_after(edit plain: Model, edit replay: Replay) -> Map<Int, FieldId> {
   plain.collect()
   var holders = Map<Int, FieldId>()
-  for line in plain.lines.take() {
-    summary = replay.run_line(line) else continue
-    for field, held in summary.holders.by_field {
-      for id, _ in plain.things {
-        if (held.bytes >> id) & 1 == 1 { holders[id] = field }
-      }
+  for field, held in catch_up(edit replay, edit plain) {
+    for id, _ in plain.things {
+      if (held.bytes >> id) & 1 == 1 { holders[id] = field }
     }
   }
 

@@ -1,7 +1,8 @@
 // These tests run the real main on a simulated machine.
 import random
 import server/scenarios { CommandResult, run_command }
-import ./model { Model }
+import ./helpers/harness { with_rounds }
+import ./helpers/model { Model }
 
 fn with_tool(scene: fn()) {
   scenarios.run(main, autostart: false, files: [("empty.trace", "")], scene)
@@ -312,14 +313,9 @@ test "a library type may be declared as late as the last line" with scenarios {
   })
 }
 
-// Runs `setup`, and then rounds from 1 on that each end in a collection. Commas separate lines.
-fn rounds_after(setup: Str, count: Size, round: fn(Int) -> Text) -> Text {
-  "{setup},{List.filled_by(count, i => "{round(i + 1)}, gc").join(",")}".replace(",", "\n")
-}
-
 test "a holder that objects only move into doesn't leak" with scenarios {
   jobs = List.filled_by(20, i => "new {i + 2} Job 100, set 1 waiting[{i}] {i + 2}").join(",")
-  trace = rounds_after(
+  trace = with_rounds(
     "type Worker waiting[] done[], type Job, new 1 Worker 16, root worker 1, {jobs}",
     12,
     i => "set 1 done[{i - 1}] {i + 1}, set 1 waiting[{i - 1}] null",
@@ -342,7 +338,7 @@ test "a holder that objects only move into doesn't leak" with scenarios {
 test "leaking holders go by their pace since they began, and then by name" with scenarios {
   setup = "type Cache blob, type Audit lines[], type String, new 1 Cache 16, root cache 1,"
     + "new 2 Audit 16, root audit 2"
-  trace = rounds_after(setup, 100, i => {
+  trace = with_rounds(setup, 100, i => {
     blob = 200_000 - 10_000 * (i / 10) + 10_000 * (i % 3)
     audit = if i > 60 { "new {3000 + i} String 50, set 2 lines[{i}] {3000 + i}" } else { "" }
     "new {1000 + i} String {blob}, set 1 blob {1000 + i},"
@@ -372,7 +368,7 @@ test "leaking holders go by their pace since they began, and then by name" with 
 }
 
 test "under 6 collections, --holders changes nothing in the report" with scenarios {
-  trace = rounds_after("type A", each(0..6), i => "new {i} A 8, root all[{i}] {i}")
+  trace = with_rounds("type A", each(0..6), i => "new {i} A 8, root all[{i}] {i}")
   with_tool(() => {
     expect run_command("--holders", input: trace) == run_command("", input: trace)
   })
@@ -384,7 +380,7 @@ test "just the holders that gain evenly are reported, whatever else has their ty
 ) with scenarios {
   // Every root has a T0, and one that swings keeps that type from ever stopping.
   count = 6 + extra % 30
-  trace = rounds_after("type T0", count, i => {
+  trace = with_rounds("type T0", count, i => {
     var lines: List<Text> = ["new {i} T0 {(i % 2) << 30}, root noise {i}"]
     for number, plan in plans {
       id = 100 * (number + 1) + i
@@ -408,7 +404,7 @@ test "just the holders that gain evenly are reported, whatever else has their ty
 test "a leaking holder gives the total with those inside it, which come later" with scenarios {
   setup = "type Server sessions, type Session attrs, type List items[], type String,"
     + "new 1 Server 16, root server 1, new 2 List 32, set 1 sessions 2"
-  trace = rounds_after(setup, 12, i => {
+  trace = with_rounds(setup, 12, i => {
     "new 1{i} Session 40, set 2 items[{i}] 1{i}, new 2{i} List 32, set 1{i} attrs 2{i},"
       + "new 3{i} String 500, set 2{i} items[0] 3{i}"
   })
@@ -444,7 +440,7 @@ test "a leaking holder gives the total with those inside it, which come later" w
 test "a holder's leak is found though a cache frees more of its type" with scenarios {
   setup = "type App cache[] lines[], type String, new 1 App 16, root app 1,"
     + "new 2 String 100000, set 1 cache[0] 2"
-  trace = rounds_after(setup, 100, i => {
+  trace = with_rounds(setup, 100, i => {
     flush = if i == 70 { "set 1 cache[0] null" } else { "" }
     "{flush}, new {i + 2} String 100, set 1 lines[{i}] {i + 2}"
   })
@@ -492,7 +488,7 @@ test "a field is one holder in all of its objects, with its maps and what's in t
     + ",{new_map(2, "1 tenants")}, {new_map(4, "1 cache")},"
     + "{put(2, 0, 6, "Tenant 40")}, {new_map(8, "6 orders")},"
     + "{put(2, 1, 10, "Tenant 40")}, {new_map(12, "10 orders")}"
-  trace = rounds_after(setup, 12, i => {
+  trace = with_rounds(setup, 12, i => {
     image = if i <= 4 { put(4, i, 400 + i, "Image 5000") } else { "" }
     "{image}, {put_order(8, i)}, {put_order(12, i)}"
   })
@@ -571,7 +567,7 @@ test "a field is one holder in all of its objects, with its maps and what's in t
 fn bus_trace(ending: Str) -> Text {
   setup = "type Bus listeners retired,type List items[],type Listener,new 1 Bus 16,root bus 1,"
     + "new 2 List 32,set 1 listeners 2"
-  rounds = rounds_after(setup, 12, i => "new {i + 2} Listener 100,set 2 items[{i - 1}] {i + 2}")
+  rounds = with_rounds(setup, 12, i => "new {i + 2} Listener 100,set 2 items[{i - 1}] {i + 2}")
   "{rounds}\n{ending.replace(",", "\n")}"
 }
 
@@ -624,7 +620,7 @@ test "--until finds a leak and its holder before a shutdown" with scenarios {
 }
 
 test "--until takes no notice of a later move or a later leak" with scenarios {
-  notes = rounds_after("type Note,set 1 retired 2,set 1 listeners null", 18, i => {
+  notes = with_rounds("type Note,set 1 retired 2,set 1 listeners null", 18, i => {
     "new {i + 14} Note 500,set 2 items[{i + 11}] {i + 14}"
   })
 
@@ -761,7 +757,7 @@ test "a library type has to be declared by --until's collection, if there is one
 
 // The list gains 100 bytes at each collection, and a cache's fall hides that from Text's total.
 fn shared_list_trace(setup: Str, list: Int, cache: Str, loader: Str) -> Text {
-  rounds_after(setup, 24, i => {
+  with_rounds(setup, 24, i => {
     event = match i {
       17 => "new 99 Text 1000, {cache} 99"
       20 => "{loader} null"
@@ -849,7 +845,7 @@ test "a file may have comments and hex numbers, and use a dead object's id again
 
 test "a type that grew unevenly is headed with its floor's rise" with scenarios {
   sizes = [100, 500, 300, 900, 700, 800]
-  trace = rounds_after("type Buffer", 6, i => "new {i} Buffer {sizes[i - 1]}, root buffer {i}")
+  trace = with_rounds("type Buffer", 6, i => "new {i} Buffer {sizes[i - 1]}, root buffer {i}")
   with_tool(() => {
     expect run_command("", input: trace) == CommandResult {
       stdout: """
@@ -912,7 +908,7 @@ test "a tie goes to a plain field before an array, and to the root that has been
 fn log_trace(count: Size, at: Int, change: Str) -> Text {
   setup = "type App svc, type Svc log, type List items[], type Event, new 1 App 16, root app 1,"
     + "new 2 Svc 16, set 1 svc 2, new 3 List 16, set 2 log 3"
-  rounds_after(setup, count, i => {
+  with_rounds(setup, count, i => {
     "new {i + 3} Event 100, set 3 items[{i}] {i + 3}, {if i == at { change } else { "" }}"
   })
 }
@@ -968,7 +964,7 @@ test "a root is named if the leak has moved to it, or if it has been there since
 test "a tree's faster branch is in the chain, and the other is a see also" with scenarios {
   setup = "type Tree top, type Node left right, new 1 Tree 16, root tree 1,"
     + "new 2 Node 40, set 1 top 2"
-  trace = rounds_after(setup, 6, i => {
+  trace = with_rounds(setup, 6, i => {
     id = 3 * i
     (left_end, right_end) = if i == 1 { (2, 2) } else { (id - 2, id - 1) }
     "new {id} Node 40, set {left_end} left {id}, new {id + 1} Node 40, set {id} left {id + 1},"

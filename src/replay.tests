@@ -1,5 +1,5 @@
 import random
-import ./model { Model }
+import ./helpers/model { Model }
 
 fn expect_same(summary: Summary, names: Schema, plain: Model) {
   expect summary.live_bytes == plain.things.values().sum(thing => thing.bytes)

@@ -1,25 +1,20 @@
 import random
-import ./keyed
-import ./model { Model }
-import ./nest { Kind, Layer, Nest }
-import ./queries { Queries, Shape, Store }
-import ./replay { Replay }
-import ./services { Crowd, Service }
-import ./visits { Visit }
+import ./helpers/keyed
+import ./helpers/model { Model }
+import ./helpers/nest { Kind, Layer, Nest }
+import ./helpers/queries { Queries, Shape, Store }
+import ./helpers/harness { Replayed, lines_of, replayed, with_rounds }
+import ./helpers/services { Crowd, Service }
+import ./helpers/visits { Visit }
 
-// The report on a trace whose lines are separated by commas or newlines.
 fn report_of(trace: Str) -> Text {
-  var replay = Replay.new(), history = History.new()
-  for line in trace.replace("\n", ",").split(',') {
-    if replay.run_line(line) is some(summary) { history.record(summary) }
-  }
-
-  findings_text(replay.schema, history, history.findings())
+  Replayed { schema, history } = replayed(trace)
+  findings_text(schema, history, history.findings())
 }
 
-// Runs `setup`, and then rounds 1 to 6, each of which ends in a collection.
+// Six rounds are the fewest that get a verdict.
 fn report_after(setup: Str, round: fn(Int) -> Text) -> Text {
-  report_of("{setup}, " + List.filled_by(6, i => "{round(i + 1)}, gc").join(", "))
+  report_of(with_rounds(setup, 6, round))
 }
 
 const server = """
@@ -777,8 +772,8 @@ test "a bucket that gets all of a hash table's new keys is named" {
 // Declares `gap` types that are never used before each of the trace's own.
 fn with_unused_types(trace: Str, gap: Size) -> Text {
   var text = ""
-  for number, line in trace.replace("\n", ",").split(',').list() {
-    if line.trim().starts_with("type ") {
+  for number, line in lines_of(trace) {
+    if line.starts_with("type ") {
       for filler in 0..gap { text.add("type Unused{number}_{filler},") }
     }
 

@@ -1,25 +1,14 @@
 import random
-import ./history { History }
+import ./helpers/harness { Replayed, replayed }
 import ./passing { Chains }
-import ./library { Library }
-import ./model { Model }
-import ./nest { Layer, Nest }
-import ./replay { Replay }
-import ./schema { FieldId, Schema }
-import ./services { Service }
-import ./visits { Visit }
+import ./helpers/model { Model }
+import ./helpers/nest { Layer, Nest }
+import ./schema { FieldId }
+import ./helpers/services { Service }
+import ./helpers/visits { Visit }
 
-data Replayed { schema: Schema, history: History }
-
-// Lines are separated by commas or newlines.
-fn replayed(library: [Text], trace: Str) -> Replayed {
-  var replay = Replay.new(Library.new(library)), history = History.new()
-  for line in trace.replace("\n", ",").split(',') {
-    if replay.run_line(line) is some(summary) { history.record(summary) }
-  }
-
-  Replayed { schema: replay.schema, history }
-}
+// With holders on, and no library types.
+fn with_holders(trace: Str) -> Replayed { replayed(trace, library: []) }
 
 fn Replayed.labels(self, holder: Str) -> List<Text> {
   number = @schema.fields.find_where(field => field.label == holder) else panic("no such field")
@@ -38,8 +27,8 @@ test "a chain starts at an object that holds something, and not at another of it
     new 1 App 8, root app 1, new 2 Session 8, set 1 idle 2, new 3 Text 9999, set 2 name 3
     new 4 Session 8, set 1 busy 4, new 5 Text 8, set 4 events[0] 5, gc
     """
-  expect replayed([], trace).chain_of("Session.events[]") == "App.busy < root app"
-  expect replayed([], trace).chain_of("root app") == ""
+  expect with_holders(trace).chain_of("Session.events[]") == "App.busy < root app"
+  expect with_holders(trace).chain_of("root app") == ""
 }
 
 test "with no growth to go by, it starts at the one that holds most, however its arrays were filled" {
@@ -50,16 +39,15 @@ test "with no growth to go by, it starts at the one that holds most, however its
     new 6 Text 10, set 2 lines[0] 6, new 7 Text 1, set 2 other[0] 7, new 8 Text 10, set 2 lines[1] 8
     gc
     """
-  expect replayed([], trace).chain_of("Log.lines[]") == "root b"
+  expect with_holders(trace).chain_of("Log.lines[]") == "root b"
 }
 
 test "a linked list's loop is shown once, if the object is past its first node" {
   nodes = lines(50, i => "new {i + 1} Node 8, set {i} next {i + 1}")
   at = each(0, 1, 2, 50)
-  found = replayed(
-    [],
+  found = with_holders(
     "type Node next lines[], type Text, new 0 Node 8, root first 0, {nodes},"
-      + "new 99 Text 8, set {at} lines[0] 99, gc",
+      + "new 99 Text 8, set {at} lines[0] 99, gc"
   )
 
   expect found.chain_of("Node.lines[]")
@@ -70,20 +58,18 @@ test "a linked list's loop is shown once, if the object is past its first node" 
 test "so is a loop of two types, and one of a tree's branches" {
   pairs =
     lines(30, i => "new 1{i} B 8, set {i + 500} b 1{i}, new {i + 501} A 8, set 1{i} a {i + 501}")
-  expect replayed(
-    [],
+  expect with_holders(
     "type A b lines[], type B a, type Text, new 500 A 8, root first 500, {pairs},"
-      + "new 999 Text 8, set 530 lines[0] 999, gc",
+      + "new 999 Text 8, set 530 lines[0] 999, gc"
   ).chain_of("A.lines[]") == "B.a < A.b < root first"
 
   nodes = lines(
     30,
     i => "new {i + 1} Node 8, set {i} {if i % 2 == 0 { "left" } else { "right" }} {i + 1}",
   )
-  expect replayed(
-    [],
+  expect with_holders(
     "type Node left right lines[], type Text, new 0 Node 8, root top 0, {nodes},"
-      + "new 99 Text 8, set 30 lines[0] 99, gc",
+      + "new 99 Text 8, set 30 lines[0] 99, gc"
   ).chain_of("Node.lines[]") == "Node.left < root top"
 }
 
@@ -95,10 +81,9 @@ test "a list of many types isn't gone around, so no field comes twice" (seed: u6
   kinds = List.filled_by(250, _ => rng.below(5))
     + List.filled_by(25, i => [i / 5, i % 5]).flat_map(pair => pair)
   nodes = lines(300, i => "new {i + 1} N{kinds[i]} 8, set {i} next {i + 1}")
-  labels = replayed(
-    [],
+  labels = with_holders(
     "{types}, type Text, new 0 N0 8, root first 0, {nodes},"
-      + "new 999 Text 8, set 300 lines[0] 999, gc",
+      + "new 999 Text 8, set 300 lines[0] 999, gc"
   ).labels("N4.lines[]")
 
   expect labels.size == Set.of(labels).size
@@ -107,7 +92,7 @@ test "a list of many types isn't gone around, so no field comes twice" (seed: u6
 
 test "a field that's in several containers is followed to the one that gains most" (seed: u64) {
   service = Service.draw(seed)
-  found = replayed([], service.trace(seed))
+  found = with_holders(service.trace(seed))
   for (kind, holder, overhead) in [
     (services.Kind.list, "List.items[]", 0),
     (services.Kind.map, "Buckets.slots[]", 16),
@@ -129,14 +114,14 @@ test "a field that's in several containers is followed to the one that gains mos
 
 test "a tree's own field isn't in its chain, but a list's is if it grows in another list" {
   tree = lines(30, i => "new {i + 1} Node 8, set {i / 2} children[{i}] {i + 1}, gc")
-  expect replayed([], "type Node children[] name, new 0 Node 8, root top 0, {tree}")
+  expect with_holders("type Node children[] name, new 0 Node 8, root top 0, {tree}")
       .chain_of("Node.children[]")
     == "root top"
 
   setup = "type List items[], type Session history, type Event, new 100 List 8, root sessions 100,"
     + "new 101 Session 9999, set 100 items[0] 101, new 102 List 8, set 101 history 102"
   events = lines(6, i => "new {i} Event 8, set 102 items[{i}] {i}, gc")
-  expect replayed([], "{setup}, {events}").chain_of("List.items[]")
+  expect with_holders("{setup}, {events}").chain_of("List.items[]")
     == "Session.history < List.items[] < root sessions"
 }
 
@@ -145,7 +130,7 @@ type Layers = List<Layer> where it.size <= 3
 test "however containers nest, a holder's chain is the rest of its type's chain" (outer: Layers) {
   nest = Nest { layers: outer + [Layer { kind: :list, holder: :own }], leaking: outer.size }
 
-  found = replayed(["List", "HashMap", "Buckets", "Entry", "Linked", "Node"], nest.trace())
+  found = replayed(nest.trace(), ["List", "HashMap", "Buckets", "Entry", "Linked", "Node"])
   expect found.labels("Holder{outer.size}.content") == nest.chain()[2..]
 }
 
@@ -162,7 +147,7 @@ test "in any heap, a chain is made of the pointers on the way to an object that 
     plain.collect_unshared()
   }
 
-  found = replayed(library, plain.lines.join(","))
+  found = replayed(plain.lines.join(","), library)
   earlier = ways_to_holders(before_last, library)
   for holder, ways in ways_to_holders(plain, library) {
     labels = found.labels(holder)
@@ -208,7 +193,7 @@ fn shop_chain(collections: Size, on_stack: fn(Int) -> Int?) -> Text {
     "new 1{i} Event 100, set 3 items[{i}] 1{i}, root stack {target}, gc"
   })
 
-  replayed([], "{setup}, {rounds}").chain_of("List.items[]")
+  with_holders("{setup}, {rounds}").chain_of("List.items[]")
 }
 
 test "a root that passes over a leaking list's owner doesn't send the chain to a level list" {
@@ -233,7 +218,7 @@ test "no pointer that comes in the last twelfth changes a leaking holder's chain
   visit: Visit,
 ) {
   nest = Nest { layers: outer + [Layer { kind: :list, holder: :own }], leaking: outer.size }
-  found = replayed([], visit.added_to(nest.trace(6 + extra % 45)))
+  found = with_holders(visit.added_to(nest.trace(6 + extra % 45)))
   expect found.labels("List.items[]")
     == nest.chain()[1..].map(line => "{line.cut_text(" CONTAINER").0}")
 }

@@ -1,26 +1,10 @@
 import random
 import ./passing { Chains }
 import ./growth { Trend }
-import ./history { History }
-import ./model { Model }
-import ./replay { Replay }
+import ./helpers/harness { Replayed, replayed, with_rounds }
+import ./helpers/model { Model }
 
-data Replayed { schema: Schema, history: History }
-
-fn replayed(lines: [Text]) -> Replayed {
-  var replay = Replay.new(), history = History.new()
-  for line in lines {
-    if replay.run_line(line) is some(summary) { history.record(summary) }
-  }
-
-  Replayed { schema: replay.schema, history }
-}
-
-// Runs `setup`, and then 24 rounds that each end in a collection. Lines are separated by commas.
-fn scene(setup: Str, round: fn(Int) -> Text) -> Replayed {
-  script = [setup.replace("\n", ",")] + List.filled_by(24, i => "{round(i + 100)}, gc")
-  replayed(script.join(",").split(',').map(line => "{line}"))
-}
+fn scene(setup: Str, round: fn(Int) -> Text) -> Replayed { replayed(with_rounds(setup, 24, round)) }
 
 // Gives a leaking type's chain on one line, with a * after the container and any rivals in ( ).
 fn Replayed.chain_of(self, type_name: Str) -> Text {
@@ -48,14 +32,14 @@ const two_maps = """
   """
 
 test "of two maps that look alike, the chain leads to the one that swells" {
-  found = scene(two_maps, i => "new {i} Text 10, set 5 items[{i}] {i}")
+  found = scene(two_maps, i => "new 1{i} Text 10, set 5 items[{i}] 1{i}")
   expect found.chain_of("Text") == "Array.items[] < Map.table* < App.sessions < root app"
 }
 
 test "two leaks through the same kind of map each lead to their own" {
   found = scene(
     two_maps,
-    i => "new {i} Text 500, set 3 items[{i}] {i}, new 1{i} User 10, set 5 items[{i}] 1{i}",
+    i => "new 1{i} Text 500, set 3 items[{i}] 1{i}, new 2{i} User 10, set 5 items[{i}] 2{i}",
   )
   expect found.chain_of("Text") == "Array.items[] < Map.table* < App.config < root app"
   expect found.chain_of("User") == "Array.items[] < Map.table* < App.sessions < root app"
@@ -64,7 +48,7 @@ test "two leaks through the same kind of map each lead to their own" {
 test "a second holder of the same leak is named too" {
   found = scene(
     two_maps,
-    i => "new {i} Text 10, set 3 items[{i}] {i}, new 1{i} Text 50, set 5 items[{i}] 1{i}",
+    i => "new 1{i} Text 10, set 3 items[{i}] 1{i}, new 2{i} Text 50, set 5 items[{i}] 2{i}",
   )
   expect found.chain_of("Text")
     == "Array.items[] < Map.table* < App.sessions (App.config) < root app"
@@ -72,16 +56,16 @@ test "a second holder of the same leak is named too" {
 
 test "a linked list's loop is taken once" {
   found = scene(
-    "type List head, type Node next value, type Text, new 1 List 8, root queue 1, new 99 Node 8, set 1 head 99",
-    i => "new {i} Node 8, set {i} next {i - 1}, set 1 head {i}, new 1{i} Text 8, set {i} value 1{i}",
+    "type List head, type Node next value, type Text, new 1 List 8, root queue 1, new 10 Node 8, set 1 head 10",
+    i => "new 1{i} Node 8, set 1{i} next 1{i - 1}, set 1 head 1{i}, new 2{i} Text 8, set 1{i} value 2{i}",
   )
   expect found.chain_of("Text") == "Node.value < Node.next < List.head* < root queue"
 }
 
 test "a list whose nodes are of two types by turns shows its loop once" {
   found = scene(
-    "type A b, type B a, new 99 A 8, root first 99",
-    i => "new {i} A 8, new 1{i} B 8, set {i - 1} b 1{i}, set 1{i} a {i}",
+    "type A b, type B a, new 10 A 8, root first 10",
+    i => "new 1{i} A 8, new 2{i} B 8, set 1{i - 1} b 2{i}, set 2{i} a 1{i}",
   )
   expect found.chain_of("A") == "B.a < A.b < root first*"
   expect found.chain_of("B") == "A.b < B.a < A.b < root first*"
@@ -90,7 +74,7 @@ test "a list whose nodes are of two types by turns shows its loop once" {
 test "a back pointer isn't taken for an owner" {
   found = scene(
     "type Bus listeners[], type Listener bus, new 1 Bus 8, root bus 1",
-    i => "new {i} Listener 8, set {i} bus 1, set 1 listeners[{i}] {i}",
+    i => "new 1{i} Listener 8, set 1{i} bus 1, set 1 listeners[{i}] 1{i}",
   )
   expect found.chain_of("Listener") == "Bus.listeners[] < root bus*"
   expect found.chain_of("Bus") == "no growth"
@@ -99,13 +83,13 @@ test "a back pointer isn't taken for an owner" {
 test "one buffer that keeps growing is its own container" {
   found = scene(
     "type Log buffer, type Bytes, new 1 Log 8, root log 1",
-    i => "new {i} Bytes {i}, set 1 buffer {i}",
+    i => "new 1{i} Bytes {99 + i}, set 1 buffer 1{i}",
   )
   expect found.chain_of("Bytes") == "Log.buffer* < root log"
 }
 
 test "an array of roots can be the container" {
-  found = scene("type Handle", i => "new {i} Handle 8, root handles[{i}] {i}")
+  found = scene("type Handle", i => "new 1{i} Handle 8, root handles[{i}] 1{i}")
   expect found.chain_of("Handle") == "root handles[]*"
 }
 
@@ -119,7 +103,7 @@ test "in any heap, each live type's chain is unbroken, made of real pointers, an
     plain.collect()
   }
 
-  found = replayed(plain.lines)
+  found = replayed(plain.lines.join(","))
   leads = Leads.new(found.schema, Era.whole(found.history), found.history.findings())
   edges = plain.pointers.map(pointer => plain.edge(pointer))
   for name in Set.of(plain.things.values().map(thing => thing.type_name)) {
@@ -141,15 +125,15 @@ test "in any heap, each live type's chain is unbroken, made of real pointers, an
 
 test "a tree that keeps getting deeper shows its repeating fields once" {
   binary = scene(
-    "type Tree top, type Node left right, new 1 Tree 8, root tree 1, new 99 Node 8, set 1 top 99",
-    i => "new {i} Node 8, set {99 + (i - 100) / 2} {if i % 2 == 0 { "left" } else { "right" }} {i}",
+    "type Tree top, type Node left right, new 1 Tree 8, root tree 1, new 10 Node 8, set 1 top 10",
+    i => "new 1{i} Node 8, set 1{(i - 1) / 2} {if i % 2 == 1 { "left" } else { "right" }} 1{i}",
   )
   expect binary.chain_of("Node") == "Node.left < Tree.top* (Node.right) < root tree"
 
   width = each(1, 2, 3)
   wide = scene(
-    "type Tree top, type Node children[], new 1 Tree 8, root tree 1, new 99 Node 8, set 1 top 99",
-    i => "new {i} Node 8, set {99 + (i - 100) / width} children[{i}] {i}",
+    "type Tree top, type Node children[], new 1 Tree 8, root tree 1, new 10 Node 8, set 1 top 10",
+    i => "new 1{i} Node 8, set 1{(i - 1) / width} children[{i}] 1{i}",
   )
   expect wide.chain_of("Node") == "Node.children[] < Tree.top* < root tree"
 }
@@ -162,8 +146,8 @@ const one_session = """
 
 test "a tree that's made of lists isn't taken for the list that it's in" {
   found = scene(
-    "{one_session}, type Dir children, new 99 Dir 8, set 3 home 99",
-    i => "new 1{i} List 8, set {i - 1} children 1{i}, new {i} Dir 8, set 1{i} items[0] {i}",
+    "{one_session}, type Dir children, new 10 Dir 8, set 3 home 10",
+    i => "new 2{i} List 8, set 1{i - 1} children 2{i}, new 1{i} Dir 8, set 2{i} items[0] 1{i}",
   )
   expect found.chain_of("Dir")
     == "List.items[] < Dir.children < List.items[] < Dir.children*"
@@ -175,7 +159,7 @@ test "a list that grows far down a linked list that doesn't" {
   found = scene(
     "type Node next log, type Log lines[], type Line, new 10 Node 8, root first 10, {nodes},"
       + "new 2 Log 8, set 40 log 2",
-    i => "new {i} Line 8, set 2 lines[{i}] {i}",
+    i => "new 7{i} Line 8, set 2 lines[{i}] 7{i}",
   )
   expect found.chain_of("Line") == "Log.lines[] < Node.log* < Node.next < root first"
 }
@@ -183,7 +167,7 @@ test "a list that grows far down a linked list that doesn't" {
 test "a second holder of the same leak is named even if it's in another level" {
   found = scene(
     "{one_session}, new 5 List 8, set 1 spare 5",
-    i => "new {i} Event 50, set 4 items[{i}] {i}, new 1{i} Event 10, set 5 items[{i}] 1{i}",
+    i => "new 1{i} Event 50, set 4 items[{i}] 1{i}, new 2{i} Event 10, set 5 items[{i}] 2{i}",
   )
   expect found.chain_of("Event")
     == "List.items[] < Session.history* < List.items[] < Server.sessions (Server.spare) < root server"
@@ -195,8 +179,8 @@ test "a root that now and then points at the leaking session doesn't hide its gr
     + "new 7 Event 8, set 6 items[0] 7, new 8 Event 8, set 6 items[1] 8"
   period = each(2, 3, 7)
   found = scene(setup, i => {
-    current = if i % period == 0 and i < 123 { "3" } else { "null" }
-    "new {i} Event 8, set 4 items[{i}] {i}, root current {current}"
+    current = if (99 + i) % period == 0 and i < 24 { "3" } else { "null" }
+    "new 1{i} Event 8, set 4 items[{i}] 1{i}, root current {current}"
   })
 
   expect found.chain_of("Event")
@@ -209,7 +193,7 @@ test "nor does a root that points at it only in the last collection" {
     ("root current 3, set 2 items[0] null", "root current"),
   )
   found = scene(one_session, i => {
-    "new {i} Event 8, set 4 items[{i}] {i}, {if i == 123 { ending } else { "" }}"
+    "new 1{i} Event 8, set 4 items[{i}] 1{i}, {if i == 24 { ending } else { "" }}"
   })
 
   expect found.chain_of("Event") == "List.items[] < Session.history* < {rest}"
@@ -219,7 +203,7 @@ test "a tree whose nodes hold other things too is one container, even if it gets
   found = scene(
     "type Node children[] item, type Text, new 1 Node 8, root tree 1, new 2 Node 8, new 3 Node 8,"
       + "set 1 children[0] 2, set 1 children[1] 3",
-    i => "new {i} Node 8, set {2 + i % 2} children[{i}] {i}, new 1{i} Text 8, set {i} item 1{i}",
+    i => "new 1{i} Node 8, set {3 - i % 2} children[{i}] 1{i}, new 2{i} Text 8, set 1{i} item 2{i}",
   )
   expect found.chain_of("Text") == "Node.item < Node.children[] < root tree*"
 }
@@ -227,7 +211,7 @@ test "a tree whose nodes hold other things too is one container, even if it gets
 test "a list that holds nothing but lists is told apart from them" {
   found = scene(
     "type List items[], new 1 List 8, root rows 1, new 2 List 8, set 1 items[0] 2",
-    i => "new {i} List 8, set 2 items[{i}] {i}",
+    i => "new 1{i} List 8, set 2 items[{i}] 1{i}",
   )
   expect found.chain_of("List") == "List.items[] < List.items[]* < root rows"
 }
@@ -235,9 +219,9 @@ test "a list that holds nothing but lists is told apart from them" {
 test "a tree of several types that keeps growing is one container" {
   types = List.filled_by(5, i => "type Node{i} left right").join(",")
   found = scene(
-    "{types}, type Tree top, new 1 Tree 8, root tree 1, new 99 Node0 8, set 1 top 99",
+    "{types}, type Tree top, new 1 Tree 8, root tree 1, new 10 Node0 8, set 1 top 10",
     i => {
-      "new {i} Node{i % 5} 8, set {99 + (i - 100) / 2} {if i % 2 == 0 { "left" } else { "right" }} {i}"
+      "new 1{i} Node{(i - 1) % 5} 8, set 1{(i - 1) / 2} {if i % 2 == 1 { "left" } else { "right" }} 1{i}"
     },
   )
 
@@ -248,7 +232,7 @@ test "a list that grows in one node of such a tree is named" {
   found = scene(
     "type A b log, type B a, type Log lines[], type Line, new 1 A 8, root tree 1, new 2 B 8,"
       + "set 1 b 2, new 3 A 8, set 2 a 3, new 4 Log 8, set 3 log 4",
-    i => "new {i} Line 8, set 4 lines[{i}] {i}",
+    i => "new 1{i} Line 8, set 4 lines[{i}] 1{i}",
   )
   expect found.chain_of("Line") == "Log.lines[] < A.log* < B.a < A.b < root tree"
 }
@@ -258,10 +242,10 @@ test "a root that comes and goes doesn't get the outer list blamed, beside a muc
   setup =
     "{one_session}, new 5 Session 8, set 2 items[1] 5, new 6 List 8, set 5 history 6, {events}"
   period = each(2, 3, 5, 7)
-  until = each(104, 112, 123)
+  until = each(5, 13, 24)
   found = scene(setup, i => {
-    current = if (i < 102 or i % period == 0) and i < until { "3" } else { "null" }
-    "new {i} Event 8, set 4 items[{i}] {i}, root current {current}"
+    current = if (i < 3 or (99 + i) % period == 0) and i < until { "3" } else { "null" }
+    "new 1{i} Event 8, set 4 items[{i}] 1{i}, root current {current}"
   })
 
   expect found.chain_of("Event")
@@ -269,9 +253,9 @@ test "a root that comes and goes doesn't get the outer list blamed, beside a muc
 }
 
 test "a linked list's loop is taken, though something steadier hangs from its head" {
-  found = scene("type Node next value, type Text, type Bytes, new 99 Node 8, root first 99", i => {
-    node = "new {i} Node 8, set {if i == 100 { 99 } else { i - 8 }} next {i}, new 2{i} Text 8, set {i} value 2{i},"
-    "{if i % 8 == 4 { node } else { "" }} new 1{i} Bytes {i}, set 99 value 1{i}"
+  found = scene("type Node next value, type Text, type Bytes, new 10 Node 8, root first 10", i => {
+    node = "new 1{i} Node 8, set 1{max(i - 8, 0)} next 1{i}, new 3{i} Text 8, set 1{i} value 3{i},"
+    "{if i % 8 == 1 { node } else { "" }} new 2{i} Bytes {99 + i}, set 10 value 2{i}"
   })
 
   expect found.chain_of("Text").starts_with("Node.value < Node.next < root first")
@@ -280,7 +264,7 @@ test "a linked list's loop is taken, though something steadier hangs from its he
 test "a node of a linked list is named if its own array grows" {
   found = scene(
     "type Node next lines[], type Line, new 1 Node 8, root first 1, new 2 Node 8, set 1 next 2",
-    i => "new {i} Line 8, set 2 lines[{i}] {i}",
+    i => "new 1{i} Line 8, set 2 lines[{i}] 1{i}",
   )
   expect found.chain_of("Line") == "Node.lines[] < Node.next* < root first"
 }
@@ -289,7 +273,7 @@ test "a map that never held the type isn't blamed, in a trace of more than 64 ty
   unused = List.filled_by(62, i => "type Unused{i}").join(",")
   found = scene(
     "{two_maps}, {unused}, type Guest",
-    i => "new {i} Text 500, set 3 items[{i}] {i}, new 1{i} Guest 10, set 5 items[{i}] 1{i}",
+    i => "new 1{i} Text 500, set 3 items[{i}] 1{i}, new 2{i} Guest 10, set 5 items[{i}] 2{i}",
   )
   expect found.chain_of("Guest") == "Array.items[] < Map.table* < App.sessions < root app"
 }
@@ -316,7 +300,7 @@ test "between equal leaks of a type, the chain goes where all types together gai
 
 test "a leak in large batches comes before a small steady one" {
   found = scene(two_maps, i => {
-    "{add_to(3, i, ["User 10"])}, {if i % 7 == 3 { add_to(5, i, ["User 200"]) } else { "" }}"
+    "{add_to(3, i, ["User 10"])}, {if i % 7 == 2 { add_to(5, i, ["User 200"]) } else { "" }}"
   })
 
   expect found.chain_of("User")
@@ -324,7 +308,7 @@ test "a leak in large batches comes before a small steady one" {
 }
 
 test "a type that has left a leaking map for another is followed there" {
-  moved = each(112, 120, 123)
+  moved = each(13, 21, 24)
   found = scene(two_maps, i => {
     "{add_to(3, i + 100, ["Text 500"])}, {add_to(if i < moved { 3 } else { 5 }, i, ["User 10"])}"
   })
@@ -334,8 +318,8 @@ test "a type that has left a leaking map for another is followed there" {
 
 test "a cache that has filled up isn't blamed on a leaking map that got one of its type" {
   found = scene(two_maps, i => {
-    leak = add_to(3, i, if i == 105 { ["Text 500", "User 10"] } else { ["Text 500"] })
-    "{leak}, {if i < 110 { add_to(5, i, ["User 10"]) } else { "" }}"
+    leak = add_to(3, i, if i == 6 { ["Text 500", "User 10"] } else { ["Text 500"] })
+    "{leak}, {if i < 11 { add_to(5, i, ["User 10"]) } else { "" }}"
   })
 
   expect found.chain_of("User").contains("Map.table* < App.sessions")
@@ -344,8 +328,8 @@ test "a cache that has filled up isn't blamed on a leaking map that got one of i
 test "a linked list's loop isn't taken for a type that only grows at its head" {
   found = scene(
     "type Node next item, type List items[], type User, new 1 Node 8, root first 1, new 2 List 8,"
-      + "set 1 item 2, new 99 Node 8, set 1 next 99, new 3 User 8, set 99 item 3",
-    i => "new {i} Node 8, set {i - 1} next {i}, new 1{i} User 8, set 2 items[{i}] 1{i}",
+      + "set 1 item 2, new 10 Node 8, set 1 next 10, new 3 User 8, set 10 item 3",
+    i => "new 1{i} Node 8, set 1{i - 1} next 1{i}, new 2{i} User 8, set 2 items[{i}] 2{i}",
   )
   expect found.chain_of("User") == "List.items[] < Node.item* < root first"
 }
@@ -377,8 +361,8 @@ test "a type isn't blamed on a passing object that happens to have its latest on
     """
 
   found = scene(setup, i => {
-    note = if i < 123 { "set 2{i} note 4{i}" } else { "new 3 A 8, set 1 other 3, set 3 note 4{i}" }
-    "new 1{i} A 8, set 2 items[1{i}] 1{i}, new 2{i} B 8, set 2 items[2{i}] 2{i},"
+    note = if i < 24 { "set 3{i} note 4{i}" } else { "new 3 A 8, set 1 other 3, set 3 note 4{i}" }
+    "new 2{i} A 8, set 2 items[2{i}] 2{i}, new 3{i} B 8, set 2 items[3{i}] 3{i},"
       + "new 4{i} Note 8, {note}"
   })
 

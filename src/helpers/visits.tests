@@ -1,5 +1,6 @@
 // Adds a passing pointer to a trace that frees nothing. The pointer first comes within the last
 // twelfth of the collections, and may be gone again by the last.
+import ./harness { lines_of }
 
 // What it points at: any object, the newest Event, or a copy of all the Events so far.
 pub type Prize = any_object | newest_event | copied_list | copied_nodes
@@ -8,7 +9,7 @@ pub data Visit { prize: Prize, is_in_request: Bool, choice: u16, lead: u8, lengt
 
 // The trace has to declare List and Node as nest.tests does.
 pub fn Visit.added_to(self, trace: Str) -> Text {
-  lines = trace.replace("\n", ",").split(',').map(line => "{line.trim()}")
+  lines = lines_of(trace)
   count = lines.count(line => line == "gc")
   first = count - 1 - Int(@lead) % count.ceil_div(12)
   last = first + Int(@length) % (count - first)

@@ -1,8 +1,8 @@
 // Builds a history from a table of numbers, with no heap.
-import ./breakdown { Share }
-import ./history { History }
-import ./schema { FieldId, TypeId }
-import ./summary { Edge, EdgeTotal, Link, Summary }
+import ../breakdown { Share }
+import ../history { History }
+import ../schema { FieldId, TypeId }
+import ../summary { Edge, EdgeTotal, Link, Summary }
 
 // Each row has the bytes of each type at one collection, all of which hang from one root.
 pub fn history_of(rows: [List<Int>]) -> History {
