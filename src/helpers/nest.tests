@@ -1,5 +1,6 @@
 // Builds traces in which containers sit inside one another and one of them leaks, and knows
 // from how they were built what the chain has to say.
+import ./builder { Builder, field_of, root }
 
 // `linked` is a linked list with a header, and `bare` is one that's known by its first node.
 pub type Kind = list | map | linked | bare
@@ -21,47 +22,48 @@ pub data Nest { layers: List<Layer>, leaking: Size, also_growing: Size? = none }
 // New elements are attached to `end`, which is the array or the last node.
 type Container { depth: Int, id: Int, end: Int, size: Int }
 
-type Builder { layers: List<Layer>, lines: List<Text>, last_id: Int = 0 }
-
 pub fn Nest.trace(self, collections: Size = 6) -> Text {
-  var builder = Builder {
-    layers: @layers,
-    lines: [
-      "type App quiet top, type Event, type Box content, type List items[]",
-      "type HashMap table, type Buckets slots[], type Entry value",
-      "type Linked head, type Node next item",
-    ],
-  }
+  types: List<Text> = [
+    "type App quiet top, type Event, type Box content, type List items[]",
+    "type HashMap table, type Buckets slots[], type Entry value",
+    "type Linked head, type Node next item",
+  ]
 
-  for depth in 0..@layers.size { builder.lines.push("type Holder{depth} content") }
+  var heap =
+    Builder.new(types + List.filled_by(@layers.size, depth => "type Holder{depth} content"))
 
   // The quiet parts have more Events than the leak ever gets, except that a leak inside another
   // can only be seen in the fullest container of its level.
   quiet_events = if @also_growing is none { 9 } else { 1 }
   var second: Container? = none
-  var leak = builder.container(@leaking, builder.filled(@leaking + 1, 1))
-  var inner = builder.held(@leaking, leak.id)
+  var leak = @container(edit heap, @leaking, @filled(edit heap, @leaking + 1, 1))
+  var inner = @held(edit heap, @leaking, leak.id)
   for depth in reverse 0..@leaking {
     layer = @layers[depth]
-    elements = List.filled_by(layer.before, _ => builder.filled(depth + 1, quiet_events))
+    elements = List.filled_by(layer.before, _ => @filled(edit heap, depth + 1, quiet_events))
       + [inner]
-      + List.filled_by(layer.after, _ => builder.filled(depth + 1, quiet_events))
-    var outer = builder.container(depth, elements[0])
-    for element in elements[1..] { builder.add(edit outer, element) }
-    inner = builder.held(depth, outer.id)
+      + List.filled_by(layer.after, _ => @filled(edit heap, depth + 1, quiet_events))
+    var outer = @container(edit heap, depth, elements[0])
+    for element in elements[1..] { @add(edit heap, edit outer, element) }
+    inner = @held(edit heap, depth, outer.id)
     if @also_growing == depth { second = copy outer }
   }
 
-  app = builder.allocate("App")
-  quiet = builder.filled(0, quiet_events)
-  builder.lines.push("root app {app}, set {app} quiet {quiet}, set {app} top {inner}")
+  app = heap.allocate("App")
+  quiet = @filled(edit heap, 0, quiet_events)
+  heap.store(root("app"), app)
+  heap.store(field_of(app, "quiet"), quiet)
+  heap.store(field_of(app, "top"), inner)
   for _ in 0..collections {
-    builder.add(edit leak, builder.filled(@leaking + 1, 1))
-    if edit second is some(outer) { builder.add(edit outer, builder.filled(outer.depth + 1, 1)) }
-    builder.lines.push("gc")
+    @add(edit heap, edit leak, @filled(edit heap, @leaking + 1, 1))
+    if edit second is some(outer) {
+      @add(edit heap, edit outer, @filled(edit heap, outer.depth + 1, 1))
+    }
+
+    heap.collect()
   }
 
-  builder.lines.join("\n")
+  heap.trace()
 }
 
 // The lines of Event's chain, with no padding.
@@ -94,64 +96,52 @@ pub fn Nest.chain(self) -> List<Text> {
   fields
 }
 
-fn Builder.allocate(edit self, type_name: Str) -> Int {
-  @last_id += 1
-  @lines.push("new {@last_id} {type_name} 16")
-  @last_id
-}
-
-fn Builder.wrap(edit self, type_name: Str, field: Str, target: Int) -> Int {
-  id = @allocate(type_name)
-  @lines.push("set {id} {field} {target}")
-  id
-}
-
-fn Builder.held(edit self, depth: Int, container: Int) -> Int {
+fn Nest.held(self, edit heap: Builder, depth: Int, container: Int) -> Int {
   match @layers[depth].holder {
     :direct => container
-    :own => @wrap("Holder{depth}", "content", container)
-    :boxed => @wrap("Box", "content", container)
+    :own => heap.wrap("Holder{depth}", "content", container)
+    :boxed => heap.wrap("Box", "content", container)
   }
 }
 
 // Makes the layers from `depth` inward, with one element each, but `events` in the last.
-fn Builder.filled(edit self, depth: Int, events: Int) -> Int {
-  if depth == @layers.size { return @allocate("Event") }
-  var container = @container(depth, @filled(depth + 1, events))
+fn Nest.filled(self, edit heap: Builder, depth: Int, events: Int) -> Int {
+  if depth == @layers.size { return heap.allocate("Event") }
+  var container = @container(edit heap, depth, @filled(edit heap, depth + 1, events))
   if depth == @layers.size - 1 {
-    for _ in 1..events { @add(edit container, @allocate("Event")) }
+    for _ in 1..events { @add(edit heap, edit container, heap.allocate("Event")) }
   }
 
-  @held(depth, container.id)
+  @held(edit heap, depth, container.id)
 }
 
-fn Builder.container(edit self, depth: Int, first: Int) -> Container {
+fn Nest.container(self, edit heap: Builder, depth: Int, first: Int) -> Container {
   kind = @layers[depth].kind
   end = match kind {
-    :list => @wrap("List", "items[0]", first)
-    :map => @wrap("Buckets", "slots[0]", @wrap("Entry", "value", first))
-    :linked | :bare => @wrap("Node", "item", first)
+    :list => heap.wrap("List", "items[0]", first)
+    :map => heap.wrap("Buckets", "slots[0]", heap.wrap("Entry", "value", first))
+    :linked | :bare => heap.wrap("Node", "item", first)
   }
 
   id = match kind {
     :list | :bare => end
-    :map => @wrap("HashMap", "table", end)
-    :linked => @wrap("Linked", "head", end)
+    :map => heap.wrap("HashMap", "table", end)
+    :linked => heap.wrap("Linked", "head", end)
   }
 
   Container { depth, id, end, size: 1 }
 }
 
-fn Builder.add(edit self, edit container: Container, element: Int) {
+fn Nest.add(self, edit heap: Builder, edit container: Container, element: Int) {
   match @layers[container.depth].kind {
-    :list => @lines.push("set {container.end} items[{container.size}] {element}")
+    :list => heap.store(field_of(container.end, "items[{container.size}]"), element)
     :map => {
-      entry = @wrap("Entry", "value", element)
-      @lines.push("set {container.end} slots[{container.size}] {entry}")
+      entry = heap.wrap("Entry", "value", element)
+      heap.store(field_of(container.end, "slots[{container.size}]"), entry)
     }
     :linked | :bare => {
-      node = @wrap("Node", "item", element)
-      @lines.push("set {container.end} next {node}")
+      node = heap.wrap("Node", "item", element)
+      heap.store(field_of(container.end, "next"), node)
       container.end = node
     }
   }

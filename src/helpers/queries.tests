@@ -1,5 +1,6 @@
 // Builds traces in which one container keeps gaining trees that never change.
 import random
+import ./builder { Builder, Place, field_of, root }
 
 // The container. `mixed` is a linked list whose nodes are of twelve types.
 pub table Store | holder: Str {
@@ -30,87 +31,89 @@ pub data Queries {
 // `depth` is the most links from the root to an object.
 pub data Built { trace: Text, depth: Int }
 
-type Builder { queries: Queries, rng: random.Rng, lines: List<Text>, depths: List<Int> = [] }
-
 pub fn Queries.build(self, seed: u64) -> Built {
-  var builder = Builder {
-    queries: self,
-    rng: random.new(seed),
-    lines: [
-      "type App other parsed, type Cache items[], type Name, type Table rows[]",
-      "type HashMap table, type Buckets slots[], type Entry value",
-    ],
+  var heap = Builder.new(@declarations(), default_bytes: 32), rng = random.new(seed)
+  app = heap.attach(root("app"), "App")
+  if @neighbor == :quiet {
+    rows = heap.attach(field_of(app, "other"), "Table")
+    for i in 0..60 {
+      @tree(edit heap, edit rng, field_of(rows, "rows[{i}]"), @max_ops)
+    }
   }
 
+  parsed = field_of(app, "parsed")
+  var end = match @store {
+    :cache => heap.attach(parsed, "Cache")
+    :map => heap.attach(field_of(heap.attach(parsed, "HashMap"), "table"), "Buckets")
+    :linked | :mixed => heap.attach(parsed, "Node0")
+    :roots => app
+  }
+
+  for collection in 0..@collections {
+    for i in 0..5 {
+      place = @new_place(edit heap, edit rng, edit end, 5 * collection + i)
+      @tree(edit heap, edit rng, place, @max_ops)
+    }
+
+    if @neighbor == :passing { @tree(edit heap, edit rng, field_of(app, "other"), @max_ops) }
+    heap.collect()
+  }
+
+  Built { trace: heap.trace(), depth: heap.depth() }
+}
+
+fn Queries.declarations(self) -> List<Text> {
   fields = match @shape {
     :pair => "left right"
     :array => "operands[]"
     :cached => "operands"
   }
 
-  for number in 0..@types { builder.lines.push("type Op{number} {fields}") }
-  for number in 0..12 { builder.lines.push("type Node{number} next item") }
-  app = builder.attach(none, "app", "App")
-  if @neighbor == :quiet {
-    rows = builder.attach(app, "other", "Table")
-    for i in 0..60 { builder.tree(rows, "rows[{i}]", @max_ops) }
-  }
+  fixed: List<Text> = [
+    "type App other parsed, type Cache items[], type Name, type Table rows[]",
+    "type HashMap table, type Buckets slots[], type Entry value",
+  ]
 
-  var end = match @store {
-    :cache => builder.attach(app, "parsed", "Cache")
-    :map => builder.attach(builder.attach(app, "parsed", "HashMap"), "table", "Buckets")
-    :linked | :mixed => builder.attach(app, "parsed", "Node0")
-    :roots => app
-  }
-
-  for collection in 0..@collections {
-    for i in 0..5 { builder.add_tree(edit end, 5 * collection + i) }
-    if @neighbor == :passing { builder.tree(app, "other", @max_ops) }
-    builder.lines.push("gc")
-  }
-
-  Built {
-    trace: builder.lines.join("\n"),
-    depth: builder.depths.max() else panic("there's an App"),
-  }
+  fixed
+    + List.filled_by(@types, number => "type Op{number} {fields}")
+    + List.filled_by(12, number => "type Node{number} next item")
 }
 
 // `end` is the container's array, or its last node.
-fn Builder.add_tree(edit self, edit end: Int, index: Int) {
-  max_ops = @queries.max_ops
-  match @queries.store {
-    :cache => @tree(end, "items[{index}]", max_ops)
-    :map => @tree(@attach(end, "slots[{index}]", "Entry"), "value", max_ops)
+fn Queries.new_place(
+  self,
+  edit heap: Builder,
+  edit rng: random.Rng,
+  edit end: Int,
+  index: Int,
+) -> Place {
+  match @store {
+    :cache => field_of(end, "items[{index}]")
+    :map => field_of(heap.attach(field_of(end, "slots[{index}]"), "Entry"), "value")
     :linked | :mixed => {
-      end = @attach(end, "next", "Node{if @queries.store == :mixed { @rng.below(12) } else { 0 }}")
-      @tree(end, "item", max_ops)
+      number = if @store == :mixed { rng.below(12) } else { 0 }
+      end = heap.attach(field_of(end, "next"), "Node{number}")
+      field_of(end, "item")
     }
-    :roots => @tree(none, "parsed[{index}]", max_ops)
+    :roots => root("parsed[{index}]")
   }
 }
 
-// Makes an object in a field, or in a root if there's no owner, and returns its id.
-fn Builder.attach(edit self, owner: Int?, field: Str, type_name: Str) -> Int {
-  id = @depths.size
-  @depths.push(if owner is some(above) { @depths[above] + 1 } else { 1 })
-  command = if owner is some(above) { "set {above}" } else { "root" }
-  @lines.push("new {id} {type_name} 32, {command} {field} {id}")
-  id
-}
-
-fn Builder.tree(edit self, owner: Int?, field: Str, max_ops: Int) {
-  if max_ops == 0 or @rng.below(10) < 3 {
-    _ = @attach(owner, field, "Name")
+fn Queries.tree(self, edit heap: Builder, edit rng: random.Rng, place: Place, max_ops: Int) {
+  if max_ops == 0 or rng.below(10) < 3 {
+    _ = heap.attach(place, "Name")
     return
   }
 
-  op = @attach(owner, field, "Op{@rng.below(@queries.types)}")
-  match @queries.shape {
-    :pair => for branch in ["left", "right"] { @tree(op, branch, max_ops - 1) }
-    :array => for i in 0..@rng.below(4) { @tree(op, "operands[{i}]", max_ops - 1) }
+  op = heap.attach(place, "Op{rng.below(@types)}")
+  operands: List<Place> = match @shape {
+    :pair => [field_of(op, "left"), field_of(op, "right")]
+    :array => List.filled_by(rng.below(4), i => field_of(op, "operands[{i}]"))
     :cached => {
-      operands = @attach(op, "operands", "Cache")
-      for i in 0..@rng.below(4) { @tree(operands, "items[{i}]", max_ops - 1) }
+      cache = heap.attach(field_of(op, "operands"), "Cache")
+      List.filled_by(rng.below(4), i => field_of(cache, "items[{i}]"))
     }
   }
+
+  for operand in operands { @tree(edit heap, edit rng, operand, max_ops - 1) }
 }

@@ -1,6 +1,7 @@
 // Builds traces in which several containers each hold a mix of types, some of which leak, and knows
 // from how they were built where each type gains.
 import random
+import ./builder { Builder, Place, field_of, root }
 
 pub const type_names: List<Text> = ["Text", "User", "Image"]
 
@@ -44,28 +45,23 @@ pub fn Container.gain(self, type_number: Int) -> Int {
   if use.habit == :leak { use.bytes } else { 0 }
 }
 
-type Builder { rng: random.Rng, lines: List<Text>, last_id: Int = 0 }
-
-fn Builder.new(seed: u64) -> Builder {
-  Builder {
-    rng: random.new(seed),
-    lines: [
-      "type App f0 f1 f2 f3, type List items[], type Linked head, type Node next item",
-      "type HashMap table, type Buckets slots[], type Entry value, type Session content",
-      type_names.map(name => "type {name}").join(","),
-    ],
-  }
+fn new_heap() -> Builder {
+  Builder.new([
+    "type App f0 f1 f2 f3, type List items[], type Linked head, type Node next item",
+    "type HashMap table, type Buckets slots[], type Entry value, type Session content",
+    type_names.map(name => "type {name}").join(","),
+  ])
 }
 
 pub fn Service.trace(self, seed: u64) -> Text {
-  var builder = Builder.new(seed)
-  app = builder.attach("root app", "App")
+  var heap = new_heap(), rng = random.new(seed)
+  app = heap.attach(root("app"), "App")
   var ends = List.filled_by(@containers.size, number => {
-    builder.container(@containers[number].kind, "set {app} f{number}")
+    @containers[number].kind.new_container(edit heap, field_of(app, "f{number}"))
   })
 
   // Where each container last put each type.
-  var places = Map<(Int, Int), Text>()
+  var places = Map<(Int, Int), Place>()
   for collection in 0..@collections {
     for number, container in @containers {
       for type_number, use in container.uses {
@@ -77,47 +73,44 @@ pub fn Service.trace(self, seed: u64) -> Text {
         }
 
         if is_adding {
-          places[(number, type_number)] = builder.new_place(container.kind, edit ends[number])
+          places[(number, type_number)] = container.kind.new_place(edit heap, edit ends[number])
         } else if use.habit != :busy {
           continue
         }
 
-        bytes = use.bytes - if is_adding { 0 } else { builder.rng.below(30) }
-        _ = builder.attach(places[(number, type_number)], type_names[type_number], bytes)
+        bytes = use.bytes - if is_adding { 0 } else { rng.below(30) }
+        _ = heap.attach(places[(number, type_number)], type_names[type_number], bytes)
       }
     }
 
-    builder.lines.push("gc")
+    heap.collect()
   }
 
-  builder.lines.join("\n")
-}
-
-// `place` is the beginning of the line that stores the new object.
-fn Builder.attach(edit self, place: Str, type_name: Str, bytes: Int = 16) -> Int {
-  @last_id += 1
-  @lines.push("new {@last_id} {type_name} {bytes}, {place} {@last_id}")
-  @last_id
+  heap.trace()
 }
 
 // Returns its array, or its last node.
-fn Builder.container(edit self, kind: Kind, place: Str) -> Int {
-  match kind {
-    :list => @attach(place, "List")
-    :map => @attach("set {@attach(place, "HashMap")} table", "Buckets")
-    :linked => @attach("set {@attach(place, "Linked")} head", "Node")
+fn Kind.new_container(self, edit heap: Builder, place: Place) -> Int {
+  match self {
+    :list => heap.attach(place, "List")
+    :map => heap.attach(field_of(heap.attach(place, "HashMap"), "table"), "Buckets")
+    :linked => heap.attach(field_of(heap.attach(place, "Linked"), "head"), "Node")
   }
 }
 
-fn Builder.new_place(edit self, kind: Kind, edit end: Int) -> Text {
-  match kind {
-    :list => "set {end} items[{@last_id}]"
-    :map => "set {@attach("set {end} slots[{@last_id}]", "Entry")} value"
+fn Kind.new_place(self, edit heap: Builder, edit end: Int) -> Place {
+  match self {
+    :list => field_of(end, "items[{heap.last_id}]")
+    :map => field_of(heap.attach(field_of(end, "slots[{heap.last_id}]"), "Entry"), "value")
     :linked => {
-      end = @attach("set {end} next", "Node")
-      "set {end} item"
+      end = heap.attach(field_of(end, "next"), "Node")
+      field_of(end, "item")
     }
   }
+}
+
+fn Kind.add(self, edit heap: Builder, edit end: Int, type_name: Str, bytes: Int) {
+  _ = heap.attach(@new_place(edit heap, edit end), type_name, bytes)
 }
 
 // App.f0 is a list that gains a Session at each collection, each with a small container that has
@@ -135,27 +128,23 @@ type Few = Int where 0 <= it <= 20
 type Collections = Int where 6 <= it <= 40
 
 pub fn Crowd.trace(self) -> Text {
-  var builder = Builder.new(0)
-  app = builder.attach("root app", "App")
-  var sessions = builder.container(:list, "set {app} f0")
-  place = if @is_in_session { builder.new_session(edit sessions) } else { "set {app} f1" }
-  var pile = builder.container(@kind, place)
-  for _ in 0..@old_users { builder.add(@kind, edit pile, "User", 40) }
+  var heap = new_heap()
+  app = heap.attach(root("app"), "App")
+  var sessions = Kind.list.new_container(edit heap, field_of(app, "f0"))
+  place = if @is_in_session { new_session(edit heap, edit sessions) } else { field_of(app, "f1") }
+  var pile = @kind.new_container(edit heap, place)
+  for _ in 0..@old_users { @kind.add(edit heap, edit pile, "User", 40) }
   for _ in 0..@count {
-    builder.add(@kind, edit pile, "Text", 100)
-    if @gains_users { builder.add(@kind, edit pile, "User", 10) }
-    var small = builder.container(@kind, builder.new_session(edit sessions))
-    builder.add(@kind, edit small, "User", 40)
-    builder.lines.push("gc")
+    @kind.add(edit heap, edit pile, "Text", 100)
+    if @gains_users { @kind.add(edit heap, edit pile, "User", 10) }
+    var small = @kind.new_container(edit heap, new_session(edit heap, edit sessions))
+    @kind.add(edit heap, edit small, "User", 40)
+    heap.collect()
   }
 
-  builder.lines.join("\n")
+  heap.trace()
 }
 
-fn Builder.new_session(edit self, edit sessions: Int) -> Text {
-  "set {@attach(@new_place(:list, edit sessions), "Session")} content"
-}
-
-fn Builder.add(edit self, kind: Kind, edit end: Int, type_name: Str, bytes: Int) {
-  _ = @attach(@new_place(kind, edit end), type_name, bytes)
+fn new_session(edit heap: Builder, edit sessions: Int) -> Place {
+  field_of(heap.attach(Kind.list.new_place(edit heap, edit sessions), "Session"), "content")
 }
