@@ -3,32 +3,11 @@ import ./helpers/keyed
 import ./helpers/model { Model }
 import ./helpers/nest { Kind, Layer, Nest }
 import ./helpers/queries { Queries, Shape, Store }
-import ./helpers/harness { Replayed, lines_of, replayed, with_rounds }
+import ./helpers/harness { lines_of }
+import ./helpers/printed { chain_in, containers_in, longest_chain, report_after, report_of }
+import ./helpers/setups { add_entry, add_order, add_session, server, two_tenants }
 import ./helpers/services { Crowd, Service }
 import ./helpers/visits { Visit }
-
-fn report_of(trace: Str) -> Text {
-  Replayed { schema, history } = replayed(trace)
-  findings_text(schema, history, history.findings())
-}
-
-// Six rounds are the fewest that get a verdict.
-fn report_after(setup: Str, round: fn(Int) -> Text) -> Text {
-  report_of(with_rounds(setup, 6, round))
-}
-
-const server = """
-  type Server sessions, type Session history, type List items[], type Event
-  new 1 Server 16, root server 1, new 2 List 32, set 1 sessions 2
-  """
-
-// Puts a new session, whose history has one event, in a list.
-fn add_session(list: Int, i: Int) -> Text {
-  """
-    new 1{i} Session 40, set {list} items[{i}] 1{i}, new 2{i} List 32, set 1{i} history 2{i}
-    new 3{i} Event 100, set 2{i} items[0] 3{i}
-    """
-}
 
 test "a list that grows inside a list" {
   setup = "{server}, new 3 Session 40, set 2 items[0] 3, new 4 List 32, set 3 history 4"
@@ -72,20 +51,6 @@ test "a list that gains ever more lists" {
       <- root server
 
     """
-}
-
-const two_tenants = """
-  type App tenants, type Tenant orders, type HashMap table, type Buckets slots[]
-  type Entry value, type Order
-  new 1 App 16, root app 1, new 2 HashMap 48, set 1 tenants 2, new 3 Buckets 256, set 2 table 3
-  new 4 Tenant 40, new 5 Entry 32, set 3 slots[0] 5, set 5 value 4
-  new 6 HashMap 48, set 4 orders 6, new 7 Buckets 256, set 6 table 7
-  new 8 Tenant 40, new 9 Entry 32, set 3 slots[1] 9, set 9 value 8
-  new 10 HashMap 48, set 8 orders 10, new 11 Buckets 256, set 10 table 11
-  """
-
-fn add_order(buckets: Int, i: Int) -> Text {
-  "new 10{i} Order 120, new 20{i} Entry 32, set {buckets} slots[{i}] 20{i}, set 20{i} value 10{i}"
 }
 
 test "a map that grows inside a map" {
@@ -202,12 +167,6 @@ test "a linked list shows its next field once" {
       <- root log
 
     """
-}
-
-// The lines of a type's chain in a report, with no arrows or padding.
-fn chain_in(report: Str, type_name: Str) -> List<Text> {
-  (_, some(rest)) = report.cut_text("\n{type_name}: ") else return []
-  rest.cut_text("\n\n").0.lines()[1..].map(line => line.words().list()[1..].join(" "))
 }
 
 type Layers = List<Layer> where 1 <= it.size <= 9
@@ -567,11 +526,6 @@ test "however orders are spread over types, the list is named for each of them" 
   expect Set.of(containers_in(report)) == Set.of(["App.orders"])
 }
 
-// The field that each chain blames.
-fn containers_in(report: Str) -> List<Str> {
-  report.lines().filter(line => line.contains("CONTAINER")).map(line => line[5..].cut_text("  ").0)
-}
-
 test "a leak that moves from one list to another is followed to the later one" {
   setup = """
     type App before after, type List items[], type Event, new 1 App 16, root app 1
@@ -617,11 +571,6 @@ test "something that's stored once is named, though a list beside it leaks" {
   })
 
   expect containers_in(report) == ["App.log", "Session.cache"]
-}
-
-// The number of lines in a report's longest chain.
-fn longest_chain(report: Str) -> Int {
-  report.split_text("\n\n").map(part => part.count("  <- ")).max() else 0
 }
 
 test "a cache of parsed queries is named in every chain, and none is longer than the heap is deep" {
@@ -947,12 +896,6 @@ test "a type isn't blamed on a list that leaks something else, and holds a level
     == ["List.items[] growing", "App.log CONTAINER: the List here", "root app"]
   expect chain_in(report, "User")
     == ["List.items[] growing", "App.users CONTAINER: the List here", "root app"]
-}
-
-// Puts an entry with a String key in a map. Its objects' ids begin with the digits of `id`.
-fn add_entry(buckets: Int, id: Int, value: Str) -> Text {
-  "new {id}0 Entry 32, set {buckets} slots[{id}] {id}0, new {id}1 String 20, set {id}0 key {id}1,"
-    + "new {id}2 {value}, set {id}0 value {id}2"
 }
 
 test "a type that leaks in two maps is blamed on the one where it gains most" {

@@ -1,23 +1,9 @@
 import random
-import ./helpers/harness { Replayed, replayed }
-import ./passing { Chains }
+import ./helpers/harness { replayed, with_holders }
 import ./helpers/model { Model }
 import ./helpers/nest { Layer, Nest }
-import ./schema { FieldId }
 import ./helpers/services { Service }
 import ./helpers/visits { Visit }
-
-// With holders on, and no library types.
-fn with_holders(trace: Str) -> Replayed { replayed(trace, library: []) }
-
-fn Replayed.labels(self, holder: Str) -> List<Text> {
-  number = @schema.fields.find_where(field => field.label == holder) else panic("no such field")
-  Chains.new(@schema, @history, [])
-    .of_holder(FieldId(number))
-    .map(link => @schema.fields[link.field].label)
-}
-
-fn Replayed.chain_of(self, holder: Str) -> Text { @labels(holder).join(" < ") }
 
 fn lines(count: Size, line: fn(Int) -> Text) -> Text { List.filled_by(count, line).join(",") }
 
@@ -27,8 +13,8 @@ test "a chain starts at an object that holds something, and not at another of it
     new 1 App 8, root app 1, new 2 Session 8, set 1 idle 2, new 3 Text 9999, set 2 name 3
     new 4 Session 8, set 1 busy 4, new 5 Text 8, set 4 events[0] 5, gc
     """
-  expect with_holders(trace).chain_of("Session.events[]") == "App.busy < root app"
-  expect with_holders(trace).chain_of("root app") == ""
+  expect with_holders(trace).holder_chain("Session.events[]") == "App.busy < root app"
+  expect with_holders(trace).holder_chain("root app") == ""
 }
 
 test "with no growth to go by, it starts at the one that holds most, however its arrays were filled" {
@@ -39,7 +25,7 @@ test "with no growth to go by, it starts at the one that holds most, however its
     new 6 Text 10, set 2 lines[0] 6, new 7 Text 1, set 2 other[0] 7, new 8 Text 10, set 2 lines[1] 8
     gc
     """
-  expect with_holders(trace).chain_of("Log.lines[]") == "root b"
+  expect with_holders(trace).holder_chain("Log.lines[]") == "root b"
 }
 
 test "a linked list's loop is shown once, if the object is past its first node" {
@@ -50,7 +36,7 @@ test "a linked list's loop is shown once, if the object is past its first node" 
       + "new 99 Text 8, set {at} lines[0] 99, gc"
   )
 
-  expect found.chain_of("Node.lines[]")
+  expect found.holder_chain("Node.lines[]")
     == if at == 0 { "root first" } else { "Node.next < root first" }
   expect found.history.latest.holders.chains.nodes.size <= 2
 }
@@ -61,7 +47,7 @@ test "so is a loop of two types, and one of a tree's branches" {
   expect with_holders(
     "type A b lines[], type B a, type Text, new 500 A 8, root first 500, {pairs},"
       + "new 999 Text 8, set 530 lines[0] 999, gc"
-  ).chain_of("A.lines[]") == "B.a < A.b < root first"
+  ).holder_chain("A.lines[]") == "B.a < A.b < root first"
 
   nodes = lines(
     30,
@@ -70,7 +56,7 @@ test "so is a loop of two types, and one of a tree's branches" {
   expect with_holders(
     "type Node left right lines[], type Text, new 0 Node 8, root top 0, {nodes},"
       + "new 99 Text 8, set 30 lines[0] 99, gc"
-  ).chain_of("Node.lines[]") == "Node.left < root top"
+  ).holder_chain("Node.lines[]") == "Node.left < root top"
 }
 
 test "a list of many types isn't gone around, so no field comes twice" (seed: u64) {
@@ -84,7 +70,7 @@ test "a list of many types isn't gone around, so no field comes twice" (seed: u6
   labels = with_holders(
     "{types}, type Text, new 0 N0 8, root first 0, {nodes},"
       + "new 999 Text 8, set 300 lines[0] 999, gc"
-  ).labels("N4.lines[]")
+  ).holder_labels("N4.lines[]")
 
   expect labels.size == Set.of(labels).size
   expect labels.last_items(2) == ["N0.next", "root first"]
@@ -104,7 +90,7 @@ test "a field that's in several containers is followed to the one that gains mos
 
     most = gains.max() else panic("there's a container")
     if most == 0 { continue }
-    [.., field, _] = found.labels(holder) else panic("it's in the App")
+    [.., field, _] = found.holder_labels(holder) else panic("it's in the App")
     number = field.trim_prefix("App.f").to_int() else panic("it's in the App")
 
     // A busy stock swings by up to 30 bytes, which may decide between near equals.
@@ -115,13 +101,13 @@ test "a field that's in several containers is followed to the one that gains mos
 test "a tree's own field isn't in its chain, but a list's is if it grows in another list" {
   tree = lines(30, i => "new {i + 1} Node 8, set {i / 2} children[{i}] {i + 1}, gc")
   expect with_holders("type Node children[] name, new 0 Node 8, root top 0, {tree}")
-      .chain_of("Node.children[]")
+      .holder_chain("Node.children[]")
     == "root top"
 
   setup = "type List items[], type Session history, type Event, new 100 List 8, root sessions 100,"
     + "new 101 Session 9999, set 100 items[0] 101, new 102 List 8, set 101 history 102"
   events = lines(6, i => "new {i} Event 8, set 102 items[{i}] {i}, gc")
-  expect with_holders("{setup}, {events}").chain_of("List.items[]")
+  expect with_holders("{setup}, {events}").holder_chain("List.items[]")
     == "Session.history < List.items[] < root sessions"
 }
 
@@ -131,7 +117,7 @@ test "however containers nest, a holder's chain is the rest of its type's chain"
   nest = Nest { layers: outer + [Layer { kind: :list, holder: :own }], leaking: outer.size }
 
   found = replayed(nest.trace(), ["List", "HashMap", "Buckets", "Entry", "Linked", "Node"])
-  expect found.labels("Holder{outer.size}.content") == nest.chain()[2..]
+  expect found.holder_labels("Holder{outer.size}.content") == nest.chain()[2..]
 }
 
 test "in any heap, a chain is made of the pointers on the way to an object that holds something" (
@@ -150,7 +136,7 @@ test "in any heap, a chain is made of the pointers on the way to an object that 
   found = replayed(plain.lines.join(","), library)
   earlier = ways_to_holders(before_last, library)
   for holder, ways in ways_to_holders(plain, library) {
-    labels = found.labels(holder)
+    labels = found.holder_labels(holder)
 
     // If a pointer passes at the last collection, the chain is that of the one before.
     expect (ways + (earlier.get(holder) else [])).any(way => is_shortened(labels, way))
@@ -193,7 +179,7 @@ fn shop_chain(collections: Size, on_stack: fn(Int) -> Int?) -> Text {
     "new 1{i} Event 100, set 3 items[{i}] 1{i}, root stack {target}, gc"
   })
 
-  with_holders("{setup}, {rounds}").chain_of("List.items[]")
+  with_holders("{setup}, {rounds}").holder_chain("List.items[]")
 }
 
 test "a root that passes over a leaking list's owner doesn't send the chain to a level list" {
@@ -219,6 +205,6 @@ test "no pointer that comes in the last twelfth changes a leaking holder's chain
 ) {
   nest = Nest { layers: outer + [Layer { kind: :list, holder: :own }], leaking: outer.size }
   found = with_holders(visit.added_to(nest.trace(6 + extra % 45)))
-  expect found.labels("List.items[]")
+  expect found.holder_labels("List.items[]")
     == nest.chain()[1..].map(line => "{line.cut_text(" CONTAINER").0}")
 }

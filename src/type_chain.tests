@@ -1,27 +1,8 @@
 import random
-import ./passing { Chains }
+import ./helpers/setups { one_session }
 import ./growth { Trend }
-import ./helpers/harness { Replayed, replayed, with_rounds }
+import ./helpers/harness { replayed, scene }
 import ./helpers/model { Model }
-
-fn scene(setup: Str, round: fn(Int) -> Text) -> Replayed { replayed(with_rounds(setup, 24, round)) }
-
-// Gives a leaking type's chain on one line, with a * after the container and any rivals in ( ).
-fn Replayed.chain_of(self, type_name: Str) -> Text {
-  type_id = @schema.find_type(type_name)
-  finding = @history.findings().first_where(each => each.type_id == type_id) else return "no growth"
-  chain = Chains.new(@schema, @history, [finding]).of_type(finding)
-  var labels = List<Text>()
-  container = chain.find_where(step => step.holds_container) else chain.size - 1
-  for position, step in chain {
-    var label = copy @schema.fields[step.edge.link.field].label
-    if position == container { label.add("*") }
-    for rival in step.rivals { label.add(" ({@schema.fields[rival.field].label})") }
-    labels.push(label)
-  }
-
-  labels.join(" < ")
-}
 
 const two_maps = """
   type App config sessions, type Map table, type Array items[], type Text, type User
@@ -137,12 +118,6 @@ test "a tree that keeps getting deeper shows its repeating fields once" {
   )
   expect wide.chain_of("Node") == "Node.children[] < Tree.top* < root tree"
 }
-
-const one_session = """
-  type Server sessions spare, type Session history home, type List items[], type Event
-  new 1 Server 8, root server 1, new 2 List 8, set 1 sessions 2
-  new 3 Session 8, set 2 items[0] 3, new 4 List 8, set 3 history 4
-  """
 
 test "a tree that's made of lists isn't taken for the list that it's in" {
   found = scene(
