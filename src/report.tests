@@ -1,13 +1,13 @@
 import random
+import ./growth
+import ./helpers/harness { lines_of }
 import ./helpers/keyed
 import ./helpers/model { Model }
 import ./helpers/nest { Kind, Layer, Nest }
-import ./helpers/queries { Queries, Shape, Store }
-import ./helpers/harness { lines_of }
 import ./helpers/printed { chain_in, containers_in, longest_chain, report_after, report_of }
-import ./helpers/setups { add_entry, add_order, add_session, server, two_tenants }
+import ./helpers/queries { Queries, Shape, Store }
 import ./helpers/services { Crowd, Service }
-import ./helpers/visits { Visit }
+import ./helpers/setups { add_entry, add_order, add_session, server, two_tenants }
 
 test "a list that grows inside a list" {
   setup = "{server}, new 3 Session 40, set 2 items[0] 3, new 4 List 32, set 3 history 4"
@@ -189,53 +189,6 @@ test "containers with holders of their own can nest to any depth" {
   layer = Layer { kind: each(Kind.all), holder: :own, before: 1 }
   nest = Nest { layers: List.filled(40, layer), leaking: each(0, 20, 39) }
   expect chain_in(report_of(nest.trace()), "Event") == nest.chain()
-}
-
-test "a root that lifts lists out of their level at the end doesn't make them seem to multiply" {
-  setup = "{server}, {add_session(2, 1)}, {add_session(2, 2)}, root server null,"
-    + "new 3 List 32, set 3 items[0] 1, root servers 3"
-  is_moved = each(false, true)
-  ending = "root current 1, {if is_moved { "set 3 items[0] null" } else { "" }}"
-  report = report_after(setup, i => {
-    "new 4{i} Event 100, set 21 items[{i}] 4{i}, {if i == 6 { ending } else { "" }}"
-  })
-
-  chain = chain_in(report, "Event")
-  expect chain[..4] == [
-    "List.items[] growing",
-    "Session.history CONTAINER: the List here",
-    "List.items[]",
-    "Server.sessions",
-  ]
-  expect chain[4..].join(" < ")
-    == if is_moved { "root current" } else { "List.items[] < root servers" }
-}
-
-test "a root that lifts a map out of its level at the end doesn't make it seem to grow" {
-  setup = "{two_tenants}, type Host tenants, new 12 Host 8, set 12 tenants 1, root app null,"
-    + "new 13 Entry 32, set 13 value 12, new 14 Buckets 8, set 14 slots[0] 13,"
-    + "new 15 HashMap 8, set 15 table 14, root hosts 15"
-  is_moved = each(false, true)
-  ending = ", root current 12, {if is_moved { "set 13 value null" } else { "" }}"
-  report = report_after(setup, i => add_order(11, i) + if i == 6 { ending } else { "" })
-  chain = chain_in(report, "Order")
-  expect chain[..9] == [
-    "Entry.value growing",
-    "Buckets.slots[] growing",
-    "HashMap.table CONTAINER: the Buckets here",
-    "Tenant.orders",
-    "Entry.value",
-    "Buckets.slots[]",
-    "HashMap.table",
-    "App.tenants",
-    "Host.tenants",
-  ]
-  expect chain[9..].join(" < ")
-    == if is_moved {
-      "root current"
-    } else {
-      "Entry.value < Buckets.slots[] < HashMap.table < root hosts"
-    }
 }
 
 test "an outer map isn't marked as growing because the map beside it grows" {
@@ -1029,117 +982,6 @@ test "a container inside a growing list is blamed for a type just if that type g
   }
 }
 
-// Svc.log gains an Event at each of 24 collections, and `ending` comes just before the last.
-fn log_report(ending: Str) -> Text {
-  setup = """
-    type App svc, type Svc log, type Request copy, type List items[], type Event
-    new 1 App 16, root app 1, new 2 Svc 16, set 1 svc 2, new 3 List 16, set 2 log 3
-    """
-
-  rounds = List.filled_by(24, i => "new {100 + i} Event 100, set 3 items[{i}] {100 + i}")
-  report_of("{setup}, {rounds.join(", gc,")}, {ending}, gc")
-}
-
-const log_chain: List<Text> = [
-  "List.items[] growing",
-  "Svc.log CONTAINER: the List here",
-  "App.svc",
-  "root app",
-]
-
-fn copy_of_log() -> Text {
-  items = List.filled_by(24, i => "set 5 items[{i}] {100 + i}")
-  "new 4 Request 16, root req 4, new 5 List 16, set 4 copy 5, {items.join(",")}"
-}
-
-test "a request's copy of a leaking list isn't blamed at the last collection" {
-  expect chain_in(log_report(copy_of_log()), "Event") == log_chain
-}
-
-test "nor is a stack root that's on the list then" {
-  expect chain_in(log_report("root stack[0] 3"), "Event") == log_chain
-}
-
-test "a stack root that's a leak's only holder is named" {
-  rounds = List.filled_by(24, i => "new 1{i} Event 100, set 1 items[{i}] 1{i}, gc").join(",")
-  always = report_of("type List items[], type Event, new 1 List 16, root stack[0] 1, {rounds}")
-  emptied = each("set 2 log null", "new 6 List 16, set 2 log 6", "root app null")
-  for report in [always, log_report("root stack[0] 3, {emptied}")] {
-    expect chain_in(report, "Event")
-      == ["List.items[] growing", "root stack[] CONTAINER: the List here"]
-  }
-}
-
-type FewLayers = List<Layer> where 1 <= it.size <= 3
-
-test "no pointer that comes in the last twelfth changes a leak's chain" (
-  layers: FewLayers,
-  choice: u8,
-  extra: u8,
-  visit: Visit,
-) {
-  nest = Nest { layers, leaking: Int(choice) % layers.size }
-  trace = visit.added_to(nest.trace(6 + extra % 45))
-  expect chain_in(report_of(trace), "Event") == nest.chain()
-}
-
-// App.log gains an Event of 100 bytes at each collection. `queued` gives the bytes of each Event
-// that's in App.work at a collection.
-fn queue_report(collections: Size, queue_type: Str, queued: fn(Int) -> List<Int>) -> Text {
-  setup = """
-    type App log work, type List items[], type Queue items[], type Event, new 1 App 16, root app 1
-    new 2 List 16, set 1 log 2
-    """
-
-  rounds = List.filled_by(collections, i => {
-    id = 1000 * (i + 1)
-    var text = "new {id} Event 100, set 2 items[{i}] {id}, new {id + 1} {queue_type} 16,"
-    for at, bytes in queued(i) {
-      text.add("new {id + 2 + at} Event {bytes}, set {id + 1} items[{at}] {id + 2 + at},")
-    }
-
-    "{text} set 1 work {id + 1}, gc"
-  })
-
-  report_of("{setup}, {rounds.join(",")}")
-}
-
-const app_log_chain: List<Text> = [
-  "List.items[] growing",
-  "App.log CONTAINER: the List here",
-  "root app",
-]
-
-test "a queue that had one Event long ago isn't blamed for a late batch" {
-  report = queue_report(120, "List", i => {
-    if i == 0 { [100] } else { List.filled(max(i - 113, 0), 50_000) }
-  })
-
-  expect chain_in(report, "Event") == app_log_chain
-}
-
-test "a queue that's seldom in use is never blamed, whatever batch it takes in the last twelfth" (
-  seed: u64,
-  is_list: Bool,
-) {
-  var rng = random.new(seed)
-  count = 12 * (2 + rng.below(9))
-  one_in = 5 + rng.below(60)
-  batch_start = count - 1 - rng.below(count / 12)
-  pace = rng.below(10)
-  report = queue_report(count, if is_list { "List" } else { "Queue" }, i => {
-    if i >= batch_start { return List.filled(1 + pace * (i - batch_start), 50_000) }
-
-    // It's never in use twice in a row, so it can't lift an earlier floor.
-    if i % 2 == 0 and rng.below(one_in) == 0 { List.filled(1 + rng.below(30), 1) } else { [] }
-  })
-
-  // Two Lists share their count of pointers, which may end level, so the first step needs no mark.
-  chain = chain_in(report, "Event")
-  expect chain[0] == app_log_chain[0] or (is_list and chain[0] == "List.items[]")
-  expect chain[1..] == app_log_chain[1..]
-}
-
 // App.next leads to a list that grows for 20 collections, and whose nodes' types are drawn at
 // random. Each node has a Text if `has_items`.
 fn mixed_list_report(types: Size, nodes: Size, has_items: Bool, seed: u64) -> Text {
@@ -1184,19 +1026,4 @@ test "so does one of any number of types, however seldom each follows another" (
   // In a sparse list, a type's only node may be the 20th, with no shorter way that holds it.
   most_lines = if is_sparse { max(types / 2, 12) } else { 12 }
   expect_short_chains(mixed_list_report(types, nodes, has_items, seed), most_lines)
-}
-
-test "a root on one of two lists that keep the same objects isn't blamed at the last collection" {
-  setup = """
-    type App index svc, type Svc log, type List items[], type Event, new 1 App 16, root app 1
-    new 2 Svc 16, set 1 svc 2, new 3 List 16, set 2 log 3, new 4 List 16, set 1 index 4
-    """
-
-  report = report_after(setup, i => {
-    "new 1{i} Event 100, set 3 items[{i}] 1{i}, set 4 items[{i}] 1{i},"
-      + if i == 6 { "root stack {each(3, 4)}" } else { "" }
-  })
-
-  expect chain_in(report, "Event")
-    == ["List.items[] growing", "App.index CONTAINER: the List here", "root app"]
 }

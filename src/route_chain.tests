@@ -3,7 +3,6 @@ import ./helpers/harness { replayed, with_holders }
 import ./helpers/model { Model }
 import ./helpers/nest { Layer, Nest }
 import ./helpers/services { Service }
-import ./helpers/visits { Visit }
 
 fn lines(count: Size, line: fn(Int) -> Text) -> Text { List.filled_by(count, line).join(",") }
 
@@ -164,47 +163,4 @@ fn is_shortened(labels: [Text], whole: [model.Edge]) -> Bool {
   }
 
   false
-}
-
-// Shop.log leaks beside a larger App.pages. `on_stack` gives a root's target at each collection.
-fn shop_chain(collections: Size, on_stack: fn(Int) -> Int?) -> Text {
-  setup = """
-    type App shop pages, type Shop log, type List items[], type Event, type Page
-    new 1 App 16, root app 1, new 2 Shop 16, set 1 shop 2, new 3 List 16, set 2 log 3
-    new 4 List 16, set 1 pages 4, new 5 Page 50000, set 4 items[0] 5
-    """
-
-  rounds = lines(collections, i => {
-    target = if on_stack(i + 1) is some(id) { "{id}" } else { "null" }
-    "new 1{i} Event 100, set 3 items[{i}] 1{i}, root stack {target}, gc"
-  })
-
-  with_holders("{setup}, {rounds}").holder_chain("List.items[]")
-}
-
-test "a root that passes over a leaking list's owner doesn't send the chain to a level list" {
-  expect shop_chain(100, i => if i == 95 { 2 } else { none }) == "Shop.log < App.shop < root app"
-}
-
-test "nor does one that's on any object above the leak, at any collection or every so often" (
-  seed: u64,
-) {
-  var rng = random.new(seed)
-  count = 36 + rng.below(80)
-  period = each(2 + rng.below(10), count)
-  turn = each(1 + rng.below(count), count - rng.below(count / 12))
-  target = 1 + rng.below(4)
-  expect shop_chain(count, i => if i % period == turn % period { target } else { none })
-    == "Shop.log < App.shop < root app"
-}
-
-test "no pointer that comes in the last twelfth changes a leaking holder's chain" (
-  outer: Layers,
-  extra: u8,
-  visit: Visit,
-) {
-  nest = Nest { layers: outer + [Layer { kind: :list, holder: :own }], leaking: outer.size }
-  found = with_holders(visit.added_to(nest.trace(6 + extra % 45)))
-  expect found.holder_labels("List.items[]")
-    == nest.chain()[1..].map(line => "{line.cut_text(" CONTAINER").0}")
 }

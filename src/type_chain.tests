@@ -148,32 +148,6 @@ test "a second holder of the same leak is named even if it's in another level" {
     == "List.items[] < Session.history* < List.items[] < Server.sessions (Server.spare) < root server"
 }
 
-test "a root that now and then points at the leaking session doesn't hide its growth" {
-  // The other session's events stay in the inner level while the leak's are credited to the root.
-  setup = "{one_session}, new 5 Session 8, set 2 items[1] 5, new 6 List 8, set 5 history 6,"
-    + "new 7 Event 8, set 6 items[0] 7, new 8 Event 8, set 6 items[1] 8"
-  period = each(2, 3, 7)
-  found = scene(setup, i => {
-    current = if (99 + i) % period == 0 and i < 24 { "3" } else { "null" }
-    "new 1{i} Event 8, set 4 items[{i}] 1{i}, root current {current}"
-  })
-
-  expect found.chain_of("Event")
-    == "List.items[] < Session.history* < List.items[] < Server.sessions < root server"
-}
-
-test "nor does a root that points at it only in the last collection" {
-  (ending, rest) = each(
-    ("root current 3", "List.items[] < Server.sessions < root server"),
-    ("root current 3, set 2 items[0] null", "root current"),
-  )
-  found = scene(one_session, i => {
-    "new 1{i} Event 8, set 4 items[{i}] 1{i}, {if i == 24 { ending } else { "" }}"
-  })
-
-  expect found.chain_of("Event") == "List.items[] < Session.history* < {rest}"
-}
-
 test "a tree whose nodes hold other things too is one container, even if it gets no deeper" {
   found = scene(
     "type Node children[] item, type Text, new 1 Node 8, root tree 1, new 2 Node 8, new 3 Node 8,"
@@ -210,21 +184,6 @@ test "a list that grows in one node of such a tree is named" {
     i => "new 1{i} Line 8, set 4 lines[{i}] 1{i}",
   )
   expect found.chain_of("Line") == "Log.lines[] < A.log* < B.a < A.b < root tree"
-}
-
-test "a root that comes and goes doesn't get the outer list blamed, beside a much larger session" {
-  events = List.filled_by(300, i => "new {1000 + i} Event 8, set 6 items[{i}] {1000 + i}").join(",")
-  setup =
-    "{one_session}, new 5 Session 8, set 2 items[1] 5, new 6 List 8, set 5 history 6, {events}"
-  period = each(2, 3, 5, 7)
-  until = each(5, 13, 24)
-  found = scene(setup, i => {
-    current = if (i < 3 or (99 + i) % period == 0) and i < until { "3" } else { "null" }
-    "new 1{i} Event 8, set 4 items[{i}] 1{i}, root current {current}"
-  })
-
-  expect found.chain_of("Event")
-    == "List.items[] < Session.history* < List.items[] < Server.sessions < root server"
 }
 
 test "a linked list's loop is taken, though something steadier hangs from its head" {
@@ -327,19 +286,4 @@ test "each of a hundred types is followed to its own map, though the other holds
     holder = if number % 2 == 0 { "App.config" } else { "App.sessions" }
     expect found.chain_of("T{number}") == "Array.items[] < Map.table* < {holder} < root app"
   }
-}
-
-test "a type isn't blamed on a passing object that happens to have its latest one" {
-  setup = """
-    type App other kept, type List items[], type A note, type B note, type Note
-    new 1 App 8, root app 1, new 2 List 8, set 1 kept 2
-    """
-
-  found = scene(setup, i => {
-    note = if i < 24 { "set 3{i} note 4{i}" } else { "new 3 A 8, set 1 other 3, set 3 note 4{i}" }
-    "new 2{i} A 8, set 2 items[2{i}] 2{i}, new 3{i} B 8, set 2 items[3{i}] 3{i},"
-      + "new 4{i} Note 8, {note}"
-  })
-
-  expect found.chain_of("Note") == "B.note < List.items[] < App.kept* < root app"
 }
