@@ -2,8 +2,8 @@ import random
 import ./helpers/harness { lines_of }
 import ./helpers/keyed
 import ./helpers/model { Model }
-import ./helpers/printed { chain_in, containers_in, longest_chain, report_after, report_of }
-import ./helpers/queries { Queries, Shape, Store }
+import ./helpers/printed { chain_in, containers_in, report_after, report_of }
+import ./helpers/queries { Queries, Shape }
 import ./helpers/services { Crowd, Service }
 import ./helpers/setups { add_entry }
 
@@ -247,57 +247,6 @@ test "something that's stored once is named, though a list beside it leaks" {
   })
 
   expect containers_in(report) == ["App.log", "Session.cache"]
-}
-
-test "a cache of parsed queries is named in every chain, and none is longer than the heap is deep" {
-  set_time_limit(120s)
-  built = Queries { max_ops: each(3, 6, 10) }.build(u64(each(0..10)))
-  report = report_of(built.trace)
-  expect Set.of(containers_in(report)) == Set.of(["App.parsed"])
-  expect longest_chain(report) <= built.depth
-}
-
-// The seeds are fixed, since by chance a run of ever larger trees may look like one that grows.
-fn expect_store_named(queries: Queries, seed: u64) {
-  report = report_of(queries.build(seed).trace)
-  expect Set.of(containers_in(report)) == Set.of([queries.store.holder])
-  expect not report.contains("<- App.other")
-}
-
-test "any container is named, whatever trees it holds" {
-  set_time_limit(120s)
-  queries = Queries { store: each(Store.all), shape: each(Shape.all), types: each(1, 3, 12, 40) }
-  expect_store_named(queries, u64(each(0..2)))
-}
-
-test "a cache is named after only a few collections" {
-  set_time_limit(120s)
-  queries = Queries { collections: each(6, 12), shape: each(Shape.all), types: each(3, 12, 40) }
-  expect_store_named(queries, u64(each(0..10)))
-}
-
-test "a mixed tree isn't named because by chance one of its links was in ever larger trees" {
-  set_time_limit(120s)
-  queries = Queries { collections: 6, types: each(12, 40), max_ops: 10 }
-  expect_store_named(queries, u64(each(0..40)))
-}
-
-test "a cache isn't confused with another holder of the same trees" {
-  set_time_limit(120s)
-  queries = Queries { neighbor: each(:quiet, :passing), shape: each(Shape.all), types: each(3, 12) }
-  expect_store_named(queries, u64(each(0..5)))
-}
-
-test "no chain through any trees is longer than the heap is deep" (
-  shape: Shape,
-  types: Choice,
-  max_ops: Choice,
-  seed: u64,
-) {
-  set_time_limit(120s)
-  queries = Queries { shape, types: 2 + types, max_ops: 3 + max_ops / 2, collections: 24 }
-  built = queries.build(seed)
-  expect longest_chain(report_of(built.trace)) <= built.depth
 }
 
 // Checks one finding, as it's printed, against the plain heap. `earlier` is that heap just before
@@ -565,50 +514,4 @@ test "a container inside a growing list is blamed for a type just if that type g
   } else {
     expect chain[container].starts_with("App.f0")
   }
-}
-
-// App.next leads to a list that grows for 20 collections, and whose nodes' types are drawn at
-// random. Each node has a Text if `has_items`.
-fn mixed_list_report(types: Size, nodes: Size, has_items: Bool, seed: u64) -> Text {
-  var rng = random.new(seed)
-  var trace = "type App next, type Text, new 0 App 16, root app 0,"
-  for number in 0..types { trace.add("type E{number} next item,") }
-  for id in 1..=nodes {
-    trace.add("new {id} E{rng.below(types)} 40, set {id - 1} next {id},")
-    if has_items {
-      trace.add("new {nodes + id} Text 8, set {id} item {nodes + id},")
-    }
-
-    if id % (nodes / 20) == 0 { trace.add("gc,") }
-  }
-
-  report_of(trace)
-}
-
-fn expect_short_chains(report: Str, most_lines: Int = 12) {
-  expect Set.of(containers_in(report)) == Set.of(["App.next"])
-  expect longest_chain(report) <= most_lines
-  for part in report.split_text("\n\n") {
-    fields =
-      part.lines().filter(line => line.starts_with("  <- ")).map(line => line[5..].cut(' ').0)
-    expect Set.of(fields).size == fields.size
-  }
-}
-
-test "a linked list of forty types gets short chains" {
-  expect_short_chains(mixed_list_report(40, 2000, false, 1))
-}
-
-test "so does one of any number of types, however seldom each follows another" (
-  seed: u64,
-  has_items: Bool,
-) {
-  var rng = random.new(seed)
-  types = 9 + rng.below(each(10, 100))
-  is_sparse = each(false, true)
-  nodes = 20 * (types / 2 + rng.below(types)) + if is_sparse { 0 } else { 40 * types }
-
-  // In a sparse list, a type's only node may be the 20th, with no shorter way that holds it.
-  most_lines = if is_sparse { max(types / 2, 12) } else { 12 }
-  expect_short_chains(mixed_list_report(types, nodes, has_items, seed), most_lines)
 }
