@@ -61,7 +61,7 @@ test "each type below an edge has a trend of its own" {
     == Set.of([(Level(0), 0), (Level(1), 1)])
 }
 
-test "a type's growth goes to the innermost level too, if it was lifted now and then" {
+test "a type's growth goes to the innermost level, if it was lifted now and then" {
   verdicts = share_verdicts(List.filled_by(8, i => {
     if i % 3 == 1 { [[2, 10 + i], [1, 1]] } else { [[1, 1], [2, 10 + i]] }
   }))

@@ -9,12 +9,12 @@ test "gaps are left out of an amount that's mostly there" {
   expect series_of("5.5.5.5.5.5") == "555555"
 }
 
-test "they're zeros if it's mostly missing, even just lately" {
+test "gaps are zeros if the amount is mostly missing, even just lately" {
   expect series_of("5..5..5..5.5") == "500500500505"
   expect series_of("55555555....78") == "55555555000078"
 }
 
-test "unless it comes back soon each time, and larger" {
+test "gaps are left out of a mostly missing amount that comes back soon each time, and larger" {
   expect series_of("1..2..3..4.5") == "12345"
   expect series_of("1.......2345") == "100000002345"
 }

@@ -27,7 +27,11 @@ test "the same gain at every collection is a steady leak, at just that rate" {
 type Collections = Int where 6 <= it <= 2000
 
 // The claim leaves out a call that overflows, and the rate.
-test "so is any even gain that fits in the heap" (count: Collections, base: Size, gain: Size) {
+test "any even gain that fits in the heap is a steady leak, at just that rate" (
+  count: Collections,
+  base: Size,
+  gain: Size,
+) {
   rate = max(gain / count, 1)
   first = min(base, (1 << 56) - rate * count)
   trend = assess(List.filled_by(count, i => first + rate * i))
@@ -130,7 +134,7 @@ test "jitter doesn't make the quiet before the rise count as an earlier lull" {
   expect verdict_of_full_cache(90, 5156498481062743414) != :steady
 }
 
-test "a leak that comes in batches is steady under jitter too, wherever the trace ends" {
+test "a leak that comes in batches is steady under jitter, wherever the trace ends" {
   period = each(10, 20, 25)
   expect verdict_of(each(240..265), i => 5000 * (i / period) + i % 2) == :steady
 }

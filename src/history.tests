@@ -33,7 +33,7 @@ test "a cache of trees of forty types takes a few numbers for each link at each 
   expect bytes_for_each_link(queries.build(1).trace) <= 24
 }
 
-test "so does any container of any trees, however many levels they have" {
+test "any container of any trees takes a few numbers for each link, however many levels they have" {
   set_time_limit(120s)
   queries = Queries { store: each(Store.all), shape: each(Shape.all), types: 40, collections: 200 }
 

@@ -1,7 +1,7 @@
 // By collection, then holder, then type.
 type Amounts = List<[[u8; 2]; 2]>
 
-test "it gives back each holder's bytes, in all and by type, with zeros for any gaps" (
+test "a ledger gives back each holder's bytes, in all and by type, with zeros for any gaps" (
   drawn: Amounts,
 ) {
   rows = drawn.map(row => row.map(by_type => by_type.map(bytes => Int(bytes % 3))))

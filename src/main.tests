@@ -3,6 +3,7 @@ import random
 import server/scenarios { CommandResult, run_command }
 import ./helpers/harness { with_rounds }
 import ./helpers/model { Model }
+import ./helpers/setups { service_log }
 
 fn with_tool(scene: fn()) {
   scenarios.run(main, autostart: false, files: [("empty.trace", "")], scene)
@@ -22,7 +23,7 @@ test "a mistake in the trace is refused with its line number" with scenarios {
   })
 }
 
-test "the command line" with scenarios {
+test "the command reads a named file, refuses a missing one and prints its help" with scenarios {
   with_tool(() => {
     expect run_command("empty.trace")
       == CommandResult { stdout: "0 collections. It takes at least 6 to judge growth.\n" }
@@ -791,7 +792,7 @@ test "clearing another root doesn't hide the leak in a list that two roots share
   })
 }
 
-test "nor does clearing another element of the array above two fields that share it"
+test "clearing another element of an array doesn't hide the leak in a list that two fields share"
     with scenarios {
   setup = "type App parts[] cache, type Loader, type Producer queue, type Consumer queue,"
     + "type List items[], type Text, new 1 App 16, root app 1, new 2 Text 1000000, set 1 cache 2,"
@@ -906,9 +907,7 @@ test "a tie goes to a plain field before an array, and to the root that has been
 
 // Svc.log gains an Event at each collection, and `change` comes just before the one numbered `at`.
 fn log_trace(count: Size, at: Int, change: Str) -> Text {
-  setup = "type App svc, type Svc log, type List items[], type Event, new 1 App 16, root app 1,"
-    + "new 2 Svc 16, set 1 svc 2, new 3 List 16, set 2 log 3"
-  with_rounds(setup, count, i => {
+  with_rounds(service_log, count, i => {
     "new {i + 3} Event 100, set 3 items[{i}] {i + 3}, {if i == at { change } else { "" }}"
   })
 }

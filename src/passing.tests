@@ -4,7 +4,7 @@ import ./growth
 import ./helpers/harness { scene, with_holders, with_rounds }
 import ./helpers/nest { Layer, Nest }
 import ./helpers/printed { chain_in, report_after, report_of }
-import ./helpers/setups { add_order, add_session, one_session, server, two_tenants }
+import ./helpers/setups { add_order, add_session, one_session, server, service_log, two_tenants }
 import ./helpers/visits { Visit }
 
 fn surge_in(spares: [Int]) -> Surge? {
@@ -22,13 +22,8 @@ test "spares that are level or multiply all along are no surge, but more on top 
 
 // Svc.log gains an Event at each of 24 collections, and `ending` comes just before the last.
 fn log_report(ending: Str) -> Text {
-  setup = """
-    type App svc, type Svc log, type Request copy, type List items[], type Event
-    new 1 App 16, root app 1, new 2 Svc 16, set 1 svc 2, new 3 List 16, set 2 log 3
-    """
-
   rounds = List.filled_by(24, i => "new {100 + i} Event 100, set 3 items[{i}] {100 + i}")
-  report_of("{setup}, {rounds.join(", gc,")}, {ending}, gc")
+  report_of("{service_log}, {rounds.join(", gc,")}, {ending}, gc")
 }
 
 const log_chain: List<Text> = [

@@ -40,7 +40,7 @@ test "a linked list's loop is shown once, if the object is past its first node" 
   expect found.history.latest.holders.chains.nodes.size <= 2
 }
 
-test "so is a loop of two types, and one of a tree's branches" {
+test "a holder's chain shows a loop of two types once, and one of a tree's branches" {
   pairs =
     lines(30, i => "new 1{i} B 8, set {i + 500} b 1{i}, new {i + 501} A 8, set 1{i} a {i + 501}")
   expect with_holders(

@@ -34,7 +34,7 @@ fn total(
   EdgeTotal { objects, bytes, all_trees, largest_tree, types_below, shares, fullest, most_pointers }
 }
 
-test "a small heap, worked by hand" {
+test "a small heap has the summary that was worked out by hand" {
   // A root holds a list, whose field 1 holds two entries. One of those has a value, in field 2.
   summary = summarize_flat(
     [reached(0, 100, 0, none), reached(1, 20, 1, 0), reached(1, 30, 1, 0), reached(2, 15, 2, 1)],
@@ -96,7 +96,7 @@ test "the fullest container's pointers are counted apart from the others'" {
   }
 }
 
-test "an empty heap" {
+test "an empty heap has no edges, and no bytes of any type" {
   expect summarize([], [], 2)
     == Summary { live_bytes: 0, bytes_by_type: [0, 0], edges: Map(), depth_by_type: [0, 0] }
 }

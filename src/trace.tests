@@ -1,4 +1,4 @@
-test "each kind of line" {
+test "each kind of line is parsed" {
   expect parse("type Cache name entries[]") == :declare("Cache", [
     FieldName { name: "name" },
     FieldName { name: "entries", is_array: true },

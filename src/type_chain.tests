@@ -177,7 +177,7 @@ test "a tree of several types that keeps growing is one container" {
   expect found.chain_of("Node{each(0..5)}").contains("Tree.top*")
 }
 
-test "a list that grows in one node of such a tree is named" {
+test "a list that grows in one node of a tree of several types is named" {
   found = scene(
     "type A b log, type B a, type Log lines[], type Line, new 1 A 8, root tree 1, new 2 B 8,"
       + "set 1 b 2, new 3 A 8, set 2 a 3, new 4 Log 8, set 3 log 4",

@@ -38,3 +38,8 @@ pub const one_session = """
   new 1 Server 8, root server 1, new 2 List 8, set 1 sessions 2
   new 3 Session 8, set 2 items[0] 3, new 4 List 8, set 3 history 4
   """
+
+pub const service_log = """
+  type App svc, type Svc log, type Request copy, type List items[], type Event
+  new 1 App 16, root app 1, new 2 Svc 16, set 1 svc 2, new 3 List 16, set 2 log 3
+  """
