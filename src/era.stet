@@ -1,4 +1,5 @@
 // Works out how the amounts on each edge have grown, from the history up to some collection.
+import ./edge_runs { Sample }
 import ./gaps
 import ./growth { Trend, Verdict }
 import ./history { History, Part }
@@ -7,7 +8,6 @@ import ./nesting { Level }
 import ./schema { FieldId, TypeId }
 import ./series { Run, largest, overlay }
 import ./summary { Edge, Summary }
-import ./edge_runs { Sample }
 
 // The first so many collections of a history, and the graph at the last of those.
 pub type Era { history: read History, pub readonly graph: read Summary, collections: Size }
@@ -24,8 +24,8 @@ pub fn Era.up_to(history: History, snapshot: Snapshot) -> Era {
   Era { history, graph: snapshot.graph, collections: snapshot.collections }
 }
 
-// The era before the last collection of the shortest trace that can be judged is one too short, and
-// is judged all the same. But a series that's too short because its gaps were left out isn't.
+// Looking back from a trace of 6 collections leaves an era of 5, which is judged all the same. But
+// a series that's only too short because its gaps were left out isn't.
 fn Era.assess(self, series: [Int]) -> Trend {
   is_earlier = @collections < @history.collections
   has_no_gaps = series.size == @collections

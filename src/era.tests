@@ -1,6 +1,6 @@
 import ./breakdown { Share }
-import ./summary { EdgeTotal, Link }
 import ./helpers/tables { history_of }
+import ./summary { EdgeTotal, Link }
 
 test "an edge's gaps are left out once it has appeared" {
   history = history_of([[5], [5, 0], [5, 7], [5, 0], [0, 9]])

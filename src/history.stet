@@ -2,6 +2,7 @@
 // the changes in each type's bytes below an edge or in a holder, and a few recent summaries.
 // era.stet reads the edges' trends from it.
 import ./breakdown { Share }
+import ./edge_runs { Sample, EdgeRuns }
 import ./growth { Trend }
 import ./ledger { Ledger }
 import ./lookback { Lookback, Snapshot }
@@ -9,7 +10,6 @@ import ./schema { Schema, TypeId }
 import ./series { Series }
 import ./share_runs { ShareRuns }
 import ./summary { Edge, Summary, stays_rooted }
-import ./edge_runs { Sample, EdgeRuns }
 
 // Which of an edge's pointers a share is below: all of them, or those in its fullest container.
 pub type Part = all | fullest

@@ -1,8 +1,8 @@
 import sim
 import ./helpers/harness { summaries_of }
 import ./helpers/queries { Queries, Shape, Store }
-import ./replay { Replay }
 import ./helpers/tables { history_of }
+import ./replay { Replay }
 
 test "a type's gaps are zeros" {
   history = history_of([[5], [5, 0], [5, 7], [5, 0], [0, 9]])

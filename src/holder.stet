@@ -3,9 +3,9 @@ import ./heap { Reached, is_forest }
 import ./library { Library }
 import ./nesting { Placement }
 import ./route { Grip, Route }
+import ./route_chain { RouteChains }
 import ./schema { FieldId, Schema, TypeId }
 import ./summary { Edge, EdgeTotal }
-import ./route_chain { RouteChains }
 
 // What one holder has at one collection.
 pub data Held {

@@ -8,6 +8,9 @@
 // before the last twelfth, which lookback.stet has kept. That makes a Case, and `Hindsight.upholds`
 // decides whether it's reported in place of the last collection's chain. The decision is the same
 // for types and holders, which differ only as `type_case` and `holder_case` say.
+//
+// A pointer that came and went earlier needs no other chain. It only leaves marks in the history,
+// which gaps.stet and `Era.allow_for_lifts` keep out of the trends.
 import ./era { Era }
 import ./growth
 import ./history { Finding, History }

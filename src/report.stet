@@ -1,11 +1,11 @@
 // The text that the command prints.
-import ./type_chain { Step }
-import ./passing { Chains }
 import ./growth { Onset, Rate }
 import ./history { Finding, History }
 import ./leak { Leak }
+import ./passing { Chains }
 import ./schema { Schema, TypeId }
 import ./summary { Summary }
+import ./type_chain { Step }
 
 // Lists each live type, in the order of declaration, with the fields that point at it, and then
 // any holders by name.

@@ -2,10 +2,10 @@
 part proofs/type_chain
 
 import ./blame
-import ./mixed_list { Crossing, MixedLists }
 import ./era { Era }
 import ./history { Finding }
 import ./lead { Evidence, Lead, Site, owner_of }
+import ./mixed_list { Crossing, MixedLists }
 import ./nesting { Level }
 import ./rank { Ranker, max_grade, strongest_start }
 import ./schema { Schema, TypeId }

@@ -1,8 +1,8 @@
 import random
-import ./helpers/setups { one_session }
 import ./growth { Trend }
 import ./helpers/harness { replayed, scene }
 import ./helpers/model { Model }
+import ./helpers/setups { one_session }
 
 const two_maps = """
   type App config sessions, type Map table, type Array items[], type Text, type User
