@@ -84,7 +84,7 @@ fn floor_of(totals: [Int], first: Int, number: Int) -> Int {
     else panic("a stretch is never empty")
 }
 
-// A steady leak's rate and its date, as README.md words them, given where its steady span begins.
+// A steady leak's rate and its date, as NOTES.md words them, given where its steady span begins.
 fn plain_pace(totals: [Int], span: Int) -> (F64, Text) {
   var start = span
   for i in span..totals.size {
